@@ -2,19 +2,65 @@
 import error
 import json { Json }
 import server/http { Created, Reply, Request, Response, SignedIn }
+import server/private_rows { Private }
 import server/verbs { Verbs }
-import ./state { database, Job, Title }
+import ./access
+import ./paging { Wanted }
+import ./state { database, Job }
+import ./work { Name, NewTask, TaskView }
 
-pub fn add_routes(edit router: http.Router<Text>) { router.write("POST /jobs", create) }
+pub fn add_routes(edit router: http.Router<Text>) {
+  router.with(http.Options { max_body: 1 << 20 }, group => group.write("POST /jobs", create))
+  router.read("GET /jobs", list)
+  router.read("GET /jobs/:id", show)
+}
 
-data NewJob is Json { title: Title, closes_at: Moment }
-data JobView is Json { id: Text, title: Text, closes_at: Moment }
+// What the estimator and the bidders may all know of a job.
+pub data Summary is Json { id: Text, title: Text, closes_at: Moment }
+pub data Summaries is Json { jobs: List<Summary>, next: Text? }
+
+pub fn summary(id: Str, job: Job) -> Summary {
+  Summary { id, title: job.title, closes_at: job.closes_at }
+}
+
+data NewJob is Json { title: Name, closes_at: Moment, tasks: List<NewTask> }
 
 fn create(caller: SignedIn<Text>, request: Request, new: NewJob) -> Response {
+  (tree, estimates) = work.flatten(new.tasks)
   database.write(request, caller, (state, tx) => {
     error.check(new.closes_at > tx.now, "closes_at has to be in the future", code: "past_deadline")
     id = tx.new_id()
-    state.jobs.insert(id, Job { estimator: tx.user_id, title: new.title, closes_at: new.closes_at })
-    Created(JobView { id, title: new.title, closes_at: new.closes_at }).respond()
+    job = Job {
+      estimator: tx.user_id,
+      title: new.title,
+      closes_at: new.closes_at,
+      tree,
+      estimates: Private(tx.user_id, estimates),
+    }
+
+    state.jobs.insert(id, job)
+    Created(summary(id, job)).respond()
+  })
+}
+
+fn list(caller: SignedIn<Text>, request: Request, wanted: Wanted) -> Summaries {
+  database.read(request, state => {
+    rows = state.jobs.all_with_key(it => it.estimator, caller.id)
+    page = rows.page(wanted.from, wanted.limit, (id, job) => summary(id, job))
+    Summaries { jobs: page.items, next: page.next }
+  })
+}
+
+data JobView is Json { job: Summary, tasks: List<TaskView> }
+
+fn show(caller: SignedIn<Text>, request: Request, id: Str) -> JobView {
+  database.read(request, state => {
+    job = access.own_job(state, caller.id, id).job
+    estimates = access.read_own(caller, job.estimates)
+    tasks = List.filled_by(job.tree.tasks.size, at => {
+      TaskView { ..job.tree.tasks[at].view(), estimate: estimates.prices[at] }
+    })
+
+    JobView { job: summary(id, job), tasks }
   })
 }

@@ -8,10 +8,15 @@ import server/auth
 import server/config
 import server/http
 import server/members
+import server/private_rows
 import server/saved_state
+import ./access
 import ./accounts
 import ./jobs
 import ./state { database }
+
+// Estimates are stored as private rows, and this is the only way to read one.
+claim never uses private_rows.read_as except [access.read_own]
 
 fn add_routes(edit router: http.Router<Text>) {
   accounts.add_routes(edit router)

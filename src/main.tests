@@ -4,6 +4,7 @@ import json
 import server/access_test { Customer }
 import server/request_search
 import server/scenarios { Reply, TestClient, anonymous, as_user, kill, start }
+import ./samples
 
 fn with_server(scenario: fn()) { scenarios.run(main, scenario) }
 
@@ -16,12 +17,17 @@ fn log_in(name: Str) -> TestClient {
     .with_login(anonymous().post("/login", "name={name}&password={name}+password", :form))
 }
 
+fn raw(text: Str) -> json.RawJson {
+  json.try_decode<json.RawJson>(text) else panic("it isn't JSON")
+}
+
 fn post_job(
   shop: TestClient,
   title: Str = "Kitchen",
   closes_at: Str = "2027-03-01T10:00:00Z",
 ) -> Reply {
-  shop.post("/jobs", json.object().put("title", title).put("closes_at", closes_at).finish())
+  terms = json.object().put("title", title).put("closes_at", closes_at)
+  shop.post("/jobs", terms.put("tasks", raw(samples.kitchen_json)).finish())
 }
 
 test "a job is saved once for each idempotency key, even across a crash" with scenarios {
@@ -31,6 +37,7 @@ test "a job is saved once for each idempotency key, even across a crash" with sc
     kill()
     start([])
     expect post_job(shop).text_at("id") == id
+    expect shop.get("/jobs").int_at("jobs.size") == 1
   })
 }
 
@@ -41,6 +48,37 @@ test "a job needs a member, a title and a deadline that's still to come" with sc
     expect post_job(shop, title: " ").status() == 400
     expect post_job(shop, closes_at: "2027-03-01T09:00:00Z").text_at("error") == "past_deadline"
     expect post_job(shop, closes_at: "9999-12-31T23:59:59Z").status() == 201
+  })
+}
+
+test "an estimator reads back the tasks, and lists jobs a page at a time" with scenarios {
+  with_server(() => {
+    shop = sign_up("shop")
+    id = post_job(shop).text_at("id")
+    expect shop.get("/jobs/{id}").json_at("tasks.4")
+      == `{"key":"cooktop","name":"Cooktop cutout","parent":"cutouts","estimate":150.25}`
+    expect sign_up("ann").get("/jobs/{id}").status() == 404
+
+    _ = post_job(shop, "Vanity")
+    next = shop.get("/jobs?limit=1").text_at("next")
+    expect shop.get("/jobs?from={next}").text_at("jobs.0.title") == "Vanity"
+  })
+}
+
+test "an amount is in whole cents, and from 0 to a billion" with scenarios {
+  with_server(() => {
+    shop = sign_up("shop")
+    for (amount, status) in [
+      ("0", 201),
+      ("1000000000", 201),
+      ("1000000000.01", 400),
+      ("-1", 400),
+      ("1.005", 400),
+    ] {
+      task = `{"key":"a","name":"A","estimate":` + amount + "}"
+      body = `{"title":"T","closes_at":"2028-01-01T00:00:00Z","tasks":[` + task + "]}"
+      expect shop.post("/jobs", body).status() == status
+    }
   })
 }
 

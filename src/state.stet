@@ -1,12 +1,17 @@
 // The stored data, and the rules that every change to it has to pass.
+import server/private_rows { Private }
 import server/saved_state { Tx }
 import server/store
-
-pub type Title = Text
-  where not it.is_blank() and it.char_count() <= 200, "must have 1 to 200 characters"
+import ./work { Estimates, Name, Tree }
 
 // One invitation to bid. `estimator` is the id of the member who runs it.
-pub data Job { estimator: Text, title: Title, closes_at: Moment }
+pub data Job {
+  estimator: Text,
+  title: Name,
+  closes_at: Moment,
+  tree: Tree,
+  estimates: Private<Estimates>,
+}
 
 pub data JobIndexes { estimator: store.Index<Text> }
 

@@ -1,9 +1,19 @@
 // These tests break each rule in `State.rules` on purpose. The routes never do, so nothing else
 // would notice if a rule were weakened or removed.
+import ./samples
 
 const deadline = Moment.epoch() + 1h
 
-fn job_of(estimator: Str) -> Job { Job { estimator, title: "Kitchen", closes_at: deadline } }
+fn job_of(estimator: Str) -> Job {
+  (tree, estimates) = samples.kitchen()
+  Job {
+    estimator,
+    title: "Kitchen",
+    closes_at: deadline,
+    tree,
+    estimates: Private(estimator, estimates),
+  }
+}
 
 // The shop has one job, "j".
 fn open_state() -> State {

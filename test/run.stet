@@ -10,6 +10,9 @@ data Login is Json { name: Text, password: Text }
 data Joined is Json { token: Text }
 data Job is Json { id: Text }
 
+const new_job =
+  `{"title":"T","closes_at":"9999-01-01T00:00:00Z","tasks":[{"key":"a","name":"A","estimate":1}]}`
+
 // Starts the server, and waits until it says that it's ready.
 fn start() -> exec.Child {
   program = settings.program("PROGRAM") else panic("PROGRAM isn't set")
@@ -25,11 +28,12 @@ fn main() {
   login = Login { name: "ann", password: "a long password" }
   token = api.post_json<Joined>("/join", json.encode(login)).token
   api.auth = web.bearer_from_secret(copy token, url)
-  _ = exec.stop(server, :kill, 0s)
+  job = api.post_json<Job>("/jobs", new_job)
 
-  // The session is really on the disk.
+  // The job is really on the disk.
+  _ = exec.stop(server, :kill, 0s)
   server = start()
-  _ = api.post_json<Job>("/jobs", `{"title":"Kitchen","closes_at":"9999-01-01T00:00:00Z"}`)
+  _ = api.get("/jobs/{job.id}")
 
   // On Windows, :term is a kill.
   stopped = exec.stop(server, :term, 10s)
