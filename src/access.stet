@@ -17,6 +17,14 @@ pub fn own_job(state: State, member: Str, id: Str) -> OwnJob {
   OwnJob { id, job }
 }
 
+// A job that the member wasn't invited to gets 404 too.
+pub fn invited_job(state: State, member: Str, id: Str) -> Job {
+  claim if succeeds { state.invitations.row((id, member)) is not none }
+
+  if not state.invitations.has((id, member)) { fail error.not_found() }
+  state.jobs.get(id) else panic("an invitation has a job")
+}
+
 // Reads a row that the caller saved.
 pub fn read_own<T: Copy + Owned>(caller: SignedIn<Text>, stored: Private<T>) -> T {
   claim stored.owner == caller.id

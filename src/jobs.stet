@@ -6,13 +6,14 @@ import server/private_rows { Private }
 import server/verbs { Verbs }
 import ./access
 import ./paging { Wanted }
-import ./state { database, Job }
+import ./state { database, Invitation, Job }
 import ./work { Name, NewTask, TaskView }
 
 pub fn add_routes(edit router: http.Router<Text>) {
   router.with(http.Options { max_body: 1 << 20 }, group => group.write("POST /jobs", create))
   router.read("GET /jobs", list)
   router.read("GET /jobs/:id", show)
+  router.write("POST /jobs/:id/bidders", invite)
 }
 
 // What the estimator and the bidders may all know of a job.
@@ -51,7 +52,8 @@ fn list(caller: SignedIn<Text>, request: Request, wanted: Wanted) -> Summaries {
   })
 }
 
-data JobView is Json { job: Summary, tasks: List<TaskView> }
+data JobView is Json { job: Summary, tasks: List<TaskView>, bidders: List<BidderView> }
+data BidderView is Json { name: Text }
 
 fn show(caller: SignedIn<Text>, request: Request, id: Str) -> JobView {
   database.read(request, state => {
@@ -61,6 +63,25 @@ fn show(caller: SignedIn<Text>, request: Request, id: Str) -> JobView {
       TaskView { ..job.tree.tasks[at].view(), estimate: estimates.prices[at] }
     })
 
-    JobView { job: summary(id, job), tasks }
+    bidders = state.invitations.all()
+      .under(id)
+      .values()
+      .map(invitation => { BidderView { name: invitation.bidder_name } })
+
+    JobView { job: summary(id, job), tasks, bidders: bidders.sorted_by(bidder => bidder.name[..]) }
+  })
+}
+
+data NewBidder is Json { name: Name }
+
+// Inviting someone again changes nothing.
+fn invite(caller: SignedIn<Text>, request: Request, id: Str, new: NewBidder) -> Response {
+  database.write(request, caller, (state, tx) => {
+    access.own_job(state, tx.user_id, id).job.check_open(tx.now)
+    bidder = tx.members.by_name(new.name)
+      else fail error.bad_request("nobody has signed up with that name", code: "unknown_member")
+    error.check(bidder.id != tx.user_id, "you can't bid on your own job", code: "own_job")
+    state.invitations.put((id, bidder.id), Invitation { bidder_name: bidder.name })
+    http.empty(204)
   })
 }

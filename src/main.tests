@@ -3,7 +3,7 @@
 import json
 import server/access_test { Customer }
 import server/request_search
-import server/scenarios { Reply, TestClient, anonymous, as_user, kill, start }
+import server/scenarios { Reply, TestClient, anonymous, as_user, hour, kill, start, wait }
 import ./samples
 
 fn with_server(scenario: fn()) { scenarios.run(main, scenario) }
@@ -28,6 +28,17 @@ fn post_job(
 ) -> Reply {
   terms = json.object().put("title", title).put("closes_at", closes_at)
   shop.post("/jobs", terms.put("tasks", raw(samples.kitchen_json)).finish())
+}
+
+fn invite(shop: TestClient, id: Str, name: Str) -> Reply {
+  shop.post("/jobs/{id}/bidders", json.object().put("name", name).finish())
+}
+
+// Signs up a subcontractor, and invites them.
+fn invited(shop: TestClient, id: Str, name: Str) -> TestClient {
+  bidder = sign_up(name)
+  expect invite(shop, id, name).status() == 204
+  bidder
 }
 
 test "a job is saved once for each idempotency key, even across a crash" with scenarios {
@@ -82,16 +93,50 @@ test "an amount is in whole cents, and from 0 to a billion" with scenarios {
   })
 }
 
+test "an invited bidder sees the tasks without their estimates, and nobody else does"
+    with scenarios {
+  with_server(() => {
+    shop = sign_up("shop")
+    id = post_job(shop).text_at("id")
+    (ann, bo) = (invited(shop, id, "ann"), sign_up("bo"))
+    expect ann.get("/invitations").text_at("jobs.0.id") == id
+    expect ann.get("/invitations/{id}").json_at("tasks.1")
+      == `{"key":"slab","name":"Slab","parent":"tops"}`
+    expect ann.get("/jobs/{id}").status() == 404
+    expect invite(ann, id, "bo").status() == 404
+    expect bo.get("/invitations").int_at("jobs.size") == 0
+    expect bo.get("/invitations/{id}").status() == 404
+  })
+}
+
+test "an invitation is for another member, once, and before the deadline" with scenarios {
+  with_server(() => {
+    shop = sign_up("shop")
+    id = post_job(shop).text_at("id")
+    _ = invited(shop, id, "ann")
+    expect invite(shop, id, "ANN").status() == 204
+    expect shop.get("/jobs/{id}").int_at("bidders.size") == 1
+    expect invite(shop, id, "nobody").text_at("error") == "unknown_member"
+    expect invite(shop, id, "shop").text_at("error") == "own_job"
+    wait(hour)
+    expect invite(shop, id, "ann").text_at("error") == "bidding_over"
+  })
+}
+
 // The next two tests find each route by themselves, starting from the requests that are sent here.
 fn set_up_customer(name: Str) -> Customer {
   (shop, spare) = (sign_up(name), log_in(name))
-  _ = post_job(shop, "{name}'s kitchen")
-  Customer { people: [shop], leavers: [(spare, spare.new_request("POST", "/logout", ""))] }
+  id = post_job(shop, "{name}'s kitchen").text_at("id")
+  bidder = invited(shop, id, "{name}-stone")
+  for path in ["/invitations", "/invitations/{id}"] { _ = bidder.get(path) }
+  Customer { people: [shop, bidder], leavers: [(spare, spare.new_request("POST", "/logout", ""))] }
 }
 
 test "each route keeps shops apart" with scenarios {
   set_time_limit(5m)
-  access_test.run(with_server, set_up_customer)
+
+  // A subcontractor works for many shops, so any of them may invite one by name.
+  access_test.run(with_server, set_up_customer, [:shared_input("POST /jobs/:id/bidders", "name")])
 }
 
 test "no sequence of requests breaks a rule" (seed: request_search.Seed) with scenarios {

@@ -1,4 +1,5 @@
 // The stored data, and the rules that every change to it has to pass.
+import error
 import server/private_rows { Private }
 import server/saved_state { Tx }
 import server/store
@@ -13,31 +14,66 @@ pub data Job {
   estimates: Private<Estimates>,
 }
 
+// Fails with a 409 once it's too late to bid.
+pub fn Job.check_open(self, now: Moment) {
+  if now >= @closes_at { fail error.conflict("bidding is over", code: "bidding_over") }
+}
+
 pub data JobIndexes { estimator: store.Index<Text> }
 
 pub JobIndexes is store.Indexes<Text, Job> {
   fn add_keys(edit self, _id: Text, job: Job) { @estimator.add(job.estimator) }
 }
 
-pub type State { pub jobs: store.Table<Text, Job, store.InMemory, JobIndexes> = store.Table() }
+pub data Invitation { bidder_name: Text }
+pub data InvitationIndexes { bidder: store.Index<Text> }
+
+pub InvitationIndexes is store.Indexes<(Text, Text), Invitation> {
+  fn add_keys(edit self, key: (Text, Text), _invitation: Invitation) { @bidder.add(key.1) }
+}
+
+pub type State {
+  pub jobs: store.Table<Text, Job, store.InMemory, JobIndexes> = store.Table(),
+
+  // By job and bidder.
+  pub invitations: store.Table<(Text, Text), Invitation, store.InMemory, InvitationIndexes> =
+    store.Table(),
+}
+
 pub State is store.Tables
 
 pub const database = saved_state.Database<State>.new()
 
 const max_jobs = 1_000
+const max_bidders = 100
 
 pub State is saved_state.Stored {
   keeps_members = true
 
   fn rules(before: State, after: State, edit tx: Tx) {
     // A new table won't compile until it's listed here.
-    State { jobs } = after
+    State { jobs, invitations } = after
 
     only_own_jobs = jobs.all_changes(before.jobs, (_, old_job, new_job) => {
       is_run_by(old_job, tx.user_id) and is_run_by(new_job, tx.user_id)
     })
 
     tx.guard_rule("only its estimator changes a job", only_own_jobs)
+
+    only_own_invitations = invitations.all_changes(before.invitations, ((id, _), _, _) => {
+      before.jobs.get(id) is some(job) and job.estimator == tx.user_id
+    })
+
+    tx.guard_rule("only a job's estimator invites bidders", only_own_invitations)
+
+    tx.guard_rule(
+      "a job has at most 100 bidders",
+      invitations.all_changes(
+        before.invitations,
+        ((id, _), _, _) => invitations.count_under(id) <= max_bidders,
+      ),
+      message: "This job has too many bidders.",
+    )
 
     tx.guard_rule(
       "a member has at most 1,000 jobs",

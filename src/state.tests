@@ -15,11 +15,16 @@ fn job_of(estimator: Str) -> Job {
   }
 }
 
-// The shop has one job, "j".
+// The shop has one job, "j", and has invited Ann.
 fn open_state() -> State {
   var state = State {}
   state.jobs.insert("j", job_of("shop"))
+  invite(edit state, "ann")
   state
+}
+
+fn invite(edit state: State, bidder: Str, job: Str = "j") {
+  state.invitations.put((job, bidder), Invitation { bidder_name: bidder })
 }
 
 // Returns whether the rules let `member` make this edit.
@@ -40,6 +45,17 @@ test "only its estimator changes a job" {
   expect not is_allowed("ann", state => state.jobs.remove("j"))
   expect not is_allowed("ann", state => state.jobs.put("j", job_of("ann")))
   expect not is_allowed("ann", state => state.jobs.put("k", job_of("shop")))
+}
+
+test "only a job's estimator invites bidders" {
+  expect is_allowed("shop", state => invite(edit state, "bo"))
+  expect not is_allowed("bo", state => invite(edit state, "bo"))
+  expect not is_allowed("shop", state => invite(edit state, "bo", job: "missing"))
+}
+
+test "a job has at most 100 bidders" {
+  expect is_allowed("shop", state => for i in 1..100 { invite(edit state, "{i}") })
+  expect not is_allowed("shop", state => for i in 0..100 { invite(edit state, "{i}") })
 }
 
 test "a member has at most 1,000 jobs" {
