@@ -1,5 +1,6 @@
 // The kitchen that most tests are about.
 import json
+import ./bid as bids { Bid }
 import ./work { Estimates, NewTask, Tree }
 
 pub const kitchen_json = """
@@ -15,4 +16,8 @@ pub const kitchen_json = """
   ]
   """
 
-pub fn kitchen() -> (Tree, Estimates) { work.flatten(json.decode<List<NewTask>>(kitchen_json)) }
+pub fn kitchen() -> (Tree, Estimates) {
+  work.flatten(json.decode<List<NewTask>>(kitchen_json)) catch _ { panic("the kitchen is valid") }
+}
+
+pub fn bid(text: Str) -> Bid { json.try_decode<Bid>(text) else panic("it isn't a bid") }

@@ -24,6 +24,17 @@ pub data Task { key: TaskKey, name: Name, parent: TaskKey?, end: Size }
 pub data Tree { tasks: List<Task> }
   where tasks.size <= max_tasks, every at in 0..tasks.size { at < tasks[at].end <= tasks.size }
 
+// `inner` is the task `outer`, or is somewhere under it.
+pub spec fn Tree.is_within(self, inner: Int, outer: Int) -> Bool {
+  0 <= outer < @tasks.size and outer <= inner < @tasks[outer].end
+}
+
+pub fn Tree.positions(self) -> Map<Text, Size> {
+  var positions = Map<Text, Size>()
+  for at, task in @tasks { positions[task.key] = at }
+  positions
+}
+
 // The shop's estimate for the task at each position. Every leaf has one, and no parent does.
 pub data Estimates { prices: List<Price?> }
 

@@ -1,0 +1,70 @@
+// A bid as its bidder writes it, and the checks that make it mean just one thing.
+import error
+import json { Json }
+import ./money { Price }
+import ./scope { Offer, Term }
+import ./work { bad_task, Name, TaskKey, Tree }
+
+const max_extras = 100
+
+// A task that the lump sum includes. `price` is how much of the lump sum is for it.
+pub data Inclusion is Json { task: TaskKey, price: Price? = none }
+
+// Something that the shop may buy on top of the lump sum. It needn't be one of the job's tasks.
+pub data Extra is Json { name: Name, price: Price, task: TaskKey? = none }
+
+pub data Bid is Json {
+  lump_sum: Price,
+  includes: List<Inclusion> = [],
+  excludes: List<TaskKey> = [],
+  extras: List<Extra> = [],
+}
+
+// Fails with a 400 if the bid doesn't fit the job or contradicts itself.
+pub fn Bid.check(self, tree: Tree) {
+  error.check(
+    @extras.size <= max_extras,
+    "a bid has at most {max_extras} extras",
+    "too_many_extras",
+  )
+  names = Set.of(@extras.map(extra => extra.name))
+  error.check(names.size == @extras.size, "two extras have the same name", "duplicate_extra")
+
+  terms = @terms(tree)
+  for at, task in tree.tasks {
+    if terms[at] is :included(some(price)) and price > @lump_sum {
+      fail bad_task(task.key, "is itemized at more than the lump sum", "item_over_lump_sum")
+    }
+
+    if terms[at] is :extra(_) and terms[at + 1..task.end].any(term => term is not :unmentioned) {
+      fail bad_task(task.key, "is an extra, so its subtasks can't be named", "divided_extra")
+    }
+  }
+}
+
+// This is for a bid that has passed `check`.
+pub fn Bid.offer(self, tree: Tree) -> Offer {
+  terms = @terms(tree) catch _ { panic("a saved bid fits its job") }
+  Offer { lump_sum: @lump_sum, terms }
+}
+
+fn Bid.terms(self, tree: Tree) -> List<Term> {
+  positions = tree.positions()
+  var terms = List.filled(tree.tasks.size, Term.unmentioned)
+  for item in @includes {
+    mention(edit terms, positions, item.task, :included(item.price))
+  }
+
+  for key in @excludes { mention(edit terms, positions, key, :excluded) }
+  for extra in @extras {
+    if extra.task is some(key) { mention(edit terms, positions, key, :extra(extra.price)) }
+  }
+
+  terms
+}
+
+fn mention(edit terms: List<Term>, positions: Map<Text, Size>, key: Str, term: Term) {
+  at = positions.get(key) else fail bad_task(key, "isn't one of the job's tasks", "unknown_task")
+  if terms[at] is not :unmentioned { fail bad_task(key, "is named twice", "named_twice") }
+  terms[at] = term
+}

@@ -1,0 +1,62 @@
+import ./samples
+
+fn refusal(bid_json: Str) -> Text? {
+  samples.bid(bid_json).check(samples.kitchen().0) catch e {
+    return "{e.client_code()} {error.field_of(e)}".trim()
+  }
+
+  none
+}
+
+fn terms_in_force(bid_json: Str) -> List<Term> {
+  (tree, _) = samples.kitchen()
+  scope.terms_in_force(tree, samples.bid(bid_json).offer(tree).terms)
+}
+
+test "bidding on a trade mentions none of it" {
+  expect terms_in_force(`{"lump_sum":1}`).all(term => term is :unmentioned)
+}
+
+test "the nearest word about a task is the one that holds" {
+  terms = terms_in_force(
+    `{"lump_sum":9,"includes":[{"task":"sink"},{"task":"tops"}],"excludes":["cutouts"]}`
+  )
+  [_, slab, _, sink, cooktop, _, hang, _] = terms else panic("the kitchen has eight tasks")
+  expect slab is :included(_) and sink is :included(_)
+  expect cooktop is :excluded and hang is :unmentioned
+}
+
+test "including a child says nothing of its sibling" {
+  expect terms_in_force(`{"lump_sum":9,"includes":[{"task":"sink"}]}`)[4] is :unmentioned
+}
+
+test "a bid names only the job's tasks, each at most once" {
+  expect refusal(`{"lump_sum":9,"excludes":["roof"]}`) == "unknown_task roof"
+  expect refusal(`{"lump_sum":9,"includes":[{"task":"sink"}],"excludes":["sink"]}`)
+    == "named_twice sink"
+  expect refusal(
+    `{"lump_sum":9,"excludes":["sink"],"extras":[{"name":"S","price":1,"task":"sink"}]}`
+  ) == "named_twice sink"
+}
+
+test "an itemized figure is no more than the lump sum, though several may add up to more" {
+  expect refusal(`{"lump_sum":9,"includes":[{"task":"sink","price":9.01}]}`)
+    == "item_over_lump_sum sink"
+  expect refusal(`{"lump_sum":9,"includes":[{"task":"sink","price":9},{"task":"slab","price":9}]}`)
+    is none
+}
+
+test "an extra covers the whole of its task" {
+  expect refusal(
+    `{"lump_sum":9,"excludes":["sink"],"extras":[{"name":"C","price":1,"task":"cutouts"}]}`
+  ) == "divided_extra cutouts"
+}
+
+test "a bid has up to 100 extras, with different names" {
+  (tree, _) = samples.kitchen()
+  extras = List.filled_by(101, i => Extra { name: "Extra {i}", price: 1 })
+  Bid { lump_sum: 9, extras: extras[..100] }.check(tree)
+  expect refusal(json.encode(Bid { lump_sum: 9, extras })) == "too_many_extras"
+  expect refusal(json.encode(Bid { lump_sum: 9, extras: [extras[0], extras[0]] }))
+    == "duplicate_extra"
+}

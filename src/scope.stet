@@ -1,0 +1,56 @@
+// What a bid covers. A word about a task holds for all that's under it, unless the bid says
+// otherwise of a task that's nearer.
+import ./money { Price }
+import ./work { Tree }
+
+// What a bid says of one task. An included task may have an itemized figure, which is part of the
+// lump sum. An extra's price is on top of it.
+pub type Term = included(Price?) | excluded | extra(Price) | unmentioned
+
+// A bid, with its term for the task at each position in the job's Tree.
+pub data Offer { lump_sum: Price, terms: List<Term> }
+
+// The bid names this task, or one above it.
+pub spec fn is_mentioned(tree: Tree, terms: [Term], task: Int) -> Bool {
+  any named in 0..terms.size {
+    tree.is_within(task, named) and terms[named] is not :unmentioned
+  }
+}
+
+// The bid includes this task or one above it, and doesn't take that back further down.
+pub spec fn is_included(tree: Tree, terms: [Term], task: Int) -> Bool {
+  any named in 0..terms.size {
+    tree.is_within(task, named)
+      and terms[named] is :included(_)
+      and every nearer in named + 1..terms.size {
+        if tree.is_within(task, nearer) { terms[nearer] is :unmentioned }
+      }
+  }
+}
+
+// Returns the term that holds for each task, whether it's the task's own or comes from above.
+pub fn terms_in_force(tree: Tree, terms: [Term]) -> List<Term> {
+  require terms.size == tree.tasks.size
+  claim result.size == terms.size
+  claim every task in 0..terms.size {
+    (result[task] is :included(_)) == is_included(tree, terms, task)
+  }
+
+  claim every task in 0..terms.size {
+    (result[task] is :unmentioned) == not is_mentioned(tree, terms, task)
+  }
+
+  List.filled_by(terms.size, task => term_in_force(tree, terms, task))
+}
+
+fn term_in_force(tree: Tree, terms: [Term], task: Size) -> Term {
+  require task < terms.size == tree.tasks.size
+  claim (result is :included(_)) == is_included(tree, terms, task)
+  claim (result is :unmentioned) == not is_mentioned(tree, terms, task)
+
+  for named in reverse 0..task + 1 {
+    if task < tree.tasks[named].end and terms[named] is not :unmentioned { return terms[named] }
+  }
+
+  :unmentioned
+}
