@@ -53,7 +53,9 @@ fn list(caller: SignedIn<Text>, request: Request, wanted: Wanted) -> Summaries {
 }
 
 data JobView is Json { job: Summary, tasks: List<TaskView>, bidders: List<BidderView> }
-data BidderView is Json { name: Text }
+
+// Before closing, the estimator learns only which trades a bidder has bid on.
+data BidderView is Json { name: Text, trades: List<Text> }
 
 fn show(caller: SignedIn<Text>, request: Request, id: Str) -> JobView {
   database.read(request, state => {
@@ -63,10 +65,13 @@ fn show(caller: SignedIn<Text>, request: Request, id: Str) -> JobView {
       TaskView { ..job.tree.tasks[at].view(), estimate: estimates.prices[at] }
     })
 
-    bidders = state.invitations.all()
-      .under(id)
-      .values()
-      .map(invitation => { BidderView { name: invitation.bidder_name } })
+    trades = job.tree.trade_keys()
+    var bidders = List<BidderView>()
+    for row in state.invitations.all().under(id) {
+      (_, bidder) = row.key()
+      bid_on = trades.filter(trade => state.bids.has((id, trade, bidder)))
+      bidders.push(BidderView { name: row.value().bidder_name, trades: bid_on })
+    }
 
     JobView { job: summary(id, job), tasks, bidders: bidders.sorted_by(bidder => bidder.name[..]) }
   })

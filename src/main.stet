@@ -16,7 +16,7 @@ import ./bidding
 import ./jobs
 import ./state { database }
 
-// Estimates are stored as private rows, and this is the only way to read one.
+// Estimates and bids are stored as private rows, and this is the only way to read one.
 claim never uses private_rows.read_as except [access.read_own]
 
 fn add_routes(edit router: http.Router<Text>) {

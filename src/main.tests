@@ -1,9 +1,11 @@
 // These tests run the real server on a simulated network, disk and clock. Each starts just after
 // 09:00 on 2027-03-01.
 import json
+import tasks
 import server/access_test { Customer }
 import server/request_search
 import server/scenarios { Reply, TestClient, anonymous, as_user, hour, kill, start, wait }
+import server/two_worlds
 import ./samples
 
 fn with_server(scenario: fn()) { scenarios.run(main, scenario) }
@@ -40,6 +42,13 @@ fn invited(shop: TestClient, id: Str, name: Str) -> TestClient {
   expect invite(shop, id, name).status() == 204
   bidder
 }
+
+fn seal(bidder: TestClient, id: Str, bid: Str, trade: Str = "tops") -> Reply {
+  bidder.put("/invitations/{id}/bids/{trade}", bid)
+}
+
+const whole_bid = `{"lump_sum":3500,"includes":[{"task":"tops"},{"task":"sink","price":180}]}`
+const slab_bid = `{"lump_sum":3200,"includes":[{"task":"slab"}],"excludes":["sink"]}`
 
 test "a job is saved once for each idempotency key, even across a crash" with scenarios {
   with_server(() => {
@@ -123,12 +132,82 @@ test "an invitation is for another member, once, and before the deadline" with s
   })
 }
 
+test "a bidder is told what's unmentioned, and may replace or withdraw a bid until the deadline"
+    with scenarios {
+  with_server(() => {
+    shop = sign_up("shop")
+    id = post_job(shop).text_at("id")
+    ann = invited(shop, id, "ann")
+    path = "/invitations/{id}/bids/tops"
+    expect seal(ann, id, slab_bid).json_at("unmentioned") == `["cooktop"]`
+    expect ann.delete(path).status() == 204
+    expect ann.get(path).status() == 404 and ann.delete(path).status() == 404
+    for bid in [slab_bid, whole_bid] { expect seal(ann, id, bid).status() == 200 }
+    expect shop.get("/jobs/{id}").json_at("bidders") == `[{"name":"ann","trades":["tops"]}]`
+
+    wait(hour)
+    expect seal(ann, id, slab_bid).text_at("error") == "bidding_over"
+    expect ann.delete(path).text_at("error") == "bidding_over"
+    expect ann.get(path).json_at("bid.lump_sum") == "3500.00"
+  })
+}
+
+test "a bid needs an invitation, a trade and the job's own tasks" with scenarios {
+  with_server(() => {
+    shop = sign_up("shop")
+    id = post_job(shop).text_at("id")
+    ann = invited(shop, id, "ann")
+    expect seal(sign_up("bo"), id, slab_bid).status() == 404
+    expect seal(shop, id, slab_bid).status() == 404
+    expect seal(ann, id, slab_bid, trade: "slab").status() == 404
+    expect seal(ann, id, `{"lump_sum":1,"excludes":["roof"]}`).text_at("field") == "roof"
+
+    // A misspelled list mustn't be taken for an empty one.
+    expect seal(ann, id, `{"lump_sum":1,"exclude":["sink"]}`).status() == 400
+  })
+}
+
+test "whatever fails while several bid at once, each acknowledged bid is kept" with scenarios {
+  with_server(() => {
+    shop = sign_up("shop")
+    id = post_job(shop).text_at("id")
+    bidders = [invited(shop, id, "ann"), invited(shop, id, "bo"), invited(shop, id, "cy")]
+    replies = simulate(() => tasks.map_index(3, i => seal(bidders[i], id, "\{\"lump_sum\":{i}}")))
+    for i, reply in replies {
+      if reply.end is :status(200) {
+        expect bidders[i].get("/invitations/{id}/bids/tops").json_at("bid.lump_sum") == "{i}.00"
+      }
+    }
+  })
+}
+
+test "neither the shop nor a rival can tell what's in a sealed bid" with scenarios {
+  two_worlds.run(with_server, worlds => {
+    shop = sign_up("shop")
+    id = post_job(shop).text_at("id")
+    (ann, bo) = (invited(shop, id, "ann"), invited(shop, id, "bo"))
+    _ = seal(bo, id, slab_bid)
+    _ = worlds.secretly_either(
+      owner: ann,
+      outsiders: [shop, bo, anonymous()],
+      () => seal(ann, id, whole_bid),
+      () => seal(ann, id, slab_bid),
+    )
+  })
+}
+
 // The next two tests find each route by themselves, starting from the requests that are sent here.
 fn set_up_customer(name: Str) -> Customer {
   (shop, spare) = (sign_up(name), log_in(name))
   id = post_job(shop, "{name}'s kitchen").text_at("id")
   bidder = invited(shop, id, "{name}-stone")
-  for path in ["/invitations", "/invitations/{id}"] { _ = bidder.get(path) }
+  extra = json.object().put("name", "{name} edge").put("price", 1).put("task", "sink").finish()
+  _ = seal(
+    bidder,
+    id,
+    `{"lump_sum":9,"includes":[{"task":"slab","price":8}],"extras":[` + extra + "]}",
+  )
+  for path in ["", "/{id}", "/{id}/bids/tops"] { _ = bidder.get("/invitations{path}") }
   Customer { people: [shop, bidder], leavers: [(spare, spare.new_request("POST", "/logout", ""))] }
 }
 

@@ -43,6 +43,25 @@ pub fn terms_in_force(tree: Tree, terms: [Term]) -> List<Term> {
   List.filled_by(terms.size, task => term_in_force(tree, terms, task))
 }
 
+// Returns the leaves of a trade that the bid says nothing about.
+pub fn unmentioned_leaves(tree: Tree, trade: Size, terms: [Term]) -> List<Size> {
+  require trade < tree.tasks.size == terms.size
+  claim every task in result { task < terms.size }
+  claim every task in 0..terms.size {
+    result.has(task)
+      == (tree.is_within(task, trade)
+        and tree.is_leaf(task)
+        and not is_mentioned(tree, terms, task))
+  }
+
+  var found = List<Size>()
+  for task in trade..tree.tasks[trade].end {
+    if tree.is_leaf(task) and term_in_force(tree, terms, task) is :unmentioned { found.push(task) }
+  }
+
+  found
+}
+
 fn term_in_force(tree: Tree, terms: [Term], task: Size) -> Term {
   require task < terms.size == tree.tasks.size
   claim (result is :included(_)) == is_included(tree, terms, task)

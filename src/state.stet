@@ -3,6 +3,7 @@ import error
 import server/private_rows { Private }
 import server/saved_state { Tx }
 import server/store
+import ./bid { Bid }
 import ./work { Estimates, Name, Tree }
 
 // One invitation to bid. `estimator` is the id of the member who runs it.
@@ -38,6 +39,9 @@ pub type State {
   // By job and bidder.
   pub invitations: store.Table<(Text, Text), Invitation, store.InMemory, InvitationIndexes> =
     store.Table(),
+
+  // By job, trade and bidder. A bid is its bidder's.
+  pub bids: store.Table<(Text, Text, Text), Private<Bid>> = store.Table(),
 }
 
 pub State is store.Tables
@@ -52,7 +56,7 @@ pub State is saved_state.Stored {
 
   fn rules(before: State, after: State, edit tx: Tx) {
     // A new table won't compile until it's listed here.
-    State { jobs, invitations } = after
+    State { jobs, invitations, bids } = after
 
     only_own_jobs = jobs.all_changes(before.jobs, (_, old_job, new_job) => {
       is_run_by(old_job, tx.user_id) and is_run_by(new_job, tx.user_id)
@@ -65,6 +69,20 @@ pub State is saved_state.Stored {
     })
 
     tx.guard_rule("only a job's estimator invites bidders", only_own_invitations)
+
+    only_own_bids = bids.all_changes(before.bids, ((id, _, bidder), _, new_bid) => {
+      bidder == tx.user_id
+        and invitations.has((id, bidder))
+        and (new_bid is not some(saved) or saved.owner == bidder)
+    })
+
+    tx.guard_rule("only its invited bidder changes a bid", only_own_bids)
+
+    bids_in_time = bids.all_changes(before.bids, ((id, _, _), _, _) => {
+      before.jobs.get(id) is some(job) and tx.now < job.closes_at
+    })
+
+    tx.guard_rule("no bid changes from the deadline on", bids_in_time)
 
     tx.guard_rule(
       "a job has at most 100 bidders",

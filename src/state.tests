@@ -27,6 +27,18 @@ fn invite(edit state: State, bidder: Str, job: Str = "j") {
   state.invitations.put((job, bidder), Invitation { bidder_name: bidder })
 }
 
+fn seal(edit state: State, bidder: Str, owner: Str) {
+  state.bids.put(("j", "tops", bidder), Private(owner, Bid { lump_sum: 100 }))
+}
+
+fn state_with_bid() -> State {
+  var state = open_state()
+  seal(edit state, "ann", "ann")
+  state
+}
+
+fn remove_bid(edit state: State) { state.bids.remove(("j", "tops", "ann")) }
+
 // Returns whether the rules let `member` make this edit.
 fn is_allowed(
   member: Str,
@@ -51,6 +63,20 @@ test "only a job's estimator invites bidders" {
   expect is_allowed("shop", state => invite(edit state, "bo"))
   expect not is_allowed("bo", state => invite(edit state, "bo"))
   expect not is_allowed("shop", state => invite(edit state, "bo", job: "missing"))
+}
+
+test "only its invited bidder changes a bid" {
+  expect is_allowed("ann", state => seal(edit state, "ann", "ann"))
+  expect not is_allowed("ann", state => seal(edit state, "ann", owner: "shop"))
+  expect not is_allowed("shop", state => seal(edit state, "ann", "ann"))
+  expect not is_allowed("bo", state => seal(edit state, "bo", "bo"))
+  expect not is_allowed("shop", remove_bid, state_with_bid())
+}
+
+test "no bid changes from the deadline on" {
+  expect is_allowed("ann", remove_bid, state_with_bid(), now: deadline - 1ms)
+  expect not is_allowed("ann", remove_bid, state_with_bid(), now: deadline)
+  expect not is_allowed("ann", state => seal(edit state, "ann", "ann"), now: deadline)
 }
 
 test "a job has at most 100 bidders" {

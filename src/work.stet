@@ -29,6 +29,19 @@ pub spec fn Tree.is_within(self, inner: Int, outer: Int) -> Bool {
   0 <= outer < @tasks.size and outer <= inner < @tasks[outer].end
 }
 
+pub fn Tree.is_leaf(self, task: Size) -> Bool { @tasks[task].end == task + 1 }
+
+pub fn Tree.keys_at(self, positions: [Size]) -> List<Text> { positions.map(at => @tasks[at].key) }
+
+// Returns the position of a task at the top of the tree.
+pub fn Tree.find_trade(self, key: Str) -> Size? {
+  @tasks.find_where(task => task.key == key and task.parent is none)
+}
+
+pub fn Tree.trade_keys(self) -> List<TaskKey> {
+  @tasks.filter(task => task.parent is none).map(task => task.key)
+}
+
 pub fn Tree.positions(self) -> Map<Text, Size> {
   var positions = Map<Text, Size>()
   for at, task in @tasks { positions[task.key] = at }
