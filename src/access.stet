@@ -1,20 +1,55 @@
 // Who may see what. Handlers find rows through these functions, and don't test the caller
 // themselves.
 import error
+import json { Json }
 import server/http { SignedIn }
 import server/private_rows { Private }
+import ./bid { Bid }
 import ./state { Job, State }
 
-// A job that the caller runs.
-pub check OwnJob { pub id: Text, pub job: Job }
-
 // Someone else's job gets 404, as if it didn't exist.
-pub fn own_job(state: State, member: Str, id: Str) -> OwnJob {
-  claim if succeeds { result.id == id and result.job.estimator == member }
+pub fn own_job(state: State, member: Str, id: Str) -> Job {
+  claim if succeeds { state.jobs.row(id) == result and result.estimator == member }
 
   job = error.found(state.jobs.get(id))
   if job.estimator != member { fail error.not_found() }
-  OwnJob { id, job }
+  job
+}
+
+// A job that the caller runs and has closed, which is what it takes to read others' bids.
+pub check ClosedJob { pub readonly id: Text, pub readonly job: Job } where job.is_closed
+
+pub fn closed_job(state: State, member: Str, id: Str) -> ClosedJob {
+  claim if succeeds {
+    result.id == id
+      and state.jobs.row(id) == result.job
+      and result.job.estimator == member
+      and result.job.is_closed
+  }
+
+  job = own_job(state, member, id)
+  if not job.is_closed {
+    fail error.conflict("the bids are sealed until you close the job", "sealed")
+  }
+
+  ClosedJob { id, job }
+}
+
+pub data OpenedBid is Json { bidder: Text, bid: Bid }
+
+// Returns a trade's bids, in the order of their bidders' names.
+pub fn ClosedJob.open_bids(self, state: State, trade: Str) -> List<OpenedBid> {
+  var opened = List<OpenedBid>()
+  for row in state.bids.all().under((@id, trade)) {
+    (_, _, bidder) = row.key()
+    invitation = state.invitations.get((@id, bidder)) else panic("a bidder was invited")
+    stored = row.value()
+    bid = stored.read(private_rows.read_as(bidder)) else panic("a bid is its bidder's")
+    opened.push(OpenedBid { bidder: invitation.bidder_name, bid })
+  }
+
+  opened.sort_by(each => each.bidder[..])
+  opened
 }
 
 // A job that the member wasn't invited to gets 404 too.

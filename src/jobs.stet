@@ -14,14 +14,15 @@ pub fn add_routes(edit router: http.Router<Text>) {
   router.read("GET /jobs", list)
   router.read("GET /jobs/:id", show)
   router.write("POST /jobs/:id/bidders", invite)
+  router.write("POST /jobs/:id/close", close)
 }
 
 // What the estimator and the bidders may all know of a job.
-pub data Summary is Json { id: Text, title: Text, closes_at: Moment }
+pub data Summary is Json { id: Text, title: Text, closes_at: Moment, is_closed: Bool }
 pub data Summaries is Json { jobs: List<Summary>, next: Text? }
 
 pub fn summary(id: Str, job: Job) -> Summary {
-  Summary { id, title: job.title, closes_at: job.closes_at }
+  Summary { id, title: job.title, closes_at: job.closes_at, is_closed: job.is_closed }
 }
 
 data NewJob is Json { title: Name, closes_at: Moment, tasks: List<NewTask> }
@@ -59,7 +60,7 @@ data BidderView is Json { name: Text, trades: List<Text> }
 
 fn show(caller: SignedIn<Text>, request: Request, id: Str) -> JobView {
   database.read(request, state => {
-    job = access.own_job(state, caller.id, id).job
+    job = access.own_job(state, caller.id, id)
     estimates = access.read_own(caller, job.estimates)
     tasks = List.filled_by(job.tree.tasks.size, at => {
       TaskView { ..job.tree.tasks[at].view(), estimate: estimates.prices[at] }
@@ -82,11 +83,25 @@ data NewBidder is Json { name: Name }
 // Inviting someone again changes nothing.
 fn invite(caller: SignedIn<Text>, request: Request, id: Str, new: NewBidder) -> Response {
   database.write(request, caller, (state, tx) => {
-    access.own_job(state, tx.user_id, id).job.check_open(tx.now)
+    access.own_job(state, tx.user_id, id).check_open(tx.now)
     bidder = tx.members.by_name(new.name)
       else fail error.bad_request("nobody has signed up with that name", code: "unknown_member")
     error.check(bidder.id != tx.user_id, "you can't bid on your own job", code: "own_job")
     state.invitations.put((id, bidder.id), Invitation { bidder_name: bidder.name })
     http.empty(204)
+  })
+}
+
+// Opens the bids to the estimator. Closing a job again changes nothing.
+fn close(caller: SignedIn<Text>, request: Request, id: Str) -> Response {
+  database.write(request, caller, (state, tx) => {
+    var job = access.own_job(state, tx.user_id, id)
+    if not job.is_closed and tx.now < job.closes_at {
+      fail error.conflict("bidding is open until {job.closes_at}", code: "still_open")
+    }
+
+    job.is_closed = true
+    state.jobs.put(id, job)
+    http.json_of(200, summary(id, job))
   })
 }

@@ -14,15 +14,17 @@ import ./access
 import ./accounts
 import ./bidding
 import ./jobs
+import ./results
 import ./state { database }
 
-// Estimates and bids are stored as private rows, and this is the only way to read one.
-claim never uses private_rows.read_as except [access.read_own]
+// Estimates and bids are stored as private rows, and these are the only ways to read one.
+claim never uses private_rows.read_as except [access.read_own, access.ClosedJob.open_bids]
 
 fn add_routes(edit router: http.Router<Text>) {
   accounts.add_routes(edit router)
   jobs.add_routes(edit router)
   bidding.add_routes(edit router)
+  results.add_routes(edit router)
   router.health("/healthz", () => true)
 }
 

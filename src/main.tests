@@ -4,7 +4,9 @@ import json
 import tasks
 import server/access_test { Customer }
 import server/request_search
-import server/scenarios { Reply, TestClient, anonymous, as_user, hour, kill, start, wait }
+import server/scenarios {
+  Reply, TestClient, anonymous, as_user, hour, kill, move_clock, start, wait,
+}
 import server/two_worlds
 import ./samples
 
@@ -46,6 +48,8 @@ fn invited(shop: TestClient, id: Str, name: Str) -> TestClient {
 fn seal(bidder: TestClient, id: Str, bid: Str, trade: Str = "tops") -> Reply {
   bidder.put("/invitations/{id}/bids/{trade}", bid)
 }
+
+fn close(shop: TestClient, id: Str) -> Reply { shop.post("/jobs/{id}/close", "") }
 
 const whole_bid = `{"lump_sum":3500,"includes":[{"task":"tops"},{"task":"sink","price":180}]}`
 const slab_bid = `{"lump_sum":3200,"includes":[{"task":"slab"}],"excludes":["sink"]}`
@@ -182,6 +186,7 @@ test "whatever fails while several bid at once, each acknowledged bid is kept" w
 }
 
 test "neither the shop nor a rival can tell what's in a sealed bid" with scenarios {
+  set_time_limit(5m)
   two_worlds.run(with_server, worlds => {
     shop = sign_up("shop")
     id = post_job(shop).text_at("id")
@@ -193,22 +198,97 @@ test "neither the shop nor a rival can tell what's in a sealed bid" with scenari
       () => seal(ann, id, whole_bid),
       () => seal(ann, id, slab_bid),
     )
+
+    for outsider in [shop, bo] { _ = close(outsider, id) }
+  })
+}
+
+test "bids are opened only to the estimator, who can't close early" with scenarios {
+  with_server(() => {
+    shop = sign_up("shop")
+    id = post_job(shop).text_at("id")
+    ann = invited(shop, id, "ann")
+    _ = seal(ann, id, slab_bid)
+    expect close(shop, id).text_at("error") == "still_open"
+    wait(hour)
+    expect shop.get("/jobs/{id}/bids/tops").text_at("error") == "sealed"
+    expect close(ann, id).status() == 404
+    for _ in 0..2 { expect close(shop, id).json_at("is_closed") == "true" }
+    expect shop.get("/jobs/{id}/bids/tops").json_at("bids.0.bid.excludes") == `["sink"]`
+    expect shop.get("/jobs/{id}/bids/install").int_at("bids.size") == 0
+    expect shop.get("/jobs/{id}/bids/slab").status() == 404
+    expect ann.get("/jobs/{id}/bids/tops").status() == 404
+  })
+}
+
+test "setting the clock back doesn't reopen a closed job" with scenarios {
+  with_server(() => {
+    shop = sign_up("shop")
+    id = post_job(shop).text_at("id")
+    ann = invited(shop, id, "ann")
+    wait(hour)
+    _ = close(shop, id)
+    move_clock(-30m)
+    expect seal(ann, id, slab_bid).text_at("error") == "bidding_over"
+    expect close(shop, id).status() == 200
+  })
+}
+
+test "a bid that races the closing is either opened or refused" with scenarios {
+  with_server(() => {
+    shop = sign_up("shop")
+    ann = sign_up("ann")
+    deadline = Clock.now() + 10s
+    id = post_job(shop, closes_at: "{deadline}").text_at("id")
+    _ = invite(shop, id, "ann")
+    wait(deadline - Clock.now() - each(0ms, 2ms, 20ms))
+    replies = simulate(only: [], () => tasks.map_index(2, i => {
+      if i == 0 { return seal(ann, id, slab_bid) }
+      while close(shop, id).status() == 409 { wait(1ms) }
+      shop.get("/jobs/{id}/bids/tops")
+    }))
+
+    expect (replies[0].status(), replies[1].int_at("bids.size")) is (200, 1) | (409, 0)
+  })
+}
+
+test "a rival learns nothing of a bid after closing either" with scenarios {
+  set_time_limit(5m)
+  two_worlds.run(with_server, worlds => {
+    shop = sign_up("shop")
+    id = post_job(shop).text_at("id")
+    (ann, bo) = (invited(shop, id, "ann"), invited(shop, id, "bo"))
+    _ = seal(bo, id, slab_bid)
+    _ = worlds.secretly(owner: ann, outsiders: [bo, anonymous()], () => seal(ann, id, whole_bid))
+    _ = bo.delete("/invitations/{id}/bids/tops")
+    _ = seal(bo, id, slab_bid)
+    wait(hour)
+    expect close(shop, id).status() == 200
   })
 }
 
 // The next two tests find each route by themselves, starting from the requests that are sent here.
 fn set_up_customer(name: Str) -> Customer {
-  (shop, spare) = (sign_up(name), log_in(name))
-  id = post_job(shop, "{name}'s kitchen").text_at("id")
-  bidder = invited(shop, id, "{name}-stone")
-  extra = json.object().put("name", "{name} edge").put("price", 1).put("task", "sink").finish()
-  _ = seal(
-    bidder,
-    id,
-    `{"lump_sum":9,"includes":[{"task":"slab","price":8}],"extras":[` + extra + "]}",
-  )
-  for path in ["", "/{id}", "/{id}/bids/tops"] { _ = bidder.get("/invitations{path}") }
+  (shop, spare, bidder) = (sign_up(name), log_in(name), sign_up("{name}-stone"))
+  closed = job_with_bid(shop, bidder, Clock.now() + 5s)
+  wait(5s)
+  _ = close(shop, closed)
+  _ = shop.get("/jobs/{closed}/bids/tops")
+
+  open = job_with_bid(shop, bidder, Clock.now() + 24h)
+  _ = seal(bidder, open, slab_bid, trade: "install")
+  _ = bidder.delete("/invitations/{open}/bids/install")
+  for path in ["", "/{open}", "/{open}/bids/tops"] { _ = bidder.get("/invitations{path}") }
   Customer { people: [shop, bidder], leavers: [(spare, spare.new_request("POST", "/logout", ""))] }
+}
+
+fn job_with_bid(shop: TestClient, bidder: TestClient, deadline: Moment) -> Text {
+  id = post_job(shop, "{shop.name}'s kitchen", "{deadline}").text_at("id")
+  _ = invite(shop, id, bidder.name)
+  extra = json.object().put("name", "{shop.name} edge").put("price", 1).put("task", "sink").finish()
+  terms = `"includes":[{"task":"slab","price":8}],"extras":[` + extra + "]"
+  expect seal(bidder, id, "\{\"lump_sum\":9,{terms}}").status() == 200
+  id
 }
 
 test "each route keeps shops apart" with scenarios {

@@ -11,13 +11,19 @@ pub data Job {
   estimator: Text,
   title: Name,
   closes_at: Moment,
+
+  // This is saved, and not worked out from the time, so that a clock that's set back can't reopen
+  // bidding once the estimator has seen the bids.
+  is_closed: Bool = false,
   tree: Tree,
   estimates: Private<Estimates>,
 }
 
 // Fails with a 409 once it's too late to bid.
 pub fn Job.check_open(self, now: Moment) {
-  if now >= @closes_at { fail error.conflict("bidding is over", code: "bidding_over") }
+  if @is_closed or now >= @closes_at {
+    fail error.conflict("bidding is over", code: "bidding_over")
+  }
 }
 
 pub data JobIndexes { estimator: store.Index<Text> }
@@ -64,6 +70,15 @@ pub State is saved_state.Stored {
 
     tx.guard_rule("only its estimator changes a job", only_own_jobs)
 
+    only_closes = jobs.all_changes(before.jobs, (_, old_job, new_job) => match (old_job, new_job) {
+      (none, some(added)) => not added.is_closed
+      (some(was), some(edited)) =>
+        edited == was or (tx.now >= was.closes_at and edited == Job { ..was, is_closed: true })
+      (_, none) => true
+    })
+
+    tx.guard_rule("a job's only edit is closing it, from its deadline on", only_closes)
+
     only_own_invitations = invitations.all_changes(before.invitations, ((id, _), _, _) => {
       before.jobs.get(id) is some(job) and job.estimator == tx.user_id
     })
@@ -79,7 +94,7 @@ pub State is saved_state.Stored {
     tx.guard_rule("only its invited bidder changes a bid", only_own_bids)
 
     bids_in_time = bids.all_changes(before.bids, ((id, _, _), _, _) => {
-      before.jobs.get(id) is some(job) and tx.now < job.closes_at
+      before.jobs.get(id) is some(job) and not job.is_closed and tx.now < job.closes_at
     })
 
     tx.guard_rule("no bid changes from the deadline on", bids_in_time)

@@ -39,6 +39,16 @@ fn state_with_bid() -> State {
 
 fn remove_bid(edit state: State) { state.bids.remove(("j", "tops", "ann")) }
 
+fn close(edit state: State) {
+  _ = state.jobs.update("j", job => { job.is_closed = true })
+}
+
+fn closed_state() -> State {
+  var state = state_with_bid()
+  close(edit state)
+  state
+}
+
 // Returns whether the rules let `member` make this edit.
 fn is_allowed(
   member: Str,
@@ -59,6 +69,24 @@ test "only its estimator changes a job" {
   expect not is_allowed("ann", state => state.jobs.put("k", job_of("shop")))
 }
 
+test "a job's only edit is closing it, from its deadline on" {
+  expect is_allowed("shop", close, now: deadline)
+  expect not is_allowed("shop", close, now: deadline - 1ms)
+  expect not is_allowed(
+    "shop",
+    state => state.jobs.put("j", job_of("shop")),
+    closed_state(),
+    deadline,
+  )
+  expect not is_allowed("shop", state => state.jobs.put("k", Job {
+    ..job_of("shop"),
+    is_closed: true,
+  }))
+
+  sooner = Job { ..job_of("shop"), closes_at: Moment.epoch() }
+  expect not is_allowed("shop", state => state.jobs.put("j", sooner))
+}
+
 test "only a job's estimator invites bidders" {
   expect is_allowed("shop", state => invite(edit state, "bo"))
   expect not is_allowed("bo", state => invite(edit state, "bo"))
@@ -77,6 +105,7 @@ test "no bid changes from the deadline on" {
   expect is_allowed("ann", remove_bid, state_with_bid(), now: deadline - 1ms)
   expect not is_allowed("ann", remove_bid, state_with_bid(), now: deadline)
   expect not is_allowed("ann", state => seal(edit state, "ann", "ann"), now: deadline)
+  expect not is_allowed("ann", remove_bid, closed_state(), now: deadline - 1ms)
 }
 
 test "a job has at most 100 bidders" {
