@@ -1,0 +1,124 @@
+// Makes bids comparable, by adding a price for whatever each leaves out of its trade.
+import ./money { Money, Price }
+import ./scope { is_included, Offer, Term }
+import ./stand_ins { StandIn }
+import ./work { Tree }
+
+// Where an adjustment's amount comes from.
+pub type Basis = own_extra(Price) | stand_in(StandIn)
+
+// A charge for one task, with all that's under it.
+pub data Adjustment { task: Size, basis: Basis }
+
+pub fn Adjustment.amount(self) -> Price {
+  match @basis {
+    :own_extra(price) => price
+    :stand_in(stand_in) => stand_in.amount()
+  }
+}
+
+pub data Leveled { adjustments: List<Adjustment>, adjusted_total: Money }
+
+pub fn level(tree: Tree, trade: Size, offer: Offer, prices: [StandIn?]) -> Leveled {
+  require trade < tree.tasks.size, tree.tasks.size == offer.terms.size == prices.size
+  require every task in 0..prices.size {
+    if tree.is_leaf(task) { prices[task] is not none }
+  }
+
+  claim result.adjusted_total == offer.lump_sum + result.adjustments.sum(each => each.amount())
+
+  // Leaving work out never earns a discount.
+  claim result.adjusted_total >= offer.lump_sum
+
+  // Nothing outside the trade is charged.
+  claim every each in result.adjustments { tree.is_within(each.task, trade) }
+
+  // A parent and its child are never both charged, and nor is one task charged twice.
+  claim every i, outer in result.adjustments {
+    every j, inner in result.adjustments { i == j or not tree.is_within(inner.task, outer.task) }
+  }
+
+  // A leaf is charged once if the bid doesn't include it, and never if it does.
+  claim every leaf in trade..tree.tasks[trade].end {
+    if tree.is_leaf(leaf) {
+      times_charged(tree, result.adjustments, leaf)
+        == if is_included(tree, offer.terms, leaf) { 0 } else { 1 }
+    }
+  }
+
+  in_force = scope.terms_in_force(tree, offer.terms)
+  var adjustments = List<Adjustment>(), task: Size = trade
+  while task < tree.tasks[trade].end {
+    invariant trade <= task <= tree.tasks.size
+    invariant every each in adjustments {
+      tree.is_within(each.task, trade) and tree.tasks[each.task].end <= task
+    }
+
+    invariant every leaf in trade..tree.tasks.size {
+      if tree.is_leaf(leaf) {
+        times_charged(tree, adjustments, leaf)
+          == if leaf >= task or in_force[leaf] is :included(_) { 0 } else { 1 }
+      }
+    }
+
+    if basis_for(tree, task, offer.terms, in_force, prices[task]) is some(basis) {
+      adjustments.push(Adjustment { task, basis })
+      task = tree.tasks[task].end
+    } else {
+      task += 1
+    }
+  }
+
+  adjusted_total = offer.lump_sum + adjustments.sum(each => each.amount())
+  Leveled { adjustments, adjusted_total }
+}
+
+spec fn times_charged(tree: Tree, adjustments: [Adjustment], leaf: Int) -> Int {
+  adjustments.count(each => tree.is_within(leaf, each.task))
+}
+
+// Returns none unless the task can be charged as a whole, and then its subtasks are tried.
+fn basis_for(tree: Tree, task: Size, terms: [Term], in_force: [Term], price: StandIn?) -> Basis? {
+  require task < tree.tasks.size, tree.tasks.size == terms.size == in_force.size
+  claim if result is not none {
+    every inner in task..tree.tasks[task].end {
+      if tree.is_leaf(inner) { in_force[inner] is not :included(_) }
+    }
+  }
+
+  claim if tree.is_leaf(task) and price is not none and in_force[task] is not :included(_) {
+    result is not none
+  }
+
+  end = tree.tasks[task].end
+  for inner in task..end {
+    if tree.is_leaf(inner) and in_force[inner] is :included(_) { return none }
+  }
+
+  if terms[task] is :extra(offered) { return Basis.own_extra(offered) }
+
+  // A stand-in for the whole would pass over the bidder's own price for a part.
+  if terms[task + 1..end].any(term => term is :extra(_)) { return none }
+  Basis.stand_in(try price)
+}
+
+// A bid's place in the ranking. `entry` is its position in the list that was ranked.
+pub data Place { entry: Size, rank: Size }
+
+// Lists the totals from the lowest up. Equal ones share a rank, and stay in the order given.
+pub fn rank(totals: [Money]) -> List<Place> {
+  claim result.size == totals.size
+  claim every place in result {
+    place.entry < totals.size
+      and place.rank == 1 + totals.count(total => total < totals[place.entry])
+  }
+
+  claim every entry in 0..totals.size { result.any(place => place.entry == entry) }
+  claim every i in 1..result.size { result[i - 1].rank <= result[i].rank }
+
+  places = List.filled_by(totals.size, entry => {
+    Place { entry, rank: 1 + totals.count(total => total < totals[entry]) }
+  })
+
+  places.sorted_by(place => place.rank)
+}

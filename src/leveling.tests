@@ -1,0 +1,49 @@
+import ./samples
+
+// Levels the first bid for the countertops, and describes it as "task=amount … total".
+fn leveled(bids: [Str]) -> Text {
+  (tree, estimates) = samples.kitchen()
+  offers = bids.map(text => samples.bid(text).offer(tree))
+  found = level(tree, 0, offers[0], stand_ins.for_each_task(tree, estimates, offers))
+  charges = found.adjustments.map(each => "{tree.tasks[each.task].key}={each.amount()} ")
+  "{charges.join("")}{found.adjusted_total}"
+}
+
+const rival = `{"lump_sum":4000,"includes":[{"task":"tops"},{"task":"cutouts","price":320},{"task":"sink","price":190}]}`
+
+test "a complete bid isn't adjusted" { expect leveled([rival]) == "4000.00" }
+
+test "a bid that mentions nothing is charged for all of its trade, and no other" {
+  expect leveled([`{"lump_sum":0.01}`]) == "slab=3000.00 sink=200.00 cooktop=150.25 3350.26"
+}
+
+test "a parent that's wholly left out is charged in place of its children" {
+  bid = `{"lump_sum":3000,"includes":[{"task":"slab"}],"excludes":["sink"]}`
+  expect leveled([bid, rival]) == "cutouts=320.00 3320.00"
+}
+
+test "a parent that's partly included is charged only for the rest" {
+  bid = `{"lump_sum":3000,"includes":[{"task":"tops"}],"excludes":["sink"]}`
+  expect leveled([bid, rival]) == "sink=190.00 3190.00"
+}
+
+test "including a parent means nothing if each of its children is excluded" {
+  bid = `{"lump_sum":3000,"includes":[{"task":"slab"},{"task":"cutouts","price":5}],"excludes":["sink","cooktop"]}`
+  expect leveled([bid, rival]) == "cutouts=320.00 3320.00"
+}
+
+test "a bidder's own extra comes before any stand-in, even one for its parent" {
+  bid = `{"lump_sum":3000,"includes":[{"task":"slab"}],"extras":[{"name":"S","task":"sink","price":250}]}`
+  expect leveled([bid, rival]) == "sink=250.00 cooktop=150.25 3400.25"
+}
+
+test "other trades' work and unlisted extras don't change the total" {
+  bid = `{"lump_sum":3000,"includes":[{"task":"tops"},{"task":"set-tops","price":500}],"extras":[{"name":"Edge","price":9}]}`
+  expect leveled([bid, rival]) == "3000.00"
+}
+
+test "equal totals share a rank" {
+  expect rank([5, 3, 5, 7, 3.01]).map(place => (place.entry, place.rank))
+    == [(1, 1), (4, 2), (0, 3), (2, 3), (3, 5)]
+  expect rank([]).is_empty()
+}
