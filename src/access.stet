@@ -1,10 +1,9 @@
 // Who may see what. Handlers find rows through these functions, and don't test the caller
 // themselves.
 import error
-import json { Json }
 import server/http { SignedIn }
 import server/private_rows { Private }
-import ./bid { Bid }
+import ./bid { OpenedBid }
 import ./state { Job, State }
 
 // Someone else's job gets 404, as if it didn't exist.
@@ -34,8 +33,6 @@ pub fn closed_job(state: State, member: Str, id: Str) -> ClosedJob {
 
   ClosedJob { id, job }
 }
-
-pub data OpenedBid is Json { bidder: Text, bid: Bid }
 
 // Returns a trade's bids, in the order of their bidders' names.
 pub fn ClosedJob.open_bids(self, state: State, trade: Str) -> List<OpenedBid> {

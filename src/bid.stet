@@ -20,6 +20,9 @@ pub data Bid is Json {
   extras: List<Extra> = [],
 }
 
+// A bid after closing, with its bidder's name.
+pub data OpenedBid is Json { bidder: Text, bid: Bid }
+
 // Fails with a 400 if the bid doesn't fit the job or contradicts itself.
 pub fn Bid.check(self, tree: Tree) {
   error.check(

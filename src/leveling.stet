@@ -114,11 +114,11 @@ pub fn rank(totals: [Money]) -> List<Place> {
   }
 
   claim every entry in 0..totals.size { result.any(place => place.entry == entry) }
-  claim every i in 1..result.size { result[i - 1].rank <= result[i].rank }
+  claim every i in 1..result.size { totals[result[i - 1].entry] <= totals[result[i].entry] }
 
   places = List.filled_by(totals.size, entry => {
     Place { entry, rank: 1 + totals.count(total => total < totals[entry]) }
   })
 
-  places.sorted_by(place => place.rank)
+  places.sorted_by(place => totals[place.entry])
 }

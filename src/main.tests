@@ -267,13 +267,47 @@ test "a rival learns nothing of a bid after closing either" with scenarios {
   })
 }
 
+const setting_bid = `{"lump_sum":3500,"includes":[{"task":"tops"},{"task":"set-tops"}]}`
+
+test "the lowest lump sum loses once its omissions are priced, and a tie shares its rank"
+    with scenarios {
+  with_server(() => {
+    shop = sign_up("shop")
+    id = post_job(shop).text_at("id")
+    for (name, bid) in [("cy", setting_bid), ("bo", slab_bid), ("ann", whole_bid)] {
+      _ = seal(invited(shop, id, name), id, bid)
+    }
+
+    path = "/jobs/{id}/leveling/tops"
+    expect shop.get(path).text_at("error") == "sealed"
+    wait(hour)
+    _ = close(shop, id)
+    sheet = shop.get(path)
+    expect sheet.text_at("bids.0.bidder") == "ann" and sheet.int_at("bids.0.rank") == 1
+    expect sheet.text_at("bids.1.bidder") == "cy" and sheet.int_at("bids.1.rank") == 1
+    expect sheet.json_at("bids.1.beyond_trade") == `["set-tops"]`
+    expect sheet.json_at("bids.2")
+      == `{"rank":3,"bidder":"bo","lump_sum":3200.00,"adjustments":[`
+        + `{"task":"sink","amount":180.00,"source":"rivals",`
+        + `"rivals":{"count":1,"low":180.00,"median":180.00,"high":180.00},"estimate":200.00},`
+        + `{"task":"cooktop","amount":150.25,"source":"estimate","estimate":150.25}],`
+        + `"adjusted_total":3530.25,"unmentioned":["cooktop"],"excluded":["sink"],"beyond_trade":[]}`
+    expect shop.get("/jobs/{id}/leveling/install").json_at("bids") == "[]"
+    expect log_in("ann").get(path).status() == 404
+
+    kill()
+    start([])
+    expect shop.get(path).body == sheet.body
+  })
+}
+
 // The next two tests find each route by themselves, starting from the requests that are sent here.
 fn set_up_customer(name: Str) -> Customer {
   (shop, spare, bidder) = (sign_up(name), log_in(name), sign_up("{name}-stone"))
   closed = job_with_bid(shop, bidder, Clock.now() + 5s)
   wait(5s)
   _ = close(shop, closed)
-  _ = shop.get("/jobs/{closed}/bids/tops")
+  for page in ["bids", "leveling"] { _ = shop.get("/jobs/{closed}/{page}/tops") }
 
   open = job_with_bid(shop, bidder, Clock.now() + 24h)
   _ = seal(bidder, open, slab_bid, trade: "install")

@@ -2,7 +2,7 @@
 // Work is done at the leaves, and a parent stands for all of the leaves under it.
 import error
 import json { Json }
-import ./money { Price }
+import ./money { Money, Price }
 
 pub const max_tasks = 500
 const max_trades = 20
@@ -50,6 +50,11 @@ pub fn Tree.positions(self) -> Map<Text, Size> {
 
 // The shop's estimate for the task at each position. Every leaf has one, and no parent does.
 pub data Estimates { prices: List<Price?> }
+
+// The estimate for a task, which for a parent is the sum of its leaves'.
+pub fn Estimates.total(self, tree: Tree, task: Size) -> Money {
+  @prices[task..tree.tasks[task].end].filter_map(price => price).sum(price => price)
+}
 
 // A task as the estimator writes it.
 pub data NewTask is Json {
