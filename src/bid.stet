@@ -1,7 +1,8 @@
 // A bid as its bidder writes it, and the checks that make it mean just one thing.
 import error
 import json { Json }
-import ./money { Price }
+import ./coverage { Purchase }
+import ./money { Money, Price }
 import ./scope { Offer, Term }
 import ./work { bad_task, Name, TaskKey, Tree }
 
@@ -49,6 +50,23 @@ pub fn Bid.check(self, tree: Tree) {
 pub fn Bid.offer(self, tree: Tree) -> Offer {
   terms = @terms(tree) catch _ { panic("a saved bid fits its job") }
   Offer { lump_sum: @lump_sum, terms }
+}
+
+// Returns what the shop gets if it buys this bid with the named extras, or none unless each name is
+// a different one of the bid's.
+pub fn Bid.purchase(self, tree: Tree, extra_names: [Text]) -> Purchase? {
+  taken = @extras.filter(extra => extra_names.has(extra.name))
+  if taken.size != extra_names.size { return none }
+
+  positions = tree.positions()
+  var terms = @offer(tree).terms, price: Money = @lump_sum
+  for extra in taken {
+    price += extra.price
+    key = extra.task else continue
+    terms[positions.get(key) else panic("a saved bid fits its job")] = :included(extra.price)
+  }
+
+  Purchase { price, terms }
 }
 
 fn Bid.terms(self, tree: Tree) -> List<Term> {

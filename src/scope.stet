@@ -62,7 +62,7 @@ pub fn unmentioned_leaves(tree: Tree, trade: Size, terms: [Term]) -> List<Size> 
   found
 }
 
-fn term_in_force(tree: Tree, terms: [Term], task: Size) -> Term {
+pub fn term_in_force(tree: Tree, terms: [Term], task: Size) -> Term {
   require task < terms.size == tree.tasks.size
   claim (result is :included(_)) == is_included(tree, terms, task)
   claim (result is :unmentioned) == not is_mentioned(tree, terms, task)
