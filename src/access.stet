@@ -3,7 +3,7 @@
 import error
 import server/http { SignedIn }
 import server/private_rows { Private }
-import ./bid { OpenedBid }
+import ./bid { Bid, OpenedBid }
 import ./state { Job, State }
 
 // Someone else's job gets 404, as if it didn't exist.
@@ -34,18 +34,21 @@ pub fn closed_job(state: State, member: Str, id: Str) -> ClosedJob {
   ClosedJob { id, job }
 }
 
+// `bidder` is a member's id.
+pub fn ClosedJob.open_bid(self, state: State, trade: Str, bidder: Str) -> Bid? {
+  claim if result is not none { state.bids.row((@id, trade, bidder)) is not none }
+
+  stored = try state.bids.get((@id, trade, bidder))
+  stored.read(private_rows.read_as(bidder)) else panic("a bid is its bidder's")
+}
+
 // Returns a trade's bids, in the order of their bidders' names.
 pub fn ClosedJob.open_bids(self, state: State, trade: Str) -> List<OpenedBid> {
   var opened = List<OpenedBid>()
-  for row in state.bids.all().under((@id, trade)) {
-    (_, _, bidder) = row.key()
-    invitation = state.invitations.get((@id, bidder)) else panic("a bidder was invited")
-    stored = row.value()
-    bid = stored.read(private_rows.read_as(bidder)) else panic("a bid is its bidder's")
-    opened.push(OpenedBid { bidder: invitation.bidder_name, bid })
+  for name, bidder in state.bidder_ids(@id) {
+    if @open_bid(state, trade, bidder) is some(bid) { opened.push(OpenedBid { bidder: name, bid }) }
   }
 
-  opened.sort_by(each => each.bidder[..])
   opened
 }
 

@@ -67,14 +67,11 @@ fn show(caller: SignedIn<Text>, request: Request, id: Str) -> JobView {
     })
 
     trades = job.tree.trade_keys()
-    var bidders = List<BidderView>()
-    for row in state.invitations.all().under(id) {
-      (_, bidder) = row.key()
-      bid_on = trades.filter(trade => state.bids.has((id, trade, bidder)))
-      bidders.push(BidderView { name: row.value().bidder_name, trades: bid_on })
-    }
+    bidders = state.bidder_ids(id).map((name, bidder) => {
+      BidderView { name, trades: trades.filter(trade => state.bids.has((id, trade, bidder))) }
+    })
 
-    JobView { job: summary(id, job), tasks, bidders: bidders.sorted_by(bidder => bidder.name[..]) }
+    JobView { job: summary(id, job), tasks, bidders }
   })
 }
 

@@ -18,7 +18,7 @@ import ./results
 import ./state { database }
 
 // Estimates and bids are stored as private rows, and these are the only ways to read one.
-claim never uses private_rows.read_as except [access.read_own, access.ClosedJob.open_bids]
+claim never uses private_rows.read_as except [access.read_own, access.ClosedJob.open_bid]
 
 fn add_routes(edit router: http.Router<Text>) {
   accounts.add_routes(edit router)

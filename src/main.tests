@@ -51,6 +51,10 @@ fn seal(bidder: TestClient, id: Str, bid: Str, trade: Str = "tops") -> Reply {
 
 fn close(shop: TestClient, id: Str) -> Reply { shop.post("/jobs/{id}/close", "") }
 
+fn choose(shop: TestClient, id: Str, picks: [Str]) -> Reply {
+  shop.put("/jobs/{id}/choice", `{"picks":[` + picks.join(",") + "]}")
+}
+
 const whole_bid = `{"lump_sum":3500,"includes":[{"task":"tops"},{"task":"sink","price":180}]}`
 const slab_bid = `{"lump_sum":3200,"includes":[{"task":"slab"}],"excludes":["sink"]}`
 
@@ -199,7 +203,10 @@ test "neither the shop nor a rival can tell what's in a sealed bid" with scenari
       () => seal(ann, id, slab_bid),
     )
 
-    for outsider in [shop, bo] { _ = close(outsider, id) }
+    for outsider in [shop, bo] {
+      _ = close(outsider, id)
+      _ = choose(outsider, id, [`{"bidder":"ann","trade":"tops"}`])
+    }
   })
 }
 
@@ -301,6 +308,66 @@ test "the lowest lump sum loses once its omissions are priced, and a tie shares 
   })
 }
 
+// Ann has bid on the countertops and Bo on the installation, and both would set the countertops.
+fn closed_kitchen(shop: TestClient) -> Text {
+  id = post_job(shop).text_at("id")
+  stone = `{"lump_sum":3200,"includes":[{"task":"slab"},{"task":"set-tops"}],`
+    + `"extras":[{"name":"Sink","task":"sink","price":210.10}]}`
+  _ = seal(invited(shop, id, "ann"), id, stone)
+  _ = seal(
+    invited(shop, id, "bo"),
+    id,
+    `{"lump_sum":2300,"includes":[{"task":"install"}]}`,
+    "install",
+  )
+  expect choose(shop, id, [ann_pick]).text_at("error") == "sealed"
+  wait(hour)
+  _ = close(shop, id)
+  id
+}
+
+const ann_pick = `{"bidder":"ann","trade":"tops","extras":["Sink"]}`
+const bo_pick = `{"bidder":"bo","trade":"install"}`
+
+test "a choice is checked for gaps and overlaps, and is kept" with scenarios {
+  with_server(() => {
+    shop = sign_up("shop")
+    id = closed_kitchen(shop)
+    expect shop.get("/jobs/{id}/choice").status() == 404
+    expect choose(shop, id, []).int_at("gaps.size") == 5
+    report = choose(shop, id, [ann_pick, bo_pick])
+    expect report.json_at("price") == "5710.10"
+    expect report.json_at("gaps") == `[{"task":"cooktop","estimate":150.25}]`
+    expect report.json_at("overlaps")
+      == `[{"task":"set-tops","estimate":600.00,"bids":[`
+        + `{"bidder":"ann","trade":"tops"},{"bidder":"bo","trade":"install"}]}]`
+    expect log_in("ann").get("/jobs/{id}/choice").status() == 404
+
+    kill()
+    start([])
+    expect shop.get("/jobs/{id}/choice").body == report.body
+  })
+}
+
+test "a choice of what wasn't bid is refused, and leaves the earlier one" with scenarios {
+  with_server(() => {
+    shop = sign_up("shop")
+    id = closed_kitchen(shop)
+    earlier = choose(shop, id, [bo_pick]).body
+    for (pick, code) in [
+      (bo_pick, "picked_twice"),
+      (`{"bidder":"ann","trade":"install"}`, "unknown_bid"),
+      (`{"bidder":"cy","trade":"tops"}`, "unknown_bid"),
+      (`{"bidder":"ann","trade":"tops","extras":["Gold"]}`, "unknown_extra"),
+    ] {
+      refusal = choose(shop, id, [bo_pick, pick])
+      expect refusal.text_at("error") == code and refusal.text_at("field") == "picks[1]"
+    }
+
+    expect shop.get("/jobs/{id}/choice").body == earlier
+  })
+}
+
 // The next two tests find each route by themselves, starting from the requests that are sent here.
 fn set_up_customer(name: Str) -> Customer {
   (shop, spare, bidder) = (sign_up(name), log_in(name), sign_up("{name}-stone"))
@@ -308,6 +375,11 @@ fn set_up_customer(name: Str) -> Customer {
   wait(5s)
   _ = close(shop, closed)
   for page in ["bids", "leveling"] { _ = shop.get("/jobs/{closed}/{page}/tops") }
+  pick = json.object()
+    .put("bidder", bidder.name)
+    .put("trade", "tops")
+    .put("extras", ["{name} edge", "Sealer"])
+  expect choose(shop, closed, [pick.finish()]).status() == 200
 
   open = job_with_bid(shop, bidder, Clock.now() + 24h)
   _ = seal(bidder, open, slab_bid, trade: "install")
@@ -320,7 +392,8 @@ fn job_with_bid(shop: TestClient, bidder: TestClient, deadline: Moment) -> Text 
   id = post_job(shop, "{shop.name}'s kitchen", "{deadline}").text_at("id")
   _ = invite(shop, id, bidder.name)
   extra = json.object().put("name", "{shop.name} edge").put("price", 1).put("task", "sink").finish()
-  terms = `"includes":[{"task":"slab","price":8}],"extras":[` + extra + "]"
+  terms =
+    `"includes":[{"task":"slab","price":8}],"extras":[{"name":"Sealer","price":1},` + extra + "]"
   expect seal(bidder, id, "\{\"lump_sum\":9,{terms}}").status() == 200
   id
 }

@@ -4,6 +4,7 @@ import server/private_rows { Private }
 import server/saved_state { Tx }
 import server/store
 import ./bid { Bid }
+import ./choice { Choice }
 import ./work { Estimates, Name, Tree }
 
 // One invitation to bid. `estimator` is the id of the member who runs it.
@@ -48,9 +49,21 @@ pub type State {
 
   // By job, trade and bidder. A bid is its bidder's.
   pub bids: store.Table<(Text, Text, Text), Private<Bid>> = store.Table(),
+
+  // By job. A choice is the estimator's.
+  pub choices: store.Table<Text, Private<Choice>> = store.Table(),
 }
 
 pub State is store.Tables
+
+// Returns the member id of each of a job's bidders by their name, in the order of the names.
+pub fn State.bidder_ids(self, job: Str) -> Map<Text, Text> {
+  pairs = @invitations.all()
+    .under(job)
+    .to_list()
+    .map((((_, bidder), invitation)) => (invitation.bidder_name, bidder))
+  Map.of_pairs(pairs.sorted())
+}
 
 pub const database = saved_state.Database<State>.new()
 
@@ -62,7 +75,7 @@ pub State is saved_state.Stored {
 
   fn rules(before: State, after: State, edit tx: Tx) {
     // A new table won't compile until it's listed here.
-    State { jobs, invitations, bids } = after
+    State { jobs, invitations, bids, choices } = after
 
     only_own_jobs = jobs.all_changes(before.jobs, (_, old_job, new_job) => {
       is_run_by(old_job, tx.user_id) and is_run_by(new_job, tx.user_id)
@@ -98,6 +111,15 @@ pub State is saved_state.Stored {
     })
 
     tx.guard_rule("no bid changes from the deadline on", bids_in_time)
+
+    only_own_choices = choices.all_changes(before.choices, (id, _, new_choice) => {
+      before.jobs.get(id) is some(job)
+        and job.estimator == tx.user_id
+        and job.is_closed
+        and (new_choice is not some(saved) or saved.owner == tx.user_id)
+    })
+
+    tx.guard_rule("only a closed job's estimator chooses its bids", only_own_choices)
 
     tx.guard_rule(
       "a job has at most 100 bidders",

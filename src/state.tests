@@ -108,6 +108,17 @@ test "no bid changes from the deadline on" {
   expect not is_allowed("ann", remove_bid, closed_state(), now: deadline - 1ms)
 }
 
+fn choose(edit state: State, owner: Str) {
+  state.choices.put("j", Private(owner, Choice { picks: [] }))
+}
+
+test "only a closed job's estimator chooses its bids" {
+  expect is_allowed("shop", state => choose(edit state, "shop"), closed_state())
+  expect not is_allowed("shop", state => choose(edit state, "shop"), open_state())
+  expect not is_allowed("shop", state => choose(edit state, "ann"), closed_state())
+  expect not is_allowed("ann", state => choose(edit state, "ann"), closed_state())
+}
+
 test "a job has at most 100 bidders" {
   expect is_allowed("shop", state => for i in 1..100 { invite(edit state, "{i}") })
   expect not is_allowed("shop", state => for i in 0..100 { invite(edit state, "{i}") })
