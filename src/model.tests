@@ -1,0 +1,158 @@
+// Compares the leveling and the check of a choice with a plain version, on generated jobs. The
+// plain version works on the tree and the bids as they were written, in whole cents, and calls none
+// of the real code.
+import sim
+import ./bid { Bid, Extra, Inclusion, OpenedBid }
+import ./choice { Choice, Pick }
+import ./comparison
+import ./money { Money, Price }
+import ./work { NewTask }
+
+fn leaves(task: NewTask) -> List<Text> {
+  if task.tasks.is_empty() { [task.key] } else { task.tasks.flat_map(child => leaves(child)) }
+}
+
+fn descendants(task: NewTask) -> List<Text> {
+  task.tasks.flat_map(child => descendants(child) + [child.key])
+}
+
+fn extra_for(bid: Bid, key: Str) -> Extra? { bid.extras.first_where(extra => extra.task == key) }
+
+type Word = included | excluded | offered | taken | nothing
+
+// Returns the leaves of which the bid's last word on the way down is `wanted`.
+fn leaves_where(
+  wanted: Word,
+  task: NewTask,
+  bid: Bid,
+  taken: [Text] = [],
+  above: Word = :nothing,
+) -> List<Text> {
+  var word = above
+  if bid.includes.any(item => item.task == task.key) { word = :included }
+  if bid.excludes.has(task.key) { word = :excluded }
+  if extra_for(bid, task.key) is some(extra) {
+    word = if taken.has(extra.name) { :taken } else { :offered }
+  }
+
+  if task.tasks.is_empty() and word == wanted { return [task.key] }
+  task.tasks.flat_map(child => leaves_where(wanted, child, bid, taken, word))
+}
+
+fn figure(task: NewTask, rival: Bid) -> Int? {
+  if descendants(task).any(key => rival.excludes.has(key) or extra_for(rival, key) is not none) {
+    return none
+  }
+
+  if extra_for(rival, task.key) is some(extra) { return extra.price.units }
+  item = try rival.includes.first_where(each => each.task == task.key)
+  (try item.price).units
+}
+
+// Returns each charge's task, cents and source.
+fn charges(task: NewTask, bid: Bid, included: [Text], rivals: [Bid]) -> List<(Text, Int, Text)> {
+  if extra_for(bid, task.key) is some(extra) { return [(task.key, extra.price.units, "own_extra")] }
+
+  is_all_missing = not leaves(task).any(key => included.has(key))
+  if is_all_missing and descendants(task).all(key => extra_for(bid, key) is none) {
+    var figures =
+      rivals.filter_map(rival => figure(task, rival)).filter(cents => cents > 0).sorted()
+    while figures.size > 2 { figures = copy figures[1..figures.size - 1] }
+    if not figures.is_empty() {
+      return [(task.key, figures.sum().ceil_div(figures.size), "rivals")]
+    }
+
+    if task.estimate is some(price) { return [(task.key, price.units, "estimate")] }
+  }
+
+  task.tasks.flat_map(child => charges(child, bid, included, rivals))
+}
+
+// Prices are a few cents, so that ties, zeros and half cents are common.
+fn draw_price() -> Price { Money.units(Sim.below(6)) }
+
+fn draw_task(key: Str, levels: Int) -> NewTask {
+  count = if levels == 1 { 0 } else { Sim.below(4) }
+  tasks = List.filled_by(count, i => draw_task("{key}{i}", levels - 1))
+  NewTask { key, name: key, estimate: if count == 0 { draw_price() } else { none }, tasks }
+}
+
+fn draw_terms(edit bid: Bid, task: NewTask) {
+  match Sim.below(8) {
+    0 => bid.includes.insert(0, Inclusion { task: task.key })
+    1 | 2 => bid.includes.push(Inclusion { task: task.key, price: draw_price() })
+    3 => bid.excludes.push(task.key)
+    4 => return bid.extras.push(Extra {
+      name: "extra {task.key}",
+      price: draw_price(),
+      task: task.key,
+    })
+    else => {}
+  }
+
+  for child in task.tasks { draw_terms(edit bid, child) }
+}
+
+fn draw_bid(trades: [NewTask]) -> Bid {
+  var bid = Bid { lump_sum: draw_price() + 0.05, extras: [Extra { name: "unlisted", price: 1 }] }
+  for trade in trades { draw_terms(edit bid, trade) }
+  bid
+}
+
+type BidCount = Int where 0 <= it <= 6
+
+test "leveling agrees with the plain version" (count: BidCount, _seed: u64) {
+  trades = [draw_task("a", 3), draw_task("b", 4), draw_task("c", 2)]
+  bids = List.filled_by(count, i => OpenedBid { bidder: "{i}", bid: draw_bid(trades) })
+  (tree, estimates) = work.flatten(trades)
+  for opened in bids { opened.bid.check(tree) }
+  rows =
+    comparison.compare(tree, estimates, tree.find_trade("b") else panic("it's a trade"), bids).bids
+  expect rows.size == count and rows == rows.sorted_by(row => (row.rank, row.bidder[..]))
+
+  for OpenedBid { bidder, bid } in bids {
+    row = rows.first_where(each => each.bidder == bidder) else panic("the bid is missing")
+    rivals = bids.filter(other => other.bidder != bidder).map(other => other.bid)
+    expected = charges(trades[1], bid, leaves_where(:included, trades[1], bid), rivals)
+    expect row.adjustments.map(each => (each.task, each.amount.units, "{each.source.name}"))
+      == expected
+    expect row.adjusted_total.units == bid.lump_sum.units + expected.sum(charge => charge.1)
+    expect row.rank == 1 + rows.count(other => other.adjusted_total < row.adjusted_total)
+    expect row.unmentioned == leaves_where(:nothing, trades[1], bid)
+    expect row.excluded == leaves_where(:excluded, trades[1], bid)
+    expect row.beyond_trade
+      == leaves_where(:included, trades[0], bid) + leaves_where(:included, trades[2], bid)
+  }
+}
+
+test "the check of a choice agrees with the plain version" (count: BidCount, _seed: u64) {
+  trades = [draw_task("a", 4), draw_task("b", 3)]
+  var bids = Map<Text, Bid>(), picks = List<Pick>(), bought = List<(Text, Text)>(), cents = 0
+  for i in 0..count {
+    bid = draw_bid(trades)
+    extras = bid.extras.filter(_ => Sim.below(2) == 0)
+    taken = extras.map(extra => extra.name)
+    cents += bid.lump_sum.units + extras.sum(extra => extra.price.units)
+    for trade in trades {
+      for key in leaves_where(:included, trade, bid, taken)
+          + leaves_where(:taken, trade, bid, taken) {
+        bought.push((key, "{i}"))
+      }
+    }
+
+    picks.push(Pick { bidder: "{i}", trade: "a", extras: taken })
+    bids["{i}"] = bid
+  }
+
+  (tree, estimates) = work.flatten(trades)
+  report = Choice { picks }.report(tree, estimates, pick => bids.get(pick.bidder))
+  sellers = trades.flat_map(trade => leaves(trade)).map(key => {
+    (key, bought.filter(each => each.0 == key).map(each => each.1))
+  })
+
+  expect report.price.units == cents
+  expect report.gaps.map(gap => gap.task)
+    == sellers.filter(each => each.1.is_empty()).map(each => each.0)
+  expect report.overlaps.map(overlap => (overlap.task, overlap.bids.map(each => each.bidder)))
+    == sellers.filter(each => each.1.size > 1)
+}
