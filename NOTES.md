@@ -20,4 +20,5 @@
 5. The check of a combination reports all work that would be bought twice or never, and no other.
 6. The shop can't see a bid before closing. A bidder never sees a rival's bid or the shop's
    estimates.
-7. Only its bidder changes a bid, and nobody does from the deadline on.
+7. Only its bidder changes a bid, and nobody does from the deadline on. It otherwise goes only if
+   the estimator deletes the whole job.

@@ -15,6 +15,7 @@ pub fn add_routes(edit router: http.Router<Text>) {
   router.read("GET /jobs/:id", show)
   router.write("POST /jobs/:id/bidders", invite)
   router.write("POST /jobs/:id/close", close)
+  router.write("DELETE /jobs/:id", delete)
 }
 
 // What the estimator and the bidders may all know of a job.
@@ -100,5 +101,13 @@ fn close(caller: SignedIn<Text>, request: Request, id: Str) -> Response {
     job.is_closed = true
     state.jobs.put(id, job)
     http.json_of(200, summary(id, job))
+  })
+}
+
+fn delete(caller: SignedIn<Text>, request: Request, id: Str) -> Response {
+  database.write(request, caller, (state, tx) => {
+    _ = access.own_job(state, tx.user_id, id)
+    state.remove_job(id)
+    http.empty(204)
   })
 }

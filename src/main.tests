@@ -368,6 +368,23 @@ test "a choice of what wasn't bid is refused, and leaves the earlier one" with s
   })
 }
 
+test "only its estimator deletes a job, which takes its invitations and bids and no others"
+    with scenarios {
+  with_server(() => {
+    shop = sign_up("shop")
+    id = closed_kitchen(shop)
+    _ = choose(shop, id, [ann_pick])
+    ann = log_in("ann")
+    other = job_with_bid(shop, ann, Clock.now() + 1h)
+    expect ann.delete("/jobs/{id}").status() == 404
+    expect shop.delete("/jobs/{id}").status() == 204
+    expect shop.get("/jobs/{id}").status() == 404
+    expect ann.get("/invitations/{id}/bids/tops").status() == 404
+    expect ann.get("/invitations").int_at("jobs.size") == 1
+    expect ann.get("/invitations/{other}/bids/tops").status() == 200
+  })
+}
+
 // The next two tests find each route by themselves, starting from the requests that are sent here.
 fn set_up_customer(name: Str) -> Customer {
   (shop, spare, bidder) = (sign_up(name), log_in(name), sign_up("{name}-stone"))

@@ -65,6 +65,15 @@ pub fn State.bidder_ids(self, job: Str) -> Map<Text, Text> {
   Map.of_pairs(pairs.sorted())
 }
 
+// This is at most a couple of thousand rows, so it fits in one change.
+pub fn State.remove_job(edit self, id: Str) {
+  State { jobs: _, invitations: _, bids: _, choices: _ } = self  // A new table has to be listed.
+  @jobs.remove(id)
+  _ = @invitations.remove_range(:under(id))
+  _ = @bids.remove_range(:under(id))
+  @choices.remove(id)
+}
+
 pub const database = saved_state.Database<State>.new()
 
 const max_jobs = 1_000
@@ -99,6 +108,7 @@ pub State is saved_state.Stored {
     tx.guard_rule("only a job's estimator invites bidders", only_own_invitations)
 
     only_own_bids = bids.all_changes(before.bids, ((id, _, bidder), _, new_bid) => {
+      if new_bid is none and not jobs.has(id) { return true }  // It goes with its job.
       bidder == tx.user_id
         and invitations.has((id, bidder))
         and (new_bid is not some(saved) or saved.owner == bidder)
@@ -106,7 +116,8 @@ pub State is saved_state.Stored {
 
     tx.guard_rule("only its invited bidder changes a bid", only_own_bids)
 
-    bids_in_time = bids.all_changes(before.bids, ((id, _, _), _, _) => {
+    bids_in_time = bids.all_changes(before.bids, ((id, _, _), _, new_bid) => {
+      if new_bid is none and not jobs.has(id) { return true }
       before.jobs.get(id) is some(job) and not job.is_closed and tx.now < job.closes_at
     })
 
@@ -115,11 +126,17 @@ pub State is saved_state.Stored {
     only_own_choices = choices.all_changes(before.choices, (id, _, new_choice) => {
       before.jobs.get(id) is some(job)
         and job.estimator == tx.user_id
-        and job.is_closed
-        and (new_choice is not some(saved) or saved.owner == tx.user_id)
+        and (new_choice is not some(saved) or (job.is_closed and saved.owner == tx.user_id))
     })
 
     tx.guard_rule("only a closed job's estimator chooses its bids", only_own_choices)
+
+    nothing_left = jobs.all_changes(before.jobs, (id, _, new_job) => {
+      new_job is not none
+        or (invitations.count_under(id) == 0 and bids.count_under(id) == 0 and not choices.has(id))
+    })
+
+    tx.guard_rule("a deleted job leaves nothing behind", nothing_left)
 
     tx.guard_rule(
       "a job has at most 100 bidders",

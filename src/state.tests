@@ -63,8 +63,8 @@ fn is_allowed(
 }
 
 test "only its estimator changes a job" {
-  expect is_allowed("shop", state => state.jobs.remove("j"))
-  expect not is_allowed("ann", state => state.jobs.remove("j"))
+  expect is_allowed("shop", state => state.remove_job("j"))
+  expect not is_allowed("ann", state => state.remove_job("j"))
   expect not is_allowed("ann", state => state.jobs.put("j", job_of("ann")))
   expect not is_allowed("ann", state => state.jobs.put("k", job_of("shop")))
 }
@@ -117,6 +117,22 @@ test "only a closed job's estimator chooses its bids" {
   expect not is_allowed("shop", state => choose(edit state, "shop"), open_state())
   expect not is_allowed("shop", state => choose(edit state, "ann"), closed_state())
   expect not is_allowed("ann", state => choose(edit state, "ann"), closed_state())
+}
+
+test "a deleted job leaves nothing behind" {
+  var chosen = closed_state()
+  choose(edit chosen, "shop")
+  expect is_allowed("shop", state => state.remove_job("j"), chosen, now: deadline)
+  for kept in 0..3 {
+    expect not is_allowed("shop", state => {
+      state.remove_job("j")
+      match kept {
+        0 => invite(edit state, "ann")
+        1 => seal(edit state, "ann", "ann")
+        else => choose(edit state, "shop")
+      }
+    }, chosen)
+  }
 }
 
 test "a job has at most 100 bidders" {
