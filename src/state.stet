@@ -90,7 +90,8 @@ pub State is saved_state.Stored {
       is_run_by(old_job, tx.user_id) and is_run_by(new_job, tx.user_id)
     })
 
-    tx.guard_rule("only its estimator changes a job", only_own_jobs)
+    kept_only_own_jobs = tx.keeps_rule("only its estimator changes a job", only_own_jobs)
+    proved require kept_only_own_jobs
 
     only_closes = jobs.all_changes(before.jobs, (_, old_job, new_job) => match (old_job, new_job) {
       (none, some(added)) => not added.is_closed
@@ -99,13 +100,17 @@ pub State is saved_state.Stored {
       (_, none) => true
     })
 
-    tx.guard_rule("a job's only edit is closing it, from its deadline on", only_closes)
+    kept_only_closes =
+      tx.keeps_rule("a job's only edit is closing it, from its deadline on", only_closes)
+    proved require kept_only_closes
 
     only_own_invitations = invitations.all_changes(before.invitations, ((id, _), _, _) => {
       before.jobs.get(id) is some(job) and job.estimator == tx.user_id
     })
 
-    tx.guard_rule("only a job's estimator invites bidders", only_own_invitations)
+    kept_only_own_invitations =
+      tx.keeps_rule("only a job's estimator invites bidders", only_own_invitations)
+    proved require kept_only_own_invitations
 
     only_own_bids = bids.all_changes(before.bids, ((id, _, bidder), _, new_bid) => {
       if new_bid is none and not jobs.has(id) { return true }  // It goes with its job.
@@ -114,14 +119,16 @@ pub State is saved_state.Stored {
         and (new_bid is not some(saved) or saved.owner == bidder)
     })
 
-    tx.guard_rule("only its invited bidder changes a bid", only_own_bids)
+    kept_only_own_bids = tx.keeps_rule("only its invited bidder changes a bid", only_own_bids)
+    proved require kept_only_own_bids
 
     bids_in_time = bids.all_changes(before.bids, ((id, _, _), _, new_bid) => {
       if new_bid is none and not jobs.has(id) { return true }
       before.jobs.get(id) is some(job) and not job.is_closed and tx.now < job.closes_at
     })
 
-    tx.guard_rule("no bid changes from the deadline on", bids_in_time)
+    kept_bids_in_time = tx.keeps_rule("no bid changes from the deadline on", bids_in_time)
+    proved require kept_bids_in_time
 
     only_own_choices = choices.all_changes(before.choices, (id, _, new_choice) => {
       before.jobs.get(id) is some(job)
@@ -129,14 +136,17 @@ pub State is saved_state.Stored {
         and (new_choice is not some(saved) or (job.is_closed and saved.owner == tx.user_id))
     })
 
-    tx.guard_rule("only a closed job's estimator chooses its bids", only_own_choices)
+    kept_only_own_choices =
+      tx.keeps_rule("only a closed job's estimator chooses its bids", only_own_choices)
+    proved require kept_only_own_choices
 
     nothing_left = jobs.all_changes(before.jobs, (id, _, new_job) => {
       new_job is not none
         or (invitations.count_under(id) == 0 and bids.count_under(id) == 0 and not choices.has(id))
     })
 
-    tx.guard_rule("a deleted job leaves nothing behind", nothing_left)
+    kept_nothing_left = tx.keeps_rule("a deleted job leaves nothing behind", nothing_left)
+    proved require kept_nothing_left
 
     tx.guard_rule(
       "a job has at most 100 bidders",
