@@ -13,7 +13,7 @@ import ./state { database, State }
 pub fn add_routes(edit router: http.Router<Text>) {
   router.read("GET /jobs/:id/bids/:trade", list_bids)
   router.read("GET /jobs/:id/leveling/:trade", compare)
-  router.with(http.Options { max_body: 1 << 20 }, group => {
+  router.with(http.Options { max_body: 4 << 20 }, group => {
     // allow(mass-assignment): every field of a Choice is the estimator's to set.
     group.write("PUT /jobs/:id/choice", choose)
   })

@@ -1,17 +1,35 @@
-// A short check of the built server, on real sockets and files. It's run in an empty folder, with
-// the program's path in PROGRAM, a free port in PORT, and its address in URL.
+// Runs the largest job that the limits allow through the built server, on real sockets and files.
+// It's run in an empty folder, with the program's path in PROGRAM, a free port in PORT, and its
+// address in URL.
 import exec
 import json { Json }
 import settings
+import tasks
 import unix
 import web
 
+type Money = Decimal(2)
+
+const top_price: Money = 1_000_000_000
+const bidder_count = 100
+const leaf_count = 499
+const extra_count = 100
+
 data Login is Json { name: Text, password: Text }
 data Joined is Json { token: Text }
+data Leaf is Json { key: Text, name: Text, estimate: Money }
+data Trade is Json { key: Text, name: Text, tasks: List<Leaf> }
+data NewJob is Json { title: Text, closes_at: Moment, tasks: List<Trade> }
 data Job is Json { id: Text }
-
-const new_job =
-  `{"title":"T","closes_at":"9999-01-01T00:00:00Z","tasks":[{"key":"a","name":"A","estimate":1}]}`
+data Inclusion is Json { task: Text, price: Money }
+data Extra is Json { name: Text, task: Text, price: Money }
+data Bid is Json { lump_sum: Money, includes: List<Inclusion>, extras: List<Extra> }
+data Row is Json { rank: Int, adjusted_total: Money, unmentioned: List<Text> }
+data Sheet is Json { bids: List<Row> }
+data Pick is Json { bidder: Text, trade: Text, extras: List<Text> }
+data Choice is Json { picks: List<Pick> }
+data Finding is Json { task: Text }
+data Report is Json { price: Money, gaps: List<Finding>, overlaps: List<Finding> }
 
 // Starts the server, and waits until it says that it's ready.
 fn start() -> exec.Child {
@@ -22,18 +40,91 @@ fn start() -> exec.Child {
   server
 }
 
-fn main() {
+fn sign_up(name: Str) -> web.Client {
   url = settings.url("URL") else panic("URL isn't set")
-  var api = web.Client { site: web.site(url) }, server = start()
-  login = Login { name: "ann", password: "a long password" }
-  token = api.post_json<Joined>("/join", json.encode(login)).token
-  api.auth = web.bearer_from_secret(copy token, url)
-  job = api.post_json<Job>("/jobs", new_job)
+  var api = web.Client { site: web.site(url) }
+  joined = api.post_json<Joined>("/join", json.encode(Login { name, password: "a long password" }))
+  api.auth = web.bearer_from_secret(copy joined.token, url)
+  api
+}
 
-  // The job is really on the disk.
+fn put(api: web.Client, path: Url, body: Str) -> web.Response {
+  api.request(path, web.Request { method: "PUT", body: :bytes("application/json", body) })
+}
+
+fn key(leaf: Int) -> Text { leaf.zero_pad(40) }
+fn name(leaf: Int) -> Text { leaf.zero_pad(200) }
+
+// Every bid offers the first leaves as extras, and then itemizes the rest or says nothing of them.
+fn largest_bid(is_itemized: Bool) -> Bid {
+  extras = List.filled_by(extra_count, i => Extra { name: name(i), task: key(i), price: top_price })
+  includes = List.filled_by(if is_itemized { leaf_count - extra_count } else { 0 }, i => {
+    Inclusion { task: key(extra_count + i), price: top_price }
+  })
+
+  Bid { lump_sum: top_price, includes, extras }
+}
+
+// Returns the job's id, once it has closed with a bid from every bidder.
+fn closed_job(shop: web.Client) -> Text {
+  var bidders = List<web.Client>()
+  for i in 0..bidder_count { bidders.push(sign_up("sub{i}")) }
+
+  closes_at = Clock.now() + 25s
+  leaves = List.filled_by(leaf_count, i => Leaf { key: key(i), name: name(i), estimate: 1 })
+  new = NewJob {
+    title: name(0),
+    closes_at,
+    tasks: [Trade { key: "all", name: "All", tasks: leaves }],
+  }
+
+  id = shop.post_json<Job>("/jobs", json.encode(new)).id
+  for i, bidder in bidders {
+    _ = shop.post("/jobs/{id}/bidders", :json(json.object().put("name", "sub{i}").finish()))
+    _ = put(bidder, "/invitations/{id}/bids/all", json.encode(largest_bid(i % 2 == 0)))
+  }
+
+  while Clock.now() <= closes_at + 1ms { _ = tasks.sleep(100ms) }
+  _ = shop.post("/jobs/{id}/close", :empty)
+  id
+}
+
+fn check_leveling(shop: web.Client, id: Str) {
+  rows = shop.get_json<Sheet>("/jobs/{id}/leveling/all").bids
+  if rows.size != bidder_count { panic("a bid is lost") }
+  if rows[0].adjusted_total != top_price * (1 + extra_count) { panic("the first total is wrong") }
+
+  last = rows[bidder_count - 1]
+  if last.rank != 51 or last.adjusted_total != top_price * (1 + leaf_count) {
+    panic("the last row is wrong")
+  }
+
+  if last.unmentioned.size != leaf_count - extra_count { panic("a task isn't flagged") }
+}
+
+fn check_choice(shop: web.Client, id: Str) {
+  extras = List.filled_by(extra_count, i => name(i))
+  picks = List.filled_by(bidder_count, i => Pick { bidder: "sub{i}", trade: "all", extras })
+  _ = put(shop, "/jobs/{id}/choice", json.encode(Choice { picks }))
+  report = shop.get_json<Report>("/jobs/{id}/choice")
+  if report.price != top_price * (bidder_count * (1 + extra_count)) { panic("the price is wrong") }
+  if not report.gaps.is_empty() or report.overlaps.size != leaf_count {
+    panic("the findings are wrong")
+  }
+}
+
+fn main() {
+  var server = start()
+  shop = sign_up("shop")
+  id = closed_job(shop)
+
+  // The bids are really on the disk.
   _ = exec.stop(server, :kill, 0s)
   server = start()
-  _ = api.get("/jobs/{job.id}")
+  _ = shop.get("/jobs/{id}/bids/all")
+  check_leveling(shop, id)
+  check_choice(shop, id)
+  _ = shop.request("/jobs/{id}", web.Request { method: "DELETE" })
 
   // On Windows, :term is a kill.
   stopped = exec.stop(server, :term, 10s)
