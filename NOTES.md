@@ -6,7 +6,8 @@
   a child. Merely bidding on a trade mentions nothing.
 - **Which rival's figure is the stand-in?** We take the median, so that one odd figure matters
   little, and use the shop's estimate only if no rival has a figure. A lone figure is used however
-  odd it is.
+  odd it is, so a bidder could inflate one to hurt a rival. Each adjustment shows the figures' range
+  and the shop's estimate, so that the estimator can spot that. Should they be able to override it?
 - **What if a bidder offers missing work as an optional extra?** We add their own price for it, and
   not a stand-in, since it's what the shop would pay.
 - **Does work from another trade earn a credit?** We say no, since the shop pays the lump sum either
@@ -22,3 +23,27 @@
    estimates.
 7. Only its bidder changes a bid, and nobody does from the deadline on. It otherwise goes only if
    the estimator deletes the whole job.
+
+## Other rules
+- A parent is just the sum of its leaves, and has no estimate of its own. Flags, gaps and overlaps
+  name leaves.
+- A bid names a task at most once, and names nothing under a task that it offers as an extra.
+- An extra takes its task out of the lump sum, even if the bid includes a task above it. It's a gap
+  until the choice takes it.
+- One itemized figure can't exceed the lump sum. Several may add up to more, as with a discount.
+- A bid's rivals are the other bids on the same trade. Their figures are their itemized inclusions
+  and their extras, apart from figures of zero.
+- A rival's figure for a parent counts only if it excludes nothing under it, and offers none of it
+  as an extra. It's never shared out among the children.
+- A parent is charged whole if the bid leaves all of it out, offers no part of it as an extra, and a
+  rival has a figure for it. Otherwise its children are charged separately.
+- The median of an even number of figures is halfway between the middle two. Half a cent rounds up.
+- Equal adjusted totals share a rank, and are listed by bidder's name.
+- A bidder may bid on several trades. A second bid on the same trade replaces the first.
+- Invitations stop at the deadline, and can't be withdrawn. Estimators can't invite themselves.
+- A choice may have several bids from one trade. It's saved even if it has gaps or overlaps, may be
+  replaced, and isn't shown to bidders. It spells each bidder's name as the ranking does.
+- An amount is from 0 to 1,000,000,000.00. A name or title has up to 200 characters, and a task's
+  key has up to 40 lower-case letters, digits, hyphens and underscores.
+- A member has up to 1,000 jobs. A job has up to 20 trades, 500 tasks, 8 levels and 100 bidders. A
+  bid has up to 100 extras, and a choice up to 100 bids.
