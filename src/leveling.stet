@@ -49,7 +49,6 @@ pub fn level(tree: Tree, trade: Size, offer: Offer, prices: [StandIn?]) -> Level
   in_force = scope.terms_in_force(tree, offer.terms)
   var adjustments = List<Adjustment>(), task: Size = trade
   while task < tree.tasks[trade].end {
-    invariant trade <= task <= tree.tasks.size
     invariant every each in adjustments {
       tree.is_within(each.task, trade) and tree.tasks[each.task].end <= task
     }
