@@ -84,7 +84,7 @@ fn closed_job(shop: web.Client) -> Text {
     _ = put(bidder, "/invitations/{id}/bids/all", json.encode(largest_bid(i % 2 == 0)))
   }
 
-  while Clock.now() <= closes_at + 1ms { _ = tasks.sleep(100ms) }
+  if tasks.sleep(closes_at - Clock.now() + 100ms) is not :woke { panic("the wait was canceled") }
   _ = shop.post("/jobs/{id}/close", :empty)
   id
 }
