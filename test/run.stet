@@ -21,6 +21,7 @@ data Leaf is Json { key: Text, name: Text, estimate: Money }
 data Trade is Json { key: Text, name: Text, tasks: List<Leaf> }
 data NewJob is Json { title: Text, closes_at: Moment, tasks: List<Trade> }
 data Job is Json { id: Text }
+data Refusal is Json { error: Text }
 data Inclusion is Json { task: Text, price: Money }
 data Extra is Json { name: Text, task: Text, price: Money }
 data Bid is Json { lump_sum: Money, includes: List<Inclusion>, extras: List<Extra> }
@@ -48,10 +49,6 @@ fn sign_up(name: Str) -> web.Client {
   api
 }
 
-fn put(api: web.Client, path: Url, body: Str) -> web.Response {
-  api.request(path, web.Request { method: "PUT", body: :bytes("application/json", body) })
-}
-
 fn key(leaf: Int) -> Text { leaf.zero_pad(40) }
 fn name(leaf: Int) -> Text { leaf.zero_pad(200) }
 
@@ -65,12 +62,23 @@ fn largest_bid(is_itemized: Bool) -> Bid {
   Bid { lump_sum: top_price, includes, extras }
 }
 
-// Returns the job's id, once it has closed with a bid from every bidder.
-fn closed_job(shop: web.Client) -> Text {
-  var bidders = List<web.Client>()
-  for i in 0..bidder_count { bidders.push(sign_up("sub{i}")) }
+type TooLate {}
 
-  closes_at = Clock.now() + 25s
+// Fails with TooLate if the server says that the job's deadline has passed.
+fn send_in_time(api: web.Client, method: Str, path: Url, body: Str) -> web.Response {
+  request = web.Request { method, body: :bytes("application/json", body) }
+  sent = api.send(path, request)
+  if sent is :response(reply)
+      and not reply.ok()
+      and reply.parse_json<Refusal>().error is "bidding_over" | "past_deadline" {
+    fail TooLate {}
+  }
+
+  sent.require_success(request)
+}
+
+// Adds the largest job, seals a bid from every bidder, and returns the job's id.
+fn job_with_bids(shop: web.Client, bidders: [web.Client], closes_at: Moment) -> Text {
   leaves = List.filled_by(leaf_count, i => Leaf { key: key(i), name: name(i), estimate: 1 })
   new = NewJob {
     title: name(0),
@@ -78,10 +86,24 @@ fn closed_job(shop: web.Client) -> Text {
     tasks: [Trade { key: "all", name: "All", tasks: leaves }],
   }
 
-  id = shop.post_json<Job>("/jobs", json.encode(new)).id
+  id = send_in_time(shop, "POST", "/jobs", json.encode(new)).parse_json<Job>().id
   for i, bidder in bidders {
-    _ = shop.post("/jobs/{id}/bidders", :json(json.object().put("name", "sub{i}").finish()))
-    _ = put(bidder, "/invitations/{id}/bids/all", json.encode(largest_bid(i % 2 == 0)))
+    invitation = json.object().put("name", "sub{i}").finish()
+    _ = send_in_time(shop, "POST", "/jobs/{id}/bidders", invitation)
+    bid = json.encode(largest_bid(i % 2 == 0))
+    _ = send_in_time(bidder, "PUT", "/invitations/{id}/bids/all", bid)
+  }
+
+  id
+}
+
+// Returns a job's id, once it has closed with a bid from every bidder. The deadline is a real one,
+// so a machine that's too slow to meet it starts another job, with twice the time.
+fn closed_job(shop: web.Client, bidders: [web.Client], time_to_bid: Duration) -> Text {
+  closes_at = Clock.now() + time_to_bid
+  id = job_with_bids(shop, bidders, closes_at) catch TooLate(_) {
+    if Clock.now() < closes_at { panic("bidding ended before its deadline") }
+    return closed_job(shop, bidders, time_to_bid * 2)
   }
 
   if tasks.sleep(closes_at - Clock.now() + 100ms) is not :woke { panic("the wait was canceled") }
@@ -105,7 +127,8 @@ fn check_leveling(shop: web.Client, id: Str) {
 fn check_choice(shop: web.Client, id: Str) {
   extras = List.filled_by(extra_count, i => name(i))
   picks = List.filled_by(bidder_count, i => Pick { bidder: "sub{i}", trade: "all", extras })
-  _ = put(shop, "/jobs/{id}/choice", json.encode(Choice { picks }))
+  body = json.encode(Choice { picks })
+  _ = shop.request("/jobs/{id}/choice", web.Request { method: "PUT", body: :json(body) })
   report = shop.get_json<Report>("/jobs/{id}/choice")
   if report.price != top_price * (bidder_count * (1 + extra_count)) { panic("the price is wrong") }
   if not report.gaps.is_empty() or report.overlaps.size != leaf_count {
@@ -116,7 +139,11 @@ fn check_choice(shop: web.Client, id: Str) {
 fn main() {
   var server = start()
   shop = sign_up("shop")
-  id = closed_job(shop)
+  var bidders = List<web.Client>()
+  for i in 0..bidder_count { bidders.push(sign_up("sub{i}")) }
+
+  // No machine meets the first deadline, so every run also tests starting again.
+  id = closed_job(shop, bidders, time_to_bid: 50ms)
 
   // The bids are really on the disk.
   _ = exec.stop(server, :kill, 0s)
