@@ -29,9 +29,10 @@ fn post_job(
   shop: TestClient,
   title: Str = "Kitchen",
   closes_at: Str = "2027-03-01T10:00:00Z",
+  tasks_json: Str = samples.kitchen_json,
 ) -> Reply {
   terms = json.object().put("title", title).put("closes_at", closes_at)
-  shop.post("/jobs", terms.put("tasks", raw(samples.kitchen_json)).finish())
+  shop.post("/jobs", terms.put("tasks", raw(tasks_json)).finish())
 }
 
 fn invite(shop: TestClient, id: Str, name: Str) -> Reply {
@@ -57,6 +58,9 @@ fn choose(shop: TestClient, id: Str, picks: [Str]) -> Reply {
 
 const whole_bid = `{"lump_sum":3500,"includes":[{"task":"tops"},{"task":"sink","price":180}]}`
 const slab_bid = `{"lump_sum":3200,"includes":[{"task":"slab"}],"excludes":["sink"]}`
+
+const extra_bid = `{"lump_sum":3200,"includes":[{"task":"slab"},{"task":"set-tops"}],`
+  + `"extras":[{"name":"Sink","task":"sink","price":210.10}]}`
 
 test "a job is saved once for each idempotency key, even across a crash" with scenarios {
   with_server(() => {
@@ -274,6 +278,47 @@ test "a rival learns nothing of a bid after closing either" with scenarios {
   })
 }
 
+// Every estimate is the same. Two calls put them above and below every figure in the bids.
+fn post_job_estimated_at(shop: TestClient, estimate: Str) -> Reply {
+  var tasks_json: Text = samples.kitchen_json
+  for usual in ["3000", "200", "150.25", "1800", "600"] {
+    tasks_json = tasks_json.replace(": {usual}}", ": {estimate}}")
+  }
+
+  post_job(shop, tasks_json: tasks_json)
+}
+
+test "a bidder can't tell what the shop's estimates are, before or after closing" with scenarios {
+  set_time_limit(5m)
+  closes = each(false, true)
+  two_worlds.run(with_server, worlds => {
+    (shop, ann, bo) = (sign_up("shop"), sign_up("ann"), sign_up("bo"))
+    id = worlds
+      .secretly_either(
+        owner: shop,
+        outsiders: [ann, bo, anonymous()],
+        () => post_job_estimated_at(shop, "0"),
+        () => post_job_estimated_at(shop, "1000000000"),
+      )
+      .text_at("id")
+
+    // Bo isn't invited. Ann's bids itemize, exclude, offer and omit work that has an estimate.
+    expect invite(shop, id, "ann").status() == 204
+    for bid in [whole_bid, extra_bid] { expect seal(ann, id, bid).status() == 200 }
+    expect ann.delete("/invitations/{id}/bids/tops").status() == 204
+    expect seal(ann, id, slab_bid).status() == 200
+    picks = [`{"bidder":"ann","trade":"tops"}`]
+    if closes {
+      wait(hour)
+      expect close(shop, id).status() == 200 and choose(shop, id, picks).status() == 200
+    }
+
+    for outsider in [ann, bo] {
+      expect close(outsider, id).status() == 404 and choose(outsider, id, picks).status() == 404
+    }
+  })
+}
+
 const setting_bid = `{"lump_sum":3500,"includes":[{"task":"tops"},{"task":"set-tops"}]}`
 
 test "the lowest lump sum loses once its omissions are priced, and a tie shares its rank"
@@ -311,9 +356,7 @@ test "the lowest lump sum loses once its omissions are priced, and a tie shares 
 // Ann has bid on the countertops and Bo on the installation, and both would set the countertops.
 fn closed_kitchen(shop: TestClient) -> Text {
   id = post_job(shop).text_at("id")
-  stone = `{"lump_sum":3200,"includes":[{"task":"slab"},{"task":"set-tops"}],`
-    + `"extras":[{"name":"Sink","task":"sink","price":210.10}]}`
-  _ = seal(invited(shop, id, "ann"), id, stone)
+  _ = seal(invited(shop, id, "ann"), id, extra_bid)
   _ = seal(
     invited(shop, id, "bo"),
     id,
@@ -346,6 +389,29 @@ test "a choice is checked for gaps and overlaps, and is kept" with scenarios {
     kill()
     start([])
     expect shop.get("/jobs/{id}/choice").body == report.body
+  })
+}
+
+test "a bidder can't tell whether the shop has made a choice, or whom it chose" with scenarios {
+  set_time_limit(5m)
+  chooses_in_both = each(false, true)
+  two_worlds.run(with_server, worlds => {
+    shop = sign_up("shop")
+    id = closed_kitchen(shop)
+    outsiders = [log_in("ann"), log_in("bo"), anonymous()]
+    report = if chooses_in_both {
+      worlds.secretly_either(
+        owner: shop,
+        outsiders,
+        () => choose(shop, id, [ann_pick]),
+        () => choose(shop, id, [bo_pick]),
+      )
+    } else {
+      worlds.secretly(owner: shop, outsiders, () => choose(shop, id, [ann_pick]))
+    }
+
+    expect report.status() == 200
+    for outsider in outsiders { _ = outsider.delete("/invitations/{id}/bids/tops") }
   })
 }
 
