@@ -2,6 +2,7 @@
 // Work is done at the leaves, and a parent stands for all of the leaves under it.
 import error
 import json { Json }
+import server/store
 import ./money { Money, Price }
 
 pub const max_tasks = 500
@@ -21,8 +22,41 @@ pub type Name = Text
 pub data Task { key: TaskKey, name: Name, parent: TaskKey?, end: Size }
 
 // The tasks in outline order. Other modules refer to one by its position.
-pub data Tree { tasks: List<Task> }
+pub type Tree { pub readonly tasks: List<Task> }
   where tasks.size <= max_tasks, every at in 0..tasks.size { at < tasks[at].end <= tasks.size }
+  // allow(slow-guard): reading the largest tree takes about 1 ms, once, as the server starts.
+  claim keys_differ(@tasks)
+  claim ranges_nest(@tasks, from: 0)
+  claim every at in 0..@tasks.size { names_its_parent(@tasks, at, from: 0) }
+
+pub Tree is store.Row
+
+spec fn keys_differ(tasks: [Task]) -> Bool {
+  every at in 0..tasks.size {
+    every earlier in 0..at { tasks[earlier].key != tasks[at].key }
+  }
+}
+
+// What's under a task's descendant is under the task too. This and the next rule ignore the tasks
+// before `from`, so that they also describe a subtree while its ancestors are being built.
+spec fn ranges_nest(tasks: [Task], from: Size) -> Bool {
+  every outer in from..tasks.size {
+    every inner in outer + 1..min(tasks[outer].end, tasks.size) {
+      tasks[inner].end <= tasks[outer].end
+    }
+  }
+}
+
+// The task's `parent` is the nearest one whose range it's in, and is none only if it's in none.
+spec fn names_its_parent(tasks: [Task], at: Int, from: Size) -> Bool {
+  if not (0 <= at < tasks.size) { return false }
+  key = tasks[at].parent else return every outer in from..at { tasks[outer].end <= at }
+  any outer in from..at {
+    tasks[outer].key == key
+      and at < tasks[outer].end
+      and every nearer in outer + 1..at { tasks[nearer].end <= at }
+  }
+}
 
 // `inner` is the task `outer`, or is somewhere under it.
 pub spec fn Tree.is_within(self, inner: Int, outer: Int) -> Bool {
@@ -64,17 +98,59 @@ pub data NewTask is Json {
   tasks: List<NewTask> = [],
 }
 
+// One line of a job's outline.
+spec data Line { key: TaskKey, name: Name, parent: TaskKey?, estimate: Price? }
+
+// The lines for a task as it was written, followed by those for its subtasks.
+spec fn outline(new: NewTask, parent: TaskKey?) -> [Line] {
+  [Line { key: new.key, name: new.name, parent, estimate: new.estimate }]
+    + new.tasks.flat_map(child => outline(child, new.key))
+}
+
+// The tasks from `from` on are exactly these lines.
+spec fn has_lines(tasks: [Task], prices: [Price?], from: Size, lines: [Line]) -> Bool {
+  tasks.size == prices.size == from + lines.size and every at in from..tasks.size {
+    line = lines[at - from]
+    tasks[at].key == line.key
+      and tasks[at].name == line.name
+      and tasks[at].parent == line.parent
+      and prices[at] == line.estimate
+  }
+}
+
 // Fails with a 400 unless `trades` is a tree that bids can be leveled against.
 pub fn flatten(trades: [NewTask]) -> (Tree, Estimates) {
+  // No task is lost, added or moved, and each keeps its own estimate.
+  claim if succeeds {
+    has_lines(result.0.tasks, result.1.prices, 0, trades.flat_map(trade => outline(trade, none)))
+  }
+
+  claim if succeeds {
+    every at, price in result.1.prices { (price is not none) == result.0.is_leaf(at) }
+  }
+
   error.check(1 <= trades.size <= max_trades, "a job has 1 to {max_trades} trades", "trade_count")
   var tasks = List<Task>(), prices = List<Price?>()
-  for trade in trades {
+  for done, trade in trades {
+    invariant has_lines(tasks, prices, 0, trades[..done].flat_map(each => outline(each, none)))
+    invariant tasks.size <= max_tasks and keys_differ(tasks) and ranges_nest(tasks, 0)
+    invariant are_finished(tasks, prices, 0)
+    invariant every at in 0..tasks.size { names_its_parent(tasks, at, 0) }
+
     add_task(edit tasks, edit prices, trade, parent: none, level: 1)
   }
 
   (Tree { tasks }, Estimates { prices })
 }
 
+// Each task from `from` on has its final `end`, and has an estimate exactly if it's a leaf.
+spec fn are_finished(tasks: [Task], prices: [Price?], from: Size) -> Bool {
+  tasks.size == prices.size and every at in from..tasks.size {
+    at < tasks[at].end <= tasks.size and (prices[at] is not none) == (tasks[at].end == at + 1)
+  }
+}
+
+// Adds a task and all that's under it.
 fn add_task(
   edit tasks: List<Task>,
   edit prices: List<Price?>,
@@ -82,6 +158,25 @@ fn add_task(
   parent: TaskKey?,
   level: Int,
 ) {
+  proved require tasks.size == prices.size and keys_differ(tasks)
+  spec start = (old tasks).size
+  claim if succeeds {
+    start < tasks.size <= max_tasks
+      and has_lines(tasks, prices, start, outline(new, parent))
+      and every i in 0..start { tasks[i] == (old tasks)[i] and prices[i] == (old prices)[i] }
+  }
+
+  claim if succeeds {
+    tasks[start].end == tasks.size and are_finished(tasks, prices, start)
+  }
+
+  claim if succeeds { keys_differ(tasks) and ranges_nest(tasks, start) }
+  claim if succeeds {
+    every i in start + 1..tasks.size {
+      tasks[i].parent is not none and names_its_parent(tasks, i, start)
+    }
+  }
+
   error.check(tasks.size < max_tasks, "a job has at most {max_tasks} tasks", "too_many_tasks")
   if level > max_levels {
     fail bad_task(new.key, "is over {max_levels} levels deep", "too_deep")
@@ -100,7 +195,29 @@ fn add_task(
   at = tasks.size
   tasks.push(Task { key: new.key, name: new.name, parent, end: at + 1 })
   prices.push(new.estimate)
-  for child in new.tasks { add_task(edit tasks, edit prices, child, new.key, level + 1) }
+  spec first = tasks[at]
+  for done, child in new.tasks {
+    invariant at + done < tasks.size <= max_tasks and (done > 0 or tasks.size == at + 1)
+    invariant has_lines(
+      tasks,
+      prices,
+      at + 1,
+      new.tasks[..done].flat_map(each => outline(each, new.key)),
+    )
+    invariant every i in 0..at { tasks[i] == (old tasks)[i] and prices[i] == (old prices)[i] }
+    invariant tasks[at] == first and prices[at] == new.estimate
+    invariant keys_differ(tasks)
+      and ranges_nest(tasks, at + 1)
+      and are_finished(tasks, prices, at + 1)
+    invariant every i in at + 1..tasks.size {
+      tasks[i].parent is not none
+        and (names_its_parent(tasks, i, at + 1)
+          or (tasks[i].parent == new.key and every outer in at + 1..i { tasks[outer].end <= i }))
+    }
+
+    add_task(edit tasks, edit prices, child, new.key, level + 1)
+  }
+
   tasks[at].end = tasks.size
 }
 
