@@ -24,8 +24,61 @@ pub data Bid is Json {
 // A bid after closing, with its bidder's name.
 pub data OpenedBid is Json { bidder: Text, bid: Bid }
 
+// What the bid, as it was written, says of the task at each position.
+pub spec fn Bid.written_terms(self, tree: Tree) -> [Term] {
+  tree.tasks.map(task => term_for(task.key, @includes, @excludes, @extras))
+}
+
+spec fn term_for(
+  key: TaskKey,
+  includes: [Inclusion],
+  excludes: [TaskKey],
+  extras: [Extra],
+) -> Term {
+  if includes.first_where(item => item.task == key) is some(item) { return :included(item.price) }
+  if excludes.has(key) { return :excluded }
+  if extras.first_where(extra => extra.task == key) is some(extra) { return :extra(extra.price) }
+  :unmentioned
+}
+
+// The lists name only the job's tasks, and none of them twice. So the terms leave out nothing that
+// the lists say.
+spec fn names_tasks_once(
+  tree: Tree,
+  includes: [Inclusion],
+  excludes: [TaskKey],
+  extras: [Extra],
+) -> Bool {
+  includes.all(item => tree.has_key(item.task))
+    and excludes.all(key => tree.has_key(key))
+    and extras.all(extra => extra.task is not some(key) or tree.has_key(key))
+    and every task in tree.tasks {
+      includes.count(item => item.task == task.key)
+          + excludes.count(key => key == task.key)
+          + extras.count(extra => extra.task == task.key)
+        <= 1
+    }
+}
+
+// No figure is over the lump sum, and nothing is named under an extra.
+spec fn are_consistent(tree: Tree, lump_sum: Price, terms: [Term]) -> Bool {
+  terms.size == tree.tasks.size and every at, term in terms {
+    match term {
+      :included(some(price)) => price <= lump_sum
+      :extra(_) => every inner in at + 1..tree.tasks[at].end { terms[inner] is :unmentioned }
+      else => true
+    }
+  }
+}
+
 // Fails with a 400 if the bid doesn't fit the job or contradicts itself.
 pub fn Bid.check(self, tree: Tree) {
+  claim succeeds
+    == (@extras.size <= 100
+      and Set.of(@extras.map(extra => extra.name)).size == @extras.size
+      and names_tasks_once(tree, @includes, @excludes, @extras)
+      and are_consistent(tree, @lump_sum, @written_terms(tree)))
+
   error.check(
     @extras.size <= max_extras,
     "a bid has at most {max_extras} extras",
@@ -48,6 +101,8 @@ pub fn Bid.check(self, tree: Tree) {
 
 // This is for a bid that has passed `check`.
 pub fn Bid.offer(self, tree: Tree) -> Offer {
+  claim result.lump_sum == @lump_sum and result.terms == @written_terms(tree)
+
   terms = @terms(tree) catch _ { panic("a saved bid fits its job") }
   Offer { lump_sum: @lump_sum, terms }
 }
@@ -70,18 +125,42 @@ pub fn Bid.purchase(self, tree: Tree, extra_names: [Text]) -> Purchase? {
 }
 
 fn Bid.terms(self, tree: Tree) -> List<Term> {
+  claim succeeds == names_tasks_once(tree, @includes, @excludes, @extras)
+  claim if succeeds { result == @written_terms(tree) }
+
   positions = tree.positions()
   var terms = List.filled(tree.tasks.size, Term.unmentioned)
-  for item in @includes {
+  for done, item in @includes {
+    invariant are_terms_of(terms, tree, @includes[..done], [], [])
+
     mention(edit terms, positions, item.task, :included(item.price))
   }
 
-  for key in @excludes { mention(edit terms, positions, key, :excluded) }
-  for extra in @extras {
+  for done, key in @excludes {
+    invariant are_terms_of(terms, tree, @includes, @excludes[..done], [])
+
+    mention(edit terms, positions, key, :excluded)
+  }
+
+  for done, extra in @extras {
+    invariant are_terms_of(terms, tree, @includes, @excludes, @extras[..done])
+
     if extra.task is some(key) { mention(edit terms, positions, key, :extra(extra.price)) }
   }
 
   terms
+}
+
+spec fn are_terms_of(
+  terms: [Term],
+  tree: Tree,
+  includes: [Inclusion],
+  excludes: [TaskKey],
+  extras: [Extra],
+) -> Bool {
+  terms.size == tree.tasks.size
+    and names_tasks_once(tree, includes, excludes, extras)
+    and every at, task in tree.tasks { terms[at] == term_for(task.key, includes, excludes, extras) }
 }
 
 fn mention(edit terms: List<Term>, positions: Map<Text, Size>, key: Str, term: Term) {

@@ -63,12 +63,21 @@ pub spec fn Tree.is_within(self, inner: Int, outer: Int) -> Bool {
   0 <= outer < @tasks.size and outer <= inner < @tasks[outer].end
 }
 
+pub spec fn Tree.has_key(self, key: Str) -> Bool { @tasks.any(task => task.key == key) }
+
 pub fn Tree.is_leaf(self, task: Size) -> Bool { @tasks[task].end == task + 1 }
 
 pub fn Tree.keys_at(self, positions: [Size]) -> List<Text> { positions.map(at => @tasks[at].key) }
 
 // Returns the position of a task at the top of the tree.
 pub fn Tree.find_trade(self, key: Str) -> Size? {
+  claim (result is none) == not @tasks.any(task => task.key == key and task.parent is none)
+  claim if result is some(trade) {
+    trade < @tasks.size
+      and @tasks[trade].key == key
+      and every other in 0..@tasks.size { other == trade or not @is_within(trade, other) }
+  }
+
   @tasks.find_where(task => task.key == key and task.parent is none)
 }
 
@@ -77,6 +86,9 @@ pub fn Tree.trade_keys(self) -> List<TaskKey> {
 }
 
 pub fn Tree.positions(self) -> Map<Text, Size> {
+  claim every at, task in @tasks { result.get(task.key) == at }
+  claim every key, at in result { at < @tasks.size and @tasks[at].key == key }
+
   var positions = Map<Text, Size>()
   for at, task in @tasks { positions[task.key] = at }
   positions
