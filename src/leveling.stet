@@ -72,7 +72,7 @@ pub fn level(tree: Tree, trade: Size, offer: Offer, prices: [StandIn?]) -> Level
   Leveled { adjustments, adjusted_total }
 }
 
-spec fn times_charged(tree: Tree, adjustments: [Adjustment], leaf: Int) -> Int {
+pub spec fn times_charged(tree: Tree, adjustments: [Adjustment], leaf: Int) -> Int {
   adjustments.count(each => tree.is_within(leaf, each.task))
 }
 
@@ -110,6 +110,10 @@ pub fn rank(totals: [Money]) -> List<Place> {
   claim every place in result {
     place.entry < totals.size
       and place.rank == 1 + totals.count(total => total < totals[place.entry])
+  }
+
+  claim every place in result {
+    place.rank == 1 + result.count(other => totals[other.entry] < totals[place.entry])
   }
 
   claim every entry in 0..totals.size { result.any(place => place.entry == entry) }

@@ -65,6 +65,20 @@ pub spec fn Tree.is_within(self, inner: Int, outer: Int) -> Bool {
 
 pub spec fn Tree.has_key(self, key: Str) -> Bool { @tasks.any(task => task.key == key) }
 
+// The position of the task with this key, or -1, which nothing is within.
+pub spec fn Tree.position_of(self, key: Str) -> Int {
+  claim every at, task in @tasks { (task.key == key) == (result == at) }
+  claim -1 <= result < @tasks.size
+
+  @tasks.find_where(task => task.key == key) else -1
+}
+
+// `keys` has the key of each leaf that passes the test, and nothing else.
+pub spec fn Tree.are_leaves_where(self, keys: [Text], passes: fn(Int) -> Bool) -> Bool {
+  keys.all(key => @has_key(key))
+    and every at, task in @tasks { keys.has(task.key) == (@is_leaf(at) and passes(at)) }
+}
+
 pub fn Tree.is_leaf(self, task: Size) -> Bool { @tasks[task].end == task + 1 }
 
 pub fn Tree.keys_at(self, positions: [Size]) -> List<Text> { positions.map(at => @tasks[at].key) }
