@@ -1,7 +1,7 @@
 // The sheet that sets one trade's leveled bids side by side, as it's sent to the estimator.
 import json { Json }
 import ./bid { OpenedBid }
-import ./leveling { Adjustment, Leveled, Place }
+import ./leveling { Adjustment, Basis, Leveled, Place }
 import ./money { Money, Price }
 import ./scope { is_included, is_mentioned, Offer, Term }
 import ./stand_ins { Figures }
@@ -46,8 +46,13 @@ pub fn compare(tree: Tree, estimates: Estimates, trade: Size, bids: [OpenedBid])
   }
 
   // Each bid has a row under its own bidder's name, and there are no other rows.
-  claim every opened in bids { result.bids.any(row => is_row_for(row, tree, trade, opened)) }
-  claim every row in result.bids { bids.any(opened => is_row_for(row, tree, trade, opened)) }
+  claim every entry in 0..bids.size {
+    result.bids.any(row => is_row_for(row, tree, estimates, trade, bids, entry))
+  }
+
+  claim every row in result.bids {
+    any entry in 0..bids.size { is_row_for(row, tree, estimates, trade, bids, entry) }
+  }
 
   offers = bids.map(opened => opened.bid.offer(tree))
   prices = stand_ins.for_each_task(tree, estimates, offers)
@@ -57,7 +62,24 @@ pub fn compare(tree: Tree, estimates: Estimates, trade: Size, bids: [OpenedBid])
     row_for(tree, estimates, trade, bids[entry].bidder, offers[entry], leveled[entry], rank)
   })
 
-  prove every i, place in places { is_row_for(rows[i], tree, trade, bids[place.entry]) }
+  prove every i, place in places {
+    is_row_for(rows[i], tree, estimates, trade, bids, place.entry)
+  } by {
+    prove every j, each in leveled[place.entry].adjustments {
+      is_priced(
+        rows[i].adjustments[j],
+        tree,
+        estimates,
+        bids[place.entry].bid.written_terms(tree),
+        bids.without(place.entry),
+      )
+    } by {
+      if each.basis is :stand_in(_) {
+        rivals_give_all_figures(tree, bids, offers, place.entry, each.task)
+      }
+    }
+  }
+
   Comparison { bids: rows }
 }
 
@@ -65,13 +87,24 @@ spec fn adds_up(row: RankedBid) -> Bool {
   row.adjusted_total == row.lump_sum + row.adjustments.sum(each => each.amount)
 }
 
-spec fn is_row_for(row: RankedBid, tree: Tree, trade: Size, opened: OpenedBid) -> Bool {
+spec fn is_row_for(
+  row: RankedBid,
+  tree: Tree,
+  estimates: Estimates,
+  trade: Size,
+  bids: [OpenedBid],
+  entry: Int,
+) -> Bool {
+  opened = bids.get(entry) else return false
   terms = opened.bid.written_terms(tree)
   row.bidder == opened.bidder
     and row.lump_sum == opened.bid.lump_sum
     and flags_unmentioned(row, tree, trade, terms)
     and charges_omissions(row.adjustments, tree, trade, terms)
     and never_charges_parent_and_child(row.adjustments, tree)
+    and every each in row.adjustments {
+      is_priced(each, tree, estimates, terms, rivals: bids.without(entry))
+    }
 }
 
 spec fn flags_unmentioned(row: RankedBid, tree: Tree, trade: Size, terms: [Term]) -> Bool {
@@ -104,6 +137,63 @@ spec fn never_charges_parent_and_child(adjustments: [AdjustmentView], tree: Tree
   }
 }
 
+// The amount is the bidder's own extra, or else the median of the rivals' figures, or else the
+// shop's estimate.
+spec fn is_priced(
+  adjustment: AdjustmentView,
+  tree: Tree,
+  estimates: Estimates,
+  terms: [Term],
+  rivals: [OpenedBid],
+) -> Bool {
+  task = Size.of(tree.position_of(adjustment.task)) else return false
+  figures = figures_of(rivals, tree, task)
+  offers_none_of_it = leveling.offers_none_of(tree, terms, task)
+  match adjustment.source {
+    :own_extra => terms.get(task) is some(:extra(price)) and adjustment.amount == price
+    :rivals => offers_none_of_it
+      and adjustment.rivals is some(shown)
+      and stand_ins.summarizes(shown, figures)
+      and adjustment.amount == shown.median
+    :estimate => offers_none_of_it
+      and figures.is_empty()
+      and estimates.prices.get(task) is some(some(price))
+      and adjustment.amount == price
+  }
+}
+
+spec fn figures_of(bids: [OpenedBid], tree: Tree, task: Size) -> [Price] {
+  bids.filter_map(opened => stand_ins.figure_in(tree, opened.bid.written_terms(tree), task))
+}
+
+// Stand-ins are drawn from all of the bids, which is the same as leaving out one that has no
+// figure.
+proof fn rivals_give_all_figures(
+  tree: Tree,
+  bids: [OpenedBid],
+  offers: [Offer],
+  entry: Size,
+  task: Size,
+) {
+  require entry < bids.size == offers.size
+  require every i, offer in offers { offer.terms == bids[i].bid.written_terms(tree) }
+  require stand_ins.figure_in(tree, offers[entry].terms, task) is none
+  claim offers.filter_map(offer => stand_ins.figure_in(tree, offer.terms, task))
+    == figures_of(bids.without(entry), tree, task)
+
+  last = bids.size - 1
+  if entry < last {
+    rivals_give_all_figures(tree, bids[..last], offers[..last], entry, task)
+    prove bids.without(entry)[..last - 1] == bids[..last].without(entry)
+  } else {
+    prove bids.without(entry) == bids[..last]
+    prove every n in 0..=last {
+      offers[..n].filter_map(offer => stand_ins.figure_in(tree, offer.terms, task))
+        == figures_of(bids[..n], tree, task)
+    }
+  }
+}
+
 fn row_for(
   tree: Tree,
   estimates: Estimates,
@@ -118,6 +208,7 @@ fn row_for(
   claim result.adjustments.size == leveled.adjustments.size
   claim every i, each in result.adjustments {
     tree.position_of(each.task) == leveled.adjustments[i].task
+      and shows(each, leveled.adjustments[i].basis)
   }
 
   claim every leaf in 0..tree.tasks.size {
@@ -147,6 +238,16 @@ fn row_for(
     unmentioned: tree.keys_at(scope.unmentioned_leaves(tree, trade, offer.terms)),
     excluded,
     beyond_trade,
+  }
+}
+
+spec fn shows(adjustment: AdjustmentView, basis: Basis) -> Bool {
+  match basis {
+    :own_extra(price) => adjustment.source is :own_extra and adjustment.amount == price
+    :stand_in(:rivals(figures)) => adjustment.source is :rivals
+      and adjustment.rivals == figures
+      and adjustment.amount == figures.median
+    :stand_in(:estimate(price)) => adjustment.source is :estimate and adjustment.amount == price
   }
 }
 

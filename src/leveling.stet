@@ -46,6 +46,10 @@ pub fn level(tree: Tree, trade: Size, offer: Offer, prices: [StandIn?]) -> Level
     }
   }
 
+  claim every each in result.adjustments {
+    is_fair(each.basis, tree, each.task, offer.terms, prices[each.task])
+  }
+
   in_force = scope.terms_in_force(tree, offer.terms)
   var adjustments = List<Adjustment>(), task: Size = trade
   while task < tree.tasks[trade].end {
@@ -58,6 +62,10 @@ pub fn level(tree: Tree, trade: Size, offer: Offer, prices: [StandIn?]) -> Level
         times_charged(tree, adjustments, leaf)
           == if leaf >= task or in_force[leaf] is :included(_) { 0 } else { 1 }
       }
+    }
+
+    invariant every each in adjustments {
+      is_fair(each.basis, tree, each.task, offer.terms, prices[each.task])
     }
 
     if basis_for(tree, task, offer.terms, in_force, prices[task]) is some(basis) {
@@ -76,9 +84,30 @@ pub spec fn times_charged(tree: Tree, adjustments: [Adjustment], leaf: Int) -> I
   adjustments.count(each => tree.is_within(leaf, each.task))
 }
 
+// A stand-in is charged only for a task that the bid has no figure for, and offers no part of. So
+// a bidder's own figure never goes into a stand-in that it's charged.
+pub spec fn is_fair(basis: Basis, tree: Tree, task: Size, terms: [Term], price: StandIn?) -> Bool {
+  opaque
+  match basis {
+    :own_extra(charged) => terms.get(task) is some(:extra(offered)) and charged == offered
+    :stand_in(stand_in) => price == stand_in
+      and stand_ins.figure_in(tree, terms, task) is none
+      and offers_none_of(tree, terms, task)
+  }
+}
+
+pub spec fn offers_none_of(tree: Tree, terms: [Term], task: Size) -> Bool {
+  every inner, term in terms { not (tree.is_within(inner, task) and term is :extra(_)) }
+}
+
 // Returns none unless the task can be charged as a whole, and then its subtasks are tried.
 fn basis_for(tree: Tree, task: Size, terms: [Term], in_force: [Term], price: StandIn?) -> Basis? {
   require task < tree.tasks.size, tree.tasks.size == terms.size == in_force.size
+  proved require every at, term in in_force {
+    (term is :included(_)) == is_included(tree, terms, at)
+  }
+
+  claim if result is some(basis) { is_fair(basis, tree, task, terms, price) }
   claim if result is not none {
     every inner in task..tree.tasks[task].end {
       if tree.is_leaf(inner) { in_force[inner] is not :included(_) }
@@ -98,6 +127,14 @@ fn basis_for(tree: Tree, task: Size, terms: [Term], in_force: [Term], price: Sta
 
   // A stand-in for the whole would pass over the bidder's own price for a part.
   if terms[task + 1..end].any(term => term is :extra(_)) { return none }
+
+  // With a figure for the whole, the bid would include a leaf, and the loop would have found it.
+  prove stand_ins.figure_in(tree, terms, task) is none by {
+    if stand_ins.figure_in(tree, terms, task) is not none {
+      scope.includes_last_leaf(tree, terms, task)
+    }
+  }
+
   Basis.stand_in(try price)
 }
 

@@ -16,6 +16,13 @@ fn descendants(task: NewTask) -> List<Text> {
   task.tasks.flat_map(child => descendants(child) + [child.key])
 }
 
+// Returns the shop's estimate for each task, from this one down.
+fn estimated_cents(task: NewTask) -> List<(Text, Int)> {
+  if task.estimate is some(price) { return [(task.key, price.units)] }
+  below = task.tasks.flat_map(child => estimated_cents(child))
+  below + [(task.key, below.filter(each => leaves(task).has(each.0)).sum(each => each.1))]
+}
+
 fn extra_for(bid: Bid, key: Str) -> Extra? { bid.extras.first_where(extra => extra.task == key) }
 
 type Word = included | excluded | offered | taken | nothing
@@ -116,6 +123,9 @@ test "leveling agrees with the plain version" (count: BidCount, _seed: u64) {
     expected = charges(trades[1], bid, leaves_where(:included, trades[1], bid), rivals)
     expect row.adjustments.map(each => (each.task, each.amount.units, "{each.source.name}"))
       == expected
+    expect row.adjustments.all(
+      each => estimated_cents(trades[1]).has((each.task, each.estimate.units))
+    )
     expect row.adjusted_total.units == bid.lump_sum.units + expected.sum(charge => charge.1)
     expect row.rank == 1 + rows.count(other => other.adjusted_total < row.adjusted_total)
     expect row.unmentioned == leaves_where(:nothing, trades[1], bid)

@@ -16,12 +16,47 @@ pub fn StandIn.amount(self) -> Price {
   }
 }
 
+// What a bid says that the whole of a task costs. Zero isn't a figure, and nor is a price for a
+// parent of which the bid excludes a part, or offers one as an extra.
+pub spec fn figure_in(tree: Tree, terms: [Term], task: Size) -> Price? {
+  opaque
+  :included(some(price)) | :extra(price) = try terms.get(task) else return none
+  is_divided = any inner in task + 1..terms.size {
+    tree.is_within(inner, task) and terms[inner] is :excluded | :extra(_)
+  }
+
+  if price > 0 and not is_divided { price } else { none }
+}
+
+pub spec fn summarizes(figures: Figures, prices: [Price]) -> Bool {
+  if prices.is_empty() { return false }
+  sorted = prices.sorted()
+  middle_two = sorted[(prices.size - 1) / 2].units + sorted[prices.size / 2].units
+  figures.count == prices.size
+    and figures.median.units == (middle_two + 1) / 2
+    and prices.has(figures.low)
+    and prices.has(figures.high)
+    and every price in prices { figures.low <= price <= figures.high }
+}
+
 // Returns the stand-in for the task at each position. A parent has one only if a bid priced it
 // whole.
 //
 // One list serves all of a trade's bids. A bid that has a figure for a task never needs a stand-in
-// for it, so the figures that it's charged by are always its rivals'.
+// for it, so the figures that it's charged by are always its rivals'. `leveling.level` claims that.
 pub fn for_each_task(tree: Tree, estimates: Estimates, offers: [Offer]) -> List<StandIn?> {
+  require estimates.prices.size == tree.tasks.size
+  require every offer in offers { offer.terms.size == tree.tasks.size }
+  claim result.size == tree.tasks.size
+  claim every task, stand_in in result {
+    prices = offers.filter_map(offer => figure_in(tree, offer.terms, task))
+    match stand_in {
+      some(:rivals(figures)) => summarizes(figures, prices)
+      some(:estimate(price)) => prices.is_empty() and estimates.prices[task] == price
+      none => prices.is_empty() and estimates.prices[task] is none
+    }
+  }
+
   List.filled_by(tree.tasks.size, task => {
     prices = offers.filter_map(offer => figure(tree, offer.terms, task))
     if summarize(prices) is some(figures) { return StandIn.rivals(figures) }
@@ -31,6 +66,9 @@ pub fn for_each_task(tree: Tree, estimates: Estimates, offers: [Offer]) -> List<
 
 // Returns what a bid says that the whole of a task costs, if it does.
 fn figure(tree: Tree, terms: [Term], task: Size) -> Price? {
+  require task < terms.size == tree.tasks.size
+  claim result == figure_in(tree, terms, task)
+
   price = match terms[task] {
     :included(itemized) => try itemized
     :extra(offered) => offered
@@ -52,6 +90,8 @@ fn summarize(prices: [Price]) -> Figures? {
       and prices.has(figures.high)
       and figures.low <= figures.median <= figures.high
   }
+
+  claim if result is some(figures) { summarizes(figures, prices) }
 
   if prices.is_empty() { return none }
   sorted = prices.sorted()
