@@ -102,20 +102,57 @@ pub fn Bid.check(self, tree: Tree) {
 // This is for a bid that has passed `check`.
 pub fn Bid.offer(self, tree: Tree) -> Offer {
   claim result.lump_sum == @lump_sum and result.terms == @written_terms(tree)
+  claim names_tasks_once(tree, @includes, @excludes, @extras)
 
   terms = @terms(tree) catch _ { panic("a saved bid fits its job") }
   Offer { lump_sum: @lump_sum, terms }
 }
 
+// The bid's terms once the named extras are bought, and so included.
+pub spec fn Bid.terms_with(self, tree: Tree, extra_names: [Text]) -> [Term] {
+  tree.tasks.map(task => {
+    term = term_for(task.key, @includes, @excludes, @extras)
+    is_taken = @extras.any(extra => extra.task == task.key and extra_names.has(extra.name))
+    if is_taken and term is :extra(price) { Term.included(price) } else { term }
+  })
+}
+
+pub spec fn Bid.cents_with(self, extra_names: [Text]) -> Int {
+  @lump_sum.units
+    + @extras.filter(extra => extra_names.has(extra.name)).sum(extra => extra.price.units)
+}
+
 // Returns what the shop gets if it buys this bid with the named extras, or none unless each name is
 // a different one of the bid's.
 pub fn Bid.purchase(self, tree: Tree, extra_names: [Text]) -> Purchase? {
+  claim if result is some(bought) {
+    bought.price.units == @cents_with(extra_names)
+      and bought.terms == @terms_with(tree, extra_names)
+  }
+
   taken = @extras.filter(extra => extra_names.has(extra.name))
   if taken.size != extra_names.size { return none }
 
   positions = tree.positions()
   var terms = @offer(tree).terms, price: Money = @lump_sum
-  for extra in taken {
+  spec written = @written_terms(tree)
+  prove every extra in @extras {
+    if extra.task is some(key) {
+      tree.has_key(key) and term_for(key, @includes, @excludes, @extras) == :extra(extra.price)
+    }
+  }
+
+  for done, extra in taken {
+    invariant price.units == @lump_sum.units + taken[..done].sum(each => each.price.units)
+    invariant terms.size == written.size and every at, task in tree.tasks {
+      terms[at]
+        == if taken[..done].any(each => each.task == task.key) and written[at] is :extra(offered) {
+          Term.included(offered)
+        } else {
+          written[at]
+        }
+    }
+
     price += extra.price
     key = extra.task else continue
     terms[positions.get(key) else panic("a saved bid fits its job")] = :included(extra.price)

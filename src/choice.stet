@@ -4,6 +4,7 @@ import json { Json }
 import ./bid { Bid }
 import ./coverage { Purchase }
 import ./money { Money }
+import ./scope { is_included }
 import ./work { Estimates, Name, TaskKey, Tree }
 
 // A bid to buy, with the names of the extras to take.
@@ -29,7 +30,49 @@ fn Pick.bid_name(self) -> BidName { BidName { bidder: @bidder, trade: @trade } }
 
 // Fails with a 400 unless each pick is a different bid, and offers the extras that are taken.
 pub fn Choice.report(self, tree: Tree, estimates: Estimates, find_bid: fn(Pick) -> Bid?) -> Report {
+  claim if succeeds {
+    result.picks == @picks
+      and are_different_bids(@picks)
+      and @picks.all(pick => find_bid(pick) is not none)
+  }
+
+  claim if succeeds {
+    result.price.units == @picks.sum(pick => if find_bid(pick) is some(bid) {
+      bid.cents_with(pick.extras)
+    } else {
+      0
+    })
+  }
+
+  // The gaps are the leaves that no pick buys, and the overlaps are those that several do.
+  claim if succeeds {
+    tree.are_leaves_where(result.gaps.map(gap => gap.task), leaf => {
+      @picks.count(pick => buys(pick, find_bid(pick), tree, leaf)) == 0
+    })
+  }
+
+  claim if succeeds {
+    tree.are_leaves_where(result.overlaps.map(overlap => overlap.task), leaf => {
+      @picks.count(pick => buys(pick, find_bid(pick), tree, leaf)) > 1
+    })
+  }
+
+  // An overlap names each bid that buys its task, and no other.
+  claim if succeeds {
+    every overlap in result.overlaps {
+      overlap.bids.all(name => @picks.any(pick => is_named(pick, name))) and every pick in @picks {
+        overlap.bids.any(name => is_named(pick, name))
+          == buys(pick, find_bid(pick), tree, tree.position_of(overlap.task))
+      }
+    }
+  }
+
   purchases = @purchases(tree, find_bid)
+  prove every leaf in 0..tree.tasks.size {
+    coverage.times_bought(tree, purchases, leaf)
+      == @picks.count(pick => buys(pick, find_bid(pick), tree, leaf))
+  }
+
   found = coverage.of(tree, purchases)
   gaps = found.gaps.map(task => GapView {
     task: tree.tasks[task].key,
@@ -45,7 +88,31 @@ pub fn Choice.report(self, tree: Tree, estimates: Estimates, find_bid: fn(Pick) 
   Report { picks: @picks, price: purchases.sum(purchase => purchase.price), gaps, overlaps }
 }
 
+spec fn is_named(pick: Pick, name: BidName) -> Bool {
+  pick.bidder == name.bidder and pick.trade == name.trade
+}
+
+spec fn are_different_bids(picks: [Pick]) -> Bool {
+  every at, pick in picks {
+    every earlier in picks[..at] { earlier.bidder != pick.bidder or earlier.trade != pick.trade }
+  }
+}
+
+// The pick's bid includes the task, either in its lump sum or in an extra that's taken.
+spec fn buys(pick: Pick, bid: Bid?, tree: Tree, task: Int) -> Bool {
+  bid is some(found) and is_included(tree, found.terms_with(tree, pick.extras), task)
+}
+
 fn Choice.purchases(self, tree: Tree, find_bid: fn(Pick) -> Bid?) -> List<Purchase> {
+  claim if succeeds { result.size == @picks.size and are_different_bids(@picks) }
+  claim if succeeds {
+    every at, pick in @picks {
+      find_bid(pick) is some(bid)
+        and result[at].price.units == bid.cents_with(pick.extras)
+        and result[at].terms == bid.terms_with(tree, pick.extras)
+    }
+  }
+
   var purchases = List<Purchase>()
   for at, pick in @picks {
     if @picks[..at].any(earlier => earlier.bid_name() == pick.bid_name()) {

@@ -23,6 +23,11 @@ pub fn of(tree: Tree, purchases: [Purchase]) -> Coverage {
       == (tree.is_leaf(task) and times_bought(tree, purchases, task) > 1)
   }
 
+  claim every task in result.gaps { task < tree.tasks.size }
+  claim every overlap in result.overlaps {
+    overlap.task < tree.tasks.size and are_buyers(overlap.purchases, tree, purchases, overlap.task)
+  }
+
   var gaps = List<Size>(), overlaps = List<Overlap>()
   for task in 0..tree.tasks.size {
     if not tree.is_leaf(task) { continue }
@@ -34,14 +39,24 @@ pub fn of(tree: Tree, purchases: [Purchase]) -> Coverage {
   Coverage { gaps, overlaps }
 }
 
-spec fn times_bought(tree: Tree, purchases: [Purchase], task: Int) -> Int {
+pub spec fn times_bought(tree: Tree, purchases: [Purchase], task: Int) -> Int {
   purchases.count(purchase => is_included(tree, purchase.terms, task))
+}
+
+// `positions` has each purchase that includes the task, in order, and no other.
+pub spec fn are_buyers(positions: [Size], tree: Tree, purchases: [Purchase], task: Int) -> Bool {
+  positions.all(at => at < purchases.size)
+    and every i in 1..positions.size { positions[i - 1] < positions[i] }
+    and every at, purchase in purchases {
+      positions.has(at) == is_included(tree, purchase.terms, task)
+    }
 }
 
 fn purchases_including(tree: Tree, purchases: [Purchase], task: Size) -> List<Size> {
   require task < tree.tasks.size
   require every purchase in purchases { purchase.terms.size == tree.tasks.size }
   claim result.size == times_bought(tree, purchases, task)
+  claim are_buyers(result, tree, purchases, task)
 
   var including = List<Size>()
   for at, purchase in purchases {
