@@ -9,7 +9,7 @@ import ./bid { Bid }
 import ./jobs { Summaries, Summary }
 import ./paging { Wanted }
 import ./scope
-import ./state { database }
+import ./state { database, State }
 import ./work { TaskView, Tree }
 
 pub fn add_routes(edit router: http.Router<Text>) {
@@ -25,27 +25,31 @@ pub fn add_routes(edit router: http.Router<Text>) {
 }
 
 fn list(caller: SignedIn<Text>, request: Request, wanted: Wanted) -> Summaries {
-  database.read(request, state => {
-    rows = state.invitations.all_with_key(it => it.bidder, caller.id)
-    page = rows.page(wanted.from, wanted.limit, ((id, _), _) => {
-      jobs.summary(id, state.jobs.get(id) else panic("an invitation has a job"))
-    })
-
-    Summaries { jobs: page.items, next: page.next }
-  })
+  database.read(request, state => list_reply(state, caller, wanted))
 }
 
-data InvitationView is Json { job: Summary, tasks: List<TaskView> }
+pub fn list_reply(state: State, caller: SignedIn<Text>, wanted: Wanted) -> Summaries {
+  rows = state.invitations.all_with_key(it => it.bidder, caller.id)
+  page = rows.page(wanted.from, wanted.limit, ((id, _), _) => {
+    jobs.summary(id, state.jobs.get(id) else panic("an invitation has a job"))
+  })
+
+  Summaries { jobs: page.items, next: page.next }
+}
+
+pub data InvitationView is Json { job: Summary, tasks: List<TaskView> }
 
 fn show(caller: SignedIn<Text>, request: Request, id: Str) -> InvitationView {
-  database.read(request, state => {
-    job = access.invited_job(state, caller.id, id)
-    InvitationView { job: jobs.summary(id, job), tasks: job.tree.tasks.map(task => task.view()) }
-  })
+  database.read(request, state => show_reply(state, caller, id))
+}
+
+pub fn show_reply(state: State, caller: SignedIn<Text>, id: Str) -> InvitationView {
+  job = access.invited_job(state, caller.id, id)
+  InvitationView { job: jobs.summary(id, job), tasks: job.tree.tasks.map(task => task.view()) }
 }
 
 // `unmentioned` warns the bidder of what will be flagged, while there's time to mend it.
-data BidView is Json { bid: Bid, unmentioned: List<Text> }
+pub data BidView is Json { bid: Bid, unmentioned: List<Text> }
 
 fn bid_view(tree: Tree, trade: Size, bid: Bid) -> BidView {
   unmentioned = scope.unmentioned_leaves(tree, trade, bid.offer(tree).terms)
@@ -55,31 +59,48 @@ fn bid_view(tree: Tree, trade: Size, bid: Bid) -> BidView {
 // This replaces the caller's earlier bid for the trade, if there is one.
 fn seal(caller: SignedIn<Text>, request: Request, id: Str, trade: Str, bid: Bid) -> Response {
   database.write(request, caller, (state, tx) => {
-    job = access.invited_job(state, tx.user_id, id)
-    position = error.found(job.tree.find_trade(trade))
-    job.check_open(tx.now)
-    bid.check(job.tree)
-    state.bids.put((id, trade, tx.user_id), Private(tx.user_id, bid))
-    http.json_of(200, bid_view(job.tree, position, bid))
+    http.json_of(200, save_bid(edit state, tx.user_id, tx.now, id, trade, bid))
   })
 }
 
+pub fn save_bid(
+  edit state: State,
+  bidder: Str,
+  now: Moment,
+  id: Str,
+  trade: Str,
+  bid: Bid,
+) -> BidView {
+  job = access.invited_job(state, bidder, id)
+  position = error.found(job.tree.find_trade(trade))
+  job.check_open(now)
+  bid.check(job.tree)
+  state.bids.put((id, trade, bidder), Private(bidder, bid))
+  bid_view(job.tree, position, bid)
+}
+
 fn show_bid(caller: SignedIn<Text>, request: Request, id: Str, trade: Str) -> BidView {
-  database.read(request, state => {
-    tree = access.invited_job(state, caller.id, id).tree
-    position = error.found(tree.find_trade(trade))
-    stored = error.found(state.bids.get((id, trade, caller.id)))
-    bid_view(tree, position, access.read_own(caller, stored))
-  })
+  database.read(request, state => bid_reply(state, caller, id, trade))
+}
+
+pub fn bid_reply(state: State, caller: SignedIn<Text>, id: Str, trade: Str) -> BidView {
+  tree = access.invited_job(state, caller.id, id).tree
+  position = error.found(tree.find_trade(trade))
+  stored = error.found(state.bids.get((id, trade, caller.id)))
+  bid_view(tree, position, access.read_own(caller, stored))
 }
 
 fn withdraw(caller: SignedIn<Text>, request: Request, id: Str, trade: Str) -> Response {
   database.write(request, caller, (state, tx) => {
-    job = access.invited_job(state, tx.user_id, id)
-    _ = error.found(job.tree.find_trade(trade))
-    job.check_open(tx.now)
-    if not state.bids.has((id, trade, tx.user_id)) { fail error.not_found() }
-    state.bids.remove((id, trade, tx.user_id))
+    remove_bid(edit state, tx.user_id, tx.now, id, trade)
     http.empty(204)
   })
+}
+
+pub fn remove_bid(edit state: State, bidder: Str, now: Moment, id: Str, trade: Str) {
+  job = access.invited_job(state, bidder, id)
+  _ = error.found(job.tree.find_trade(trade))
+  job.check_open(now)
+  if not state.bids.has((id, trade, bidder)) { fail error.not_found() }
+  state.bids.remove((id, trade, bidder))
 }

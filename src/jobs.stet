@@ -6,7 +6,7 @@ import server/private_rows { Private }
 import server/verbs { Verbs }
 import ./access
 import ./paging { Wanted }
-import ./state { database, Invitation, Job }
+import ./state { database, Invitation, Job, State }
 import ./work { Name, NewTask, TaskView }
 
 pub fn add_routes(edit router: http.Router<Text>) {
@@ -47,33 +47,44 @@ fn create(caller: SignedIn<Text>, request: Request, new: NewJob) -> Response {
 }
 
 fn list(caller: SignedIn<Text>, request: Request, wanted: Wanted) -> Summaries {
-  database.read(request, state => {
-    rows = state.jobs.all_with_key(it => it.estimator, caller.id)
-    page = rows.page(wanted.from, wanted.limit, (id, job) => summary(id, job))
-    Summaries { jobs: page.items, next: page.next }
-  })
+  database.read(request, state => list_reply(state, caller, wanted))
 }
 
-data JobView is Json { job: Summary, tasks: List<TaskView>, bidders: List<BidderView> }
+pub fn list_reply(state: State, caller: SignedIn<Text>, wanted: Wanted) -> Summaries {
+  rows = state.jobs.all_with_key(it => it.estimator, caller.id)
+  page = rows.page(wanted.from, wanted.limit, (id, job) => summary(id, job))
+  Summaries { jobs: page.items, next: page.next }
+}
+
+pub data JobView is Json { job: Summary, tasks: List<TaskView>, bidders: List<BidderView> }
 
 // Before closing, the estimator learns only which trades a bidder has bid on.
-data BidderView is Json { name: Text, trades: List<Text> }
+pub data BidderView is Json { name: Text, trades: List<Text> }
 
 fn show(caller: SignedIn<Text>, request: Request, id: Str) -> JobView {
-  database.read(request, state => {
-    job = access.own_job(state, caller.id, id)
-    estimates = access.read_own(caller, job.estimates)
-    tasks = List.filled_by(job.tree.tasks.size, at => {
-      TaskView { ..job.tree.tasks[at].view(), estimate: estimates.prices[at] }
-    })
+  database.read(request, state => show_reply(state, caller, id))
+}
 
-    trades = job.tree.trade_keys()
-    bidders = state.bidder_ids(id).map((name, bidder) => {
-      BidderView { name, trades: trades.filter(trade => state.bids.has((id, trade, bidder))) }
-    })
-
-    JobView { job: summary(id, job), tasks, bidders }
+pub fn show_reply(state: State, caller: SignedIn<Text>, id: Str) -> JobView {
+  job = access.own_job(state, caller.id, id)
+  estimates = access.read_own(caller, job.estimates)
+  tasks = List.filled_by(job.tree.tasks.size, at => {
+    TaskView { ..job.tree.tasks[at].view(), estimate: estimates.prices[at] }
   })
+
+  trades = job.tree.trade_keys()
+  bidder_ids = state.bidder_ids(id)
+
+  // privacy.stet's proof can follow a read of the bids in one list's `map`, but not in a `filter`.
+  possible = bidder_ids.values().flat_map(bidder => trades.map(trade => (trade, bidder)))
+  sealed = Map.of_pairs(
+    possible.map(((trade, bidder)) => ((trade, bidder), state.bids.has((id, trade, bidder))))
+  )
+  bidders = bidder_ids.map((name, bidder) => {
+    BidderView { name, trades: trades.filter(trade => sealed.get((trade, bidder)) == true) }
+  })
+
+  JobView { job: summary(id, job), tasks, bidders }
 }
 
 data NewBidder is Json { name: Name }

@@ -14,6 +14,7 @@ import ./access
 import ./accounts
 import ./bidding
 import ./jobs
+import ./privacy
 import ./results
 import ./state { database }
 

@@ -21,24 +21,28 @@ pub fn add_routes(edit router: http.Router<Text>) {
   router.read("GET /jobs/:id/choice", show_choice)
 }
 
-data BidsView is Json { bids: List<OpenedBid> }
+pub data BidsView is Json { bids: List<OpenedBid> }
 
 fn list_bids(caller: SignedIn<Text>, request: Request, id: Str, trade: Str) -> BidsView {
-  database.read(request, state => {
-    closed = access.closed_job(state, caller.id, id)
-    _ = error.found(closed.job.tree.find_trade(trade))
-    BidsView { bids: closed.open_bids(state, trade) }
-  })
+  database.read(request, state => bids_reply(state, caller, id, trade))
+}
+
+pub fn bids_reply(state: State, caller: SignedIn<Text>, id: Str, trade: Str) -> BidsView {
+  closed = access.closed_job(state, caller.id, id)
+  _ = error.found(closed.job.tree.find_trade(trade))
+  BidsView { bids: closed.open_bids(state, trade) }
 }
 
 // Nothing that this reads can change after closing, so it's worked out afresh and not saved.
 fn compare(caller: SignedIn<Text>, request: Request, id: Str, trade: Str) -> Comparison {
-  database.read(request, state => {
-    closed = access.closed_job(state, caller.id, id)
-    position = error.found(closed.job.tree.find_trade(trade))
-    estimates = access.read_own(caller, closed.job.estimates)
-    comparison.compare(closed.job.tree, estimates, position, closed.open_bids(state, trade))
-  })
+  database.read(request, state => comparison_reply(state, caller, id, trade))
+}
+
+pub fn comparison_reply(state: State, caller: SignedIn<Text>, id: Str, trade: Str) -> Comparison {
+  closed = access.closed_job(state, caller.id, id)
+  position = error.found(closed.job.tree.find_trade(trade))
+  estimates = access.read_own(caller, closed.job.estimates)
+  comparison.compare(closed.job.tree, estimates, position, closed.open_bids(state, trade))
 }
 
 // A choice is saved even if it has gaps or overlaps, since the shop may settle those in other ways.
@@ -52,11 +56,13 @@ fn choose(caller: SignedIn<Text>, request: Request, id: Str, chosen: Choice) -> 
 }
 
 fn show_choice(caller: SignedIn<Text>, request: Request, id: Str) -> Report {
-  database.read(request, state => {
-    closed = access.closed_job(state, caller.id, id)
-    chosen = access.read_own(caller, error.found(state.choices.get(id)))
-    report_on(chosen, state, caller, closed)
-  })
+  database.read(request, state => choice_reply(state, caller, id))
+}
+
+pub fn choice_reply(state: State, caller: SignedIn<Text>, id: Str) -> Report {
+  closed = access.closed_job(state, caller.id, id)
+  chosen = access.read_own(caller, error.found(state.choices.get(id)))
+  report_on(chosen, state, caller, closed)
 }
 
 fn report_on(chosen: Choice, state: State, caller: SignedIn<Text>, closed: ClosedJob) -> Report {
