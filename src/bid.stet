@@ -71,13 +71,16 @@ spec fn are_consistent(tree: Tree, lump_sum: Price, terms: [Term]) -> Bool {
   }
 }
 
+pub spec fn Bid.fits(self, tree: Tree) -> Bool {
+  @extras.size <= 100
+    and Set.of(@extras.map(extra => extra.name)).size == @extras.size
+    and names_tasks_once(tree, @includes, @excludes, @extras)
+    and are_consistent(tree, @lump_sum, @written_terms(tree))
+}
+
 // Fails with a 400 if the bid doesn't fit the job or contradicts itself.
 pub fn Bid.check(self, tree: Tree) {
-  claim succeeds
-    == (@extras.size <= 100
-      and Set.of(@extras.map(extra => extra.name)).size == @extras.size
-      and names_tasks_once(tree, @includes, @excludes, @extras)
-      and are_consistent(tree, @lump_sum, @written_terms(tree)))
+  claim succeeds == @fits(tree)
 
   error.check(
     @extras.size <= max_extras,

@@ -71,6 +71,17 @@ pub fn save_bid(
   trade: Str,
   bid: Bid,
 ) -> BidView {
+  // The rules on the stored data would also be kept by refusing every bid.
+  claim succeeds
+    == ((old state).jobs.row(id) is some(job)
+      and (old state).invitations.row((id, bidder)) is not none
+      and job.tree.tasks.any(task => task.key == trade and task.parent is none)
+      and not job.is_closed
+      and now < job.closes_at
+      and bid.fits(job.tree))
+  claim if succeeds { state.bids.row((id, trade, bidder)) == Private(bidder, bid) }
+  claim state.bids.differs_only_at((old state).bids, (id, trade, bidder))
+
   job = access.invited_job(state, bidder, id)
   position = error.found(job.tree.find_trade(trade))
   job.check_open(now)

@@ -93,6 +93,13 @@ pub State is saved_state.Stored {
     kept_only_own_jobs = tx.keeps_rule("only its estimator changes a job", only_own_jobs)
     proved require kept_only_own_jobs
 
+    own_estimates = jobs.all_changes(before.jobs, (_, old_job, new_job) => {
+      old_job is not none or new_job is not some(added) or added.estimates.owner == added.estimator
+    })
+
+    kept_own_estimates = tx.keeps_rule("a new job's estimates are its estimator's", own_estimates)
+    proved require kept_own_estimates
+
     only_closes = jobs.all_changes(before.jobs, (_, old_job, new_job) => match (old_job, new_job) {
       (none, some(added)) => not added.is_closed
       (some(was), some(edited)) =>

@@ -69,6 +69,15 @@ test "only its estimator changes a job" {
   expect not is_allowed("ann", state => state.jobs.put("k", job_of("shop")))
 }
 
+test "a new job's estimates are its estimator's" {
+  expect is_allowed("shop", state => state.jobs.put("k", job_of("shop")))
+  anns = job_of("ann").estimates
+  expect not is_allowed("shop", state => state.jobs.put("k", Job {
+    ..job_of("shop"),
+    estimates: anns,
+  }))
+}
+
 test "a job's only edit is closing it, from its deadline on" {
   expect is_allowed("shop", close, now: deadline)
   expect not is_allowed("shop", close, now: deadline - 1ms)
