@@ -451,6 +451,93 @@ test "only its estimator deletes a job, which takes its invitations and bids and
   })
 }
 
+type Sub = ann | bo
+type Trade = tops | install
+
+// The first job's deadline is at 10:00, and the second's at 11:00.
+type Which = first | second
+data Slot { job: Which, trade: Trade, sub: Sub }
+type Action = seal(Slot) | withdraw(Slot) | close(Which) | wait_an_hour | crash
+type Actions = List<Action> where it.size <= 16
+
+// Checks a closed job against the lump sums that should have been kept. Each bid includes the whole
+// of its trade, and no two are equal.
+fn expect_results(shop: TestClient, id: Str, kept: [(Slot, Int)]) {
+  for trade in Trade.all {
+    bids = kept.filter(bid => bid.0.trade == trade).sorted_by(bid => bid.1)
+    sheet = shop.get("/jobs/{id}/leveling/{trade.name}")
+    expect sheet.int_at("bids.size") == bids.size
+    for i, (slot, lump_sum) in bids {
+      expect sheet.text_at("bids.{i}.bidder") == slot.sub.name
+      expect sheet.json_at("bids.{i}.adjusted_total") == "{lump_sum}.00"
+    }
+  }
+
+  for sub in Sub.all {
+    trades = Trade.all.filter(trade => kept.any(bid => bid.0.sub == sub and bid.0.trade == trade))
+    expect shop.get("/jobs/{id}").json_at("bidders.{Int(sub)}.trades")
+      == json.encode(trades.map(trade => "{trade.name}"))
+  }
+
+  for (slot, lump_sum) in kept {
+    pick = json.object().put("bidder", slot.sub.name).put("trade", slot.trade.name).finish()
+    expect choose(shop, id, [pick]).json_at("price") == "{lump_sum}.00"
+  }
+}
+
+// The proofs take the bids as given, so this checks that the routes find the right ones.
+test "each job ranks and chooses from the last bids that were sealed in time" (actions: Actions)
+    with scenarios {
+  set_time_limit(120s)
+  with_server(() => {
+    (shop, subs) = (sign_up("shop"), [sign_up("ann"), sign_up("bo")])
+    ids = [10, 11].map(at => post_job(shop, closes_at: "2027-03-01T{at}:00:00Z").text_at("id"))
+    for id in ids {
+      for sub in subs { expect invite(shop, id, sub.name).status() == 204 }
+    }
+
+    var kept = Map<Slot, Int>(), hours = 0
+    for step, action in actions {
+      match action {
+        :seal(slot) => {
+          Slot { job, trade, sub } = slot
+          lump_sum = 100 - step
+          bid = "\{\"lump_sum\":{lump_sum},\"includes\":[\{\"task\":\"{trade.name}\"}]}"
+          status = seal(subs[Int(sub)], ids[Int(job)], bid, trade.name).status()
+          expect status == if hours > Int(job) { 409 } else { 200 }
+          if status == 200 { kept[slot] = lump_sum }
+        }
+        :withdraw(slot) => {
+          Slot { job, trade, sub } = slot
+          status = subs[Int(sub)].delete("/invitations/{ids[Int(job)]}/bids/{trade.name}").status()
+          expect status == if hours > Int(job) { 409 } else if kept.has(slot) { 204 } else { 404 }
+          if status == 204 { _ = kept.swap_remove(slot) }
+        }
+        :close(job) => expect close(shop, ids[Int(job)]).status()
+          == if hours > Int(job) { 200 } else { 409 }
+        :wait_an_hour => {
+          wait(hour)
+          hours += 1
+        }
+        :crash => {
+          kill()
+          start([])
+        }
+      }
+    }
+
+    wait(2h)
+    for job in Which.all {
+      expect close(shop, ids[Int(job)]).status() == 200
+      expect_results(
+        shop,
+        ids[Int(job)],
+        kept.map((slot, sum) => (slot, sum)).filter(bid => bid.0.job == job),
+      )
+    }
+  })
+}
+
 // The next two tests find each route by themselves, starting from the requests that are sent here.
 fn set_up_customer(name: Str) -> Customer {
   (shop, spare, bidder) = (sign_up(name), log_in(name), sign_up("{name}-stone"))
