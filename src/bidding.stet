@@ -52,6 +52,11 @@ pub fn show_reply(state: State, caller: SignedIn<Text>, id: Str) -> InvitationVi
 pub data BidView is Json { bid: Bid, unmentioned: List<Text> }
 
 fn bid_view(tree: Tree, trade: Size, bid: Bid) -> BidView {
+  claim result.bid == bid
+  claim tree.are_leaves_where(result.unmentioned, leaf => {
+    tree.is_within(leaf, trade) and not scope.is_mentioned(tree, bid.written_terms(tree), leaf)
+  })
+
   unmentioned = scope.unmentioned_leaves(tree, trade, bid.offer(tree).terms)
   BidView { bid, unmentioned: tree.keys_at(unmentioned) }
 }
