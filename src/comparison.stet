@@ -181,12 +181,11 @@ proof fn rivals_give_all_figures(
   claim offers.filter_map(offer => stand_ins.figure_in(tree, offer.terms, task))
     == figures_of(bids.without(entry), tree, task)
 
+  // Take bids off the end, until the one that's left out is the last.
   last = bids.size - 1
   if entry < last {
     rivals_give_all_figures(tree, bids[..last], offers[..last], entry, task)
-    prove bids.without(entry)[..last - 1] == bids[..last].without(entry)
   } else {
-    prove bids.without(entry) == bids[..last]
     prove every n in 0..=last {
       offers[..n].filter_map(offer => stand_ins.figure_in(tree, offer.terms, task))
         == figures_of(bids[..n], tree, task)

@@ -57,15 +57,12 @@ pub fn level(tree: Tree, trade: Size, offer: Offer, prices: [StandIn?]) -> Level
       tree.is_within(each.task, trade) and tree.tasks[each.task].end <= task
     }
 
+    // The leaves before `task` are settled, and none from there on has been charged yet.
     invariant every leaf in trade..tree.tasks.size {
       if tree.is_leaf(leaf) {
         times_charged(tree, adjustments, leaf)
           == if leaf >= task or in_force[leaf] is :included(_) { 0 } else { 1 }
       }
-    }
-
-    invariant every each in adjustments {
-      is_fair(each.basis, tree, each.task, offer.terms, prices[each.task])
     }
 
     if basis_for(tree, task, offer.terms, in_force, prices[task]) is some(basis) {

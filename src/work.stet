@@ -157,11 +157,8 @@ pub fn flatten(trades: [NewTask]) -> (Tree, Estimates) {
 
   error.check(1 <= trades.size <= max_trades, "a job has 1 to {max_trades} trades", "trade_count")
   var tasks = List<Task>(), prices = List<Price?>()
-  for done, trade in trades {
-    invariant has_lines(tasks, prices, 0, trades[..done].flat_map(each => outline(each, none)))
-    invariant tasks.size <= max_tasks and keys_differ(tasks) and ranges_nest(tasks, 0)
+  for trade in trades {
     invariant are_finished(tasks, prices, 0)
-    invariant every at in 0..tasks.size { names_its_parent(tasks, at, 0) }
 
     add_task(edit tasks, edit prices, trade, parent: none, level: 1)
   }
@@ -230,11 +227,12 @@ fn add_task(
       at + 1,
       new.tasks[..done].flat_map(each => outline(each, new.key)),
     )
-    invariant every i in 0..at { tasks[i] == (old tasks)[i] and prices[i] == (old prices)[i] }
     invariant tasks[at] == first and prices[at] == new.estimate
     invariant keys_differ(tasks)
       and ranges_nest(tasks, at + 1)
       and are_finished(tasks, prices, at + 1)
+
+    // The new task's `end` isn't set until the loop is over, so its own children are a case apart.
     invariant every i in at + 1..tasks.size {
       tasks[i].parent is not none
         and (names_its_parent(tasks, i, at + 1)
