@@ -19,10 +19,11 @@
 3. A parent task and its children are never both charged in one bid's adjustments.
 4. Everything that a bid leaves out of its trade is priced once, and nothing that it includes is.
 5. The check of a combination reports all work that would be bought twice or never, and no other.
-6. The shop can't see a bid before closing. A bidder never sees a rival's bid or the shop's
-   estimates.
+6. The shop can't see a bid before closing. A bidder never sees a rival's bid, the shop's estimates
+   or its choice.
 7. Only its bidder changes a bid, and nobody does from the deadline on. It otherwise goes only if
    the estimator deletes the whole job.
+8. A stand-in never draws on the figure of the bid that's charged it.
 
 ## Other rules
 - A parent is just the sum of its leaves, and has no estimate of its own. Flags, gaps and overlaps
@@ -41,8 +42,8 @@
 - Equal adjusted totals share a rank, and are listed by bidder's name.
 - A bidder may bid on several trades. A second bid on the same trade replaces the first.
 - Invitations stop at the deadline, and can't be withdrawn. Estimators can't invite themselves.
-- A choice may have several bids from one trade. It's saved even if it has gaps or overlaps, may be
-  replaced, and isn't shown to bidders. It spells each bidder's name as the ranking does.
+- A choice may have several bids from one trade. It's saved even if it has gaps or overlaps, and may
+  be replaced. It spells each bidder's name as the ranking does.
 - An amount is from 0 to 1,000,000,000.00. A name or title has up to 200 characters, and a task's
   key has up to 40 lower-case letters, digits, hyphens and underscores.
 - A member has up to 1,000 jobs. A job has up to 20 trades, 500 tasks, 8 levels and 100 bidders. A

@@ -76,21 +76,55 @@ and the limits.
 
 ## What's proved, and what isn't
 
-Proved, for any tree and any terms:
-- A leaf of the trade is flagged exactly when the bid names neither it nor a task above it. A task
-  counts as included only if the nearest word about it includes it.
-- Each adjusted total in a ranking is the lump sum plus the adjustments listed with it, to the cent.
-  Leveling never lowers a bid.
-- One bid's adjustments never charge both a task and something under it.
-- Each leaf of the trade that a bid doesn't include is charged exactly once, and none that it
-  includes is charged.
-- A ranking has as many rows as there are bids, from the lowest adjusted total up.
-- The gaps are exactly the leaves that no chosen bid includes, and the overlaps are exactly those
-  that several do.
+The proofs are about calls that return, and take the store library's word for how it keeps rows.
 
-Those proofs start from a flattened tree and a list of terms. Making those from what was sent,
-turning the answers back into task keys, and the amount and source of each adjustment are only
-tested, by examples and against a plain version on generated jobs. So is the price of a choice.
+### Tasks and bids
+
+Proved:
+- A job's tree has the tasks that were sent, in order, each with its own name, parent and estimate.
+  Its keys differ, each task lies under its parent, and only the leaves have estimates.
+- A bid is read as it was written, with nothing dropped or added.
+- A bid is accepted exactly when its bidder is invited, the trade is one of the job's, bidding is
+  open, and the bid fits the job without contradicting itself. No other bid is changed.
+
+Which trees are refused is only tested, and so are the server's limits on a request.
+
+### Leveling
+
+Proved of the ranking that's sent, for any tree and any bids as they were written:
+- It has as many rows as there are bids. Each bid has a row with its own bidder's name and lump sum,
+  and the rules below hold between that row and that bid.
+- A leaf of the trade is flagged exactly when the bid names neither it nor a task above it. The
+  bidder's own warning lists the same leaves.
+- Each leaf of the trade that the bid doesn't include is charged exactly once, and nothing else is.
+  A task counts as included only if the nearest word about it includes it.
+- A row never charges both a task and something under it.
+- An adjustment's amount is the bidder's own extra, or else the median of the other bids' figures,
+  or else the shop's estimate. A stand-in never draws on the bidder's own figure.
+- Each adjusted total is the lump sum plus the adjustments listed with it, to the cent. Leveling
+  never lowers a bid.
+- Rows go from the lowest adjusted total up, and a row's rank is one more than the number of rows
+  with a lower total.
+
+These are only tested, by examples and against a plain version on generated jobs: whether a parent
+is charged whole or by its children, the estimate that's shown beside an adjustment, the lists
+`excluded` and `beyond_trade`, and the order of tied rows.
+
+### A choice
+
+Proved of the report that's sent, given the bid that's found for each pick:
+- No bid is picked twice, and the price is the lump sums plus the extras that are taken.
+- The gaps are exactly the leaves that no chosen bid or taken extra includes, and the overlaps are
+  exactly those that several picks do.
+- An overlap names each bid that buys its task, and no other.
+
+It's only tested that a valid choice is accepted, that an unknown extra is refused, that nothing is
+listed twice, and what estimate is shown beside a gap or an overlap.
+
+Fetching the right stored bids for a ranking or a choice is only tested too, by running the server
+against a plain list on generated steps.
+
+### Who changes what
 
 Proved for every route, and checked again at every write:
 - Only its invited bidder changes a bid, and never from the deadline on or after closing, except
@@ -98,8 +132,27 @@ Proved for every route, and checked again at every write:
 - Only its estimator changes a job, its invitations or its choice. A job's tasks, estimates and
   deadline never change, and it can't be closed early or reopened.
 
-The compiler checks that just two functions can read a stored bid or estimate. One checks on every
-call that the caller saved it. The other needs a job that's proved to be closed, and run by the
-member whom the route names. That each route names its real caller, and that no reply leaks a secret
-in some other way, is only tested. So are crashes, disk faults, races and the largest job. Sealing
-doesn't hide bids from someone who can read the data folder or set the server's clock forward.
+The limits of 100 bidders and 1,000 jobs are checked at every write, and aren't proved.
+
+### Secrets
+
+Proved in src/privacy.stet, of the reply or refusal to each GET under `/jobs` and `/invitations`,
+and to sealing or withdrawing a bid:
+- Nobody but a job's estimator can tell what its estimates are. This proof leaves out the two lists
+  of jobs.
+- Nobody but a job's estimator can tell what its choice is, or whether it has one.
+- Nobody but its bidder and the estimator can tell what a bid says, or whether there is one.
+- Until closing, the estimator can't tell what a bid says.
+
+The last two leave out the opened bids, ranking and choice of *another* job. All four cover the
+functions that make those replies, and trust each handler to send just what its function returns. A
+new route isn't covered until it's listed there. The compiler also checks that just two functions
+can open a stored bid, estimate or choice.
+
+The whole server is tested in pairs of worlds that differ only in a bid, the estimates or the
+choice. Those tests find the routes by themselves, and also try the other writes and the two lists.
+Nothing checks how long a reply takes. Sealing doesn't hide bids from someone who can read the data
+folder or set the server's clock forward.
+
+Signing in, reading and writing JSON, crashes, disk faults, races and the largest job are only
+tested.
