@@ -46,6 +46,23 @@ test "an itemized figure is no more than the lump sum, though several may add up
     is none
 }
 
+test "an itemized figure is no more than the figure for any task above it" {
+  for (outer, price, expected) in [
+    ("cutouts", "189.99", some("item_over_parent sink")),
+    ("tops", "1", some("item_over_parent sink")),
+    ("cutouts", "190", none),
+    ("slab", "1", none),
+  ] {
+    items = `{"task":"sink","price":190},` + "\{\"task\":\"{outer}\",\"price\":{price}}"
+    expect refusal(`{"lump_sum":3500,"includes":[` + items + "]}") == expected
+  }
+}
+
+test "an extra may cost more than the figure for a task above it, since it's on top of that" {
+  extras = `"extras":[{"name":"S","price":190,"task":"sink"}]`
+  expect refusal(`{"lump_sum":9,"includes":[{"task":"cutouts","price":1}],` + extras + "}") is none
+}
+
 test "an extra covers the whole of its task" {
   expect refusal(
     `{"lump_sum":9,"excludes":["sink"],"extras":[{"name":"C","price":1,"task":"cutouts"}]}`
