@@ -60,11 +60,13 @@ spec fn names_tasks_once(
     }
 }
 
-// No figure is over the lump sum, and nothing is named under an extra.
+// No part costs more than its whole, and nothing is named under an extra.
 spec fn are_consistent(tree: Tree, lump_sum: Price, terms: [Term]) -> Bool {
   terms.size == tree.tasks.size and every at, term in terms {
     match term {
-      :included(some(price)) => price <= lump_sum
+      :included(some(price)) => price <= lump_sum and every inner in at + 1..tree.tasks[at].end {
+        terms[inner] is not :included(some(part_price)) or part_price <= price
+      }
       :extra(_) => every inner in at + 1..tree.tasks[at].end { terms[inner] is :unmentioned }
       else => true
     }
