@@ -31,7 +31,8 @@
 - A bid names a task at most once, and names nothing under a task that it offers as an extra.
 - An extra takes its task out of the lump sum, even if the bid includes a task above it. It's a gap
   until the choice takes it.
-- One itemized figure can't exceed the lump sum. Several may add up to more, as with a discount.
+- One itemized figure can't exceed the lump sum, or the figure for a task above it. Several may add
+  up to more, as with a discount.
 - A bid's rivals are the other bids on the same trade. Their figures are their itemized inclusions
   and their extras, apart from figures of zero.
 - A rival's figure for a parent counts only if it excludes nothing under it, and offers none of it

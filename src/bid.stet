@@ -64,11 +64,17 @@ spec fn names_tasks_once(
 spec fn are_consistent(tree: Tree, lump_sum: Price, terms: [Term]) -> Bool {
   terms.size == tree.tasks.size and every at, term in terms {
     match term {
-      :included(some(price)) => price <= lump_sum and every inner in at + 1..tree.tasks[at].end {
-        terms[inner] is not :included(some(part_price)) or part_price <= price
-      }
+      :included(some(price)) => price <= lump_sum and subtasks_cost_at_most(price, tree, terms, at)
       :extra(_) => every inner in at + 1..tree.tasks[at].end { terms[inner] is :unmentioned }
       else => true
+    }
+  }
+}
+
+spec fn subtasks_cost_at_most(limit: Price, tree: Tree, terms: [Term], task: Int) -> Bool {
+  every inner, term in terms {
+    if inner != task and tree.is_within(inner, task) and term is :included(some(price)) {
+      price <= limit
     }
   }
 }
@@ -94,12 +100,27 @@ pub fn Bid.check(self, tree: Tree) {
 
   terms = @terms(tree)
   for at, task in tree.tasks {
-    if terms[at] is :included(some(price)) and price > @lump_sum {
-      fail bad_task(task.key, "is itemized at more than the lump sum", "item_over_lump_sum")
+    if terms[at] is :included(some(price)) {
+      if price > @lump_sum {
+        fail bad_task(task.key, "is itemized at more than the lump sum", "item_over_lump_sum")
+      }
+
+      check_subtasks_cost_at_most(price, tree, terms, at)
     }
 
     if terms[at] is :extra(_) and terms[at + 1..task.end].any(term => term is not :unmentioned) {
       fail bad_task(task.key, "is an extra, so its subtasks can't be named", "divided_extra")
+    }
+  }
+}
+
+fn check_subtasks_cost_at_most(limit: Price, tree: Tree, terms: [Term], task: Size) {
+  claim succeeds == subtasks_cost_at_most(limit, tree, terms, task)
+
+  for inner in task + 1..tree.tasks[task].end {
+    if terms[inner] is :included(some(price)) and price > limit {
+      key = tree.tasks[inner].key
+      fail bad_task(key, "is itemized at more than a task above it", "item_over_parent")
     }
   }
 }

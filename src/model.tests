@@ -1,6 +1,7 @@
 // Compares the leveling and the check of a choice with a plain version, on generated jobs. The
 // plain version works on the tree and the bids as they were written, in whole cents, and calls none
 // of the real code.
+import error
 import sim
 import ./bid { Bid, Extra, Inclusion, OpenedBid }
 import ./choice { Choice, Pick }
@@ -52,8 +53,18 @@ fn figure(task: NewTask, rival: Bid) -> Int? {
   }
 
   if extra_for(rival, task.key) is some(extra) { return extra.price.units }
-  item = try rival.includes.first_where(each => each.task == task.key)
+  itemized_cents(rival, task.key)
+}
+
+fn itemized_cents(bid: Bid, key: Str) -> Int? {
+  item = try bid.includes.first_where(each => each.task == key)
   (try item.price).units
+}
+
+fn prices_part_above_whole(task: NewTask, bid: Bid) -> Bool {
+  if task.tasks.any(child => prices_part_above_whole(child, bid)) { return true }
+  whole = itemized_cents(bid, task.key) else return false
+  descendants(task).any(key => itemized_cents(bid, key) is some(cents) and cents > whole)
 }
 
 // Returns each charge's task, cents and source.
@@ -112,7 +123,15 @@ test "leveling agrees with the plain version" (count: BidCount, _seed: u64) {
   trades = [draw_task("a", 3), draw_task("b", 4), draw_task("c", 2)]
   bids = List.filled_by(count, i => OpenedBid { bidder: "{i}", bid: draw_bid(trades) })
   (tree, estimates) = work.flatten(trades)
-  for opened in bids { opened.bid.check(tree) }
+  for OpenedBid { bid, .. } in bids {
+    if trades.any(trade => prices_part_above_whole(trade, bid)) {
+      // It's leveled all the same, since older saved data may hold such a bid.
+      expect bid.check(tree) fails error.Error { status: 400, .. }
+    } else {
+      bid.check(tree)
+    }
+  }
+
   rows =
     comparison.compare(tree, estimates, tree.find_trade("b") else panic("it's a trade"), bids).bids
   expect rows.size == count and rows == rows.sorted_by(row => (row.rank, row.bidder[..]))
