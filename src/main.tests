@@ -12,6 +12,12 @@ import ./samples
 
 fn with_server(scenario: fn()) { scenarios.run(main, scenario) }
 
+fn login_for(name: Str) -> Text {
+  json.object().put("name", name).put("password", "a long password").finish()
+}
+
+fn join(name: Str) -> Reply { anonymous().post("/join", login_for(name)) }
+
 fn sign_up(name: Str) -> TestClient {
   as_user(name).with_login(anonymous().post("/join", "name={name}&password={name}+password", :form))
 }
@@ -141,6 +147,13 @@ test "an invitation is for another member, once, and before the deadline" with s
     expect invite(shop, id, "shop").text_at("error") == "own_job"
     wait(hour)
     expect invite(shop, id, "ann").text_at("error") == "bidding_over"
+  })
+}
+
+test "nobody signs up as an email address, which no shop could invite" with scenarios {
+  with_server(() => {
+    expect join("ann@stone.example").text_at("error") == "bad_name"
+    expect anonymous().post("/login", login_for("ann@stone.example")).status() == 401
   })
 }
 
