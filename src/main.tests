@@ -1,6 +1,7 @@
 // These tests run the real server on a simulated network, disk and clock. Each starts just after
 // 09:00 on 2027-03-01.
 import json
+import sim
 import tasks
 import server/access_test { Customer }
 import server/request_search
@@ -154,6 +155,26 @@ test "nobody signs up as an email address, which no shop could invite" with scen
   with_server(() => {
     expect join("ann@stone.example").text_at("error") == "bad_name"
     expect anonymous().post("/login", login_for("ann@stone.example")).status() == 401
+  })
+}
+
+// Signing up, inviting and choosing each have their own rule for a name.
+test "whoever can sign up can be invited, bid and be chosen" (_seed: u64) with scenarios {
+  pieces = ["Ann", "stone.example", "@", " ", "&", "/", "'", "İ", "e\u{301}", "石", "\u{3000}"]
+  name = List.filled_by(1 + Sim.below(4), _ => pieces[Sim.below(pieces.size)]).join("")
+  with_server(() => {
+    joined = join(name)
+    if joined.status() == 400 and joined.text_at("error") == "bad_name" { return }
+
+    shop = sign_up("shop")
+    id = post_job(shop, closes_at: "{Clock.now() + 5s}").text_at("id")
+    expect invite(shop, id, name).status() == 204
+    expect seal(as_user("sub").with_login(joined), id, whole_bid).status() == 200
+    wait(5s)
+    _ = close(shop, id)
+    ranked = shop.get("/jobs/{id}/leveling/tops").text_at("bids.0.bidder")
+    pick = json.object().put("bidder", ranked).put("trade", "tops").finish()
+    expect choose(shop, id, [pick]).json_at("price") == "3500.00"
   })
 }
 
