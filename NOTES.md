@@ -47,5 +47,7 @@
   be replaced. It spells each bidder's name as the ranking does.
 - An amount is from 0 to 1,000,000,000.00. A name or title has up to 200 characters, and a task's
   key has up to 40 lower-case letters, digits, hyphens and underscores.
+- A member's name has up to 64 bytes. It can't be an email address, or have an @ after its start.
+  Anyone who already has such a name can log in and run jobs, but needs another account to bid.
 - A member has up to 1,000 jobs. A job has up to 20 trades, 500 tasks, 8 levels and 100 bidders. A
   bid has up to 100 extras, and a choice up to 100 bids.

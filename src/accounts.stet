@@ -1,5 +1,6 @@
 // Signing up, logging in and logging out. Any member may be an estimator on one job and a bidder on
 // another.
+import error
 import server/http { Anyone, NoLimit, Request, Response, SignedIn }
 import server/members
 import server/verbs { Verbs }
@@ -17,7 +18,11 @@ pub fn add_routes(edit router: http.Router<Text>) {
 
 // server/members limits these two itself.
 fn join(_: Anyone<NoLimit>, request: Request) -> Response {
-  members.sign_up_by_name(request, database)
+  members.sign_up_and_log_in(request, members.login_in(request, "name"), database, (_, member) => {
+    // An address can't be invited until it's confirmed, and this service sends no mail.
+    error.check(not member.unconfirmed, "a name can't have an @ after its start", code: "bad_name")
+    member.to_member().to_response()
+  })
 }
 
 fn log_in(_: Anyone<NoLimit>, request: Request) -> Response {
