@@ -90,6 +90,18 @@ test "a job needs a member, a title and a deadline that's still to come" with sc
   })
 }
 
+test "a deadline is one that can be sent back as RFC 3339 in UTC" with scenarios {
+  with_server(() => {
+    shop = sign_up("shop")
+    for closes_at in ["9999-12-31T23:59:59-05:00", "9999-12-31T23:59:60Z"] {
+      expect post_job(shop, closes_at: closes_at).text_at("error") == "far_deadline"
+    }
+
+    last = "9999-12-31T23:59:59.999999Z"
+    expect post_job(shop, closes_at: last).text_at("closes_at") == last
+  })
+}
+
 test "an estimator reads back the tasks, and lists jobs a page at a time" with scenarios {
   with_server(() => {
     shop = sign_up("shop")
