@@ -20,6 +20,9 @@ pub data Job {
   estimates: Private<Estimates>,
 }
 
+// Deadlines are sent as RFC 3339 in UTC, which has four digits for the year.
+pub const year_10000 = Moment.from_seconds(253_402_300_800)
+
 // Fails with a 409 once it's too late to bid.
 pub fn Job.check_open(self, now: Moment) {
   if @is_closed or now >= @closes_at {
@@ -99,6 +102,14 @@ pub State is saved_state.Stored {
 
     kept_own_estimates = tx.keeps_rule("a new job's estimates are its estimator's", own_estimates)
     proved require kept_own_estimates
+
+    deadlines_in_range = jobs.all_changes(before.jobs, (_, old_job, new_job) => {
+      old_job is not none or new_job is not some(added) or added.closes_at < year_10000
+    })
+
+    kept_deadlines_in_range =
+      tx.keeps_rule("a new job's deadline is before the year 10000", deadlines_in_range)
+    proved require kept_deadlines_in_range
 
     only_closes = jobs.all_changes(before.jobs, (_, old_job, new_job) => match (old_job, new_job) {
       (none, some(added)) => not added.is_closed

@@ -78,6 +78,13 @@ test "a new job's estimates are its estimator's" {
   }))
 }
 
+test "a new job's deadline is before the year 10000" {
+  for (closes_at, expected) in [(year_10000 - 1us, true), (year_10000, false)] {
+    job = Job { ..job_of("shop"), closes_at }
+    expect is_allowed("shop", state => state.jobs.put("k", job)) == expected
+  }
+}
+
 test "a job's only edit is closing it, from its deadline on" {
   expect is_allowed("shop", close, now: deadline)
   expect not is_allowed("shop", close, now: deadline - 1ms)
