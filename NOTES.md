@@ -42,6 +42,7 @@
 - The median of an even number of figures is halfway between the middle two. Half a cent rounds up.
 - Equal adjusted totals share a rank, and are listed by bidder's name.
 - A bidder may bid on several trades. A second bid on the same trade replaces the first.
+- A deadline is in the future, and no later than the year 9999 in UTC.
 - Invitations stop at the deadline, and can't be withdrawn. Estimators can't invite themselves.
 - A choice may have several bids from one trade. It's saved even if it has gaps or overlaps, and may
   be replaced. It spells each bidder's name as the ranking does.

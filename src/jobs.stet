@@ -6,7 +6,7 @@ import server/private_rows { Private }
 import server/verbs { Verbs }
 import ./access
 import ./paging { Wanted }
-import ./state { database, Invitation, Job, State }
+import ./state { database, Invitation, Job, State, year_10000 }
 import ./work { Name, NewTask, TaskView }
 
 pub fn add_routes(edit router: http.Router<Text>) {
@@ -32,6 +32,7 @@ fn create(caller: SignedIn<Text>, request: Request, new: NewJob) -> Response {
   (tree, estimates) = work.flatten(new.tasks)
   database.write(request, caller, (state, tx) => {
     error.check(new.closes_at > tx.now, "closes_at has to be in the future", code: "past_deadline")
+    error.check(new.closes_at < year_10000, "closes_at is past the year 9999", code: "far_deadline")
     id = tx.new_id()
     job = Job {
       estimator: tx.user_id,
