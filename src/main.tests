@@ -480,6 +480,15 @@ test "a choice of what wasn't bid is refused, and leaves the earlier one" with s
   })
 }
 
+test "a pick with more extras than a bid can have is refused as it's read" with scenarios {
+  with_server(() => {
+    shop = sign_up("shop")
+    extras = List.filled_by(101, i => "Extra {i}")
+    pick = json.object().put("bidder", "ann").put("trade", "tops").put("extras", extras).finish()
+    expect choose(shop, closed_kitchen(shop), [pick]).text_at("field") == "picks[0].extras"
+  })
+}
+
 test "only its estimator deletes a job, which takes its invitations and bids and no others"
     with scenarios {
   with_server(() => {
