@@ -13,6 +13,8 @@ import server/saved_state
 import ./access
 import ./accounts
 import ./bidding
+import ./choice
+import ./comparison
 import ./jobs
 import ./privacy
 import ./results
@@ -20,6 +22,10 @@ import ./state { database }
 
 // Estimates and bids are stored as private rows, and these are the only ways to read one.
 claim never uses private_rows.read_as except [access.read_own, access.ClosedJob.open_bid]
+
+// These take the most work, so they never run in a change, which every other writer waits for.
+claim before choice.Choice.report inside saved_state.Database.read { true }
+claim before comparison.compare inside saved_state.Database.read { true }
 
 fn add_routes(edit router: http.Router<Text>) {
   accounts.add_routes(edit router)
