@@ -6,7 +6,7 @@ import ./money { Money, Price }
 import ./scope { Offer, Term }
 import ./work { bad_task, Name, TaskKey, Tree }
 
-const max_extras = 100
+pub const max_extras = 100
 
 // A task that the lump sum includes. `price` is how much of the lump sum is for it.
 pub data Inclusion is Json { task: TaskKey, price: Price? = none }

@@ -1,7 +1,7 @@
 // The combination of bids that the estimator chooses, and the report on it.
 import error
 import json { Json }
-import ./bid { Bid }
+import ./bid { Bid, max_extras }
 import ./coverage { Purchase }
 import ./money { Money }
 import ./scope { is_included }
@@ -117,6 +117,12 @@ fn Choice.purchases(self, tree: Tree, find_bid: fn(Pick) -> Bid?) -> List<Purcha
   for at, pick in @picks {
     if @picks[..at].any(earlier => earlier.bid_name() == pick.bid_name()) {
       fail bad_pick(at, "is the same bid as an earlier pick", "picked_twice")
+    }
+
+    // This saves searching a huge list for each of the bid's extras.
+    if pick.extras.size > max_extras {
+      too_many = error.bad_request("has more than a bid can offer", "too_many_extras")
+      fail error.with_field(too_many, "picks[{at}].extras")
     }
 
     chosen = find_bid(pick) else fail bad_pick(at, "isn't one of the job's bids", "unknown_bid")

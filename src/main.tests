@@ -480,7 +480,7 @@ test "a choice of what wasn't bid is refused, and leaves the earlier one" with s
   })
 }
 
-test "a pick with more extras than a bid can have is refused as it's read" with scenarios {
+test "a pick with more extras than a bid can have is refused for that" with scenarios {
   with_server(() => {
     shop = sign_up("shop")
     extras = List.filled_by(101, i => "Extra {i}")
@@ -503,6 +503,21 @@ test "only its estimator deletes a job, which takes its invitations and bids and
     expect ann.get("/invitations/{id}/bids/tops").status() == 404
     expect ann.get("/invitations").int_at("jobs.size") == 1
     expect ann.get("/invitations/{other}/bids/tops").status() == 200
+  })
+}
+
+test "a choice that races the job's deletion is either reported or not found" with scenarios {
+  with_server(() => {
+    shop = sign_up("shop")
+    id = post_job(shop, closes_at: "{Clock.now() + 5s}").text_at("id")
+    wait(5s)
+    _ = close(shop, id)
+    replies = simulate(only: [], () => tasks.map_index(2, i => {
+      if i == 0 { choose(shop, id, []) } else { shop.delete("/jobs/{id}") }
+    }))
+
+    expect (replies[0].status(), replies[1].status()) is (200 | 404, 204)
+    expect shop.get("/jobs/{id}/choice").status() == 404
   })
 }
 

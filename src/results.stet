@@ -48,10 +48,15 @@ pub fn comparison_reply(state: State, caller: SignedIn<Text>, id: Str, trade: St
 // A choice is saved even if it has gaps or overlaps, since the shop may settle those in other ways.
 // It replaces any earlier one.
 fn choose(caller: SignedIn<Text>, request: Request, id: Str, chosen: Choice) -> Response {
+  report = database.read(request, state => {
+    json.encode(report_on(chosen, state, caller, access.closed_job(state, caller.id, id)))
+  })
+
   database.write(request, caller, (state, tx) => {
-    report = report_on(chosen, state, caller, access.closed_job(state, tx.user_id, id))
+    // A closed job's bids never change, so the report stands unless the job has been deleted.
+    _ = access.closed_job(state, tx.user_id, id)
     state.choices.put(id, Private(tx.user_id, chosen))
-    http.json_of(200, report)
+    http.json(200, report)
   })
 }
 
