@@ -136,6 +136,38 @@ fn check_choice(shop: web.Client, id: Str) {
   }
 }
 
+// One member seals the largest bids until they're refused, which mustn't stop anyone else.
+fn check_quota(shop: web.Client, honest: web.Client) {
+  hoarder = sign_up("hoarder")
+  leaves = List.filled_by(extra_count, i => Leaf { key: key(i), name: "Leaf", estimate: 1 })
+  trades =
+    List.filled_by(20, i => Trade { key: "t{i}", name: "Trade", tasks: leaves[5 * i..5 * i + 5] })
+  job = json.encode(NewJob { title: "Hoard", closes_at: Clock.now() + 24h, tasks: trades })
+  var bid = largest_bid(is_itemized: false)
+  for i, edit extra in bid.extras { extra.name = "🪵".repeat(198) + i.zero_pad(2) }
+  request = web.Request { method: "PUT", body: :json(json.encode(bid)) }
+
+  // Each job's bids have 1.6 MB of names.
+  for count in 0..70 {
+    id = shop.post_json<Job>("/jobs", job).id
+    for bidder in ["hoarder", "sub0"] {
+      _ = shop.post("/jobs/{id}/bidders", :json(json.object().put("name", bidder).finish()))
+    }
+
+    for trade in trades {
+      sent = hoarder.send("/invitations/{id}/bids/{trade.key}", request)
+      if count >= 50 and sent is :response(reply) and reply.status == 409 {
+        _ = honest.request("/invitations/{id}/bids/{trade.key}", request)
+        return
+      }
+
+      _ = sent.require_success(request)
+    }
+  }
+
+  panic("one member has stored over 100 MB")
+}
+
 fn main() {
   var server = start()
   shop = sign_up("shop")
@@ -152,6 +184,7 @@ fn main() {
   check_leveling(shop, id)
   check_choice(shop, id)
   _ = shop.request("/jobs/{id}", web.Request { method: "DELETE" })
+  check_quota(shop, bidders[0])
 
   // On Windows, :term is a kill.
   stopped = exec.stop(server, :term, 10s)
