@@ -163,3 +163,42 @@ test "a member has at most 1,000 jobs" {
     state => for i in 0..1_000 { state.jobs.put("{i}", job_of("shop")) },
   )
 }
+
+type RowKind = job | bid | choice
+
+// Adds rows that each have 80 KB of names. The job that a bid or a choice is for has to be there.
+fn hoard(edit state: State, kind: RowKind, member: Str, from: Int, to: Int) {
+  State { jobs: _, invitations: _, bids: _, choices: _ } = state  // A new table needs a RowKind.
+  name: Name = "🪵".repeat(200)
+  leaves = List.filled_by(99, i => work.NewTask { key: "{i}", name, estimate: 1 })
+  (tree, estimates) = work.flatten([work.NewTask { key: "tops", name, tasks: leaves }]) catch _ {
+    panic("the tree is valid")
+  }
+
+  job = Job { ..job_of(member), tree, estimates: Private(member, estimates) }
+  extras = List.filled(100, bid.Extra { name, price: 1 })
+  pick = choice.Pick { bidder: "ann", trade: "tops", extras: List.filled(100, name) }
+  for i in from..to {
+    match kind {
+      :job => state.jobs.put("{i}", job)
+      :bid => state.bids.put(("{i}", "tops", member), Private(member, Bid { lump_sum: 1, extras }))
+      :choice => state.choices.put("{i}", Private(member, Choice { picks: [pick] }))
+    }
+  }
+}
+
+test "whatever kinds of row a member saves, they may store 80 MB of names and not 104" {
+  (first, second) = (each(RowKind.all), each(RowKind.all))
+  var before = State {}
+  hoard(edit before, first, "shop", 0, 500)
+  hoard(edit before, :bid, "shop", 2_000, 2_400)
+  if second is not :job {
+    for i in 500..900 {
+      before.jobs.put("{i}", Job { ..job_of("shop"), is_closed: second is :choice })
+      invite(edit before, "shop", job: "{i}")
+    }
+  }
+
+  expect is_allowed("shop", state => hoard(edit state, second, "shop", 500, 600), before)
+  expect not is_allowed("shop", state => hoard(edit state, second, "shop", 500, 900), before)
+}
