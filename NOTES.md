@@ -52,3 +52,6 @@
   Anyone who already has such a name can log in and run jobs, but needs another account to bid.
 - A member has up to 1,000 jobs. A job has up to 20 trades, 500 tasks, 8 levels and 100 bidders. A
   bid has up to 100 extras, and a choice up to 100 bids.
+- A member's jobs, bids and choices may take 100 MB between them. Each counts as its names, plus 512
+  bytes, plus 128 for each task, term, extra or pick. Past that, a write that adds more gets 409. A
+  bid counts against its bidder until it's withdrawn or its job is deleted.

@@ -85,7 +85,8 @@ Proved:
   Its keys differ, each task lies under its parent, and only the leaves have estimates.
 - A bid is read as it was written, with nothing dropped or added.
 - A bid is accepted exactly when its bidder is invited, the trade is one of the job's, bidding is
-  open, and the bid fits the job without contradicting itself. No other bid is changed.
+  open, and the bid fits the job without contradicting itself. No other bid is changed. Saving it can
+  still fail, as when its bidder is over their quota.
 
 Which trees are refused is only tested, and so are the server's limits on a request.
 
@@ -132,7 +133,7 @@ Proved for every route, and checked again at every write:
 - Only its estimator changes a job, its invitations or its choice. A job's tasks, estimates and
   deadline never change, and it can't be closed early or reopened.
 
-The limits of 100 bidders and 1,000 jobs are checked at every write, and aren't proved.
+The limits of 100 bidders, 1,000 jobs and 100 MB are checked at every write, and aren't proved.
 
 ### Secrets
 
@@ -147,7 +148,7 @@ and to sealing or withdrawing a bid:
 The last two leave out the opened bids, ranking and choice of *another* job. All four cover the
 functions that make those replies, and trust each handler to send just what its function returns. A
 new route isn't covered until it's listed there. The compiler also checks that just two functions
-can open a stored bid, estimate or choice.
+can open a stored bid, estimate or choice, besides the two that measure one for the quota.
 
 The whole server is tested in pairs of worlds that differ only in a bid, the estimates or the
 choice. Those tests find the routes by themselves, and also try the other writes and the two lists.

@@ -20,8 +20,13 @@ import ./privacy
 import ./results
 import ./state { database }
 
-// Estimates and bids are stored as private rows, and these are the only ways to read one.
+// Estimates, bids and choices are stored as private rows, and these are the only ways to read one.
 claim never uses private_rows.read_as except [access.read_own, access.ClosedJob.open_bid]
+
+claim never uses private_rows.Private.read_for_index except [
+  state.BidIndexes.add_keys,
+  state.ChoiceIndexes.add_keys,
+]
 
 // These take the most work, so they never run in a change, which every other writer waits for.
 claim before choice.Choice.report inside saved_state.Database.read { true }

@@ -5,6 +5,7 @@ import server/saved_state { Tx }
 import server/store
 import ./bid { Bid }
 import ./choice { Choice }
+import ./quota
 import ./work { Estimates, Name, Tree }
 
 // One invitation to bid. `estimator` is the id of the member who runs it.
@@ -33,7 +34,10 @@ pub fn Job.check_open(self, now: Moment) {
 pub data JobIndexes { estimator: store.Index<Text> }
 
 pub JobIndexes is store.Indexes<Text, Job> {
-  fn add_keys(edit self, _id: Text, job: Job) { @estimator.add(job.estimator) }
+  fn add_keys(edit self, _id: Text, job: Job) {
+    names = job.tree.tasks.map(task => task.name) + [job.title]
+    @estimator.add_amount(job.estimator, quota.row_bytes(job.tree.tasks.size, names))
+  }
 }
 
 pub data Invitation { bidder_name: Text }
@@ -41,6 +45,26 @@ pub data InvitationIndexes { bidder: store.Index<Text> }
 
 pub InvitationIndexes is store.Indexes<(Text, Text), Invitation> {
   fn add_keys(edit self, key: (Text, Text), _invitation: Invitation) { @bidder.add(key.1) }
+}
+
+// These two only total each member's bytes. A bid counts against its bidder, and not the estimator,
+// who could otherwise tell its size.
+pub data BidIndexes { bidder: store.Index<Text> }
+pub data ChoiceIndexes { estimator: store.Index<Text> }
+
+pub BidIndexes is store.Indexes<(Text, Text, Text), Private<Bid>> {
+  fn add_keys(edit self, _key: (Text, Text, Text), stored: Private<Bid>) {
+    Bid { lump_sum: _, includes, excludes, extras } = stored.read_for_index(@bidder)
+    items = includes.size + excludes.size + extras.size
+    @bidder.add_amount(stored.owner, quota.row_bytes(items, extras.map(extra => extra.name)))
+  }
+}
+
+pub ChoiceIndexes is store.Indexes<Text, Private<Choice>> {
+  fn add_keys(edit self, _id: Text, stored: Private<Choice>) {
+    names = stored.read_for_index(@estimator).picks.flat_map(pick => pick.extras + [pick.bidder])
+    @estimator.add_amount(stored.owner, quota.row_bytes(names.size, names))
+  }
 }
 
 pub type State {
@@ -51,10 +75,11 @@ pub type State {
     store.Table(),
 
   // By job, trade and bidder. A bid is its bidder's.
-  pub bids: store.Table<(Text, Text, Text), Private<Bid>> = store.Table(),
+  pub bids: store.Table<(Text, Text, Text), Private<Bid>, store.InMemory, BidIndexes> =
+    store.Table(),
 
   // By job. A choice is the estimator's.
-  pub choices: store.Table<Text, Private<Choice>> = store.Table(),
+  pub choices: store.Table<Text, Private<Choice>, store.InMemory, ChoiceIndexes> = store.Table(),
 }
 
 pub State is store.Tables
@@ -66,6 +91,13 @@ pub fn State.bidder_ids(self, job: Str) -> Map<Text, Text> {
     .to_list()
     .map((((_, bidder), invitation)) => (invitation.bidder_name, bidder))
   Map.of_pairs(pairs.sorted())
+}
+
+// Invitations are left out, since the limits on jobs and bidders keep them small.
+fn State.bytes_stored_by(self, member: Str) -> Int {
+  @jobs.sum_by(it => it.estimator, member)
+    + @bids.sum_by(it => it.bidder, member)
+    + @choices.sum_by(it => it.estimator, member)
 }
 
 // This is at most a couple of thousand rows, so it fits in one change.
@@ -179,6 +211,12 @@ pub State is saved_state.Stored {
       "a member has at most 1,000 jobs",
       jobs.count_by(it => it.estimator, tx.user_id) <= max_jobs,
       message: "You have too many jobs.",
+    )
+
+    tx.guard_rule(
+      "a member's rows don't grow past their quota",
+      after.bytes_stored_by(tx.user_id) <= max(quota.max_bytes, before.bytes_stored_by(tx.user_id)),
+      message: "You have stored too much.",
     )
   }
 }

@@ -164,18 +164,22 @@ test "a member has at most 1,000 jobs" {
   )
 }
 
+fn job_with_tasks(estimator: Str, count: Int, name: Name) -> Job {
+  leaves = List.filled_by(count - 1, i => work.NewTask { key: "{i}", name, estimate: 1 })
+  (tree, estimates) = work.flatten([work.NewTask { key: "tops", name, tasks: leaves }]) catch _ {
+    panic("the tree is valid")
+  }
+
+  Job { ..job_of(estimator), tree, estimates: Private(estimator, estimates) }
+}
+
 type RowKind = job | bid | choice
 
 // Adds rows that each have 80 KB of names. The job that a bid or a choice is for has to be there.
 fn hoard(edit state: State, kind: RowKind, member: Str, from: Int, to: Int) {
   State { jobs: _, invitations: _, bids: _, choices: _ } = state  // A new table needs a RowKind.
   name: Name = "🪵".repeat(200)
-  leaves = List.filled_by(99, i => work.NewTask { key: "{i}", name, estimate: 1 })
-  (tree, estimates) = work.flatten([work.NewTask { key: "tops", name, tasks: leaves }]) catch _ {
-    panic("the tree is valid")
-  }
-
-  job = Job { ..job_of(member), tree, estimates: Private(member, estimates) }
+  job = job_with_tasks(member, 100, name)
   extras = List.filled(100, bid.Extra { name, price: 1 })
   pick = choice.Pick { bidder: "ann", trade: "tops", extras: List.filled(100, name) }
   for i in from..to {
@@ -201,4 +205,18 @@ test "whatever kinds of row a member saves, they may store 80 MB of names and no
 
   expect is_allowed("shop", state => hoard(edit state, second, "shop", 500, 600), before)
   expect not is_allowed("shop", state => hoard(edit state, second, "shop", 500, 900), before)
+}
+
+test "the quota has room for 1,000 jobs of 500 tasks, with names of 60 bytes" {
+  job = job_with_tasks("shop", 500, "n".repeat(60))
+  expect is_allowed("shop", state => for i in 1..1_000 { state.jobs.put("{i}", job) })
+}
+
+test "a member who is over the quota can still close and delete, and holds up nobody else" {
+  var before = open_state()
+  hoard(edit before, :bid, "shop", 0, 1_300)
+  expect not is_allowed("shop", state => state.jobs.put("k", job_of("shop")), before)
+  expect is_allowed("shop", close, before, now: deadline)
+  expect is_allowed("shop", state => state.remove_job("j"), before)
+  expect is_allowed("ann", state => seal(edit state, "ann", "ann"), before)
 }
