@@ -132,6 +132,7 @@ Proved for every route, and checked again at every write:
   that a bid is deleted with its job.
 - Only its estimator changes a job, its invitations or its choice. A job's tasks, estimates and
   deadline never change, and it can't be closed early or reopened.
+- An invitation is made only while bidding is open, and is removed only with its job.
 
 The limits of 100 bidders, 1,000 jobs and 100 MB are checked at every write, and aren't proved.
 

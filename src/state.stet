@@ -162,6 +162,16 @@ pub State is saved_state.Stored {
       tx.keeps_rule("only a job's estimator invites bidders", only_own_invitations)
     proved require kept_only_own_invitations
 
+    // Bids are opened by way of their invitations, so removing one would hide a bid.
+    invitations_stay = invitations.all_changes(before.invitations, ((id, _), _, new_invitation) => {
+      if new_invitation is none { return not jobs.has(id) }
+      before.jobs.get(id) is some(job) and not job.is_closed and tx.now < job.closes_at
+    })
+
+    kept_invitations_stay =
+      tx.keeps_rule("an invitation is made in time, and goes only with its job", invitations_stay)
+    proved require kept_invitations_stay
+
     only_own_bids = bids.all_changes(before.bids, ((id, _, bidder), _, new_bid) => {
       if new_bid is none and not jobs.has(id) { return true }  // It goes with its job.
       bidder == tx.user_id

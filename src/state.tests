@@ -109,6 +109,13 @@ test "only a job's estimator invites bidders" {
   expect not is_allowed("shop", state => invite(edit state, "bo", job: "missing"))
 }
 
+test "an invitation is made only before the deadline, and goes only with its job" {
+  expect not is_allowed("shop", state => state.invitations.remove(("j", "ann")), closed_state())
+  expect not is_allowed("shop", state => state.invitations.remove(("j", "ann")), state_with_bid())
+  expect not is_allowed("shop", state => invite(edit state, "bo"), now: deadline)
+  expect not is_allowed("shop", state => invite(edit state, "bo"), closed_state())
+}
+
 test "only its invited bidder changes a bid" {
   expect is_allowed("ann", state => seal(edit state, "ann", "ann"))
   expect not is_allowed("ann", state => seal(edit state, "ann", owner: "shop"))
