@@ -36,7 +36,7 @@ pub fn closed_job(state: State, member: Str, id: Str) -> ClosedJob {
 
 // `bidder` is a member's id.
 pub fn ClosedJob.open_bid(self, state: State, trade: Str, bidder: Str) -> Bid? {
-  claim if result is not none { state.bids.row((@id, trade, bidder)) is not none }
+  claim (result is none) == (state.bids.row((@id, trade, bidder)) is none)
 
   stored = try state.bids.get((@id, trade, bidder))
   stored.read(private_rows.read_as(bidder)) else panic("a bid is its bidder's")

@@ -27,7 +27,7 @@ pub fn level(tree: Tree, trade: Size, offer: Offer, prices: [StandIn?]) -> Level
 
   claim result.adjusted_total == offer.lump_sum + result.adjustments.sum(each => each.amount())
 
-  // Leaving work out never earns a discount.
+  // Leveling never lowers a bid.
   claim result.adjusted_total >= offer.lump_sum
 
   // Nothing outside the trade is charged.

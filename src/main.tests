@@ -260,6 +260,29 @@ test "neither the shop nor a rival can tell what's in a sealed bid" with scenari
   })
 }
 
+// privacy.stet's proofs leave this case out.
+test "a closed job's results say nothing of a sealed bid on another job" with scenarios {
+  set_time_limit(5m)
+  two_worlds.run(with_server, worlds => {
+    shop = sign_up("shop")
+    closed = closed_kitchen(shop)
+    ann = log_in("ann")
+    open = job_with_bid(shop, ann, Clock.now() + 24h)
+    _ = worlds.secretly_either(
+      owner: ann,
+      outsiders: [shop],
+      () => seal(ann, open, whole_bid),
+      () => seal(ann, open, slab_bid),
+    )
+
+    expect shop.delete("/invitations/{open}/bids/tops").status() == 404
+    expect choose(shop, closed, [ann_pick]).status() == 200
+    for page in ["bids/tops", "leveling/tops", "choice"] {
+      expect shop.get("/jobs/{closed}/{page}").status() == 200
+    }
+  })
+}
+
 test "bids are opened only to the estimator, who can't close early" with scenarios {
   with_server(() => {
     shop = sign_up("shop")
