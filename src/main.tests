@@ -529,6 +529,24 @@ test "only its estimator deletes a job, which takes its invitations and bids and
   })
 }
 
+test "a large reply isn't kept for a repeat, since no quota would count it" with scenarios {
+  with_server(() => {
+    shop = sign_up("shop")
+    leaves = List.filled_by(
+      499,
+      i => json.object().put("key", "{i}").put("name", "Leaf").put("estimate", 1).finish(),
+    )
+    trade = `[{"key":"all","name":"All","tasks":[` + leaves.join(",") + "]}]"
+    id = post_job(shop, closes_at: "{Clock.now() + 5s}", tasks_json: trade).text_at("id")
+    wait(5s)
+    _ = close(shop, id)
+    repeating = shop.with_header("idempotency-key", "k")
+    report = choose(repeating, id, [])
+    expect choose(repeating, id, []).text_at("error") == "already_done"
+    expect shop.get("/jobs/{id}/choice").body == report.body
+  })
+}
+
 test "a choice that races the job's deletion is either reported or not found" with scenarios {
   with_server(() => {
     shop = sign_up("shop")
