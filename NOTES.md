@@ -55,3 +55,5 @@
 - A member's jobs, bids and choices may take 100 MB between them. Each counts as its names, plus 512
   bytes, plus 128 for each task, term, extra or pick. Past that, a write that adds more gets 409. A
   bid counts against its bidder until it's withdrawn or its job is deleted.
+- A member may use 10,000 `idempotency-key`s a day. A repeat gets the first reply if that was up to
+  4 KiB, and otherwise 409 `already_done`. A repeated choice gets 404 once its job is deleted.

@@ -32,6 +32,10 @@ claim never uses private_rows.Private.read_for_index except [
 claim before choice.Choice.report inside saved_state.Database.read { true }
 claim before comparison.compare inside saved_state.Database.read { true }
 
+// The replies that are kept for repeats are outside a member's quota. These hold them to 45 MB.
+const max_kept_response = 4_096
+const max_idempotency_keys_per_caller = 10_000
+
 fn add_routes(edit router: http.Router<Text>) {
   accounts.add_routes(edit router)
   jobs.add_routes(edit router)
@@ -52,12 +56,13 @@ fn main() {
 
   http_config = http.Config {
     max_body: 65_536,
+    max_kept_response,
     logged_params: ["id"],  // The log shows each write's :id, so it mustn't be a secret.
   }
 
   // Check the settings first, since opening the data may upgrade it, and that can't be undone.
   http_config.validate(host)
-  with saved_state.Store = database.open() {
+  with saved_state.Store = database.open(saved_state.Options { max_idempotency_keys_per_caller }) {
     // Up to four cores serve requests. They share what's provided above, and each has its own
     // copy of anything that's created inside this call.
     cores.each(config.core_count(port), _ => {
