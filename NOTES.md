@@ -12,6 +12,20 @@
   not a stand-in, since it's what the shop would pay.
 - **Does work from another trade earn a credit?** We say no, since the shop pays the lump sum either
   way. It's listed, and shows as an overlap if the shop buys it again.
+- **Should one figure for a parent outweigh the prices of its children?** It does now, so leaving
+  out more can rank better. Say a rival puts both cutouts at 180.00, and the shop puts the sink's at
+  200.00. A bid that omits both is charged 180.00, and one that omits just the sink is charged
+  200.00. A lone 5.00 for both is used even if two other rivals itemize them at 350.00. We could
+  charge the greater of the parent's figure and its children's sum.
+- **Should a figure from a bid on another trade count?** We say no, so an installer's price for the
+  sink cutout is passed over for the shop's estimate.
+- **Should anyone be able to sign up, and to invite anyone?** They can. Each member has a quota, but
+  a handful of accounts can still fill a small server, and then nobody can bid. A stranger can take
+  a subcontractor's name, or one that looks the same, and an invitation can't be declined. We could
+  require a code to join.
+- **May the estimator delete a job once its bids are open?** They may, which also deletes each
+  bidder's copy of what they bid. Until then the bidder can't remove it, even to free their quota.
+  We could keep closed jobs for a fixed time.
 
 ## Rules that must always hold
 1. A task that a bidder never mentions is flagged, and never assumed to be included.
@@ -52,6 +66,8 @@
   Anyone who already has such a name can log in and run jobs, but needs another account to bid.
 - A member has up to 1,000 jobs. A job has up to 20 trades, 500 tasks, 8 levels and 100 bidders. A
   bid has up to 100 extras, and a choice up to 100 bids.
+- A job's JSON may take 1 MiB, a bid's 256 KiB and a choice's 4 MiB. A longer one gets 413 even if
+  it's within the other limits, as it can be with many long names that aren't ASCII.
 - A member's jobs, bids and choices may take 100 MB between them. Each counts as its names, plus 512
   bytes, plus 128 for each task, term, extra or pick. Past that, a write that adds more gets 409. A
   bid counts against its bidder until it's withdrawn or its job is deleted.

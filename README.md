@@ -85,8 +85,11 @@ Proved:
   Its keys differ, each task lies under its parent, and only the leaves have estimates.
 - A bid is read as it was written, with nothing dropped or added.
 - A bid is accepted exactly when its bidder is invited, the trade is one of the job's, bidding is
-  open, and the bid fits the job without contradicting itself. No other bid is changed. Saving it can
-  still fail, as when its bidder is over their quota.
+  open, and the bid fits the job. No other bid is changed. Saving it can still fail, as when its
+  bidder is over their quota.
+- To fit, a bid names only the job's tasks, each at most once, and none under an extra. No itemized
+  figure is over the lump sum or the figure for a task above it. It has up to 100 extras, with
+  different names.
 
 Which trees are refused is only tested, and so are the server's limits on a request.
 
@@ -109,7 +112,8 @@ Proved of the ranking that's sent, for any tree and any bids as they were writte
 
 These are only tested, by examples and against a plain version on generated jobs: whether a parent
 is charged whole or by its children, the estimate that's shown beside an adjustment, the lists
-`excluded` and `beyond_trade`, and the order of tied rows.
+`excluded` and `beyond_trade`, and the order of tied rows. Nothing says that a stand-in is a sensible
+price, or that a bid that leaves out more is charged more. NOTES.md asks about both.
 
 ### A choice
 
@@ -156,5 +160,6 @@ choice. Those tests find the routes by themselves, and also try the other writes
 Nothing checks how long a reply takes. Sealing doesn't hide bids from someone who can read the data
 folder or set the server's clock forward.
 
+It's proved that no ranking or report is worked out inside a write, where it would hold up others.
 Signing in, reading and writing JSON, crashes, disk faults, races and the largest job are only
 tested.
