@@ -112,8 +112,8 @@ Proved of the ranking that's sent, for any tree and any bids as they were writte
 
 These are only tested, by examples and against a plain version on generated jobs: whether a parent
 is charged whole or by its children, the estimate that's shown beside an adjustment, the lists
-`excluded` and `beyond_trade`, and the order of tied rows. Nothing says that a stand-in is a sensible
-price, or that a bid that leaves out more is charged more. NOTES.md asks about both.
+`excluded` and `beyond_trade`, and the order of tied rows. Nothing says that a stand-in is a
+sensible price, or that a bid that leaves out more is charged more. NOTES.md asks about both.
 
 ### A choice
 
@@ -160,6 +160,6 @@ choice. Those tests find the routes by themselves, and also try the other writes
 Nothing checks how long a reply takes. Sealing doesn't hide bids from someone who can read the data
 folder or set the server's clock forward.
 
-It's proved that no ranking or report is worked out inside a write, where it would hold up others.
+It's proved that a ranking or a report is only worked out in a read, which writers don't wait for.
 Signing in, reading and writing JSON, crashes, disk faults, races and the largest job are only
 tested.
