@@ -422,6 +422,98 @@ test "the lowest lump sum loses once its omissions are priced, and a tie shares 
   })
 }
 
+const countertops_json = `[{"key":"tops","name":"Countertops","tasks":[`
+  + `{"key":"slab","name":"Slab","estimate":3000},`
+  + `{"key":"cutouts","name":"Cutouts","tasks":[`
+  + `{"key":"sink","name":"Sink cutout","estimate":200},`
+  + `{"key":"cooktop","name":"Cooktop cutout","estimate":150}]},`
+  + `{"key":"template","name":"Template","estimate":250}]}]`
+
+// A bid that includes the countertops, apart from what it excludes.
+fn tops_bid(lump_sum: Int, itemized: [(Str, Str)] = [], excludes: [Str] = []) -> Text {
+  items = itemized.map(((task, price)) => ",\{\"task\":\"{task}\",\"price\":{price}}")
+  includes = raw(`[{"task":"tops"}` + items.join("") + "]")
+  json.object()
+    .put("lump_sum", lump_sum)
+    .put("includes", includes)
+    .put("excludes", excludes)
+    .finish()
+}
+
+// Signs up each bidder, and returns the id of a job that has closed with their bids.
+fn closed_countertops(shop: TestClient, bids: [(Str, Text)]) -> Text {
+  id = post_job(shop, closes_at: "{Clock.now() + 1m}", tasks_json: countertops_json).text_at("id")
+  for (name, bid) in bids {
+    expect seal(invited(shop, id, name), id, bid).status() == 200
+  }
+
+  wait(1m)
+  expect close(shop, id).status() == 200
+  id
+}
+
+// Describes each row of the ranking as "rank bidder total, task amount source, …".
+fn ranking(shop: TestClient, id: Str) -> List<Text> {
+  sheet = json.decode<comparison.Comparison>(shop.get("/jobs/{id}/leveling/tops").body) catch _ {
+    panic("it isn't a ranking")
+  }
+
+  sheet.bids.map(row => {
+    charges = row.adjustments.map(each => ", {each.task} {each.amount} {each.source.name}")
+    "{row.rank} {row.bidder} {row.adjusted_total}{charges.join("")}"
+  })
+}
+
+test "leaving out both cutouts doesn't beat leaving out one" with scenarios {
+  separately = "sink 200.00 estimate, cooktop 150.00 estimate"
+  (figure, charges) =
+    each(("180", separately), ("349.99", separately), ("350", "cutouts 350.00 rivals"))
+  with_server(() => {
+    shop = sign_up("shop")
+    id = closed_countertops(shop, [
+      ("ann", tops_bid(3500, itemized: [("cutouts", figure)])),
+      ("bo", tops_bid(3200, excludes: ["sink", "cooktop"])),
+      ("cy", tops_bid(3200, excludes: ["sink"])),
+    ])
+
+    expect ranking(shop, id)
+      == ["1 cy 3400.00, sink 200.00 estimate", "2 ann 3500.00", "3 bo 3550.00, {charges}"]
+  })
+}
+
+test "one low figure for a parent doesn't outweigh others' figures for its children"
+    with scenarios {
+  with_server(() => {
+    shop = sign_up("shop")
+    id = closed_countertops(shop, [
+      ("ann", tops_bid(3500, itemized: [("cutouts", "5")])),
+      ("di", tops_bid(3500, itemized: [("sink", "220"), ("cooktop", "160")])),
+      ("ed", tops_bid(3500, itemized: [("sink", "240"), ("cooktop", "170")])),
+      ("bo", tops_bid(3200, excludes: ["cutouts"])),
+    ])
+
+    expect ranking(shop, id)[3] == "4 bo 3595.00, sink 230.00 rivals, cooktop 165.00 rivals"
+  })
+}
+
+test "a parent is compared with its children at every level" with scenarios {
+  with_server(() => {
+    shop = sign_up("shop")
+    id = closed_countertops(shop, [
+      (
+        "ann",
+        `{"lump_sum":3500,"includes":[{"task":"tops","price":3500},{"task":"cutouts","price":400}]}`,
+      ),
+      ("bo", `{"lump_sum":100}`),
+    ])
+
+    expect ranking(shop, id)[1]
+      == "2 bo 3750.00, slab 3000.00 estimate, cutouts 400.00 rivals, template 250.00 estimate"
+    expect shop.get("/jobs/{id}/leveling/tops").json_at("bids.1.unmentioned")
+      == `["slab","sink","cooktop","template"]`
+  })
+}
+
 // Ann has bid on the countertops and Bo on the installation, and both would set the countertops.
 fn closed_kitchen(shop: TestClient) -> Text {
   id = post_job(shop).text_at("id")
