@@ -154,6 +154,32 @@ test "leveling agrees with the plain version" (count: BidCount, _seed: u64) {
   }
 }
 
+fn adjusted_total(trade: NewTask, bid: Bid, rivals: [Bid]) -> Money {
+  (tree, estimates) = work.flatten([trade])
+  bids = rivals.map(rival => OpenedBid { bidder: "rival", bid: rival })
+  rows = comparison.compare(tree, estimates, 0, bids + [OpenedBid { bidder: "own", bid }]).bids
+  (rows.first_where(row => row.bidder == "own") else panic("the bid is missing")).adjusted_total
+}
+
+// This doesn't use the plain version, which would share a mistake in the rule itself.
+test "excluding one more task never lowers a bid's total" (count: BidCount, _seed: u64) {
+  trade = draw_task("a", 4)
+  rivals = List.filled_by(count, _ => draw_bid([trade]))
+  var bid = draw_bid([trade])
+  if Sim.below(2) == 0 { bid.extras.clear() }
+
+  // The tasks are excluded one after another, in any order. An extra's stays as it is.
+  var keys = descendants(trade) + [trade.key]
+  while not keys.is_empty() {
+    key = keys.remove(Sim.below(keys.size))
+    if bid.excludes.has(key) or extra_for(bid, key) is not none { continue }
+    before = adjusted_total(trade, bid, rivals)
+    bid.includes.retain(item => item.task != key)
+    bid.excludes.push(key)
+    expect adjusted_total(trade, bid, rivals) >= before
+  }
+}
+
 test "the check of a choice agrees with the plain version" (count: BidCount, _seed: u64) {
   trades = [draw_task("a", 4), draw_task("b", 3)]
   var bids = Map<Text, Bid>(), picks = List<Pick>(), bought = List<(Text, Text)>(), cents = 0
