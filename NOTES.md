@@ -12,11 +12,6 @@
   not a stand-in, since it's what the shop would pay.
 - **Does work from another trade earn a credit?** We say no, since the shop pays the lump sum either
   way. It's listed, and shows as an overlap if the shop buys it again.
-- **Should one figure for a parent outweigh the prices of its children?** It does now, so leaving
-  out more can rank better. Say a rival puts both cutouts at 180.00, and the shop puts the sink's at
-  200.00. A bid that omits both is charged 180.00, and one that omits just the sink is charged
-  200.00. A lone 5.00 for both is used even if two other rivals itemize them at 350.00. We could
-  charge the greater of the parent's figure and its children's sum.
 - **Should a figure from a bid on another trade count?** We say no, so an installer's price for the
   sink cutout is passed over for the shop's estimate.
 - **Should anyone be able to sign up, and to invite anyone?** They can. Each member has a quota, but
@@ -38,6 +33,8 @@
 7. Only its bidder changes a bid, and nobody does from the deadline on. It otherwise goes only if
    the estimator deletes the whole job.
 8. A stand-in never draws on the figure of the bid that's charged it.
+9. With the lump sum, extras and rivals the same, excluding one more task never lowers a bid's
+   adjusted total.
 
 ## Other rules
 - A parent is just the sum of its leaves, and has no estimate of its own. Flags, gaps and overlaps
@@ -51,8 +48,9 @@
   and their extras, apart from figures of zero.
 - A rival's figure for a parent counts only if it excludes nothing under it, and offers none of it
   as an extra. It's never shared out among the children.
-- A parent is charged whole if the bid leaves all of it out, offers no part of it as an extra, and a
-  rival has a figure for it. Otherwise its children are charged separately.
+- A parent is charged whole if the bid leaves all of it out, offers no part of it as an extra, and
+  the parent has a figure that's at least what its children would be charged separately, by this
+  same rule. Otherwise its children are charged.
 - The median of an even number of figures is halfway between the middle two. Half a cent rounds up.
 - Equal adjusted totals share a rank, and are listed by bidder's name.
 - A bidder may bid on several trades. A second bid on the same trade replaces the first.

@@ -112,8 +112,8 @@ Proved of the ranking that's sent, for any tree and any bids as they were writte
 
 These are only tested, by examples and against a plain version on generated jobs: whether a parent
 is charged whole or by its children, the estimate that's shown beside an adjustment, the lists
-`excluded` and `beyond_trade`, and the order of tied rows. Nothing says that a stand-in is a
-sensible price, or that a bid that leaves out more is charged more. NOTES.md asks about both.
+`excluded` and `beyond_trade`, and the order of tied rows. It's tested on generated jobs that
+excluding one more task never lowers a total. Nothing says that a stand-in is a sensible price.
 
 ### A choice
 

@@ -65,7 +65,7 @@ pub fn level(tree: Tree, trade: Size, offer: Offer, prices: [StandIn?]) -> Level
       }
     }
 
-    if basis_for(tree, task, offer.terms, in_force, prices[task]) is some(basis) {
+    if basis_for(tree, task, offer.terms, in_force, prices) is some(basis) {
       adjustments.push(Adjustment { task, basis })
       task = tree.tasks[task].end
     } else {
@@ -97,21 +97,27 @@ pub spec fn offers_none_of(tree: Tree, terms: [Term], task: Size) -> Bool {
   every inner, term in terms { not (tree.is_within(inner, task) and term is :extra(_)) }
 }
 
-// Returns none unless the task can be charged as a whole, and then its subtasks are tried.
-fn basis_for(tree: Tree, task: Size, terms: [Term], in_force: [Term], price: StandIn?) -> Basis? {
-  require task < tree.tasks.size, tree.tasks.size == terms.size == in_force.size
+// Returns none unless the task is to be charged as a whole, and then its subtasks are tried.
+fn basis_for(
+  tree: Tree,
+  task: Size,
+  terms: [Term],
+  in_force: [Term],
+  prices: [StandIn?],
+) -> Basis? {
+  require task < tree.tasks.size, tree.tasks.size == terms.size == in_force.size == prices.size
   proved require every at, term in in_force {
     (term is :included(_)) == is_included(tree, terms, at)
   }
 
-  claim if result is some(basis) { is_fair(basis, tree, task, terms, price) }
+  claim if result is some(basis) { is_fair(basis, tree, task, terms, prices[task]) }
   claim if result is not none {
     every inner in task..tree.tasks[task].end {
       if tree.is_leaf(inner) { in_force[inner] is not :included(_) }
     }
   }
 
-  claim if tree.is_leaf(task) and price is not none and in_force[task] is not :included(_) {
+  claim if tree.is_leaf(task) and prices[task] is not none and in_force[task] is not :included(_) {
     result is not none
   }
 
@@ -132,7 +138,25 @@ fn basis_for(tree: Tree, task: Size, terms: [Term], in_force: [Term], price: Sta
     }
   }
 
-  Basis.stand_in(try price)
+  // If a parent could be charged less than its children, leaving out more could cost a bid less.
+  stand_in = try prices[task]
+  if stand_in.amount() < price_of_children(tree, task, prices) { return none }
+  Basis.stand_in(stand_in)
+}
+
+// What a task's children are charged separately, if a bid leaves them all out and offers no extra.
+fn price_of_children(tree: Tree, task: Size, prices: [StandIn?]) -> Money {
+  require task < tree.tasks.size == prices.size
+  decreases tree.tasks.size - task
+
+  var total: Money = 0, child: Size = task + 1
+  while child < tree.tasks[task].end {
+    separately = price_of_children(tree, child, prices)
+    total += if prices[child] is some(whole) { max(whole.amount(), separately) } else { separately }
+    child = tree.tasks[child].end
+  }
+
+  total
 }
 
 // A bid's place in the ranking. `entry` is its position in the list that was ranked.

@@ -9,7 +9,7 @@ fn leveled(bids: [Str]) -> Text {
   "{charges.join("")}{found.adjusted_total}"
 }
 
-const rival = `{"lump_sum":4000,"includes":[{"task":"tops"},{"task":"cutouts","price":320},{"task":"sink","price":190}]}`
+const rival = `{"lump_sum":4000,"includes":[{"task":"tops"},{"task":"cutouts","price":360},{"task":"sink","price":190}]}`
 
 test "a complete bid isn't adjusted" { expect leveled([rival]) == "4000.00" }
 
@@ -19,7 +19,18 @@ test "a bid that mentions nothing is charged for all of its trade, and no other"
 
 test "a parent that's wholly left out is charged in place of its children" {
   bid = `{"lump_sum":3000,"includes":[{"task":"slab"}],"excludes":["sink"]}`
-  expect leveled([bid, rival]) == "cutouts=320.00 3320.00"
+  expect leveled([bid, rival]) == "cutouts=360.00 3360.00"
+}
+
+test "a parent's figure that's less than its children's sum gives way to them" {
+  bid = `{"lump_sum":3000,"includes":[{"task":"slab"}]}`
+  expect leveled([bid, rival.replace("360", "340.24")]) == "sink=190.00 cooktop=150.25 3340.25"
+  expect leveled([bid, rival.replace("360", "340.25")]) == "cutouts=340.25 3340.25"
+}
+
+test "a bidder's own extra for a parent is charged, however low it is" {
+  bid = `{"lump_sum":3000,"includes":[{"task":"slab"}],"extras":[{"name":"C","task":"cutouts","price":5}]}`
+  expect leveled([bid, rival]) == "cutouts=5.00 3005.00"
 }
 
 test "a parent that's partly included is charged only for the rest" {
@@ -29,7 +40,7 @@ test "a parent that's partly included is charged only for the rest" {
 
 test "including a parent means nothing if each of its children is excluded" {
   bid = `{"lump_sum":3000,"includes":[{"task":"slab"},{"task":"cutouts","price":5}],"excludes":["sink","cooktop"]}`
-  expect leveled([bid, rival]) == "cutouts=320.00 3320.00"
+  expect leveled([bid, rival]) == "cutouts=360.00 3360.00"
 }
 
 test "a bidder's own extra comes before any stand-in, even one for its parent" {

@@ -71,19 +71,22 @@ fn prices_part_above_whole(task: NewTask, bid: Bid) -> Bool {
 fn charges(task: NewTask, bid: Bid, included: [Text], rivals: [Bid]) -> List<(Text, Int, Text)> {
   if extra_for(bid, task.key) is some(extra) { return [(task.key, extra.price.units, "own_extra")] }
 
+  separately = task.tasks.flat_map(child => charges(child, bid, included, rivals))
   is_all_missing = not leaves(task).any(key => included.has(key))
   if is_all_missing and descendants(task).all(key => extra_for(bid, key) is none) {
     var figures =
       rivals.filter_map(rival => figure(task, rival)).filter(cents => cents > 0).sorted()
     while figures.size > 2 { figures = copy figures[1..figures.size - 1] }
     if not figures.is_empty() {
-      return [(task.key, figures.sum().ceil_div(figures.size), "rivals")]
+      median = figures.sum().ceil_div(figures.size)
+      if median >= separately.sum(charge => charge.1) { return [(task.key, median, "rivals")] }
+      return separately
     }
 
     if task.estimate is some(price) { return [(task.key, price.units, "estimate")] }
   }
 
-  task.tasks.flat_map(child => charges(child, bid, included, rivals))
+  separately
 }
 
 // Prices are a few cents, so that ties, zeros and half cents are common.
