@@ -1,26 +1,10 @@
 # Notes
 
 ## Open questions
-- **Does naming a parent task mention its children?** We say yes. The tree is fixed before anyone
-  bids, so "includes finishing" covers all that's listed under it, unless the bid says otherwise of
-  a child. Merely bidding on a trade mentions nothing.
-- **Which rival's figure is the stand-in?** We take the median, so that one odd figure matters
-  little, and use the shop's estimate only if no rival has a figure. A lone figure is used however
-  odd it is, so a bidder could inflate one to hurt a rival. Each adjustment shows the figures' range
-  and the shop's estimate, so that the estimator can spot that. Should they be able to override it?
-- **What if a bidder offers missing work as an optional extra?** We add their own price for it, and
-  not a stand-in, since it's what the shop would pay.
-- **Does work from another trade earn a credit?** We say no, since the shop pays the lump sum either
-  way. It's listed, and shows as an overlap if the shop buys it again.
-- **Should a figure from a bid on another trade count?** We say no, so an installer's price for the
-  sink cutout is passed over for the shop's estimate.
-- **Should anyone be able to sign up, and to invite anyone?** They can. Each member has a quota, but
-  a handful of accounts can still fill a small server, and then nobody can bid. A stranger can take
-  a subcontractor's name, or one that looks the same, and an invitation can't be declined. We could
-  require a code to join.
-- **May the estimator delete a job once its bids are open?** They may, which also deletes each
-  bidder's copy of what they bid. Until then the bidder can't remove it, even to free their quota.
-  We could keep closed jobs for a fixed time.
+- **Should wrong guesses at the join code be limited?** They aren't, since no limit was asked for,
+  and a wrong code is refused before the limits on signing up apply. So choose a long, random code.
+- **Should a bidder's own extra for a parent be compared with its children?** We say no, since it's
+  what the shop would pay for all of them. So an extra of 5.00 for both cutouts is charged 5.00.
 
 ## Rules that must always hold
 1. A task that a bidder never mentions is flagged, and never assumed to be included.
@@ -29,45 +13,63 @@
 4. Everything that a bid leaves out of its trade is priced once, and nothing that it includes is.
 5. The check of a combination reports all work that would be bought twice or never, and no other.
 6. The shop can't see a bid before closing. A bidder never sees a rival's bid, the shop's estimates
-   or its choice.
+   or its choice, and can't tell what the overrides are, or whether there are any.
 7. Only its bidder changes a bid, and nobody does from the deadline on. It otherwise goes only if
    the estimator deletes the whole job.
 8. A stand-in never draws on the figure of the bid that's charged it.
-9. With the lump sum, extras and rivals the same, excluding one more task never lowers a bid's
-   adjusted total.
+9. With the lump sum, extras, rivals and overrides the same, excluding one more task never lowers a
+   bid's adjusted total.
+10. While there's a join code, nobody signs up without it. It appears in no reply or log.
 
 ## Other rules
 - A parent is just the sum of its leaves, and has no estimate of its own. Flags, gaps and overlaps
   name leaves.
+- Naming a parent mentions its children, unless the bid says otherwise of one. Merely bidding on a
+  trade mentions nothing.
 - A bid names a task at most once, and names nothing under a task that it offers as an extra.
 - An extra takes its task out of the lump sum, even if the bid includes a task above it. It's a gap
   until the choice takes it.
 - One itemized figure can't exceed the lump sum, or the figure for a task above it. Several may add
   up to more, as with a discount.
-- A bid's rivals are the other bids on the same trade. Their figures are their itemized inclusions
-  and their extras, apart from figures of zero.
+- Missing work is charged at the bidder's own extra, or else the estimator's override, or else the
+  median of the rivals' figures, even if there's only one, or else the shop's estimate.
+- A bid's rivals are the other bids on the same trade, so a figure from a bid on another trade isn't
+  a stand-in. Their figures are their itemized inclusions and their extras, apart from zeros.
+- Another trade's work earns no credit in a ranking. It's listed, and shows as an overlap if the
+  shop buys it again.
 - A rival's figure for a parent counts only if it excludes nothing under it, and offers none of it
   as an extra. It's never shared out among the children.
 - A parent is charged whole if the bid leaves all of it out, offers no part of it as an extra, and
   the parent has a figure that's at least what its children would be charged separately, by this
   same rule. Otherwise its children are charged.
+- Once a job is closed, its estimator may override any task's stand-in, at any amount, zero included.
+  An override on a parent is that parent's figure, so it too gives way to children that cost more.
+- A new list of overrides replaces the job's whole list, and is kept in the tree's order. One with an
+  unknown or repeated task is refused. Overrides change no flag, bid or choice's report.
 - The median of an even number of figures is halfway between the middle two. Half a cent rounds up.
 - Equal adjusted totals share a rank, and are listed by bidder's name.
 - A bidder may bid on several trades. A second bid on the same trade replaces the first.
 - A deadline is in the future, and no later than the year 9999 in UTC.
-- Invitations stop at the deadline, and can't be withdrawn. Estimators can't invite themselves.
+- Invitations stop at the deadline, and can't be withdrawn or declined. Estimators can't invite
+  themselves.
+- The estimator may delete a job even once it's closed. Its bids, overrides and choice go with it.
 - A choice may have several bids from one trade. It's saved even if it has gaps or overlaps, and may
   be replaced. It spells each bidder's name as the ranking does.
 - An amount is from 0 to 1,000,000,000.00. A name or title has up to 200 characters, and a task's
   key has up to 40 lower-case letters, digits, hyphens and underscores.
 - A member's name has up to 64 bytes. It can't be an email address, or have an @ after its start.
   Anyone who already has such a name can log in and run jobs, but needs another account to bid.
+  Names that look alike are allowed.
+- If `JOIN_CODE` is set and isn't empty, a sign-up without exactly that `code` gets 403 `bad_code`,
+  whatever else is wrong with it. Otherwise `code` is ignored. Logging in needs none.
+- A `from` that isn't a page's `next` gives the first page.
 - A member has up to 1,000 jobs. A job has up to 20 trades, 500 tasks, 8 levels and 100 bidders. A
   bid has up to 100 extras, and a choice up to 100 bids.
-- A job's JSON may take 1 MiB, a bid's 256 KiB and a choice's 4 MiB. A longer one gets 413 even if
-  it's within the other limits, as it can be with many long names that aren't ASCII.
-- A member's jobs, bids and choices may take 100 MB between them. Each counts as its names, plus 512
-  bytes, plus 128 for each task, term, extra or pick. Past that, a write that adds more gets 409. A
-  bid counts against its bidder until it's withdrawn or its job is deleted.
+- A job's JSON may take 1 MiB, a bid's 256 KiB, a choice's 4 MiB and any other 64 KiB. A longer one
+  gets 413 even if it's within the other limits, as it can be with many long names that aren't ASCII.
+- A member's jobs, bids, choices and lists of overrides may take 100 MB between them. Each counts as
+  its names, plus 512 bytes, plus 128 for each task, term, extra, pick or override. Past that, a
+  write that adds more gets 409. An empty list of overrides takes nothing. A bid counts against its
+  bidder until it's withdrawn or its job is deleted.
 - A member may use 10,000 `idempotency-key`s a day. A repeat gets the first reply if that was up to
   4 KiB, and otherwise 409 `already_done`. A repeated choice gets 404 once its job is deleted.
