@@ -3,6 +3,7 @@ import json { Json }
 import ./bid { OpenedBid }
 import ./leveling { Adjustment, Basis, Leveled, Place }
 import ./money { Money, Price }
+import ./overrides { Overrides }
 import ./scope { is_included, is_mentioned, Offer, Term }
 import ./stand_ins { Figures }
 import ./work { Estimates, Tree }
@@ -23,7 +24,7 @@ pub data RankedBid is Json {
   beyond_trade: List<Text>,
 }
 
-pub type Source = own_extra | rivals | estimate
+pub type Source = own_extra | override | rivals | estimate
 
 // `estimate` is the shop's own for the same work, so that an odd amount stands out.
 pub data AdjustmentView is Json {
@@ -34,7 +35,13 @@ pub data AdjustmentView is Json {
   estimate: Money,
 }
 
-pub fn compare(tree: Tree, estimates: Estimates, trade: Size, bids: [OpenedBid]) -> Comparison {
+pub fn compare(
+  tree: Tree,
+  estimates: Estimates,
+  overrides: Overrides,
+  trade: Size,
+  bids: [OpenedBid],
+) -> Comparison {
   claim result.bids.size == bids.size
   claim every row in result.bids { adds_up(row) }
   claim every i in 1..result.bids.size {
@@ -47,15 +54,17 @@ pub fn compare(tree: Tree, estimates: Estimates, trade: Size, bids: [OpenedBid])
 
   // Each bid has a row under its own bidder's name, and there are no other rows.
   claim every entry in 0..bids.size {
-    result.bids.any(row => is_row_for(row, tree, estimates, trade, bids, entry))
+    result.bids.any(row => is_row_for(row, tree, estimates, overrides, trade, bids, entry))
   }
 
   claim every row in result.bids {
-    any entry in 0..bids.size { is_row_for(row, tree, estimates, trade, bids, entry) }
+    any entry in 0..bids.size {
+      is_row_for(row, tree, estimates, overrides, trade, bids, entry)
+    }
   }
 
   offers = bids.map(opened => opened.bid.offer(tree))
-  prices = stand_ins.for_each_task(tree, estimates, offers)
+  prices = stand_ins.for_each_task(tree, estimates, overrides, offers)
   leveled = offers.map(offer => leveling.level(tree, trade, offer, prices))
   places = leveling.rank(leveled.map(each => each.adjusted_total))
   rows = places.map((Place { entry, rank }) => {
@@ -63,13 +72,14 @@ pub fn compare(tree: Tree, estimates: Estimates, trade: Size, bids: [OpenedBid])
   })
 
   prove every i, place in places {
-    is_row_for(rows[i], tree, estimates, trade, bids, place.entry)
+    is_row_for(rows[i], tree, estimates, overrides, trade, bids, place.entry)
   } by {
     prove every j, each in leveled[place.entry].adjustments {
       is_priced(
         rows[i].adjustments[j],
         tree,
         estimates,
+        overrides,
         bids[place.entry].bid.written_terms(tree),
         bids.without(place.entry),
       )
@@ -91,6 +101,7 @@ spec fn is_row_for(
   row: RankedBid,
   tree: Tree,
   estimates: Estimates,
+  overrides: Overrides,
   trade: Size,
   bids: [OpenedBid],
   entry: Int,
@@ -103,7 +114,7 @@ spec fn is_row_for(
     and charges_omissions(row.adjustments, tree, trade, terms)
     and never_charges_parent_and_child(row.adjustments, tree)
     and every each in row.adjustments {
-      is_priced(each, tree, estimates, terms, rivals: bids.without(entry))
+      is_priced(each, tree, estimates, overrides, terms, rivals: bids.without(entry))
     }
 }
 
@@ -137,25 +148,32 @@ spec fn never_charges_parent_and_child(adjustments: [AdjustmentView], tree: Tree
   }
 }
 
-// The amount is the bidder's own extra, or else the median of the rivals' figures, or else the
-// shop's estimate.
+// The amount is the bidder's own extra, or else the override, or else the median of the rivals'
+// figures, or else the shop's estimate.
 spec fn is_priced(
   adjustment: AdjustmentView,
   tree: Tree,
   estimates: Estimates,
+  overrides: Overrides,
   terms: [Term],
   rivals: [OpenedBid],
 ) -> Bool {
   task = Size.of(tree.position_of(adjustment.task)) else return false
   figures = figures_of(rivals, tree, task)
   offers_none_of_it = leveling.offers_none_of(tree, terms, task)
+  overridden = overrides.price_for(adjustment.task)
   match adjustment.source {
     :own_extra => terms.get(task) is some(:extra(price)) and adjustment.amount == price
+    :override => offers_none_of_it
+      and overridden == adjustment.amount
+      and stand_ins.summarizes(adjustment.rivals, figures)
     :rivals => offers_none_of_it
+      and overridden is none
       and adjustment.rivals is some(shown)
       and stand_ins.summarizes(shown, figures)
       and adjustment.amount == shown.median
     :estimate => offers_none_of_it
+      and overridden is none
       and figures.is_empty()
       and estimates.prices.get(task) is some(some(price))
       and adjustment.amount == price
@@ -243,6 +261,8 @@ fn row_for(
 spec fn shows(adjustment: AdjustmentView, basis: Basis) -> Bool {
   match basis {
     :own_extra(price) => adjustment.source is :own_extra and adjustment.amount == price
+    :stand_in(:override(price, figures)) =>
+      adjustment.source is :override and adjustment.rivals == figures and adjustment.amount == price
     :stand_in(:rivals(figures)) => adjustment.source is :rivals
       and adjustment.rivals == figures
       and adjustment.amount == figures.median
@@ -251,17 +271,18 @@ spec fn shows(adjustment: AdjustmentView, basis: Basis) -> Bool {
 }
 
 fn view(tree: Tree, estimates: Estimates, adjustment: Adjustment) -> AdjustmentView {
-  source: Source = match adjustment.basis {
-    :own_extra(_) => :own_extra
-    :stand_in(:rivals(_)) => :rivals
-    :stand_in(:estimate(_)) => :estimate
+  (source, rivals): (Source, Figures?) = match adjustment.basis {
+    :own_extra(_) => (:own_extra, none)
+    :stand_in(:override(_, figures)) => (:override, figures)
+    :stand_in(:rivals(figures)) => (:rivals, figures)
+    :stand_in(:estimate(_)) => (:estimate, none)
   }
 
   AdjustmentView {
     task: tree.tasks[adjustment.task].key,
     amount: adjustment.amount(),
     source,
-    rivals: if adjustment.basis is :stand_in(:rivals(figures)) { figures } else { none },
+    rivals,
     estimate: estimates.total(tree, adjustment.task),
   }
 }

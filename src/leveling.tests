@@ -1,10 +1,12 @@
+import ./overrides { Override, Overrides }
 import ./samples
 
 // Levels the first bid for the countertops, and describes it as "task=amount … total".
-fn leveled(bids: [Str]) -> Text {
+fn leveled(bids: [Str], overridden: [(work.TaskKey, Price)] = []) -> Text {
   (tree, estimates) = samples.kitchen()
   offers = bids.map(text => samples.bid(text).offer(tree))
-  found = level(tree, 0, offers[0], stand_ins.for_each_task(tree, estimates, offers))
+  list = Overrides { overrides: overridden.map(((task, price)) => Override { task, price }) }
+  found = level(tree, 0, offers[0], stand_ins.for_each_task(tree, estimates, list, offers))
   charges = found.adjustments.map(each => "{tree.tasks[each.task].key}={each.amount()} ")
   "{charges.join("")}{found.adjusted_total}"
 }
@@ -46,6 +48,19 @@ test "including a parent means nothing if each of its children is excluded" {
 test "a bidder's own extra comes before any stand-in, even one for its parent" {
   bid = `{"lump_sum":3000,"includes":[{"task":"slab"}],"extras":[{"name":"S","task":"sink","price":250}]}`
   expect leveled([bid, rival]) == "sink=250.00 cooktop=150.25 3400.25"
+}
+
+test "an override takes the place of a median or an estimate, and not of the bidder's own extra" {
+  bid = `{"lump_sum":3000,"extras":[{"name":"S","task":"slab","price":250}]}`
+  expect leveled([bid, rival], [("slab", 1), ("sink", 0), ("cooktop", 400)])
+    == "slab=250.00 sink=0.00 cooktop=400.00 3650.00"
+}
+
+test "an override on a parent is its figure, and is compared with its children" {
+  bid = `{"lump_sum":3000,"includes":[{"task":"slab"}]}`
+  expect leveled([bid], [("cutouts", 350.25)]) == "cutouts=350.25 3350.25"
+  expect leveled([bid, rival], [("cutouts", 0)]) == "sink=190.00 cooktop=150.25 3340.25"
+  expect leveled([bid], [("cutouts", 0), ("sink", 0), ("cooktop", 0)]) == "cutouts=0.00 3000.00"
 }
 
 test "other trades' work and unlisted extras don't change the total" {

@@ -7,6 +7,7 @@ import ./bid { Bid, Extra, Inclusion, OpenedBid }
 import ./choice { Choice, Pick }
 import ./comparison
 import ./money { Money, Price }
+import ./overrides { Override, Overrides }
 import ./work { NewTask }
 
 fn leaves(task: NewTask) -> List<Text> {
@@ -67,23 +68,35 @@ fn prices_part_above_whole(task: NewTask, bid: Bid) -> Bool {
   descendants(task).any(key => itemized_cents(bid, key) is some(cents) and cents > whole)
 }
 
+// Returns the cents and the source of the task's own stand-in, if it has one.
+fn stand_in(task: NewTask, rivals: [Bid], overridden: [Override]) -> (Int, Text)? {
+  for each in overridden {
+    if each.task == task.key { return (each.price.units, "override") }
+  }
+
+  var figures = rivals.filter_map(rival => figure(task, rival)).filter(cents => cents > 0).sorted()
+  while figures.size > 2 { figures = copy figures[1..figures.size - 1] }
+  if not figures.is_empty() { return (figures.sum().ceil_div(figures.size), "rivals") }
+  ((try task.estimate).units, "estimate")
+}
+
 // Returns each charge's task, cents and source.
-fn charges(task: NewTask, bid: Bid, included: [Text], rivals: [Bid]) -> List<(Text, Int, Text)> {
+fn charges(
+  task: NewTask,
+  bid: Bid,
+  included: [Text],
+  rivals: [Bid],
+  overridden: [Override],
+) -> List<(Text, Int, Text)> {
   if extra_for(bid, task.key) is some(extra) { return [(task.key, extra.price.units, "own_extra")] }
 
-  separately = task.tasks.flat_map(child => charges(child, bid, included, rivals))
+  separately = task.tasks.flat_map(child => charges(child, bid, included, rivals, overridden))
   is_all_missing = not leaves(task).any(key => included.has(key))
-  if is_all_missing and descendants(task).all(key => extra_for(bid, key) is none) {
-    var figures =
-      rivals.filter_map(rival => figure(task, rival)).filter(cents => cents > 0).sorted()
-    while figures.size > 2 { figures = copy figures[1..figures.size - 1] }
-    if not figures.is_empty() {
-      median = figures.sum().ceil_div(figures.size)
-      if median >= separately.sum(charge => charge.1) { return [(task.key, median, "rivals")] }
-      return separately
-    }
-
-    if task.estimate is some(price) { return [(task.key, price.units, "estimate")] }
+  if is_all_missing
+      and descendants(task).all(key => extra_for(bid, key) is none)
+      and stand_in(task, rivals, overridden) is some((cents, source))
+      and cents >= separately.sum(charge => charge.1) {
+    return [(task.key, cents, source)]
   }
 
   separately
@@ -120,6 +133,13 @@ fn draw_bid(trades: [NewTask]) -> Bid {
   bid
 }
 
+// Half of the jobs have none. They're doubled, so that one on a parent can outweigh its children.
+fn draw_overrides(trades: [NewTask]) -> List<Override> {
+  if Sim.below(2) == 0 { return [] }
+  keys = trades.flat_map(trade => descendants(trade) + [trade.key])
+  keys.filter(_ => Sim.below(3) == 0).map(task => Override { task, price: draw_price() * 2 })
+}
+
 type BidCount = Int where 0 <= it <= 6
 
 test "leveling agrees with the plain version" (count: BidCount, _seed: u64) {
@@ -135,14 +155,16 @@ test "leveling agrees with the plain version" (count: BidCount, _seed: u64) {
     }
   }
 
+  overridden = draw_overrides(trades)
+  trade_b = tree.find_trade("b") else panic("it's a trade")
   rows =
-    comparison.compare(tree, estimates, tree.find_trade("b") else panic("it's a trade"), bids).bids
+    comparison.compare(tree, estimates, Overrides { overrides: overridden }, trade_b, bids).bids
   expect rows.size == count and rows == rows.sorted_by(row => (row.rank, row.bidder[..]))
 
   for OpenedBid { bidder, bid } in bids {
     row = rows.first_where(each => each.bidder == bidder) else panic("the bid is missing")
     rivals = bids.filter(other => other.bidder != bidder).map(other => other.bid)
-    expected = charges(trades[1], bid, leaves_where(:included, trades[1], bid), rivals)
+    expected = charges(trades[1], bid, leaves_where(:included, trades[1], bid), rivals, overridden)
     expect row.adjustments.map(each => (each.task, each.amount.units, "{each.source.name}"))
       == expected
     expect row.adjustments.all(
@@ -157,10 +179,16 @@ test "leveling agrees with the plain version" (count: BidCount, _seed: u64) {
   }
 }
 
-fn adjusted_total(trade: NewTask, bid: Bid, rivals: [Bid]) -> Money {
+fn adjusted_total(trade: NewTask, bid: Bid, rivals: [Bid], overridden: Overrides) -> Money {
   (tree, estimates) = work.flatten([trade])
   bids = rivals.map(rival => OpenedBid { bidder: "rival", bid: rival })
-  rows = comparison.compare(tree, estimates, 0, bids + [OpenedBid { bidder: "own", bid }]).bids
+  rows = comparison.compare(
+    tree,
+    estimates,
+    overridden,
+    0,
+    bids + [OpenedBid { bidder: "own", bid }],
+  ).bids
   (rows.first_where(row => row.bidder == "own") else panic("the bid is missing")).adjusted_total
 }
 
@@ -168,6 +196,7 @@ fn adjusted_total(trade: NewTask, bid: Bid, rivals: [Bid]) -> Money {
 test "excluding one more task never lowers a bid's total" (count: BidCount, _seed: u64) {
   trade = draw_task("a", 4)
   rivals = List.filled_by(count, _ => draw_bid([trade]))
+  overridden = Overrides { overrides: draw_overrides([trade]) }
   var bid = draw_bid([trade])
   if Sim.below(2) == 0 { bid.extras.clear() }
 
@@ -176,10 +205,10 @@ test "excluding one more task never lowers a bid's total" (count: BidCount, _see
   while not keys.is_empty() {
     key = keys.remove(Sim.below(keys.size))
     if bid.excludes.has(key) or extra_for(bid, key) is not none { continue }
-    before = adjusted_total(trade, bid, rivals)
+    before = adjusted_total(trade, bid, rivals, overridden)
     bid.includes.retain(item => item.task != key)
     bid.excludes.push(key)
-    expect adjusted_total(trade, bid, rivals) >= before
+    expect adjusted_total(trade, bid, rivals, overridden) >= before
   }
 }
 

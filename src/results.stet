@@ -8,6 +8,7 @@ import ./access { ClosedJob }
 import ./bid { OpenedBid }
 import ./choice { Choice, Report }
 import ./comparison { Comparison }
+import ./overrides { no_overrides }
 import ./state { database, State }
 
 pub fn add_routes(edit router: http.Router<Text>) {
@@ -42,7 +43,13 @@ pub fn comparison_reply(state: State, caller: SignedIn<Text>, id: Str, trade: St
   closed = access.closed_job(state, caller.id, id)
   position = error.found(closed.job.tree.find_trade(trade))
   estimates = access.read_own(caller, closed.job.estimates)
-  comparison.compare(closed.job.tree, estimates, position, closed.open_bids(state, trade))
+  comparison.compare(
+    closed.job.tree,
+    estimates,
+    no_overrides,
+    position,
+    closed.open_bids(state, trade),
+  )
 }
 
 // A choice is saved even if it has gaps or overlaps, since the shop may settle those in other ways.

@@ -1,16 +1,19 @@
 // The price to put in for a task that a bid leaves out.
 import json { Json }
 import ./money { Price }
+import ./overrides { Overrides }
 import ./scope { Offer, Term }
 import ./work { Estimates, Tree }
 
 // The figures that the bids gave for one task. The estimator is shown their range, to judge by.
 pub data Figures is Json { count: Size, low: Price, median: Price, high: Price }
 
-pub type StandIn = rivals(Figures) | estimate(Price)
+// An override keeps the figures that it takes the place of, since they're still shown.
+pub type StandIn = override(price: Price, rivals: Figures?) | rivals(Figures) | estimate(Price)
 
 pub fn StandIn.amount(self) -> Price {
   match self {
+    :override(price, _) => price
     :rivals(figures) => figures.median
     :estimate(price) => price
   }
@@ -28,8 +31,10 @@ pub spec fn figure_in(tree: Tree, terms: [Term], task: Size) -> Price? {
   if price > 0 and not is_divided { price } else { none }
 }
 
-pub spec fn summarizes(figures: Figures, prices: [Price]) -> Bool {
-  if prices.is_empty() { return false }
+// There are figures exactly if there are prices.
+pub spec fn summarizes(summary: Figures?, prices: [Price]) -> Bool {
+  if prices.is_empty() { return summary is none }
+  figures = summary else return false
   sorted = prices.sorted()
   middle_two = sorted[(prices.size - 1) / 2].units + sorted[prices.size / 2].units
   figures.count == prices.size
@@ -39,27 +44,39 @@ pub spec fn summarizes(figures: Figures, prices: [Price]) -> Bool {
     and every price in prices { figures.low <= price <= figures.high }
 }
 
-// Returns the stand-in for the task at each position. A parent has one only if a bid priced it
-// whole.
+// Returns the stand-in for the task at each position. A parent has one only if it's overridden,
+// or a bid priced it whole.
 //
 // One list serves all of a trade's bids. A bid that has a figure for a task never needs a stand-in
 // for it, so the figures that it's charged by are always its rivals'. `leveling.level` claims that.
-pub fn for_each_task(tree: Tree, estimates: Estimates, offers: [Offer]) -> List<StandIn?> {
+pub fn for_each_task(
+  tree: Tree,
+  estimates: Estimates,
+  overrides: Overrides,
+  offers: [Offer],
+) -> List<StandIn?> {
   require estimates.prices.size == tree.tasks.size
   require every offer in offers { offer.terms.size == tree.tasks.size }
   claim result.size == tree.tasks.size
   claim every task, stand_in in result {
     prices = offers.filter_map(offer => figure_in(tree, offer.terms, task))
+    overridden = overrides.price_for(tree.tasks[task].key)
     match stand_in {
-      some(:rivals(figures)) => summarizes(figures, prices)
-      some(:estimate(price)) => prices.is_empty() and estimates.prices[task] == price
-      none => prices.is_empty() and estimates.prices[task] is none
+      some(:override(price, figures)) => overridden == price and summarizes(figures, prices)
+      some(:rivals(figures)) => overridden is none and summarizes(figures, prices)
+      some(:estimate(price)) =>
+        overridden is none and prices.is_empty() and estimates.prices[task] == price
+      none => overridden is none and prices.is_empty() and estimates.prices[task] is none
     }
   }
 
   List.filled_by(tree.tasks.size, task => {
-    prices = offers.filter_map(offer => figure(tree, offer.terms, task))
-    if summarize(prices) is some(figures) { return StandIn.rivals(figures) }
+    summary = summarize(offers.filter_map(offer => figure(tree, offer.terms, task)))
+    if overrides.price_for(tree.tasks[task].key) is some(price) {
+      return StandIn.override(price, summary)
+    }
+
+    if summary is some(figures) { return StandIn.rivals(figures) }
     StandIn.estimate(try estimates.prices[task])
   })
 }
@@ -91,7 +108,7 @@ fn summarize(prices: [Price]) -> Figures? {
       and figures.low <= figures.median <= figures.high
   }
 
-  claim if result is some(figures) { summarizes(figures, prices) }
+  claim summarizes(result, prices)
 
   if prices.is_empty() { return none }
   sorted = prices.sorted()

@@ -1,9 +1,12 @@
+import ./overrides { no_overrides }
 import ./samples
 
 fn stand_in(key: Str, bids: [Str]) -> StandIn? {
   (tree, estimates) = samples.kitchen()
   offers = bids.map(text => samples.bid(text).offer(tree))
-  for_each_task(tree, estimates, offers)[tree.positions().get(key) else panic("it's a task")]
+  for_each_task(tree, estimates, no_overrides, offers)[
+    tree.positions().get(key) else panic("it's a task")
+  ]
 }
 
 test "the median is the middle figure, or halfway between the middle two" {
