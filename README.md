@@ -48,7 +48,12 @@ api $shop PUT /jobs/$job/choice '{"picks": [
 
 Bo's bid looks cheaper, but ranks second at 3530.00. It's charged Ann's 180.00 for the sink cutout
 that it excludes, and the shop's 150.00 for the cooktop cutout, which is flagged as `unmentioned`.
-The choice costs 4400.00, and has `install` as a gap.
+The choice costs 4400.00, and has `install` as a gap. If Ann's figure looks odd, the shop can put its
+own in every bid's ranking:
+
+```sh
+api $shop PUT /jobs/$job/overrides '{"overrides": [{"task": "sink", "price": 220}]}'
+```
 
 ## Routes
 
@@ -63,6 +68,7 @@ The choice costs 4400.00, and has `install` as a gap.
 | | `POST /jobs/:id/close` | Opens the bids, from the deadline on |
 | | `GET /jobs/:id/bids/:trade` | Shows the bids as they were written |
 | | `GET /jobs/:id/leveling/:trade` | Ranks them, with their adjustments and flags |
+| | `PUT`, `GET /jobs/:id/overrides` | Replaces or shows the estimator's own prices for stand-ins |
 | | `PUT`, `GET /jobs/:id/choice` | Saves or shows a combination, with its price, gaps and overlaps |
 | | `DELETE /jobs/:id` | Deletes a job and its bids |
 | Bidder | `GET /invitations`, `GET /invitations/:id` | Lists jobs, or shows one without its estimates |

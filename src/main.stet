@@ -20,12 +20,13 @@ import ./privacy
 import ./results
 import ./state { database }
 
-// Estimates, bids and choices are stored as private rows, and these are the only ways to read one.
+// Estimates, bids, choices and overrides are private rows, and these are the only ways to read one.
 claim never uses private_rows.read_as except [access.read_own, access.ClosedJob.open_bid]
 
 claim never uses private_rows.Private.read_for_index except [
   state.BidIndexes.add_keys,
   state.ChoiceIndexes.add_keys,
+  state.OverrideIndexes.add_keys,
 ]
 
 // These take the most work, so they never run in a change, which every other writer waits for.

@@ -429,10 +429,13 @@ const countertops_json = `[{"key":"tops","name":"Countertops","tasks":[`
   + `{"key":"cooktop","name":"Cooktop cutout","estimate":150}]},`
   + `{"key":"template","name":"Template","estimate":250}]}]`
 
+fn priced_tasks(prices: [(Str, Str)]) -> List<Text> {
+  prices.map(((task, price)) => json.object().put("task", task).put("price", raw(price)).finish())
+}
+
 // A bid that includes the countertops, apart from what it excludes.
 fn tops_bid(lump_sum: Int, itemized: [(Str, Str)] = [], excludes: [Str] = []) -> Text {
-  items = itemized.map(((task, price)) => ",\{\"task\":\"{task}\",\"price\":{price}}")
-  includes = raw(`[{"task":"tops"}` + items.join("") + "]")
+  includes = raw("[" + (priced_tasks(itemized) + [`{"task":"tops"}`]).join(",") + "]")
   json.object()
     .put("lump_sum", lump_sum)
     .put("includes", includes)
@@ -514,6 +517,98 @@ test "a parent is compared with its children at every level" with scenarios {
   })
 }
 
+fn override(shop: TestClient, id: Str, prices: [(Str, Str)]) -> Reply {
+  shop.put("/jobs/{id}/overrides", overrides_json(prices))
+}
+
+fn overrides_json(prices: [(Str, Str)]) -> Text {
+  `{"overrides":[` + priced_tasks(prices).join(",") + "]}"
+}
+
+test "an override corrects a rival's odd figure, until it's cleared" with scenarios {
+  with_server(() => {
+    shop = sign_up("shop")
+    id = closed_countertops(shop, [
+      ("ann", tops_bid(3500, itemized: [("sink", "3500")])),
+      ("bo", tops_bid(3000, excludes: ["sink"])),
+    ])
+
+    uncorrected: List<Text> = ["1 ann 3500.00", "2 bo 6500.00, sink 3500.00 rivals"]
+    expect ranking(shop, id) == uncorrected
+    expect shop.get("/jobs/{id}/overrides").body == `{"overrides":[]}`
+    saved = override(shop, id, [("sink", "220")])
+    expect saved.status() == 200 and saved.body == `{"overrides":[{"task":"sink","price":220.00}]}`
+    for _ in 0..2 {
+      expect shop.get("/jobs/{id}/overrides").body == saved.body
+      expect ranking(shop, id) == ["1 bo 3220.00, sink 220.00 override", "2 ann 3500.00"]
+      expect shop.get("/jobs/{id}/leveling/tops").json_at("bids.0.adjustments.0")
+        == `{"task":"sink","amount":220.00,"source":"override",`
+          + `"rivals":{"count":1,"low":3500.00,"median":3500.00,"high":3500.00},"estimate":200.00}`
+      kill()
+      start([])
+    }
+
+    expect override(shop, id, []).body == `{"overrides":[]}`
+    expect ranking(shop, id) == uncorrected
+  })
+}
+
+test "an override on a parent is compared with its children, and an own extra comes first"
+    with scenarios {
+  with_server(() => {
+    shop = sign_up("shop")
+    id = closed_countertops(shop, [
+      ("ann", tops_bid(3500, itemized: [("cutouts", "3000")])),
+      ("bo", tops_bid(3000, excludes: ["cutouts"])),
+      (
+        "cy",
+        `{"lump_sum":3100,"includes":[{"task":"tops"}],"extras":[{"name":"S","task":"sink","price":260}]}`,
+      ),
+    ])
+
+    cy = "cy 3360.00, sink 260.00 own_extra"
+    expect ranking(shop, id)[0] == "1 {cy}"
+    _ = override(shop, id, [("cutouts", "500")])
+    expect ranking(shop, id) == ["1 {cy}", "2 ann 3500.00", "2 bo 3500.00, cutouts 500.00 override"]
+    expect override(shop, id, [("sink", "0"), ("cutouts", "100")]).body
+      == overrides_json([("cutouts", "100.00"), ("sink", "0.00")])
+    expect ranking(shop, id)
+      == ["1 bo 3150.00, sink 0.00 override, cooktop 150.00 estimate", "2 {cy}", "3 ann 3500.00"]
+
+    // This replaces the other two, and there's no rival's figure to show.
+    _ = override(shop, id, [("cooktop", "1000000000")])
+    expect shop.get("/jobs/{id}/leveling/tops").json_at("bids.2.adjustments.1")
+      == `{"task":"cooktop","amount":1000000000.00,"source":"override","estimate":150.00}`
+    expect shop.get("/jobs/{id}/overrides").int_at("overrides.size") == 1
+  })
+}
+
+test "overrides are for a closed job's estimator, and a bad list leaves the earlier one"
+    with scenarios {
+  with_server(() => {
+    shop = sign_up("shop")
+    id = post_job(shop).text_at("id")
+    ann = invited(shop, id, "ann")
+    (path, sink) = ("/jobs/{id}/overrides", [("sink", "220.00")])
+    for (caller, status) in [(shop, 409), (ann, 404), (anonymous(), 401)] {
+      expect override(caller, id, sink).status() == status and caller.get(path).status() == status
+    }
+
+    wait(hour)
+    _ = close(shop, id)
+    expect override(shop, id, sink).status() == 200
+    expect override(ann, id, []).status() == 404 and ann.get(path).status() == 404
+    expect override(shop, id, [("slab", "1"), ("roof", "1")]).text_at("error") == "unknown_task"
+    expect override(shop, id, [("sink", "1"), ("sink", "1")]).text_at("error") == "named_twice"
+    for price in ["-1", "1.005", "1000000000.01", "null"] {
+      expect override(shop, id, [("sink", price)]).status() == 400
+    }
+
+    expect shop.put(path, "\{}").status() == 400
+    expect shop.get(path).body == overrides_json(sink)
+  })
+}
+
 // Ann has bid on the countertops and Bo on the installation, and both would set the countertops.
 fn closed_kitchen(shop: TestClient) -> Text {
   id = post_job(shop).text_at("id")
@@ -550,6 +645,23 @@ test "a choice is checked for gaps and overlaps, and is kept" with scenarios {
     kill()
     start([])
     expect shop.get("/jobs/{id}/choice").body == report.body
+  })
+}
+
+test "overrides change no flag, bid, report or other job, and go with their own" with scenarios {
+  with_server(() => {
+    shop = sign_up("shop")
+    (id, other) = (closed_kitchen(shop), closed_countertops(shop, [("cy", slab_bid)]))
+    _ = choose(shop, id, [ann_pick, bo_pick])
+    pages = ["{id}", "{id}/bids/tops", "{id}/choice", "{other}/overrides", "{other}/leveling/tops"]
+    before = pages.map(page => shop.get("/jobs/{page}").body)
+    expect override(shop, id, [("cooktop", "1"), ("set-tops", "2")]).status() == 200
+    expect pages.map(page => shop.get("/jobs/{page}").body) == before
+    expect shop.get("/jobs/{id}/leveling/tops").json_at("bids.0.unmentioned") == `["cooktop"]`
+
+    expect scenarios.stored_rows("overrides").size == 1
+    expect shop.delete("/jobs/{id}").status() == 204
+    expect scenarios.stored_rows("overrides").is_empty()
   })
 }
 
@@ -654,6 +766,24 @@ test "a choice that races the job's deletion is either reported or not found" wi
   })
 }
 
+test "a ranking that races new overrides and the job's deletion has one whole list" with scenarios {
+  with_server(() => {
+    shop = sign_up("shop")
+    id = closed_countertops(shop, [("bo", tops_bid(3000, excludes: ["cutouts"]))])
+    _ = override(shop, id, [("sink", "1"), ("cooktop", "2")])
+    replies = simulate(only: [], () => tasks.map_index(3, i => match i {
+      0 => override(shop, id, [("sink", "10"), ("cooktop", "20")])
+      1 => shop.get("/jobs/{id}/leveling/tops")
+      else => shop.delete("/jobs/{id}")
+    }))
+
+    expect (replies[0].status(), replies[2].status()) is (200 | 404, 204)
+    expect replies[1].status() == 404
+      or replies[1].json_at("bids.0.adjusted_total") is "3003.00" | "3030.00"
+    expect scenarios.stored_rows("overrides").is_empty()
+  })
+}
+
 type Sub = ann | bo
 type Trade = tops | install
 
@@ -747,7 +877,8 @@ fn set_up_customer(name: Str) -> Customer {
   closed = job_with_bid(shop, bidder, Clock.now() + 5s)
   wait(5s)
   _ = close(shop, closed)
-  for page in ["bids", "leveling"] { _ = shop.get("/jobs/{closed}/{page}/tops") }
+  expect override(shop, closed, [("cooktop", "7"), ("hang", "8")]).status() == 200
+  for page in ["bids/tops", "leveling/tops", "overrides"] { _ = shop.get("/jobs/{closed}/{page}") }
   pick = json.object()
     .put("bidder", bidder.name)
     .put("trade", "tops")

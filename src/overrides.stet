@@ -1,7 +1,7 @@
 // The estimator's own prices, which take the place of the stand-ins for some of a job's tasks.
 import json { Json }
 import ./money { Price }
-import ./work { TaskKey }
+import ./work { bad_task, TaskKey, Tree }
 
 pub data Override is Json { task: TaskKey, price: Price }
 pub data Overrides is Json { overrides: List<Override> }
@@ -15,4 +15,18 @@ pub fn Overrides.price_for(self, key: Str) -> Price? {
   }
 
   @overrides.first_where(each => each.task == key)?.price
+}
+
+// Fails with a 400 if a task is unknown or repeated.
+pub fn Overrides.in_order_of(self, tree: Tree) -> Overrides {
+  positions = tree.positions()
+  var by_position = List<Override?>.filled(tree.tasks.size, none)
+  for each in @overrides {
+    at = positions.get(each.task)
+      else fail bad_task(each.task, "isn't one of the job's tasks", "unknown_task")
+    if by_position[at] is not none { fail bad_task(each.task, "is named twice", "named_twice") }
+    by_position[at] = each
+  }
+
+  Overrides { overrides: by_position.filter_map(each => each) }
 }

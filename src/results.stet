@@ -8,12 +8,16 @@ import ./access { ClosedJob }
 import ./bid { OpenedBid }
 import ./choice { Choice, Report }
 import ./comparison { Comparison }
-import ./overrides { no_overrides }
+import ./overrides { no_overrides, Overrides }
 import ./state { database, State }
 
 pub fn add_routes(edit router: http.Router<Text>) {
   router.read("GET /jobs/:id/bids/:trade", list_bids)
   router.read("GET /jobs/:id/leveling/:trade", compare)
+
+  // allow(mass-assignment): every field of an Override is the estimator's to set.
+  router.write("PUT /jobs/:id/overrides", set_overrides)
+  router.read("GET /jobs/:id/overrides", show_overrides)
   router.with(http.Options { max_body: 4 << 20 }, group => {
     // allow(mass-assignment): every field of a Choice is the estimator's to set.
     group.write("PUT /jobs/:id/choice", choose)
@@ -34,7 +38,7 @@ pub fn bids_reply(state: State, caller: SignedIn<Text>, id: Str, trade: Str) -> 
   BidsView { bids: closed.open_bids(state, trade) }
 }
 
-// Nothing that this reads can change after closing, so it's worked out afresh and not saved.
+// This is worked out afresh and not saved, so it always has the latest overrides.
 fn compare(caller: SignedIn<Text>, request: Request, id: Str, trade: Str) -> Comparison {
   database.read(request, state => comparison_reply(state, caller, id, trade))
 }
@@ -46,10 +50,40 @@ pub fn comparison_reply(state: State, caller: SignedIn<Text>, id: Str, trade: St
   comparison.compare(
     closed.job.tree,
     estimates,
-    no_overrides,
+    overrides_of(closed, state, caller),
     position,
     closed.open_bids(state, trade),
   )
+}
+
+// This replaces the job's whole list.
+fn set_overrides(caller: SignedIn<Text>, request: Request, id: Str, sent: Overrides) -> Response {
+  database.write(request, caller, (state, tx) => {
+    http.json_of(200, save_overrides(edit state, tx.user_id, id, sent))
+  })
+}
+
+pub fn save_overrides(edit state: State, member: Str, id: Str, sent: Overrides) -> Overrides {
+  list = sent.in_order_of(access.closed_job(state, member, id).job.tree)
+  if list.overrides.is_empty() {
+    state.overrides.remove(id)
+  } else {
+    state.overrides.put(id, Private(member, list))
+  }
+
+  list
+}
+
+fn show_overrides(caller: SignedIn<Text>, request: Request, id: Str) -> Overrides {
+  database.read(request, state => overrides_reply(state, caller, id))
+}
+
+pub fn overrides_reply(state: State, caller: SignedIn<Text>, id: Str) -> Overrides {
+  overrides_of(access.closed_job(state, caller.id, id), state, caller)
+}
+
+fn overrides_of(closed: ClosedJob, state: State, caller: SignedIn<Text>) -> Overrides {
+  access.read_own(caller, state.overrides.get(closed.id) else return no_overrides)
 }
 
 // A choice is saved even if it has gaps or overlaps, since the shop may settle those in other ways.

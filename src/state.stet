@@ -5,6 +5,7 @@ import server/saved_state { Tx }
 import server/store
 import ./bid { Bid }
 import ./choice { Choice }
+import ./overrides { Overrides }
 import ./quota
 import ./work { Estimates, Name, Tree }
 
@@ -47,10 +48,11 @@ pub InvitationIndexes is store.Indexes<(Text, Text), Invitation> {
   fn add_keys(edit self, key: (Text, Text), _invitation: Invitation) { @bidder.add(key.1) }
 }
 
-// These two only total each member's bytes. A bid counts against its bidder, and not the estimator,
-// who could otherwise tell its size.
+// These three only total each member's bytes. A bid counts against its bidder, and not the
+// estimator, who could otherwise tell its size.
 pub data BidIndexes { bidder: store.Index<Text> }
 pub data ChoiceIndexes { estimator: store.Index<Text> }
+pub data OverrideIndexes { estimator: store.Index<Text> }
 
 pub BidIndexes is store.Indexes<(Text, Text, Text), Private<Bid>> {
   fn add_keys(edit self, _key: (Text, Text, Text), stored: Private<Bid>) {
@@ -67,6 +69,13 @@ pub ChoiceIndexes is store.Indexes<Text, Private<Choice>> {
   }
 }
 
+pub OverrideIndexes is store.Indexes<Text, Private<Overrides>> {
+  fn add_keys(edit self, _id: Text, stored: Private<Overrides>) {
+    items = stored.read_for_index(@estimator).overrides.size
+    @estimator.add_amount(stored.owner, quota.row_bytes(items, []))
+  }
+}
+
 pub type State {
   pub jobs: store.Table<Text, Job, store.InMemory, JobIndexes> = store.Table(),
 
@@ -80,6 +89,10 @@ pub type State {
 
   // By job. A choice is the estimator's.
   pub choices: store.Table<Text, Private<Choice>, store.InMemory, ChoiceIndexes> = store.Table(),
+
+  // By job. These are the estimator's too, and a job that has none has no row.
+  pub overrides: store.Table<Text, Private<Overrides>, store.InMemory, OverrideIndexes> =
+    store.Table(),
 }
 
 pub State is store.Tables
@@ -98,15 +111,18 @@ fn State.bytes_stored_by(self, member: Str) -> Int {
   @jobs.sum_by(it => it.estimator, member)
     + @bids.sum_by(it => it.bidder, member)
     + @choices.sum_by(it => it.estimator, member)
+    + @overrides.sum_by(it => it.estimator, member)
 }
 
 // This is at most a couple of thousand rows, so it fits in one change.
 pub fn State.remove_job(edit self, id: Str) {
-  State { jobs: _, invitations: _, bids: _, choices: _ } = self  // A new table has to be listed.
+  // A new table has to be listed.
+  State { jobs: _, invitations: _, bids: _, choices: _, overrides: _ } = self
   @jobs.remove(id)
   _ = @invitations.remove_range(:under(id))
   _ = @bids.remove_range(:under(id))
   @choices.remove(id)
+  @overrides.remove(id)
 }
 
 pub const database = saved_state.Database<State>.new()
@@ -119,7 +135,7 @@ pub State is saved_state.Stored {
 
   fn rules(before: State, after: State, edit tx: Tx) {
     // A new table won't compile until it's listed here.
-    State { jobs, invitations, bids, choices } = after
+    State { jobs, invitations, bids, choices, overrides } = after
 
     only_own_jobs = jobs.all_changes(before.jobs, (_, old_job, new_job) => {
       is_run_by(old_job, tx.user_id) and is_run_by(new_job, tx.user_id)
@@ -200,9 +216,22 @@ pub State is saved_state.Stored {
       tx.keeps_rule("only a closed job's estimator chooses its bids", only_own_choices)
     proved require kept_only_own_choices
 
+    only_own_overrides = overrides.all_changes(before.overrides, (id, _, new_list) => {
+      before.jobs.get(id) is some(job)
+        and job.estimator == tx.user_id
+        and (new_list is not some(saved) or (job.is_closed and saved.owner == tx.user_id))
+    })
+
+    kept_only_own_overrides =
+      tx.keeps_rule("only a closed job's estimator overrides its stand-ins", only_own_overrides)
+    proved require kept_only_own_overrides
+
     nothing_left = jobs.all_changes(before.jobs, (id, _, new_job) => {
       new_job is not none
-        or (invitations.count_under(id) == 0 and bids.count_under(id) == 0 and not choices.has(id))
+        or (invitations.count_under(id) == 0
+          and bids.count_under(id) == 0
+          and not choices.has(id)
+          and not overrides.has(id))
     })
 
     kept_nothing_left = tx.keeps_rule("a deleted job leaves nothing behind", nothing_left)

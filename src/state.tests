@@ -1,5 +1,6 @@
 // These tests break each rule in `State.rules` on purpose. The routes never do, so nothing else
 // would notice if a rule were weakened or removed.
+import ./overrides { Override }
 import ./samples
 
 const deadline = Moment.epoch() + 1h
@@ -142,17 +143,37 @@ test "only a closed job's estimator chooses its bids" {
   expect not is_allowed("ann", state => choose(edit state, "ann"), closed_state())
 }
 
+fn override(edit state: State, owner: Str) {
+  state.overrides.put("j", Private(owner, Overrides {
+    overrides: [Override { task: "sink", price: 1 }],
+  }))
+}
+
+test "only a closed job's estimator overrides its stand-ins" {
+  expect is_allowed("shop", state => override(edit state, "shop"), closed_state())
+  expect not is_allowed("shop", state => override(edit state, "shop"), open_state())
+  expect not is_allowed("shop", state => override(edit state, "ann"), closed_state())
+  expect not is_allowed("ann", state => override(edit state, "ann"), closed_state())
+
+  var overridden = closed_state()
+  override(edit overridden, "shop")
+  expect is_allowed("shop", state => state.overrides.remove("j"), overridden)
+  expect not is_allowed("ann", state => state.overrides.remove("j"), overridden)
+}
+
 test "a deleted job leaves nothing behind" {
   var chosen = closed_state()
   choose(edit chosen, "shop")
+  override(edit chosen, "shop")
   expect is_allowed("shop", state => state.remove_job("j"), chosen, now: deadline)
-  for kept in 0..3 {
+  for kept in 0..4 {
     expect not is_allowed("shop", state => {
       state.remove_job("j")
       match kept {
         0 => invite(edit state, "ann")
         1 => seal(edit state, "ann", "ann")
-        else => choose(edit state, "shop")
+        2 => choose(edit state, "shop")
+        else => override(edit state, "shop")
       }
     }, chosen)
   }
@@ -180,20 +201,24 @@ fn job_with_tasks(estimator: Str, count: Int, name: Name) -> Job {
   Job { ..job_of(estimator), tree, estimates: Private(estimator, estimates) }
 }
 
-type RowKind = job | bid | choice
+type RowKind = job | bid | choice | overrides
 
-// Adds rows that each have 80 KB of names. The job that a bid or a choice is for has to be there.
+// Adds rows that each have 80 KB of names. Overrides have none, so a row has enough of them to
+// count about the same. The job that a row is for has to be there.
 fn hoard(edit state: State, kind: RowKind, member: Str, from: Int, to: Int) {
-  State { jobs: _, invitations: _, bids: _, choices: _ } = state  // A new table needs a RowKind.
+  // A new table needs a RowKind.
+  State { jobs: _, invitations: _, bids: _, choices: _, overrides: _ } = state
   name: Name = "🪵".repeat(200)
   job = job_with_tasks(member, 100, name)
   extras = List.filled(100, bid.Extra { name, price: 1 })
   pick = choice.Pick { bidder: "ann", trade: "tops", extras: List.filled(100, name) }
+  list = Overrides { overrides: List.filled(725, Override { task: "sink", price: 1 }) }
   for i in from..to {
     match kind {
       :job => state.jobs.put("{i}", job)
       :bid => state.bids.put(("{i}", "tops", member), Private(member, Bid { lump_sum: 1, extras }))
       :choice => state.choices.put("{i}", Private(member, Choice { picks: [pick] }))
+      :overrides => state.overrides.put("{i}", Private(member, list))
     }
   }
 }
@@ -205,7 +230,7 @@ test "whatever kinds of row a member saves, they may store 80 MB of names and no
   hoard(edit before, :bid, "shop", 2_000, 2_400)
   if second is not :job {
     for i in 500..900 {
-      before.jobs.put("{i}", Job { ..job_of("shop"), is_closed: second is :choice })
+      before.jobs.put("{i}", Job { ..job_of("shop"), is_closed: second is not :bid })
       invite(edit before, "shop", job: "{i}")
     }
   }
