@@ -256,6 +256,7 @@ test "neither the shop nor a rival can tell what's in a sealed bid" with scenari
     for outsider in [shop, bo] {
       _ = close(outsider, id)
       _ = choose(outsider, id, [`{"bidder":"ann","trade":"tops"}`])
+      _ = override(outsider, id, [("sink", "1")])
     }
   })
 }
@@ -384,6 +385,7 @@ test "a bidder can't tell what the shop's estimates are, before or after closing
 
     for outsider in [ann, bo] {
       expect close(outsider, id).status() == 404 and choose(outsider, id, picks).status() == 404
+      expect override(outsider, id, [("sink", "1")]).status() == 404
     }
   })
 }
@@ -685,6 +687,32 @@ test "a bidder can't tell whether the shop has made a choice, or whom it chose" 
 
     expect report.status() == 200
     for outsider in outsiders { _ = outsider.delete("/invitations/{id}/bids/tops") }
+  })
+}
+
+test "a bidder can't tell whether the shop has overrides, or what they are" with scenarios {
+  set_time_limit(5m)
+  overrides_in_both = each(false, true)
+  two_worlds.run(with_server, worlds => {
+    shop = sign_up("shop")
+    id = closed_countertops(shop, [("ann", slab_bid)])
+    outsiders = [log_in("ann"), anonymous()]
+    saved = if overrides_in_both {
+      worlds.secretly_either(
+        owner: shop,
+        outsiders,
+        () => override(shop, id, [("sink", "0")]),
+        () => override(shop, id, [("tops", "9000"), ("sink", "220")]),
+      )
+    } else {
+      worlds.secretly(owner: shop, outsiders, () => override(shop, id, [("sink", "220")]))
+    }
+
+    expect saved.status() == 200
+    for outsider in outsiders {
+      _ = outsider.delete("/invitations/{id}/bids/tops")
+      _ = choose(outsider, id, [`{"bidder":"ann","trade":"tops"}`])
+    }
   })
 }
 

@@ -11,18 +11,22 @@ import ./bid { Bid }
 import ./bidding
 import ./choice { Choice }
 import ./jobs
+import ./overrides { Overrides }
 import ./paging { Wanted }
 import ./results
 import ./state { Job, State }
 import ./work { Estimates }
 
-// Each GET that reads the stored data, and each of a bidder's writes. Add a case for a new one.
+// Each GET that reads the stored data, each of a bidder's writes, and setting overrides. Add a case
+// for a new one.
 pub type Request =
   | job_list(Wanted)
   | job
   | opened_bids(trade: Text)
   | leveling(trade: Text)
   | choice
+  | overrides
+  | set_overrides(Overrides)
   | invitation_list(Wanted)
   | invitation
   | own_bid(trade: Text)
@@ -36,6 +40,8 @@ fn reply_to(request: Request, edit state: State, caller: SignedIn<Text>, id: Str
     :opened_bids(trade) => json.encode(results.bids_reply(state, caller, id, trade))
     :leveling(trade) => json.encode(results.comparison_reply(state, caller, id, trade))
     :choice => json.encode(results.choice_reply(state, caller, id))
+    :overrides => json.encode(results.overrides_reply(state, caller, id))
+    :set_overrides(sent) => json.encode(results.save_overrides(edit state, caller.id, id, sent))
     :invitation_list(wanted) => json.encode(bidding.list_reply(state, caller, wanted))
     :invitation => json.encode(bidding.show_reply(state, caller, id))
     :own_bid(trade) => json.encode(bidding.bid_reply(state, caller, id, trade))
@@ -101,6 +107,31 @@ pub fn choice_is_hidden(
     state.choices.put(id, Private(job.estimator, chosen))
   } else {
     state.choices.remove(id)
+  }
+
+  after = outcome(request, state, caller, asked_id)
+  proof_only(identical(before, after))
+}
+
+// Nobody but its estimator can tell what a job's overrides are, or whether it has any.
+pub fn overrides_are_hidden(
+  edit state: State,
+  request: Request,
+  caller: SignedIn<Text>,
+  asked_id: Str,
+  id: Str,
+  other: Overrides?,
+) -> ProofOnly<Bool> fails nothing {
+  claim result
+
+  job = state.jobs.get(id) else return proof_only(true)
+  if job.estimator == caller.id { return proof_only(true) }
+
+  before = outcome(request, state, caller, asked_id)
+  if other is some(list) {
+    state.overrides.put(id, Private(job.estimator, list))
+  } else {
+    state.overrides.remove(id)
   }
 
   after = outcome(request, state, caller, asked_id)
