@@ -13,7 +13,10 @@ the job, reads each trade's leveled ranking, and chooses a combination of bids.
     tmp/main
 
 It listens on `HOST` (127.0.0.1) and `PORT` (8080), and keeps its data in the folder `DATA` (data).
-Anyone who can reach it may sign up. With it running, this plays a whole job in about five seconds:
+Anyone who can reach it may sign up, unless `JOIN_CODE` is set. Then `POST /join` also needs that
+`code`, which should be long and random, since guesses aren't limited.
+
+With it running and no code set, this plays a whole job in about five seconds:
 
 ```sh
 api() { curl -s -X "$2" "127.0.0.1:8080$3" -H "Authorization: Bearer $1" ${4:+--json "$4"}; echo; }

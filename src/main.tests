@@ -170,6 +170,53 @@ test "nobody signs up as an email address, which no shop could invite" with scen
   })
 }
 
+fn join_with(name: Str, code_json: Str) -> Reply {
+  login = json.object().put("name", name).put("password", "a long password")
+  anonymous().post("/join", login.put("code", raw(code_json)).finish())
+}
+
+test "with a join code, signing up needs exactly that, and logging in needs none" with scenarios {
+  with_server(() => {
+    expect join("ann").status() == 200
+    since = scenarios.checkpoint()
+    start(["JOIN_CODE=oak-42"])
+    wrong_codes = [
+      `"OAK-42"`,
+      `"oak-4"`,
+      `"oak-42 "`,
+      `" oak-42"`,
+      `"oak-42\u0000"`,
+      `""`,
+      "null",
+      "42",
+      `["oak-42"]`,
+    ]
+    refusals = [join("bo"), join("ann"), anonymous().post("/join", "\{")]
+    for refusal in wrong_codes.map(code => join_with("bo", code)) + refusals {
+      expect refusal.status() == 403 and refusal.text_at("error") == "bad_code"
+      expect not refusal.contains("oak-42")
+    }
+
+    expect anonymous().post("/login", login_for("bo")).status() == 401
+    joined = join_with("bo", `"oak-42"`)
+    expect joined.text_at("name") == "bo" and not joined.contains("oak-42")
+    expect as_user("bo").with_login(joined).get("/jobs").status() == 200
+    expect anonymous().post("/join", "name=cy&password=a+long+password&code=oak-42", :form).status()
+      == 200
+    expect join_with("ann", `"oak-42"`).status() == 409
+    expect anonymous().post("/login", login_for("ann")).status() == 200
+    expect not since.was_logged("oak-42") and scenarios.count_files_containing("oak-42") == 0
+  })
+}
+
+test "without a join code, or with an empty one, anyone may sign up" with scenarios {
+  with_server(() => {
+    expect join_with("ann", `"anything"`).status() == 200
+    start(["JOIN_CODE="])
+    expect join("bo").status() == 200 and join_with("cy", "42").status() == 200
+  })
+}
+
 // Signing up, inviting and choosing each have their own rule for a name.
 test "whoever can sign up can be invited, bid and be chosen" (_seed: u64) with scenarios {
   pieces = ["Ann", "stone.example", "@", " ", "&", "/", "'", "İ", "e\u{301}", "石", "\u{3000}"]
