@@ -826,6 +826,23 @@ test "a large reply isn't kept for a repeat, since no quota would count it" with
   })
 }
 
+test "a member may use 10,000 idempotency keys a day, and no more" with scenarios {
+  set_time_limit(5m)
+  with_server(() => {
+    (shop, other) = (sign_up("shop"), sign_up("other"))
+    ids = [shop, other].map(each => post_job(each).text_at("id"))
+    wait(hour)
+    for i in 0..10_000 {
+      expect close(shop.with_header("idempotency-key", "{i}"), ids[0]).status() == 200
+    }
+
+    expect close(shop.with_header("idempotency-key", "10000"), ids[0]).status() == 429
+    expect close(shop.with_header("idempotency-key", "0"), ids[0]).status() == 200
+    expect close(shop, ids[0]).status() == 200
+    expect close(other.with_header("idempotency-key", "10000"), ids[1]).status() == 200
+  })
+}
+
 test "a choice that races the job's deletion is either reported or not found" with scenarios {
   with_server(() => {
     shop = sign_up("shop")
