@@ -1,6 +1,7 @@
 // The sheet that sets one trade's leveled bids side by side, as it's sent to the estimator.
 import json { Json }
-import ./bid { OpenedBid }
+import ./bid { Bid, OpenedBid }
+import ./dues
 import ./leveling { Adjustment, Basis, Leveled, Place }
 import ./money { Money, Price }
 import ./overrides { Overrides }
@@ -71,6 +72,22 @@ pub fn compare(
     row_for(tree, estimates, trade, bids[entry].bidder, offers[entry], leveled[entry], rank)
   })
 
+  prove every entry, each in leveled {
+    each.adjusted_total.units
+      == total_due(tree, estimates, overrides, trade, bids[entry].bid, bids.without(entry))
+  } by {
+    own_figures_are_unused(
+      tree,
+      estimates,
+      overrides,
+      trade,
+      bids,
+      offers,
+      stand_ins.cents_of(prices),
+      entry,
+    )
+  }
+
   prove every i, place in places {
     is_row_for(rows[i], tree, estimates, overrides, trade, bids, place.entry)
   } by {
@@ -93,6 +110,37 @@ pub fn compare(
   Comparison { bids: rows }
 }
 
+// With the lump sum, extras, rivals and overrides the same, excluding one more task never lowers a
+// bid's adjusted total. `before` and `after` are its rows in the rankings of `bids` and `changed`.
+pub proof fn excluding_more_never_lowers_a_total(
+  tree: Tree,
+  estimates: Estimates,
+  overrides: Overrides,
+  trade: Size,
+  bids: [OpenedBid],
+  changed: [OpenedBid],
+  entry: Size,
+  excluded: Size,
+  before: RankedBid,
+  after: RankedBid,
+) {
+  require entry < bids.size == changed.size, trade < tree.tasks.size, excluded < tree.tasks.size
+
+  spec rivals = bids.without(entry)
+  spec terms = bids[entry].bid.written_terms(tree)
+
+  require changed.without(entry) == rivals, changed[entry].bid.lump_sum == bids[entry].bid.lump_sum
+  require changed[entry].bid.written_terms(tree) == terms.with_item_at(excluded, :excluded)
+  require terms[excluded] is not :extra(_), dues.has_whole_extras(tree, terms)
+  require is_row_for(before, tree, estimates, overrides, trade, bids, entry)
+  require is_row_for(after, tree, estimates, overrides, trade, changed, entry)
+
+  claim before.adjusted_total <= after.adjusted_total
+
+  spec prices = stand_ins_from(rivals, tree, estimates, overrides)
+  dues.excluding_adds(tree, terms, prices, excluded, trade)
+}
+
 spec fn adds_up(row: RankedBid) -> Bool {
   row.adjusted_total == row.lump_sum + row.adjustments.sum(each => each.amount)
 }
@@ -110,6 +158,8 @@ spec fn is_row_for(
   terms = opened.bid.written_terms(tree)
   row.bidder == opened.bidder
     and row.lump_sum == opened.bid.lump_sum
+    and row.adjusted_total.units
+      == total_due(tree, estimates, overrides, trade, opened.bid, bids.without(entry))
     and flags_unmentioned(row, tree, trade, terms)
     and charges_omissions(row.adjustments, tree, trade, terms)
     and never_charges_parent_and_child(row.adjustments, tree)
@@ -160,7 +210,7 @@ spec fn is_priced(
 ) -> Bool {
   task = Size.of(tree.position_of(adjustment.task)) else return false
   figures = figures_of(rivals, tree, task)
-  offers_none_of_it = leveling.offers_none_of(tree, terms, task)
+  offers_none_of_it = dues.offers_none_of(tree, terms, task)
   overridden = overrides.price_for(adjustment.task)
   match adjustment.source {
     :own_extra => terms.get(task) is some(:extra(price)) and adjustment.amount == price
@@ -182,6 +232,74 @@ spec fn is_priced(
 
 spec fn figures_of(bids: [OpenedBid], tree: Tree, task: Size) -> [Price] {
   bids.filter_map(opened => stand_ins.figure_in(tree, opened.bid.written_terms(tree), task))
+}
+
+// The cents that a bid levels to.
+spec fn total_due(
+  tree: Tree,
+  estimates: Estimates,
+  overrides: Overrides,
+  trade: Size,
+  bid: Bid,
+  rivals: [OpenedBid],
+) -> Int {
+  opaque
+  end = tree.tasks.get(trade)?.end else return 0
+  due = dues.for_bid(
+    tree,
+    bid.written_terms(tree),
+    stand_ins_from(rivals, tree, estimates, overrides),
+  )
+  bid.lump_sum.units + dues.total(tree, due, trade, end)
+}
+
+spec fn stand_ins_from(
+  bids: [OpenedBid],
+  tree: Tree,
+  estimates: Estimates,
+  overrides: Overrides,
+) -> [Int] {
+  range_list(0, tree.tasks.size).map(task => {
+    stand_ins.cents_for(tree, estimates, overrides, figures_of(bids, tree, task), task)
+  })
+}
+
+// A bid is due the same whether the stand-ins are drawn from all of the bids or just its rivals.
+proof fn own_figures_are_unused(
+  tree: Tree,
+  estimates: Estimates,
+  overrides: Overrides,
+  trade: Size,
+  bids: [OpenedBid],
+  offers: [Offer],
+  from_all: [Int],
+  entry: Size,
+) {
+  require entry < bids.size == offers.size, trade < tree.tasks.size == from_all.size
+  require every i, offer in offers { offer.terms == bids[i].bid.written_terms(tree) }
+  require every task, cents in from_all {
+    figures = offers.filter_map(offer => stand_ins.figure_in(tree, offer.terms, task))
+    cents == stand_ins.cents_for(tree, estimates, overrides, figures, task)
+  }
+
+  spec terms = offers[entry].terms
+  spec due = dues.for_bid(tree, terms, from_all)
+  claim total_due(tree, estimates, overrides, trade, bids[entry].bid, bids.without(entry))
+    == bids[entry].bid.lump_sum.units + dues.total(tree, due, trade, tree.tasks[trade].end)
+
+  spec from_rivals = stand_ins_from(bids.without(entry), tree, estimates, overrides)
+  prove every task in 0..tree.tasks.size {
+    dues.for_task(tree, terms, task, from_all[task])
+      == dues.for_task(tree, terms, task, from_rivals[task])
+  } by {
+    if stand_ins.figure_in(tree, terms, task) is none {
+      rivals_give_all_figures(tree, bids, offers, entry, task)
+    } else if terms[task] is :included(_) {
+      scope.includes_last_leaf(tree, terms, task)
+    }
+  }
+
+  prove due == dues.for_bid(tree, terms, from_rivals)
 }
 
 // Stand-ins are drawn from all of the bids, which is the same as leaving out one that has no

@@ -1,7 +1,8 @@
 // Makes bids comparable, by adding a price for whatever each leaves out of its trade.
+import ./dues { Due, offers_none_of }
 import ./money { Money, Price }
 import ./scope { is_included, Offer, Term }
-import ./stand_ins { StandIn }
+import ./stand_ins { cents_of, StandIn }
 import ./work { Tree }
 
 // Where an adjustment's amount comes from.
@@ -26,6 +27,10 @@ pub fn level(tree: Tree, trade: Size, offer: Offer, prices: [StandIn?]) -> Level
   }
 
   claim result.adjusted_total == offer.lump_sum + result.adjustments.sum(each => each.amount())
+
+  spec due = dues.for_bid(tree, offer.terms, cents_of(prices))
+  claim result.adjusted_total.units
+    == offer.lump_sum.units + dues.total(tree, due, trade, tree.tasks[trade].end)
 
   // Leveling never lowers a bid.
   claim result.adjusted_total >= offer.lump_sum
@@ -65,6 +70,13 @@ pub fn level(tree: Tree, trade: Size, offer: Offer, prices: [StandIn?]) -> Level
       }
     }
 
+    invariant trade <= task <= tree.tasks[trade].end
+    invariant adjustments.sum(each => each.amount()).units
+        + dues.total(tree, due, task, tree.tasks[trade].end)
+      == dues.total(tree, due, trade, tree.tasks[trade].end)
+
+    proof dues.splits(tree, due, task, tree.tasks[task].end, tree.tasks[trade].end)
+    proof dues.splits(tree, due, task + 1, tree.tasks[task].end, tree.tasks[trade].end)
     if basis_for(tree, task, offer.terms, in_force, prices) is some(basis) {
       adjustments.push(Adjustment { task, basis })
       task = tree.tasks[task].end
@@ -93,10 +105,6 @@ pub spec fn is_fair(basis: Basis, tree: Tree, task: Size, terms: [Term], price: 
   }
 }
 
-pub spec fn offers_none_of(tree: Tree, terms: [Term], task: Size) -> Bool {
-  every inner, term in terms { not (tree.is_within(inner, task) and term is :extra(_)) }
-}
-
 // Returns none unless the task is to be charged as a whole, and then its subtasks are tried.
 fn basis_for(
   tree: Tree,
@@ -121,6 +129,15 @@ fn basis_for(
     result is not none
   }
 
+  spec due = dues.for_bid(tree, terms, cents_of(prices))
+  claim dues.total(tree, due, task, tree.tasks[task].end)
+    == if result is some(basis) {
+      Adjustment { task, basis }.amount().units
+    } else {
+      dues.total(tree, due, task + 1, tree.tasks[task].end)
+    }
+
+  prove due[task] == dues.for_task(tree, terms, task, cents_of(prices)[task])
   end = tree.tasks[task].end
   for inner in task..end {
     if tree.is_leaf(inner) and in_force[inner] is :included(_) { return none }
@@ -138,19 +155,39 @@ fn basis_for(
     }
   }
 
+  spec all_missing = all_stood_in(prices)
+  prove dues.leaves_out(tree, terms, task) and offers_none_of(tree, terms, task)
+  prove every inner in task..end {
+    dues.leaves_out(tree, terms, inner) and offers_none_of(tree, terms, inner)
+  }
+
+  prove every inner in task..end { due[inner] == all_missing[inner] }
+  proof dues.grows(tree, due, all_missing, task + 1, end)
+  proof dues.grows(tree, all_missing, due, task + 1, end)
+
   // If a parent could be charged less than its children, leaving out more could cost a bid less.
   stand_in = try prices[task]
   if stand_in.amount() < price_of_children(tree, task, prices) { return none }
   Basis.stand_in(stand_in)
 }
 
+spec fn all_stood_in(prices: [StandIn?]) -> [Due] {
+  cents_of(prices).map(cents => Due.at_least(cents))
+}
+
 // What a task's children are charged separately, if a bid leaves them all out and offers no extra.
 fn price_of_children(tree: Tree, task: Size, prices: [StandIn?]) -> Money {
   require task < tree.tasks.size == prices.size
   decreases tree.tasks.size - task
+  spec due = all_stood_in(prices)
+  claim result.units == dues.total(tree, due, task + 1, tree.tasks[task].end)
 
   var total: Money = 0, child: Size = task + 1
   while child < tree.tasks[task].end {
+    invariant task < child <= tree.tasks[task].end
+    invariant total.units + dues.total(tree, due, child, tree.tasks[task].end)
+      == dues.total(tree, due, task + 1, tree.tasks[task].end)
+
     separately = price_of_children(tree, child, prices)
     total += if prices[child] is some(whole) { max(whole.amount(), separately) } else { separately }
     child = tree.tasks[child].end

@@ -19,6 +19,10 @@ pub fn StandIn.amount(self) -> Price {
   }
 }
 
+pub spec fn cents_of(prices: [StandIn?]) -> [Int] {
+  prices.map(price => if price is some(stand_in) { stand_in.amount().units } else { 0 })
+}
+
 // What a bid says that the whole of a task costs. Zero isn't a figure, and nor is a price for a
 // parent of which the bid excludes a part, or offers one as an extra.
 pub spec fn figure_in(tree: Tree, terms: [Term], task: Size) -> Price? {
@@ -31,14 +35,34 @@ pub spec fn figure_in(tree: Tree, terms: [Term], task: Size) -> Price? {
   if price > 0 and not is_divided { price } else { none }
 }
 
+spec fn median_cents(prices: [Price]) -> Int? {
+  if prices.is_empty() { return none }
+  sorted = prices.sorted()
+  (sorted[(prices.size - 1) / 2].units + sorted[prices.size / 2].units + 1) / 2
+}
+
+// The stand-in for a task that has these figures, or 0 if there's none.
+pub spec fn cents_for(
+  tree: Tree,
+  estimates: Estimates,
+  overrides: Overrides,
+  figures: [Price],
+  task: Int,
+) -> Int {
+  claim result >= 0
+
+  key = tree.tasks.get(task)?.key else return 0
+  if overrides.price_for(key) is some(price) { return price.units }
+  if median_cents(figures) is some(cents) { return cents }
+  if estimates.prices.get(task) is some(some(price)) { price.units } else { 0 }
+}
+
 // There are figures exactly if there are prices.
 pub spec fn summarizes(summary: Figures?, prices: [Price]) -> Bool {
   if prices.is_empty() { return summary is none }
   figures = summary else return false
-  sorted = prices.sorted()
-  middle_two = sorted[(prices.size - 1) / 2].units + sorted[prices.size / 2].units
   figures.count == prices.size
-    and figures.median.units == (middle_two + 1) / 2
+    and median_cents(prices) == figures.median.units
     and prices.has(figures.low)
     and prices.has(figures.high)
     and every price in prices { figures.low <= price <= figures.high }
@@ -68,6 +92,11 @@ pub fn for_each_task(
         overridden is none and prices.is_empty() and estimates.prices[task] == price
       none => overridden is none and prices.is_empty() and estimates.prices[task] is none
     }
+  }
+
+  claim every task, cents in cents_of(result) {
+    prices = offers.filter_map(offer => figure_in(tree, offer.terms, task))
+    cents == cents_for(tree, estimates, overrides, prices, task)
   }
 
   List.filled_by(tree.tasks.size, task => {
