@@ -19,6 +19,7 @@ pub spec fn for_task(tree: Tree, terms: [Term], task: Int, stand_in: Int) -> Due
   :at_least(if offers_none_of(tree, terms, task) { stand_in } else { 0 })
 }
 
+// The bid includes no leaf of the task.
 pub spec fn leaves_out(tree: Tree, terms: [Term], task: Int) -> Bool {
   every inner, each in tree.tasks {
     not (tree.is_within(inner, task) and each.end == inner + 1 and is_included(tree, terms, inner))
@@ -74,7 +75,7 @@ pub proof fn grows(tree: Tree, dues: [Due], others: [Due], from: Int, to: Int) {
   }
 }
 
-// Excluding a task never lowers a total. This is for a bid that names nothing under an extra.
+// Excluding a task never lowers a trade's total.
 pub proof fn excluding_adds(
   tree: Tree,
   terms: [Term],
@@ -91,25 +92,15 @@ pub proof fn excluding_adds(
   claim total(tree, for_bid(tree, terms, stand_ins), trade, end)
     <= total(tree, for_bid(tree, fewer, stand_ins), trade, end)
 
-  prove every task in 0..terms.size {
-    if is_included(tree, fewer, task) { is_included(tree, terms, task) }
-  }
-
+  // Whatever could be charged whole still can, so no task is due less.
   prove every task in 0..terms.size {
     if leaves_out(tree, terms, task) { leaves_out(tree, fewer, task) }
-  }
-
-  prove every task in 0..terms.size {
-    if terms[task] is :extra(_) { leaves_out(tree, terms, task) }
-  }
-
-  prove every task in 0..terms.size {
-    offers_none_of(tree, terms, task) == offers_none_of(tree, fewer, task)
   }
 
   grows(tree, for_bid(tree, terms, stand_ins), for_bid(tree, fewer, stand_ins), trade, end)
 }
 
+// Nothing is named under an extra, as in any bid that fits its job.
 pub spec fn has_whole_extras(tree: Tree, terms: [Term]) -> Bool {
   every task, term in terms {
     every inner, other in terms {

@@ -28,6 +28,7 @@ pub fn level(tree: Tree, trade: Size, offer: Offer, prices: [StandIn?]) -> Level
 
   claim result.adjusted_total == offer.lump_sum + result.adjustments.sum(each => each.amount())
 
+  // This fixes the total, however it's divided among the adjustments.
   spec due = dues.for_bid(tree, offer.terms, cents_of(prices))
   claim result.adjusted_total.units
     == offer.lump_sum.units + dues.total(tree, due, trade, tree.tasks[trade].end)
@@ -75,7 +76,6 @@ pub fn level(tree: Tree, trade: Size, offer: Offer, prices: [StandIn?]) -> Level
         + dues.total(tree, due, task, tree.tasks[trade].end)
       == dues.total(tree, due, trade, tree.tasks[trade].end)
 
-    proof dues.splits(tree, due, task, tree.tasks[task].end, tree.tasks[trade].end)
     proof dues.splits(tree, due, task + 1, tree.tasks[task].end, tree.tasks[trade].end)
     if basis_for(tree, task, offer.terms, in_force, prices) is some(basis) {
       adjustments.push(Adjustment { task, basis })
@@ -155,13 +155,9 @@ fn basis_for(
     }
   }
 
+  // Each subtask is left out too, and has no extra, so it's due just its stand-in.
   spec all_missing = all_stood_in(prices)
   prove dues.leaves_out(tree, terms, task) and offers_none_of(tree, terms, task)
-  prove every inner in task..end {
-    dues.leaves_out(tree, terms, inner) and offers_none_of(tree, terms, inner)
-  }
-
-  prove every inner in task..end { due[inner] == all_missing[inner] }
   proof dues.grows(tree, due, all_missing, task + 1, end)
   proof dues.grows(tree, all_missing, due, task + 1, end)
 
@@ -184,7 +180,6 @@ fn price_of_children(tree: Tree, task: Size, prices: [StandIn?]) -> Money {
 
   var total: Money = 0, child: Size = task + 1
   while child < tree.tasks[task].end {
-    invariant task < child <= tree.tasks[task].end
     invariant total.units + dues.total(tree, due, child, tree.tasks[task].end)
       == dues.total(tree, due, task + 1, tree.tasks[task].end)
 

@@ -19,6 +19,7 @@ pub fn StandIn.amount(self) -> Price {
   }
 }
 
+// Each stand-in in cents, or 0 where there is none.
 pub spec fn cents_of(prices: [StandIn?]) -> [Int] {
   prices.map(price => if price is some(stand_in) { stand_in.amount().units } else { 0 })
 }
