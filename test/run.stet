@@ -27,6 +27,8 @@ data Extra is Json { name: Text, task: Text, price: Money }
 data Bid is Json { lump_sum: Money, includes: List<Inclusion>, extras: List<Extra> }
 data Row is Json { rank: Int, adjusted_total: Money, unmentioned: List<Text> }
 data Sheet is Json { bids: List<Row> }
+data Override is Json { task: Text, price: Money }
+data Overrides is Json { overrides: List<Override> }
 data Pick is Json { bidder: Text, trade: Text, extras: List<Text> }
 data Choice is Json { picks: List<Pick> }
 data Finding is Json { task: Text }
@@ -124,6 +126,23 @@ fn check_leveling(shop: web.Client, id: Str) {
   if last.unmentioned.size != leaf_count - extra_count { panic("a task isn't flagged") }
 }
 
+// Overrides every task. The trade's is too low to outweigh its leaves'.
+fn check_overrides(shop: web.Client, id: Str) {
+  leaves = List.filled_by(leaf_count, i => Override { task: key(i), price: top_price - 1 })
+  in_order = [Override { task: "all", price: top_price }] + leaves
+  body = json.encode(Overrides { overrides: in_order.reversed() })
+  _ = shop.request("/jobs/{id}/overrides", web.Request { method: "PUT", body: :json(body) })
+  if shop.get_json<Overrides>("/jobs/{id}/overrides").overrides != in_order {
+    panic("the overrides are wrong")
+  }
+
+  last = shop.get_json<Sheet>("/jobs/{id}/leveling/all").bids[bidder_count - 1]
+  if last.adjusted_total
+      != top_price * (1 + extra_count) + (top_price - 1) * (leaf_count - extra_count) {
+    panic("the overridden total is wrong")
+  }
+}
+
 fn check_choice(shop: web.Client, id: Str) {
   extras = List.filled_by(extra_count, i => name(i))
   picks = List.filled_by(bidder_count, i => Pick { bidder: "sub{i}", trade: "all", extras })
@@ -182,6 +201,7 @@ fn main() {
   server = start()
   _ = shop.get("/jobs/{id}/bids/all")
   check_leveling(shop, id)
+  check_overrides(shop, id)
   check_choice(shop, id)
   _ = shop.request("/jobs/{id}", web.Request { method: "DELETE" })
   check_quota(shop, bidders[0])
