@@ -104,7 +104,7 @@ Which trees are refused is only tested, and so are the server's limits on a requ
 
 ### Leveling
 
-Proved of the ranking that's sent, for any tree and any bids as they were written:
+Proved of the ranking that's sent, for any tree, any overrides and any bids as they were written:
 - It has as many rows as there are bids. Each bid has a row with its own bidder's name and lump sum,
   and the rules below hold between that row and that bid.
 - A leaf of the trade is flagged exactly when the bid names neither it nor a task above it. The
@@ -112,17 +112,22 @@ Proved of the ranking that's sent, for any tree and any bids as they were writte
 - Each leaf of the trade that the bid doesn't include is charged exactly once, and nothing else is.
   A task counts as included only if the nearest word about it includes it.
 - A row never charges both a task and something under it.
-- An adjustment's amount is the bidder's own extra, or else the median of the other bids' figures,
-  or else the shop's estimate. A stand-in never draws on the bidder's own figure.
+- An adjustment's amount is the bidder's own extra, or else the estimator's override, or else the
+  median of the other bids' figures, or else the shop's estimate. A stand-in never draws on the
+  bidder's own figure.
+- Where a parent could be charged whole, the total has the greater of its figure and what its
+  children would be charged separately.
+- With the lump sum, extras, rivals and overrides the same, excluding one more task never lowers a
+  bid's adjusted total. This is for a bid that names nothing under an extra, as no accepted bid does.
 - Each adjusted total is the lump sum plus the adjustments listed with it, to the cent. Leveling
   never lowers a bid.
 - Rows go from the lowest adjusted total up, and a row's rank is one more than the number of rows
   with a lower total.
 
-These are only tested, by examples and against a plain version on generated jobs: whether a parent
-is charged whole or by its children, the estimate that's shown beside an adjustment, the lists
-`excluded` and `beyond_trade`, and the order of tied rows. It's tested on generated jobs that
-excluding one more task never lowers a total. Nothing says that a stand-in is a sensible price.
+These are only tested, by examples and against a plain version on generated jobs: that a parent is
+the one charged when it ties with its children, the estimate that's shown beside an adjustment, the
+lists `excluded` and `beyond_trade`, and the order of tied rows. Nothing says that a stand-in is a
+sensible price, which is why the estimator may override one.
 
 ### A choice
 
@@ -136,38 +141,46 @@ It's only tested that a valid choice is accepted, that an unknown extra is refus
 listed twice, and what estimate is shown beside a gap or an overlap.
 
 Fetching the right stored bids for a ranking or a choice is only tested too, by running the server
-against a plain list on generated steps.
+against a plain list on generated steps. Checking, ordering, saving and fetching a list of overrides
+are only tested by examples.
 
 ### Who changes what
 
 Proved for every route, and checked again at every write:
 - Only its invited bidder changes a bid, and never from the deadline on or after closing, except
   that a bid is deleted with its job.
-- Only its estimator changes a job, its invitations or its choice. A job's tasks, estimates and
-  deadline never change, and it can't be closed early or reopened.
+- Only its estimator changes a job, its invitations, its overrides or its choice. A job's tasks,
+  estimates and deadline never change, and it can't be closed early or reopened.
+- Overrides are saved only once their job is closed, and are removed when it's deleted.
 - An invitation is made only while bidding is open, and is removed only with its job.
 
-The limits of 100 bidders, 1,000 jobs and 100 MB are checked at every write, and aren't proved.
+The limits of 100 bidders, 1,000 jobs and 100 MB are checked at every write, and aren't proved. The
+limit of 10,000 idempotency keys a day is only tested.
 
 ### Secrets
 
 Proved in src/privacy.stet, of the reply or refusal to each GET under `/jobs` and `/invitations`,
-and to sealing or withdrawing a bid:
+to sealing or withdrawing a bid, and to setting overrides:
 - Nobody but a job's estimator can tell what its estimates are. This proof leaves out the two lists
   of jobs.
 - Nobody but a job's estimator can tell what its choice is, or whether it has one.
+- Nobody but a job's estimator can tell what its overrides are, or whether it has any.
 - Nobody but its bidder and the estimator can tell what a bid says, or whether there is one.
 - Until closing, the estimator can't tell what a bid says.
 
-The last two leave out the opened bids, ranking and choice of *another* job. All four cover the
+The last two leave out the opened bids, ranking and choice of *another* job. All five cover the
 functions that make those replies, and trust each handler to send just what its function returns. A
 new route isn't covered until it's listed there. The compiler also checks that just two functions
-can open a stored bid, estimate or choice, besides the two that measure one for the quota.
+can open a stored bid, estimate, choice or list of overrides, besides the three that measure one for
+the quota.
 
-The whole server is tested in pairs of worlds that differ only in a bid, the estimates or the
-choice. Those tests find the routes by themselves, and also try the other writes and the two lists.
-Nothing checks how long a reply takes. Sealing doesn't hide bids from someone who can read the data
-folder or set the server's clock forward.
+The whole server is tested in pairs of worlds that differ only in a bid, the estimates, the
+overrides or the choice. Those tests find the routes by themselves, and also try the other writes and
+the two lists. Nothing checks how long a reply takes. Sealing doesn't hide bids from someone who can
+read the data folder or set the server's clock forward.
+
+The compiler checks that only src/accounts.stet can read the join code. That signing up needs it, and
+that it's in no reply, log or file, is only tested.
 
 It's proved that a ranking or a report is only worked out in a read, which writers don't wait for.
 Signing in, reading and writing JSON, crashes, disk faults, races and the largest job are only
