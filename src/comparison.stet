@@ -126,6 +126,8 @@ pub proof fn excluding_more_never_lowers_a_total(
 ) {
   require entry < bids.size == changed.size, trade < tree.tasks.size, excluded < tree.tasks.size
 
+  require bids.size <= 1 << 48  // Any list in code meets this, and saying so shortens the proof.
+
   spec rivals = bids.without(entry)
   spec terms = bids[entry].bid.written_terms(tree)
 
