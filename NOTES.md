@@ -42,10 +42,11 @@
 - A parent is charged whole if the bid leaves all of it out, offers no part of it as an extra, and
   the parent has a figure that's at least what its children would be charged separately, by this
   same rule. Otherwise its children are charged.
-- Once a job is closed, its estimator may override any task's stand-in, at any amount, zero included.
-  An override on a parent is that parent's figure, so it too gives way to children that cost more.
-- A new list of overrides replaces the job's whole list, and is kept in the tree's order. One with an
-  unknown or repeated task is refused. Overrides change no flag, bid or choice's report.
+- Once a job is closed, its estimator may override any task's stand-in, at any amount, zero
+  included. An override on a parent is that parent's figure, so it too gives way to children that
+  cost more.
+- A new list of overrides replaces the job's whole list, and is kept in the tree's order. One with
+  an unknown or repeated task is refused. Overrides change no flag, bid or choice's report.
 - The median of an even number of figures is halfway between the middle two. Half a cent rounds up.
 - Equal adjusted totals share a rank, and are listed by bidder's name.
 - A bidder may bid on several trades. A second bid on the same trade replaces the first.
@@ -61,12 +62,13 @@
   Anyone who already has such a name can log in and run jobs, but needs another account to bid.
   Names that look alike are allowed.
 - If `JOIN_CODE` is set and isn't empty, a sign-up without exactly that `code` gets 403 `bad_code`,
-  whatever else is wrong with it. Otherwise `code` is ignored. Logging in needs none.
+  even if its name is taken. Otherwise `code` is ignored. Logging in needs none.
 - A `from` that isn't a page's `next` gives the first page.
 - A member has up to 1,000 jobs. A job has up to 20 trades, 500 tasks, 8 levels and 100 bidders. A
   bid has up to 100 extras, and a choice up to 100 bids.
 - A job's JSON may take 1 MiB, a bid's 256 KiB, a choice's 4 MiB and any other 64 KiB. A longer one
-  gets 413 even if it's within the other limits, as it can be with many long names that aren't ASCII.
+  gets 413 even if it's within the other limits, as it can be with many long names that aren't
+  ASCII.
 - A member's jobs, bids, choices and lists of overrides may take 100 MB between them. Each counts as
   its names, plus 512 bytes, plus 128 for each task, term, extra, pick or override. Past that, a
   write that adds more gets 409. An empty list of overrides takes nothing. A bid counts against its

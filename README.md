@@ -51,8 +51,8 @@ api $shop PUT /jobs/$job/choice '{"picks": [
 
 Bo's bid looks cheaper, but ranks second at 3530.00. It's charged Ann's 180.00 for the sink cutout
 that it excludes, and the shop's 150.00 for the cooktop cutout, which is flagged as `unmentioned`.
-The choice costs 4400.00, and has `install` as a gap. If Ann's figure looks odd, the shop can put its
-own in every bid's ranking:
+The choice costs 4400.00, and has `install` as a gap. If Ann's figure looks odd, the shop can put
+its own in every bid's ranking:
 
 ```sh
 api $shop PUT /jobs/$job/overrides '{"overrides": [{"task": "sink", "price": 220}]}'
@@ -118,7 +118,8 @@ Proved of the ranking that's sent, for any tree, any overrides and any bids as t
 - Where a parent could be charged whole, the total has the greater of its figure and what its
   children would be charged separately.
 - With the lump sum, extras, rivals and overrides the same, excluding one more task never lowers a
-  bid's adjusted total. This is for a bid that names nothing under an extra, as no accepted bid does.
+  bid's adjusted total. This is for a bid that names nothing under an extra, as no accepted bid
+  does.
 - Each adjusted total is the lump sum plus the adjustments listed with it, to the cent. Leveling
   never lowers a bid.
 - Rows go from the lowest adjusted total up, and a row's rank is one more than the number of rows
@@ -175,12 +176,12 @@ can open a stored bid, estimate, choice or list of overrides, besides the three 
 the quota.
 
 The whole server is tested in pairs of worlds that differ only in a bid, the estimates, the
-overrides or the choice. Those tests find the routes by themselves, and also try the other writes and
-the two lists. Nothing checks how long a reply takes. Sealing doesn't hide bids from someone who can
-read the data folder or set the server's clock forward.
+overrides or the choice. Those tests find the routes by themselves, and also try the other writes
+and the two lists. Nothing checks how long a reply takes. Sealing doesn't hide bids from someone who
+can read the data folder or set the server's clock forward.
 
-The compiler checks that only src/accounts.stet can read the join code. That signing up needs it, and
-that it's in no reply, log or file, is only tested.
+The compiler checks that only src/accounts.stet can read the join code. That signing up needs it,
+and that it's in no reply, log or file, is only tested.
 
 It's proved that a ranking or a report is only worked out in a read, which writers don't wait for.
 Signing in, reading and writing JSON, crashes, disk faults, races and the largest job are only
