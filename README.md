@@ -118,8 +118,8 @@ Proved of the ranking that's sent, for any tree, any overrides and any bids as t
 - Where a parent could be charged whole, the total has the greater of its figure and what its
   children would be charged separately.
 - With the lump sum, extras, rivals and overrides the same, excluding one more task never lowers a
-  bid's adjusted total. This is for a bid that names nothing under an extra, as no accepted bid
-  does.
+  bid's adjusted total. This leaves out a bid that names a task under an extra, which is never
+  accepted.
 - Each adjusted total is the lump sum plus the adjustments listed with it, to the cent. Leveling
   never lowers a bid.
 - Rows go from the lowest adjusted total up, and a row's rank is one more than the number of rows
