@@ -1,10 +1,7 @@
 # Notes
 
 ## Open questions
-- **Should wrong guesses at the join code be limited?** They aren't, since no limit was asked for,
-  and a wrong code is refused before the limits on signing up apply. So choose a long, random code.
-- **Should a bidder's own extra for a parent be compared with its children?** We say no, since it's
-  what the shop would pay for all of them. So an extra of 5.00 for both cutouts is charged 5.00.
+There are none.
 
 ## Rules that must always hold
 1. A task that a bidder never mentions is flagged, and never assumed to be included.
@@ -20,6 +17,12 @@
 9. With the lump sum, extras, rivals and overrides the same, excluding one more task never lowers a
    bid's adjusted total.
 10. While there's a join code, nobody signs up without it. It appears in no reply or log.
+11. A choice's total is its price plus its listed allowances, to the cent. Each gap is priced
+    exactly once, and a parent and its children are never both charged.
+12. In a job with one trade, choosing one bid with no extras gives that bid's adjusted total.
+13. No allowed combination, whatever extras it takes, has a lower total than the first one
+    recommended.
+14. A recommended combination, if it's sent as the choice, gets the same report.
 
 ## Other rules
 - A parent is just the sum of its leaves, and has no estimate of its own. Flags, gaps and overlaps
@@ -42,11 +45,14 @@
 - A parent is charged whole if the bid leaves all of it out, offers no part of it as an extra, and
   the parent has a figure that's at least what its children would be charged separately, by this
   same rule. Otherwise its children are charged.
+- A bidder's own extra for a parent is charged as it is, and isn't compared with its children's
+  stand-ins.
 - Once a job is closed, its estimator may override any task's stand-in, at any amount, zero
   included. An override on a parent is that parent's figure, so it too gives way to children that
   cost more.
 - A new list of overrides replaces the job's whole list, and is kept in the tree's order. One with
-  an unknown or repeated task is refused. Overrides change no flag, bid or choice's report.
+  an unknown or repeated task is refused. Overrides change no flag or bid, and nothing in a choice's
+  report but its allowances and total.
 - The median of an even number of figures is halfway between the middle two. Half a cent rounds up.
 - Equal adjusted totals share a rank, and are listed by bidder's name.
 - A bidder may bid on several trades. A second bid on the same trade replaces the first.
@@ -55,7 +61,26 @@
   themselves.
 - The estimator may delete a job even once it's closed. Its bids, overrides and choice go with it.
 - A choice may have several bids from one trade. It's saved even if it has gaps or overlaps, and may
-  be replaced. It spells each bidder's name as the ranking does.
+  be replaced. It spells each bidder's name as the ranking does, and so does a shortlist.
+- A choice's gaps that lie within its picks' untaken extras are charged the cheapest set of those
+  extras that covers each once, even if an extra also covers bought work. An extra that covers no
+  gap isn't charged, even if it's free. On a tie, a parent's extra beats those for its parts, and an
+  earlier pick's beats a later one's.
+- A choice's other gaps are priced as in a ranking. The rivals are the unpicked bids on the task's
+  trade. Allowances come in the tree's order, and a saved choice's always use the latest overrides.
+- A combination has one bid from each trade. A trade may go without only if it has no bids, or if
+  the other picks' lump sums include all its leaves.
+- The five combinations with the lowest totals are recommended, each once, and nothing is saved.
+  Each takes exactly the extras that its allowances would otherwise charge. Its picks, and each
+  pick's extras, come in the tree's order.
+- Recommendations with equal totals go by fewer gaps, counted once those extras are taken. Then they
+  go by bidders' names, trade by trade, with no bid first.
+- A trade that a shortlist names must have one of the bids named. Other trades are unrestricted, and
+  bids that are left off still count as rivals. An unknown or repeated bid gets 400, and so does a
+  list of over 100.
+- Each trade counts as its shortlisted bids, or if there are none, its bids plus one. If the counts
+  multiply to over 100,000, a valid request for recommendations gets 409 `too_many_combinations`.
+  Otherwise the answer is exact, and comes within five seconds.
 - An amount is from 0 to 1,000,000,000.00. A name or title has up to 200 characters, and a task's
   key has up to 40 lower-case letters, digits, hyphens and underscores.
 - A member's name has up to 64 bytes. It can't be an email address, or have an @ after its start.
@@ -63,6 +88,7 @@
   Names that look alike are allowed.
 - If `JOIN_CODE` is set and isn't empty, a sign-up without exactly that `code` gets 403 `bad_code`,
   even if its name is taken. Otherwise `code` is ignored. Logging in needs none.
+- Wrong guesses at the join code aren't limited.
 - A `from` that isn't a page's `next` gives the first page.
 - A member has up to 1,000 jobs. A job has up to 20 trades, 500 tasks, 8 levels and 100 bidders. A
   bid has up to 100 extras, and a choice up to 100 bids.
