@@ -1,4 +1,5 @@
 // Prices the gaps that a combination of bids leaves, at the bidders' extras or else at stand-ins.
+import ./coverage { Purchase }
 import ./leveling { Adjustment, Basis }
 import ./money { Money, Price }
 import ./scope { Term }
@@ -34,6 +35,12 @@ pub fn pool(ours: [Supply], theirs: [Supply]) -> List<Supply> {
     (:extra(price), :nothing) | (:nothing, :extra(price)) => Supply.extra(price)
     (:nothing, :nothing) => Supply.nothing
   })
+}
+
+pub fn supplied_by(tree: Tree, purchases: [Purchase]) -> List<Supply> {
+  var supplies = no_supplies(tree)
+  for purchase in purchases { supplies = pool(supplies, supplies_of(tree, purchase.terms)) }
+  supplies
 }
 
 // Returns the charges for the job's gaps, in the tree's order. `prices` has each task's stand-in.
@@ -99,6 +106,7 @@ pub fn shortfall(
   to: Size,
 ) -> Shortfall {
   require to <= tree.tasks.size, tree.tasks.size == supplies.size == prices.size
+  decreases 2 * (tree.tasks.size - from) + 1
 
   var cost: Money = 0, unoffered: Size = 0, is_supplied = false, task: Size = from
   while task < to {
@@ -130,6 +138,7 @@ pub fn shortfall(
 // Returns the shortfall of a task that isn't bought, before its own extra or stand-in is counted.
 fn shortfall_of_parts(tree: Tree, supplies: [Supply], prices: [StandIn?], task: Size) -> Shortfall {
   require task < tree.tasks.size, tree.tasks.size == supplies.size == prices.size
+  decreases 2 * (tree.tasks.size - task)
 
   if tree.is_leaf(task) {
     return Shortfall { cost: 0, unoffered: 1, is_supplied: false }

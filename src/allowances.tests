@@ -1,4 +1,3 @@
-import json
 import ./bid { Bid, Extra, Inclusion }
 import ./overrides { Override, Overrides }
 import ./samples

@@ -1,10 +1,13 @@
 // The combination of bids that the estimator chooses, and the report on it.
 import error
 import json { Json }
+import ./allowances
 import ./bid { Bid, max_extras }
+import ./comparison { AdjustmentView, ExtraName }
 import ./coverage { Purchase }
-import ./money { Money }
+import ./money { Money, Price }
 import ./scope { is_included }
+import ./stand_ins { StandIn }
 import ./work { Estimates, Name, TaskKey, Tree }
 
 // A bid to buy, with the names of the extras to take.
@@ -14,12 +17,14 @@ pub type Picks = List<Pick> where it.size <= 100, "must have at most 100 bids"
 
 pub data Choice is Json { picks: Picks }
 
-// `price` is what the chosen bids and extras cost. It has nothing for the gaps.
+// `price` is what the chosen bids and extras cost, and `total` adds the allowances for the gaps.
 pub data Report is Json {
   picks: List<Pick>,
   price: Money,
   gaps: List<GapView>,
   overlaps: List<OverlapView>,
+  allowances: List<AdjustmentView>,
+  total: Money,
 }
 
 pub data GapView is Json { task: Text, estimate: Money }
@@ -29,7 +34,14 @@ pub data BidName is Json { bidder: Text, trade: Text }
 fn Pick.bid_name(self) -> BidName { BidName { bidder: @bidder, trade: @trade } }
 
 // Fails with a 400 unless each pick is a different bid, and offers the extras that are taken.
-pub fn Choice.report(self, tree: Tree, estimates: Estimates, find_bid: fn(Pick) -> Bid?) -> Report {
+// `prices` has each task's stand-in.
+pub fn Choice.report(
+  self,
+  tree: Tree,
+  estimates: Estimates,
+  prices: [StandIn?],
+  find_bid: fn(Pick) -> Bid?,
+) -> Report {
   claim if succeeds {
     result.picks == @picks
       and are_different_bids(@picks)
@@ -85,7 +97,33 @@ pub fn Choice.report(self, tree: Tree, estimates: Estimates, find_bid: fn(Pick) 
     bids: overlap.purchases.map(at => @picks[at].bid_name()),
   })
 
-  Report { picks: @picks, price: purchases.sum(purchase => purchase.price), gaps, overlaps }
+  charges = allowances.for_gaps(tree, allowances.supplied_by(tree, purchases), prices).map(each => {
+    shown = comparison.view(tree, estimates, each)
+    :own_extra(offered) = each.basis else return shown
+    AdjustmentView { ..shown, extra: @first_extra(tree, purchases, each.task, offered, find_bid) }
+  })
+
+  price = purchases.sum(purchase => purchase.price)
+  total = price + charges.sum(each => each.amount)
+  Report { picks: @picks, price, gaps, overlaps, allowances: charges, total }
+}
+
+// Names the earliest pick's untaken extra for the task at this price.
+fn Choice.first_extra(
+  self,
+  tree: Tree,
+  purchases: [Purchase],
+  task: Size,
+  price: Price,
+  find_bid: fn(Pick) -> Bid?,
+) -> ExtraName {
+  at = purchases.find_where(purchase => purchase.terms[task] == :extra(price))
+    else panic("a pick offers the extra")
+  pick = @picks[at]
+  offering = find_bid(pick) else panic("the pick was found before")
+  extra = offering.extras.first_where(each => each.task == tree.tasks[task].key)
+    else panic("the bid has an extra for the task")
+  ExtraName { bidder: pick.bidder, trade: pick.trade, name: extra.name }
 }
 
 spec fn is_named(pick: Pick, name: BidName) -> Bool {

@@ -34,7 +34,12 @@ pub data AdjustmentView is Json {
   source: Source,
   rivals: Figures?,
   estimate: Money,
+
+  // Only a choice's allowance has this, since a ranking's row has just one bid to draw extras from.
+  extra: ExtraName? = none,
 }
+
+pub data ExtraName is Json { bidder: Text, trade: Text, name: Text }
 
 pub fn compare(
   tree: Tree,
@@ -390,7 +395,7 @@ spec fn shows(adjustment: AdjustmentView, basis: Basis) -> Bool {
   }
 }
 
-fn view(tree: Tree, estimates: Estimates, adjustment: Adjustment) -> AdjustmentView {
+pub fn view(tree: Tree, estimates: Estimates, adjustment: Adjustment) -> AdjustmentView {
   (source, rivals): (Source, Figures?) = match adjustment.basis {
     :own_extra(_) => (:own_extra, none)
     :stand_in(:override(_, figures)) => (:override, figures)

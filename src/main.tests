@@ -697,16 +697,22 @@ test "a choice is checked for gaps and overlaps, and is kept" with scenarios {
   })
 }
 
-test "overrides change no flag, bid, report or other job, and go with their own" with scenarios {
+test "overrides change no flag, bid, price or other job, and go with their own" with scenarios {
   with_server(() => {
     shop = sign_up("shop")
     (id, other) = (closed_kitchen(shop), closed_countertops(shop, [("cy", slab_bid)]))
-    _ = choose(shop, id, [ann_pick, bo_pick])
-    pages = ["{id}", "{id}/bids/tops", "{id}/choice", "{other}/overrides", "{other}/leveling/tops"]
+    report = choose(shop, id, [ann_pick, bo_pick])
+    pages = ["{id}", "{id}/bids/tops", "{other}/overrides", "{other}/leveling/tops"]
     before = pages.map(page => shop.get("/jobs/{page}").body)
     expect override(shop, id, [("cooktop", "1"), ("set-tops", "2")]).status() == 200
     expect pages.map(page => shop.get("/jobs/{page}").body) == before
     expect shop.get("/jobs/{id}/leveling/tops").json_at("bids.0.unmentioned") == `["cooktop"]`
+    overridden = shop.get("/jobs/{id}/choice")
+    for field in ["picks", "price", "gaps", "overlaps"] {
+      expect overridden.json_at(field) == report.json_at(field)
+    }
+
+    expect report.json_at("total") == "5860.35" and overridden.json_at("total") == "5711.10"
 
     expect scenarios.stored_rows("overrides").size == 1
     expect shop.delete("/jobs/{id}").status() == 204
@@ -873,6 +879,120 @@ test "a ranking that races new overrides and the job's deletion has one whole li
     expect replies[1].status() == 404
       or replies[1].json_at("bids.0.adjusted_total") is "3003.00" | "3030.00"
     expect scenarios.stored_rows("overrides").is_empty()
+  })
+}
+
+// The kitchen, with a round estimate for the cooktop, and with `boxes` in place of `hang`.
+fn plain_kitchen_json() -> Text {
+  samples.kitchen_json.replace("150.25", "150").replace(`"hang"`, `"boxes"`)
+}
+
+// A bidder's bid, which includes its own trade and has these terms besides.
+fn trade_bid(
+  bidder: Str,
+  trade: Str,
+  lump_sum: Int,
+  includes: [Str] = [],
+  itemized: [(Str, Str)] = [],
+  excludes: [Str] = [],
+  extras: [(Str, Str?, Int)] = [],
+) -> (Text, Text, Text) {
+  items = ([trade] + includes).map(task => json.object().put("task", task).finish())
+  offered = extras.map(((name, task, price)) => {
+    extra = json.object().put("name", name).put("price", price)
+    (if task is some(key) { extra.put("task", key) } else { extra }).finish()
+  })
+
+  bid = json.object()
+    .put("lump_sum", lump_sum)
+    .put("includes", (items + priced_tasks(itemized)).map(item => raw(item)))
+    .put("excludes", excludes)
+    .put("extras", offered.map(extra => raw(extra)))
+  (bidder, trade, bid.finish())
+}
+
+// Signs up each bidder, and returns the id of a job that has their bids. It's due in a minute.
+fn job_of(shop: TestClient, bids: [(Text, Text, Text)], tasks_json: Str) -> Text {
+  id = post_job(shop, closes_at: "{Clock.now() + 1m}", tasks_json: tasks_json).text_at("id")
+  for name, own in bids.group_by(bid => bid.0) {
+    bidder = invited(shop, id, name)
+    for (_, trade, bid) in own { expect seal(bidder, id, bid, trade).status() == 200 }
+  }
+
+  id
+}
+
+fn closed_job_of(
+  shop: TestClient,
+  bids: [(Text, Text, Text)],
+  tasks_json: Str = plain_kitchen_json(),
+) -> Text {
+  id = job_of(shop, bids, tasks_json)
+  wait(1m)
+  expect close(shop, id).status() == 200
+  id
+}
+
+fn pick_of(bidder: Str, trade: Str) -> Text {
+  json.object().put("bidder", bidder).put("trade", trade).finish()
+}
+
+// Describes a report as "bidder+extra … total, task amount source, …".
+fn summary(report_json: Str) -> Text {
+  report = json.try_decode<choice.Report>(report_json) else panic("it isn't a report")
+  picks = report.picks.map(pick => "{pick.bidder}{pick.extras.map(name => "+{name}").join("")} ")
+  charges = report.allowances.map(each => ", {each.task} {each.amount} {each.source.name}")
+  "{picks.join("")}{report.total}{charges.join("")}"
+}
+
+// Ann would set the countertops, and Cy wouldn't.
+fn crossing_bids() -> List<(Text, Text, Text)> {
+  [
+    trade_bid("ann", "tops", 3900, includes: ["set-tops"]),
+    trade_bid("bo", "tops", 3600),
+    trade_bid("cy", "install", 1900, excludes: ["set-tops"]),
+    trade_bid("di", "install", 2400),
+  ]
+}
+
+test "a choice's gaps are priced, and a saved one's follow the overrides" with scenarios {
+  with_server(() => {
+    shop = sign_up("shop")
+    id = closed_job_of(shop, crossing_bids())
+    report = choose(shop, id, [pick_of("bo", "tops"), pick_of("cy", "install")])
+    expect report.json_at("price") == "5500.00" and report.json_at("total") == "6100.00"
+    expect report.json_at("allowances")
+      == `[{"task":"set-tops","amount":600.00,"source":"estimate","estimate":600.00}]`
+
+    _ = override(shop, id, [("set-tops", "250")])
+    saved = shop.get("/jobs/{id}/choice")
+    expect summary(saved.body) == "bo cy 5750.00, set-tops 250.00 override"
+    expect saved.json_at("price") == "5500.00"
+    expect summary(choose(shop, id, []).body)
+      == "5400.00, slab 3000.00 estimate, sink 200.00 estimate, cooktop 150.00 estimate, "
+        + "boxes 1800.00 estimate, set-tops 250.00 override"
+  })
+}
+
+fn both_cutouts_bid() -> (Text, Text, Text) {
+  trade_bid("ann", "tops", 3000, extras: [("Both", "cutouts", 400), ("Waterfall", none, 0)])
+}
+
+fn each_cutout_bid(cooktop: Int) -> (Text, Text, Text) {
+  trade_bid("cy", "install", 2400, extras: [("Cooktop", "cooktop", cooktop), ("Sink", "sink", 260)])
+}
+
+test "an allowance names the extra that it's drawn from" with scenarios {
+  with_server(() => {
+    shop = sign_up("shop")
+    id = closed_job_of(shop, [both_cutouts_bid(), each_cutout_bid(130)])
+    report = choose(shop, id, [pick_of("ann", "tops"), pick_of("cy", "install")])
+    expect report.json_at("price") == "5400.00" and report.json_at("total") == "5790.00"
+    expect report.json_at("allowances")
+      == `[{"task":"sink","amount":260.00,"source":"own_extra","estimate":200.00,`
+        + `"extra":{"bidder":"cy","trade":"install","name":"Sink"}},`
+        + `{"task":"cooktop","amount":130.00,"source":"own_extra","estimate":150.00,`
+        + `"extra":{"bidder":"cy","trade":"install","name":"Cooktop"}}]`
   })
 }
 

@@ -4,10 +4,11 @@
 import error
 import sim
 import ./bid { Bid, Extra, Inclusion, OpenedBid }
-import ./choice { Choice, Pick }
-import ./comparison
+import ./choice { Choice, Pick, Report }
+import ./comparison { AdjustmentView }
 import ./money { Money, Price }
 import ./overrides { Override, Overrides }
+import ./stand_ins
 import ./work { NewTask }
 
 fn leaves(task: NewTask) -> List<Text> {
@@ -232,7 +233,8 @@ test "the check of a choice agrees with the plain version" (count: BidCount, _se
   }
 
   (tree, estimates) = work.flatten(trades)
-  report = Choice { picks }.report(tree, estimates, pick => bids.get(pick.bidder))
+  prices = stand_ins.for_job(tree, estimates, Overrides { overrides: [] }, _ => [])
+  report = Choice { picks }.report(tree, estimates, prices, pick => bids.get(pick.bidder))
   sellers = trades.flat_map(trade => leaves(trade)).map(key => {
     (key, bought.filter(each => each.0 == key).map(each => each.1))
   })
@@ -242,4 +244,147 @@ test "the check of a choice agrees with the plain version" (count: BidCount, _se
     == sellers.filter(each => each.1.is_empty()).map(each => each.0)
   expect report.overlaps.map(overlap => (overlap.task, overlap.bids.map(each => each.bidder)))
     == sellers.filter(each => each.1.size > 1)
+}
+
+data Sealed { bidder: Text, trade: Text, bid: Bid }
+
+// A closed job. Its bids are in the order of their trades, and then of their bidders' names.
+data Closed { trades: List<NewTask>, bids: List<Sealed>, overridden: List<Override> }
+
+// Half of the bids have no extras, so that stand-ins are charged too.
+fn draw_closed(trades: [NewTask], max_bids: Int) -> Closed {
+  var bids = List<Sealed>()
+  for trade in trades {
+    for i in 0..Sim.below(max_bids + 1) {
+      var bid = draw_bid(trades.filter(each => each.key == trade.key or Sim.below(2) == 0))
+      if Sim.below(2) == 0 { bid.extras.clear() }
+      bids.push(Sealed { bidder: "{i}", trade: trade.key, bid })
+    }
+  }
+
+  Closed { trades, bids, overridden: draw_overrides(trades) }
+}
+
+fn Closed.bid_for(self, pick: Pick) -> Bid {
+  found = @bids.first_where(each => each.bidder == pick.bidder and each.trade == pick.trade)
+  (found else panic("it was bid")).bid
+}
+
+fn Closed.opened(self, trade: Str) -> List<OpenedBid> {
+  @bids
+    .filter(each => each.trade == trade)
+    .map(each => OpenedBid { bidder: each.bidder, bid: each.bid })
+}
+
+// This is the real report.
+fn Closed.report(self, picks: [Pick]) -> Report {
+  (tree, estimates) = work.flatten(@trades)
+  overrides = Overrides { overrides: @overridden }
+  prices = stand_ins.for_job(tree, estimates, overrides, trade => @opened(trade))
+  Choice { picks }.report(tree, estimates, prices, pick => @bid_for(pick))
+}
+
+fn Closed.leaves_of(self, picks: [Pick], word: Word) -> List<Text> {
+  picks.flat_map(pick => {
+    @trades.flat_map(trade => leaves_where(word, trade, @bid_for(pick), pick.extras))
+  })
+}
+
+data Charge { task: Text, cents: Int, source: Text, extra: (Text, Text, Text)? = none }
+
+// Returns every set of untaken extras that covers each of the task's gaps once. Of two that cost
+// the same, the one that should win comes first.
+fn Closed.covers(self, task: NewTask, picks: [Pick], gaps: [Text]) -> List<List<Charge>> {
+  if not leaves(task).any(key => gaps.has(key)) { return [[]] }
+  var whole = List<List<Charge>>()
+  for pick in picks {
+    extra = extra_for(@bid_for(pick), task.key) else continue
+    name: (Text, Text, Text) = (pick.bidder, pick.trade, extra.name)
+    whole.push([
+      Charge { task: task.key, cents: extra.price.units, source: "own_extra", extra: name },
+    ])
+  }
+
+  if task.tasks.is_empty() { return whole }
+  var in_parts: List<List<Charge>> = [[]]
+  for child in task.tasks {
+    for_child = @covers(child, picks, gaps)
+    in_parts = in_parts.flat_map(earlier => for_child.map(cover => earlier + cover))
+  }
+
+  whole + in_parts
+}
+
+fn Closed.charges_in(
+  self,
+  task: NewTask,
+  picks: [Pick],
+  gaps: [Text],
+  offered: [Text],
+  rivals: [Bid],
+) -> List<Charge> {
+  if picks.any(pick => extra_for(@bid_for(pick), task.key) is not none) {
+    covers = @covers(task, picks, gaps)
+    return covers.min_by(cover => cover.sum(each => each.cents)) else panic("the extra is a cover")
+  }
+
+  separately = task.tasks.flat_map(child => @charges_in(child, picks, gaps, offered, rivals))
+  if leaves(task).all(key => gaps.has(key) and not offered.has(key))
+      and stand_in(task, rivals, @overridden) is some((cents, source))
+      and cents >= separately.sum(each => each.cents) {
+    return [Charge { task: task.key, cents, source }]
+  }
+
+  separately
+}
+
+fn Closed.allowances(self, picks: [Pick]) -> List<Charge> {
+  bought = @leaves_of(picks, :included) + @leaves_of(picks, :taken)
+  offered = @leaves_of(picks, :offered)
+  @trades.flat_map(trade => {
+    unpicked = @opened(trade.key).filter(opened => {
+      not picks.any(pick => pick.trade == trade.key and pick.bidder == opened.bidder)
+    })
+
+    gaps = leaves(trade).filter(key => not bought.has(key))
+    @charges_in(trade, picks, gaps, offered, unpicked.map(opened => opened.bid))
+  })
+}
+
+fn with_some_extras(sealed: Sealed) -> Pick {
+  extras = sealed.bid.extras.filter(_ => Sim.below(4) == 0).map(extra => extra.name)
+  Pick { bidder: sealed.bidder, trade: sealed.trade, extras }
+}
+
+test "a choice's allowances agree with the plain version" (_seed: u64) {
+  job = draw_closed([draw_task("a", 3), draw_task("b", 3), draw_task("c", 2)], max_bids: 4)
+  for _ in 0..10 {
+    var picks = List<Pick>()
+    for sealed in job.bids {
+      if Sim.below(3) == 0 {
+        picks.insert(Sim.below(picks.size + 1), with_some_extras(sealed))
+      }
+    }
+
+    report = job.report(picks)
+    expected = job.allowances(picks)
+    expect report.total.units == report.price.units + expected.sum(each => each.cents)
+    expect expected == report.allowances.map(each => Charge {
+      task: each.task,
+      cents: each.amount.units,
+      source: each.source.name,
+      extra: each.extra.map(extra => (extra.bidder, extra.trade, extra.name)),
+    })
+  }
+}
+
+test "with one trade, a bid alone is charged just as its ranking charges it" (_seed: u64) {
+  job = draw_closed([draw_task("a", 4)], max_bids: 6)
+  (tree, estimates) = work.flatten(job.trades)
+  overrides = Overrides { overrides: job.overridden }
+  for row in comparison.compare(tree, estimates, overrides, 0, job.opened("a")).bids {
+    report = job.report([Pick { bidder: row.bidder, trade: "a" }])
+    expect report.total == row.adjusted_total
+    expect report.allowances.map(each => AdjustmentView { ..each, extra: none }) == row.adjustments
+  }
 }

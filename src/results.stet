@@ -9,6 +9,7 @@ import ./bid { OpenedBid }
 import ./choice { Choice, Report }
 import ./comparison { Comparison }
 import ./overrides { no_overrides, Overrides }
+import ./stand_ins { StandIn }
 import ./state { database, State }
 
 pub fn add_routes(edit router: http.Router<Text>) {
@@ -94,7 +95,8 @@ fn choose(caller: SignedIn<Text>, request: Request, id: Str, chosen: Choice) -> 
   })
 
   database.write(request, caller, (state, tx) => {
-    // A closed job's bids never change, so the report stands unless the job has been deleted.
+    // A closed job's bids never change, so the choice is still valid unless the job has been
+    // deleted. If overrides have been saved meanwhile, the report is as if they came afterward.
     _ = access.closed_job(state, tx.user_id, id)
     state.choices.put(id, Private(tx.user_id, chosen))
     http.json(200, report)
@@ -114,7 +116,14 @@ pub fn choice_reply(state: State, caller: SignedIn<Text>, id: Str) -> Report {
 fn report_on(chosen: Choice, state: State, caller: SignedIn<Text>, closed: ClosedJob) -> Report {
   bidder_ids = state.bidder_ids(closed.id)
   estimates = access.read_own(caller, closed.job.estimates)
-  chosen.report(closed.job.tree, estimates, pick => {
+  chosen.report(closed.job.tree, estimates, stand_ins_of(closed, state, caller), pick => {
     closed.open_bid(state, pick.trade, try bidder_ids.get(pick.bidder))
+  })
+}
+
+fn stand_ins_of(closed: ClosedJob, state: State, caller: SignedIn<Text>) -> List<StandIn?> {
+  estimates = access.read_own(caller, closed.job.estimates)
+  stand_ins.for_job(closed.job.tree, estimates, overrides_of(closed, state, caller), trade => {
+    closed.open_bids(state, trade)
   })
 }

@@ -1,5 +1,6 @@
 // The price to put in for a task that a bid leaves out.
 import json { Json }
+import ./bid { OpenedBid }
 import ./money { Price }
 import ./overrides { Overrides }
 import ./scope { Offer, Term }
@@ -109,6 +110,26 @@ pub fn for_each_task(
     if summary is some(figures) { return StandIn.rivals(figures) }
     StandIn.estimate(try estimates.prices[task])
   })
+}
+
+// Returns the stand-in for each of a job's tasks, drawn from the bids on that task's own trade. It
+// holds one trade's bids at a time, since all of them may not fit in a request's memory.
+//
+// One list serves every combination too. If a bid has a figure for a task, picking that bid buys
+// the task or offers it as an extra. So the figures that are charged are always unpicked bids'.
+pub fn for_job(
+  tree: Tree,
+  estimates: Estimates,
+  overrides: Overrides,
+  bids_on: fn(Str) -> List<OpenedBid>,
+) -> List<StandIn?> {
+  var prices = List<StandIn?>()
+  for trade in tree.trades() {
+    offers = bids_on(tree.tasks[trade].key).map(opened => opened.bid.offer(tree))
+    prices.extend(for_each_task(tree, estimates, overrides, offers)[trade..tree.tasks[trade].end])
+  }
+
+  prices
 }
 
 // Returns what a bid says that the whole of a task costs, if it does.

@@ -95,6 +95,16 @@ pub fn Tree.find_trade(self, key: Str) -> Size? {
   @tasks.find_where(task => task.key == key and task.parent is none)
 }
 
+// Returns the position of each task at the top of the tree.
+pub fn Tree.trades(self) -> List<Size> {
+  var trades = List<Size>()
+  for at, task in @tasks {
+    if task.parent is none { trades.push(at) }
+  }
+
+  trades
+}
+
 pub fn Tree.trade_keys(self) -> List<TaskKey> {
   @tasks.filter(task => task.parent is none).map(task => task.key)
 }
