@@ -1,13 +1,15 @@
-// Compares the leveling and the check of a choice with a plain version, on generated jobs. The
-// plain version works on the tree and the bids as they were written, in whole cents, and calls none
-// of the real code.
+// Compares the leveling, the report on a choice and the recommendations with a plain version, on
+// generated jobs. The plain version works on the tree and the bids as they were written, in whole
+// cents, and calls none of the real code.
 import error
 import sim
 import ./bid { Bid, Extra, Inclusion, OpenedBid }
-import ./choice { Choice, Pick, Report }
+import ./choice { BidName, Choice, Pick, Report }
 import ./comparison { AdjustmentView }
 import ./money { Money, Price }
 import ./overrides { Override, Overrides }
+import ./recommendations
+import ./shortlist { Shortlist }
 import ./stand_ins
 import ./work { NewTask }
 
@@ -386,5 +388,101 @@ test "with one trade, a bid alone is charged just as its ranking charges it" (_s
     report = job.report([Pick { bidder: row.bidder, trade: "a" }])
     expect report.total == row.adjusted_total
     expect report.allowances.map(each => AdjustmentView { ..each, extra: none }) == row.adjustments
+  }
+}
+
+fn Sealed.name(self) -> BidName { BidName { bidder: @bidder, trade: @trade } }
+
+// Half of the lists are empty. The rest are against the order of names.
+fn Closed.draw_shortlist(self) -> List<BidName> {
+  if Sim.below(2) == 0 { return [] }
+  @bids.filter(_ => Sim.below(3) == 0).map(each => each.name()).reversed()
+}
+
+// These are the real recommendations.
+fn Closed.recommended(self, only: [BidName]) -> List<Report> {
+  (tree, estimates) = work.flatten(@trades)
+  overrides = Overrides { overrides: @overridden }
+  prices = stand_ins.for_job(tree, estimates, overrides, trade => @opened(trade))
+  candidates = Shortlist { only }.candidates(tree, @bids.map(each => each.name()))
+  recommendations.recommend(tree, estimates, prices, candidates, pick => @bid_for(pick)).choices
+}
+
+// Returns every allowed combination, with no extras.
+fn Closed.combinations(self, only: [BidName]) -> List<List<Pick>> {
+  var all: List<List<Pick>> = [[]]
+  for Sealed { bidder, trade, .. } in @bids {
+    with_room = all.filter(picks => not picks.any(pick => pick.trade == trade))
+    all += with_room.map(picks => picks + [Pick { bidder, trade }])
+  }
+
+  all.filter(picks => @trades.all(trade => {
+    is_named = only.any(name => name.trade == trade.key)
+    if picks.first_where(each => each.trade == trade.key) is some(pick) {
+      return not is_named or only.has(BidName { bidder: pick.bidder, trade: pick.trade })
+    }
+
+    included = @leaves_of(picks, :included)
+    not is_named and (@opened(trade.key).is_empty() or leaves(trade).all(key => included.has(key)))
+  }))
+}
+
+fn Closed.with_charged_extras(self, picks: [Pick]) -> List<Pick> {
+  charged = @allowances(picks).filter_map(each => each.extra)
+  picks.map(pick => {
+    own = charged.filter(extra => extra.0 == pick.bidder and extra.1 == pick.trade)
+    Pick { ..pick, extras: own.map(extra => extra.2) }
+  })
+}
+
+// Returns the total in cents, the number of gaps, and each trade's bidder or "".
+fn Closed.sort_key(self, picks: [Pick]) -> (Int, Int, List<Text>) {
+  price = picks.sum(pick => {
+    bid = @bid_for(pick)
+    taken = bid.extras.filter(extra => pick.extras.has(extra.name))
+    bid.lump_sum.units + taken.sum(extra => extra.price.units)
+  })
+
+  bought = @leaves_of(picks, :included) + @leaves_of(picks, :taken)
+  (
+    price + @allowances(picks).sum(each => each.cents),
+    @trades.flat_map(trade => leaves(trade)).count(key => not bought.has(key)),
+    @trades.map(trade => Text(picks.first_where(pick => pick.trade == trade.key)?.bidder else "")),
+  )
+}
+
+test "the recommendations agree with the plain version" (_seed: u64) {
+  job = draw_closed([draw_task("a", 3), draw_task("b", 2), draw_task("c", 2)], max_bids: 3)
+  only = job.draw_shortlist()
+  ranked = job.combinations(only)
+    .map(picks => job.with_charged_extras(picks))
+    .map(picks => (job.sort_key(picks), picks))
+    .sorted_by(each => each.0)
+
+  found = job.recommended(only)
+  expect found.map(report => (report.total.units, report.picks))
+    == ranked.first_items(5).map(((key, picks)) => (key.0, picks))
+  for report in found {
+    expect job.report(report.picks) == report
+    expect report.allowances.all(each => each.source is not :own_extra)
+  }
+}
+
+// This uses the real reports, since the plain version would share a mistake in the rule itself.
+test "no set of extras beats the first recommendation" (_seed: u64) {
+  job = draw_closed([draw_task("a", 3), draw_task("b", 2)], max_bids: 2)
+  only = job.draw_shortlist()
+  lowest = job.recommended(only)[0].total
+  for bare in job.combinations(only) {
+    var choices = List<List<Pick>>.filled(1, bare)
+    for at, pick in bare {
+      for extra in job.bid_for(pick).extras {
+        var taking = copy choices
+        for edit picks in taking { picks[at].extras.push(extra.name) }
+        choices += taking
+      }
+    }
+
+    for picks in choices { expect job.report(picks).total >= lowest }
   }
 }
