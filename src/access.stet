@@ -4,6 +4,7 @@ import error
 import server/http { SignedIn }
 import server/private_rows { Private }
 import ./bid { Bid, OpenedBid }
+import ./choice { BidName }
 import ./state { Job, State }
 
 // Someone else's job gets 404, as if it didn't exist.
@@ -50,6 +51,19 @@ pub fn ClosedJob.open_bids(self, state: State, trade: Str) -> List<OpenedBid> {
   }
 
   opened
+}
+
+// Names all of the job's bids without opening them, in the order of their bidders' names.
+pub fn ClosedJob.bid_names(self, state: State) -> List<BidName> {
+  trades = @job.tree.trade_keys()
+  var names = List<BidName>()
+  for name, bidder in state.bidder_ids(@id) {
+    for trade in trades {
+      if state.bids.has((@id, trade, bidder)) { names.push(BidName { bidder: name, trade }) }
+    }
+  }
+
+  names
 }
 
 // A job that the member wasn't invited to gets 404 too.

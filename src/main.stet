@@ -17,6 +17,7 @@ import ./choice
 import ./comparison
 import ./jobs
 import ./privacy
+import ./recommendations
 import ./results
 import ./state { database }
 
@@ -32,6 +33,7 @@ claim never uses private_rows.Private.read_for_index except [
 // These take the most work, so they never run in a change, which every other writer waits for.
 claim before choice.Choice.report inside saved_state.Database.read { true }
 claim before comparison.compare inside saved_state.Database.read { true }
+claim before recommendations.recommend inside saved_state.Database.read { true }
 
 // The replies that are kept for repeats are outside a member's quota. These hold them to 45 MB.
 const max_kept_response = 4_096

@@ -304,6 +304,7 @@ test "neither the shop nor a rival can tell what's in a sealed bid" with scenari
       _ = close(outsider, id)
       _ = choose(outsider, id, [`{"bidder":"ann","trade":"tops"}`])
       _ = override(outsider, id, [("sink", "1")])
+      _ = recommend(outsider, id)
     }
   })
 }
@@ -325,6 +326,7 @@ test "a closed job's results say nothing of a sealed bid on another job" with sc
 
     expect shop.delete("/invitations/{open}/bids/tops").status() == 404
     expect choose(shop, closed, [ann_pick]).status() == 200
+    expect recommend(shop, closed).status() == 200
     for page in ["bids/tops", "leveling/tops", "choice"] {
       expect shop.get("/jobs/{closed}/{page}").status() == 200
     }
@@ -964,8 +966,11 @@ test "a choice's gaps are priced, and a saved one's follow the overrides" with s
     expect report.json_at("allowances")
       == `[{"task":"set-tops","amount":600.00,"source":"estimate","estimate":600.00}]`
 
+    expect recommend(shop, id).json_at("choices.2") == report.body
+
     _ = override(shop, id, [("set-tops", "250")])
     saved = shop.get("/jobs/{id}/choice")
+    expect recommend(shop, id).json_at("choices.0") == saved.body
     expect summary(saved.body) == "bo cy 5750.00, set-tops 250.00 override"
     expect saved.json_at("price") == "5500.00"
     expect summary(choose(shop, id, []).body)
@@ -993,6 +998,197 @@ test "an allowance names the extra that it's drawn from" with scenarios {
         + `"extra":{"bidder":"cy","trade":"install","name":"Sink"}},`
         + `{"task":"cooktop","amount":130.00,"source":"own_extra","estimate":150.00,`
         + `"extra":{"bidder":"cy","trade":"install","name":"Cooktop"}}]`
+  })
+}
+
+fn recommend(shop: TestClient, id: Str, only: [Str] = []) -> Reply {
+  body = if only.is_empty() { "\{}" } else { `{"only":[` + only.join(",") + "]}" }
+  shop.post("/jobs/{id}/recommendations", body)
+}
+
+fn recommended(shop: TestClient, id: Str, only: [Str] = []) -> List<Text> {
+  reply = recommend(shop, id, only)
+  expect reply.status() == 200
+  List.filled_by(reply.int_at("choices.size"), i => summary(reply.json_at("choices.{i}")))
+}
+
+test "the cheapest whole needn't have the best bid in any trade" with scenarios {
+  with_server(() => {
+    shop = sign_up("shop")
+    id = closed_job_of(shop, crossing_bids())
+    expect ranking(shop, id)[0] == "1 bo 3600.00"
+    expect shop.get("/jobs/{id}/leveling/install").text_at("bids.0.bidder") == "di"
+    expect recommended(shop, id) == [
+      "ann cy 5800.00",
+      "bo di 6000.00",
+      "bo cy 6100.00, set-tops 600.00 estimate",
+      "ann di 6300.00",
+    ]
+
+    reply = recommend(shop, id)
+    expect reply.json_at("choices.2.price") == "5500.00"
+    expect reply.text_at("choices.3.overlaps.0.task") == "set-tops"
+    expect shop.get("/jobs/{id}/choice").status() == 404
+  })
+}
+
+test "a recommendation takes the cheapest extras, and gets the same report as a choice"
+    with scenarios {
+  (cooktop, expected) = each((130, "ann cy+Sink+Cooktop 5790.00"), (140, "ann+Both cy 5800.00"))
+  with_server(() => {
+    shop = sign_up("shop")
+    id = closed_job_of(shop, [both_cutouts_bid(), each_cutout_bid(cooktop)])
+    expect recommended(shop, id) == [expected]
+    reply = recommend(shop, id)
+    expect reply.json_at("choices.0.gaps") == "[]"
+    expect reply.json_at("choices.0.price") == reply.json_at("choices.0.total")
+    picks = [0, 1].map(i => reply.json_at("choices.0.picks.{i}"))
+    expect choose(shop, id, picks).body == reply.json_at("choices.0")
+  })
+}
+
+test "a recommendation takes an extra even if it also covers bought work" with scenarios {
+  with_server(() => {
+    shop = sign_up("shop")
+    cy = trade_bid("cy", "install", 2500, includes: ["sink"])
+    id = closed_job_of(shop, [both_cutouts_bid(), cy])
+    expect recommended(shop, id) == ["ann+Both cy 5900.00"]
+    expect recommend(shop, id).text_at("choices.0.overlaps.0.task") == "sink"
+  })
+}
+
+test "a parent isn't charged if another trade's bid buys a part of it" with scenarios {
+  with_server(() => {
+    shop = sign_up("shop")
+    id = closed_job_of(shop, [
+      trade_bid("ann", "tops", 3000, excludes: ["cutouts"]),
+      trade_bid("bo", "tops", 3700, itemized: [("cutouts", "400"), ("cooktop", "170")]),
+      trade_bid("cy", "install", 2500, includes: ["sink"]),
+    ])
+
+    expect recommended(shop, id)[0] == "ann cy 5670.00, cooktop 170.00 rivals"
+  })
+}
+
+test "a trade goes without only if others include it, and it isn't shortlisted" with scenarios {
+  with_server(() => {
+    shop = sign_up("shop")
+    id = closed_job_of(shop, [
+      trade_bid("ann", "tops", 5900, includes: ["install"]),
+      trade_bid("bo", "tops", 3600),
+      trade_bid("di", "install", 2400),
+    ])
+
+    expect recommended(shop, id) == ["ann 5900.00", "bo di 6000.00", "ann di 8300.00"]
+    expect recommended(shop, id, [pick_of("di", "install")]) == ["bo di 6000.00", "ann di 8300.00"]
+  })
+}
+
+test "ties go to fewer gaps and then by name, and a bid that's left off is still a rival"
+    with scenarios {
+  with_server(() => {
+    shop = sign_up("shop")
+    others = ["fay", "ed", "di", "cy"].map(name => trade_bid(name, "tops", 3500))
+    id = closed_job_of(
+      shop,
+      others + [
+        trade_bid("ann", "tops", 3500, itemized: [("cutouts", "400")]),
+        trade_bid("bo", "tops", 3100, excludes: ["cutouts"]),
+      ],
+    )
+
+    install = "boxes 1800.00 estimate, set-tops 600.00 estimate"
+    expect recommended(shop, id)
+      == ["ann", "cy", "di", "ed", "fay"].map(name => "{name} 5900.00, {install}")
+    expect recommended(shop, id, [pick_of("bo", "tops")])
+      == ["bo 5900.00, cutouts 400.00 rivals, {install}"]
+  })
+}
+
+test "a job with no bids has one recommendation, with no picks" with scenarios {
+  with_server(() => {
+    shop = sign_up("shop")
+    reply = recommend(shop, closed_job_of(shop, []))
+    expect reply.int_at("choices.size") == 1 and reply.json_at("choices.0.picks") == "[]"
+    expect reply.json_at("choices.0.total") == "5750.00"
+  })
+}
+
+test "recommendations are for a closed job's estimator, with a list of its bids" with scenarios {
+  with_server(() => {
+    shop = sign_up("shop")
+    id = job_of(shop, crossing_bids(), plain_kitchen_json())
+    ann = log_in("ann")
+    (on_tops, on_install) = (pick_of("ann", "tops"), pick_of("ann", "install"))
+    expect recommend(shop, id).status() == 409 and recommend(shop, id, [on_install]).status() == 409
+    expect recommend(ann, id).status() == 404 and recommend(anonymous(), id).status() == 401
+
+    wait(1m)
+    _ = close(shop, id)
+    expect recommend(ann, id).status() == 404
+    for (only, code, field) in [
+      (List.filled(1, on_install), "unknown_bid", "only[0]"),
+      (List.filled(2, on_tops), "named_twice", "only[1]"),
+      (List.filled(101, on_tops), "too_many_bids", "only"),
+    ] {
+      refusal = recommend(shop, id, only)
+      expect refusal.status() == 400 and recommend(ann, id, only).status() == 404
+      expect refusal.text_at("error") == code and refusal.text_at("field") == field
+    }
+
+    expect shop.post("/jobs/{id}/recommendations", `{"only":[]}`).body == recommend(shop, id).body
+  })
+}
+
+// The job has five trades of one task each, and nine bids on each of them, besides `more`.
+fn closed_five_trades(shop: TestClient, more: [(Text, Text, Text)]) -> Text {
+  keys = ["a", "b", "c", "d", "e"]
+  trades =
+    keys.map(key => json.object().put("key", key).put("name", key).put("estimate", 100).finish())
+  bids = keys.flat_map(key => List.filled_by(9, i => trade_bid("s{i + 1}", key, 101 + i)))
+  closed_job_of(shop, bids + more, "[" + trades.join(",") + "]")
+}
+
+test "exactly 100,000 combinations are searched" with scenarios {
+  set_time_limit(120s)
+  with_server(() => {
+    shop = sign_up("shop")
+    expect recommended(shop, closed_five_trades(shop, [])) == [
+      "s1 s1 s1 s1 s1 505.00",
+      "s1 s1 s1 s1 s2 506.00",
+      "s1 s1 s1 s2 s1 506.00",
+      "s1 s1 s2 s1 s1 506.00",
+      "s1 s2 s1 s1 s1 506.00",
+    ]
+  })
+}
+
+test "more combinations than that need a shortlist" with scenarios {
+  with_server(() => {
+    shop = sign_up("shop")
+    id = closed_five_trades(shop, [trade_bid("s10", "a", 90)])
+    refusal = recommend(shop, id)
+    expect refusal.status() == 409 and refusal.text_at("error") == "too_many_combinations"
+    expect refusal.text_at("message").contains("shortlist")
+    expect recommended(shop, id, [pick_of("s10", "a")])[0] == "s10 s1 s1 s1 s1 494.00"
+  })
+}
+
+test "recommendations and a choice that race new overrides each have one whole list"
+    with scenarios {
+  with_server(() => {
+    shop = sign_up("shop")
+    id = closed_job_of(shop, [trade_bid("bo", "tops", 3000)])
+    _ = override(shop, id, [("boxes", "1"), ("set-tops", "2")])
+    replies = simulate(only: [], () => tasks.map_index(3, i => match i {
+      0 => override(shop, id, [("boxes", "10"), ("set-tops", "20")])
+      1 => recommend(shop, id)
+      else => choose(shop, id, [pick_of("bo", "tops")])
+    }))
+
+    expect replies[1].json_at("choices.0.total") is "3003.00" | "3030.00"
+    expect replies[2].json_at("total") is "3003.00" | "3030.00"
+    expect shop.get("/jobs/{id}/choice").json_at("total") == "3030.00"
   })
 }
 
@@ -1096,6 +1292,7 @@ fn set_up_customer(name: Str) -> Customer {
     .put("trade", "tops")
     .put("extras", ["{name} edge", "Sealer"])
   expect choose(shop, closed, [pick.finish()]).status() == 200
+  expect recommend(shop, closed, [pick_of(bidder.name, "tops")]).status() == 200
 
   open = job_with_bid(shop, bidder, Clock.now() + 24h)
   _ = seal(bidder, open, slab_bid, trade: "install")

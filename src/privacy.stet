@@ -14,17 +14,19 @@ import ./jobs
 import ./overrides { Overrides }
 import ./paging { Wanted }
 import ./results
+import ./shortlist { Shortlist }
 import ./state { Job, State }
 import ./work { Estimates }
 
-// Each GET that reads the stored data, each of a bidder's writes, and setting overrides. Add a case
-// for a new one.
+// Each request that only reads the stored data, each of a bidder's writes, and setting overrides.
+// Add a case for a new one.
 pub type Request =
   | job_list(Wanted)
   | job
   | opened_bids(trade: Text)
   | leveling(trade: Text)
   | choice
+  | recommendations(Shortlist)
   | overrides
   | set_overrides(Overrides)
   | invitation_list(Wanted)
@@ -40,6 +42,7 @@ fn reply_to(request: Request, edit state: State, caller: SignedIn<Text>, id: Str
     :opened_bids(trade) => json.encode(results.bids_reply(state, caller, id, trade))
     :leveling(trade) => json.encode(results.comparison_reply(state, caller, id, trade))
     :choice => json.encode(results.choice_reply(state, caller, id))
+    :recommendations(sent) => json.encode(results.recommendations_reply(state, caller, id, sent))
     :overrides => json.encode(results.overrides_reply(state, caller, id))
     :set_overrides(sent) => json.encode(results.save_overrides(edit state, caller.id, id, sent))
     :invitation_list(wanted) => json.encode(bidding.list_reply(state, caller, wanted))
@@ -140,7 +143,9 @@ pub fn overrides_are_hidden(
 
 // A proof can't follow a loop over the changed table, so it leaves out what these say of some other
 // job that the caller has closed.
-fn loops_over_bids(request: Request) -> Bool { request is :opened_bids(_) | :leveling(_) | :choice }
+fn loops_over_bids(request: Request) -> Bool {
+  request is :opened_bids(_) | :leveling(_) | :choice | :recommendations(_)
+}
 
 // Nobody but its bidder and the estimator can tell what a bid says, or whether there is one.
 pub fn bid_is_hidden_from_rivals(

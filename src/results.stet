@@ -9,6 +9,8 @@ import ./bid { OpenedBid }
 import ./choice { Choice, Report }
 import ./comparison { Comparison }
 import ./overrides { no_overrides, Overrides }
+import ./recommendations { Recommendations }
+import ./shortlist { Shortlist }
 import ./stand_ins { StandIn }
 import ./state { database, State }
 
@@ -25,6 +27,11 @@ pub fn add_routes(edit router: http.Router<Text>) {
   })
 
   router.read("GET /jobs/:id/choice", show_choice)
+
+  // The search can outlast a request's CPU limit, and has to finish even if the server is busy.
+  router.with(http.Options { slow: :finish }, group => {
+    group.read("POST /jobs/:id/recommendations", recommend)
+  })
 }
 
 pub data BidsView is Json { bids: List<OpenedBid> }
@@ -117,6 +124,31 @@ fn report_on(chosen: Choice, state: State, caller: SignedIn<Text>, closed: Close
   bidder_ids = state.bidder_ids(closed.id)
   estimates = access.read_own(caller, closed.job.estimates)
   chosen.report(closed.job.tree, estimates, stand_ins_of(closed, state, caller), pick => {
+    closed.open_bid(state, pick.trade, try bidder_ids.get(pick.bidder))
+  })
+}
+
+fn recommend(
+  caller: SignedIn<Text>,
+  request: Request,
+  id: Str,
+  sent: Shortlist,
+) -> Recommendations {
+  database.read(request, state => recommendations_reply(state, caller, id, sent))
+}
+
+pub fn recommendations_reply(
+  state: State,
+  caller: SignedIn<Text>,
+  id: Str,
+  sent: Shortlist,
+) -> Recommendations {
+  closed = access.closed_job(state, caller.id, id)
+  candidates = sent.candidates(closed.job.tree, closed.bid_names(state))
+  bidder_ids = state.bidder_ids(id)
+  estimates = access.read_own(caller, closed.job.estimates)
+  prices = stand_ins_of(closed, state, caller)
+  recommendations.recommend(closed.job.tree, estimates, prices, candidates, pick => {
     closed.open_bid(state, pick.trade, try bidder_ids.get(pick.bidder))
   })
 }
