@@ -32,7 +32,11 @@ data Overrides is Json { overrides: List<Override> }
 data Pick is Json { bidder: Text, trade: Text, extras: List<Text> }
 data Choice is Json { picks: List<Pick> }
 data Finding is Json { task: Text }
-data Report is Json { price: Money, gaps: List<Finding>, overlaps: List<Finding> }
+data Report is Json { price: Money, gaps: List<Finding>, overlaps: List<Finding>, total: Money }
+data BidName is Json { bidder: Text, trade: Text }
+data Shortlist is Json { only: List<BidName> }
+data Recommended is Json { picks: List<Pick>, total: Money }
+data Recommendations is Json { choices: List<Recommended> }
 
 // Starts the server, and waits until it says that it's ready.
 fn start() -> exec.Child {
@@ -79,21 +83,27 @@ fn send_in_time(api: web.Client, method: Str, path: Url, body: Str) -> web.Respo
   sent.require_success(request)
 }
 
-// Adds the largest job, seals a bid from every bidder, and returns the job's id.
-fn job_with_bids(shop: web.Client, bidders: [web.Client], closes_at: Moment) -> Text {
-  leaves = List.filled_by(leaf_count, i => Leaf { key: key(i), name: name(i), estimate: 1 })
-  new = NewJob {
-    title: name(0),
-    closes_at,
-    tasks: [Trade { key: "all", name: "All", tasks: leaves }],
-  }
+fn leaves_from(first: Int, count: Size) -> List<Leaf> {
+  List.filled_by(count, i => Leaf { key: key(first + i), name: name(first + i), estimate: 1 })
+}
 
+// Adds a job, seals each bidder's bid on every trade, and returns the job's id.
+fn job_with_bids(
+  shop: web.Client,
+  bidders: [web.Client],
+  trades: [Trade],
+  bid_of: fn(Int) -> Bid,
+  closes_at: Moment,
+) -> Text {
+  new = NewJob { title: name(0), closes_at, tasks: trades }
   id = send_in_time(shop, "POST", "/jobs", json.encode(new)).parse_json<Job>().id
   for i, bidder in bidders {
     invitation = json.object().put("name", "sub{i}").finish()
     _ = send_in_time(shop, "POST", "/jobs/{id}/bidders", invitation)
-    bid = json.encode(largest_bid(i % 2 == 0))
-    _ = send_in_time(bidder, "PUT", "/invitations/{id}/bids/all", bid)
+    bid = json.encode(bid_of(i))
+    for trade in trades {
+      _ = send_in_time(bidder, "PUT", "/invitations/{id}/bids/{trade.key}", bid)
+    }
   }
 
   id
@@ -101,11 +111,17 @@ fn job_with_bids(shop: web.Client, bidders: [web.Client], closes_at: Moment) -> 
 
 // Returns a job's id, once it has closed with a bid from every bidder. The deadline is a real one,
 // so a machine that's too slow to meet it starts another job, with twice the time.
-fn closed_job(shop: web.Client, bidders: [web.Client], time_to_bid: Duration) -> Text {
+fn closed_job(
+  shop: web.Client,
+  bidders: [web.Client],
+  trades: [Trade],
+  bid_of: fn(Int) -> Bid,
+  time_to_bid: Duration,
+) -> Text {
   closes_at = Clock.now() + time_to_bid
-  id = job_with_bids(shop, bidders, closes_at) catch TooLate(_) {
+  id = job_with_bids(shop, bidders, trades, bid_of, closes_at) catch TooLate(_) {
     if Clock.now() < closes_at { panic("bidding ended before its deadline") }
-    return closed_job(shop, bidders, time_to_bid * 2)
+    return closed_job(shop, bidders, trades, bid_of, time_to_bid * 2)
   }
 
   if tasks.sleep(closes_at - Clock.now() + 100ms) is not :woke { panic("the wait was canceled") }
@@ -150,9 +166,63 @@ fn check_choice(shop: web.Client, id: Str) {
   _ = shop.request("/jobs/{id}/choice", web.Request { method: "PUT", body: :json(body) })
   report = shop.get_json<Report>("/jobs/{id}/choice")
   if report.price != top_price * (bidder_count * (1 + extra_count)) { panic("the price is wrong") }
+  if report.total != report.price { panic("the total is wrong") }
   if not report.gaps.is_empty() or report.overlaps.size != leaf_count {
     panic("the findings are wrong")
   }
+}
+
+const trade_count = 20
+const leaves_per_trade = 24
+
+// Every bid offers the first leaves as extras, and itemizes all but the last of the rest. The
+// bidders with lower numbers ask less for the lump sum, and more for the extras.
+fn spanning_bid(bidder: Int) -> Bid {
+  var bid = largest_bid(is_itemized: true)
+  bid.includes.truncate(trade_count * leaves_per_trade - extra_count - 1)
+  bid.lump_sum = 1_000 + Money(bidder)
+  for edit item in bid.includes { item.price = 1 }
+  for i, edit extra in bid.extras {
+    extra.name = "🪵".repeat(198) + i.zero_pad(2)
+    extra.price = if bidder == 0 { 2 } else { 1 }
+  }
+
+  bid
+}
+
+// All 100 bidders bid on all 20 trades, which is more than a request can hold in memory at once.
+fn check_recommendations(shop: web.Client, bidders: [web.Client]) {
+  trades = List.filled_by(trade_count, i => {
+    Trade { key: "t{i}", name: "Trade", tasks: leaves_from(i * leaves_per_trade, leaves_per_trade) }
+  })
+
+  id = closed_job(shop, bidders, trades, i => spanning_bid(i), time_to_bid: 8s)
+
+  // The first five trades have ten bids each, and the rest have one, which makes 100,000.
+  var only = List<BidName>()
+  for at, trade in trades {
+    for i in 0..if at < 5 { 10 } else { 1 } {
+      only.push(BidName { bidder: "sub{i}", trade: trade.key })
+    }
+  }
+
+  asked_at = Clock.monotonic()
+  found =
+    shop.post_json<Recommendations>("/jobs/{id}/recommendations", json.encode(Shortlist { only }))
+  if Clock.monotonic() - asked_at > 5s { panic("the recommendations took over five seconds") }
+
+  // Any one bid from sub1 brings the cheaper extras. The last leaf is charged its estimate.
+  total: Money = trade_count * 1_000 + 1 + extra_count + 1
+  if found.choices.map(choice => choice.total) != [total; 5] { panic("a total is wrong") }
+  picks = found.choices[0].picks
+  if picks[4].bidder != "sub1" or picks[4].extras.size != extra_count {
+    panic("the first recommendation is wrong")
+  }
+
+  body = json.encode(Choice { picks })
+  _ = shop.request("/jobs/{id}/choice", web.Request { method: "PUT", body: :json(body) })
+  if shop.get_json<Report>("/jobs/{id}/choice").total != total { panic("the choice is wrong") }
+  _ = shop.request("/jobs/{id}", web.Request { method: "DELETE" })
 }
 
 // One member seals the largest bids until they're refused, which mustn't stop anyone else.
@@ -194,7 +264,8 @@ fn main() {
   for i in 0..bidder_count { bidders.push(sign_up("sub{i}")) }
 
   // No machine meets the first deadline, so every run also tests starting again.
-  id = closed_job(shop, bidders, time_to_bid: 50ms)
+  all = Trade { key: "all", name: "All", tasks: leaves_from(0, leaf_count) }
+  id = closed_job(shop, bidders, [all], i => largest_bid(i % 2 == 0), time_to_bid: 50ms)
 
   // The bids are really on the disk.
   _ = exec.stop(server, :kill, 0s)
@@ -204,6 +275,7 @@ fn main() {
   check_overrides(shop, id)
   check_choice(shop, id)
   _ = shop.request("/jobs/{id}", web.Request { method: "DELETE" })
+  check_recommendations(shop, bidders)
   check_quota(shop, bidders[0])
 
   // On Windows, :term is a kill.
