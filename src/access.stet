@@ -3,9 +3,10 @@
 import error
 import server/http { SignedIn }
 import server/private_rows { Private }
+import server/store
 import ./bid { Bid, OpenedBid }
 import ./choice { BidName }
-import ./state { Job, State }
+import ./state { BidIndexes, Job, State }
 
 // Someone else's job gets 404, as if it didn't exist.
 pub fn own_job(state: State, member: Str, id: Str) -> Job {
@@ -35,31 +36,44 @@ pub fn closed_job(state: State, member: Str, id: Str) -> ClosedJob {
   ClosedJob { id, job }
 }
 
-// `bidder` is a member's id.
-pub fn ClosedJob.open_bid(self, state: State, trade: Str, bidder: Str) -> Bid? {
-  claim (result is none) == (state.bids.row((@id, trade, bidder)) is none)
+// A closed job's bids, which can be opened one at a time. This holds no other table, so that
+// privacy.stet's proofs needn't look inside the functions that take it.
+pub type ClosedBids {
+  job: Text,
+  bidder_ids: Map<Text, Text>,
+  table: read store.Table<(Text, Text, Text), Private<Bid>, store.InMemory, BidIndexes>,
+}
 
-  stored = try state.bids.get((@id, trade, bidder))
+pub fn ClosedJob.bids(self, state: State) -> ClosedBids {
+  ClosedBids { job: @id, bidder_ids: state.bidder_ids(@id), table: state.bids }
+}
+
+// `name` is the bidder's.
+pub fn ClosedBids.open(self, trade: Str, name: Str) -> Bid? {
+  claim (result is not none)
+    == (@bidder_ids.get(name) is some(bidder) and @table.row((@job, trade, bidder)) is not none)
+
+  bidder = try @bidder_ids.get(name)
+  stored = try @table.get((@job, trade, bidder))
   stored.read(private_rows.read_as(bidder)) else panic("a bid is its bidder's")
 }
 
 // Returns a trade's bids, in the order of their bidders' names.
-pub fn ClosedJob.open_bids(self, state: State, trade: Str) -> List<OpenedBid> {
+pub fn ClosedBids.open_all(self, trade: Str) -> List<OpenedBid> {
   var opened = List<OpenedBid>()
-  for name, bidder in state.bidder_ids(@id) {
-    if @open_bid(state, trade, bidder) is some(bid) { opened.push(OpenedBid { bidder: name, bid }) }
+  for name, _ in @bidder_ids {
+    if @open(trade, name) is some(bid) { opened.push(OpenedBid { bidder: name, bid }) }
   }
 
   opened
 }
 
-// Names all of the job's bids without opening them, in the order of their bidders' names.
-pub fn ClosedJob.bid_names(self, state: State) -> List<BidName> {
-  trades = @job.tree.trade_keys()
+// Names the bids on these trades without opening them, in the order of their bidders' names.
+pub fn ClosedBids.names(self, trades: [Text]) -> List<BidName> {
   var names = List<BidName>()
-  for name, bidder in state.bidder_ids(@id) {
+  for name, bidder in @bidder_ids {
     for trade in trades {
-      if state.bids.has((@id, trade, bidder)) { names.push(BidName { bidder: name, trade }) }
+      if @table.has((@job, trade, bidder)) { names.push(BidName { bidder: name, trade }) }
     }
   }
 

@@ -22,7 +22,7 @@ import ./results
 import ./state { database }
 
 // Estimates, bids, choices and overrides are private rows, and these are the only ways to read one.
-claim never uses private_rows.read_as except [access.read_own, access.ClosedJob.open_bid]
+claim never uses private_rows.read_as except [access.read_own, access.ClosedBids.open]
 
 claim never uses private_rows.Private.read_for_index except [
   state.BidIndexes.add_keys,

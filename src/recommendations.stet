@@ -95,6 +95,8 @@ fn search(
   so_far: Partial,
   edit best: List<Combination>,
 ) {
+  decreases left.size
+
   if left.is_empty() {
     if not is_allowed(tree, trades, so_far) { return }
     rest = allowances.shortfall(tree, so_far.supplies, prices, 0, tree.tasks.size)
@@ -117,6 +119,8 @@ fn search(
     }
 
     next.ways[left[0]] = at
+
+    // allow(deep-input): it goes one level deeper for each trade, and a job has at most 20.
     search(tree, prices, trades, left[1..], next, edit best)
   }
 }

@@ -4,7 +4,7 @@ import json { Json }
 import server/http { Request, Response, SignedIn }
 import server/private_rows { Private }
 import server/verbs { Verbs }
-import ./access { ClosedJob }
+import ./access { ClosedBids, ClosedJob }
 import ./bid { OpenedBid }
 import ./choice { Choice, Report }
 import ./comparison { Comparison }
@@ -13,6 +13,7 @@ import ./recommendations { Recommendations }
 import ./shortlist { Shortlist }
 import ./stand_ins { StandIn }
 import ./state { database, State }
+import ./work { Estimates, Tree }
 
 pub fn add_routes(edit router: http.Router<Text>) {
   router.read("GET /jobs/:id/bids/:trade", list_bids)
@@ -43,7 +44,7 @@ fn list_bids(caller: SignedIn<Text>, request: Request, id: Str, trade: Str) -> B
 pub fn bids_reply(state: State, caller: SignedIn<Text>, id: Str, trade: Str) -> BidsView {
   closed = access.closed_job(state, caller.id, id)
   _ = error.found(closed.job.tree.find_trade(trade))
-  BidsView { bids: closed.open_bids(state, trade) }
+  BidsView { bids: closed.bids(state).open_all(trade) }
 }
 
 // This is worked out afresh and not saved, so it always has the latest overrides.
@@ -60,7 +61,7 @@ pub fn comparison_reply(state: State, caller: SignedIn<Text>, id: Str, trade: St
     estimates,
     overrides_of(closed, state, caller),
     position,
-    closed.open_bids(state, trade),
+    closed.bids(state).open_all(trade),
   )
 }
 
@@ -98,7 +99,8 @@ fn overrides_of(closed: ClosedJob, state: State, caller: SignedIn<Text>) -> Over
 // It replaces any earlier one.
 fn choose(caller: SignedIn<Text>, request: Request, id: Str, chosen: Choice) -> Response {
   report = database.read(request, state => {
-    json.encode(report_on(chosen, state, caller, access.closed_job(state, caller.id, id)))
+    closed = access.closed_job(state, caller.id, id)
+    json.encode(sources_of(closed, state, caller).report_on(chosen))
   })
 
   database.write(request, caller, (state, tx) => {
@@ -117,15 +119,7 @@ fn show_choice(caller: SignedIn<Text>, request: Request, id: Str) -> Report {
 pub fn choice_reply(state: State, caller: SignedIn<Text>, id: Str) -> Report {
   closed = access.closed_job(state, caller.id, id)
   chosen = access.read_own(caller, error.found(state.choices.get(id)))
-  report_on(chosen, state, caller, closed)
-}
-
-fn report_on(chosen: Choice, state: State, caller: SignedIn<Text>, closed: ClosedJob) -> Report {
-  bidder_ids = state.bidder_ids(closed.id)
-  estimates = access.read_own(caller, closed.job.estimates)
-  chosen.report(closed.job.tree, estimates, stand_ins_of(closed, state, caller), pick => {
-    closed.open_bid(state, pick.trade, try bidder_ids.get(pick.bidder))
-  })
+  sources_of(closed, state, caller).report_on(chosen)
 }
 
 fn recommend(
@@ -143,19 +137,32 @@ pub fn recommendations_reply(
   id: Str,
   sent: Shortlist,
 ) -> Recommendations {
-  closed = access.closed_job(state, caller.id, id)
-  candidates = sent.candidates(closed.job.tree, closed.bid_names(state))
-  bidder_ids = state.bidder_ids(id)
-  estimates = access.read_own(caller, closed.job.estimates)
-  prices = stand_ins_of(closed, state, caller)
-  recommendations.recommend(closed.job.tree, estimates, prices, candidates, pick => {
-    closed.open_bid(state, pick.trade, try bidder_ids.get(pick.bidder))
+  sources_of(access.closed_job(state, caller.id, id), state, caller).recommend(sent)
+}
+
+// All that a choice's report draws on.
+data Sources { tree: Tree, estimates: Estimates, overrides: Overrides, bids: ClosedBids }
+
+fn sources_of(closed: ClosedJob, state: State, caller: SignedIn<Text>) -> Sources {
+  Sources {
+    tree: closed.job.tree,
+    estimates: access.read_own(caller, closed.job.estimates),
+    overrides: overrides_of(closed, state, caller),
+    bids: closed.bids(state),
+  }
+}
+
+fn Sources.report_on(self, chosen: Choice) -> Report {
+  chosen.report(@tree, @estimates, @prices(), pick => @bids.open(pick.trade, pick.bidder))
+}
+
+fn Sources.recommend(self, sent: Shortlist) -> Recommendations {
+  candidates = sent.candidates(@tree, @bids.names(@tree.trade_keys()))
+  recommendations.recommend(@tree, @estimates, @prices(), candidates, pick => {
+    @bids.open(pick.trade, pick.bidder)
   })
 }
 
-fn stand_ins_of(closed: ClosedJob, state: State, caller: SignedIn<Text>) -> List<StandIn?> {
-  estimates = access.read_own(caller, closed.job.estimates)
-  stand_ins.for_job(closed.job.tree, estimates, overrides_of(closed, state, caller), trade => {
-    closed.open_bids(state, trade)
-  })
+fn Sources.prices(self) -> List<StandIn?> {
+  stand_ins.for_job(@tree, @estimates, @overrides, trade => @bids.open_all(trade))
 }
