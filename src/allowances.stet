@@ -1,9 +1,11 @@
 // Prices the gaps that a combination of bids leaves, at the bidders' extras or else at stand-ins.
 import ./coverage { Purchase }
+import ./dues
 import ./leveling { Adjustment, Basis }
 import ./money { Money, Price }
+import ./owed { is_covered, is_gap, is_offered, is_unsupplied }
 import ./scope { Term }
-import ./stand_ins { StandIn }
+import ./stand_ins { cents_of, StandIn }
 import ./work { Tree }
 
 // What some bids do about one task. Only a leaf is `bought`. `extra` has the price of the cheapest
@@ -13,6 +15,8 @@ pub type Supply = bought | extra(Price) | nothing
 // Returns what one bid supplies of the task at each position.
 pub fn supplies_of(tree: Tree, terms: [Term]) -> List<Supply> {
   require terms.size == tree.tasks.size
+  claim result.size == terms.size
+  claim every task, supply in result { supply == owed.supply_in(tree, terms, task) }
 
   List.filled_by(terms.size, task => {
     if tree.is_leaf(task) and scope.term_in_force(tree, terms, task) is :included(_) {
@@ -28,6 +32,10 @@ pub fn no_supplies(tree: Tree) -> List<Supply> { List.filled(tree.tasks.size, Su
 // Returns what two sets of bids supply between them.
 pub fn pool(ours: [Supply], theirs: [Supply]) -> List<Supply> {
   require ours.size == theirs.size
+  claim result.size == ours.size
+  claim every task, supply in result {
+    supply == if owed.is_no_worse(ours[task], theirs[task]) { ours[task] } else { theirs[task] }
+  }
 
   List.filled_by(ours.size, task => match (ours[task], theirs[task]) {
     (:bought, _) | (_, :bought) => Supply.bought
@@ -38,17 +46,78 @@ pub fn pool(ours: [Supply], theirs: [Supply]) -> List<Supply> {
 }
 
 pub fn supplied_by(tree: Tree, purchases: [Purchase]) -> List<Supply> {
+  claim owed.buys_only_leaves(tree, result)
+  claim every task, supply in result {
+    supply == owed.best_of(purchases.map(purchase => owed.supply_in(tree, purchase.terms, task)))
+  }
+
   var supplies = no_supplies(tree)
-  for purchase in purchases { supplies = pool(supplies, supplies_of(tree, purchase.terms)) }
+  for done, purchase in purchases {
+    invariant owed.buys_only_leaves(tree, supplies)
+    invariant every task, supply in supplies {
+      (supply is :nothing
+          or any each in purchases[..done] { supply == owed.supply_in(tree, each.terms, task) })
+        and every each in purchases[..done] {
+          owed.is_no_worse(supply, owed.supply_in(tree, each.terms, task))
+        }
+    }
+
+    supplies = pool(supplies, supplies_of(tree, purchase.terms))
+  }
+
   supplies
 }
 
 // Returns the charges for the job's gaps, in the tree's order. `prices` has each task's stand-in.
 pub fn for_gaps(tree: Tree, supplies: [Supply], prices: [StandIn?]) -> List<Adjustment> {
   require tree.tasks.size == supplies.size == prices.size
+  require every task in 0..prices.size {
+    if tree.is_leaf(task) { prices[task] is not none }
+  }
+
+  proved require owed.buys_only_leaves(tree, supplies)
+
+  // This fixes the sum, however it's divided among the allowances.
+  spec cents = cents_of(prices)
+  spec size = tree.tasks.size
+  claim result.sum(each => each.amount()).units == owed.total(tree, supplies, cents, 0, size)
+
+  // Each one starts past all that's under those before it.
+  claim every i, later in result {
+    later.task < size
+      and every earlier in result[..i] { tree.tasks[earlier.task].end <= later.task }
+  }
+
+  claim every task in 0..size {
+    if is_gap(tree, supplies, task) { leveling.times_charged(tree, result, task) == 1 }
+  }
+
+  claim every each in result { is_fair(each, tree, supplies, prices) }
 
   var allowances = List<Adjustment>(), task: Size = 0
   while task < tree.tasks.size {
+    invariant task <= size
+      and every each in allowances { each.task < task and tree.tasks[each.task].end <= task }
+
+    // The gaps before `task` are settled, and none from there on has been charged yet.
+    invariant every gap in 0..size {
+      if is_gap(tree, supplies, gap) {
+        leveling.times_charged(tree, allowances, gap) == if gap < task { 1 } else { 0 }
+      }
+    }
+
+    // An extra is passed over only if later ones cover its gaps.
+    invariant every gap in task..size {
+      if is_gap(tree, supplies, gap) and is_offered(tree, supplies, gap, 0) {
+        is_offered(tree, supplies, gap, task)
+      }
+    }
+
+    invariant allowances.sum(each => each.amount()).units
+        + owed.total(tree, supplies, cents, task, size)
+      == owed.total(tree, supplies, cents, 0, size)
+
+    proof owed.splits(tree, supplies, cents, task + 1, tree.tasks[task].end, size)
     if basis_for(tree, supplies, prices, task) is some(basis) {
       allowances.push(Adjustment { task, basis })
       task = tree.tasks[task].end
@@ -60,11 +129,56 @@ pub fn for_gaps(tree: Tree, supplies: [Supply], prices: [StandIn?]) -> List<Adju
   allowances
 }
 
+// An extra is charged only if it covers a gap. A stand-in is charged only if all of its task's
+// leaves are gaps, and none lies within an extra.
+pub spec fn is_fair(
+  allowance: Adjustment,
+  tree: Tree,
+  supplies: [Supply],
+  prices: [StandIn?],
+) -> Bool {
+  task = allowance.task
+  end = tree.tasks.get(task)?.end else return false
+  match allowance.basis {
+    :own_extra(price) => supplies.get(task) is some(:extra(offered))
+      and price == offered
+      and owed.has_gap(tree, supplies, task, end)
+    :stand_in(stand_in) => prices.get(task) is some(some(price))
+      and stand_in == price
+      and is_unsupplied(supplies, task, end)
+      and not is_offered(tree, supplies, task, 0)
+  }
+}
+
 // Returns none unless the task is to be charged as a whole, and then its subtasks are tried.
 fn basis_for(tree: Tree, supplies: [Supply], prices: [StandIn?], task: Size) -> Basis? {
   require task < tree.tasks.size, tree.tasks.size == supplies.size == prices.size
+  proved require owed.buys_only_leaves(tree, supplies)
 
-  if is_all_bought(tree, supplies, task) { return none }
+  spec end = tree.tasks[task].end
+  claim match result {
+    some(:own_extra(price)) =>
+      supplies[task] == :extra(price) and owed.has_gap(tree, supplies, task, end)
+    some(:stand_in(stand_in)) => prices[task] == stand_in and is_unsupplied(supplies, task, end)
+    none => supplies[task] is not :extra(_) or is_covered(tree, supplies, task + 1, end)
+  }
+
+  claim if is_gap(tree, supplies, task) and prices[task] is not none { result is not none }
+
+  spec cents = cents_of(prices)
+  claim owed.total(tree, supplies, cents, task, end)
+    == if result is some(basis) {
+      Adjustment { task, basis }.amount().units
+    } else {
+      owed.total(tree, supplies, cents, task + 1, end)
+    }
+
+  if is_all_bought(tree, supplies, task) {
+    proof owed.is_zero_without_gaps(tree, supplies, cents, task, end)
+    proof owed.is_zero_without_gaps(tree, supplies, cents, task + 1, end)
+    return none
+  }
+
   parts = shortfall_of_parts(tree, supplies, prices, task)
   if supplies[task] is :extra(price) {
     return if parts.gives_way_to_extra(price) { Basis.own_extra(price) } else { none }
@@ -76,6 +190,7 @@ fn basis_for(tree: Tree, supplies: [Supply], prices: [StandIn?], task: Size) -> 
 
 pub fn is_all_bought(tree: Tree, supplies: [Supply], task: Size) -> Bool {
   require task < tree.tasks.size == supplies.size
+  claim result == not owed.has_gap(tree, supplies, task, tree.tasks[task].end)
 
   for inner in task..tree.tasks[task].end {
     if tree.is_leaf(inner) and supplies[inner] is not :bought { return false }
@@ -106,10 +221,21 @@ pub fn shortfall(
   to: Size,
 ) -> Shortfall {
   require to <= tree.tasks.size, tree.tasks.size == supplies.size == prices.size
+  proved require dues.is_whole(tree, from, to), owed.buys_only_leaves(tree, supplies)
   decreases 2 * (tree.tasks.size - from) + 1
+  spec cents = cents_of(prices)
+  claim result.cost.units == owed.total(tree, supplies, cents, from, to)
+  claim result.is_supplied == not is_unsupplied(supplies, from, to)
+  claim (result.unoffered == 0) == is_covered(tree, supplies, from, to)
 
   var cost: Money = 0, unoffered: Size = 0, is_supplied = false, task: Size = from
   while task < to {
+    invariant task <= to and dues.is_whole(tree, from, task)
+    invariant cost.units + owed.total(tree, supplies, cents, task, to)
+      == owed.total(tree, supplies, cents, from, to)
+    invariant is_supplied == not is_unsupplied(supplies, from, task)
+    invariant (unoffered == 0) == is_covered(tree, supplies, from, task)
+
     match supplies[task] {
       :bought => is_supplied = true
       :extra(price) => {
@@ -138,7 +264,12 @@ pub fn shortfall(
 // Returns the shortfall of a task that isn't bought, before its own extra or stand-in is counted.
 fn shortfall_of_parts(tree: Tree, supplies: [Supply], prices: [StandIn?], task: Size) -> Shortfall {
   require task < tree.tasks.size, tree.tasks.size == supplies.size == prices.size
+  proved require owed.buys_only_leaves(tree, supplies)
   decreases 2 * (tree.tasks.size - task)
+  spec end = tree.tasks[task].end
+  claim result.cost.units == owed.total(tree, supplies, cents_of(prices), task + 1, end)
+  claim result.is_supplied == not is_unsupplied(supplies, task + 1, end)
+  claim (result.unoffered == 0) == (end > task + 1 and is_covered(tree, supplies, task + 1, end))
 
   if tree.is_leaf(task) {
     return Shortfall { cost: 0, unoffered: 1, is_supplied: false }

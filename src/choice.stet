@@ -1,13 +1,14 @@
 // The combination of bids that the estimator chooses, and the report on it.
 import error
 import json { Json }
-import ./allowances
+import ./allowances { Supply }
 import ./bid { Bid, max_extras }
 import ./comparison { AdjustmentView, ExtraName }
 import ./coverage { Purchase }
 import ./money { Money, Price }
+import ./owed
 import ./scope { is_included }
-import ./stand_ins { StandIn }
+import ./stand_ins { cents_of, StandIn }
 import ./work { Estimates, Name, TaskKey, Tree }
 
 // A bid to buy, with the names of the extras to take.
@@ -79,6 +80,37 @@ pub fn Choice.report(
     }
   }
 
+  claim if succeeds {
+    result.total == result.price + result.allowances.sum(each => each.amount)
+  }
+
+  claim if succeeds {
+    result.total.units
+      == result.price.units + owed.total(
+        tree,
+        supplies_of(@picks, tree, find_bid),
+        cents_of(prices),
+        0,
+        tree.tasks.size,
+      )
+  }
+
+  // Each gap is priced exactly once, and a parent and its children are never both charged.
+  claim if succeeds {
+    every gap in result.gaps {
+      leaf = tree.position_of(gap.task)
+      result.allowances.count(each => tree.is_within(leaf, tree.position_of(each.task))) == 1
+    }
+  }
+
+  claim if succeeds {
+    comparison.never_charges_parent_and_child(result.allowances, tree)
+  }
+
+  claim if succeeds {
+    every each in result.allowances { is_priced(each, @picks, tree, prices, find_bid) }
+  }
+
   purchases = @purchases(tree, find_bid)
   prove every leaf in 0..tree.tasks.size {
     coverage.times_bought(tree, purchases, leaf)
@@ -97,15 +129,116 @@ pub fn Choice.report(
     bids: overlap.purchases.map(at => @picks[at].bid_name()),
   })
 
-  charges = allowances.for_gaps(tree, allowances.supplied_by(tree, purchases), prices).map(each => {
+  charges = @allowances(tree, estimates, prices, purchases, find_bid)
+  price = purchases.sum(purchase => purchase.price)
+  total = price + charges.sum(each => each.amount)
+  Report { picks: @picks, price, gaps, overlaps, allowances: charges, total }
+}
+
+fn Choice.allowances(
+  self,
+  tree: Tree,
+  estimates: Estimates,
+  prices: [StandIn?],
+  purchases: [Purchase],
+  find_bid: fn(Pick) -> Bid?,
+) -> List<AdjustmentView> {
+  proved require are_purchases_of(purchases, @picks, tree, find_bid)
+
+  spec supplied = supplies_of(@picks, tree, find_bid)
+  claim result.sum(each => each.amount).units
+    == owed.total(tree, supplied, cents_of(prices), 0, tree.tasks.size)
+  claim comparison.never_charges_parent_and_child(result, tree)
+  claim every leaf in 0..tree.tasks.size {
+    if tree.is_leaf(leaf) and not @picks.any(pick => buys(pick, find_bid(pick), tree, leaf)) {
+      result.count(each => tree.is_within(leaf, tree.position_of(each.task))) == 1
+    }
+  }
+
+  claim every each in result { is_priced(each, @picks, tree, prices, find_bid) }
+
+  supplies = allowances.supplied_by(tree, purchases)
+  prove every task in 0..tree.tasks.size {
+    purchases.map(purchase => owed.supply_in(tree, purchase.terms, task))
+      == @picks.map(pick => supply_from(pick, find_bid(pick), tree, task))
+  }
+
+  prove supplies == supplied
+  prove every leaf in 0..tree.tasks.size {
+    owed.is_gap(tree, supplies, leaf)
+      == (tree.is_leaf(leaf) and not @picks.any(pick => buys(pick, find_bid(pick), tree, leaf)))
+  }
+
+  allowances.for_gaps(tree, supplies, prices).map(each => {
     shown = comparison.view(tree, estimates, each)
     :own_extra(offered) = each.basis else return shown
     AdjustmentView { ..shown, extra: @first_extra(tree, purchases, each.task, offered, find_bid) }
   })
+}
 
-  price = purchases.sum(purchase => purchase.price)
-  total = price + charges.sum(each => each.amount)
-  Report { picks: @picks, price, gaps, overlaps, allowances: charges, total }
+spec fn are_purchases_of(
+  purchases: [Purchase],
+  picks: [Pick],
+  tree: Tree,
+  find_bid: fn(Pick) -> Bid?,
+) -> Bool {
+  purchases.size == picks.size and every at, pick in picks {
+    find_bid(pick) is some(bid) and purchases[at].terms == bid.terms_with(tree, pick.extras)
+  }
+}
+
+spec fn supply_from(pick: Pick, bid: Bid?, tree: Tree, task: Int) -> Supply {
+  found = bid else return :nothing
+  owed.supply_in(tree, found.terms_with(tree, pick.extras), task)
+}
+
+// What the picks supply of the task at each position.
+pub spec fn supplies_of(picks: [Pick], tree: Tree, find_bid: fn(Pick) -> Bid?) -> [Supply] {
+  range_list(0, tree.tasks.size).map(task => {
+    owed.best_of(picks.map(pick => supply_from(pick, find_bid(pick), tree, task)))
+  })
+}
+
+// The allowance is a pick's untaken extra that covers a gap. Or else it's the task's stand-in, and
+// no pick buys any of the task or offers any as an extra.
+spec fn is_priced(
+  allowance: AdjustmentView,
+  picks: [Pick],
+  tree: Tree,
+  prices: [StandIn?],
+  find_bid: fn(Pick) -> Bid?,
+) -> Bool {
+  task = tree.position_of(allowance.task)
+  if allowance.source is :own_extra {
+    name = allowance.extra else return false
+    return picks.any(pick => offers(pick, find_bid(pick), name, allowance.task, allowance.amount))
+      and any leaf, each in tree.tasks {
+        tree.is_within(leaf, task)
+          and each.end == leaf + 1
+          and not picks.any(pick => buys(pick, find_bid(pick), tree, leaf))
+      }
+  }
+
+  prices.get(task) is some(some(stand_in))
+    and comparison.shows(allowance, :stand_in(stand_in))
+    and allowance.extra is none
+    and every other in 0..tree.tasks.size {
+      if tree.is_within(other, task) or tree.is_within(task, other) {
+        picks.all(pick => supply_from(pick, find_bid(pick), tree, other) is :nothing)
+      }
+    }
+}
+
+// The pick has an extra of this name for the task at this price, and doesn't take it.
+spec fn offers(pick: Pick, bid: Bid?, name: ExtraName, task: Str, price: Price) -> Bool {
+  opaque
+  pick.bidder == name.bidder
+    and pick.trade == name.trade
+    and not pick.extras.has(name.name)
+    and bid is some(found)
+    and found.extras.any(extra => {
+      extra.name == name.name and extra.task == task and extra.price == price
+    })
 }
 
 // Names the earliest pick's untaken extra for the task at this price.
@@ -117,6 +250,9 @@ fn Choice.first_extra(
   price: Price,
   find_bid: fn(Pick) -> Bid?,
 ) -> ExtraName {
+  proved require task < tree.tasks.size and are_purchases_of(purchases, @picks, tree, find_bid)
+  claim @picks.any(pick => offers(pick, find_bid(pick), result, tree.tasks[task].key, price))
+
   at = purchases.find_where(purchase => purchase.terms[task] == :extra(price))
     else panic("a pick offers the extra")
   pick = @picks[at]

@@ -7,7 +7,7 @@ import ./money { Money, Price }
 import ./overrides { Overrides }
 import ./scope { is_included, is_mentioned, Offer, Term }
 import ./stand_ins { Figures }
-import ./work { Estimates, Tree }
+import ./work { Estimates, Name, Tree }
 
 // The bids, from the lowest adjusted total up.
 pub data Comparison is Json { bids: List<RankedBid> }
@@ -39,7 +39,7 @@ pub data AdjustmentView is Json {
   extra: ExtraName? = none,
 }
 
-pub data ExtraName is Json { bidder: Text, trade: Text, name: Text }
+pub data ExtraName is Json { bidder: Text, trade: Text, name: Name }
 
 pub fn compare(
   tree: Tree,
@@ -197,7 +197,7 @@ spec fn charges_omissions(
     }
 }
 
-spec fn never_charges_parent_and_child(adjustments: [AdjustmentView], tree: Tree) -> Bool {
+pub spec fn never_charges_parent_and_child(adjustments: [AdjustmentView], tree: Tree) -> Bool {
   every i, outer in adjustments {
     every j, inner in adjustments {
       i == j or not tree.is_within(tree.position_of(inner.task), tree.position_of(outer.task))
@@ -383,7 +383,7 @@ fn row_for(
   }
 }
 
-spec fn shows(adjustment: AdjustmentView, basis: Basis) -> Bool {
+pub spec fn shows(adjustment: AdjustmentView, basis: Basis) -> Bool {
   match basis {
     :own_extra(price) => adjustment.source is :own_extra and adjustment.amount == price
     :stand_in(:override(price, figures)) =>
@@ -396,6 +396,9 @@ spec fn shows(adjustment: AdjustmentView, basis: Basis) -> Bool {
 }
 
 pub fn view(tree: Tree, estimates: Estimates, adjustment: Adjustment) -> AdjustmentView {
+  claim tree.position_of(result.task) == adjustment.task and shows(result, adjustment.basis)
+  claim result.amount == adjustment.amount() and result.extra is none
+
   (source, rivals): (Source, Figures?) = match adjustment.basis {
     :own_extra(_) => (:own_extra, none)
     :stand_in(:override(_, figures)) => (:override, figures)

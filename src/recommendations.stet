@@ -4,6 +4,7 @@ import ./allowances { Supply }
 import ./bid { Bid }
 import ./choice { Choice, Pick, Report }
 import ./money { Money, Price }
+import ./owed
 import ./shortlist { Candidates }
 import ./stand_ins { StandIn }
 import ./work { Estimates, Tree }
@@ -49,7 +50,15 @@ data Way { pick: Pick?, lump_sum: Price, supplies: List<Supply> }
 // The ways are in the order that breaks ties.
 data Trade { task: Size, ways: List<Way> }
 
+spec fn buy_only_leaves(tree: Tree, trades: [Trade]) -> Bool {
+  every trade in trades {
+    every way in trade.ways { owed.buys_only_leaves(tree, way.supplies) }
+  }
+}
+
 fn ways_to_fill(tree: Tree, candidates: Candidates, find_bid: fn(Pick) -> Bid?) -> List<Way> {
+  claim every way in result { owed.buys_only_leaves(tree, way.supplies) }
+
   with_bids = candidates.bidders.map(bidder => {
     pick = Pick { bidder, trade: tree.tasks[candidates.trade].key }
     offer = (find_bid(pick) else panic("a candidate has a bid")).offer(tree)
@@ -69,6 +78,8 @@ Combination is Ordered
 // Taking extras never lowers a total, since the allowances already charge the cheapest set of them.
 // So only the bids have to be searched.
 fn cheapest(tree: Tree, prices: [StandIn?], trades: [Trade]) -> List<Combination> {
+  proved require buy_only_leaves(tree, trades)
+
   // Each trade's ways are pooled once for every way to fill those before it. So a trade with a
   // single way has to come early, or the search could take several times as long.
   order = List.filled_by(trades.size, at => Size(at)).sorted_by(at => trades[at].ways.size)
@@ -95,6 +106,7 @@ fn search(
   so_far: Partial,
   edit best: List<Combination>,
 ) {
+  proved require buy_only_leaves(tree, trades) and owed.buys_only_leaves(tree, so_far.supplies)
   decreases left.size
 
   if left.is_empty() {

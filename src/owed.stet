@@ -1,0 +1,133 @@
+// How much a combination's gaps are charged in all, as a number that proofs can compare. None of
+// this runs.
+import ./allowances { Supply }
+import ./dues { is_whole }
+import ./scope { is_included, Term }
+import ./work { Tree }
+
+// What one bid supplies of a task.
+pub spec fn supply_in(tree: Tree, terms: [Term], task: Int) -> Supply {
+  if tree.tasks.get(task)?.end == task + 1 and is_included(tree, terms, task) { return :bought }
+  if terms.get(task) is some(:extra(price)) { :extra(price) } else { :nothing }
+}
+
+// Bought work beats any extra, and a cheaper extra beats a dearer one.
+pub spec fn is_no_worse(supply: Supply, other: Supply) -> Bool {
+  supply is :bought
+    or other is :nothing
+    or (supply is :extra(price) and other is :extra(more) and price <= more)
+}
+
+// What several bids supply of a task between them.
+pub spec fn best_of(supplies: [Supply]) -> Supply {
+  opaque
+
+  claim result is :nothing or supplies.has(result)
+  claim every supply in supplies { is_no_worse(result, supply) }
+
+  last = supplies.last() else return :nothing
+  earlier = best_of(supplies[..supplies.size - 1])
+  if is_no_worse(earlier, last) { earlier } else { last }
+}
+
+pub spec fn is_gap(tree: Tree, supplies: [Supply], task: Int) -> Bool {
+  0 <= task < tree.tasks.size == supplies.size
+    and tree.tasks[task].end == task + 1
+    and supplies[task] is not :bought
+}
+
+pub spec fn has_gap(tree: Tree, supplies: [Supply], from: Int, to: Int) -> Bool {
+  any task in from..to { is_gap(tree, supplies, task) }
+}
+
+// The task lies within an extra that's for a task at `from` or later.
+pub spec fn is_offered(tree: Tree, supplies: [Supply], task: Int, from: Int) -> Bool {
+  any outer in 0..supplies.size {
+    outer >= from and tree.is_within(task, outer) and supplies[outer] is :extra(_)
+  }
+}
+
+// The extras for the tasks in this range cover all of its gaps.
+pub spec fn is_covered(tree: Tree, supplies: [Supply], from: Int, to: Int) -> Bool {
+  every task in from..to {
+    if is_gap(tree, supplies, task) { is_offered(tree, supplies, task, from) }
+  }
+}
+
+pub spec fn is_unsupplied(supplies: [Supply], from: Int, to: Int) -> Bool {
+  every task, supply in supplies {
+    if from <= task < to { supply is :nothing }
+  }
+}
+
+pub spec fn buys_only_leaves(tree: Tree, supplies: [Supply]) -> Bool {
+  supplies.size == tree.tasks.size and every task, supply in supplies {
+    if supply is :bought { tree.tasks[task].end == task + 1 }
+  }
+}
+
+// The cents for the task at `from`, and for its later siblings up to the position `to`. `stand_ins`
+// has the cents for the task at each position, which are 0 if it has no stand-in.
+pub spec fn total(tree: Tree, supplies: [Supply], stand_ins: [Int], from: Int, to: Int) -> Int {
+  decreases tree.tasks.size - from
+  claim result >= 0
+
+  if not (0 <= from < to and from < tree.tasks.size) { return 0 }
+  if not (tree.tasks.size == supplies.size == stand_ins.size) { return 0 }
+  end = tree.tasks[from].end
+  parts = total(tree, supplies, stand_ins, from + 1, end)
+  own = match supplies[from] {
+    :bought => 0
+    :extra(price) => if end > from + 1 and is_covered(tree, supplies, from + 1, end) {
+      min(price.units, parts)
+    } else {
+      price.units
+    }
+    :nothing => if is_unsupplied(supplies, from + 1, end) {
+      max(stand_ins[from], parts)
+    } else {
+      parts
+    }
+  }
+
+  own + total(tree, supplies, stand_ins, end, to)
+}
+
+pub proof fn splits(
+  tree: Tree,
+  supplies: [Supply],
+  stand_ins: [Int],
+  from: Int,
+  middle: Int,
+  to: Int,
+) {
+  require supplies.size == stand_ins.size == tree.tasks.size
+  require is_whole(tree, from, middle), middle <= to
+  decreases tree.tasks.size - from
+  claim total(tree, supplies, stand_ins, from, to)
+    == total(tree, supplies, stand_ins, from, middle) + total(tree, supplies, stand_ins, middle, to)
+
+  if from < middle {
+    splits(tree, supplies, stand_ins, tree.tasks[from].end, middle, to)
+  }
+}
+
+pub proof fn is_zero_without_gaps(
+  tree: Tree,
+  supplies: [Supply],
+  stand_ins: [Int],
+  from: Int,
+  to: Int,
+) {
+  require supplies.size == stand_ins.size == tree.tasks.size
+  require is_whole(tree, from, to), not has_gap(tree, supplies, from, to)
+  decreases tree.tasks.size - from
+  claim total(tree, supplies, stand_ins, from, to) == 0
+
+  if from < to {
+    end = tree.tasks[from].end
+    prove not is_gap(tree, supplies, end - 1) and supplies[end - 1] is :bought
+    is_zero_without_gaps(tree, supplies, stand_ins, from + 1, end)
+    is_zero_without_gaps(tree, supplies, stand_ins, end, to)
+  }
+}
