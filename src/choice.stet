@@ -187,7 +187,7 @@ spec fn are_purchases_of(
   }
 }
 
-spec fn supply_from(pick: Pick, bid: Bid?, tree: Tree, task: Int) -> Supply {
+pub spec fn supply_from(pick: Pick, bid: Bid?, tree: Tree, task: Int) -> Supply {
   found = bid else return :nothing
   owed.supply_in(tree, found.terms_with(tree, pick.extras), task)
 }
@@ -227,6 +227,24 @@ spec fn is_priced(
         picks.all(pick => supply_from(pick, find_bid(pick), tree, other) is :nothing)
       }
     }
+}
+
+// A pick that supplies none of a task has no figure for it. So a stand-in that's charged draws only
+// on unpicked bids.
+pub proof fn picks_give_no_figures(pick: Pick, bid: Bid, tree: Tree, task: Size) {
+  require task < tree.tasks.size
+  require every inner in task..tree.tasks[task].end {
+    supply_from(pick, bid, tree, inner) is :nothing
+  }
+
+  claim stand_ins.figure_in(tree, bid.written_terms(tree), task) is none
+
+  spec terms = bid.terms_with(tree, pick.extras)
+  prove supply_from(pick, bid, tree, task) is :nothing
+  prove supply_from(pick, bid, tree, tree.tasks[task].end - 1) is :nothing
+  if stand_ins.figure_in(tree, bid.written_terms(tree), task) is not none {
+    scope.includes_last_leaf(tree, terms, task)
+  }
 }
 
 // The pick has an extra of this name for the task at this price, and doesn't take it.

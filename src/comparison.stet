@@ -152,7 +152,7 @@ spec fn adds_up(row: RankedBid) -> Bool {
   row.adjusted_total == row.lump_sum + row.adjustments.sum(each => each.amount)
 }
 
-spec fn is_row_for(
+pub spec fn is_row_for(
   row: RankedBid,
   tree: Tree,
   estimates: Estimates,
@@ -237,12 +237,25 @@ spec fn is_priced(
   }
 }
 
-spec fn figures_of(bids: [OpenedBid], tree: Tree, task: Size) -> [Price] {
+pub spec fn figures_of(bids: [OpenedBid], tree: Tree, task: Size) -> [Price] {
   bids.filter_map(opened => stand_ins.figure_in(tree, opened.bid.written_terms(tree), task))
 }
 
+// Reading the bids as offers doesn't change their figures.
+pub proof fn offers_give_same_figures(tree: Tree, bids: [OpenedBid], offers: [Offer], task: Size) {
+  require bids.size == offers.size
+  require every i, offer in offers { offer.terms == bids[i].bid.written_terms(tree) }
+  claim offers.filter_map(offer => stand_ins.figure_in(tree, offer.terms, task))
+    == figures_of(bids, tree, task)
+
+  prove every n in 0..=bids.size {
+    offers[..n].filter_map(offer => stand_ins.figure_in(tree, offer.terms, task))
+      == figures_of(bids[..n], tree, task)
+  }
+}
+
 // The cents that a bid levels to.
-spec fn total_due(
+pub spec fn total_due(
   tree: Tree,
   estimates: Estimates,
   overrides: Overrides,
@@ -266,13 +279,15 @@ spec fn stand_ins_from(
   estimates: Estimates,
   overrides: Overrides,
 ) -> [Int] {
+  require bids.size <= 1 << 48  // Any list in code meets this.
+
   range_list(0, tree.tasks.size).map(task => {
     stand_ins.cents_for(tree, estimates, overrides, figures_of(bids, tree, task), task)
   })
 }
 
 // A bid is due the same whether the stand-ins are drawn from all of the bids or just its rivals.
-proof fn own_figures_are_unused(
+pub proof fn own_figures_are_unused(
   tree: Tree,
   estimates: Estimates,
   overrides: Overrides,

@@ -19,6 +19,7 @@ import ./jobs
 import ./privacy
 import ./recommendations
 import ./results
+import ./totals
 import ./state { database }
 
 // Estimates, bids, choices and overrides are private rows, and these are the only ways to read one.

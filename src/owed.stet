@@ -131,3 +131,35 @@ pub proof fn is_zero_without_gaps(
     is_zero_without_gaps(tree, supplies, stand_ins, end, to)
   }
 }
+
+// A bid alone is charged just what its ranking charges it.
+pub proof fn agrees_with_dues(
+  tree: Tree,
+  terms: [Term],
+  supplies: [Supply],
+  stand_ins: [Int],
+  from: Int,
+  to: Int,
+) {
+  require terms.size == supplies.size == stand_ins.size == tree.tasks.size
+  require is_whole(tree, from, to), dues.has_whole_extras(tree, terms)
+  require every task, supply in supplies { supply == supply_in(tree, terms, task) }
+  decreases tree.tasks.size - from
+  claim total(tree, supplies, stand_ins, from, to)
+    == dues.total(tree, dues.for_bid(tree, terms, stand_ins), from, to)
+
+  if from < to {
+    end = tree.tasks[from].end
+    agrees_with_dues(tree, terms, supplies, stand_ins, from + 1, end)
+    agrees_with_dues(tree, terms, supplies, stand_ins, end, to)
+    prove dues.for_bid(tree, terms, stand_ins)[from]
+      == dues.for_task(tree, terms, from, stand_ins[from])
+    if terms[from] is :extra(_) {
+      prove dues.leaves_out(tree, terms, from) and is_gap(tree, supplies, end - 1)
+      prove end == from + 1 or not is_covered(tree, supplies, from + 1, end)
+    } else {
+      prove is_unsupplied(supplies, from, end)
+        == (dues.leaves_out(tree, terms, from) and dues.offers_none_of(tree, terms, from))
+    }
+  }
+}

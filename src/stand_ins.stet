@@ -1,6 +1,8 @@
 // The price to put in for a task that a bid leaves out.
 import json { Json }
 import ./bid { OpenedBid }
+import ./comparison { figures_of }
+import ./dues
 import ./money { Price }
 import ./overrides { Overrides }
 import ./scope { Offer, Term }
@@ -123,13 +125,56 @@ pub fn for_job(
   overrides: Overrides,
   bids_on: fn(Str) -> List<OpenedBid>,
 ) -> List<StandIn?> {
+  claim result.size == tree.tasks.size
+  claim every trade, top in tree.tasks {
+    if top.parent is none {
+      every task in trade..top.end {
+        cents_of(result)[task]
+          == cents_for(tree, estimates, overrides, figures_of(bids_on(top.key), tree, task), task)
+      }
+    }
+  }
+
   var prices = List<StandIn?>()
-  for trade in tree.trades() {
-    offers = bids_on(tree.tasks[trade].key).map(opened => opened.bid.offer(tree))
-    prices.extend(for_each_task(tree, estimates, overrides, offers)[trade..tree.tasks[trade].end])
+  while prices.size < tree.tasks.size {
+    invariant dues.is_whole(tree, 0, prices.size)
+    invariant every earlier in 0..prices.size {
+      top = tree.tasks[earlier]
+      if top.parent is none {
+        every task in earlier..top.end {
+          cents_of(prices)[task]
+            == cents_for(tree, estimates, overrides, figures_of(bids_on(top.key), tree, task), task)
+        }
+      }
+    }
+
+    trade = prices.size
+    drawn = from_bids(tree, estimates, overrides, bids_on(tree.tasks[trade].key))
+    prices.extend(drawn[trade..tree.tasks[trade].end])
   }
 
   prices
+}
+
+fn from_bids(
+  tree: Tree,
+  estimates: Estimates,
+  overrides: Overrides,
+  bids: [OpenedBid],
+) -> List<StandIn?> {
+  claim result.size == tree.tasks.size
+  claim every task, cents in cents_of(result) {
+    cents == cents_for(tree, estimates, overrides, figures_of(bids, tree, task), task)
+  }
+
+  offers = bids.map(opened => opened.bid.offer(tree))
+  prove every task in 0..tree.tasks.size {
+    offers.filter_map(offer => figure_in(tree, offer.terms, task)) == figures_of(bids, tree, task)
+  } by {
+    comparison.offers_give_same_figures(tree, bids, offers, task)
+  }
+
+  for_each_task(tree, estimates, overrides, offers)
 }
 
 // Returns what a bid says that the whole of a task costs, if it does.
