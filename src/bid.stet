@@ -148,6 +148,33 @@ pub spec fn Bid.cents_with(self, extra_names: [Text]) -> Int {
     + @extras.filter(extra => extra_names.has(extra.name)).sum(extra => extra.price.units)
 }
 
+// Taking one more of a bid's extras adds its price, and includes its task.
+pub proof fn Bid.takes_one_more(self, tree: Tree, taken: [Text], more: [Text], extra: Extra) {
+  require names_tasks_once(tree, @includes, @excludes, @extras)
+  require @extras.filter(each => each.name == extra.name) == [extra]
+  require not taken.has(extra.name), more == taken + [extra.name]
+  claim @cents_with(more) == @cents_with(taken) + extra.price.units
+  claim every at, task in tree.tasks {
+    if extra.task == task.key {
+      @terms_with(tree, taken)[at] == :extra(extra.price)
+        and @written_terms(tree)[at] == :extra(extra.price)
+        and @terms_with(tree, more)[at] == :included(extra.price)
+    } else {
+      @terms_with(tree, more)[at] == @terms_with(tree, taken)[at]
+    }
+  }
+
+  prove @extras.has(extra) and every each in @extras {
+    if each.name == extra.name { each == extra }
+  }
+
+  prove every n in 0..=@extras.size {
+    @extras[..n].filter(each => more.has(each.name)).sum(each => each.price.units)
+      == @extras[..n].filter(each => taken.has(each.name)).sum(each => each.price.units)
+        + @extras[..n].filter(each => each.name == extra.name).sum(each => each.price.units)
+  }
+}
+
 // Returns what the shop gets if it buys this bid with the named extras, or none unless each name is
 // a different one of the bid's.
 pub fn Bid.purchase(self, tree: Tree, extra_names: [Text]) -> Purchase? {

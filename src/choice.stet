@@ -129,6 +129,13 @@ pub fn Choice.report(
     bids: overlap.purchases.map(at => @picks[at].bid_name()),
   })
 
+  // This keeps the proof about an overlap's bids short.
+  prove every i, overlap in overlaps {
+    every at, pick in @picks {
+      overlap.bids.any(name => is_named(pick, name)) == found.overlaps[i].purchases.has(at)
+    }
+  }
+
   charges = @allowances(tree, estimates, prices, purchases, find_bid)
   price = purchases.sum(purchase => purchase.price)
   total = price + charges.sum(each => each.amount)
@@ -194,6 +201,8 @@ pub spec fn supply_from(pick: Pick, bid: Bid?, tree: Tree, task: Int) -> Supply 
 
 // What the picks supply of the task at each position.
 pub spec fn supplies_of(picks: [Pick], tree: Tree, find_bid: fn(Pick) -> Bid?) -> [Supply] {
+  claim owed.buys_only_leaves(tree, result)
+
   range_list(0, tree.tasks.size).map(task => {
     owed.best_of(picks.map(pick => supply_from(pick, find_bid(pick), tree, task)))
   })

@@ -2,6 +2,7 @@
 // this runs.
 import ./allowances { Supply }
 import ./dues { is_whole }
+import ./money { Price }
 import ./scope { is_included, Term }
 import ./work { Tree }
 
@@ -160,6 +161,62 @@ pub proof fn agrees_with_dues(
     } else {
       prove is_unsupplied(supplies, from, end)
         == (dues.leaves_out(tree, terms, from) and dues.offers_none_of(tree, terms, from))
+    }
+  }
+}
+
+// `after` is `before` once an extra for the task has been bought at this price.
+pub spec fn buys_extra(
+  tree: Tree,
+  before: [Supply],
+  after: [Supply],
+  task: Size,
+  price: Price,
+) -> Bool {
+  task < before.size
+    and buys_only_leaves(tree, before)
+    and buys_only_leaves(tree, after)
+    and is_no_worse(before[task], :extra(price))
+    and every other in 0..before.size {
+      if tree.is_within(other, task) {
+        not is_gap(tree, after, other)
+      } else {
+        after[other] == before[other]
+      }
+    }
+}
+
+// Buying an extra lowers what's owed by no more than its price.
+pub proof fn extra_saves_at_most_its_price(
+  tree: Tree,
+  before: [Supply],
+  after: [Supply],
+  stand_ins: [Int],
+  task: Size,
+  price: Price,
+  from: Int,
+  to: Int,
+) {
+  require buys_extra(tree, before, after, task, price), stand_ins.size == tree.tasks.size
+  require is_whole(tree, from, to), from <= task or from >= tree.tasks[task].end
+  decreases tree.tasks.size - from
+  claim total(tree, before, stand_ins, from, to)
+    <= total(tree, after, stand_ins, from, to) + if from <= task < to { price.units } else { 0 }
+
+  if from < to {
+    end = tree.tasks[from].end
+    extra_saves_at_most_its_price(tree, before, after, stand_ins, task, price, end, to)
+    if from != task {
+      extra_saves_at_most_its_price(tree, before, after, stand_ins, task, price, from + 1, end)
+      if is_covered(tree, after, from + 1, end) {
+        prove every gap in from + 1..end {
+          if is_gap(tree, before, gap) { is_offered(tree, before, gap, from + 1) }
+        } by {
+          if not tree.is_within(gap, task) { prove is_offered(tree, after, gap, from + 1) }
+        }
+      }
+
+      prove if is_unsupplied(before, from + 1, end) { is_unsupplied(after, from + 1, end) }
     }
   }
 }

@@ -1,12 +1,14 @@
 // Proves how a choice's total compares with others, by making the real calls. Nothing calls this
 // code. The proofs leave out a bid that names a task under an extra, which is never accepted.
-import ./bid { Bid, OpenedBid }
+import ./bid { Bid, Extra, OpenedBid }
 import ./choice { Choice, Pick }
 import ./comparison
 import ./dues
+import ./money { Price }
 import ./overrides { Overrides }
 import ./owed
-import ./stand_ins { cents_of }
+import ./scope
+import ./stand_ins { cents_of, StandIn }
 import ./work { Estimates, Name, Tree }
 
 // In a job with one trade, choosing one bid with no extras gives that bid's adjusted total.
@@ -76,3 +78,127 @@ pub fn one_bid_gets_its_adjusted_total(
     }
   )
 }
+
+// Taking one more extra never lowers a choice's total. That's why the search for recommendations
+// needn't try any. `bids` has each bid by its bidder and trade.
+pub fn taking_an_extra_never_lowers_a_total(
+  tree: Tree,
+  estimates: Estimates,
+  prices: [StandIn?],
+  bids: Map<(Text, Text), Bid>,
+  chosen: Choice,
+  at: Size,
+  extra: Extra,
+) -> ProofOnly<Bool> fails nothing {
+  require prices.size == tree.tasks.size
+  claim result
+
+  pick = chosen.picks.get(at) else return proof_only(true)
+  own = bid_for(pick, bids) else return proof_only(true)
+
+  // An accepted bid's extras have different names.
+  if own.extras.filter(each => each.name == extra.name) != [extra] or pick.extras.has(extra.name) {
+    return proof_only(true)
+  }
+
+  var more = copy chosen
+  more.picks[at].extras.push(extra.name)
+  before = chosen.report(tree, estimates, prices, each => bid_for(each, bids)) catch _ {
+    return proof_only(true)
+  }
+
+  after = more.report(tree, estimates, prices, each => bid_for(each, bids)) catch _ {
+    return proof_only(true)
+  }
+
+  terms = own.offer(tree).terms
+  proof {
+    own.takes_one_more(tree, pick.extras, more.picks[at].extras, extra)
+    prove after.price.units == before.price.units + extra.price.units
+    spec was = choice.supplies_of(chosen.picks, tree, each => bid_for(each, bids))
+    spec now = choice.supplies_of(more.picks, tree, each => bid_for(each, bids))
+    spec size = tree.tasks.size
+    prove before.total.units
+      == before.price.units + owed.total(tree, was, cents_of(prices), 0, size)
+    prove after.total.units == after.price.units + owed.total(tree, now, cents_of(prices), 0, size)
+    if dues.has_whole_extras(tree, terms) {
+      spec task = if extra.task is some(key) { tree.position_of(key) } else { -1 }
+      owes_no_less(
+        tree,
+        cents_of(prices),
+        bids,
+        chosen.picks,
+        more.picks,
+        at,
+        own,
+        task,
+        extra.price,
+      )
+      prove before.total.units <= after.total.units
+    }
+  }
+
+  proof_only(not dues.has_whole_extras(tree, terms) or before.total <= after.total)
+}
+
+// The pick at `at` has taken an extra for the task at this position, which is -1 if it has no task.
+proof fn owes_no_less(
+  tree: Tree,
+  stand_ins: [Int],
+  bids: Map<(Text, Text), Bid>,
+  picks: [Pick],
+  more: [Pick],
+  at: Size,
+  own: Bid,
+  task: Int,
+  price: Price,
+) {
+  require at < picks.size == more.size, -1 <= task < tree.tasks.size == stand_ins.size
+  require every i, pick in picks { i == at or more[i] == pick }
+  require bid_for(picks[at], bids) == own, bid_for(more[at], bids) == own
+
+  spec before = own.terms_with(tree, picks[at].extras)
+  spec after = own.terms_with(tree, more[at].extras)
+
+  require every other in 0..tree.tasks.size {
+    if other == task {
+      before[other] == :extra(price) and after[other] == :included(price)
+    } else {
+      after[other] == before[other]
+        and (not tree.is_within(other, task) or after[other] is :unmentioned)
+    }
+  }
+
+  spec was = choice.supplies_of(picks, tree, each => bid_for(each, bids))
+  spec now = choice.supplies_of(more, tree, each => bid_for(each, bids))
+  claim owed.total(tree, was, stand_ins, 0, tree.tasks.size)
+    <= owed.total(tree, now, stand_ins, 0, tree.tasks.size) + price.units
+
+  prove every other in 0..tree.tasks.size {
+    if tree.is_within(other, task) {
+      not owed.is_gap(tree, now, other)
+    } else {
+      now[other] == was[other]
+    }
+  } by {
+    spec each_was = picks.map(pick => choice.supply_from(pick, bid_for(pick, bids), tree, other))
+    spec each_now = more.map(pick => choice.supply_from(pick, bid_for(pick, bids), tree, other))
+    prove was[other] == owed.best_of(each_was) and now[other] == owed.best_of(each_now)
+    if tree.is_within(other, task) {
+      prove scope.is_included(tree, after, other) and owed.is_no_worse(now[other], each_now[at])
+    } else {
+      prove scope.is_included(tree, after, other) == scope.is_included(tree, before, other)
+      prove each_now == each_was
+    }
+  }
+
+  if task >= 0 {
+    spec each = picks.map(pick => choice.supply_from(pick, bid_for(pick, bids), tree, task))
+    prove owed.is_no_worse(was[task], each[at]) and owed.is_no_worse(each[at], :extra(price))
+    owed.extra_saves_at_most_its_price(tree, was, now, stand_ins, task, price, 0, tree.tasks.size)
+  } else {
+    prove now == was
+  }
+}
+
+fn bid_for(pick: Pick, bids: Map<(Text, Text), Bid>) -> Bid? { bids.get((pick.bidder, pick.trade)) }
