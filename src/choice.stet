@@ -85,6 +85,10 @@ pub fn Choice.report(
   }
 
   claim if succeeds {
+    result.total.units == total_cents(@picks, tree, prices, find_bid)
+  }
+
+  claim if succeeds {
     result.total.units
       == result.price.units + owed.total(
         tree,
@@ -199,6 +203,17 @@ pub spec fn supply_from(pick: Pick, bid: Bid?, tree: Tree, task: Int) -> Supply 
   owed.supply_in(tree, found.terms_with(tree, pick.extras), task)
 }
 
+// The picks' price, and what their gaps are charged.
+pub spec fn total_cents(
+  picks: [Pick],
+  tree: Tree,
+  prices: [StandIn?],
+  find_bid: fn(Pick) -> Bid?,
+) -> Int {
+  picks.sum(pick => if find_bid(pick) is some(bid) { bid.cents_with(pick.extras) } else { 0 })
+    + owed.total(tree, supplies_of(picks, tree, find_bid), cents_of(prices), 0, tree.tasks.size)
+}
+
 // What the picks supply of the task at each position.
 pub spec fn supplies_of(picks: [Pick], tree: Tree, find_bid: fn(Pick) -> Bid?) -> [Supply] {
   claim owed.buys_only_leaves(tree, result)
@@ -300,7 +315,7 @@ spec fn are_different_bids(picks: [Pick]) -> Bool {
 }
 
 // The pick's bid includes the task, either in its lump sum or in an extra that's taken.
-spec fn buys(pick: Pick, bid: Bid?, tree: Tree, task: Int) -> Bool {
+pub spec fn buys(pick: Pick, bid: Bid?, tree: Tree, task: Int) -> Bool {
   bid is some(found) and is_included(tree, found.terms_with(tree, pick.extras), task)
 }
 

@@ -1,4 +1,6 @@
 // Finds the cheapest ways to buy a whole job, by trying every combination of bids.
+part proofs/recommendations
+
 import json { Json }
 import ./allowances { Supply }
 import ./bid { Bid }
@@ -6,7 +8,7 @@ import ./choice { Choice, Pick, Report }
 import ./money { Money, Price }
 import ./owed
 import ./shortlist { Candidates }
-import ./stand_ins { StandIn }
+import ./stand_ins { cents_of, StandIn }
 import ./work { Estimates, Tree }
 
 const max_choices = 5
@@ -21,16 +23,75 @@ pub fn recommend(
   candidates: [Candidates],
   find_bid: fn(Pick) -> Bid?,
 ) -> Recommendations {
+  // No allowed combination has a lower total than the first. totals.stet proves that extras can't
+  // lower one.
+  claim if succeeds {
+    every slots: List<Pick?> {
+      if is_combination(slots, tree, candidates, find_bid) {
+        result.choices.first() is some(first)
+          and first.total.units <= choice.total_cents(picks_in(slots), tree, prices, find_bid)
+      }
+    }
+  }
+
   trades =
     candidates.map(each => Trade { task: each.trade, ways: ways_to_fill(tree, each, find_bid) })
-  choices = cheapest(tree, prices, trades).map(found => {
-    picks = List.filled_by(trades.size, at => trades[at].ways[found.ways[at]].pick)
-    bare =
-      Choice { picks: picks.filter_map(pick => pick) }.report(tree, estimates, prices, find_bid)
-    with_charged_extras(bare).report(tree, estimates, prices, find_bid)
-  })
+  best = cheapest(tree, prices, trades)
+  prove every slots: List<Pick?> {
+    if is_combination(slots, tree, candidates, find_bid) {
+      beats(best, choice.total_cents(picks_in(slots), tree, prices, find_bid))
+    }
+  } by {
+    is_searched(slots, tree, prices, candidates, trades, find_bid)
+    prove beats(best, total_of(ways_for(slots, trades), tree, prices, trades))
+  }
 
+  choices = best.map(found => report_on(found, tree, estimates, prices, trades, find_bid))
   Recommendations { choices }
+}
+
+// `slots` has a candidate's bid for each trade, with no extras. A trade that isn't shortlisted may
+// go without if it has no bids, or if the other picks' lump sums include all of its leaves.
+spec fn is_combination(
+  slots: [Pick?],
+  tree: Tree,
+  candidates: [Candidates],
+  find_bid: fn(Pick) -> Bid?,
+) -> Bool {
+  slots.size == candidates.size and every at, each in candidates {
+    is_candidate(slots[at], tree, each)
+      and (slots[at] is not none or each.bidders.is_empty() or every leaf, task in tree.tasks {
+        if tree.is_within(leaf, each.trade) and task.end == leaf + 1 {
+          picks_in(slots).any(pick => choice.buys(pick, find_bid(pick), tree, leaf))
+        }
+      })
+  }
+}
+
+spec fn is_candidate(slot: Pick?, tree: Tree, candidates: Candidates) -> Bool {
+  pick = slot else return not candidates.is_shortlisted
+  candidates.bidders.has(pick.bidder)
+    and tree.tasks.get(candidates.trade)?.key == pick.trade
+    and pick.extras.is_empty()
+}
+
+spec fn picks_in(slots: [Pick?]) -> [Pick] { slots.filter_map(slot => slot) }
+
+fn report_on(
+  found: Combination,
+  tree: Tree,
+  estimates: Estimates,
+  prices: [StandIn?],
+  trades: [Trade],
+  find_bid: fn(Pick) -> Bid?,
+) -> Report {
+  claim if succeeds { result.total == found.total }
+
+  slots = List.filled_by(trades.size, at => trades[at].ways[found.ways[at]].pick)
+  bare = Choice { picks: slots.filter_map(slot => slot) }.report(tree, estimates, prices, find_bid)
+  report = with_charged_extras(bare).report(tree, estimates, prices, find_bid)
+  if report.total != found.total { panic("taking the charged extras keeps the total") }
+  report
 }
 
 // Returns the report's choice, taking each extra that its allowances charge.
@@ -50,23 +111,46 @@ data Way { pick: Pick?, lump_sum: Price, supplies: List<Supply> }
 // The ways are in the order that breaks ties.
 data Trade { task: Size, ways: List<Way> }
 
-spec fn buy_only_leaves(tree: Tree, trades: [Trade]) -> Bool {
-  every trade in trades {
-    every way in trade.ways { owed.buys_only_leaves(tree, way.supplies) }
-  }
-}
-
 fn ways_to_fill(tree: Tree, candidates: Candidates, find_bid: fn(Pick) -> Bid?) -> List<Way> {
   claim every way in result { owed.buys_only_leaves(tree, way.supplies) }
+  claim are_ways_for(result, tree, candidates, find_bid)
 
-  with_bids = candidates.bidders.map(bidder => {
-    pick = Pick { bidder, trade: tree.tasks[candidates.trade].key }
-    offer = (find_bid(pick) else panic("a candidate has a bid")).offer(tree)
-    Way { pick, lump_sum: offer.lump_sum, supplies: allowances.supplies_of(tree, offer.terms) }
-  })
+  var ways = List<Way>()
+  if not candidates.is_shortlisted {
+    ways.push(Way { pick: none, lump_sum: 0, supplies: allowances.no_supplies(tree) })
+  }
 
-  if candidates.is_shortlisted { return with_bids }
-  [Way { pick: none, lump_sum: 0, supplies: allowances.no_supplies(tree) }] + with_bids
+  spec skipped = ways.size
+  trade = tree.tasks[candidates.trade].key
+  for done, bidder in candidates.bidders {
+    invariant ways.size == skipped + done and (skipped == 0 or ways[0].pick is none)
+    invariant every way in ways {
+      is_true_to_bid(way, tree, find_bid) and owed.buys_only_leaves(tree, way.supplies)
+    }
+
+    invariant every i in 0..done {
+      ways[skipped + i].pick is some(pick)
+        and pick.bidder == candidates.bidders[i]
+        and pick.trade == trade
+        and pick.extras.is_empty()
+    }
+
+    ways.push(way_with(Pick { bidder, trade }, tree, find_bid))
+  }
+
+  ways
+}
+
+fn way_with(pick: Pick, tree: Tree, find_bid: fn(Pick) -> Bid?) -> Way {
+  proved require pick.extras.is_empty()
+  claim result.pick == pick and is_true_to_bid(result, tree, find_bid)
+  claim owed.buys_only_leaves(tree, result.supplies)
+
+  chosen = find_bid(pick) else panic("a candidate has a bid")
+  offer = chosen.offer(tree)
+  prove chosen.terms_with(tree, pick.extras) == offer.terms
+  prove chosen.extras.filter(extra => pick.extras.has(extra.name)).is_empty()
+  Way { pick, lump_sum: offer.lump_sum, supplies: allowances.supplies_of(tree, offer.terms) }
 }
 
 // `ways` has the position of the way that fills each trade. `gaps` are those that are left once
@@ -79,6 +163,9 @@ Combination is Ordered
 // So only the bids have to be searched.
 fn cheapest(tree: Tree, prices: [StandIn?], trades: [Trade]) -> List<Combination> {
   proved require buy_only_leaves(tree, trades)
+  claim every ways: List<Size> {
+    if are_allowed(ways, tree, trades) { beats(result, total_of(ways, tree, prices, trades)) }
+  }
 
   // Each trade's ways are pooled once for every way to fill those before it. So a trade with a
   // single way has to come early, or the search could take several times as long.
@@ -90,6 +177,7 @@ fn cheapest(tree: Tree, prices: [StandIn?], trades: [Trade]) -> List<Combination
   }
 
   var best = List<Combination>()
+  prove every at in 0..trades.size { order.has(at) and order.count_of(at) == 1 }
   search(tree, prices, trades, order, start, edit best)
   best
 }
@@ -107,9 +195,22 @@ fn search(
   edit best: List<Combination>,
 ) {
   proved require buy_only_leaves(tree, trades) and owed.buys_only_leaves(tree, so_far.supplies)
+  proved require is_filled(so_far, trades, left)
+  proved require every i, at in left { at < trades.size and not left[i + 1..].has(at) }
   decreases left.size
+  claim if (old best).first() is some(first) { beats(best, first.total.units) }
+  claim every ways: List<Size> {
+    if are_allowed(ways, tree, trades) and agree(ways, so_far.ways, left) {
+      beats(best, total_of(ways, tree, prices, trades))
+    }
+  }
 
   if left.is_empty() {
+    prove every ways: List<Size> {
+      if are_allowed(ways, tree, trades) and agree(ways, so_far.ways, left) { ways == so_far.ways }
+    }
+
+    proof is_complete(tree, trades, left, so_far)
     if not is_allowed(tree, trades, so_far) { return }
     rest = allowances.shortfall(tree, so_far.supplies, prices, 0, tree.tasks.size)
     found = Combination {
@@ -118,12 +219,19 @@ fn search(
       ways: so_far.ways,
     }
 
-    best.insert(best.partition_point(other => other < found), found)
+    best.insert(best.find_where(other => found < other) else best.size, found)
     best.truncate(max_choices)
     return
   }
 
   for at, way in trades[left[0]].ways {
+    invariant if (old best).first() is some(first) { beats(best, first.total.units) }
+    invariant every ways: List<Size> {
+      if are_allowed(ways, tree, trades) and agree(ways, so_far.ways, left) and ways[left[0]] < at {
+        beats(best, total_of(ways, tree, prices, trades))
+      }
+    }
+
     var next = Partial {
       ways: so_far.ways,
       lump_sums: so_far.lump_sums + way.lump_sum,
@@ -131,6 +239,7 @@ fn search(
     }
 
     next.ways[left[0]] = at
+    proof fills_one_more(tree, trades, left, so_far, next)
 
     // allow(deep-input): it goes one level deeper for each trade, and a job has at most 20.
     search(tree, prices, trades, left[1..], next, edit best)
@@ -139,6 +248,12 @@ fn search(
 
 // A trade may go without only if it has no bids, or if the lump sums include all of its leaves.
 fn is_allowed(tree: Tree, trades: [Trade], filled: Partial) -> Bool {
+  claim result == every at, trade in trades {
+    passes_over_bids = way_at(filled.ways, trades, at)?.pick is none and trade.ways.size > 1
+    not passes_over_bids
+      or not owed.has_gap(tree, filled.supplies, trade.task, tree.tasks.get(trade.task)?.end else 0)
+  }
+
   for at, trade in trades {
     passes_over_bids = trade.ways[filled.ways[at]].pick is none and trade.ways.size > 1
     if passes_over_bids and not allowances.is_all_bought(tree, filled.supplies, trade.task) {

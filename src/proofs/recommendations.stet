@@ -1,0 +1,217 @@
+// The terms and lemmas for proving that the search finds the lowest total. None of this runs.
+part of recommendations
+
+spec fn buy_only_leaves(tree: Tree, trades: [Trade]) -> Bool {
+  every trade in trades {
+    every way in trade.ways { owed.buys_only_leaves(tree, way.supplies) }
+  }
+}
+
+spec fn way_at(ways: [Size], trades: [Trade], at: Int) -> Way? {
+  (try trades.get(at)).ways.get(try ways.get(at))
+}
+
+spec fn lump_sum_at(ways: [Size], trades: [Trade], at: Int) -> Int {
+  way_at(ways, trades, at)?.lump_sum.units else 0
+}
+
+spec fn supply_at(ways: [Size], trades: [Trade], at: Int, task: Int) -> Supply {
+  way = way_at(ways, trades, at) else return :nothing
+  way.supplies.get(task) else :nothing
+}
+
+spec fn supplies_of(ways: [Size], tree: Tree, trades: [Trade]) -> [Supply] {
+  range_list(0, tree.tasks.size).map(task => {
+    owed.best_of(range_list(0, trades.size).map(at => supply_at(ways, trades, at, task)))
+  })
+}
+
+spec fn total_of(ways: [Size], tree: Tree, prices: [StandIn?], trades: [Trade]) -> Int {
+  opaque
+  range_list(0, trades.size).sum(at => lump_sum_at(ways, trades, at))
+    + owed.total(tree, supplies_of(ways, tree, trades), cents_of(prices), 0, tree.tasks.size)
+}
+
+spec fn are_allowed(ways: [Size], tree: Tree, trades: [Trade]) -> Bool {
+  ways.size == trades.size and every at, trade in trades {
+    ways[at] < trade.ways.size
+      and (trade.ways[ways[at]].pick is not none
+        or trade.ways.size == 1
+        or not owed.has_gap(
+          tree,
+          supplies_of(ways, tree, trades),
+          trade.task,
+          tree.tasks.get(trade.task)?.end else 0,
+        ))
+  }
+}
+
+spec fn beats(best: [Combination], cents: Int) -> Bool {
+  best.first() is some(first) and first.total.units <= cents
+}
+
+// They fill each trade the same way, apart from those that are `left`.
+spec fn agree(ways: [Size], others: [Size], left: [Size]) -> Bool {
+  ways.size == others.size and every at in 0..ways.size { left.has(at) or ways[at] == others[at] }
+}
+
+// It has the lump sums and the supplies of every trade but those that are `left`.
+spec fn is_filled(partial: Partial, trades: [Trade], left: [Size]) -> Bool {
+  partial.ways.size == trades.size
+    and partial.lump_sums.units == range_list(0, trades.size).sum(at => {
+      if left.any(each => each == at) { 0 } else { lump_sum_at(partial.ways, trades, at) }
+    })
+    and every task, supply in partial.supplies {
+      (supply is :nothing or any at in 0..trades.size {
+        not left.has(at) and supply == supply_at(partial.ways, trades, at, task)
+      })
+        and every at in 0..trades.size {
+          left.has(at) or owed.is_no_worse(supply, supply_at(partial.ways, trades, at, task))
+        }
+    }
+}
+
+proof fn fills_one_more(tree: Tree, trades: [Trade], left: [Size], so_far: Partial, next: Partial) {
+  require is_filled(so_far, trades, left),
+    left.size > 0,
+    left[0] < trades.size,
+    not left[1..].has(left[0])
+  require next.ways.size == trades.size,
+    every at in 0..trades.size { at == left[0] or next.ways[at] == so_far.ways[at] }
+  require next.lump_sums.units == so_far.lump_sums.units + lump_sum_at(next.ways, trades, left[0])
+  require next.supplies.size == so_far.supplies.size,
+    every task, supply in next.supplies {
+      added = supply_at(next.ways, trades, left[0], task)
+      supply
+        == if owed.is_no_worse(so_far.supplies[task], added) {
+          so_far.supplies[task]
+        } else {
+          added
+        }
+    }
+
+  claim is_filled(next, trades, left[1..])
+
+  prove every n in 0..=trades.size {
+    range_list(0, n).sum(at => if left[1..].any(each => each == at) {
+      0
+    } else {
+      lump_sum_at(next.ways, trades, at)
+    })
+      == range_list(0, n).sum(at => if left.any(each => each == at) {
+        0
+      } else {
+        lump_sum_at(so_far.ways, trades, at)
+      }) + if left[0] < n { lump_sum_at(next.ways, trades, left[0]) } else { 0 }
+  }
+}
+
+proof fn is_complete(tree: Tree, trades: [Trade], left: [Size], filled: Partial) {
+  require is_filled(filled, trades, left), left.is_empty(), filled.supplies.size == tree.tasks.size
+  claim filled.supplies == supplies_of(filled.ways, tree, trades)
+  claim filled.lump_sums.units
+    == range_list(0, trades.size).sum(at => lump_sum_at(filled.ways, trades, at))
+
+  prove every task, supply in filled.supplies {
+    supply == supplies_of(filled.ways, tree, trades)[task]
+  } by {
+    spec each = range_list(0, trades.size).map(at => supply_at(filled.ways, trades, at, task))
+    prove every at in 0..trades.size { each[at] == supply_at(filled.ways, trades, at, task) }
+    prove owed.is_no_worse(supply, owed.best_of(each))
+      and owed.is_no_worse(owed.best_of(each), supply)
+  }
+}
+
+spec fn cents_in(slot: Pick?, find_bid: fn(Pick) -> Bid?) -> Int {
+  pick = slot else return 0
+  if find_bid(pick) is some(bid) { bid.cents_with(pick.extras) } else { 0 }
+}
+
+spec fn supply_in(slot: Pick?, tree: Tree, task: Int, find_bid: fn(Pick) -> Bid?) -> Supply {
+  pick = slot else return :nothing
+  choice.supply_from(pick, find_bid(pick), tree, task)
+}
+
+// There's a way for each candidate, with its bid's lump sum and supplies.
+spec fn are_ways_for(
+  ways: [Way],
+  tree: Tree,
+  candidates: Candidates,
+  find_bid: fn(Pick) -> Bid?,
+) -> Bool {
+  ways.size == candidates.bidders.size + if candidates.is_shortlisted { 0 } else { 1 }
+    and every slot: Pick? {
+      if is_candidate(slot, tree, candidates) { ways.any(way => way.pick == slot) }
+    }
+    and every way in ways { is_true_to_bid(way, tree, find_bid) }
+}
+
+spec fn is_true_to_bid(way: Way, tree: Tree, find_bid: fn(Pick) -> Bid?) -> Bool {
+  opaque
+  way.lump_sum.units == cents_in(way.pick, find_bid)
+    and way.supplies.size == tree.tasks.size
+    and every task, supply in way.supplies { supply == supply_in(way.pick, tree, task, find_bid) }
+}
+
+spec fn ways_for(slots: [Pick?], trades: [Trade]) -> [Size] {
+  range_list(0, trades.size)
+    .map(at => trades[at].ways.find_where(way => slots.get(at) == some(way.pick)) else 0)
+}
+
+// The search tries each allowed combination, and gives it the total that its report would have.
+proof fn is_searched(
+  slots: [Pick?],
+  tree: Tree,
+  prices: [StandIn?],
+  candidates: [Candidates],
+  trades: [Trade],
+  find_bid: fn(Pick) -> Bid?,
+) {
+  require is_combination(slots, tree, candidates, find_bid), trades.size == candidates.size
+  require every at, trade in trades {
+    trade.task == candidates[at].trade and are_ways_for(trade.ways, tree, candidates[at], find_bid)
+  }
+
+  spec ways = ways_for(slots, trades)
+  spec picks = picks_in(slots)
+  claim are_allowed(ways, tree, trades)
+  claim total_of(ways, tree, prices, trades) == choice.total_cents(picks, tree, prices, find_bid)
+
+  prove every at, trade in trades {
+    ways[at] < trade.ways.size and trade.ways[ways[at]].pick == slots[at]
+  } by {
+    prove is_candidate(slots[at], tree, candidates[at])
+      and trade.ways.any(way => way.pick == slots[at])
+  }
+
+  prove every at in 0..slots.size {
+    lump_sum_at(ways, trades, at) == cents_in(slots[at], find_bid)
+  }
+
+  prove every n in 0..=slots.size {
+    range_list(0, n).sum(at => lump_sum_at(ways, trades, at))
+      == picks_in(slots[..n])
+        .sum(pick => if find_bid(pick) is some(bid) { bid.cents_with(pick.extras) } else { 0 })
+  }
+
+  spec searched = supplies_of(ways, tree, trades)
+  spec reported = choice.supplies_of(picks, tree, find_bid)
+  prove every task in 0..tree.tasks.size { searched[task] == reported[task] } by {
+    spec by_trade = range_list(0, trades.size).map(at => supply_at(ways, trades, at, task))
+    spec by_pick = picks.map(pick => choice.supply_from(pick, find_bid(pick), tree, task))
+    prove every at in 0..trades.size { by_trade[at] == supply_in(slots[at], tree, task, find_bid) }
+    prove every supply in by_trade { supply is :nothing or by_pick.has(supply) }
+    prove every supply in by_pick { by_trade.has(supply) }
+    prove owed.best_of(by_trade) == owed.best_of(by_pick)
+  }
+
+  prove searched == reported
+  prove every leaf in 0..tree.tasks.size {
+    if picks.any(pick => choice.buys(pick, find_bid(pick), tree, leaf)) {
+      not owed.is_gap(tree, reported, leaf)
+    }
+  } by {
+    spec by_pick = picks.map(pick => choice.supply_from(pick, find_bid(pick), tree, leaf))
+    prove if tree.is_leaf(leaf) { by_pick.has(:bought) }
+  }
+}
