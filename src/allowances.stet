@@ -52,18 +52,7 @@ pub fn supplied_by(tree: Tree, purchases: [Purchase]) -> List<Supply> {
   }
 
   var supplies = no_supplies(tree)
-  for done, purchase in purchases {
-    invariant owed.buys_only_leaves(tree, supplies)
-    invariant every task, supply in supplies {
-      (supply is :nothing
-          or any each in purchases[..done] { supply == owed.supply_in(tree, each.terms, task) })
-        and every each in purchases[..done] {
-          owed.is_no_worse(supply, owed.supply_in(tree, each.terms, task))
-        }
-    }
-
-    supplies = pool(supplies, supplies_of(tree, purchase.terms))
-  }
+  for purchase in purchases { supplies = pool(supplies, supplies_of(tree, purchase.terms)) }
 
   supplies
 }
@@ -175,7 +164,6 @@ fn basis_for(tree: Tree, supplies: [Supply], prices: [StandIn?], task: Size) -> 
 
   if is_all_bought(tree, supplies, task) {
     proof owed.is_zero_without_gaps(tree, supplies, cents, task, end)
-    proof owed.is_zero_without_gaps(tree, supplies, cents, task + 1, end)
     return none
   }
 
@@ -233,8 +221,6 @@ pub fn shortfall(
     invariant task <= to and dues.is_whole(tree, from, task)
     invariant cost.units + owed.total(tree, supplies, cents, task, to)
       == owed.total(tree, supplies, cents, from, to)
-    invariant is_supplied == not is_unsupplied(supplies, from, task)
-    invariant (unoffered == 0) == is_covered(tree, supplies, from, task)
 
     match supplies[task] {
       :bought => is_supplied = true

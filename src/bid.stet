@@ -167,12 +167,6 @@ pub proof fn Bid.takes_one_more(self, tree: Tree, taken: [Text], more: [Text], e
   prove @extras.has(extra) and every each in @extras {
     if each.name == extra.name { each == extra }
   }
-
-  prove every n in 0..=@extras.size {
-    @extras[..n].filter(each => more.has(each.name)).sum(each => each.price.units)
-      == @extras[..n].filter(each => taken.has(each.name)).sum(each => each.price.units)
-        + @extras[..n].filter(each => each.name == extra.name).sum(each => each.price.units)
-  }
 }
 
 // Returns what the shop gets if it buys this bid with the named extras, or none unless each name is

@@ -264,8 +264,6 @@ pub proof fn picks_give_no_figures(pick: Pick, bid: Bid, tree: Tree, task: Size)
   claim stand_ins.figure_in(tree, bid.written_terms(tree), task) is none
 
   spec terms = bid.terms_with(tree, pick.extras)
-  prove supply_from(pick, bid, tree, task) is :nothing
-  prove supply_from(pick, bid, tree, tree.tasks[task].end - 1) is :nothing
   if stand_ins.figure_in(tree, bid.written_terms(tree), task) is not none {
     scope.includes_last_leaf(tree, terms, task)
   }

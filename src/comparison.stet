@@ -247,11 +247,6 @@ pub proof fn offers_give_same_figures(tree: Tree, bids: [OpenedBid], offers: [Of
   require every i, offer in offers { offer.terms == bids[i].bid.written_terms(tree) }
   claim offers.filter_map(offer => stand_ins.figure_in(tree, offer.terms, task))
     == figures_of(bids, tree, task)
-
-  prove every n in 0..=bids.size {
-    offers[..n].filter_map(offer => stand_ins.figure_in(tree, offer.terms, task))
-      == figures_of(bids[..n], tree, task)
-  }
 }
 
 // The cents that a bid levels to.
@@ -320,8 +315,6 @@ pub proof fn own_figures_are_unused(
       scope.includes_last_leaf(tree, terms, task)
     }
   }
-
-  prove due == dues.for_bid(tree, terms, from_rivals)
 }
 
 // Stand-ins are drawn from all of the bids, which is the same as leaving out one that has no

@@ -127,7 +127,6 @@ pub proof fn is_zero_without_gaps(
 
   if from < to {
     end = tree.tasks[from].end
-    prove not is_gap(tree, supplies, end - 1) and supplies[end - 1] is :bought
     is_zero_without_gaps(tree, supplies, stand_ins, from + 1, end)
     is_zero_without_gaps(tree, supplies, stand_ins, end, to)
   }
@@ -153,14 +152,9 @@ pub proof fn agrees_with_dues(
     end = tree.tasks[from].end
     agrees_with_dues(tree, terms, supplies, stand_ins, from + 1, end)
     agrees_with_dues(tree, terms, supplies, stand_ins, end, to)
-    prove dues.for_bid(tree, terms, stand_ins)[from]
-      == dues.for_task(tree, terms, from, stand_ins[from])
     if terms[from] is :extra(_) {
       prove dues.leaves_out(tree, terms, from) and is_gap(tree, supplies, end - 1)
       prove end == from + 1 or not is_covered(tree, supplies, from + 1, end)
-    } else {
-      prove is_unsupplied(supplies, from, end)
-        == (dues.leaves_out(tree, terms, from) and dues.offers_none_of(tree, terms, from))
     }
   }
 }
@@ -211,12 +205,8 @@ pub proof fn extra_saves_at_most_its_price(
       if is_covered(tree, after, from + 1, end) {
         prove every gap in from + 1..end {
           if is_gap(tree, before, gap) { is_offered(tree, before, gap, from + 1) }
-        } by {
-          if not tree.is_within(gap, task) { prove is_offered(tree, after, gap, from + 1) }
         }
       }
-
-      prove if is_unsupplied(before, from + 1, end) { is_unsupplied(after, from + 1, end) }
     }
   }
 }

@@ -43,7 +43,6 @@ pub fn recommend(
     }
   } by {
     is_searched(slots, tree, prices, candidates, trades, find_bid)
-    prove beats(best, total_of(ways_for(slots, trades), tree, prices, trades))
   }
 
   choices = best.map(found => report_on(found, tree, estimates, prices, trades, find_bid))
@@ -124,16 +123,6 @@ fn ways_to_fill(tree: Tree, candidates: Candidates, find_bid: fn(Pick) -> Bid?) 
   trade = tree.tasks[candidates.trade].key
   for done, bidder in candidates.bidders {
     invariant ways.size == skipped + done and (skipped == 0 or ways[0].pick is none)
-    invariant every way in ways {
-      is_true_to_bid(way, tree, find_bid) and owed.buys_only_leaves(tree, way.supplies)
-    }
-
-    invariant every i in 0..done {
-      ways[skipped + i].pick is some(pick)
-        and pick.bidder == candidates.bidders[i]
-        and pick.trade == trade
-        and pick.extras.is_empty()
-    }
 
     ways.push(way_with(Pick { bidder, trade }, tree, find_bid))
   }
@@ -148,8 +137,6 @@ fn way_with(pick: Pick, tree: Tree, find_bid: fn(Pick) -> Bid?) -> Way {
 
   chosen = find_bid(pick) else panic("a candidate has a bid")
   offer = chosen.offer(tree)
-  prove chosen.terms_with(tree, pick.extras) == offer.terms
-  prove chosen.extras.filter(extra => pick.extras.has(extra.name)).is_empty()
   Way { pick, lump_sum: offer.lump_sum, supplies: allowances.supplies_of(tree, offer.terms) }
 }
 
@@ -225,7 +212,6 @@ fn search(
   }
 
   for at, way in trades[left[0]].ways {
-    invariant if (old best).first() is some(first) { beats(best, first.total.units) }
     invariant every ways: List<Size> {
       if are_allowed(ways, tree, trades) and agree(ways, so_far.ways, left) and ways[left[0]] < at {
         beats(best, total_of(ways, tree, prices, trades))

@@ -183,7 +183,6 @@ proof fn owes_no_less(
   } by {
     spec each_was = picks.map(pick => choice.supply_from(pick, bid_for(pick, bids), tree, other))
     spec each_now = more.map(pick => choice.supply_from(pick, bid_for(pick, bids), tree, other))
-    prove was[other] == owed.best_of(each_was) and now[other] == owed.best_of(each_now)
     if tree.is_within(other, task) {
       prove scope.is_included(tree, after, other) and owed.is_no_worse(now[other], each_now[at])
     } else {
@@ -193,8 +192,6 @@ proof fn owes_no_less(
   }
 
   if task >= 0 {
-    spec each = picks.map(pick => choice.supply_from(pick, bid_for(pick, bids), tree, task))
-    prove owed.is_no_worse(was[task], each[at]) and owed.is_no_worse(each[at], :extra(price))
     owed.extra_saves_at_most_its_price(tree, was, now, stand_ins, task, price, 0, tree.tasks.size)
   } else {
     prove now == was

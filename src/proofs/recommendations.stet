@@ -111,15 +111,6 @@ proof fn is_complete(tree: Tree, trades: [Trade], left: [Size], filled: Partial)
   claim filled.supplies == supplies_of(filled.ways, tree, trades)
   claim filled.lump_sums.units
     == range_list(0, trades.size).sum(at => lump_sum_at(filled.ways, trades, at))
-
-  prove every task, supply in filled.supplies {
-    supply == supplies_of(filled.ways, tree, trades)[task]
-  } by {
-    spec each = range_list(0, trades.size).map(at => supply_at(filled.ways, trades, at, task))
-    prove every at in 0..trades.size { each[at] == supply_at(filled.ways, trades, at, task) }
-    prove owed.is_no_worse(supply, owed.best_of(each))
-      and owed.is_no_worse(owed.best_of(each), supply)
-  }
 }
 
 spec fn cents_in(slot: Pick?, find_bid: fn(Pick) -> Bid?) -> Int {
