@@ -5,7 +5,8 @@ and catches work that would be bought twice or never.
 
 An estimator lists a job's work as a tree of tasks, and invites bidders. Each task at the top of the
 tree is a *trade*, and a bid is a lump sum for one trade. After the deadline the estimator closes
-the job, reads each trade's leveled ranking, and chooses a combination of bids.
+the job, reads each trade's leveled ranking, asks for the cheapest ways to buy the whole job, and
+chooses a combination of bids.
 
 ## Running it
 
@@ -51,11 +52,20 @@ api $shop PUT /jobs/$job/choice '{"picks": [
 
 Bo's bid looks cheaper, but ranks second at 3530.00. It's charged Ann's 180.00 for the sink cutout
 that it excludes, and the shop's 150.00 for the cooktop cutout, which is flagged as `unmentioned`.
-The choice costs 4400.00, and has `install` as a gap. If Ann's figure looks odd, the shop can put
-its own in every bid's ranking:
+The choice's price is 4400.00, and it has `install` as a gap, so its total is 6800.00. If Ann's
+figure looks odd, the shop can put its own in every ranking and allowance:
 
 ```sh
 api $shop PUT /jobs/$job/overrides '{"overrides": [{"task": "sink", "price": 220}]}'
+```
+
+The best bid in each trade often isn't the cheapest whole, so the shop can ask for the five
+combinations with the lowest totals. The `picks` of any of them can be sent as the choice. If there
+are over 100,000 combinations, a shortlist has to narrow some of the trades:
+
+```sh
+api $shop POST /jobs/$job/recommendations '{}'
+api $shop POST /jobs/$job/recommendations '{"only": [{"bidder": "bo", "trade": "tops"}]}'
 ```
 
 ## Routes
@@ -72,7 +82,8 @@ api $shop PUT /jobs/$job/overrides '{"overrides": [{"task": "sink", "price": 220
 | | `GET /jobs/:id/bids/:trade` | Shows the bids as they were written |
 | | `GET /jobs/:id/leveling/:trade` | Ranks them, with their adjustments and flags |
 | | `PUT`, `GET /jobs/:id/overrides` | Replaces or shows the estimator's own prices for stand-ins |
-| | `PUT`, `GET /jobs/:id/choice` | Saves or shows a combination, with its price, gaps and overlaps |
+| | `PUT`, `GET /jobs/:id/choice` | Saves or shows a combination, with its price, gaps, overlaps, allowances and total |
+| | `POST /jobs/:id/recommendations` | Reports on the five cheapest combinations, and saves nothing |
 | | `DELETE /jobs/:id` | Deletes a job and its bids |
 | Bidder | `GET /invitations`, `GET /invitations/:id` | Lists jobs, or shows one without its estimates |
 | | `PUT`, `GET`, `DELETE /invitations/:id/bids/:trade` | Seals, shows or withdraws the caller's bid |
@@ -137,13 +148,37 @@ Proved of the report that's sent, given the bid that's found for each pick:
 - The gaps are exactly the leaves that no chosen bid or taken extra includes, and the overlaps are
   exactly those that several picks do.
 - An overlap names each bid that buys its task, and no other.
+- The total is the price plus the listed allowances, to the cent. Each gap is priced exactly once,
+  and a task and something under it are never both charged.
+- An allowance is an extra that covers a gap, and names a pick that offers it and doesn't take it.
+  Or else it's the task's stand-in, and then no pick buys any of the task or offers any as an extra.
+- The total has the cheapest extras that cover the gaps within them. Where a parent's stand-in could
+  be charged whole, it has the greater of that and what its children would be charged separately.
+- A stand-in's amount is the override, or else the median of the figures in the bids on its task's
+  trade, or else the estimate. No picked bid has a figure for a task that's charged its stand-in.
+- In a job with one trade, choosing one bid with no extras gives that bid's adjusted total.
+- Taking one more extra never lowers a total. Both of these leave out bids that are never accepted.
 
-It's only tested that a valid choice is accepted, that an unknown extra is refused, that nothing is
-listed twice, and what estimate is shown beside a gap or an overlap.
+It's only tested that a valid choice is accepted, that an unknown extra is refused, that no gap or
+overlap is listed twice, and what estimates are shown. So are the order of the allowances, which
+extra wins a tie, and the `source` and `rivals` that are shown for a stand-in. The allowances are
+tested against a plain version, which tries every set of extras, on generated jobs.
 
 Fetching the right stored bids for a ranking or a choice is only tested too, by running the server
-against a plain list on generated steps. Checking, ordering, saving and fetching a list of overrides
-are only tested by examples.
+against a plain list on generated steps. Fetching them for stand-ins and recommendations, and
+checking, ordering, saving and fetching a list of overrides, are only tested by examples.
+
+### Recommendations
+
+Proved, given the bids that the shortlist leaves in each trade:
+- No allowed combination has a lower total than the search's best, and taking extras can't lower
+  one. That each recommendation has the total that the search found is checked on every call.
+
+The rest is only tested, by examples and against a plain version on generated jobs: that each
+recommendation is allowed and is listed once, the other four places, ties, which extras are taken,
+and that sending one as the choice gets the same report. Checking and applying a shortlist, and the
+limit of 100,000, are only tested too. A script checks that 100,000 combinations of a job with 500
+tasks and 2,000 bids take under five seconds.
 
 ### Who changes what
 
@@ -161,7 +196,7 @@ limit of 10,000 idempotency keys a day is only tested.
 ### Secrets
 
 Proved in src/privacy.stet, of the reply or refusal to each GET under `/jobs` and `/invitations`,
-to sealing or withdrawing a bid, and to setting overrides:
+to sealing or withdrawing a bid, to setting overrides, and to asking for recommendations:
 - Nobody but a job's estimator can tell what its estimates are. This proof leaves out the two lists
   of jobs.
 - Nobody but a job's estimator can tell what its choice is, or whether it has one.
@@ -169,11 +204,11 @@ to sealing or withdrawing a bid, and to setting overrides:
 - Nobody but its bidder and the estimator can tell what a bid says, or whether there is one.
 - Until closing, the estimator can't tell what a bid says.
 
-The last two leave out the opened bids, ranking and choice of *another* job. All five cover the
-functions that make those replies, and trust each handler to send just what its function returns. A
-new route isn't covered until it's listed there. The compiler also checks that just two functions
-can open a stored bid, estimate, choice or list of overrides, besides the three that measure one for
-the quota.
+The last two leave out the opened bids, ranking, choice and recommendations of *another* job. All
+five cover the functions that make those replies, and trust each handler to send just what its
+function returns. A new route isn't covered until it's listed there. The compiler also checks that
+just two functions can open a stored bid, estimate, choice or list of overrides, besides the three
+that measure one for the quota.
 
 The whole server is tested in pairs of worlds that differ only in a bid, the estimates, the
 overrides or the choice. Those tests find the routes by themselves, and also try the other writes
@@ -183,6 +218,6 @@ can read the data folder or set the server's clock forward.
 The compiler checks that only src/accounts.stet can read the join code. That signing up needs it,
 and that it's in no reply, log or file, is only tested.
 
-It's proved that a ranking or a report is only worked out in a read, which writers don't wait for.
-Signing in, reading and writing JSON, crashes, disk faults, races and the largest job are only
-tested.
+It's proved that a ranking, a report or a search is only worked out in a read, which writers don't
+wait for. Signing in, reading and writing JSON, crashes, disk faults, races and the largest job are
+only tested.

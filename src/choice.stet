@@ -84,6 +84,7 @@ pub fn Choice.report(
     result.total == result.price + result.allowances.sum(each => each.amount)
   }
 
+  // These two fix the total, however it's divided among the allowances.
   claim if succeeds {
     result.total.units == total_cents(@picks, tree, prices, find_bid)
   }
