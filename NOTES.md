@@ -1,7 +1,9 @@
 # Notes
 
 ## Open questions
-There are none.
+- Should a recommendation take deductions? The ticket that added them doesn't say. Rule 13 can only
+  hold if it takes them all, so it does, even one that the shop may not want, such as a thinner
+  slab. The shop can drop any from the picks before it sends them as its choice.
 
 ## Rules that must always hold
 1. A task that a bidder never mentions is flagged, and never assumed to be included.
@@ -20,9 +22,12 @@ There are none.
 11. A choice's total is its price plus its listed allowances, to the cent. Each gap is priced
     exactly once, and a parent and its children are never both charged.
 12. In a job with one trade, choosing one bid with no extras gives that bid's adjusted total.
-13. No allowed combination, whatever extras it takes, has a lower total than the first one
-    recommended.
+13. No allowed combination, whatever extras or deductions it takes, has a lower total than the first
+    one recommended.
 14. A recommended combination, if it's sent as the choice, gets the same report.
+15. A choice's price is its lump sums plus the extras that it takes, less the deductions that it
+    takes, to the cent. It's never below zero.
+16. Adding a deduction to a bid changes no ranking.
 
 ## Other rules
 - A parent is just the sum of its leaves, and has no estimate of its own. Flags, gaps and overlaps
@@ -34,6 +39,12 @@ There are none.
   until the choice takes it.
 - One itemized figure can't exceed the lump sum, or the figure for a task above it. Several may add
   up to more, as with a discount.
+- A deduction is an extra with a negative price, and can't name a task. It counts toward the bid's
+  100 extras, and its name differs from the others'.
+- A bid's deductions may add up to its lump sum, whatever its other extras come to. More gets 400
+  `deductions_over_lump_sum`. Itemized figures are checked against the full lump sum.
+- A choice may take any of a pick's deductions. Each lowers the price and the total by its amount,
+  and changes no gap, overlap or allowance.
 - Missing work is charged at the bidder's own extra, or else the estimator's override, or else the
   median of the rivals' figures, even if there's only one, or else the shop's estimate.
 - A bid's rivals are the other bids on the same trade, so a figure from a bid on another trade isn't
@@ -71,8 +82,9 @@ There are none.
 - A combination has one bid from each trade. A trade may go without only if it has no bids, or if
   the other picks' lump sums include all its leaves.
 - The five combinations with the lowest totals are recommended, each once, and nothing is saved.
-  Each takes exactly the extras that its allowances would otherwise charge. Its picks, and each
-  pick's extras, come in the tree's order.
+  Each takes all of its picks' deductions, and the extras that its allowances would otherwise
+  charge, and no others. Its picks, and each pick's extras, come in the tree's order. A pick's
+  deductions follow its other extras, in the bid's order.
 - Recommendations with equal totals go by fewer gaps, counted once those extras are taken. Then they
   go by bidders' names, trade by trade, with no bid first.
 - A trade that a shortlist names must have one of the bids named. Other trades are unrestricted, and
@@ -82,8 +94,9 @@ There are none.
   multiply to over 100,000, a valid request for recommendations gets 409 `too_many_combinations`.
   Otherwise the answer is exact, and comes within five seconds. A long search can get 429 if its
   member already has four running, or the server is running many.
-- An amount is from 0 to 1,000,000,000.00. A name or title has up to 200 characters, and a task's
-  key has up to 40 lower-case letters, digits, hyphens and underscores.
+- An amount is from 0 to 1,000,000,000.00, and only a deduction is negative. A name or title has up
+  to 200 characters, and a task's key has up to 40 lower-case letters, digits, hyphens and
+  underscores.
 - A member's name has up to 64 bytes. It can't be an email address, or have an @ after its start.
   Anyone who already has such a name can log in and run jobs, but needs another account to bid.
   Names that look alike are allowed.
