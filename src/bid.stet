@@ -2,7 +2,7 @@
 import error
 import json { Json }
 import ./coverage { Purchase }
-import ./money { Money, Price }
+import ./money { Money, Price, SignedPrice }
 import ./scope { Offer, Term }
 import ./work { bad_task, Name, TaskKey, Tree }
 
@@ -12,7 +12,9 @@ pub const max_extras = 100
 pub data Inclusion is Json { task: TaskKey, price: Price? = none }
 
 // Something that the shop may buy on top of the lump sum. It needn't be one of the job's tasks.
-pub data Extra is Json { name: Name, price: Price, task: TaskKey? = none }
+// One with a negative price is a deduction, which is money off.
+pub data Extra is Json { name: Name, price: SignedPrice, task: TaskKey? = none }
+  where task is none or price >= 0, "can't have a negative price if it names a task"
 
 pub data Bid is Json {
   lump_sum: Price,
@@ -79,9 +81,13 @@ spec fn subtasks_cost_at_most(limit: Price, tree: Tree, terms: [Term], task: Int
   }
 }
 
+// What all of the bid's deductions take off.
+pub spec fn Bid.cents_off(self) -> Int { @extras.sum(extra => max(-extra.price.units, 0)) }
+
 pub spec fn Bid.fits(self, tree: Tree) -> Bool {
   @extras.size <= 100
     and Set.of(@extras.map(extra => extra.name)).size == @extras.size
+    and @cents_off() <= @lump_sum.units
     and names_tasks_once(tree, @includes, @excludes, @extras)
     and are_consistent(tree, @lump_sum, @written_terms(tree))
 }
@@ -97,6 +103,11 @@ pub fn Bid.check(self, tree: Tree) {
   )
   names = Set.of(@extras.map(extra => extra.name))
   error.check(names.size == @extras.size, "two extras have the same name", "duplicate_extra")
+  error.check(
+    @lowest_price() >= 0,
+    "the deductions add up to more than the lump sum",
+    "deductions_over_lump_sum",
+  )
 
   terms = @terms(tree)
   for at, task in tree.tasks {
@@ -123,6 +134,15 @@ fn check_subtasks_cost_at_most(limit: Price, tree: Tree, terms: [Term], task: Si
       fail bad_task(key, "is itemized at more than a task above it", "item_over_parent")
     }
   }
+}
+
+pub fn Bid.deductions(self) -> List<Extra> { @extras.filter(extra => extra.price < 0) }
+
+// What the bid costs with all of its deductions, and no other extra.
+pub fn Bid.lowest_price(self) -> Money {
+  claim result.units == @lump_sum.units - @cents_off()
+
+  @lump_sum + @deductions().sum(extra => extra.price)
 }
 
 // This is for a bid that has passed `check`.

@@ -77,3 +77,22 @@ test "a bid has up to 100 extras, with different names" {
   expect refusal(json.encode(Bid { lump_sum: 9, extras: [extras[0], extras[0]] }))
     == "duplicate_extra"
 }
+
+fn with_extras(lump_sum: Price, prices: [SignedPrice]) -> Text {
+  extras = List.filled_by(prices.size, i => Extra { name: "Extra {i}", price: prices[i] })
+  json.encode(Bid { lump_sum, extras })
+}
+
+test "deductions may add up to the lump sum, whatever the other extras come to" {
+  expect refusal(with_extras(500, [-300, -200])) is none
+  expect refusal(with_extras(500, [-300, 900, -200.01])) == "deductions_over_lump_sum"
+  expect refusal(with_extras(0, [-0.01])) == "deductions_over_lump_sum"
+  expect refusal(with_extras(1_000_000_000, [-1_000_000_000])) is none
+  expect refusal(with_extras(1_000_000_000, [-1_000_000_000; 100])) == "deductions_over_lump_sum"
+}
+
+test "a deduction counts toward a bid's 100 extras" {
+  extras = List<SignedPrice>.filled(99, 1)
+  expect refusal(with_extras(9, extras + [-1])) is none
+  expect refusal(with_extras(9, extras + [-1, -1])) == "too_many_extras"
+}

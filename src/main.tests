@@ -9,6 +9,7 @@ import server/scenarios {
   Reply, TestClient, anonymous, as_user, hour, kill, move_clock, start, wait,
 }
 import server/two_worlds
+import ./money { Money }
 import ./samples
 
 fn with_server(scenario: fn()) { scenarios.run(main, scenario) }
@@ -897,7 +898,7 @@ fn trade_bid(
   includes: [Str] = [],
   itemized: [(Str, Str)] = [],
   excludes: [Str] = [],
-  extras: [(Str, Str?, Int)] = [],
+  extras: [(Str, Str?, Money)] = [],
 ) -> (Text, Text, Text) {
   items = ([trade] + includes).map(task => json.object().put("task", task).finish())
   offered = extras.map(((name, task, price)) => {
@@ -983,7 +984,7 @@ fn both_cutouts_bid() -> (Text, Text, Text) {
   trade_bid("ann", "tops", 3000, extras: [("Both", "cutouts", 400), ("Waterfall", none, 0)])
 }
 
-fn each_cutout_bid(cooktop: Int) -> (Text, Text, Text) {
+fn each_cutout_bid(cooktop: Money) -> (Text, Text, Text) {
   trade_bid("cy", "install", 2400, extras: [("Cooktop", "cooktop", cooktop), ("Sink", "sink", 260)])
 }
 
@@ -1034,7 +1035,8 @@ test "the cheapest whole needn't have the best bid in any trade" with scenarios 
 
 test "a recommendation takes the cheapest extras, and gets the same report as a choice"
     with scenarios {
-  (cooktop, expected) = each((130, "ann cy+Sink+Cooktop 5790.00"), (140, "ann+Both cy 5800.00"))
+  (cooktop, expected) =
+    each((Money(130), "ann cy+Sink+Cooktop 5790.00"), (Money(140), "ann+Both cy 5800.00"))
   with_server(() => {
     shop = sign_up("shop")
     id = closed_job_of(shop, [both_cutouts_bid(), each_cutout_bid(cooktop)])
@@ -1189,6 +1191,53 @@ test "recommendations and a choice that race new overrides each have one whole l
     expect replies[1].json_at("choices.0.total") is "3003.00" | "3030.00"
     expect replies[2].json_at("total") is "3003.00" | "3030.00"
     expect shop.get("/jobs/{id}/choice").json_at("total") == "3030.00"
+  })
+}
+
+const small_kitchen_json = `[{"key":"tops","name":"Countertops","tasks":[`
+  + `{"key":"slab","name":"Slab","estimate":3000},`
+  + `{"key":"sink","name":"Sink cutout","estimate":200}]},`
+  + `{"key":"install","name":"Installation","estimate":2400}]`
+
+fn thinner_slab_bid() -> (Text, Text, Text) {
+  trade_bid("ann", "tops", 3500, extras: [("Thinner slab", none, -400), ("Waterfall", none, 900)])
+}
+
+test "a deduction is shown with its minus sign, and is kept" with scenarios {
+  with_server(() => {
+    shop = sign_up("shop")
+    id = closed_job_of(shop, [thinner_slab_bid()], small_kitchen_json)
+    extras = `[{"name":"Thinner slab","price":-400.00},{"name":"Waterfall","price":900.00}]`
+    expect log_in("ann").get("/invitations/{id}/bids/tops").json_at("bid.extras") == extras
+
+    kill()
+    start([])
+    expect shop.get("/jobs/{id}/bids/tops").json_at("bids.0.bid.extras") == extras
+  })
+}
+
+test "only an extra that names no task may be negative" with scenarios {
+  with_server(() => {
+    shop = sign_up("shop")
+    id = job_of(shop, [thinner_slab_bid()], small_kitchen_json)
+    ann = log_in("ann")
+    for (bid, field) in [
+      (trade_bid("ann", "tops", 3500, extras: [("A", "sink", -50)]).2, "extras[0]"),
+      (thinner_slab_bid().2.replace("-400.00", "-0.005"), "extras[0].price"),
+      (trade_bid("ann", "tops", 3500, itemized: [("slab", "-1")]).2, "includes[1].price"),
+      (trade_bid("ann", "tops", -1).2, "lump_sum"),
+    ] {
+      refusal = seal(ann, id, bid)
+      expect refusal.status() == 400 and refusal.text_at("field") == field
+    }
+
+    twice =
+      seal(ann, id, trade_bid("ann", "tops", 3500, extras: [("A", none, -10), ("A", none, 10)]).2)
+    expect twice.status() == 400 and twice.text_at("error") == "duplicate_extra"
+
+    wait(1m)
+    _ = close(shop, id)
+    expect override(shop, id, [("sink", "-1")]).status() == 400
   })
 }
 
