@@ -1241,6 +1241,29 @@ test "only an extra that names no task may be negative" with scenarios {
   })
 }
 
+test "a recommendation takes every deduction, so no choice of its bids costs less" with scenarios {
+  with_server(() => {
+    shop = sign_up("shop")
+    cy = trade_bid("cy", "install", 2400, extras: [
+      ("Shop delivers", none, -150.25),
+      ("Free sample", none, 0),
+      ("Cash", none, -50),
+    ])
+
+    ann = trade_bid("ann", "tops", 3400, extras: [
+      ("Thinner slab", none, -400),
+      ("Sink", "sink", 100),
+    ])
+    id = closed_job_of(shop, [ann, trade_bid("bo", "tops", 3300), cy], small_kitchen_json)
+    expect recommended(shop, id)
+      == ["ann+Sink+Thinner slab cy+Shop delivers+Cash 5299.75", "bo cy+Shop delivers+Cash 5499.75"]
+
+    reply = recommend(shop, id)
+    picks = [0, 1].map(i => reply.json_at("choices.0.picks.{i}"))
+    expect choose(shop, id, picks).body == reply.json_at("choices.0")
+  })
+}
+
 type Sub = ann | bo
 type Trade = tops | install
 

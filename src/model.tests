@@ -130,9 +130,22 @@ fn draw_terms(edit bid: Bid, task: NewTask) {
   for child in task.tasks { draw_terms(edit bid, child) }
 }
 
+// Adds up to two deductions, anywhere among the extras. They may come to the whole lump sum.
+fn draw_deductions(edit bid: Bid) {
+  var left = bid.lump_sum.units
+  for i in 0..Sim.below(3) {
+    if left == 0 { return }
+    cents = 1 + Sim.below(left)
+    left -= cents
+    deduction = Extra { name: "deduction {i}", price: Money.units(-cents) }
+    bid.extras.insert(Sim.below(bid.extras.size + 1), deduction)
+  }
+}
+
 fn draw_bid(trades: [NewTask]) -> Bid {
   var bid = Bid { lump_sum: draw_price() + 0.05, extras: [Extra { name: "unlisted", price: 1 }] }
   for trade in trades { draw_terms(edit bid, trade) }
+  draw_deductions(edit bid)
   bid
 }
 
@@ -427,11 +440,12 @@ fn Closed.combinations(self, only: [BidName]) -> List<List<Pick>> {
   }))
 }
 
-fn Closed.with_charged_extras(self, picks: [Pick]) -> List<Pick> {
+fn Closed.with_best_extras(self, picks: [Pick]) -> List<Pick> {
   charged = @allowances(picks).filter_map(each => each.extra)
   picks.map(pick => {
     own = charged.filter(extra => extra.0 == pick.bidder and extra.1 == pick.trade)
-    Pick { ..pick, extras: own.map(extra => extra.2) }
+    deductions = @bid_for(pick).extras.filter(extra => extra.name.starts_with("deduction"))
+    Pick { ..pick, extras: own.map(extra => extra.2) + deductions.map(extra => Text(extra.name)) }
   })
 }
 
@@ -455,7 +469,7 @@ test "the recommendations agree with the plain version" (_seed: u64) {
   job = draw_closed([draw_task("a", 3), draw_task("b", 2), draw_task("c", 2)], max_bids: 3)
   only = job.draw_shortlist()
   ranked = job.combinations(only)
-    .map(picks => job.with_charged_extras(picks))
+    .map(picks => job.with_best_extras(picks))
     .map(picks => (job.sort_key(picks), picks))
     .sorted_by(each => each.0)
 

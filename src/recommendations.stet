@@ -5,7 +5,7 @@ import json { Json }
 import ./allowances { Supply }
 import ./bid { Bid }
 import ./choice { Choice, Pick, Report }
-import ./money { Money, Price }
+import ./money { Money }
 import ./owed
 import ./shortlist { Candidates }
 import ./stand_ins { cents_of, StandIn }
@@ -23,13 +23,13 @@ pub fn recommend(
   candidates: [Candidates],
   find_bid: fn(Pick) -> Bid?,
 ) -> Recommendations {
-  // No allowed combination has a lower total than the first. totals.stet proves that extras can't
-  // lower one.
+  // No allowed combination has a lower total than the first, even with all of its deductions.
+  // totals.stet proves that a deduction takes off just its amount, and other extras nothing.
   claim if succeeds {
     every slots: List<Pick?> {
       if is_combination(slots, tree, candidates, find_bid) {
         result.choices.first() is some(first)
-          and first.total.units <= choice.total_cents(picks_in(slots), tree, prices, find_bid)
+          and first.total.units <= lowest_cents(picks_in(slots), tree, prices, find_bid)
       }
     }
   }
@@ -39,7 +39,7 @@ pub fn recommend(
   best = cheapest(tree, prices, trades)
   prove every slots: List<Pick?> {
     if is_combination(slots, tree, candidates, find_bid) {
-      beats(best, choice.total_cents(picks_in(slots), tree, prices, find_bid))
+      beats(best, lowest_cents(picks_in(slots), tree, prices, find_bid))
     }
   } by {
     is_searched(slots, tree, prices, candidates, trades, find_bid)
@@ -76,6 +76,17 @@ spec fn is_candidate(slot: Pick?, tree: Tree, candidates: Candidates) -> Bool {
 
 spec fn picks_in(slots: [Pick?]) -> [Pick] { slots.filter_map(slot => slot) }
 
+// The picks' total, less all the deductions that their bids offer.
+spec fn lowest_cents(
+  picks: [Pick],
+  tree: Tree,
+  prices: [StandIn?],
+  find_bid: fn(Pick) -> Bid?,
+) -> Int {
+  choice.total_cents(picks, tree, prices, find_bid)
+    - picks.sum(pick => if find_bid(pick) is some(bid) { bid.cents_off() } else { 0 })
+}
+
 fn report_on(
   found: Combination,
   tree: Tree,
@@ -88,24 +99,26 @@ fn report_on(
 
   slots = List.filled_by(trades.size, at => trades[at].ways[found.ways[at]].pick)
   bare = Choice { picks: slots.filter_map(slot => slot) }.report(tree, estimates, prices, find_bid)
-  report = with_charged_extras(bare).report(tree, estimates, prices, find_bid)
-  if report.total != found.total { panic("taking the charged extras keeps the total") }
+  report = with_best_extras(bare, find_bid).report(tree, estimates, prices, find_bid)
+  if report.total != found.total { panic("the report has the total that was found") }
   report
 }
 
-// Returns the report's choice, taking each extra that its allowances charge.
-fn with_charged_extras(report: Report) -> Choice {
+// Returns the report's choice, taking each extra that its allowances charge, and every deduction.
+fn with_best_extras(report: Report, find_bid: fn(Pick) -> Bid?) -> Choice {
   charged = report.allowances.filter_map(each => each.extra)
   picks = report.picks.map(pick => {
     own = charged.filter(extra => extra.bidder == pick.bidder and extra.trade == pick.trade)
-    Pick { ..pick, extras: own.map(extra => extra.name) }
+    deductions = (find_bid(pick) else panic("the pick was found before")).deductions()
+    Pick { ..pick, extras: own.map(extra => extra.name) + deductions.map(extra => extra.name) }
   })
 
   Choice { picks }
 }
 
-// A way to fill a trade, which is with a bid and none of its extras, or else with no bid.
-data Way { pick: Pick?, lump_sum: Price, supplies: List<Supply> }
+// A way to fill a trade, which is with a bid or else with no bid. `pick` names no extras, but
+// `price` has all of the bid's deductions taken off.
+data Way { pick: Pick?, price: Money, supplies: List<Supply> }
 
 // The ways are in the order that breaks ties.
 data Trade { task: Size, ways: List<Way> }
@@ -116,7 +129,7 @@ fn ways_to_fill(tree: Tree, candidates: Candidates, find_bid: fn(Pick) -> Bid?) 
 
   var ways = List<Way>()
   if not candidates.is_shortlisted {
-    ways.push(Way { pick: none, lump_sum: 0, supplies: allowances.no_supplies(tree) })
+    ways.push(Way { pick: none, price: 0, supplies: allowances.no_supplies(tree) })
   }
 
   spec skipped = ways.size
@@ -136,8 +149,8 @@ fn way_with(pick: Pick, tree: Tree, find_bid: fn(Pick) -> Bid?) -> Way {
   claim owed.buys_only_leaves(tree, result.supplies)
 
   chosen = find_bid(pick) else panic("a candidate has a bid")
-  offer = chosen.offer(tree)
-  Way { pick, lump_sum: offer.lump_sum, supplies: allowances.supplies_of(tree, offer.terms) }
+  supplies = allowances.supplies_of(tree, chosen.offer(tree).terms)
+  Way { pick, price: chosen.lowest_price(), supplies }
 }
 
 // `ways` has the position of the way that fills each trade. `gaps` are those that are left once
@@ -146,8 +159,8 @@ data Combination { total: Money, gaps: Size, ways: List<Size> }
 
 Combination is Ordered
 
-// Taking extras never lowers a total, since the allowances already charge the cheapest set of them.
-// So only the bids have to be searched.
+// A deduction always lowers a total. Other extras never do, since the allowances already charge the
+// cheapest set of them. So only the bids have to be searched.
 fn cheapest(tree: Tree, prices: [StandIn?], trades: [Trade]) -> List<Combination> {
   proved require buy_only_leaves(tree, trades)
   claim every ways: List<Size> {
@@ -159,7 +172,7 @@ fn cheapest(tree: Tree, prices: [StandIn?], trades: [Trade]) -> List<Combination
   order = List.filled_by(trades.size, at => Size(at)).sorted_by(at => trades[at].ways.size)
   start = Partial {
     ways: List.filled(trades.size, 0),
-    lump_sums: 0,
+    price: 0,
     supplies: allowances.no_supplies(tree),
   }
 
@@ -170,7 +183,7 @@ fn cheapest(tree: Tree, prices: [StandIn?], trades: [Trade]) -> List<Combination
 }
 
 // A combination in which only some of the trades may have been filled.
-data Partial { ways: List<Size>, lump_sums: Money, supplies: List<Supply> }
+data Partial { ways: List<Size>, price: Money, supplies: List<Supply> }
 
 // Tries each way to fill the trades that are `left`, and keeps the best combinations so far.
 fn search(
@@ -200,11 +213,7 @@ fn search(
     proof is_complete(tree, trades, left, so_far)
     if not is_allowed(tree, trades, so_far) { return }
     rest = allowances.shortfall(tree, so_far.supplies, prices, 0, tree.tasks.size)
-    found = Combination {
-      total: so_far.lump_sums + rest.cost,
-      gaps: rest.unoffered,
-      ways: so_far.ways,
-    }
+    found = Combination { total: so_far.price + rest.cost, gaps: rest.unoffered, ways: so_far.ways }
 
     best.insert(best.find_where(other => found < other) else best.size, found)
     best.truncate(max_choices)
@@ -220,7 +229,7 @@ fn search(
 
     var next = Partial {
       ways: so_far.ways,
-      lump_sums: so_far.lump_sums + way.lump_sum,
+      price: so_far.price + way.price,
       supplies: allowances.pool(so_far.supplies, way.supplies),
     }
 

@@ -11,8 +11,8 @@ spec fn way_at(ways: [Size], trades: [Trade], at: Int) -> Way? {
   (try trades.get(at)).ways.get(try ways.get(at))
 }
 
-spec fn lump_sum_at(ways: [Size], trades: [Trade], at: Int) -> Int {
-  way_at(ways, trades, at)?.lump_sum.units else 0
+spec fn price_at(ways: [Size], trades: [Trade], at: Int) -> Int {
+  way_at(ways, trades, at)?.price.units else 0
 }
 
 spec fn supply_at(ways: [Size], trades: [Trade], at: Int, task: Int) -> Supply {
@@ -28,7 +28,7 @@ spec fn supplies_of(ways: [Size], tree: Tree, trades: [Trade]) -> [Supply] {
 
 spec fn total_of(ways: [Size], tree: Tree, prices: [StandIn?], trades: [Trade]) -> Int {
   opaque
-  range_list(0, trades.size).sum(at => lump_sum_at(ways, trades, at))
+  range_list(0, trades.size).sum(at => price_at(ways, trades, at))
     + owed.total(tree, supplies_of(ways, tree, trades), cents_of(prices), 0, tree.tasks.size)
 }
 
@@ -55,11 +55,11 @@ spec fn agree(ways: [Size], others: [Size], left: [Size]) -> Bool {
   ways.size == others.size and every at in 0..ways.size { left.has(at) or ways[at] == others[at] }
 }
 
-// It has the lump sums and the supplies of every trade but those that are `left`.
+// It has the prices and the supplies of every trade but those that are `left`.
 spec fn is_filled(partial: Partial, trades: [Trade], left: [Size]) -> Bool {
   partial.ways.size == trades.size
-    and partial.lump_sums.units == range_list(0, trades.size).sum(at => {
-      if left.any(each => each == at) { 0 } else { lump_sum_at(partial.ways, trades, at) }
+    and partial.price.units == range_list(0, trades.size).sum(at => {
+      if left.any(each => each == at) { 0 } else { price_at(partial.ways, trades, at) }
     })
     and every task, supply in partial.supplies {
       (supply is :nothing or any at in 0..trades.size {
@@ -78,7 +78,7 @@ proof fn fills_one_more(tree: Tree, trades: [Trade], left: [Size], so_far: Parti
     not left[1..].has(left[0])
   require next.ways.size == trades.size,
     every at in 0..trades.size { at == left[0] or next.ways[at] == so_far.ways[at] }
-  require next.lump_sums.units == so_far.lump_sums.units + lump_sum_at(next.ways, trades, left[0])
+  require next.price.units == so_far.price.units + price_at(next.ways, trades, left[0])
   require next.supplies.size == so_far.supplies.size,
     every task, supply in next.supplies {
       added = supply_at(next.ways, trades, left[0], task)
@@ -96,26 +96,26 @@ proof fn fills_one_more(tree: Tree, trades: [Trade], left: [Size], so_far: Parti
     range_list(0, n).sum(at => if left[1..].any(each => each == at) {
       0
     } else {
-      lump_sum_at(next.ways, trades, at)
+      price_at(next.ways, trades, at)
     })
       == range_list(0, n).sum(at => if left.any(each => each == at) {
         0
       } else {
-        lump_sum_at(so_far.ways, trades, at)
-      }) + if left[0] < n { lump_sum_at(next.ways, trades, left[0]) } else { 0 }
+        price_at(so_far.ways, trades, at)
+      }) + if left[0] < n { price_at(next.ways, trades, left[0]) } else { 0 }
   }
 }
 
 proof fn is_complete(tree: Tree, trades: [Trade], left: [Size], filled: Partial) {
   require is_filled(filled, trades, left), left.is_empty(), filled.supplies.size == tree.tasks.size
   claim filled.supplies == supplies_of(filled.ways, tree, trades)
-  claim filled.lump_sums.units
-    == range_list(0, trades.size).sum(at => lump_sum_at(filled.ways, trades, at))
+  claim filled.price.units
+    == range_list(0, trades.size).sum(at => price_at(filled.ways, trades, at))
 }
 
 spec fn cents_in(slot: Pick?, find_bid: fn(Pick) -> Bid?) -> Int {
   pick = slot else return 0
-  if find_bid(pick) is some(bid) { bid.cents_with(pick.extras) } else { 0 }
+  if find_bid(pick) is some(bid) { bid.cents_with(pick.extras) - bid.cents_off() } else { 0 }
 }
 
 spec fn supply_in(slot: Pick?, tree: Tree, task: Int, find_bid: fn(Pick) -> Bid?) -> Supply {
@@ -123,7 +123,7 @@ spec fn supply_in(slot: Pick?, tree: Tree, task: Int, find_bid: fn(Pick) -> Bid?
   choice.supply_from(pick, find_bid(pick), tree, task)
 }
 
-// There's a way for each candidate, with its bid's lump sum and supplies.
+// There's a way for each candidate, with its bid's lowest price and supplies.
 spec fn are_ways_for(
   ways: [Way],
   tree: Tree,
@@ -139,7 +139,7 @@ spec fn are_ways_for(
 
 spec fn is_true_to_bid(way: Way, tree: Tree, find_bid: fn(Pick) -> Bid?) -> Bool {
   opaque
-  way.lump_sum.units == cents_in(way.pick, find_bid)
+  way.price.units == cents_in(way.pick, find_bid)
     and way.supplies.size == tree.tasks.size
     and every task, supply in way.supplies { supply == supply_in(way.pick, tree, task, find_bid) }
 }
@@ -149,7 +149,7 @@ spec fn ways_for(slots: [Pick?], trades: [Trade]) -> [Size] {
     .map(at => trades[at].ways.find_where(way => slots.get(at) == some(way.pick)) else 0)
 }
 
-// The search tries each allowed combination, and gives it the total that its report would have.
+// The search tries each allowed combination, and gives it its report's total less its deductions.
 proof fn is_searched(
   slots: [Pick?],
   tree: Tree,
@@ -166,7 +166,7 @@ proof fn is_searched(
   spec ways = ways_for(slots, trades)
   spec picks = picks_in(slots)
   claim are_allowed(ways, tree, trades)
-  claim total_of(ways, tree, prices, trades) == choice.total_cents(picks, tree, prices, find_bid)
+  claim total_of(ways, tree, prices, trades) == lowest_cents(picks, tree, prices, find_bid)
 
   prove every at, trade in trades {
     ways[at] < trade.ways.size and trade.ways[ways[at]].pick == slots[at]
@@ -175,14 +175,14 @@ proof fn is_searched(
       and trade.ways.any(way => way.pick == slots[at])
   }
 
-  prove every at in 0..slots.size {
-    lump_sum_at(ways, trades, at) == cents_in(slots[at], find_bid)
-  }
+  prove every at in 0..slots.size { price_at(ways, trades, at) == cents_in(slots[at], find_bid) }
 
   prove every n in 0..=slots.size {
-    range_list(0, n).sum(at => lump_sum_at(ways, trades, at))
+    range_list(0, n).sum(at => price_at(ways, trades, at))
       == picks_in(slots[..n])
-        .sum(pick => if find_bid(pick) is some(bid) { bid.cents_with(pick.extras) } else { 0 })
+          .sum(pick => if find_bid(pick) is some(bid) { bid.cents_with(pick.extras) } else { 0 })
+        - picks_in(slots[..n])
+          .sum(pick => if find_bid(pick) is some(bid) { bid.cents_off() } else { 0 })
   }
 
   spec searched = supplies_of(ways, tree, trades)
