@@ -940,6 +940,10 @@ fn pick_of(bidder: Str, trade: Str) -> Text {
   json.object().put("bidder", bidder).put("trade", trade).finish()
 }
 
+fn pick_taking(bidder: Str, trade: Str, extras: [Str]) -> Text {
+  json.object().put("bidder", bidder).put("trade", trade).put("extras", extras).finish()
+}
+
 // Describes a report as "bidder+extra … total, task amount source, …".
 fn summary(report_json: Str) -> Text {
   report = json.try_decode<choice.Report>(report_json) else panic("it isn't a report")
@@ -1238,6 +1242,84 @@ test "only an extra that names no task may be negative" with scenarios {
     wait(1m)
     _ = close(shop, id)
     expect override(shop, id, [("sink", "-1")]).status() == 400
+  })
+}
+
+test "a ranking compares the bids before any deduction" with scenarios {
+  with_server(() => {
+    shop = sign_up("shop")
+    id = closed_job_of(
+      shop,
+      [thinner_slab_bid(), trade_bid("bo", "tops", 3300)],
+      small_kitchen_json,
+    )
+    expect ranking(shop, id) == ["1 bo 3300.00", "2 ann 3500.00"]
+  })
+}
+
+test "a choice's price and total fall by the deductions that it takes" with scenarios {
+  with_server(() => {
+    shop = sign_up("shop")
+    cy = trade_bid("cy", "install", 2400, extras: [("Shop delivers", none, -150.25)])
+    id = closed_job_of(shop, [thinner_slab_bid(), cy], small_kitchen_json)
+    cases: List<(List<Str>, List<Str>, Str)> = [
+      ([], [], "5900.00"),
+      (["Thinner slab"], [], "5500.00"),
+      (["Thinner slab", "Waterfall"], ["Shop delivers"], "6249.75"),
+    ]
+
+    for (anns, cys, price) in cases {
+      report =
+        choose(shop, id, [pick_taking("ann", "tops", anns), pick_taking("cy", "install", cys)])
+      expect report.json_at("price") == price and report.json_at("total") == price
+      expect shop.get("/jobs/{id}/choice").body == report.body
+    }
+
+    twice = pick_taking("ann", "tops", ["Thinner slab", "Thinner slab"])
+    expect choose(shop, id, [twice]).text_at("error") == "unknown_extra"
+  })
+}
+
+test "a deduction changes no gap or allowance" with scenarios {
+  with_server(() => {
+    shop = sign_up("shop")
+    ann = trade_bid("ann", "tops", 3000, excludes: ["sink"], extras: [("Thinner slab", none, -400)])
+    id = closed_job_of(shop, [ann], small_kitchen_json)
+    expect ranking(shop, id) == ["1 ann 3200.00, sink 200.00 estimate"]
+    report = choose(shop, id, [pick_taking("ann", "tops", ["Thinner slab"])])
+    expect report.json_at("price") == "2600.00"
+    expect report.json_at("gaps")
+      == `[{"task":"sink","estimate":200.00},{"task":"install","estimate":2400.00}]`
+    expect summary(report.body)
+      == "ann+Thinner slab 5200.00, sink 200.00 estimate, install 2400.00 estimate"
+  })
+}
+
+test "deductions may take off the whole lump sum, and a bid with more leaves the earlier one"
+    with scenarios {
+  with_server(() => {
+    shop = sign_up("shop")
+    slab = [("slab", "500")]
+    first =
+      trade_bid("ann", "tops", 500, itemized: slab, extras: [("A", none, -300), ("B", none, -200)])
+    id = job_of(shop, [first], small_kitchen_json)
+    (ann, path) = (log_in("ann"), "/invitations/{id}/bids/tops")
+    earlier = ann.get(path).body
+    (_, _, more) = trade_bid("ann", "tops", 500, itemized: slab, extras: [
+      ("A", none, -300),
+      ("B", none, -200.01),
+      ("C", none, 900),
+    ])
+
+    refusal = seal(ann, id, more)
+    expect refusal.status() == 400 and refusal.text_at("error") == "deductions_over_lump_sum"
+    expect refusal.text_at("message") == "the deductions add up to more than the lump sum"
+    expect ann.get(path).body == earlier
+
+    wait(1m)
+    _ = close(shop, id)
+    report = choose(shop, id, [pick_taking("ann", "tops", ["A", "B"])])
+    expect report.json_at("price") == "0.00" and report.json_at("total") == "2400.00"
   })
 }
 

@@ -5,7 +5,7 @@ import error
 import sim
 import ./bid { Bid, Extra, Inclusion, OpenedBid }
 import ./choice { BidName, Choice, Pick, Report }
-import ./comparison { AdjustmentView }
+import ./comparison { AdjustmentView, Comparison }
 import ./money { Money, Price }
 import ./overrides { Override, Overrides }
 import ./recommendations
@@ -401,6 +401,43 @@ test "with one trade, a bid alone is charged just as its ranking charges it" (_s
     report = job.report([Pick { bidder: row.bidder, trade: "a" }])
     expect report.total == row.adjusted_total
     expect report.allowances.map(each => AdjustmentView { ..each, extra: none }) == row.adjustments
+  }
+}
+
+fn Closed.ranking(self, trade: Str) -> Comparison {
+  (tree, estimates) = work.flatten(@trades)
+  position = tree.find_trade(trade) else panic("it's a trade")
+  comparison.compare(
+    tree,
+    estimates,
+    Overrides { overrides: @overridden },
+    position,
+    @opened(trade),
+  )
+}
+
+test "deductions change no ranking" (_seed: u64) {
+  job = draw_closed([draw_task("a", 3), draw_task("b", 2)], max_bids: 5)
+  var without = copy job
+  for edit sealed in without.bids { sealed.bid.extras.retain(extra => extra.price >= 0) }
+  for trade in job.trades { expect job.ranking(trade.key) == without.ranking(trade.key) }
+}
+
+test "taking a deduction changes only the price and the total, and neither goes below zero" (
+  _seed: u64,
+) {
+  job = draw_closed([draw_task("a", 3), draw_task("b", 3)], max_bids: 2)
+  var picks = job.bids.map(sealed => with_some_extras(sealed))
+  for at, sealed in job.bids {
+    for Extra { name, price, .. } in sealed.bid.extras {
+      if price >= 0 or picks[at].extras.has(name) { continue }
+      before = job.report(picks)
+      picks[at].extras.push(name)
+      after = job.report(picks)
+      expect after
+        == Report { ..before, picks, price: before.price + price, total: before.total + price }
+      expect 0 <= after.price <= after.total
+    }
   }
 }
 
