@@ -164,6 +164,8 @@ pub spec fn Bid.terms_with(self, tree: Tree, extra_names: [Text]) -> [Term] {
 }
 
 pub spec fn Bid.cents_with(self, extra_names: [Text]) -> Int {
+  claim result >= @lump_sum.units - @cents_off()
+
   @lump_sum.units
     + @extras.filter(extra => extra_names.has(extra.name)).sum(extra => extra.price.units)
 }

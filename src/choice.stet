@@ -57,6 +57,11 @@ pub fn Choice.report(
     })
   }
 
+  // The shop is never paid to take the work, so long as the bids are ones that can be accepted.
+  claim if succeeds and @picks.all(pick => find_bid(pick) is some(bid) and bid.fits(tree)) {
+    0 <= result.price <= result.total
+  }
+
   // The gaps are the leaves that no pick buys, and the overlaps are those that several do.
   claim if succeeds {
     tree.are_leaves_where(result.gaps.map(gap => gap.task), leaf => {

@@ -1,6 +1,6 @@
 // The sheet that sets one trade's leveled bids side by side, as it's sent to the estimator.
 import json { Json }
-import ./bid { Bid, OpenedBid }
+import ./bid { Bid, Extra, OpenedBid }
 import ./dues
 import ./leveling { Adjustment, Basis, Leveled, Place }
 import ./money { Money, Price }
@@ -146,6 +146,34 @@ pub proof fn excluding_more_never_lowers_a_total(
 
   spec prices = stand_ins_from(rivals, tree, estimates, overrides)
   dues.excluding_adds(tree, terms, prices, excluded, trade)
+}
+
+// Adding a deduction to a bid, anywhere among its extras, changes nothing in its trade's ranking.
+pub fn a_deduction_changes_no_ranking(
+  tree: Tree,
+  estimates: Estimates,
+  overrides: Overrides,
+  trade: Size,
+  bids: List<OpenedBid>,
+  entry: Size,
+  at: Size,
+  deduction: Extra,
+) -> Bool {
+  require entry < bids.size, at <= bids[entry].bid.extras.size, deduction.price < 0
+  claim result
+
+  var changed = copy bids
+  changed[entry].bid.extras.insert(at, deduction)
+  prove changed[entry].bid.written_terms(tree) == bids[entry].bid.written_terms(tree)
+  offers = bids.map(opened => opened.bid.offer(tree))
+  offers_now = changed.map(opened => opened.bid.offer(tree))
+  prove offers == offers_now
+  prove bids.map(opened => opened.bidder) == changed.map(opened => opened.bidder)
+
+  before = compare(tree, estimates, overrides, trade, bids)
+  after = compare(tree, estimates, overrides, trade, changed)
+  prove after == before by { unfold compare }
+  after == before
 }
 
 spec fn adds_up(row: RankedBid) -> Bool {

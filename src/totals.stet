@@ -79,9 +79,10 @@ pub fn one_bid_gets_its_adjusted_total(
   )
 }
 
-// Taking one more extra never lowers a choice's total. That's why the search for recommendations
-// needn't try any. `bids` has each bid by its bidder and trade.
-pub fn taking_an_extra_never_lowers_a_total(
+// Taking one more deduction lowers a choice's total by just its amount, and taking any other extra
+// never lowers it. That's why the search for recommendations needn't try sets of them. `bids` has
+// each bid by its bidder and trade.
+pub fn only_a_deduction_lowers_a_total(
   tree: Tree,
   estimates: Estimates,
   prices: [StandIn?],
@@ -121,7 +122,10 @@ pub fn taking_an_extra_never_lowers_a_total(
     prove before.total.units
       == before.price.units + owed.total(tree, was, cents_of(prices), 0, size)
     prove after.total.units == after.price.units + owed.total(tree, now, cents_of(prices), 0, size)
-    if dues.has_whole_extras(tree, terms) {
+    if extra.price < 0 {
+      owes_the_same(tree, bids, chosen.picks, more.picks, at, own)
+      prove after.total.units == before.total.units + extra.price.units
+    } else if dues.has_whole_extras(tree, terms) {
       spec task = if extra.task is some(key) { tree.position_of(key) } else { -1 }
       owes_no_less(
         tree,
@@ -138,7 +142,37 @@ pub fn taking_an_extra_never_lowers_a_total(
     }
   }
 
-  proof_only(not dues.has_whole_extras(tree, terms) or before.total <= after.total)
+  proof_only(
+    if extra.price < 0 {
+      after.price == before.price + extra.price and after.total == before.total + extra.price
+    } else {
+      not dues.has_whole_extras(tree, terms) or before.total <= after.total
+    }
+  )
+}
+
+// The pick at `at` has taken a deduction, which changes none of its terms.
+proof fn owes_the_same(
+  tree: Tree,
+  bids: Map<(Text, Text), Bid>,
+  picks: [Pick],
+  more: [Pick],
+  at: Size,
+  own: Bid,
+) {
+  require at < picks.size == more.size
+  require every i, pick in picks { i == at or more[i] == pick }
+  require bid_for(picks[at], bids) == own, bid_for(more[at], bids) == own
+  require own.terms_with(tree, picks[at].extras) == own.terms_with(tree, more[at].extras)
+
+  spec was = choice.supplies_of(picks, tree, each => bid_for(each, bids))
+  spec now = choice.supplies_of(more, tree, each => bid_for(each, bids))
+  claim now == was
+
+  prove every task in 0..tree.tasks.size { now[task] == was[task] } by {
+    prove picks.map(pick => choice.supply_from(pick, bid_for(pick, bids), tree, task))
+      == more.map(pick => choice.supply_from(pick, bid_for(pick, bids), tree, task))
+  }
 }
 
 // The pick at `at` has taken an extra for the task at this position, which is -1 if it has no task.
