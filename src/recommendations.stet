@@ -132,13 +132,8 @@ fn ways_to_fill(tree: Tree, candidates: Candidates, find_bid: fn(Pick) -> Bid?) 
     ways.push(Way { pick: none, price: 0, supplies: allowances.no_supplies(tree) })
   }
 
-  spec skipped = ways.size
   trade = tree.tasks[candidates.trade].key
-  for done, bidder in candidates.bidders {
-    invariant ways.size == skipped + done and (skipped == 0 or ways[0].pick is none)
-
-    ways.push(way_with(Pick { bidder, trade }, tree, find_bid))
-  }
+  for bidder in candidates.bidders { ways.push(way_with(Pick { bidder, trade }, tree, find_bid)) }
 
   ways
 }

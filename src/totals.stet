@@ -168,11 +168,6 @@ proof fn owes_the_same(
   spec was = choice.supplies_of(picks, tree, each => bid_for(each, bids))
   spec now = choice.supplies_of(more, tree, each => bid_for(each, bids))
   claim now == was
-
-  prove every task in 0..tree.tasks.size { now[task] == was[task] } by {
-    prove picks.map(pick => choice.supply_from(pick, bid_for(pick, bids), tree, task))
-      == more.map(pick => choice.supply_from(pick, bid_for(pick, bids), tree, task))
-  }
 }
 
 // The pick at `at` has taken an extra for the task at this position, which is -1 if it has no task.
