@@ -23,7 +23,7 @@ data NewJob is Json { title: Text, closes_at: Moment, tasks: List<Trade> }
 data Job is Json { id: Text }
 data Refusal is Json { error: Text }
 data Inclusion is Json { task: Text, price: Money }
-data Extra is Json { name: Text, task: Text, price: Money }
+data Extra is Json { name: Text, task: Text?, price: Money }
 data Bid is Json { lump_sum: Money, includes: List<Inclusion>, extras: List<Extra> }
 data Row is Json { rank: Int, adjusted_total: Money, unmentioned: List<Text> }
 data Sheet is Json { bids: List<Row> }
@@ -190,19 +190,38 @@ fn spanning_bid(bidder: Int) -> Bid {
   bid
 }
 
+// Every extra is a deduction. Only the last bidder's take off the whole lump sum.
+fn discounted_bid(bidder: Int) -> Bid {
+  var bid = spanning_bid(bidder)
+  bid.lump_sum = top_price
+  for edit extra in bid.extras {
+    extra.task = none
+    extra.price = if bidder == bidder_count - 1 { -10_000_000 } else { -1 }
+  }
+
+  bid
+}
+
+// The last ten bidders offer deductions.
+const first_discounter = bidder_count - 10
+
 // All 100 bidders bid on all 20 trades, which is more than a request can hold in memory at once.
-fn check_recommendations(shop: web.Client, bidders: [web.Client]) {
+fn spanning_job(shop: web.Client, bidders: [web.Client]) -> Text {
   trades = List.filled_by(trade_count, i => {
     Trade { key: "t{i}", name: "Trade", tasks: leaves_from(i * leaves_per_trade, leaves_per_trade) }
   })
 
-  id = closed_job(shop, bidders, trades, i => spanning_bid(i), time_to_bid: 8s)
+  closed_job(shop, bidders, trades, i => {
+    if i < first_discounter { spanning_bid(i) } else { discounted_bid(i) }
+  }, time_to_bid: 24s)
+}
 
-  // The first five trades have ten bids each, and the rest have one, which makes 100,000.
+// The first five trades have ten bids each, and the rest have one, which makes 100,000.
+fn largest_search(shop: web.Client, id: Str, first_bidder: Int) -> Recommendations {
   var only = List<BidName>()
-  for at, trade in trades {
+  for at in 0..trade_count {
     for i in 0..if at < 5 { 10 } else { 1 } {
-      only.push(BidName { bidder: "sub{i}", trade: trade.key })
+      only.push(BidName { bidder: "sub{first_bidder + i}", trade: "t{at}" })
     }
   }
 
@@ -210,6 +229,11 @@ fn check_recommendations(shop: web.Client, bidders: [web.Client]) {
   found =
     shop.post_json<Recommendations>("/jobs/{id}/recommendations", json.encode(Shortlist { only }))
   if Clock.monotonic() - asked_at > 5s { panic("the recommendations took over five seconds") }
+  found
+}
+
+fn check_recommendations(shop: web.Client, id: Str) {
+  found = largest_search(shop, id, first_bidder: 0)
 
   // Any one bid from sub1 brings the cheaper extras. The last leaf is charged its estimate.
   total: Money = trade_count * 1_000 + 1 + extra_count + 1
@@ -222,7 +246,20 @@ fn check_recommendations(shop: web.Client, bidders: [web.Client]) {
   body = json.encode(Choice { picks })
   _ = shop.request("/jobs/{id}/choice", web.Request { method: "PUT", body: :json(body) })
   if shop.get_json<Report>("/jobs/{id}/choice").total != total { panic("the choice is wrong") }
-  _ = shop.request("/jobs/{id}", web.Request { method: "DELETE" })
+}
+
+fn check_deductions(shop: web.Client, id: Str) {
+  first = largest_search(shop, id, first_discounter).choices[0]
+  if first.picks.any(pick => pick.extras.size != extra_count) { panic("a deduction isn't taken") }
+
+  body = json.encode(Choice { picks: first.picks })
+  _ = shop.request("/jobs/{id}/choice", web.Request { method: "PUT", body: :json(body) })
+  report = shop.get_json<Report>("/jobs/{id}/choice")
+  if report.total != first.total { panic("the choice is wrong") }
+
+  // The last bidder's five bids come to nothing.
+  price = (top_price - Money(extra_count)) * (trade_count - 5)
+  if report.price != price { panic("the price is wrong") }
 }
 
 // One member seals the largest bids until they're refused, which mustn't stop anyone else.
@@ -275,7 +312,11 @@ fn main() {
   check_overrides(shop, id)
   check_choice(shop, id)
   _ = shop.request("/jobs/{id}", web.Request { method: "DELETE" })
-  check_recommendations(shop, bidders)
+
+  spanning = spanning_job(shop, bidders)
+  check_recommendations(shop, spanning)
+  check_deductions(shop, spanning)
+  _ = shop.request("/jobs/{spanning}", web.Request { method: "DELETE" })
   check_quota(shop, bidders[0])
 
   // On Windows, :term is a kill.
