@@ -89,10 +89,14 @@ api $shop POST /jobs/$job/recommendations '{"only": [{"bidder": "bo", "trade": "
 | | `PUT`, `GET`, `DELETE /invitations/:id/bids/:trade` | Seals, shows or withdraws the caller's bid |
 
 In a bid, an inclusion's `price` is optional, and is part of the lump sum. An extra's is on top of
-it, and an extra may name the `task` that it's for. Amounts are JSON numbers in whole cents. The two
-lists of jobs take `?limit=`, and `?from=` with the `next` of the page before. An error has an
-`error` code and a `message`, and often the `field` or task at fault. NOTES.md has the finer rules
-and the limits.
+it, and an extra may name the `task` that it's for. One that names no task may have a negative
+`price`, which makes it a *deduction*, as in `{"name": "Thinner slab", "price": -400}`. A ranking
+ignores deductions, a choice takes those that it names in a pick's `extras`, and a recommendation
+takes them all.
+
+Amounts are JSON numbers in whole cents. The two lists of jobs take `?limit=`, and `?from=` with the
+`next` of the page before. An error has an `error` code and a `message`, and often the `field` or
+task at fault. NOTES.md has the finer rules and the limits.
 
 ## What's proved, and what isn't
 
@@ -109,9 +113,10 @@ Proved:
   bidder is over their quota.
 - To fit, a bid names only the job's tasks, each at most once, and none under an extra. No itemized
   figure is over the lump sum or the figure for a task above it. It has up to 100 extras, with
-  different names.
+  different names, and its deductions add up to no more than the lump sum.
 
-Which trees are refused is only tested, and so are the server's limits on a request.
+That a deduction names no task is checked whenever an extra is read or made. Which trees are refused
+is only tested, and so are the server's limits on a request.
 
 ### Leveling
 
@@ -135,6 +140,7 @@ Proved of the ranking that's sent, for any tree, any overrides and any bids as t
   never lowers a bid.
 - Rows go from the lowest adjusted total up, and a row's rank is one more than the number of rows
   with a lower total.
+- Adding a deduction to a bid changes nothing in the ranking.
 
 These are only tested, by examples and against a plain version on generated jobs: that a parent is
 the one charged when it ties with its children, the estimate that's shown beside an adjustment, the
@@ -144,7 +150,9 @@ sensible price, which is why the estimator may override one.
 ### A choice
 
 Proved of the report that's sent, given the bid that's found for each pick:
-- No bid is picked twice, and the price is the lump sums plus the extras that are taken.
+- No bid is picked twice, and the price is the lump sums plus the extras that are taken, less the
+  deductions that are taken.
+- The price is never below zero, and nor is the total.
 - The gaps are exactly the leaves that no chosen bid or taken extra includes, and the overlaps are
   exactly those that several picks do.
 - An overlap names each bid that buys its task, and no other.
@@ -157,12 +165,16 @@ Proved of the report that's sent, given the bid that's found for each pick:
 - A stand-in's amount is the override, or else the median of the figures in the bids on its task's
   trade, or else the estimate. No picked bid has a figure for a task that's charged its stand-in.
 - In a job with one trade, choosing one bid with no extras gives that bid's adjusted total.
-- Taking one more extra never lowers a total. Both of these leave out bids that are never accepted.
+- Taking one more deduction lowers the price and the total by just its amount. Taking any other
+  extra never lowers a total.
+
+The last two, and the one about zero, leave out bids that are never accepted.
 
 It's only tested that a valid choice is accepted, that an unknown extra is refused, that no gap or
-overlap is listed twice, and what estimates are shown. So are the order of the allowances, which
-extra wins a tie, and the `source` and `rivals` that are shown for a stand-in. The allowances are
-tested against a plain version, which tries every set of extras, on generated jobs.
+overlap is listed twice, that taking a deduction leaves those lists and the allowances exactly as
+they were, and what estimates are shown. So are the order of the allowances, which extra wins a tie,
+and the `source` and `rivals` that are shown for a stand-in. The allowances are tested against a
+plain version, which tries every set of extras, on generated jobs.
 
 Fetching the right stored bids for a ranking or a choice is only tested too, by running the server
 against a plain list on generated steps. Fetching them for stand-ins and recommendations, and
@@ -171,14 +183,15 @@ checking, ordering, saving and fetching a list of overrides, are only tested by 
 ### Recommendations
 
 Proved, given the bids that the shortlist leaves in each trade:
-- No allowed combination has a lower total than the search's best, and taking extras can't lower
-  one. That each recommendation has the total that the search found is checked on every call.
+- No allowed combination has a lower total than the search's best, even with all of its deductions,
+  and taking other extras can't lower one. That each recommendation has the total that the search
+  found is checked on every call.
 
 The rest is only tested, by examples and against a plain version on generated jobs: that each
-recommendation is allowed and is listed once, the other four places, ties, which extras are taken,
-and that sending one as the choice gets the same report. Checking and applying a shortlist, and the
-limit of 100,000, are only tested too. A script checks that 100,000 combinations of a job with 500
-tasks and 2,000 bids take under five seconds.
+recommendation is allowed and is listed once, the other four places, ties, which extras and
+deductions are taken, and that sending one as the choice gets the same report. Checking and applying
+a shortlist, and the limit of 100,000, are only tested too. A script checks that 100,000
+combinations of a job with 500 tasks and 2,000 bids take under five seconds.
 
 ### Who changes what
 
