@@ -100,27 +100,38 @@ task at fault. NOTES.md has the finer rules and the limits.
 
 ## What's proved, and what isn't
 
-The proofs are about calls that return, and take the store library's word for how it keeps rows.
+The proofs say that an answer is right, and mostly not that one comes. They take the store library's
+word for how it keeps rows.
+
+The proofs about rankings, choices and recommendations start from a job's tasks, estimates, accepted
+bids and overrides. That each route fetches the right ones is only tested. So are signing in,
+reading and writing JSON, the limits on a request, crashes, disk faults, races and the largest job.
+
+A *leaf* is a task with no subtasks. A *stand-in* is the price that's put in for work that's left
+out, and an *allowance* is what a choice is charged for a gap. A bid's *figure* for a task is its
+itemized price or its extra's price. It has none if that's zero, or if it excludes part of the task
+or offers part as an extra.
 
 ### Tasks and bids
 
 Proved:
 - A job's tree has the tasks that were sent, in order, each with its own name, parent and estimate.
   Its keys differ, each task lies under its parent, and only the leaves have estimates.
-- A bid is read as it was written, with nothing dropped or added.
+- A bid's inclusions, exclusions and extras apply to the tasks that they name, with none dropped or
+  added.
 - A bid is accepted exactly when its bidder is invited, the trade is one of the job's, bidding is
   open, and the bid fits the job. No other bid is changed. Saving it can still fail, as when its
   bidder is over their quota.
 - To fit, a bid names only the job's tasks, each at most once, and none under an extra. No itemized
-  figure is over the lump sum or the figure for a task above it. It has up to 100 extras, with
+  price is over the lump sum or the price for a task above it. It has up to 100 extras, with
   different names, and its deductions add up to no more than the lump sum.
 
 That a deduction names no task is checked whenever an extra is read or made. Which trees are refused
-is only tested, and so are the server's limits on a request.
+is only tested.
 
 ### Leveling
 
-Proved of the ranking that's sent, for any tree, any overrides and any bids as they were written:
+Proved of a ranking:
 - It has as many rows as there are bids. Each bid has a row with its own bidder's name and lump sum,
   and the rules below hold between that row and that bid.
 - A leaf of the trade is flagged exactly when the bid names neither it nor a task above it. The
@@ -131,11 +142,11 @@ Proved of the ranking that's sent, for any tree, any overrides and any bids as t
 - An adjustment's amount is the bidder's own extra, or else the estimator's override, or else the
   median of the other bids' figures, or else the shop's estimate. A stand-in never draws on the
   bidder's own figure.
-- Where a parent could be charged whole, the total has the greater of its figure and what its
-  children would be charged separately.
+- If a bid leaves out all of a parent, and offers none of it as an extra, it's charged the parent's
+  stand-in or its children's, whichever comes to more. Its own extra for a parent is charged as it
+  is, however low.
 - With the lump sum, extras, rivals and overrides the same, excluding one more task never lowers a
-  bid's adjusted total. This leaves out a bid that names a task under an extra, which is never
-  accepted.
+  bid's adjusted total.
 - Each adjusted total is the lump sum plus the adjustments listed with it, to the cent. Leveling
   never lowers a bid.
 - Rows go from the lowest adjusted total up, and a row's rank is one more than the number of rows
@@ -149,7 +160,7 @@ sensible price, which is why the estimator may override one.
 
 ### A choice
 
-Proved of the report that's sent, given the bid that's found for each pick:
+Proved of the report on a choice:
 - No bid is picked twice, and the price is the lump sums plus the extras that are taken, less the
   deductions that are taken.
 - The price is never below zero, and nor is the total.
@@ -158,17 +169,16 @@ Proved of the report that's sent, given the bid that's found for each pick:
 - An overlap names each bid that buys its task, and no other.
 - The total is the price plus the listed allowances, to the cent. Each gap is priced exactly once,
   and a task and something under it are never both charged.
-- An allowance is an extra that covers a gap, and names a pick that offers it and doesn't take it.
-  Or else it's the task's stand-in, and then no pick buys any of the task or offers any as an extra.
-- The total has the cheapest extras that cover the gaps within them. Where a parent's stand-in could
-  be charged whole, it has the greater of that and what its children would be charged separately.
+- Gaps that the picks offer as extras are charged the cheapest set of those extras that covers them,
+  even if a stand-in would be less. Each such allowance names a pick that offers the extra and
+  hasn't taken it.
+- A stand-in is charged only if no pick buys any of its task, or offers any as an extra. A parent is
+  then charged its own stand-in or its children's, whichever comes to more.
 - A stand-in's amount is the override, or else the median of the figures in the bids on its task's
   trade, or else the estimate. No picked bid has a figure for a task that's charged its stand-in.
 - In a job with one trade, choosing one bid with no extras gives that bid's adjusted total.
 - Taking one more deduction lowers the price and the total by just its amount. Taking any other
   extra never lowers a total.
-
-The last two, and the one about zero, leave out bids that are never accepted.
 
 It's only tested that a valid choice is accepted, that an unknown extra is refused, that no gap or
 overlap is listed twice, that taking a deduction leaves those lists and the allowances exactly as
@@ -176,16 +186,17 @@ they were, and what estimates are shown. So are the order of the allowances, whi
 and the `source` and `rivals` that are shown for a stand-in. The allowances are tested against a
 plain version, which tries every set of extras, on generated jobs.
 
-Fetching the right stored bids for a ranking or a choice is only tested too, by running the server
-against a plain list on generated steps. Fetching them for stand-ins and recommendations, and
-checking, ordering, saving and fetching a list of overrides, are only tested by examples.
+Checking and ordering a list of overrides are only tested, by examples.
 
 ### Recommendations
 
-Proved, given the bids that the shortlist leaves in each trade:
-- No allowed combination has a lower total than the search's best, even with all of its deductions,
-  and taking other extras can't lower one. That each recommendation has the total that the search
-  found is checked on every call.
+A combination is *allowed* if it has one bid from each trade, and keeps to the shortlist. A trade
+that isn't shortlisted may go without if it has no bids, or if the other picks' lump sums include
+all of it.
+
+It's proved that no allowed combination, whatever extras or deductions it takes, has a lower total
+than the lowest that the search finds. That each recommendation's report has the total that the
+search found for it is checked on every call.
 
 The rest is only tested, by examples and against a plain version on generated jobs: that each
 recommendation is allowed and is listed once, the other four places, ties, which extras and
@@ -203,6 +214,9 @@ Proved for every route, and checked again at every write:
 - Overrides are saved only once their job is closed, and are removed when it's deleted.
 - An invitation is made only while bidding is open, and is removed only with its job.
 
+These say what can't happen. That a request makes the change it asks for is proved of sealing a bid,
+and only tested of the rest, such as withdrawing a bid or saving a choice.
+
 The limits of 100 bidders, 1,000 jobs and 100 MB are checked at every write, and aren't proved. The
 limit of 10,000 idempotency keys a day is only tested.
 
@@ -217,11 +231,12 @@ to sealing or withdrawing a bid, to setting overrides, and to asking for recomme
 - Nobody but its bidder and the estimator can tell what a bid says, or whether there is one.
 - Until closing, the estimator can't tell what a bid says.
 
-The last two leave out the opened bids, ranking, choice and recommendations of *another* job. All
-five cover the functions that make those replies, and trust each handler to send just what its
-function returns. A new route isn't covered until it's listed there. The compiler also checks that
-just two functions can open a stored bid, estimate, choice or list of overrides, besides the three
-that measure one for the quota.
+The last two don't rule out that a bid shows through *another* job's opened bids, ranking, choice or
+recommendations. A test tries that with a sealed bid. All five proofs cover the functions that make
+the replies, and trust each handler to send just what its function returns. They don't cover a
+refusal for being over a quota, or a new route until it's listed there. The compiler also checks
+that just two functions can open a stored bid, estimate, choice or list of overrides, besides the
+three that measure one for the quota.
 
 The whole server is tested in pairs of worlds that differ only in a bid, the estimates, the
 overrides or the choice. Those tests find the routes by themselves, and also try the other writes
@@ -232,5 +247,4 @@ The compiler checks that only src/accounts.stet can read the join code. That sig
 and that it's in no reply, log or file, is only tested.
 
 It's proved that a ranking, a report or a search is only worked out in a read, which writers don't
-wait for. Signing in, reading and writing JSON, crashes, disk faults, races and the largest job are
-only tested.
+wait for.
