@@ -1346,6 +1346,28 @@ test "a recommendation takes every deduction, so no choice of its bids costs les
   })
 }
 
+test "a recommendation takes no deduction, and a choice still may" with scenarios {
+  with_server(() => {
+    shop = sign_up("shop")
+    id = closed_job_of(
+      shop,
+      [
+        trade_bid("ann", "tops", 3500, extras: [("Omit sink cutout", none, -150)]),
+        trade_bid("bo", "tops", 9000, extras: [
+          ("Laminate", none, -3000),
+          ("Butcher block", none, -3000),
+        ]),
+        trade_bid("cy", "install", 2400),
+      ],
+      small_kitchen_json,
+    )
+
+    expect recommended(shop, id) == ["ann cy 5900.00", "bo cy 11400.00"]
+    report = choose(shop, id, [pick_taking("bo", "tops", ["Laminate"]), pick_of("cy", "install")])
+    expect summary(report.body) == "bo+Laminate cy 8400.00"
+  })
+}
+
 type Sub = ann | bo
 type Trade = tops | install
 
