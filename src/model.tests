@@ -416,10 +416,14 @@ fn Closed.ranking(self, trade: Str) -> Comparison {
   )
 }
 
+fn Closed.without_deductions(take self) -> Closed {
+  for edit sealed in @bids { sealed.bid.extras.retain(extra => extra.price >= 0) }
+  self
+}
+
 test "deductions change no ranking" (_seed: u64) {
   job = draw_closed([draw_task("a", 3), draw_task("b", 2)], max_bids: 5)
-  var without = copy job
-  for edit sealed in without.bids { sealed.bid.extras.retain(extra => extra.price >= 0) }
+  without = job.without_deductions()
   for trade in job.trades { expect job.ranking(trade.key) == without.ranking(trade.key) }
 }
 
@@ -517,6 +521,12 @@ test "the recommendations agree with the plain version" (_seed: u64) {
     expect job.report(report.picks) == report
     expect report.allowances.all(each => each.source is not :own_extra)
   }
+}
+
+test "deductions change no recommendation" (_seed: u64) {
+  job = draw_closed([draw_task("a", 3), draw_task("b", 2)], max_bids: 3)
+  only = job.draw_shortlist()
+  expect job.recommended(only) == job.without_deductions().recommended(only)
 }
 
 // This uses the real reports, since the plain version would share a mistake in the rule itself.
