@@ -1,10 +1,5 @@
 # Notes
 
-## Open questions
-- Should a recommendation take deductions? The ticket that added them doesn't say. Rule 13 can only
-  hold if it takes them all, so it does, even one that the shop may not want, such as a thinner
-  slab. The shop can drop any from the picks before it sends them as its choice.
-
 ## Rules that must always hold
 1. A task that a bidder never mentions is flagged, and never assumed to be included.
 2. Each adjusted total equals the bid plus its listed adjustments, to the cent.
@@ -22,12 +17,12 @@
 11. A choice's total is its price plus its listed allowances, to the cent. Each gap is priced
     exactly once, and a parent and its children are never both charged.
 12. In a job with one trade, choosing one bid with no extras gives that bid's adjusted total.
-13. No allowed combination, whatever extras or deductions it takes, has a lower total than the first
-    one recommended.
+13. No allowed combination, whatever extras it takes apart from deductions, has a lower total than
+    the first one recommended.
 14. A recommended combination, if it's sent as the choice, gets the same report.
 15. A choice's price is its lump sums plus the extras that it takes, less the deductions that it
     takes, to the cent. It's never below zero.
-16. Adding a deduction to a bid changes no ranking.
+16. Adding a deduction to a bid changes no ranking and no recommendation.
 
 ## Other rules
 - A parent is just the sum of its leaves, and has no estimate of its own. Flags, gaps and overlaps
@@ -82,9 +77,8 @@
 - A combination has one bid from each trade. A trade may go without only if it has no bids, or if
   the other picks' lump sums include all its leaves.
 - The five combinations with the lowest totals are recommended, each once, and nothing is saved.
-  Each takes all of its picks' deductions, and the extras that its allowances would otherwise
-  charge, and no others. Its picks, and each pick's extras, come in the tree's order. A pick's
-  deductions follow its other extras, in the bid's order.
+  Each takes the extras that its allowances would otherwise charge, and no others. Its picks, and
+  each pick's extras, come in the tree's order.
 - Recommendations with equal totals go by fewer gaps, counted once those extras are taken. Then they
   go by bidders' names, trade by trade, with no bid first.
 - A trade that a shortlist names must have one of the bids named. Other trades are unrestricted, and

@@ -90,9 +90,12 @@ api $shop POST /jobs/$job/recommendations '{"only": [{"bidder": "bo", "trade": "
 
 In a bid, an inclusion's `price` is optional, and is part of the lump sum. An extra's is on top of
 it, and an extra may name the `task` that it's for. One that names no task may have a negative
-`price`, which makes it a *deduction*, as in `{"name": "Thinner slab", "price": -400}`. A ranking
-ignores deductions, a choice takes those that it names in a pick's `extras`, and a recommendation
-takes them all.
+`price`, which makes it a *deduction*, as in `{"name": "Thinner slab", "price": -400}`. Rankings and
+recommendations ignore deductions, and a choice takes those that it names in a pick's `extras`.
+
+**A deduction that drops work makes no gap.** It names no task, so the service can't tell that
+"Omit sink cutout" leaves the sink uncut, or that two deductions can't go together. Read each one
+before you take it.
 
 Amounts are JSON numbers in whole cents. The two lists of jobs take `?limit=`, and `?from=` with the
 `next` of the page before. An error has an `error` code and a `message`, and often the `field` or
@@ -194,15 +197,15 @@ A combination is *allowed* if it has one bid from each trade, and keeps to the s
 that isn't shortlisted may go without if it has no bids, or if the other picks' lump sums include
 all of it.
 
-It's proved that no allowed combination, whatever extras or deductions it takes, has a lower total
-than the lowest that the search finds. That each recommendation's report has the total that the
-search found for it is checked on every call.
+It's proved that no allowed combination, whatever extras it takes apart from deductions, has a lower
+total than the lowest that the search finds. That each recommendation's report has the total that
+the search found for it is checked on every call.
 
 The rest is only tested, by examples and against a plain version on generated jobs: that each
-recommendation is allowed and is listed once, the other four places, ties, which extras and
-deductions are taken, and that sending one as the choice gets the same report. Checking and applying
-a shortlist, and the limit of 100,000, are only tested too. A script checks that 100,000
-combinations of a job with 500 tasks and 2,000 bids take under five seconds.
+recommendation is allowed and is listed once, the other four places, ties, which extras are taken,
+that deductions change nothing, and that sending one as the choice gets the same report. Checking
+and applying a shortlist, and the limit of 100,000, are only tested too. A script checks that
+100,000 combinations of a job with 500 tasks and 2,000 bids take under five seconds.
 
 ### Who changes what
 

@@ -136,13 +136,11 @@ fn check_subtasks_cost_at_most(limit: Price, tree: Tree, terms: [Term], task: Si
   }
 }
 
-pub fn Bid.deductions(self) -> List<Extra> { @extras.filter(extra => extra.price < 0) }
-
 // What the bid costs with all of its deductions, and no other extra.
-pub fn Bid.lowest_price(self) -> Money {
+fn Bid.lowest_price(self) -> Money {
   claim result.units == @lump_sum.units - @cents_off()
 
-  @lump_sum + @deductions().sum(extra => extra.price)
+  @lump_sum + @extras.filter(extra => extra.price < 0).sum(extra => extra.price)
 }
 
 // This is for a bid that has passed `check`.

@@ -1323,7 +1323,7 @@ test "deductions may take off the whole lump sum, and a bid with more leaves the
   })
 }
 
-test "a recommendation takes every deduction, so no choice of its bids costs less" with scenarios {
+test "of a bid's extras, a recommendation takes just those that fill gaps" with scenarios {
   with_server(() => {
     shop = sign_up("shop")
     cy = trade_bid("cy", "install", 2400, extras: [
@@ -1337,12 +1337,11 @@ test "a recommendation takes every deduction, so no choice of its bids costs les
       ("Sink", "sink", 100),
     ])
     id = closed_job_of(shop, [ann, trade_bid("bo", "tops", 3300), cy], small_kitchen_json)
-    expect recommended(shop, id)
-      == ["ann+Sink+Thinner slab cy+Shop delivers+Cash 5299.75", "bo cy+Shop delivers+Cash 5499.75"]
+    expect recommended(shop, id) == ["bo cy 5700.00", "ann+Sink cy 5900.00"]
 
     reply = recommend(shop, id)
-    picks = [0, 1].map(i => reply.json_at("choices.0.picks.{i}"))
-    expect choose(shop, id, picks).body == reply.json_at("choices.0")
+    picks = [0, 1].map(i => reply.json_at("choices.1.picks.{i}"))
+    expect choose(shop, id, picks).body == reply.json_at("choices.1")
   })
 }
 

@@ -485,8 +485,7 @@ fn Closed.with_best_extras(self, picks: [Pick]) -> List<Pick> {
   charged = @allowances(picks).filter_map(each => each.extra)
   picks.map(pick => {
     own = charged.filter(extra => extra.0 == pick.bidder and extra.1 == pick.trade)
-    deductions = @bid_for(pick).extras.filter(extra => extra.name.starts_with("deduction"))
-    Pick { ..pick, extras: own.map(extra => extra.2) + deductions.map(extra => Text(extra.name)) }
+    Pick { ..pick, extras: own.map(extra => extra.2) }
   })
 }
 
@@ -530,14 +529,14 @@ test "deductions change no recommendation" (_seed: u64) {
 }
 
 // This uses the real reports, since the plain version would share a mistake in the rule itself.
-test "no set of extras beats the first recommendation" (_seed: u64) {
+test "no set of extras beats the first recommendation, apart from deductions" (_seed: u64) {
   job = draw_closed([draw_task("a", 3), draw_task("b", 2)], max_bids: 2)
   only = job.draw_shortlist()
   lowest = job.recommended(only)[0].total
   for bare in job.combinations(only) {
     var choices = List<List<Pick>>.filled(1, bare)
     for at, pick in bare {
-      for extra in job.bid_for(pick).extras {
+      for extra in job.bid_for(pick).extras.filter(each => each.price >= 0) {
         var taking = copy choices
         for edit picks in taking { picks[at].extras.push(extra.name) }
         choices += taking

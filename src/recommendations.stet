@@ -23,13 +23,13 @@ pub fn recommend(
   candidates: [Candidates],
   find_bid: fn(Pick) -> Bid?,
 ) -> Recommendations {
-  // No allowed combination has a lower total than the first, even with all of its deductions.
-  // totals.stet proves that a deduction takes off just its amount, and other extras nothing.
+  // No allowed combination has a lower total than the first. totals.stet proves that taking extras
+  // wouldn't lower one, apart from deductions.
   claim if succeeds {
     every slots: List<Pick?> {
       if is_combination(slots, tree, candidates, find_bid) {
         result.choices.first() is some(first)
-          and first.total.units <= lowest_cents(picks_in(slots), tree, prices, find_bid)
+          and first.total.units <= choice.total_cents(picks_in(slots), tree, prices, find_bid)
       }
     }
   }
@@ -39,7 +39,7 @@ pub fn recommend(
   best = cheapest(tree, prices, trades)
   prove every slots: List<Pick?> {
     if is_combination(slots, tree, candidates, find_bid) {
-      beats(best, lowest_cents(picks_in(slots), tree, prices, find_bid))
+      beats(best, choice.total_cents(picks_in(slots), tree, prices, find_bid))
     }
   } by {
     is_searched(slots, tree, prices, candidates, trades, find_bid)
@@ -76,17 +76,6 @@ spec fn is_candidate(slot: Pick?, tree: Tree, candidates: Candidates) -> Bool {
 
 spec fn picks_in(slots: [Pick?]) -> [Pick] { slots.filter_map(slot => slot) }
 
-// The picks' total, less all the deductions that their bids offer.
-spec fn lowest_cents(
-  picks: [Pick],
-  tree: Tree,
-  prices: [StandIn?],
-  find_bid: fn(Pick) -> Bid?,
-) -> Int {
-  choice.total_cents(picks, tree, prices, find_bid)
-    - picks.sum(pick => if find_bid(pick) is some(bid) { bid.cents_off() } else { 0 })
-}
-
 fn report_on(
   found: Combination,
   tree: Tree,
@@ -99,25 +88,24 @@ fn report_on(
 
   slots = List.filled_by(trades.size, at => trades[at].ways[found.ways[at]].pick)
   bare = Choice { picks: slots.filter_map(slot => slot) }.report(tree, estimates, prices, find_bid)
-  report = with_best_extras(bare, find_bid).report(tree, estimates, prices, find_bid)
+  report = with_best_extras(bare).report(tree, estimates, prices, find_bid)
   if report.total != found.total { panic("the report has the total that was found") }
   report
 }
 
-// Returns the report's choice, taking each extra that its allowances charge, and every deduction.
-fn with_best_extras(report: Report, find_bid: fn(Pick) -> Bid?) -> Choice {
+// Returns the report's choice, taking each extra that its allowances charge. It takes no
+// deduction, since only the shop knows which of those it wants.
+fn with_best_extras(report: Report) -> Choice {
   charged = report.allowances.filter_map(each => each.extra)
   picks = report.picks.map(pick => {
     own = charged.filter(extra => extra.bidder == pick.bidder and extra.trade == pick.trade)
-    deductions = (find_bid(pick) else panic("the pick was found before")).deductions()
-    Pick { ..pick, extras: own.map(extra => extra.name) + deductions.map(extra => extra.name) }
+    Pick { ..pick, extras: own.map(extra => extra.name) }
   })
 
   Choice { picks }
 }
 
-// A way to fill a trade, which is with a bid or else with no bid. `pick` names no extras, but
-// `price` has all of the bid's deductions taken off.
+// A way to fill a trade, which is with a bid or else with no bid. `pick` names no extras.
 data Way { pick: Pick?, price: Money, supplies: List<Supply> }
 
 // The ways are in the order that breaks ties.
@@ -145,7 +133,7 @@ fn way_with(pick: Pick, tree: Tree, find_bid: fn(Pick) -> Bid?) -> Way {
 
   chosen = find_bid(pick) else panic("a candidate has a bid")
   supplies = allowances.supplies_of(tree, chosen.offer(tree).terms)
-  Way { pick, price: chosen.lowest_price(), supplies }
+  Way { pick, price: chosen.lump_sum, supplies }
 }
 
 // `ways` has the position of the way that fills each trade. `gaps` are those that are left once
@@ -154,8 +142,8 @@ data Combination { total: Money, gaps: Size, ways: List<Size> }
 
 Combination is Ordered
 
-// A deduction always lowers a total. Other extras never do, since the allowances already charge the
-// cheapest set of them. So only the bids have to be searched.
+// Deductions apart, taking an extra never lowers a total, since the allowances already charge any
+// that would. So only the bids have to be searched.
 fn cheapest(tree: Tree, prices: [StandIn?], trades: [Trade]) -> List<Combination> {
   proved require buy_only_leaves(tree, trades)
   claim every ways: List<Size> {

@@ -248,18 +248,19 @@ fn check_recommendations(shop: web.Client, id: Str) {
   if shop.get_json<Report>("/jobs/{id}/choice").total != total { panic("the choice is wrong") }
 }
 
+// The search takes none of the deductions, and a choice of the last bidder's takes them all.
 fn check_deductions(shop: web.Client, id: Str) {
   first = largest_search(shop, id, first_discounter).choices[0]
-  if first.picks.any(pick => pick.extras.size != extra_count) { panic("a deduction isn't taken") }
+  if first.picks.any(pick => not pick.extras.is_empty()) { panic("a deduction is taken") }
 
-  body = json.encode(Choice { picks: first.picks })
+  last = bidder_count - 1
+  extras = discounted_bid(last).extras.map(extra => extra.name)
+  picks = List.filled_by(trade_count, i => Pick { bidder: "sub{last}", trade: "t{i}", extras })
+  body = json.encode(Choice { picks })
   _ = shop.request("/jobs/{id}/choice", web.Request { method: "PUT", body: :json(body) })
   report = shop.get_json<Report>("/jobs/{id}/choice")
-  if report.total != first.total { panic("the choice is wrong") }
-
-  // The last bidder's five bids come to nothing.
-  price = (top_price - Money(extra_count)) * (trade_count - 5)
-  if report.price != price { panic("the price is wrong") }
+  if report.price != 0 { panic("the price is wrong") }
+  if first.total != report.total + top_price * trade_count { panic("a total is wrong") }
 }
 
 // One member seals the largest bids until they're refused, which mustn't stop anyone else.

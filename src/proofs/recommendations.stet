@@ -115,7 +115,7 @@ proof fn is_complete(tree: Tree, trades: [Trade], left: [Size], filled: Partial)
 
 spec fn cents_in(slot: Pick?, find_bid: fn(Pick) -> Bid?) -> Int {
   pick = slot else return 0
-  if find_bid(pick) is some(bid) { bid.cents_with(pick.extras) - bid.cents_off() } else { 0 }
+  if find_bid(pick) is some(bid) { bid.cents_with(pick.extras) } else { 0 }
 }
 
 spec fn supply_in(slot: Pick?, tree: Tree, task: Int, find_bid: fn(Pick) -> Bid?) -> Supply {
@@ -123,7 +123,7 @@ spec fn supply_in(slot: Pick?, tree: Tree, task: Int, find_bid: fn(Pick) -> Bid?
   choice.supply_from(pick, find_bid(pick), tree, task)
 }
 
-// There's a way for each candidate, with its bid's lowest price and supplies.
+// There's a way for each candidate, with its bid's lump sum and supplies.
 spec fn are_ways_for(
   ways: [Way],
   tree: Tree,
@@ -149,7 +149,7 @@ spec fn ways_for(slots: [Pick?], trades: [Trade]) -> [Size] {
     .map(at => trades[at].ways.find_where(way => slots.get(at) == some(way.pick)) else 0)
 }
 
-// The search tries each allowed combination, and gives it its report's total less its deductions.
+// The search tries each allowed combination, and gives it its report's total.
 proof fn is_searched(
   slots: [Pick?],
   tree: Tree,
@@ -166,7 +166,7 @@ proof fn is_searched(
   spec ways = ways_for(slots, trades)
   spec picks = picks_in(slots)
   claim are_allowed(ways, tree, trades)
-  claim total_of(ways, tree, prices, trades) == lowest_cents(picks, tree, prices, find_bid)
+  claim total_of(ways, tree, prices, trades) == choice.total_cents(picks, tree, prices, find_bid)
 
   prove every at, trade in trades {
     ways[at] < trade.ways.size and trade.ways[ways[at]].pick == slots[at]
@@ -180,9 +180,7 @@ proof fn is_searched(
   prove every n in 0..=slots.size {
     range_list(0, n).sum(at => price_at(ways, trades, at))
       == picks_in(slots[..n])
-          .sum(pick => if find_bid(pick) is some(bid) { bid.cents_with(pick.extras) } else { 0 })
-        - picks_in(slots[..n])
-          .sum(pick => if find_bid(pick) is some(bid) { bid.cents_off() } else { 0 })
+        .sum(pick => if find_bid(pick) is some(bid) { bid.cents_with(pick.extras) } else { 0 })
   }
 
   spec searched = supplies_of(ways, tree, trades)
