@@ -1367,6 +1367,66 @@ test "a recommendation takes no deduction, and a choice still may" with scenario
   })
 }
 
+// Cy would install, and offers all of the countertops too.
+fn tops_as_extra_bid() -> (Text, Text, Text) {
+  trade_bid("cy", "install", 2400, extras: [("Tops", "tops", 5000)])
+}
+
+test "a small gap isn't charged a large extra that would buy a lump sum's work again"
+    with scenarios {
+  with_server(() => {
+    shop = sign_up("shop")
+    ann = trade_bid("ann", "tops", 3000, excludes: ["sink"])
+    id = closed_job_of(shop, [ann, tops_as_extra_bid()], small_kitchen_json)
+    expect recommended(shop, id) == ["ann cy 5600.00, sink 200.00 estimate"]
+    first = recommend(shop, id)
+    expect first.json_at("choices.0.price") == "5400.00"
+    expect first.json_at("choices.0.gaps") == `[{"task":"sink","estimate":200.00}]`
+    expect first.json_at("choices.0.overlaps") == "[]"
+
+    expect choose(shop, id, [pick_of("ann", "tops"), pick_of("cy", "install")]).body
+      == first.json_at("choices.0")
+    for (price, expected) in [
+      ("4999.99", "ann cy 10399.99, sink 4999.99 override"),
+      ("5000", "ann cy 10400.00, tops 5000.00 own_extra"),
+    ] {
+      _ = override(shop, id, [("sink", price)])
+      expect summary(shop.get("/jobs/{id}/choice").body) == expected
+    }
+  })
+}
+
+test "such an extra gives way to a smaller one, which still comes before a stand-in"
+    with scenarios {
+  with_server(() => {
+    shop = sign_up("shop")
+    ann = trade_bid("ann", "tops", 3000, extras: [("Sink", "sink", 260)])
+    id = closed_job_of(shop, [ann, tops_as_extra_bid()], small_kitchen_json)
+    expect recommended(shop, id)[0] == "ann+Sink cy 5660.00"
+  })
+}
+
+test "an extra that repeats only a taken extra's work still comes before a stand-in"
+    with scenarios {
+  with_server(() => {
+    shop = sign_up("shop")
+    id = closed_job_of(
+      shop,
+      [
+        ("ann", "tops", `{"lump_sum":0,"extras":[{"name":"Tops","task":"tops","price":5000}]}`),
+        trade_bid("cy", "install", 2400, extras: [("Sink", "sink", 100)]),
+      ],
+      small_kitchen_json,
+    )
+
+    expect recommended(shop, id) == ["ann+Tops cy 7400.00"]
+    report = choose(shop, id, [pick_of("ann", "tops"), pick_taking("cy", "install", ["Sink"])])
+    expect report.json_at("price") == "2500.00"
+    expect report.json_at("gaps") == `[{"task":"slab","estimate":3000.00}]`
+    expect summary(report.body) == "ann cy+Sink 7500.00, tops 5000.00 own_extra"
+  })
+}
+
 type Sub = ann | bo
 type Trade = tops | install
 
