@@ -11,7 +11,7 @@ import ./overrides { Override, Overrides }
 import ./recommendations
 import ./shortlist { Shortlist }
 import ./stand_ins
-import ./work { NewTask }
+import ./work { NewTask, TaskKey }
 
 fn leaves(task: NewTask) -> List<Text> {
   if task.tasks.is_empty() { [task.key] } else { task.tasks.flat_map(child => leaves(child)) }
@@ -390,6 +390,42 @@ test "a choice's allowances agree with the plain version" (_seed: u64) {
       source: each.source.name,
       extra: each.extra.map(extra => (extra.bidder, extra.trade, extra.name)),
     })
+  }
+}
+
+// The job as it would be if the pick's bid excluded this task, and didn't offer it as an extra.
+fn Closed.without_offer(take self, pick: Pick, key: TaskKey) -> Closed {
+  for edit sealed in @bids {
+    if sealed.bidder == pick.bidder and sealed.trade == pick.trade {
+      sealed.bid.extras.retain(extra => extra.task != key)
+      sealed.bid.excludes.push(key)
+    }
+  }
+
+  self
+}
+
+fn subtrees(task: NewTask) -> List<NewTask> {
+  [task] + task.tasks.flat_map(child => subtrees(child))
+}
+
+// This uses the real reports, since the plain version would share a mistake in the rule itself.
+test "an offer to repeat a lump sum's work is either taken or ignored, whichever costs less" (
+  _seed: u64,
+) {
+  job = draw_closed([draw_task("a", 4), draw_task("b", 3)], max_bids: 2)
+  picks = job.bids.map(sealed => with_some_extras(sealed))
+  in_lump_sums = job.leaves_of(picks, :included)
+  for task in job.trades.flat_map(trade => subtrees(trade)) {
+    if not leaves(task).any(key => in_lump_sums.has(key)) { continue }
+    for at, pick in picks {
+      extra = extra_for(job.bid_for(pick), task.key) else continue
+      if pick.extras.has(extra.name) { continue }
+      var taking = copy picks
+      taking[at].extras.push(extra.name)
+      ignored = job.without_offer(pick, task.key).report(picks)
+      expect job.report(picks).total == min(job.report(taking).total, ignored.total)
+    }
   }
 }
 
