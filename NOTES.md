@@ -68,10 +68,12 @@
 - The estimator may delete a job even once it's closed. Its bids, overrides and choice go with it.
 - A choice may have several bids from one trade. It's saved even if it has gaps or overlaps, and may
   be replaced. It spells each bidder's name as the ranking does, and so does a shortlist.
-- A choice's gaps that lie within its picks' untaken extras are charged the cheapest set of those
-  extras that covers each once, even if an extra also covers bought work. An extra that covers no
-  gap isn't charged, even if it's free. On a tie, a parent's extra beats those for its parts, and an
-  earlier pick's beats a later one's.
+- An untaken extra that covers a leaf in any pick's lump sum is charged only if it costs no more
+  than its gaps would be charged without it, by smaller extras and stand-ins under these same rules.
+- A choice's gaps that lie within its picks' other untaken extras are charged the cheapest set of
+  those that covers each once, even if one also covers work that a taken extra buys. An extra that
+  covers no gap isn't charged, even if it's free. On a tie, a parent's extra beats those for its
+  parts, and an earlier pick's beats a later one's.
 - A choice's other gaps are priced as in a ranking. The rivals are the unpicked bids on the task's
   trade. Allowances come in the tree's order, and a saved choice's always use the latest overrides.
 - A combination has one bid from each trade. A trade may go without only if it has no bids, or if

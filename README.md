@@ -172,11 +172,14 @@ Proved of the report on a choice:
 - An overlap names each bid that buys its task, and no other.
 - The total is the price plus the listed allowances, to the cent. Each gap is priced exactly once,
   and a task and something under it are never both charged.
-- Gaps that the picks offer as extras are charged the cheapest set of those extras that covers them,
-  even if a stand-in would be less. Each such allowance names a pick that offers the extra and
+- An extra that covers a leaf in a pick's lump sum is charged only if it costs no more than its gaps
+  would be charged without it.
+- Gaps that the picks offer in other extras are charged the cheapest set of those that covers them,
+  even if a stand-in would be less. An allowance for any extra names a pick that offers it and
   hasn't taken it.
-- A stand-in is charged only if no pick buys any of its task, or offers any as an extra. A parent is
-  then charged its own stand-in or its children's, whichever comes to more.
+- A stand-in is charged only if no pick buys any of its task or offers any as an extra, apart from
+  a larger extra that covers a lump sum's work. A parent is then charged its own stand-in or its
+  children's, whichever comes to more.
 - A stand-in's amount is the override, or else the median of the figures in the bids on its task's
   trade, or else the estimate. No picked bid has a figure for a task that's charged its stand-in.
 - In a job with one trade, choosing one bid with no extras gives that bid's adjusted total.

@@ -3,27 +3,38 @@ import ./coverage { Purchase }
 import ./dues
 import ./leveling { Adjustment, Basis }
 import ./money { Money, Price }
-import ./owed { is_covered, is_gap, is_offered, is_unsupplied }
-import ./scope { Term }
+import ./owed { has_lump_sum, is_covered, is_firmly_offered, is_gap, is_unsupplied }
+import ./scope
 import ./stand_ins { cents_of, StandIn }
 import ./work { Tree }
 
 // What some bids do about one task. Only a leaf is `bought`. `extra` has the price of the cheapest
 // untaken extra for that very task, and not for one above it.
-pub type Supply = bought | extra(Price) | nothing
+pub type Supply = bought(Bought) | extra(Price) | nothing
+
+// A leaf that's bought both ways counts as in a lump sum.
+pub type Bought = in_lump_sum | as_extra
 
 // Returns what one bid supplies of the task at each position.
-pub fn supplies_of(tree: Tree, terms: [Term]) -> List<Supply> {
-  require terms.size == tree.tasks.size
-  claim result.size == terms.size
-  claim every task, supply in result { supply == owed.supply_in(tree, terms, task) }
+pub fn supplies_of(tree: Tree, purchase: Purchase) -> List<Supply> {
+  require tree.tasks.size == purchase.terms.size == purchase.written.size
+  claim result.size == tree.tasks.size
+  claim every task, supply in result {
+    supply == owed.supply_in(tree, purchase.written, purchase.terms, task)
+  }
 
-  List.filled_by(terms.size, task => {
-    if tree.is_leaf(task) and scope.term_in_force(tree, terms, task) is :included(_) {
-      return Supply.bought
+  List.filled_by(tree.tasks.size, task => {
+    if tree.is_leaf(task) {
+      if scope.term_in_force(tree, purchase.written, task) is :included(_) {
+        return Supply.bought(:in_lump_sum)
+      }
+
+      if scope.term_in_force(tree, purchase.terms, task) is :included(_) {
+        return Supply.bought(:as_extra)
+      }
     }
 
-    if terms[task] is :extra(price) { Supply.extra(price) } else { Supply.nothing }
+    if purchase.terms[task] is :extra(price) { Supply.extra(price) } else { Supply.nothing }
   })
 }
 
@@ -38,7 +49,8 @@ pub fn pool(ours: [Supply], theirs: [Supply]) -> List<Supply> {
   }
 
   List.filled_by(ours.size, task => match (ours[task], theirs[task]) {
-    (:bought, _) | (_, :bought) => Supply.bought
+    (:bought(:in_lump_sum), _) | (_, :bought(:in_lump_sum)) => Supply.bought(:in_lump_sum)
+    (:bought(:as_extra), _) | (_, :bought(:as_extra)) => Supply.bought(:as_extra)
     (:extra(price), :extra(other)) => Supply.extra(min(price, other))
     (:extra(price), :nothing) | (:nothing, :extra(price)) => Supply.extra(price)
     (:nothing, :nothing) => Supply.nothing
@@ -48,11 +60,12 @@ pub fn pool(ours: [Supply], theirs: [Supply]) -> List<Supply> {
 pub fn supplied_by(tree: Tree, purchases: [Purchase]) -> List<Supply> {
   claim owed.buys_only_leaves(tree, result)
   claim every task, supply in result {
-    supply == owed.best_of(purchases.map(purchase => owed.supply_in(tree, purchase.terms, task)))
+    supply
+      == owed.best_of(purchases.map(each => owed.supply_in(tree, each.written, each.terms, task)))
   }
 
   var supplies = no_supplies(tree)
-  for purchase in purchases { supplies = pool(supplies, supplies_of(tree, purchase.terms)) }
+  for purchase in purchases { supplies = pool(supplies, supplies_of(tree, purchase)) }
 
   supplies
 }
@@ -95,10 +108,10 @@ pub fn for_gaps(tree: Tree, supplies: [Supply], prices: [StandIn?]) -> List<Adju
       }
     }
 
-    // An extra is passed over only if later ones cover its gaps.
+    // A firm extra is passed over only if later ones cover its gaps.
     invariant every gap in task..size {
-      if is_gap(tree, supplies, gap) and is_offered(tree, supplies, gap, 0) {
-        is_offered(tree, supplies, gap, task)
+      if is_gap(tree, supplies, gap) and is_firmly_offered(tree, supplies, gap, 0) {
+        is_firmly_offered(tree, supplies, gap, task)
       }
     }
 
@@ -119,7 +132,7 @@ pub fn for_gaps(tree: Tree, supplies: [Supply], prices: [StandIn?]) -> List<Adju
 }
 
 // An extra is charged only if it covers a gap. A stand-in is charged only if all of its task's
-// leaves are gaps, and none lies within an extra.
+// leaves are gaps, and none lies within a firm extra.
 pub spec fn is_fair(
   allowance: Adjustment,
   tree: Tree,
@@ -135,7 +148,7 @@ pub spec fn is_fair(
     :stand_in(stand_in) => prices.get(task) is some(some(price))
       and stand_in == price
       and is_unsupplied(supplies, task, end)
-      and not is_offered(tree, supplies, task, 0)
+      and not is_firmly_offered(tree, supplies, task, 0)
   }
 }
 
@@ -149,7 +162,9 @@ fn basis_for(tree: Tree, supplies: [Supply], prices: [StandIn?], task: Size) -> 
     some(:own_extra(price)) =>
       supplies[task] == :extra(price) and owed.has_gap(tree, supplies, task, end)
     some(:stand_in(stand_in)) => prices[task] == stand_in and is_unsupplied(supplies, task, end)
-    none => supplies[task] is not :extra(_) or is_covered(tree, supplies, task + 1, end)
+    none => supplies[task] is not :extra(_)
+      or has_lump_sum(supplies, task, end)
+      or is_covered(tree, supplies, task + 1, end)
   }
 
   claim if is_gap(tree, supplies, task) and prices[task] is not none { result is not none }
@@ -181,19 +196,22 @@ pub fn is_all_bought(tree: Tree, supplies: [Supply], task: Size) -> Bool {
   claim result == not owed.has_gap(tree, supplies, task, tree.tasks[task].end)
 
   for inner in task..tree.tasks[task].end {
-    if tree.is_leaf(inner) and supplies[inner] is not :bought { return false }
+    if tree.is_leaf(inner) and supplies[inner] is not :bought(_) { return false }
   }
 
   true
 }
 
-// What the gaps in some tasks are charged. `unoffered` counts the gaps that no extra for those
-// tasks or their parts would cover. `is_supplied` is true if any part is bought, or has an extra.
-pub data Shortfall { cost: Money, unoffered: Size, is_supplied: Bool }
+// What the gaps in some tasks are charged. `stood_in` counts the gaps that are charged a stand-in.
+// `is_supplied` is true if any part is bought or has an extra, and `has_lump_sum` if any is in a
+// lump sum.
+pub data Shortfall { cost: Money, stood_in: Size, is_supplied: Bool, has_lump_sum: Bool }
 
-// A gap that an extra covers is never charged a stand-in. So a task's extra is charged unless those
-// for its parts cover all of its gaps for less.
-fn Shortfall.gives_way_to_extra(self, price: Price) -> Bool { @unoffered > 0 or price <= @cost }
+// A task's extra is charged if it costs no more than its parts would be. It also comes before any
+// stand-in for them, unless it would buy a lump sum's work again.
+fn Shortfall.gives_way_to_extra(self, price: Price) -> Bool {
+  price <= @cost or (@stood_in > 0 and not @has_lump_sum)
+}
 
 // This is the ranking's rule for a parent.
 fn Shortfall.gives_way_to_stand_in(self, stand_in: StandIn) -> Bool {
@@ -214,37 +232,50 @@ pub fn shortfall(
   spec cents = cents_of(prices)
   claim result.cost.units == owed.total(tree, supplies, cents, from, to)
   claim result.is_supplied == not is_unsupplied(supplies, from, to)
-  claim (result.unoffered == 0) == is_covered(tree, supplies, from, to)
+  claim result.has_lump_sum == has_lump_sum(supplies, from, to)
+  claim result.has_lump_sum or (result.stood_in == 0) == is_covered(tree, supplies, from, to)
 
-  var cost: Money = 0, unoffered: Size = 0, is_supplied = false, task: Size = from
+  var found = Shortfall { cost: 0, stood_in: 0, is_supplied: false, has_lump_sum: false }
+  var task: Size = from
   while task < to {
     invariant task <= to and dues.is_whole(tree, from, task)
-    invariant cost.units + owed.total(tree, supplies, cents, task, to)
+    invariant found.cost.units + owed.total(tree, supplies, cents, task, to)
       == owed.total(tree, supplies, cents, from, to)
 
     match supplies[task] {
-      :bought => is_supplied = true
+      :bought(how) => {
+        found.is_supplied = true
+        found.has_lump_sum = found.has_lump_sum or how is :in_lump_sum
+      }
       :extra(price) => {
         parts = shortfall_of_parts(tree, supplies, prices, task)
-        cost += if parts.gives_way_to_extra(price) { price } else { parts.cost }
-        is_supplied = true
+        if parts.gives_way_to_extra(price) {
+          found.cost += price
+        } else {
+          found.cost += parts.cost
+          found.stood_in += parts.stood_in
+        }
+
+        found.is_supplied = true
+        found.has_lump_sum = found.has_lump_sum or parts.has_lump_sum
       }
       :nothing => {
         parts = shortfall_of_parts(tree, supplies, prices, task)
-        cost += match prices[task] {
+        found.cost += match prices[task] {
           some(stand_in) if parts.gives_way_to_stand_in(stand_in) => stand_in.amount()
           else => parts.cost
         }
 
-        unoffered += parts.unoffered
-        is_supplied = is_supplied or parts.is_supplied
+        found.stood_in += parts.stood_in
+        found.is_supplied = found.is_supplied or parts.is_supplied
+        found.has_lump_sum = found.has_lump_sum or parts.has_lump_sum
       }
     }
 
     task = tree.tasks[task].end
   }
 
-  Shortfall { cost, unoffered, is_supplied }
+  found
 }
 
 // Returns the shortfall of a task that isn't bought, before its own extra or stand-in is counted.
@@ -255,10 +286,12 @@ fn shortfall_of_parts(tree: Tree, supplies: [Supply], prices: [StandIn?], task: 
   spec end = tree.tasks[task].end
   claim result.cost.units == owed.total(tree, supplies, cents_of(prices), task + 1, end)
   claim result.is_supplied == not is_unsupplied(supplies, task + 1, end)
-  claim (result.unoffered == 0) == (end > task + 1 and is_covered(tree, supplies, task + 1, end))
+  claim result.has_lump_sum == has_lump_sum(supplies, task + 1, end)
+  claim result.has_lump_sum
+    or (result.stood_in == 0) == (end > task + 1 and is_covered(tree, supplies, task + 1, end))
 
   if tree.is_leaf(task) {
-    return Shortfall { cost: 0, unoffered: 1, is_supplied: false }
+    return Shortfall { cost: 0, stood_in: 1, is_supplied: false, has_lump_sum: false }
   }
 
   shortfall(tree, supplies, prices, task + 1, tree.tasks[task].end)

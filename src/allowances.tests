@@ -18,11 +18,7 @@ fn charged(bids: [Bid], overridden: [(TaskKey, Price)] = []) -> Text {
   (tree, estimates) = samples.kitchen()
   list = Overrides { overrides: overridden.map(((task, price)) => Override { task, price }) }
   prices = stand_ins.for_each_task(tree, estimates, list, [])
-  var supplies = no_supplies(tree)
-  for each in bids {
-    supplies = pool(supplies, supplies_of(tree, each.offer(tree).terms))
-  }
-
+  supplies = supplied_by(tree, bids.filter_map(each => each.purchase(tree, [])))
   found = for_gaps(tree, supplies, prices)
   expect found.sum(each => each.amount()) == shortfall(tree, supplies, prices, 0, prices.size).cost
   found.map(each => "{tree.tasks[each.task].key}={each.amount()}").join(" ")
@@ -47,8 +43,14 @@ test "a parent's extra is charged unless those for its parts cost less" {
 test "a parent's extra is charged if it's the only one for a gap" {
   whole = offering([("cutouts", 400)])
   expect charged([whole, offering([("sink", 1)])]) == "cutouts=400.00"
-  expect charged([whole, offering([], more: ["sink"])]) == "cutouts=400.00"
+}
+
+test "an extra that covers a lump sum's work is charged only if its gaps would cost no less" {
+  (whole, with_sink) = (offering([("cutouts", 400)]), offering([], more: ["sink"]))
+  expect charged([whole, with_sink]) == "cooktop=150.25"
+  expect charged([whole, with_sink], [("cooktop", 400)]) == "cutouts=400.00"
   expect charged([whole, offering([("cooktop", 1)], more: ["sink"])]) == "cooktop=1.00"
+  expect charged([whole, offering([("cooktop", 401)], more: ["sink"])]) == "cutouts=400.00"
 }
 
 test "an extra that covers no gap isn't charged, even if it's free" {

@@ -195,14 +195,15 @@ pub fn Bid.purchase(self, tree: Tree, extra_names: [Text]) -> Purchase? {
   claim if result is some(bought) {
     bought.price.units == @cents_with(extra_names)
       and bought.terms == @terms_with(tree, extra_names)
+      and bought.written == @written_terms(tree)
   }
 
   taken = @extras.filter(extra => extra_names.has(extra.name))
   if taken.size != extra_names.size { return none }
 
   positions = tree.positions()
-  var terms = @offer(tree).terms, price: Money = @lump_sum
-  spec written = @written_terms(tree)
+  written = @offer(tree).terms
+  var terms = copy written, price: Money = @lump_sum
   prove every extra in @extras {
     if extra.task is some(key) {
       tree.has_key(key) and term_for(key, @includes, @excludes, @extras) == :extra(extra.price)
@@ -225,7 +226,7 @@ pub fn Bid.purchase(self, tree: Tree, extra_names: [Text]) -> Purchase? {
     terms[positions.get(key) else panic("a saved bid fits its job")] = :included(extra.price)
   }
 
-  Purchase { price, terms }
+  Purchase { price, terms, written }
 }
 
 fn Bid.terms(self, tree: Tree) -> List<Term> {

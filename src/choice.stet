@@ -176,7 +176,7 @@ fn Choice.allowances(
 
   supplies = allowances.supplied_by(tree, purchases)
   prove every task in 0..tree.tasks.size {
-    purchases.map(purchase => owed.supply_in(tree, purchase.terms, task))
+    purchases.map(purchase => owed.supply_in(tree, purchase.written, purchase.terms, task))
       == @picks.map(pick => supply_from(pick, find_bid(pick), tree, task))
   }
 
@@ -200,13 +200,15 @@ spec fn are_purchases_of(
   find_bid: fn(Pick) -> Bid?,
 ) -> Bool {
   purchases.size == picks.size and every at, pick in picks {
-    find_bid(pick) is some(bid) and purchases[at].terms == bid.terms_with(tree, pick.extras)
+    find_bid(pick) is some(bid)
+      and purchases[at].terms == bid.terms_with(tree, pick.extras)
+      and purchases[at].written == bid.written_terms(tree)
   }
 }
 
 pub spec fn supply_from(pick: Pick, bid: Bid?, tree: Tree, task: Int) -> Supply {
   found = bid else return :nothing
-  owed.supply_in(tree, found.terms_with(tree, pick.extras), task)
+  owed.supply_in(tree, found.written_terms(tree), found.terms_with(tree, pick.extras), task)
 }
 
 // The picks' price, and what their gaps are charged.
@@ -230,7 +232,8 @@ pub spec fn supplies_of(picks: [Pick], tree: Tree, find_bid: fn(Pick) -> Bid?) -
 }
 
 // The allowance is a pick's untaken extra that covers a gap. Or else it's the task's stand-in, and
-// no pick buys any of the task or offers any as an extra.
+// no pick buys any of the task or has an extra for it or a part of it. Any extra for a task above
+// it covers a leaf in some pick's lump sum.
 spec fn is_priced(
   allowance: AdjustmentView,
   picks: [Pick],
@@ -255,6 +258,11 @@ spec fn is_priced(
     and every other in 0..tree.tasks.size {
       if tree.is_within(other, task) or tree.is_within(task, other) {
         picks.all(pick => supply_from(pick, find_bid(pick), tree, other) is :nothing)
+          or (other < task and any leaf in other..tree.tasks[other].end {
+            picks.any(
+              pick => supply_from(pick, find_bid(pick), tree, leaf) is :bought(:in_lump_sum)
+            )
+          })
       }
     }
 }
@@ -330,6 +338,7 @@ fn Choice.purchases(self, tree: Tree, find_bid: fn(Pick) -> Bid?) -> List<Purcha
       find_bid(pick) is some(bid)
         and result[at].price.units == bid.cents_with(pick.extras)
         and result[at].terms == bid.terms_with(tree, pick.extras)
+        and result[at].written == bid.written_terms(tree)
     }
   }
 

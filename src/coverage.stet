@@ -3,8 +3,9 @@ import ./money { Money }
 import ./scope { is_included, Term }
 import ./work { Tree }
 
-// A bid as the shop would buy it. Each extra that it takes is in `price`, and is an included term.
-pub data Purchase { price: Money, terms: List<Term> }
+// A bid as the shop would buy it. Each extra that it takes is in `price`, and is included in
+// `terms`. `written` has the terms with no extra taken, and so says what's in the lump sum.
+pub data Purchase { price: Money, terms: List<Term>, written: List<Term> }
 
 // `purchases` has the position of each purchase that includes the task.
 pub data Overlap { task: Size, purchases: List<Size> }

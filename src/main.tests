@@ -1053,11 +1053,14 @@ test "a recommendation takes the cheapest extras, and gets the same report as a 
   })
 }
 
-test "a recommendation takes an extra even if it also covers bought work" with scenarios {
+test "a recommendation takes an extra that also covers bought work only if its gap costs as much"
+    with scenarios {
   with_server(() => {
     shop = sign_up("shop")
     cy = trade_bid("cy", "install", 2500, includes: ["sink"])
     id = closed_job_of(shop, [both_cutouts_bid(), cy])
+    expect recommended(shop, id) == ["ann cy 5650.00, cooktop 150.00 estimate"]
+    _ = override(shop, id, [("cooktop", "400")])
     expect recommended(shop, id) == ["ann+Both cy 5900.00"]
     expect recommend(shop, id).text_at("choices.0.overlaps.0.task") == "sink"
   })

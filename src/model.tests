@@ -335,16 +335,21 @@ fn Closed.charges_in(
   task: NewTask,
   picks: [Pick],
   gaps: [Text],
-  offered: [Text],
+  in_lump_sums: [Text],
   rivals: [Bid],
 ) -> List<Charge> {
-  if picks.any(pick => extra_for(@bid_for(pick), task.key) is not none) {
-    covers = @covers(task, picks, gaps)
-    return covers.min_by(cover => cover.sum(each => each.cents)) else panic("the extra is a cover")
+  separately = task.tasks.flat_map(child => @charges_in(child, picks, gaps, in_lump_sums, rivals))
+  if @has_extra(picks, task.key) {
+    var options = @covers(task, picks, gaps)
+    if leaves(task).any(key => in_lump_sums.has(key)) {
+      options = options.filter(cover => cover.any(each => each.task == task.key)) + [separately]
+    }
+
+    return options.min_by(option => option.sum(each => each.cents)) else panic("there's an option")
   }
 
-  separately = task.tasks.flat_map(child => @charges_in(child, picks, gaps, offered, rivals))
-  if leaves(task).all(key => gaps.has(key) and not offered.has(key))
+  if leaves(task).all(key => gaps.has(key))
+      and not descendants(task).any(key => @has_extra(picks, key))
       and stand_in(task, rivals, @overridden) is some((cents, source))
       and cents >= separately.sum(each => each.cents) {
     return [Charge { task: task.key, cents, source }]
@@ -353,16 +358,20 @@ fn Closed.charges_in(
   separately
 }
 
+fn Closed.has_extra(self, picks: [Pick], key: Str) -> Bool {
+  picks.any(pick => extra_for(@bid_for(pick), key) is not none)
+}
+
 fn Closed.allowances(self, picks: [Pick]) -> List<Charge> {
-  bought = @leaves_of(picks, :included) + @leaves_of(picks, :taken)
-  offered = @leaves_of(picks, :offered)
+  in_lump_sums = @leaves_of(picks, :included)
+  bought = in_lump_sums + @leaves_of(picks, :taken)
   @trades.flat_map(trade => {
     unpicked = @opened(trade.key).filter(opened => {
       not picks.any(pick => pick.trade == trade.key and pick.bidder == opened.bidder)
     })
 
     gaps = leaves(trade).filter(key => not bought.has(key))
-    @charges_in(trade, picks, gaps, offered, unpicked.map(opened => opened.bid))
+    @charges_in(trade, picks, gaps, in_lump_sums, unpicked.map(opened => opened.bid))
   })
 }
 

@@ -6,15 +6,20 @@ import ./money { Price }
 import ./scope { is_included, Term }
 import ./work { Tree }
 
-// What one bid supplies of a task.
-pub spec fn supply_in(tree: Tree, terms: [Term], task: Int) -> Supply {
-  if tree.tasks.get(task)?.end == task + 1 and is_included(tree, terms, task) { return :bought }
+// What one bid supplies of a task. `written` has its terms before any extra is taken.
+pub spec fn supply_in(tree: Tree, written: [Term], terms: [Term], task: Int) -> Supply {
+  if tree.tasks.get(task)?.end == task + 1 {
+    if is_included(tree, written, task) { return :bought(:in_lump_sum) }
+    if is_included(tree, terms, task) { return :bought(:as_extra) }
+  }
+
   if terms.get(task) is some(:extra(price)) { :extra(price) } else { :nothing }
 }
 
-// Bought work beats any extra, and a cheaper extra beats a dearer one.
+// A lump sum beats a taken extra, which beats an untaken one, and a cheaper extra beats a dearer.
 pub spec fn is_no_worse(supply: Supply, other: Supply) -> Bool {
-  supply is :bought
+  supply is :bought(:in_lump_sum)
+    or (supply is :bought(:as_extra) and other is not :bought(:in_lump_sum))
     or other is :nothing
     or (supply is :extra(price) and other is :extra(more) and price <= more)
 }
@@ -34,7 +39,7 @@ pub spec fn best_of(supplies: [Supply]) -> Supply {
 pub spec fn is_gap(tree: Tree, supplies: [Supply], task: Int) -> Bool {
   0 <= task < tree.tasks.size == supplies.size
     and tree.tasks[task].end == task + 1
-    and supplies[task] is not :bought
+    and supplies[task] is not :bought(_)
 }
 
 pub spec fn has_gap(tree: Tree, supplies: [Supply], from: Int, to: Int) -> Bool {
@@ -45,6 +50,21 @@ pub spec fn has_gap(tree: Tree, supplies: [Supply], from: Int, to: Int) -> Bool 
 pub spec fn is_offered(tree: Tree, supplies: [Supply], task: Int, from: Int) -> Bool {
   any outer in 0..supplies.size {
     outer >= from and tree.is_within(task, outer) and supplies[outer] is :extra(_)
+  }
+}
+
+pub spec fn has_lump_sum(supplies: [Supply], from: Int, to: Int) -> Bool {
+  any task, supply in supplies { from <= task < to and supply is :bought(:in_lump_sum) }
+}
+
+// The task lies within a *firm* extra that's for a task at `from` or later. That's one that covers
+// no leaf in a lump sum, and so comes before any stand-in.
+pub spec fn is_firmly_offered(tree: Tree, supplies: [Supply], task: Int, from: Int) -> Bool {
+  any outer in 0..supplies.size {
+    outer >= from
+      and tree.is_within(task, outer)
+      and supplies[outer] is :extra(_)
+      and not has_lump_sum(supplies, outer, tree.tasks[outer].end)
   }
 }
 
@@ -63,7 +83,7 @@ pub spec fn is_unsupplied(supplies: [Supply], from: Int, to: Int) -> Bool {
 
 pub spec fn buys_only_leaves(tree: Tree, supplies: [Supply]) -> Bool {
   supplies.size == tree.tasks.size and every task, supply in supplies {
-    if supply is :bought { tree.tasks[task].end == task + 1 }
+    if supply is :bought(_) { tree.tasks[task].end == task + 1 }
   }
 }
 
@@ -78,8 +98,9 @@ pub spec fn total(tree: Tree, supplies: [Supply], stand_ins: [Int], from: Int, t
   end = tree.tasks[from].end
   parts = total(tree, supplies, stand_ins, from + 1, end)
   own = match supplies[from] {
-    :bought => 0
-    :extra(price) => if end > from + 1 and is_covered(tree, supplies, from + 1, end) {
+    :bought(_) => 0
+    :extra(price) => if has_lump_sum(supplies, from + 1, end)
+        or (end > from + 1 and is_covered(tree, supplies, from + 1, end)) {
       min(price.units, parts)
     } else {
       price.units
@@ -143,7 +164,7 @@ pub proof fn agrees_with_dues(
 ) {
   require terms.size == supplies.size == stand_ins.size == tree.tasks.size
   require is_whole(tree, from, to), dues.has_whole_extras(tree, terms)
-  require every task, supply in supplies { supply == supply_in(tree, terms, task) }
+  require every task, supply in supplies { supply == supply_in(tree, terms, terms, task) }
   decreases tree.tasks.size - from
   claim total(tree, supplies, stand_ins, from, to)
     == dues.total(tree, dues.for_bid(tree, terms, stand_ins), from, to)
@@ -174,6 +195,7 @@ pub spec fn buys_extra(
     and every other in 0..before.size {
       if tree.is_within(other, task) {
         not is_gap(tree, after, other)
+          and (after[other] is :bought(:in_lump_sum)) == (before[other] is :bought(:in_lump_sum))
       } else {
         after[other] == before[other]
       }

@@ -127,13 +127,11 @@ fn ways_to_fill(tree: Tree, candidates: Candidates, find_bid: fn(Pick) -> Bid?) 
 }
 
 fn way_with(pick: Pick, tree: Tree, find_bid: fn(Pick) -> Bid?) -> Way {
-  proved require pick.extras.is_empty()
   claim result.pick == pick and is_true_to_bid(result, tree, find_bid)
   claim owed.buys_only_leaves(tree, result.supplies)
 
-  chosen = find_bid(pick) else panic("a candidate has a bid")
-  supplies = allowances.supplies_of(tree, chosen.offer(tree).terms)
-  Way { pick, price: chosen.lump_sum, supplies }
+  purchase = find_bid(pick)?.purchase(tree, pick.extras) else panic("a candidate has a bid")
+  Way { pick, price: purchase.price, supplies: allowances.supplies_of(tree, purchase) }
 }
 
 // `ways` has the position of the way that fills each trade. `gaps` are those that are left once
@@ -196,7 +194,7 @@ fn search(
     proof is_complete(tree, trades, left, so_far)
     if not is_allowed(tree, trades, so_far) { return }
     rest = allowances.shortfall(tree, so_far.supplies, prices, 0, tree.tasks.size)
-    found = Combination { total: so_far.price + rest.cost, gaps: rest.unoffered, ways: so_far.ways }
+    found = Combination { total: so_far.price + rest.cost, gaps: rest.stood_in, ways: so_far.ways }
 
     best.insert(best.find_where(other => found < other) else best.size, found)
     best.truncate(max_choices)

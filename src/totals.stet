@@ -55,9 +55,9 @@ pub fn one_bid_gets_its_adjusted_total(
     prove own.extras.filter(extra => chosen.picks[0].extras.has(extra.name)).is_empty()
     prove own.cents_with(chosen.picks[0].extras) == own.lump_sum.units
     prove report.price == own.lump_sum
-    prove every task, supply in supplies { supply == owed.supply_in(tree, terms, task) } by {
+    prove every task, supply in supplies { supply == owed.supply_in(tree, terms, terms, task) } by {
       spec each = chosen.picks.map(pick => choice.supply_from(pick, own, tree, task))
-      prove each == [owed.supply_in(tree, terms, task)] and supply == owed.best_of(each)
+      prove each == [owed.supply_in(tree, terms, terms, task)] and supply == owed.best_of(each)
       prove owed.is_no_worse(supply, each[0])
     }
 
@@ -206,6 +206,7 @@ proof fn owes_no_less(
   prove every other in 0..tree.tasks.size {
     if tree.is_within(other, task) {
       not owed.is_gap(tree, now, other)
+        and (now[other] is :bought(:in_lump_sum)) == (was[other] is :bought(:in_lump_sum))
     } else {
       now[other] == was[other]
     }
