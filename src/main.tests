@@ -1381,7 +1381,7 @@ test "a small gap isn't charged a large extra that would buy a lump sum's work a
     shop = sign_up("shop")
     ann = trade_bid("ann", "tops", 3000, excludes: ["sink"])
     id = closed_job_of(shop, [ann, tops_as_extra_bid()], small_kitchen_json)
-    expect recommended(shop, id) == ["ann cy 5600.00, sink 200.00 estimate"]
+    expect recommended(shop, id) == ["ann cy 5600.00, sink 200.00 estimate", "cy+Tops 7400.00"]
     first = recommend(shop, id)
     expect first.json_at("choices.0.price") == "5400.00"
     expect first.json_at("choices.0.gaps") == `[{"task":"sink","estimate":200.00}]`
@@ -1427,6 +1427,42 @@ test "an extra that repeats only a taken extra's work still comes before a stand
     expect report.json_at("price") == "2500.00"
     expect report.json_at("gaps") == `[{"task":"slab","estimate":3000.00}]`
     expect summary(report.body) == "ann cy+Sink 7500.00, tops 5000.00 own_extra"
+  })
+}
+
+test "a trade may go without if another pick offers it as an extra" with scenarios {
+  with_server(() => {
+    shop = sign_up("shop")
+    id = closed_job_of(
+      shop,
+      [
+        trade_bid("ann", "tops", 3500, extras: [("Install", "install", 1000)]),
+        trade_bid("bo", "tops", 3400),
+        trade_bid("cy", "install", 9000),
+      ],
+      small_kitchen_json,
+    )
+
+    expect recommended(shop, id) == ["ann+Install 4500.00", "bo cy 12400.00", "ann cy 12500.00"]
+    expect recommended(shop, id, [pick_of("cy", "install")])
+      == ["bo cy 12400.00", "ann cy 12500.00"]
+  })
+}
+
+test "a trade that goes without has its gaps priced as in any choice" with scenarios {
+  with_server(() => {
+    shop = sign_up("shop")
+    id = closed_job_of(
+      shop,
+      [
+        trade_bid("ann", "tops", 3500),
+        trade_bid("bo", "more", 2000, includes: ["slab"]),
+        tops_as_extra_bid(),
+      ],
+      small_kitchen_json.replace("2400}", `2400},{"key":"more","name":"More","estimate":1}`),
+    )
+
+    expect recommended(shop, id) == ["cy bo 4600.00, sink 200.00 estimate", "ann cy bo 7900.00"]
   })
 }
 
