@@ -507,15 +507,20 @@ fn Closed.recommended(self, only: [BidName]) -> List<Report> {
   recommendations.recommend(tree, estimates, prices, candidates, pick => @bid_for(pick)).choices
 }
 
-// Returns every allowed combination, with no extras.
-fn Closed.combinations(self, only: [BidName]) -> List<List<Pick>> {
+// Returns every way to pick at most one bid from each trade, with no extras.
+fn Closed.selections(self) -> List<List<Pick>> {
   var all: List<List<Pick>> = [[]]
   for Sealed { bidder, trade, .. } in @bids {
     with_room = all.filter(picks => not picks.any(pick => pick.trade == trade))
     all += with_room.map(picks => picks + [Pick { bidder, trade }])
   }
 
-  all.filter(picks => @trades.all(trade => {
+  all
+}
+
+// Returns every allowed combination, with no extras.
+fn Closed.combinations(self, only: [BidName]) -> List<List<Pick>> {
+  @selections().filter(picks => @trades.all(trade => {
     is_named = only.any(name => name.trade == trade.key)
     if picks.first_where(each => each.trade == trade.key) is some(pick) {
       return not is_named or only.has(BidName { bidder: pick.bidder, trade: pick.trade })
@@ -573,21 +578,36 @@ test "deductions change no recommendation" (_seed: u64) {
   expect job.recommended(only) == job.without_deductions().recommended(only)
 }
 
+// Returns these picks with every set of their extras, apart from deductions.
+fn Closed.with_any_extras(self, bare: [Pick]) -> List<List<Pick>> {
+  var choices = List<List<Pick>>.filled(1, bare)
+  for at, pick in bare {
+    for extra in @bid_for(pick).extras.filter(each => each.price >= 0) {
+      var taking = copy choices
+      for edit picks in taking { picks[at].extras.push(extra.name) }
+      choices += taking
+    }
+  }
+
+  choices
+}
+
 // This uses the real reports, since the plain version would share a mistake in the rule itself.
 test "no set of extras beats the first recommendation, apart from deductions" (_seed: u64) {
   job = draw_closed([draw_task("a", 3), draw_task("b", 2)], max_bids: 2)
   only = job.draw_shortlist()
   lowest = job.recommended(only)[0].total
-  for bare in job.combinations(only) {
-    var choices = List<List<Pick>>.filled(1, bare)
-    for at, pick in bare {
-      for extra in job.bid_for(pick).extras.filter(each => each.price >= 0) {
-        var taking = copy choices
-        for edit picks in taking { picks[at].extras.push(extra.name) }
-        choices += taking
-      }
-    }
+  for picks in job.combinations(only).flat_map(bare => job.with_any_extras(bare)) {
+    expect job.report(picks).total >= lowest
+  }
+}
 
-    for picks in choices { expect job.report(picks).total >= lowest }
+// This doesn't ask which trades may go without, since that rule could leave out the cheapest way.
+test "no way to buy the whole job costs less than the first recommendation" (_seed: u64) {
+  job = draw_closed([draw_task("a", 2), draw_task("b", 2), draw_task("c", 1)], max_bids: 2)
+  lowest = job.recommended([])[0].total
+  for picks in job.selections().flat_map(bare => job.with_any_extras(bare)) {
+    report = job.report(picks)
+    if report.gaps.is_empty() { expect report.price >= lowest }
   }
 }
