@@ -77,7 +77,8 @@
 - A choice's other gaps are priced as in a ranking. The rivals are the unpicked bids on the task's
   trade. Allowances come in the tree's order, and a saved choice's always use the latest overrides.
 - A combination has one bid from each trade. A trade may go without only if it has no bids, or if
-  the other picks' lump sums include all its leaves.
+  each of its leaves lies in the other picks' lump sums or extras. Its gaps are then priced as in
+  any choice.
 - The five combinations with the lowest totals are recommended, each once, and nothing is saved.
   Each takes the extras that its allowances would otherwise charge, and no others. Its picks, and
   each pick's extras, come in the tree's order.

@@ -191,7 +191,7 @@ fn basis_for(tree: Tree, supplies: [Supply], prices: [StandIn?], task: Size) -> 
   if parts.gives_way_to_stand_in(stand_in) { Basis.stand_in(stand_in) } else { none }
 }
 
-pub fn is_all_bought(tree: Tree, supplies: [Supply], task: Size) -> Bool {
+fn is_all_bought(tree: Tree, supplies: [Supply], task: Size) -> Bool {
   require task < tree.tasks.size == supplies.size
   claim result == not owed.has_gap(tree, supplies, task, tree.tasks[task].end)
 
@@ -200,6 +200,15 @@ pub fn is_all_bought(tree: Tree, supplies: [Supply], task: Size) -> Bool {
   }
 
   true
+}
+
+// Returns whether each of the task's leaves is bought, or lies within an extra for it or a part.
+pub fn is_all_supplied(tree: Tree, supplies: [Supply], task: Size) -> Bool {
+  require task < tree.tasks.size == supplies.size
+  proved require owed.buys_only_leaves(tree, supplies)
+  claim result == is_covered(tree, supplies, task, tree.tasks[task].end)
+
+  tree.is_covered(task, tree.tasks[task].end, inner => supplies[inner] is not :nothing)
 }
 
 // What the gaps in some tasks are charged. `stood_in` counts the gaps that are charged a stand-in.

@@ -1079,7 +1079,7 @@ test "a parent isn't charged if another trade's bid buys a part of it" with scen
   })
 }
 
-test "a trade goes without only if others include it, and it isn't shortlisted" with scenarios {
+test "a trade may go without if others include it, and it isn't shortlisted" with scenarios {
   with_server(() => {
     shop = sign_up("shop")
     id = closed_job_of(shop, [

@@ -526,8 +526,8 @@ fn Closed.combinations(self, only: [BidName]) -> List<List<Pick>> {
       return not is_named or only.has(BidName { bidder: pick.bidder, trade: pick.trade })
     }
 
-    included = @leaves_of(picks, :included)
-    not is_named and (@opened(trade.key).is_empty() or leaves(trade).all(key => included.has(key)))
+    covered = @leaves_of(picks, :included) + @leaves_of(picks, :offered)
+    not is_named and (@opened(trade.key).is_empty() or leaves(trade).all(key => covered.has(key)))
   }))
 }
 

@@ -50,7 +50,7 @@ pub fn recommend(
 }
 
 // `slots` has a candidate's bid for each trade, with no extras. A trade that isn't shortlisted may
-// go without if it has no bids, or if the other picks' lump sums include all of its leaves.
+// go without if it has no bids, or if each of its leaves lies in another pick's lump sum or extras.
 spec fn is_combination(
   slots: [Pick?],
   tree: Tree,
@@ -61,9 +61,15 @@ spec fn is_combination(
     is_candidate(slots[at], tree, each)
       and (slots[at] is not none or each.bidders.is_empty() or every leaf, task in tree.tasks {
         if tree.is_within(leaf, each.trade) and task.end == leaf + 1 {
-          picks_in(slots).any(pick => choice.buys(pick, find_bid(pick), tree, leaf))
+          picks_in(slots).any(pick => buys_or_offers(pick, find_bid(pick), tree, each.trade, leaf))
         }
       })
+  }
+}
+
+spec fn buys_or_offers(pick: Pick, bid: Bid?, tree: Tree, trade: Size, leaf: Int) -> Bool {
+  choice.buys(pick, bid, tree, leaf) or any outer in trade..tree.tasks.size {
+    tree.is_within(leaf, outer) and choice.supply_from(pick, bid, tree, outer) is :extra(_)
   }
 }
 
@@ -222,17 +228,18 @@ fn search(
   }
 }
 
-// A trade may go without only if it has no bids, or if the lump sums include all of its leaves.
+// A trade may go without only if it has no bids, or if the lump sums and extras cover its leaves.
 fn is_allowed(tree: Tree, trades: [Trade], filled: Partial) -> Bool {
+  proved require owed.buys_only_leaves(tree, filled.supplies)
   claim result == every at, trade in trades {
     passes_over_bids = way_at(filled.ways, trades, at)?.pick is none and trade.ways.size > 1
     not passes_over_bids
-      or not owed.has_gap(tree, filled.supplies, trade.task, tree.tasks.get(trade.task)?.end else 0)
+      or owed.is_covered(tree, filled.supplies, trade.task, tree.tasks.get(trade.task)?.end else 0)
   }
 
   for at, trade in trades {
     passes_over_bids = trade.ways[filled.ways[at]].pick is none and trade.ways.size > 1
-    if passes_over_bids and not allowances.is_all_bought(tree, filled.supplies, trade.task) {
+    if passes_over_bids and not allowances.is_all_supplied(tree, filled.supplies, trade.task) {
       return false
     }
   }

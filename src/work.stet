@@ -81,6 +81,29 @@ pub spec fn Tree.are_leaves_where(self, keys: [Text], passes: fn(Int) -> Bool) -
 
 pub fn Tree.is_leaf(self, task: Size) -> Bool { @tasks[task].end == task + 1 }
 
+// Returns whether each leaf from `from` up to `to` lies within a marked task in that range.
+pub fn Tree.is_covered(self, from: Size, to: Size, is_marked: fn(Size) -> Bool) -> Bool {
+  require to <= @tasks.size
+  claim result == every leaf in from..to {
+    if @is_leaf(leaf) {
+      any outer in from..to { @is_within(leaf, outer) and is_marked(outer) }
+    }
+  }
+
+  var task = from
+  while task < to {
+    if is_marked(task) {
+      task = @tasks[task].end
+    } else if @is_leaf(task) {
+      return false
+    } else {
+      task += 1
+    }
+  }
+
+  true
+}
+
 pub fn Tree.keys_at(self, positions: [Size]) -> List<Text> { positions.map(at => @tasks[at].key) }
 
 // Returns the position of a task at the top of the tree.

@@ -37,7 +37,7 @@ spec fn are_allowed(ways: [Size], tree: Tree, trades: [Trade]) -> Bool {
     ways[at] < trade.ways.size
       and (trade.ways[ways[at]].pick is not none
         or trade.ways.size == 1
-        or not owed.has_gap(
+        or owed.is_covered(
           tree,
           supplies_of(ways, tree, trades),
           trade.task,
