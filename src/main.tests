@@ -1466,6 +1466,40 @@ test "a trade that goes without has its gaps priced as in any choice" with scena
   })
 }
 
+test "a bid for none of its trade is recommended only if it's shortlisted" with scenarios {
+  with_server(() => {
+    shop = sign_up("shop")
+    id = closed_job_of(
+      shop,
+      [
+        trade_bid("ann", "tops", 3500),
+        ("bo", "tops", `{"lump_sum":100}`),
+        ("di", "install", `{"lump_sum":500,"excludes":["install"]}`),
+      ],
+      small_kitchen_json,
+    )
+
+    expect recommended(shop, id) == ["ann 5900.00, install 2400.00 estimate"]
+    charges = "slab 3000.00 estimate, sink 200.00 estimate"
+    bo_alone = "bo 5700.00, {charges}, install 2400.00 estimate"
+    expect recommended(shop, id, [pick_of("bo", "tops")]) == [bo_alone]
+    expect summary(choose(shop, id, [pick_of("bo", "tops")]).body) == bo_alone
+    expect ranking(shop, id) == ["1 bo 3300.00, {charges}", "2 ann 3500.00"]
+    expect shop.get("/jobs/{id}/leveling/tops").json_at("bids.0.unmentioned") == `["slab","sink"]`
+  })
+}
+
+test "a bid for none of its trade doesn't count toward the combinations" with scenarios {
+  set_time_limit(120s)
+  with_server(() => {
+    shop = sign_up("shop")
+    id = closed_five_trades(shop, [("s10", "a", `{"lump_sum":0}`)])
+    expect recommended(shop, id)[0] == "s1 s1 s1 s1 s1 505.00"
+    expect recommended(shop, id, [pick_of("s10", "a")])[0]
+      == "s10 s1 s1 s1 s1 504.00, a 100.00 estimate"
+  })
+}
+
 type Sub = ann | bo
 type Trade = tops | install
 
