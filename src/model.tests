@@ -578,6 +578,20 @@ test "deductions change no recommendation" (_seed: u64) {
   expect job.recommended(only) == job.without_deductions().recommended(only)
 }
 
+// The bid includes a leaf of its own trade, or offers one as an extra.
+fn Closed.is_for_work(self, bidder: Str, trade: Str) -> Bool {
+  own = @trades.first_where(each => each.key == trade) else panic("it's a trade")
+  bid = @bid_for(Pick { bidder, trade })
+  not (leaves_where(:included, own, bid) + leaves_where(:offered, own, bid)).is_empty()
+}
+
+test "a bid for none of its trade changes no recommendation, unless it's shortlisted" (_seed: u64) {
+  job = draw_closed([draw_task("a", 3), draw_task("b", 2), draw_task("c", 1)], max_bids: 3)
+  only = job.draw_shortlist()
+  bids = job.bids.filter(each => job.is_for_work(each.bidder, each.trade) or only.has(each.name()))
+  expect job.recommended(only) == Closed { ..job, bids }.recommended(only)
+}
+
 // Returns these picks with every set of their extras, apart from deductions.
 fn Closed.with_any_extras(self, bare: [Pick]) -> List<List<Pick>> {
   var choices = List<List<Pick>>.filled(1, bare)
