@@ -79,6 +79,10 @@
 - A combination has one bid from each trade. A trade may go without only if it has no bids, or if
   each of its leaves lies in the other picks' lump sums or extras. Its gaps are then priced as in
   any choice.
+- Unless it's shortlisted, a bid that includes no leaf of its own trade, and offers none as an
+  extra, is left out of combinations and of their count, even if it includes another trade's work.
+  A trade with only such bids counts as having none. The bid is still ranked and flagged, and may be
+  chosen.
 - The five combinations with the lowest totals are recommended, each once, and nothing is saved.
   Each takes the extras that its allowances would otherwise charge, and no others. Its picks, and
   each pick's extras, come in the tree's order.

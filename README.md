@@ -198,7 +198,8 @@ Checking and ordering a list of overrides are only tested, by examples.
 
 A combination is *allowed* if it has one bid from each trade, and keeps to the shortlist. A trade
 that isn't shortlisted may go without if it has no bids, or if each of its leaves lies in the other
-picks' lump sums or extras.
+picks' lump sums or extras. A bid that includes no leaf of its own trade, and offers none as an
+extra, counts here only if it's shortlisted.
 
 It's proved that no allowed combination, whatever extras it takes apart from deductions, has a lower
 total than the lowest that the search finds. That each recommendation's report has the total that

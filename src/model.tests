@@ -503,7 +503,10 @@ fn Closed.recommended(self, only: [BidName]) -> List<Report> {
   (tree, estimates) = work.flatten(@trades)
   overrides = Overrides { overrides: @overridden }
   prices = stand_ins.for_job(tree, estimates, overrides, trade => @opened(trade))
-  candidates = Shortlist { only }.candidates(tree, @bids.map(each => each.name()))
+  candidates = Shortlist { only }.candidates(tree, @bids.map(each => each.name()), name => {
+    @bid_for(Pick { bidder: name.bidder, trade: name.trade })
+  })
+
   recommendations.recommend(tree, estimates, prices, candidates, pick => @bid_for(pick)).choices
 }
 
@@ -523,11 +526,13 @@ fn Closed.combinations(self, only: [BidName]) -> List<List<Pick>> {
   @selections().filter(picks => @trades.all(trade => {
     is_named = only.any(name => name.trade == trade.key)
     if picks.first_where(each => each.trade == trade.key) is some(pick) {
-      return not is_named or only.has(BidName { bidder: pick.bidder, trade: pick.trade })
+      if not is_named { return @is_for_work(pick.bidder, pick.trade) }
+      return only.has(BidName { bidder: pick.bidder, trade: pick.trade })
     }
 
     covered = @leaves_of(picks, :included) + @leaves_of(picks, :offered)
-    not is_named and (@opened(trade.key).is_empty() or leaves(trade).all(key => covered.has(key)))
+    has_bids = @opened(trade.key).any(each => @is_for_work(each.bidder, trade.key))
+    not is_named and (not has_bids or leaves(trade).all(key => covered.has(key)))
   }))
 }
 
@@ -620,7 +625,9 @@ test "no set of extras beats the first recommendation, apart from deductions" (_
 test "no way to buy the whole job costs less than the first recommendation" (_seed: u64) {
   job = draw_closed([draw_task("a", 2), draw_task("b", 2), draw_task("c", 1)], max_bids: 2)
   lowest = job.recommended([])[0].total
-  for picks in job.selections().flat_map(bare => job.with_any_extras(bare)) {
+  for_work =
+    job.selections().filter(bare => bare.all(pick => job.is_for_work(pick.bidder, pick.trade)))
+  for picks in for_work.flat_map(bare => job.with_any_extras(bare)) {
     report = job.report(picks)
     if report.gaps.is_empty() { expect report.price >= lowest }
   }

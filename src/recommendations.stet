@@ -50,7 +50,8 @@ pub fn recommend(
 }
 
 // `slots` has a candidate's bid for each trade, with no extras. A trade that isn't shortlisted may
-// go without if it has no bids, or if each of its leaves lies in another pick's lump sum or extras.
+// go without if it has no candidates, or if each of its leaves lies in another pick's lump sum or
+// extras.
 spec fn is_combination(
   slots: [Pick?],
   tree: Tree,
@@ -228,7 +229,7 @@ fn search(
   }
 }
 
-// A trade may go without only if it has no bids, or if the lump sums and extras cover its leaves.
+// A trade may go without only if it has no candidates, or if lump sums and extras cover its leaves.
 fn is_allowed(tree: Tree, trades: [Trade], filled: Partial) -> Bool {
   proved require owed.buys_only_leaves(tree, filled.supplies)
   claim result == every at, trade in trades {

@@ -157,7 +157,10 @@ fn Sources.report_on(self, chosen: Choice) -> Report {
 }
 
 fn Sources.recommend(self, sent: Shortlist) -> Recommendations {
-  candidates = sent.candidates(@tree, @bids.names(@tree.trade_keys()))
+  candidates = sent.candidates(@tree, @bids.names(@tree.trade_keys()), name => {
+    @bids.open(name.trade, name.bidder)
+  })
+
   recommendations.recommend(@tree, @estimates, @prices(), candidates, pick => {
     @bids.open(pick.trade, pick.bidder)
   })

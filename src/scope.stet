@@ -73,6 +73,26 @@ pub fn unmentioned_leaves(tree: Tree, trade: Size, terms: [Term]) -> List<Size> 
   found
 }
 
+// The bid includes a leaf of the trade, or offers one as an extra.
+pub spec fn covers_some_of(tree: Tree, terms: [Term], trade: Int) -> Bool {
+  any task, term in terms {
+    tree.is_within(task, trade)
+      and (term is :extra(_) or (tree.is_leaf(task) and is_included(tree, terms, task)))
+  }
+}
+
+pub fn has_work_in(tree: Tree, trade: Size, terms: [Term]) -> Bool {
+  require trade < tree.tasks.size == terms.size
+  claim result == covers_some_of(tree, terms, trade)
+
+  for task in trade..tree.tasks[trade].end {
+    if terms[task] is :extra(_) { return true }
+    if tree.is_leaf(task) and term_in_force(tree, terms, task) is :included(_) { return true }
+  }
+
+  false
+}
+
 pub fn term_in_force(tree: Tree, terms: [Term], task: Size) -> Term {
   require task < terms.size == tree.tasks.size
   claim (result is :included(_)) == is_included(tree, terms, task)

@@ -1,7 +1,9 @@
 // Decides which bids a recommendation may draw on, and limits how many combinations they make.
 import error
 import json { Json }
+import ./bid { Bid }
 import ./choice { BidName }
+import ./scope
 import ./work { Tree }
 
 const max_bids = 100
@@ -19,19 +21,18 @@ pub fn Candidates.count(self) -> Int {
 
 // Returns each trade's candidates, in the order of `bids`, which names all of the job's. Fails with
 // a 400 for a bad list, or else with a 409 if there are too many combinations.
-pub fn Shortlist.candidates(self, tree: Tree, bids: [BidName]) -> List<Candidates> {
+pub fn Shortlist.candidates(
+  self,
+  tree: Tree,
+  bids: [BidName],
+  find_bid: fn(BidName) -> Bid?,
+) -> List<Candidates> {
   @check(bids)
-  by_trade = tree.trades().map(trade => {
-    on_trade = bids.filter(name => name.trade == tree.tasks[trade].key)
-    named = on_trade.filter(name => @only.has(name))
-    is_shortlisted = not named.is_empty()
-    bidders = (if is_shortlisted { named } else { on_trade }).map(name => name.bidder)
-    Candidates { trade, bidders, is_shortlisted }
-  })
 
   // The whole product may not fit in an Int, so it's tested as it grows.
-  var combinations = 1
-  for candidates in by_trade {
+  var by_trade = List<Candidates>(), combinations = 1
+  for trade in tree.trades() {
+    candidates = @candidates_for(tree, trade, bids, find_bid)
     combinations *= candidates.count()
     if combinations > max_combinations {
       fail error.conflict(
@@ -39,9 +40,33 @@ pub fn Shortlist.candidates(self, tree: Tree, bids: [BidName]) -> List<Candidate
         code: "too_many_combinations",
       )
     }
+
+    by_trade.push(candidates)
   }
 
   by_trade
+}
+
+// Unless it's shortlisted, a bid for none of its own trade's work is no candidate.
+fn Shortlist.candidates_for(
+  self,
+  tree: Tree,
+  trade: Size,
+  bids: [BidName],
+  find_bid: fn(BidName) -> Bid?,
+) -> Candidates {
+  on_trade = bids.filter(name => name.trade == tree.tasks[trade].key)
+  named = on_trade.filter(name => @only.has(name))
+  if not named.is_empty() {
+    return Candidates { trade, bidders: named.map(name => name.bidder), is_shortlisted: true }
+  }
+
+  with_work = on_trade.filter(name => {
+    found = find_bid(name) else panic("it's one of the job's bids")
+    scope.has_work_in(tree, trade, found.offer(tree).terms)
+  })
+
+  Candidates { trade, bidders: with_work.map(name => name.bidder), is_shortlisted: false }
 }
 
 fn Shortlist.check(self, bids: [BidName]) {

@@ -1,14 +1,17 @@
+import ./bid { Inclusion }
 import ./work { NewTask }
 
 fn bids_on(trade: Int, count: Size) -> List<BidName> {
   List.filled_by(count, i => BidName { bidder: "s{i}", trade: "t{trade}" })
 }
 
-// The job has a trade for each count, with that many bids.
+// The job has a trade for each count, with that many bids. Each includes its own trade.
 fn candidates_in(counts: [Size], only: [BidName] = []) -> List<Candidates> {
   trades = List.filled_by(counts.size, i => NewTask { key: "t{i}", name: "Trade", estimate: 1 })
   bids = List.filled_by(counts.size, i => bids_on(i, counts[i])).flat_map(each => each)
-  Shortlist { only }.candidates(work.flatten(trades).0, bids)
+  Shortlist { only }.candidates(work.flatten(trades).0, bids, name => {
+    Bid { lump_sum: 1, includes: [Inclusion { task: name.trade }] }
+  })
 }
 
 test "a shortlist narrows just the trades that it names, and its order doesn't matter" {
