@@ -63,6 +63,18 @@ test "an override on a parent is its figure, and is compared with its children" 
   expect leveled([bid], [("cutouts", 0), ("sink", 0), ("cooktop", 0)]) == "cutouts=0.00 3000.00"
 }
 
+test "overrides at any depth under a parent outweigh a rival's figure, if they cover its leaves" {
+  bids = [`{"lump_sum":1}`, `{"lump_sum":9000,"includes":[{"task":"tops","price":9000}]}`]
+  expect leveled(bids, [("slab", 1), ("sink", 2)]) == "tops=9000.00 9001.00"
+  expect leveled(bids, [("slab", 1), ("sink", 2), ("cooktop", 0)])
+    == "slab=1.00 sink=2.00 cooktop=0.00 4.00"
+  expect leveled(bids, [("slab", 1), ("cutouts", 400)]) == "slab=1.00 cutouts=400.00 402.00"
+
+  // An override that gives way to its own children still covers them.
+  expect leveled(bids, [("slab", 1), ("cutouts", 0)])
+    == "slab=1.00 sink=200.00 cooktop=150.25 352.25"
+}
+
 test "other trades' work and unlisted extras don't change the total" {
   bid = `{"lump_sum":3000,"includes":[{"task":"tops"},{"task":"set-tops","price":500}],"extras":[{"name":"Edge","price":9}]}`
   expect leveled([bid, rival]) == "3000.00"

@@ -1500,6 +1500,35 @@ test "a bid for none of its trade doesn't count toward the combinations" with sc
   })
 }
 
+test "overrides on all of a parent's leaves outweigh a rival's figure for it" with scenarios {
+  with_server(() => {
+    shop = sign_up("shop")
+    id = closed_job_of(
+      shop,
+      [
+        ("ann", "tops", `{"lump_sum":9000,"includes":[{"task":"tops","price":9000}]}`),
+        ("bo", "tops", `{"lump_sum":100,"excludes":["tops"]}`),
+        trade_bid("cy", "install", 2400),
+      ],
+      small_kitchen_json,
+    )
+
+    _ = choose(shop, id, [pick_of("cy", "install")])
+    prices = [("slab", "3000"), ("sink", "250"), ("tops", "4000")]
+    cases = [
+      ("2 bo 9100.00", "11400.00", "tops 9000.00 rivals"),
+      ("1 bo 3350.00", "5650.00", "slab 3000.00 override, sink 250.00 override"),
+      ("1 bo 4100.00", "6400.00", "tops 4000.00 override"),
+    ]
+
+    for at, (row, total, charges) in cases {
+      _ = override(shop, id, prices[..at + 1])
+      expect ranking(shop, id).has("{row}, {charges}")
+      expect summary(shop.get("/jobs/{id}/choice").body) == "cy {total}, {charges}"
+    }
+  })
+}
+
 type Sub = ann | bo
 type Trade = tops | install
 
