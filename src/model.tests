@@ -461,6 +461,33 @@ fn Closed.ranking(self, trade: Str) -> Comparison {
   )
 }
 
+// Each of the task's leaves has an override, or lies under a subtask that has one.
+fn is_overridden_in_parts(task: NewTask, overridden: [Override]) -> Bool {
+  not task.tasks.is_empty() and task.tasks.all(child => {
+    overridden.any(each => each.task == child.key) or is_overridden_in_parts(child, overridden)
+  })
+}
+
+test "once overrides cover a parent's leaves, no rival's price for it changes a total" (
+  _seed: u64,
+) {
+  trade = draw_task("a", 4)
+  var job = draw_closed([trade], max_bids: 3)
+  job.overridden = descendants(trade)
+    .filter(_ => Sim.below(4) > 0)
+    .map(task => Override { task, price: draw_price() })
+  picks = job.bids.filter(_ => Sim.below(3) == 0).map(sealed => with_some_extras(sealed))
+  for parent in subtrees(trade).filter(task => is_overridden_in_parts(task, job.overridden)) {
+    // There are enough of them to set the median.
+    bid = Bid { lump_sum: 900, includes: [Inclusion { task: parent.key, price: 900 }] }
+    dear = List.filled_by(4, i => Sealed { bidder: "dear{i}", trade: "a", bid })
+    outbid = Closed { ..job, bids: job.bids + dear }
+    expect outbid.report(picks).total == job.report(picks).total
+    rows = outbid.ranking("a").bids.map(row => (row.bidder, row.adjusted_total))
+    expect job.ranking("a").bids.all(row => rows.has((row.bidder, row.adjusted_total)))
+  }
+}
+
 fn Closed.without_deductions(take self) -> Closed {
   for edit sealed in @bids { sealed.bid.extras.retain(extra => extra.price >= 0) }
   self
