@@ -56,6 +56,9 @@
 - Once a job is closed, its estimator may override any task's stand-in, at any amount, zero
   included. An override on a parent is that parent's figure, so it too gives way to children that
   cost more.
+- If overrides on the tasks under a parent, at any depth, cover all its leaves, the rivals' figure
+  for that parent isn't charged, in a ranking or a choice. Its own override and any extra still
+  count.
 - A new list of overrides replaces the job's whole list, and is kept in the tree's order. One with
   an unknown or repeated task is refused. Overrides change no flag or bid, and nothing in a choice's
   report but its allowances and total.

@@ -144,7 +144,8 @@ Proved of a ranking:
 - A row never charges both a task and something under it.
 - An adjustment's amount is the bidder's own extra, or else the estimator's override, or else the
   median of the other bids' figures, or else the shop's estimate. A stand-in never draws on the
-  bidder's own figure.
+  bidder's own figure. A parent has no stand-in from other bids if the overrides under it cover all
+  its leaves.
 - If a bid leaves out all of a parent, and offers none of it as an extra, it's charged the parent's
   stand-in or its children's, whichever comes to more. Its own extra for a parent is charged as it
   is, however low.
@@ -181,7 +182,8 @@ Proved of the report on a choice:
   a larger extra that covers a lump sum's work. A parent is then charged its own stand-in or its
   children's, whichever comes to more.
 - A stand-in's amount is the override, or else the median of the figures in the bids on its task's
-  trade, or else the estimate. No picked bid has a figure for a task that's charged its stand-in.
+  trade, or else the estimate. As in a ranking, figures don't price a parent whose leaves the
+  overrides under it cover. No picked bid has a figure for a task that's charged its stand-in.
 - In a job with one trade, choosing one bid with no extras gives that bid's adjusted total.
 - Taking one more deduction lowers the price and the total by just its amount. Taking any other
   extra never lowers a total.

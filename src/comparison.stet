@@ -234,7 +234,7 @@ pub spec fn never_charges_parent_and_child(adjustments: [AdjustmentView], tree: 
 }
 
 // The amount is the bidder's own extra, or else the override, or else the median of the rivals'
-// figures, or else the shop's estimate.
+// figures, or else the shop's estimate. Rivals don't price a parent whose leaves are overridden.
 spec fn is_priced(
   adjustment: AdjustmentView,
   tree: Tree,
@@ -254,6 +254,7 @@ spec fn is_priced(
       and stand_ins.summarizes(adjustment.rivals, figures)
     :rivals => offers_none_of_it
       and overridden is none
+      and not overrides.cover_parts_of(tree, task)
       and adjustment.rivals is some(shown)
       and stand_ins.summarizes(shown, figures)
       and adjustment.amount == shown.median

@@ -71,6 +71,13 @@ fn prices_part_above_whole(task: NewTask, bid: Bid) -> Bool {
   descendants(task).any(key => itemized_cents(bid, key) is some(cents) and cents > whole)
 }
 
+// Each of the task's leaves has an override, or lies under a subtask that has one.
+fn is_overridden_in_parts(task: NewTask, overridden: [Override]) -> Bool {
+  not task.tasks.is_empty() and task.tasks.all(child => {
+    overridden.any(each => each.task == child.key) or is_overridden_in_parts(child, overridden)
+  })
+}
+
 // Returns the cents and the source of the task's own stand-in, if it has one.
 fn stand_in(task: NewTask, rivals: [Bid], overridden: [Override]) -> (Int, Text)? {
   for each in overridden {
@@ -79,7 +86,10 @@ fn stand_in(task: NewTask, rivals: [Bid], overridden: [Override]) -> (Int, Text)
 
   var figures = rivals.filter_map(rival => figure(task, rival)).filter(cents => cents > 0).sorted()
   while figures.size > 2 { figures = copy figures[1..figures.size - 1] }
-  if not figures.is_empty() { return (figures.sum().ceil_div(figures.size), "rivals") }
+  if not figures.is_empty() and not is_overridden_in_parts(task, overridden) {
+    return (figures.sum().ceil_div(figures.size), "rivals")
+  }
+
   ((try task.estimate).units, "estimate")
 }
 
@@ -459,13 +469,6 @@ fn Closed.ranking(self, trade: Str) -> Comparison {
     position,
     @opened(trade),
   )
-}
-
-// Each of the task's leaves has an override, or lies under a subtask that has one.
-fn is_overridden_in_parts(task: NewTask, overridden: [Override]) -> Bool {
-  not task.tasks.is_empty() and task.tasks.all(child => {
-    overridden.any(each => each.task == child.key) or is_overridden_in_parts(child, overridden)
-  })
 }
 
 test "once overrides cover a parent's leaves, no rival's price for it changes a total" (

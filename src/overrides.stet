@@ -17,6 +17,19 @@ pub fn Overrides.price_for(self, key: Str) -> Price? {
   @overrides.first_where(each => each.task == key)?.price
 }
 
+// The task is a parent, and each of its leaves lies within an overridden task that's under it.
+pub spec fn Overrides.cover_parts_of(self, tree: Tree, task: Int) -> Bool {
+  opaque
+  end = tree.tasks.get(task)?.end else return false
+  end > task + 1 and every leaf in task + 1..end {
+    if tree.is_leaf(leaf) {
+      any outer in task + 1..end {
+        tree.is_within(leaf, outer) and @price_for(tree.tasks[outer].key) is not none
+      }
+    }
+  }
+}
+
 // Fails with a 400 if a task is unknown or repeated.
 pub fn Overrides.in_order_of(self, tree: Tree) -> Overrides {
   positions = tree.positions()

@@ -57,6 +57,7 @@ pub spec fn cents_for(
 
   key = tree.tasks.get(task)?.key else return 0
   if overrides.price_for(key) is some(price) { return price.units }
+  if overrides.cover_parts_of(tree, task) { return 0 }
   if median_cents(figures) is some(cents) { return cents }
   if estimates.prices.get(task) is some(some(price)) { price.units } else { 0 }
 }
@@ -73,7 +74,7 @@ pub spec fn summarizes(summary: Figures?, prices: [Price]) -> Bool {
 }
 
 // Returns the stand-in for the task at each position. A parent has one only if it's overridden,
-// or a bid priced it whole.
+// or if a bid priced it whole and the overrides under it don't cover its leaves.
 //
 // One list serves all of a trade's bids. A bid that has a figure for a task never needs a stand-in
 // for it, so the figures that it's charged by are always its rivals'. `leveling.level` claims that.
@@ -89,12 +90,15 @@ pub fn for_each_task(
   claim every task, stand_in in result {
     prices = offers.filter_map(offer => figure_in(tree, offer.terms, task))
     overridden = overrides.price_for(tree.tasks[task].key)
+    is_in_parts = overrides.cover_parts_of(tree, task)
     match stand_in {
       some(:override(price, figures)) => overridden == price and summarizes(figures, prices)
-      some(:rivals(figures)) => overridden is none and summarizes(figures, prices)
+      some(:rivals(figures)) =>
+        overridden is none and not is_in_parts and summarizes(figures, prices)
       some(:estimate(price)) =>
         overridden is none and prices.is_empty() and estimates.prices[task] == price
-      none => overridden is none and prices.is_empty() and estimates.prices[task] is none
+      none => overridden is none
+        and (is_in_parts or (prices.is_empty() and estimates.prices[task] is none))
     }
   }
 
@@ -103,10 +107,17 @@ pub fn for_each_task(
     cents == cents_for(tree, estimates, overrides, prices, task)
   }
 
+  overridden = tree.tasks.map(task => overrides.price_for(task.key))
   List.filled_by(tree.tasks.size, task => {
     summary = summarize(offers.filter_map(offer => figure(tree, offer.terms, task)))
-    if overrides.price_for(tree.tasks[task].key) is some(price) {
-      return StandIn.override(price, summary)
+    if overridden[task] is some(price) { return StandIn.override(price, summary) }
+    if not tree.is_leaf(task)
+        and tree.is_covered(
+          task + 1,
+          tree.tasks[task].end,
+          inner => overridden[inner] is not none,
+        ) {
+      return none
     }
 
     if summary is some(figures) { return StandIn.rivals(figures) }
