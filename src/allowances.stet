@@ -8,12 +8,12 @@ import ./scope
 import ./stand_ins { cents_of, StandIn }
 import ./work { Tree }
 
-// What some bids do about one task. Only a leaf is `bought`. `extra` has the price of the cheapest
-// untaken extra for that very task, and not for one above it.
-pub type Supply = bought(Bought) | extra(Price) | nothing
+// What some bids do about one task. The first two are for a leaf that's bought, and one that's
+// bought both ways is `in_lump_sum`. `extra` has the price of the cheapest untaken extra for that
+// very task, and not for one above it.
+pub type Supply = in_lump_sum | in_taken_extra | extra(Price) | nothing
 
-// A leaf that's bought both ways counts as in a lump sum.
-pub type Bought = in_lump_sum | as_extra
+pub fn Supply.is_bought(self) -> Bool { self is :in_lump_sum | :in_taken_extra }
 
 // Returns what one bid supplies of the task at each position.
 pub fn supplies_of(tree: Tree, purchase: Purchase) -> List<Supply> {
@@ -26,11 +26,11 @@ pub fn supplies_of(tree: Tree, purchase: Purchase) -> List<Supply> {
   List.filled_by(tree.tasks.size, task => {
     if tree.is_leaf(task) {
       if scope.term_in_force(tree, purchase.written, task) is :included(_) {
-        return Supply.bought(:in_lump_sum)
+        return Supply.in_lump_sum
       }
 
       if scope.term_in_force(tree, purchase.terms, task) is :included(_) {
-        return Supply.bought(:as_extra)
+        return Supply.in_taken_extra
       }
     }
 
@@ -49,8 +49,8 @@ pub fn pool(ours: [Supply], theirs: [Supply]) -> List<Supply> {
   }
 
   List.filled_by(ours.size, task => match (ours[task], theirs[task]) {
-    (:bought(:in_lump_sum), _) | (_, :bought(:in_lump_sum)) => Supply.bought(:in_lump_sum)
-    (:bought(:as_extra), _) | (_, :bought(:as_extra)) => Supply.bought(:as_extra)
+    (:in_lump_sum, _) | (_, :in_lump_sum) => Supply.in_lump_sum
+    (:in_taken_extra, _) | (_, :in_taken_extra) => Supply.in_taken_extra
     (:extra(price), :extra(other)) => Supply.extra(min(price, other))
     (:extra(price), :nothing) | (:nothing, :extra(price)) => Supply.extra(price)
     (:nothing, :nothing) => Supply.nothing
@@ -196,7 +196,7 @@ fn is_all_bought(tree: Tree, supplies: [Supply], task: Size) -> Bool {
   claim result == not owed.has_gap(tree, supplies, task, tree.tasks[task].end)
 
   for inner in task..tree.tasks[task].end {
-    if tree.is_leaf(inner) and supplies[inner] is not :bought(_) { return false }
+    if tree.is_leaf(inner) and not supplies[inner].is_bought() { return false }
   }
 
   true
@@ -252,10 +252,11 @@ pub fn shortfall(
       == owed.total(tree, supplies, cents, from, to)
 
     match supplies[task] {
-      :bought(how) => {
+      :in_lump_sum => {
         found.is_supplied = true
-        found.has_lump_sum = found.has_lump_sum or how is :in_lump_sum
+        found.has_lump_sum = true
       }
+      :in_taken_extra => found.is_supplied = true
       :extra(price) => {
         parts = shortfall_of_parts(tree, supplies, prices, task)
         if parts.gives_way_to_extra(price) {

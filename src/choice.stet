@@ -259,9 +259,7 @@ spec fn is_priced(
       if tree.is_within(other, task) or tree.is_within(task, other) {
         picks.all(pick => supply_from(pick, find_bid(pick), tree, other) is :nothing)
           or (other < task and any leaf in other..tree.tasks[other].end {
-            picks.any(
-              pick => supply_from(pick, find_bid(pick), tree, leaf) is :bought(:in_lump_sum)
-            )
+            picks.any(pick => supply_from(pick, find_bid(pick), tree, leaf) is :in_lump_sum)
           })
       }
     }

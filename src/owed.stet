@@ -9,8 +9,8 @@ import ./work { Tree }
 // What one bid supplies of a task. `written` has its terms before any extra is taken.
 pub spec fn supply_in(tree: Tree, written: [Term], terms: [Term], task: Int) -> Supply {
   if tree.tasks.get(task)?.end == task + 1 {
-    if is_included(tree, written, task) { return :bought(:in_lump_sum) }
-    if is_included(tree, terms, task) { return :bought(:as_extra) }
+    if is_included(tree, written, task) { return :in_lump_sum }
+    if is_included(tree, terms, task) { return :in_taken_extra }
   }
 
   if terms.get(task) is some(:extra(price)) { :extra(price) } else { :nothing }
@@ -18,8 +18,8 @@ pub spec fn supply_in(tree: Tree, written: [Term], terms: [Term], task: Int) -> 
 
 // A lump sum beats a taken extra, which beats an untaken one, and a cheaper extra beats a dearer.
 pub spec fn is_no_worse(supply: Supply, other: Supply) -> Bool {
-  supply is :bought(:in_lump_sum)
-    or (supply is :bought(:as_extra) and other is not :bought(:in_lump_sum))
+  supply is :in_lump_sum
+    or (supply is :in_taken_extra and other is not :in_lump_sum)
     or other is :nothing
     or (supply is :extra(price) and other is :extra(more) and price <= more)
 }
@@ -39,7 +39,7 @@ pub spec fn best_of(supplies: [Supply]) -> Supply {
 pub spec fn is_gap(tree: Tree, supplies: [Supply], task: Int) -> Bool {
   0 <= task < tree.tasks.size == supplies.size
     and tree.tasks[task].end == task + 1
-    and supplies[task] is not :bought(_)
+    and not supplies[task].is_bought()
 }
 
 pub spec fn has_gap(tree: Tree, supplies: [Supply], from: Int, to: Int) -> Bool {
@@ -54,7 +54,7 @@ pub spec fn is_offered(tree: Tree, supplies: [Supply], task: Int, from: Int) -> 
 }
 
 pub spec fn has_lump_sum(supplies: [Supply], from: Int, to: Int) -> Bool {
-  any task, supply in supplies { from <= task < to and supply is :bought(:in_lump_sum) }
+  any task, supply in supplies { from <= task < to and supply is :in_lump_sum }
 }
 
 // The task lies within a *firm* extra that's for a task at `from` or later. That's one that covers
@@ -83,7 +83,7 @@ pub spec fn is_unsupplied(supplies: [Supply], from: Int, to: Int) -> Bool {
 
 pub spec fn buys_only_leaves(tree: Tree, supplies: [Supply]) -> Bool {
   supplies.size == tree.tasks.size and every task, supply in supplies {
-    if supply is :bought(_) { tree.tasks[task].end == task + 1 }
+    if supply.is_bought() { tree.tasks[task].end == task + 1 }
   }
 }
 
@@ -98,7 +98,7 @@ pub spec fn total(tree: Tree, supplies: [Supply], stand_ins: [Int], from: Int, t
   end = tree.tasks[from].end
   parts = total(tree, supplies, stand_ins, from + 1, end)
   own = match supplies[from] {
-    :bought(_) => 0
+    :in_lump_sum | :in_taken_extra => 0
     :extra(price) => if has_lump_sum(supplies, from + 1, end)
         or (end > from + 1 and is_covered(tree, supplies, from + 1, end)) {
       min(price.units, parts)
@@ -195,7 +195,7 @@ pub spec fn buys_extra(
     and every other in 0..before.size {
       if tree.is_within(other, task) {
         not is_gap(tree, after, other)
-          and (after[other] is :bought(:in_lump_sum)) == (before[other] is :bought(:in_lump_sum))
+          and (after[other] is :in_lump_sum) == (before[other] is :in_lump_sum)
       } else {
         after[other] == before[other]
       }

@@ -206,7 +206,7 @@ proof fn owes_no_less(
   prove every other in 0..tree.tasks.size {
     if tree.is_within(other, task) {
       not owed.is_gap(tree, now, other)
-        and (now[other] is :bought(:in_lump_sum)) == (was[other] is :bought(:in_lump_sum))
+        and (now[other] is :in_lump_sum) == (was[other] is :in_lump_sum)
     } else {
       now[other] == was[other]
     }

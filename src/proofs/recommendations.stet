@@ -201,6 +201,6 @@ proof fn is_searched(
     }
   } by {
     spec by_pick = picks.map(pick => choice.supply_from(pick, find_bid(pick), tree, leaf))
-    prove if tree.is_leaf(leaf) { by_pick.any(supply => supply is :bought(_)) }
+    prove if tree.is_leaf(leaf) { by_pick.any(supply => supply.is_bought()) }
   }
 }
