@@ -96,8 +96,8 @@
   list of over 100.
 - Each trade counts as its shortlisted bids, or if there are none, its bids plus one. If the counts
   multiply to over 100,000, a valid request for recommendations gets 409 `too_many_combinations`.
-  Otherwise the answer is exact, and comes within five seconds. A long search can get 429 if its
-  member already has four running, or the server is running many.
+  Otherwise the answer is exact, and comes within five seconds if the search runs alone. A long
+  search can get 429 if its member already has four running, or the server is running many.
 - An amount is from 0 to 1,000,000,000.00, and only a deduction is negative. A name or title has up
   to 200 characters, and a task's key has up to 40 lower-case letters, digits, hyphens and
   underscores.

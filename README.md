@@ -211,7 +211,8 @@ The rest is only tested, by examples and against a plain version on generated jo
 recommendation is allowed and is listed once, the other four places, ties, which extras are taken,
 that deductions change nothing, and that sending one as the choice gets the same report. Checking
 and applying a shortlist, and the limit of 100,000, are only tested too. A script checks that
-100,000 combinations of a job with 500 tasks and 2,000 bids take under five seconds.
+100,000 combinations of a job with 500 tasks and 2,000 bids take under five seconds, for a search
+that runs alone.
 
 ### Who changes what
 

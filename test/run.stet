@@ -225,6 +225,10 @@ fn largest_search(shop: web.Client, id: Str, first_bidder: Int) -> Recommendatio
     }
   }
 
+  timed_search(shop, id, only)
+}
+
+fn timed_search(shop: web.Client, id: Str, only: [BidName]) -> Recommendations {
   asked_at = Clock.monotonic()
   found =
     shop.post_json<Recommendations>("/jobs/{id}/recommendations", json.encode(Shortlist { only }))
@@ -261,6 +265,26 @@ fn check_deductions(shop: web.Client, id: Str) {
   report = shop.get_json<Report>("/jobs/{id}/choice")
   if report.price != 0 { panic("the price is wrong") }
   if first.total != report.total + top_price * trade_count { panic("a total is wrong") }
+}
+
+// Nine bidders offer all five trades as extras, so any of 100,000 combinations with a bid in it is
+// allowed. The other 91 bid for no work, and don't count.
+fn check_going_without(shop: web.Client, bidders: [web.Client]) {
+  trades =
+    List.filled_by(5, i => Trade { key: "t{i}", name: "Trade", tasks: leaves_from(i * 99, 99) })
+  extras = trades.map(trade => Extra { name: trade.key, task: trade.key, price: 10 })
+  id = closed_job(shop, bidders, trades, i => {
+    if i < 9 {
+      Bid { lump_sum: 1_000, includes: [], extras }
+    } else {
+      Bid { lump_sum: 0, includes: [], extras: [] }
+    }
+  }, time_to_bid: 2s)
+
+  first = timed_search(shop, id, only: []).choices[0]
+  if first.picks.map(pick => pick.extras.size) != [5] or first.total != 1_050 {
+    panic("one bid with its extras isn't first")
+  }
 }
 
 // One member seals the largest bids until they're refused, which mustn't stop anyone else.
@@ -318,6 +342,7 @@ fn main() {
   check_recommendations(shop, spanning)
   check_deductions(shop, spanning)
   _ = shop.request("/jobs/{spanning}", web.Request { method: "DELETE" })
+  check_going_without(shop, bidders)
   check_quota(shop, bidders[0])
 
   // On Windows, :term is a kill.
