@@ -3,7 +3,7 @@ import error
 import json { Json }
 import ./coverage { Purchase }
 import ./money { Money, Price, SignedPrice }
-import ./scope { Offer, Term }
+import ./scope { is_included, Offer, Term }
 import ./work { bad_task, Name, TaskKey, Tree }
 
 pub const max_extras = 100
@@ -166,6 +166,13 @@ pub spec fn Bid.cents_with(self, extra_names: [Text]) -> Int {
 
   @lump_sum.units
     + @extras.filter(extra => extra_names.has(extra.name)).sum(extra => extra.price.units)
+}
+
+// Taking extras takes nothing out of the lump sum.
+pub proof fn Bid.keeps_its_lump_sum(self, tree: Tree, taken: [Text], task: Int) {
+  claim if is_included(tree, @written_terms(tree), task) {
+    is_included(tree, @terms_with(tree, taken), task)
+  }
 }
 
 // Taking one more of a bid's extras adds its price, and includes its task.

@@ -184,9 +184,38 @@ fn Choice.allowances(
   prove every leaf in 0..tree.tasks.size {
     owed.is_gap(tree, supplies, leaf)
       == (tree.is_leaf(leaf) and not @picks.any(pick => buys(pick, find_bid(pick), tree, leaf)))
+  } by {
+    supplies_show_gaps(@picks, tree, leaf, find_bid)
   }
 
-  allowances.for_gaps(tree, supplies, prices).map(each => {
+  prove every task in 0..tree.tasks.size {
+    if owed.has_lump_sum(supplies, task, tree.tasks[task].end) {
+      has_lump_sum_work(@picks, tree, task, find_bid)
+    }
+  } by {
+    supplies_show_lump_sums(@picks, tree, task, find_bid)
+  }
+
+  charges = allowances.for_gaps(tree, supplies, prices)
+
+  // These two keep the proof about a stand-in short.
+  prove every task, supply in supplies {
+    if supply is :nothing {
+      @picks.all(pick => supply_from(pick, find_bid(pick), tree, task) is :nothing)
+    }
+  }
+
+  prove every each in charges {
+    every other, supply in supplies {
+      if each.basis is :stand_in(_)
+          and (tree.is_within(other, each.task) or tree.is_within(each.task, other)) {
+        supply is :nothing
+          or (other < each.task and has_lump_sum_work(@picks, tree, other, find_bid))
+      }
+    }
+  }
+
+  charges.map(each => {
     shown = comparison.view(tree, estimates, each)
     :own_extra(offered) = each.basis else return shown
     AdjustmentView { ..shown, extra: @first_extra(tree, purchases, each.task, offered, find_bid) }
@@ -231,6 +260,22 @@ pub spec fn supplies_of(picks: [Pick], tree: Tree, find_bid: fn(Pick) -> Bid?) -
   })
 }
 
+// A leaf is a gap in the picks' supplies exactly if no pick buys it.
+pub proof fn supplies_show_gaps(picks: [Pick], tree: Tree, leaf: Size, find_bid: fn(Pick) -> Bid?) {
+  require leaf < tree.tasks.size
+  claim owed.is_gap(tree, supplies_of(picks, tree, find_bid), leaf)
+    == (tree.is_leaf(leaf) and not picks.any(pick => buys(pick, find_bid(pick), tree, leaf)))
+
+  spec each = picks.map(pick => supply_from(pick, find_bid(pick), tree, leaf))
+  prove every at, pick in picks {
+    each[at].is_bought() == (tree.is_leaf(leaf) and buys(pick, find_bid(pick), tree, leaf))
+  } by {
+    if find_bid(pick) is some(bid) { bid.keeps_its_lump_sum(tree, pick.extras, leaf) }
+  }
+
+  prove owed.best_of(each).is_bought() == each.any(supply => supply.is_bought())
+}
+
 // The allowance is a pick's untaken extra that covers a gap. Or else it's the task's stand-in, and
 // no pick buys any of the task or has an extra for it or a part of it. Any extra for a task above
 // it covers a leaf in some pick's lump sum.
@@ -258,11 +303,46 @@ spec fn is_priced(
     and every other in 0..tree.tasks.size {
       if tree.is_within(other, task) or tree.is_within(task, other) {
         picks.all(pick => supply_from(pick, find_bid(pick), tree, other) is :nothing)
-          or (other < task and any leaf in other..tree.tasks[other].end {
-            picks.any(pick => supply_from(pick, find_bid(pick), tree, leaf) is :in_lump_sum)
-          })
+          or (other < task and has_lump_sum_work(picks, tree, other, find_bid))
       }
     }
+}
+
+// Some pick's lump sum includes a leaf of the task.
+spec fn has_lump_sum_work(
+  picks: [Pick],
+  tree: Tree,
+  task: Int,
+  find_bid: fn(Pick) -> Bid?,
+) -> Bool {
+  opaque
+  any leaf in 0..tree.tasks.size {
+    tree.is_within(leaf, task)
+      and picks.any(pick => supply_from(pick, find_bid(pick), tree, leaf) is :in_lump_sum)
+  }
+}
+
+proof fn supplies_show_lump_sums(
+  picks: [Pick],
+  tree: Tree,
+  task: Size,
+  find_bid: fn(Pick) -> Bid?,
+) {
+  require task < tree.tasks.size
+
+  spec supplies = supplies_of(picks, tree, find_bid)
+  claim if owed.has_lump_sum(supplies, task, tree.tasks[task].end) {
+    has_lump_sum_work(picks, tree, task, find_bid)
+  }
+
+  prove every leaf, supply in supplies {
+    if supply is :in_lump_sum {
+      picks.any(pick => supply_from(pick, find_bid(pick), tree, leaf) is :in_lump_sum)
+    }
+  } by {
+    prove picks.map(pick => supply_from(pick, find_bid(pick), tree, leaf)).has(:in_lump_sum)
+      or supply is not :in_lump_sum
+  }
 }
 
 // A pick that supplies none of a task has no figure for it. So a stand-in that's charged draws only

@@ -60,17 +60,29 @@ spec fn is_combination(
 ) -> Bool {
   slots.size == candidates.size and every at, each in candidates {
     is_candidate(slots[at], tree, each)
-      and (slots[at] is not none or each.bidders.is_empty() or every leaf, task in tree.tasks {
-        if tree.is_within(leaf, each.trade) and task.end == leaf + 1 {
-          picks_in(slots).any(pick => buys_or_offers(pick, find_bid(pick), tree, each.trade, leaf))
-        }
-      })
+      and (slots[at] is not none
+        or each.bidders.is_empty()
+        or is_bought_or_offered(picks_in(slots), tree, each.trade, find_bid))
   }
 }
 
-spec fn buys_or_offers(pick: Pick, bid: Bid?, tree: Tree, trade: Size, leaf: Int) -> Bool {
-  choice.buys(pick, bid, tree, leaf) or any outer in trade..tree.tasks.size {
-    tree.is_within(leaf, outer) and choice.supply_from(pick, bid, tree, outer) is :extra(_)
+spec fn is_bought_or_offered(
+  picks: [Pick],
+  tree: Tree,
+  trade: Size,
+  find_bid: fn(Pick) -> Bid?,
+) -> Bool {
+  opaque
+  every leaf, task in tree.tasks {
+    if tree.is_within(leaf, trade) and task.end == leaf + 1 {
+      picks.any(pick => choice.buys(pick, find_bid(pick), tree, leaf))
+        or any outer in trade..tree.tasks.size {
+          tree.is_within(leaf, outer)
+            and picks.any(
+              pick => choice.supply_from(pick, find_bid(pick), tree, outer) is :extra(_)
+            )
+        }
+    }
   }
 }
 

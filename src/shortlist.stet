@@ -55,6 +55,22 @@ fn Shortlist.candidates_for(
   bids: [BidName],
   find_bid: fn(BidName) -> Bid?,
 ) -> Candidates {
+  spec key = tree.tasks.get(trade)?.key
+  claim result.trade == trade
+  claim result.is_shortlisted == bids.any(name => name.trade == key and @only.has(name))
+  claim every bidder: Text {
+    result.bidders.has(bidder) == bids.any(name => {
+      name.bidder == bidder
+        and name.trade == key
+        and if result.is_shortlisted {
+          @only.has(name)
+        } else {
+          find_bid(name) is some(found)
+            and scope.covers_some_of(tree, found.written_terms(tree), trade)
+        }
+    })
+  }
+
   on_trade = bids.filter(name => name.trade == tree.tasks[trade].key)
   named = on_trade.filter(name => @only.has(name))
   if not named.is_empty() {

@@ -215,6 +215,12 @@ proof fn owes_no_less(
     spec each_now = more.map(pick => choice.supply_from(pick, bid_for(pick, bids), tree, other))
     if tree.is_within(other, task) {
       prove scope.is_included(tree, after, other) and owed.is_no_worse(now[other], each_now[at])
+      prove every i in 0..picks.size {
+        (each_now[i] is :in_lump_sum) == (each_was[i] is :in_lump_sum)
+      }
+
+      prove (now[other] is :in_lump_sum) == each_now.has(:in_lump_sum)
+      prove (was[other] is :in_lump_sum) == each_was.has(:in_lump_sum)
     } else {
       prove scope.is_included(tree, after, other) == scope.is_included(tree, before, other)
       prove each_now == each_was

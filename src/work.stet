@@ -92,6 +92,17 @@ pub fn Tree.is_covered(self, from: Size, to: Size, is_marked: fn(Size) -> Bool) 
 
   var task = from
   while task < to {
+    // The marked tasks so far cover the leaves before `task`, and none from there on.
+    invariant from <= task and every leaf in from..min(task, to) {
+      if @is_leaf(leaf) {
+        any outer in from..to { @is_within(leaf, outer) and is_marked(outer) }
+      }
+    }
+
+    invariant every outer in from..min(task, to) {
+      if is_marked(outer) { @tasks[outer].end <= task }
+    }
+
     if is_marked(task) {
       task = @tasks[task].end
     } else if @is_leaf(task) {

@@ -195,12 +195,37 @@ proof fn is_searched(
   }
 
   prove searched == reported
-  prove every leaf in 0..tree.tasks.size {
-    if picks.any(pick => choice.buys(pick, find_bid(pick), tree, leaf)) {
-      not owed.is_gap(tree, reported, leaf)
+  prove every at, each in candidates {
+    if slots[at] is none and not each.bidders.is_empty() {
+      owed.is_covered(tree, reported, each.trade, tree.tasks.get(each.trade)?.end else 0)
     }
   } by {
-    spec by_pick = picks.map(pick => choice.supply_from(pick, find_bid(pick), tree, leaf))
-    prove if tree.is_leaf(leaf) { by_pick.any(supply => supply.is_bought()) }
+    is_covered_by_picks(picks, tree, each.trade, find_bid)
+  }
+}
+
+proof fn is_covered_by_picks(picks: [Pick], tree: Tree, trade: Size, find_bid: fn(Pick) -> Bid?) {
+  spec supplies = choice.supplies_of(picks, tree, find_bid)
+  spec end = tree.tasks.get(trade)?.end else 0
+  claim if is_bought_or_offered(picks, tree, trade, find_bid) {
+    owed.is_covered(tree, supplies, trade, end)
+  }
+
+  prove every leaf in trade..end {
+    if owed.is_gap(tree, supplies, leaf) {
+      not picks.any(pick => choice.buys(pick, find_bid(pick), tree, leaf))
+    }
+  } by {
+    choice.supplies_show_gaps(picks, tree, leaf, find_bid)
+  }
+
+  prove every outer in 0..tree.tasks.size {
+    if picks.any(pick => choice.supply_from(pick, find_bid(pick), tree, outer) is :extra(_)) {
+      supplies[outer] is not :nothing
+    }
+  } by {
+    spec by_pick = picks.map(pick => choice.supply_from(pick, find_bid(pick), tree, outer))
+    prove supplies[outer] == owed.best_of(by_pick)
+    prove by_pick.any(supply => supply is :extra(_))
   }
 }
