@@ -334,15 +334,6 @@ proof fn supplies_show_lump_sums(
   claim if owed.has_lump_sum(supplies, task, tree.tasks[task].end) {
     has_lump_sum_work(picks, tree, task, find_bid)
   }
-
-  prove every leaf, supply in supplies {
-    if supply is :in_lump_sum {
-      picks.any(pick => supply_from(pick, find_bid(pick), tree, leaf) is :in_lump_sum)
-    }
-  } by {
-    prove picks.map(pick => supply_from(pick, find_bid(pick), tree, leaf)).has(:in_lump_sum)
-      or supply is not :in_lump_sum
-  }
 }
 
 // A pick that supplies none of a task has no figure for it. So a stand-in that's charged draws only
