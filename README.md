@@ -192,7 +192,8 @@ It's only tested that a valid choice is accepted, that an unknown extra is refus
 overlap is listed twice, that taking a deduction leaves those lists and the allowances exactly as
 they were, and what estimates are shown. So are the order of the allowances, which extra wins a tie,
 and the `source` and `rivals` that are shown for a stand-in. The allowances are tested against a
-plain version, which tries every set of extras, on generated jobs.
+plain version, which tries every set of extras, on generated jobs. Those jobs also test that merely
+offering to repeat a lump sum's work never makes a choice dearer.
 
 Checking and ordering a list of overrides are only tested, by examples.
 
@@ -207,10 +208,13 @@ It's proved that no allowed combination, whatever extras it takes apart from ded
 total than the lowest that the search finds. That each recommendation's report has the total that
 the search found for it is checked on every call.
 
-The rest is only tested, by examples and against a plain version on generated jobs: that each
-recommendation is allowed and is listed once, the other four places, ties, which extras are taken,
-that deductions change nothing, and that sending one as the choice gets the same report. Checking
-and applying a shortlist, and the limit of 100,000, are only tested too. A script checks that
+It's also proved which of a trade's bids the search is given: those that are shortlisted, or if
+there are none, those that include or offer some of the trade.
+
+The rest is only tested, by examples and on generated jobs: that each recommendation is allowed and
+is listed once, the other four places, ties, which extras are taken, that adding a deduction changes
+no recommendation, and that sending one as the choice gets the same report. Checking a shortlist,
+applying it to every trade, and the limit of 100,000 are only tested too. A script checks that
 100,000 combinations of a job with 500 tasks and 2,000 bids take under five seconds, for a search
 that runs alone.
 
