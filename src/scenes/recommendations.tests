@@ -1,0 +1,216 @@
+// Which combinations are recommended, and in what order.
+import json
+import server/scenarios { anonymous, TestClient, wait }
+import ../main { with_server }
+import ./steps {
+  choose, close, closed_job_of, crossing_bids, job_of, log_in, pick_of, plain_kitchen_json, ranking,
+  recommend, recommended, sign_up, small_kitchen_json, summary, tops_as_extra_bid, trade_bid,
+}
+
+with scenarios
+
+test "recommendations are for a closed job's estimator, with a list of its bids" {
+  with_server(() => {
+    shop = sign_up("shop")
+    id = job_of(shop, crossing_bids(), plain_kitchen_json())
+    ann = log_in("ann")
+    (on_tops, on_install) = (pick_of("ann", "tops"), pick_of("ann", "install"))
+    expect recommend(shop, id).status() == 409 and recommend(shop, id, [on_install]).status() == 409
+    expect recommend(ann, id).status() == 404 and recommend(anonymous(), id).status() == 401
+
+    wait(1m)
+    _ = close(shop, id)
+    expect recommend(ann, id).status() == 404
+    for (only, code, field) in [
+      (List.filled(1, on_install), "unknown_bid", "only[0]"),
+      (List.filled(2, on_tops), "named_twice", "only[1]"),
+      (List.filled(101, on_tops), "too_many_bids", "only"),
+    ] {
+      refusal = recommend(shop, id, only)
+      expect refusal.status() == 400 and recommend(ann, id, only).status() == 404
+      expect refusal.text_at("error") == code and refusal.text_at("field") == field
+    }
+
+    expect shop.post("/jobs/{id}/recommendations", `{"only":[]}`).body == recommend(shop, id).body
+  })
+}
+
+test "the cheapest whole needn't have the best bid in any trade" {
+  with_server(() => {
+    shop = sign_up("shop")
+    id = closed_job_of(shop, crossing_bids())
+    expect ranking(shop, id)[0] == "1 bo 3600.00"
+    expect shop.get("/jobs/{id}/leveling/install").text_at("bids.0.bidder") == "di"
+    expect recommended(shop, id) == [
+      "ann cy 5800.00",
+      "bo di 6000.00",
+      "bo cy 6100.00, set-tops 600.00 estimate",
+      "ann di 6300.00",
+    ]
+
+    reply = recommend(shop, id)
+    expect reply.json_at("choices.2.price") == "5500.00"
+    expect reply.text_at("choices.3.overlaps.0.task") == "set-tops"
+    expect shop.get("/jobs/{id}/choice").status() == 404
+  })
+}
+
+test "a parent isn't charged if another trade's bid buys a part of it" {
+  with_server(() => {
+    shop = sign_up("shop")
+    id = closed_job_of(shop, [
+      trade_bid("ann", "tops", 3000, excludes: ["cutouts"]),
+      trade_bid("bo", "tops", 3700, itemized: [("cutouts", "400"), ("cooktop", "170")]),
+      trade_bid("cy", "install", 2500, includes: ["sink"]),
+    ])
+
+    expect recommended(shop, id)[0] == "ann cy 5670.00, cooktop 170.00 rivals"
+  })
+}
+
+test "ties go to fewer gaps and then by name, and a bid that's left off is still a rival" {
+  with_server(() => {
+    shop = sign_up("shop")
+    others = ["fay", "ed", "di", "cy"].map(name => trade_bid(name, "tops", 3500))
+    id = closed_job_of(
+      shop,
+      others + [
+        trade_bid("ann", "tops", 3500, itemized: [("cutouts", "400")]),
+        trade_bid("bo", "tops", 3100, excludes: ["cutouts"]),
+      ],
+    )
+
+    install = "boxes 1800.00 estimate, set-tops 600.00 estimate"
+    expect recommended(shop, id)
+      == ["ann", "cy", "di", "ed", "fay"].map(name => "{name} 5900.00, {install}")
+    expect recommended(shop, id, [pick_of("bo", "tops")])
+      == ["bo 5900.00, cutouts 400.00 rivals, {install}"]
+  })
+}
+
+test "a job with no bids has one recommendation, with no picks" {
+  with_server(() => {
+    shop = sign_up("shop")
+    reply = recommend(shop, closed_job_of(shop, []))
+    expect reply.int_at("choices.size") == 1 and reply.json_at("choices.0.picks") == "[]"
+    expect reply.json_at("choices.0.total") == "5750.00"
+  })
+}
+
+test "a trade may go without if others include it, and it isn't shortlisted" {
+  with_server(() => {
+    shop = sign_up("shop")
+    id = closed_job_of(shop, [
+      trade_bid("ann", "tops", 5900, includes: ["install"]),
+      trade_bid("bo", "tops", 3600),
+      trade_bid("di", "install", 2400),
+    ])
+
+    expect recommended(shop, id) == ["ann 5900.00", "bo di 6000.00", "ann di 8300.00"]
+    expect recommended(shop, id, [pick_of("di", "install")]) == ["bo di 6000.00", "ann di 8300.00"]
+  })
+}
+
+test "a trade may go without if another pick offers it as an extra" {
+  with_server(() => {
+    shop = sign_up("shop")
+    id = closed_job_of(
+      shop,
+      [
+        trade_bid("ann", "tops", 3500, extras: [("Install", "install", 1000)]),
+        trade_bid("bo", "tops", 3400),
+        trade_bid("cy", "install", 9000),
+      ],
+      small_kitchen_json,
+    )
+
+    expect recommended(shop, id) == ["ann+Install 4500.00", "bo cy 12400.00", "ann cy 12500.00"]
+    expect recommended(shop, id, [pick_of("cy", "install")])
+      == ["bo cy 12400.00", "ann cy 12500.00"]
+  })
+}
+
+test "a trade that goes without has its gaps priced as in any choice" {
+  with_server(() => {
+    shop = sign_up("shop")
+    id = closed_job_of(
+      shop,
+      [
+        trade_bid("ann", "tops", 3500),
+        trade_bid("bo", "more", 2000, includes: ["slab"]),
+        tops_as_extra_bid(),
+      ],
+      small_kitchen_json.replace("2400}", `2400},{"key":"more","name":"More","estimate":1}`),
+    )
+
+    expect recommended(shop, id) == ["cy bo 4600.00, sink 200.00 estimate", "ann cy bo 7900.00"]
+  })
+}
+
+test "a bid for none of its trade is recommended only if it's shortlisted" {
+  with_server(() => {
+    shop = sign_up("shop")
+    id = closed_job_of(
+      shop,
+      [
+        trade_bid("ann", "tops", 3500),
+        ("bo", "tops", `{"lump_sum":100}`),
+        ("di", "install", `{"lump_sum":500,"excludes":["install"]}`),
+      ],
+      small_kitchen_json,
+    )
+
+    expect recommended(shop, id) == ["ann 5900.00, install 2400.00 estimate"]
+    charges = "slab 3000.00 estimate, sink 200.00 estimate"
+    bo_alone = "bo 5700.00, {charges}, install 2400.00 estimate"
+    expect recommended(shop, id, [pick_of("bo", "tops")]) == [bo_alone]
+    expect summary(choose(shop, id, [pick_of("bo", "tops")]).body) == bo_alone
+    expect ranking(shop, id) == ["1 bo 3300.00, {charges}", "2 ann 3500.00"]
+    expect shop.get("/jobs/{id}/leveling/tops").json_at("bids.0.unmentioned") == `["slab","sink"]`
+  })
+}
+
+// The job has five trades of one task each, and nine bids on each of them, besides `more`.
+fn closed_five_trades(shop: TestClient, more: [(Text, Text, Text)]) -> Text {
+  keys = ["a", "b", "c", "d", "e"]
+  trades =
+    keys.map(key => json.object().put("key", key).put("name", key).put("estimate", 100).finish())
+  bids = keys.flat_map(key => List.filled_by(9, i => trade_bid("s{i + 1}", key, 101 + i)))
+  closed_job_of(shop, bids + more, "[" + trades.join(",") + "]")
+}
+
+test "exactly 100,000 combinations are searched" {
+  set_time_limit(120s)
+  with_server(() => {
+    shop = sign_up("shop")
+    expect recommended(shop, closed_five_trades(shop, [])) == [
+      "s1 s1 s1 s1 s1 505.00",
+      "s1 s1 s1 s1 s2 506.00",
+      "s1 s1 s1 s2 s1 506.00",
+      "s1 s1 s2 s1 s1 506.00",
+      "s1 s2 s1 s1 s1 506.00",
+    ]
+  })
+}
+
+test "more combinations than that need a shortlist" {
+  with_server(() => {
+    shop = sign_up("shop")
+    id = closed_five_trades(shop, [trade_bid("s10", "a", 90)])
+    refusal = recommend(shop, id)
+    expect refusal.status() == 409 and refusal.text_at("error") == "too_many_combinations"
+    expect refusal.text_at("message").contains("shortlist")
+    expect recommended(shop, id, [pick_of("s10", "a")])[0] == "s10 s1 s1 s1 s1 494.00"
+  })
+}
+
+test "a bid for none of its trade doesn't count toward the combinations" {
+  set_time_limit(120s)
+  with_server(() => {
+    shop = sign_up("shop")
+    id = closed_five_trades(shop, [("s10", "a", `{"lump_sum":0}`)])
+    expect recommended(shop, id)[0] == "s1 s1 s1 s1 s1 505.00"
+    expect recommended(shop, id, [pick_of("s10", "a")])[0]
+      == "s10 s1 s1 s1 s1 504.00, a 100.00 estimate"
+  })
+}

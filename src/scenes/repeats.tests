@@ -1,0 +1,53 @@
+// Requests that are repeated with an idempotency key.
+import json
+import server/scenarios { hour, kill, start, wait }
+import ../main { with_server }
+import ./steps { choose, close, post_job, sign_up }
+
+with scenarios
+
+test "a job is saved once for each idempotency key, even across a crash" {
+  with_server(() => {
+    shop = sign_up("shop").with_header("idempotency-key", "k")
+    id = post_job(shop).text_at("id")
+    kill()
+    start([])
+    expect post_job(shop).text_at("id") == id
+    expect shop.get("/jobs").int_at("jobs.size") == 1
+  })
+}
+
+test "a large reply isn't kept for a repeat, since no quota would count it" {
+  with_server(() => {
+    shop = sign_up("shop")
+    leaves = List.filled_by(
+      499,
+      i => json.object().put("key", "{i}").put("name", "Leaf").put("estimate", 1).finish(),
+    )
+    trade = `[{"key":"all","name":"All","tasks":[` + leaves.join(",") + "]}]"
+    id = post_job(shop, closes_at: "{Clock.now() + 5s}", tasks_json: trade).text_at("id")
+    wait(5s)
+    _ = close(shop, id)
+    repeating = shop.with_header("idempotency-key", "k")
+    report = choose(repeating, id, [])
+    expect choose(repeating, id, []).text_at("error") == "already_done"
+    expect shop.get("/jobs/{id}/choice").body == report.body
+  })
+}
+
+test "a member may use 10,000 idempotency keys a day, and no more" {
+  set_time_limit(5m)
+  with_server(() => {
+    (shop, other) = (sign_up("shop"), sign_up("other"))
+    ids = [shop, other].map(each => post_job(each).text_at("id"))
+    wait(hour)
+    for i in 0..10_000 {
+      expect close(shop.with_header("idempotency-key", "{i}"), ids[0]).status() == 200
+    }
+
+    expect close(shop.with_header("idempotency-key", "10000"), ids[0]).status() == 429
+    expect close(shop.with_header("idempotency-key", "0"), ids[0]).status() == 200
+    expect close(shop, ids[0]).status() == 200
+    expect close(other.with_header("idempotency-key", "10000"), ids[1]).status() == 200
+  })
+}

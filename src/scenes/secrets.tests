@@ -1,0 +1,165 @@
+// Each of these runs the server in two worlds that differ in one secret, and compares what
+// outsiders are sent. They find the routes by themselves.
+import server/scenarios { anonymous, hour, Reply, TestClient, wait }
+import server/two_worlds
+import ../main { with_server }
+import ../samples
+import ./steps {
+  ann_pick, bo_pick, choose, close, closed_countertops, closed_kitchen, extra_bid, invite, invited,
+  job_with_bid, log_in, override, post_job, recommend, seal, sign_up, slab_bid, whole_bid,
+}
+
+with scenarios
+
+test "neither the shop nor a rival can tell what's in a sealed bid" {
+  set_time_limit(5m)
+  two_worlds.run(with_server, worlds => {
+    shop = sign_up("shop")
+    id = post_job(shop).text_at("id")
+    (ann, bo) = (invited(shop, id, "ann"), invited(shop, id, "bo"))
+    _ = seal(bo, id, slab_bid)
+    _ = worlds.secretly_either(
+      owner: ann,
+      outsiders: [shop, bo, anonymous()],
+      () => seal(ann, id, whole_bid),
+      () => seal(ann, id, slab_bid),
+    )
+
+    for outsider in [shop, bo] {
+      _ = close(outsider, id)
+      _ = choose(outsider, id, [`{"bidder":"ann","trade":"tops"}`])
+      _ = override(outsider, id, [("sink", "1")])
+      _ = recommend(outsider, id)
+    }
+  })
+}
+
+test "a rival learns nothing of a bid after closing either" {
+  set_time_limit(5m)
+  two_worlds.run(with_server, worlds => {
+    shop = sign_up("shop")
+    id = post_job(shop).text_at("id")
+    (ann, bo) = (invited(shop, id, "ann"), invited(shop, id, "bo"))
+    _ = seal(bo, id, slab_bid)
+    _ = worlds.secretly(owner: ann, outsiders: [bo, anonymous()], () => seal(ann, id, whole_bid))
+    _ = bo.delete("/invitations/{id}/bids/tops")
+    _ = seal(bo, id, slab_bid)
+    wait(hour)
+    expect close(shop, id).status() == 200
+  })
+}
+
+// privacy.stet's proofs leave this case out.
+test "a closed job's results say nothing of a sealed bid on another job" {
+  set_time_limit(5m)
+  two_worlds.run(with_server, worlds => {
+    shop = sign_up("shop")
+    closed = closed_kitchen(shop)
+    ann = log_in("ann")
+    open = job_with_bid(shop, ann, Clock.now() + 24h)
+    _ = worlds.secretly_either(
+      owner: ann,
+      outsiders: [shop],
+      () => seal(ann, open, whole_bid),
+      () => seal(ann, open, slab_bid),
+    )
+
+    expect shop.delete("/invitations/{open}/bids/tops").status() == 404
+    expect choose(shop, closed, [ann_pick]).status() == 200
+    expect recommend(shop, closed).status() == 200
+    for page in ["bids/tops", "leveling/tops", "choice"] {
+      expect shop.get("/jobs/{closed}/{page}").status() == 200
+    }
+  })
+}
+
+// Every estimate is the same. Two calls put them above and below every figure in the bids.
+fn post_job_estimated_at(shop: TestClient, estimate: Str) -> Reply {
+  var tasks_json: Text = samples.kitchen_json
+  for usual in ["3000", "200", "150.25", "1800", "600"] {
+    tasks_json = tasks_json.replace(": {usual}}", ": {estimate}}")
+  }
+
+  post_job(shop, tasks_json: tasks_json)
+}
+
+test "a bidder can't tell what the shop's estimates are, before or after closing" {
+  set_time_limit(5m)
+  closes = each(false, true)
+  two_worlds.run(with_server, worlds => {
+    (shop, ann, bo) = (sign_up("shop"), sign_up("ann"), sign_up("bo"))
+    id = worlds
+      .secretly_either(
+        owner: shop,
+        outsiders: [ann, bo, anonymous()],
+        () => post_job_estimated_at(shop, "0"),
+        () => post_job_estimated_at(shop, "1000000000"),
+      )
+      .text_at("id")
+
+    // Bo isn't invited. Ann's bids itemize, exclude, offer and omit work that has an estimate.
+    expect invite(shop, id, "ann").status() == 204
+    for bid in [whole_bid, extra_bid] { expect seal(ann, id, bid).status() == 200 }
+    expect ann.delete("/invitations/{id}/bids/tops").status() == 204
+    expect seal(ann, id, slab_bid).status() == 200
+    picks = [`{"bidder":"ann","trade":"tops"}`]
+    if closes {
+      wait(hour)
+      expect close(shop, id).status() == 200 and choose(shop, id, picks).status() == 200
+    }
+
+    for outsider in [ann, bo] {
+      expect close(outsider, id).status() == 404 and choose(outsider, id, picks).status() == 404
+      expect override(outsider, id, [("sink", "1")]).status() == 404
+    }
+  })
+}
+
+test "a bidder can't tell whether the shop has made a choice, or whom it chose" {
+  set_time_limit(5m)
+  chooses_in_both = each(false, true)
+  two_worlds.run(with_server, worlds => {
+    shop = sign_up("shop")
+    id = closed_kitchen(shop)
+    outsiders = [log_in("ann"), log_in("bo"), anonymous()]
+    report = if chooses_in_both {
+      worlds.secretly_either(
+        owner: shop,
+        outsiders,
+        () => choose(shop, id, [ann_pick]),
+        () => choose(shop, id, [bo_pick]),
+      )
+    } else {
+      worlds.secretly(owner: shop, outsiders, () => choose(shop, id, [ann_pick]))
+    }
+
+    expect report.status() == 200
+    for outsider in outsiders { _ = outsider.delete("/invitations/{id}/bids/tops") }
+  })
+}
+
+test "a bidder can't tell whether the shop has overrides, or what they are" {
+  set_time_limit(5m)
+  overrides_in_both = each(false, true)
+  two_worlds.run(with_server, worlds => {
+    shop = sign_up("shop")
+    id = closed_countertops(shop, [("ann", slab_bid)])
+    outsiders = [log_in("ann"), anonymous()]
+    saved = if overrides_in_both {
+      worlds.secretly_either(
+        owner: shop,
+        outsiders,
+        () => override(shop, id, [("sink", "0")]),
+        () => override(shop, id, [("tops", "9000"), ("sink", "220")]),
+      )
+    } else {
+      worlds.secretly(owner: shop, outsiders, () => override(shop, id, [("sink", "220")]))
+    }
+
+    expect saved.status() == 200
+    for outsider in outsiders {
+      _ = outsider.delete("/invitations/{id}/bids/tops")
+      _ = choose(outsider, id, [`{"bidder":"ann","trade":"tops"}`])
+    }
+  })
+}
