@@ -3,14 +3,15 @@ import json
 import tasks
 import server/scenarios { hour, kill, start, TestClient, wait }
 import ../main { with_server }
-import ./steps { choose, close, invite, invited, post_job, seal, sign_up, slab_bid, whole_bid }
+import ./setup { invited, open_job, slab_bid, whole_bid }
+import ./steps { bid_on, choose, close, invite, pick, post_job, seal, sign_up, TestBid }
 
 with scenarios
 
 test "a bidder is told what's unmentioned, and may replace or withdraw a bid until the deadline" {
   with_server(() => {
     shop = sign_up("shop")
-    id = post_job(shop).text_at("id")
+    id = open_job(shop)
     ann = invited(shop, id, "ann")
     path = "/invitations/{id}/bids/tops"
     expect seal(ann, id, slab_bid).json_at("unmentioned") == `["cooktop"]`
@@ -29,24 +30,26 @@ test "a bidder is told what's unmentioned, and may replace or withdraw a bid unt
 test "a bid needs an invitation, a trade and the job's own tasks" {
   with_server(() => {
     shop = sign_up("shop")
-    id = post_job(shop).text_at("id")
+    id = open_job(shop)
     ann = invited(shop, id, "ann")
     expect seal(sign_up("bo"), id, slab_bid).status() == 404
     expect seal(shop, id, slab_bid).status() == 404
-    expect seal(ann, id, slab_bid, trade: "slab").status() == 404
-    expect seal(ann, id, `{"lump_sum":1,"excludes":["roof"]}`).text_at("field") == "roof"
+    expect seal(ann, id, TestBid { ..slab_bid, trade: "slab" }).status() == 404
+    expect seal(ann, id, bid_on("tops", 1, excludes: ["roof"])).text_at("field") == "roof"
 
     // A misspelled list mustn't be taken for an empty one.
-    expect seal(ann, id, `{"lump_sum":1,"exclude":["sink"]}`).status() == 400
+    misspelled = TestBid { trade: "tops", body: `{"lump_sum":1,"exclude":["sink"]}` }
+    expect seal(ann, id, misspelled).status() == 400
   })
 }
 
 test "whatever fails while several bid at once, each acknowledged bid is kept" {
   with_server(() => {
     shop = sign_up("shop")
-    id = post_job(shop).text_at("id")
+    id = open_job(shop)
     bidders = [invited(shop, id, "ann"), invited(shop, id, "bo"), invited(shop, id, "cy")]
-    replies = simulate(() => tasks.map_index(3, i => seal(bidders[i], id, "\{\"lump_sum\":{i}}")))
+    replies =
+      simulate(() => tasks.map_index(3, i => seal(bidders[i], id, bid_on("tops", i, includes: []))))
     for i, reply in replies {
       if reply.end is :status(200) {
         expect bidders[i].get("/invitations/{id}/bids/tops").json_at("bid.lump_sum") == "{i}.00"
@@ -86,28 +89,31 @@ type Action = seal(Slot) | withdraw(Slot) | close(Which) | wait_an_hour | crash
 
 type Actions = List<Action> where it.size <= 16
 
+data KeptBid { slot: Slot, lump_sum: Int }
+
 // Checks a closed job against the lump sums that should have been kept. Each bid includes the whole
 // of its trade, and no two are equal.
-fn expect_results(shop: TestClient, id: Str, kept: [(Slot, Int)]) {
+fn expect_results(shop: TestClient, id: Str, kept: [KeptBid]) {
   for trade in Trade.all {
-    bids = kept.filter(bid => bid.0.trade == trade).sorted_by(bid => bid.1)
+    bids = kept.filter(bid => bid.slot.trade == trade).sorted_by(bid => bid.lump_sum)
     sheet = shop.get("/jobs/{id}/leveling/{trade.name}")
     expect sheet.int_at("bids.size") == bids.size
-    for i, (slot, lump_sum) in bids {
+    for i, KeptBid { slot, lump_sum } in bids {
       expect sheet.text_at("bids.{i}.bidder") == slot.sub.name
       expect sheet.json_at("bids.{i}.adjusted_total") == "{lump_sum}.00"
     }
   }
 
   for sub in Sub.all {
-    trades = Trade.all.filter(trade => kept.any(bid => bid.0.sub == sub and bid.0.trade == trade))
+    trades =
+      Trade.all.filter(trade => kept.any(bid => bid.slot.sub == sub and bid.slot.trade == trade))
     expect shop.get("/jobs/{id}").json_at("bidders.{Int(sub)}.trades")
       == json.encode(trades.map(trade => "{trade.name}"))
   }
 
-  for (slot, lump_sum) in kept {
-    pick = json.object().put("bidder", slot.sub.name).put("trade", slot.trade.name).finish()
-    expect choose(shop, id, [pick]).json_at("price") == "{lump_sum}.00"
+  for KeptBid { slot, lump_sum } in kept {
+    expect choose(shop, id, [pick(slot.sub.name, slot.trade.name)]).json_at("price")
+      == "{lump_sum}.00"
   }
 }
 
@@ -127,8 +133,7 @@ test "each job ranks and chooses from the last bids that were sealed in time" (a
         :seal(slot) => {
           Slot { job, trade, sub } = slot
           lump_sum = 100 - step
-          bid = "\{\"lump_sum\":{lump_sum},\"includes\":[\{\"task\":\"{trade.name}\"}]}"
-          status = seal(subs[Int(sub)], ids[Int(job)], bid, trade.name).status()
+          status = seal(subs[Int(sub)], ids[Int(job)], bid_on(trade.name, lump_sum)).status()
           expect status == if hours > Int(job) { 409 } else { 200 }
           if status == 200 { kept[slot] = lump_sum }
         }
@@ -157,7 +162,7 @@ test "each job ranks and chooses from the last bids that were sealed in time" (a
       expect_results(
         shop,
         ids[Int(job)],
-        kept.map((slot, sum) => (slot, sum)).filter(bid => bid.0.job == job),
+        kept.map((slot, lump_sum) => KeptBid { slot, lump_sum }).filter(bid => bid.slot.job == job),
       )
     }
   })

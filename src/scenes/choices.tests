@@ -1,19 +1,21 @@
 // Saving a choice, and its gaps, overlaps and allowances.
-import json
 import tasks
-import server/scenarios { kill, start, wait }
+import server/scenarios { hour, kill, start, wait }
 import ../main { with_server }
-import ./steps {
-  ann_pick, bo_pick, choose, close, closed_job_of, closed_kitchen, crossing_bids, log_in, override,
-  pick_of, post_job, recommend, sign_up, summary,
+import ./setup {
+  ann_pick, bo_pick, closed_job, crossing_bids, open_job, overlapping_bids, plain_kitchen_json,
 }
+import ./steps { choose, close, log_in, override, pick, recommend, sign_up, summary }
 
 with scenarios
 
-test "a choice is checked for gaps and overlaps, and is kept" {
+test "a closed job's choice is checked for gaps and overlaps, and is kept" {
   with_server(() => {
     shop = sign_up("shop")
-    id = closed_kitchen(shop)
+    id = open_job(shop, overlapping_bids)
+    expect choose(shop, id, [ann_pick]).text_at("error") == "sealed"
+    wait(hour)
+    _ = close(shop, id)
     expect shop.get("/jobs/{id}/choice").status() == 404
     expect choose(shop, id, []).int_at("gaps.size") == 5
     report = choose(shop, id, [ann_pick, bo_pick])
@@ -33,15 +35,15 @@ test "a choice is checked for gaps and overlaps, and is kept" {
 test "a choice of what wasn't bid is refused, and leaves the earlier one" {
   with_server(() => {
     shop = sign_up("shop")
-    id = closed_kitchen(shop)
+    id = closed_job(shop, overlapping_bids)
     earlier = choose(shop, id, [bo_pick]).body
-    for (pick, code) in [
+    for (second, code) in [
       (bo_pick, "picked_twice"),
-      (`{"bidder":"ann","trade":"install"}`, "unknown_bid"),
-      (`{"bidder":"cy","trade":"tops"}`, "unknown_bid"),
-      (`{"bidder":"ann","trade":"tops","extras":["Gold"]}`, "unknown_extra"),
+      (pick("ann", "install"), "unknown_bid"),
+      (pick("cy", "tops"), "unknown_bid"),
+      (pick("ann", "tops", ["Gold"]), "unknown_extra"),
     ] {
-      refusal = choose(shop, id, [bo_pick, pick])
+      refusal = choose(shop, id, [bo_pick, second])
       expect refusal.text_at("error") == code and refusal.text_at("field") == "picks[1]"
     }
 
@@ -53,16 +55,16 @@ test "a pick with more extras than a bid can have is refused for that" {
   with_server(() => {
     shop = sign_up("shop")
     extras = List.filled_by(101, i => "Extra {i}")
-    pick = json.object().put("bidder", "ann").put("trade", "tops").put("extras", extras).finish()
-    expect choose(shop, closed_kitchen(shop), [pick]).text_at("field") == "picks[0].extras"
+    id = closed_job(shop, overlapping_bids)
+    expect choose(shop, id, [pick("ann", "tops", extras)]).text_at("field") == "picks[0].extras"
   })
 }
 
 test "a choice's gaps are priced, and a saved one's follow the overrides" {
   with_server(() => {
     shop = sign_up("shop")
-    id = closed_job_of(shop, crossing_bids())
-    report = choose(shop, id, [pick_of("bo", "tops"), pick_of("cy", "install")])
+    id = closed_job(shop, crossing_bids, plain_kitchen_json())
+    report = choose(shop, id, [pick("bo", "tops"), pick("cy", "install")])
     expect report.json_at("price") == "5500.00" and report.json_at("total") == "6100.00"
     expect report.json_at("allowances")
       == `[{"task":"set-tops","amount":600.00,"source":"estimate","estimate":600.00}]`
@@ -83,9 +85,7 @@ test "a choice's gaps are priced, and a saved one's follow the overrides" {
 test "a choice that races the job's deletion is either reported or not found" {
   with_server(() => {
     shop = sign_up("shop")
-    id = post_job(shop, closes_at: "{Clock.now() + 5s}").text_at("id")
-    wait(5s)
-    _ = close(shop, id)
+    id = closed_job(shop)
     replies = simulate(only: [], () => tasks.map_index(2, i => {
       if i == 0 { choose(shop, id, []) } else { shop.delete("/jobs/{id}") }
     }))

@@ -2,26 +2,27 @@
 import server/scenarios
 import ../main { with_server }
 import ../money { Money }
-import ./steps {
-  choose, closed_job_of, override, pick_of, pick_taking, recommend, recommended, sign_up,
-  small_kitchen_json, summary, tops_as_extra_bid, trade_bid,
-}
+import ./setup { closed_job, plain_kitchen_json, small_kitchen_json, tops_as_extra_bid }
+import ./steps { bid_on, choose, override, pick, recommend, recommended, sign_up, summary, TestBid }
 
 with scenarios
 
-fn both_cutouts_bid() -> (Text, Text, Text) {
-  trade_bid("ann", "tops", 3000, extras: [("Both", "cutouts", 400), ("Waterfall", none, 0)])
-}
+const both_cutouts_bid =
+  bid_on("tops", 3000, extras: [("Both", "cutouts", 400), ("Waterfall", none, 0)])
 
-fn each_cutout_bid(cooktop: Money) -> (Text, Text, Text) {
-  trade_bid("cy", "install", 2400, extras: [("Cooktop", "cooktop", cooktop), ("Sink", "sink", 260)])
+fn each_cutout_bid(cooktop: Money) -> TestBid {
+  bid_on("install", 2400, extras: [("Cooktop", "cooktop", cooktop), ("Sink", "sink", 260)])
 }
 
 test "an allowance names the extra that it's drawn from" {
   with_server(() => {
     shop = sign_up("shop")
-    id = closed_job_of(shop, [both_cutouts_bid(), each_cutout_bid(130)])
-    report = choose(shop, id, [pick_of("ann", "tops"), pick_of("cy", "install")])
+    id = closed_job(
+      shop,
+      [("ann", both_cutouts_bid), ("cy", each_cutout_bid(130))],
+      plain_kitchen_json(),
+    )
+    report = choose(shop, id, [pick("ann", "tops"), pick("cy", "install")])
     expect report.json_at("price") == "5400.00" and report.json_at("total") == "5790.00"
     expect report.json_at("allowances")
       == `[{"task":"sink","amount":260.00,"source":"own_extra","estimate":200.00,`
@@ -36,7 +37,11 @@ test "a recommendation takes the cheapest extras, and gets the same report as a 
     each((Money(130), "ann cy+Sink+Cooktop 5790.00"), (Money(140), "ann+Both cy 5800.00"))
   with_server(() => {
     shop = sign_up("shop")
-    id = closed_job_of(shop, [both_cutouts_bid(), each_cutout_bid(cooktop)])
+    id = closed_job(
+      shop,
+      [("ann", both_cutouts_bid), ("cy", each_cutout_bid(cooktop))],
+      plain_kitchen_json(),
+    )
     expect recommended(shop, id) == [expected]
     reply = recommend(shop, id)
     expect reply.json_at("choices.0.gaps") == "[]"
@@ -49,17 +54,18 @@ test "a recommendation takes the cheapest extras, and gets the same report as a 
 test "of a bid's extras, a recommendation takes just those that fill gaps" {
   with_server(() => {
     shop = sign_up("shop")
-    cy = trade_bid("cy", "install", 2400, extras: [
+    cys_bid = bid_on("install", 2400, extras: [
       ("Shop delivers", none, -150.25),
       ("Free sample", none, 0),
       ("Cash", none, -50),
     ])
 
-    ann = trade_bid("ann", "tops", 3400, extras: [
-      ("Thinner slab", none, -400),
-      ("Sink", "sink", 100),
-    ])
-    id = closed_job_of(shop, [ann, trade_bid("bo", "tops", 3300), cy], small_kitchen_json)
+    anns_bid = bid_on("tops", 3400, extras: [("Thinner slab", none, -400), ("Sink", "sink", 100)])
+    id = closed_job(
+      shop,
+      [("ann", anns_bid), ("bo", bid_on("tops", 3300)), ("cy", cys_bid)],
+      small_kitchen_json,
+    )
     expect recommended(shop, id) == ["bo cy 5700.00", "ann+Sink cy 5900.00"]
 
     reply = recommend(shop, id)
@@ -71,8 +77,8 @@ test "of a bid's extras, a recommendation takes just those that fill gaps" {
 test "a recommendation takes an extra that also covers bought work only if its gap costs as much" {
   with_server(() => {
     shop = sign_up("shop")
-    cy = trade_bid("cy", "install", 2500, includes: ["sink"])
-    id = closed_job_of(shop, [both_cutouts_bid(), cy])
+    cys_bid = bid_on("install", 2500, includes: ["install", "sink"])
+    id = closed_job(shop, [("ann", both_cutouts_bid), ("cy", cys_bid)], plain_kitchen_json())
     expect recommended(shop, id) == ["ann cy 5650.00, cooktop 150.00 estimate"]
     _ = override(shop, id, [("cooktop", "400")])
     expect recommended(shop, id) == ["ann+Both cy 5900.00"]
@@ -83,15 +89,15 @@ test "a recommendation takes an extra that also covers bought work only if its g
 test "a small gap isn't charged a large extra that would buy a lump sum's work again" {
   with_server(() => {
     shop = sign_up("shop")
-    ann = trade_bid("ann", "tops", 3000, excludes: ["sink"])
-    id = closed_job_of(shop, [ann, tops_as_extra_bid()], small_kitchen_json)
+    anns_bid = bid_on("tops", 3000, excludes: ["sink"])
+    id = closed_job(shop, [("ann", anns_bid), ("cy", tops_as_extra_bid)], small_kitchen_json)
     expect recommended(shop, id) == ["ann cy 5600.00, sink 200.00 estimate", "cy+Tops 7400.00"]
     first = recommend(shop, id)
     expect first.json_at("choices.0.price") == "5400.00"
     expect first.json_at("choices.0.gaps") == `[{"task":"sink","estimate":200.00}]`
     expect first.json_at("choices.0.overlaps") == "[]"
 
-    expect choose(shop, id, [pick_of("ann", "tops"), pick_of("cy", "install")]).body
+    expect choose(shop, id, [pick("ann", "tops"), pick("cy", "install")]).body
       == first.json_at("choices.0")
     for (price, expected) in [
       ("4999.99", "ann cy 10399.99, sink 4999.99 override"),
@@ -106,8 +112,8 @@ test "a small gap isn't charged a large extra that would buy a lump sum's work a
 test "a gap is charged a small extra, and not a stand-in or an extra that repeats a lump sum" {
   with_server(() => {
     shop = sign_up("shop")
-    ann = trade_bid("ann", "tops", 3000, extras: [("Sink", "sink", 260)])
-    id = closed_job_of(shop, [ann, tops_as_extra_bid()], small_kitchen_json)
+    anns_bid = bid_on("tops", 3000, extras: [("Sink", "sink", 260)])
+    id = closed_job(shop, [("ann", anns_bid), ("cy", tops_as_extra_bid)], small_kitchen_json)
     expect recommended(shop, id)[0] == "ann+Sink cy 5660.00"
   })
 }
@@ -115,17 +121,17 @@ test "a gap is charged a small extra, and not a stand-in or an extra that repeat
 test "an extra that repeats only a taken extra's work still comes before a stand-in" {
   with_server(() => {
     shop = sign_up("shop")
-    id = closed_job_of(
+    id = closed_job(
       shop,
       [
-        ("ann", "tops", `{"lump_sum":0,"extras":[{"name":"Tops","task":"tops","price":5000}]}`),
-        trade_bid("cy", "install", 2400, extras: [("Sink", "sink", 100)]),
+        ("ann", bid_on("tops", 0, includes: [], extras: [("Tops", "tops", 5000)])),
+        ("cy", bid_on("install", 2400, extras: [("Sink", "sink", 100)])),
       ],
       small_kitchen_json,
     )
 
     expect recommended(shop, id) == ["ann+Tops cy 7400.00"]
-    report = choose(shop, id, [pick_of("ann", "tops"), pick_taking("cy", "install", ["Sink"])])
+    report = choose(shop, id, [pick("ann", "tops"), pick("cy", "install", ["Sink"])])
     expect report.json_at("price") == "2500.00"
     expect report.json_at("gaps") == `[{"task":"slab","estimate":3000.00}]`
     expect summary(report.body) == "ann cy+Sink 7500.00, tops 5000.00 own_extra"

@@ -2,10 +2,12 @@
 import tasks
 import server/scenarios { anonymous, hour, kill, start, wait }
 import ../main { with_server }
+import ./setup {
+  ann_pick, bo_pick, closed_job, countertops_json, invited, open_job, overlapping_bids,
+  plain_kitchen_json, slab_bid, small_kitchen_json,
+}
 import ./steps {
-  ann_pick, bo_pick, choose, close, closed_countertops, closed_job_of, closed_kitchen, invited,
-  override, overrides_json, pick_of, post_job, ranking, recommend, sign_up, slab_bid,
-  small_kitchen_json, summary, tops_bid, trade_bid,
+  bid_on, choose, close, override, overrides_json, pick, ranking, recommend, sign_up, summary,
 }
 
 with scenarios
@@ -13,7 +15,7 @@ with scenarios
 test "overrides are for a closed job's estimator, and a bad list leaves the earlier one" {
   with_server(() => {
     shop = sign_up("shop")
-    id = post_job(shop).text_at("id")
+    id = open_job(shop)
     ann = invited(shop, id, "ann")
     (path, sink) = ("/jobs/{id}/overrides", [("sink", "220.00")])
     for (caller, status) in [(shop, 409), (ann, 404), (anonymous(), 401)] {
@@ -38,10 +40,14 @@ test "overrides are for a closed job's estimator, and a bad list leaves the earl
 test "an override corrects a rival's odd figure, until it's cleared" {
   with_server(() => {
     shop = sign_up("shop")
-    id = closed_countertops(shop, [
-      ("ann", tops_bid(3500, itemized: [("sink", "3500")])),
-      ("bo", tops_bid(3000, excludes: ["sink"])),
-    ])
+    id = closed_job(
+      shop,
+      [
+        ("ann", bid_on("tops", 3500, itemized: [("sink", "3500")])),
+        ("bo", bid_on("tops", 3000, excludes: ["sink"])),
+      ],
+      countertops_json,
+    )
 
     uncorrected: List<Text> = ["1 ann 3500.00", "2 bo 6500.00, sink 3500.00 rivals"]
     expect ranking(shop, id) == uncorrected
@@ -66,14 +72,15 @@ test "an override corrects a rival's odd figure, until it's cleared" {
 test "an override on a parent is compared with its children, and an own extra comes first" {
   with_server(() => {
     shop = sign_up("shop")
-    id = closed_countertops(shop, [
-      ("ann", tops_bid(3500, itemized: [("cutouts", "3000")])),
-      ("bo", tops_bid(3000, excludes: ["cutouts"])),
-      (
-        "cy",
-        `{"lump_sum":3100,"includes":[{"task":"tops"}],"extras":[{"name":"S","task":"sink","price":260}]}`,
-      ),
-    ])
+    id = closed_job(
+      shop,
+      [
+        ("ann", bid_on("tops", 3500, itemized: [("cutouts", "3000")])),
+        ("bo", bid_on("tops", 3000, excludes: ["cutouts"])),
+        ("cy", bid_on("tops", 3100, extras: [("S", "sink", 260)])),
+      ],
+      countertops_json,
+    )
 
     cy = "cy 3360.00, sink 260.00 own_extra"
     expect ranking(shop, id)[0] == "1 {cy}"
@@ -95,17 +102,17 @@ test "an override on a parent is compared with its children, and an own extra co
 test "overrides on all of a parent's leaves outweigh a rival's figure for it" {
   with_server(() => {
     shop = sign_up("shop")
-    id = closed_job_of(
+    id = closed_job(
       shop,
       [
-        ("ann", "tops", `{"lump_sum":9000,"includes":[{"task":"tops","price":9000}]}`),
-        ("bo", "tops", `{"lump_sum":100,"excludes":["tops"]}`),
-        trade_bid("cy", "install", 2400),
+        ("ann", bid_on("tops", 9000, includes: [], itemized: [("tops", "9000")])),
+        ("bo", bid_on("tops", 100, includes: [], excludes: ["tops"])),
+        ("cy", bid_on("install", 2400)),
       ],
       small_kitchen_json,
     )
 
-    _ = choose(shop, id, [pick_of("cy", "install")])
+    _ = choose(shop, id, [pick("cy", "install")])
     prices = [("slab", "3000"), ("sink", "250"), ("tops", "4000")]
     cases = [
       ("2 bo 9100.00", "11400.00", "tops 9000.00 rivals"),
@@ -124,7 +131,8 @@ test "overrides on all of a parent's leaves outweigh a rival's figure for it" {
 test "overrides change no flag, bid, price or other job, and go with their own" {
   with_server(() => {
     shop = sign_up("shop")
-    (id, other) = (closed_kitchen(shop), closed_countertops(shop, [("cy", slab_bid)]))
+    (id, other) =
+      (closed_job(shop, overlapping_bids), closed_job(shop, [("cy", slab_bid)], countertops_json))
     report = choose(shop, id, [ann_pick, bo_pick])
     pages = ["{id}", "{id}/bids/tops", "{other}/overrides", "{other}/leveling/tops"]
     before = pages.map(page => shop.get("/jobs/{page}").body)
@@ -147,7 +155,7 @@ test "overrides change no flag, bid, price or other job, and go with their own" 
 test "a ranking that races new overrides and the job's deletion has one whole list" {
   with_server(() => {
     shop = sign_up("shop")
-    id = closed_countertops(shop, [("bo", tops_bid(3000, excludes: ["cutouts"]))])
+    id = closed_job(shop, [("bo", bid_on("tops", 3000, excludes: ["cutouts"]))], countertops_json)
     _ = override(shop, id, [("sink", "1"), ("cooktop", "2")])
     replies = simulate(only: [], () => tasks.map_index(3, i => match i {
       0 => override(shop, id, [("sink", "10"), ("cooktop", "20")])
@@ -165,12 +173,12 @@ test "a ranking that races new overrides and the job's deletion has one whole li
 test "recommendations and a choice that race new overrides each have one whole list" {
   with_server(() => {
     shop = sign_up("shop")
-    id = closed_job_of(shop, [trade_bid("bo", "tops", 3000)])
+    id = closed_job(shop, [("bo", bid_on("tops", 3000))], plain_kitchen_json())
     _ = override(shop, id, [("boxes", "1"), ("set-tops", "2")])
     replies = simulate(only: [], () => tasks.map_index(3, i => match i {
       0 => override(shop, id, [("boxes", "10"), ("set-tops", "20")])
       1 => recommend(shop, id)
-      else => choose(shop, id, [pick_of("bo", "tops")])
+      else => choose(shop, id, [pick("bo", "tops")])
     }))
 
     expect replies[1].json_at("choices.0.total") is "3003.00" | "3030.00"

@@ -1,23 +1,17 @@
 // A trade's ranking, and when it charges a parent whole.
 import server/scenarios { hour, kill, start, wait }
 import ../main { with_server }
-import ./steps {
-  close, closed_countertops, invited, log_in, post_job, ranking, seal, sign_up, slab_bid, tops_bid,
-  whole_bid,
-}
+import ./setup { closed_job, countertops_json, open_job, slab_bid, whole_bid }
+import ./steps { bid_on, close, log_in, ranking, sign_up }
 
 with scenarios
 
-const setting_bid = `{"lump_sum":3500,"includes":[{"task":"tops"},{"task":"set-tops"}]}`
+const setting_bid = bid_on("tops", 3500, includes: ["tops", "set-tops"])
 
 test "the lowest lump sum loses once its omissions are priced, and a tie shares its rank" {
   with_server(() => {
     shop = sign_up("shop")
-    id = post_job(shop).text_at("id")
-    for (name, bid) in [("cy", setting_bid), ("bo", slab_bid), ("ann", whole_bid)] {
-      _ = seal(invited(shop, id, name), id, bid)
-    }
-
+    id = open_job(shop, [("cy", setting_bid), ("bo", slab_bid), ("ann", whole_bid)])
     path = "/jobs/{id}/leveling/tops"
     expect shop.get(path).text_at("error") == "sealed"
     wait(hour)
@@ -47,11 +41,15 @@ test "leaving out both cutouts doesn't beat leaving out one" {
     each(("180", separately), ("349.99", separately), ("350", "cutouts 350.00 rivals"))
   with_server(() => {
     shop = sign_up("shop")
-    id = closed_countertops(shop, [
-      ("ann", tops_bid(3500, itemized: [("cutouts", figure)])),
-      ("bo", tops_bid(3200, excludes: ["sink", "cooktop"])),
-      ("cy", tops_bid(3200, excludes: ["sink"])),
-    ])
+    id = closed_job(
+      shop,
+      [
+        ("ann", bid_on("tops", 3500, itemized: [("cutouts", figure)])),
+        ("bo", bid_on("tops", 3200, excludes: ["sink", "cooktop"])),
+        ("cy", bid_on("tops", 3200, excludes: ["sink"])),
+      ],
+      countertops_json,
+    )
 
     expect ranking(shop, id)
       == ["1 cy 3400.00, sink 200.00 estimate", "2 ann 3500.00", "3 bo 3550.00, {charges}"]
@@ -61,12 +59,16 @@ test "leaving out both cutouts doesn't beat leaving out one" {
 test "one low figure for a parent doesn't outweigh others' figures for its children" {
   with_server(() => {
     shop = sign_up("shop")
-    id = closed_countertops(shop, [
-      ("ann", tops_bid(3500, itemized: [("cutouts", "5")])),
-      ("di", tops_bid(3500, itemized: [("sink", "220"), ("cooktop", "160")])),
-      ("ed", tops_bid(3500, itemized: [("sink", "240"), ("cooktop", "170")])),
-      ("bo", tops_bid(3200, excludes: ["cutouts"])),
-    ])
+    id = closed_job(
+      shop,
+      [
+        ("ann", bid_on("tops", 3500, itemized: [("cutouts", "5")])),
+        ("di", bid_on("tops", 3500, itemized: [("sink", "220"), ("cooktop", "160")])),
+        ("ed", bid_on("tops", 3500, itemized: [("sink", "240"), ("cooktop", "170")])),
+        ("bo", bid_on("tops", 3200, excludes: ["cutouts"])),
+      ],
+      countertops_json,
+    )
 
     expect ranking(shop, id)[3] == "4 bo 3595.00, sink 230.00 rivals, cooktop 165.00 rivals"
   })
@@ -75,13 +77,17 @@ test "one low figure for a parent doesn't outweigh others' figures for its child
 test "a parent is compared with its children at every level" {
   with_server(() => {
     shop = sign_up("shop")
-    id = closed_countertops(shop, [
-      (
-        "ann",
-        `{"lump_sum":3500,"includes":[{"task":"tops","price":3500},{"task":"cutouts","price":400}]}`,
-      ),
-      ("bo", `{"lump_sum":100}`),
-    ])
+    id = closed_job(
+      shop,
+      [
+        (
+          "ann",
+          bid_on("tops", 3500, includes: [], itemized: [("tops", "3500"), ("cutouts", "400")]),
+        ),
+        ("bo", bid_on("tops", 100, includes: [])),
+      ],
+      countertops_json,
+    )
 
     expect ranking(shop, id)[1]
       == "2 bo 3750.00, slab 3000.00 estimate, cutouts 400.00 rivals, template 250.00 estimate"

@@ -1,10 +1,12 @@
 // Which combinations are recommended, and in what order.
 import json
-import server/scenarios { anonymous, TestClient, wait }
+import server/scenarios { anonymous, hour, TestClient, wait }
 import ../main { with_server }
+import ./setup {
+  closed_job, crossing_bids, open_job, plain_kitchen_json, small_kitchen_json, tops_as_extra_bid,
+}
 import ./steps {
-  choose, close, closed_job_of, crossing_bids, job_of, log_in, pick_of, plain_kitchen_json, ranking,
-  recommend, recommended, sign_up, small_kitchen_json, summary, tops_as_extra_bid, trade_bid,
+  bid_on, choose, close, log_in, pick, ranking, recommend, recommended, sign_up, summary, TestBid,
 }
 
 with scenarios
@@ -12,13 +14,13 @@ with scenarios
 test "recommendations are for a closed job's estimator, with a list of its bids" {
   with_server(() => {
     shop = sign_up("shop")
-    id = job_of(shop, crossing_bids(), plain_kitchen_json())
+    id = open_job(shop, crossing_bids, plain_kitchen_json())
     ann = log_in("ann")
-    (on_tops, on_install) = (pick_of("ann", "tops"), pick_of("ann", "install"))
+    (on_tops, on_install) = (pick("ann", "tops"), pick("ann", "install"))
     expect recommend(shop, id).status() == 409 and recommend(shop, id, [on_install]).status() == 409
     expect recommend(ann, id).status() == 404 and recommend(anonymous(), id).status() == 401
 
-    wait(1m)
+    wait(hour)
     _ = close(shop, id)
     expect recommend(ann, id).status() == 404
     for (only, code, field) in [
@@ -38,7 +40,7 @@ test "recommendations are for a closed job's estimator, with a list of its bids"
 test "the cheapest whole needn't have the best bid in any trade" {
   with_server(() => {
     shop = sign_up("shop")
-    id = closed_job_of(shop, crossing_bids())
+    id = closed_job(shop, crossing_bids, plain_kitchen_json())
     expect ranking(shop, id)[0] == "1 bo 3600.00"
     expect shop.get("/jobs/{id}/leveling/install").text_at("bids.0.bidder") == "di"
     expect recommended(shop, id) == [
@@ -58,11 +60,15 @@ test "the cheapest whole needn't have the best bid in any trade" {
 test "a parent isn't charged if another trade's bid buys a part of it" {
   with_server(() => {
     shop = sign_up("shop")
-    id = closed_job_of(shop, [
-      trade_bid("ann", "tops", 3000, excludes: ["cutouts"]),
-      trade_bid("bo", "tops", 3700, itemized: [("cutouts", "400"), ("cooktop", "170")]),
-      trade_bid("cy", "install", 2500, includes: ["sink"]),
-    ])
+    id = closed_job(
+      shop,
+      [
+        ("ann", bid_on("tops", 3000, excludes: ["cutouts"])),
+        ("bo", bid_on("tops", 3700, itemized: [("cutouts", "400"), ("cooktop", "170")])),
+        ("cy", bid_on("install", 2500, includes: ["install", "sink"])),
+      ],
+      plain_kitchen_json(),
+    )
 
     expect recommended(shop, id)[0] == "ann cy 5670.00, cooktop 170.00 rivals"
   })
@@ -71,19 +77,20 @@ test "a parent isn't charged if another trade's bid buys a part of it" {
 test "ties go to fewer gaps and then by name, and a bid that's left off is still a rival" {
   with_server(() => {
     shop = sign_up("shop")
-    others = ["fay", "ed", "di", "cy"].map(name => trade_bid(name, "tops", 3500))
-    id = closed_job_of(
+    others = ["fay", "ed", "di", "cy"].map(name => (Text(name), bid_on("tops", 3500)))
+    id = closed_job(
       shop,
       others + [
-        trade_bid("ann", "tops", 3500, itemized: [("cutouts", "400")]),
-        trade_bid("bo", "tops", 3100, excludes: ["cutouts"]),
+        ("ann", bid_on("tops", 3500, itemized: [("cutouts", "400")])),
+        ("bo", bid_on("tops", 3100, excludes: ["cutouts"])),
       ],
+      plain_kitchen_json(),
     )
 
     install = "boxes 1800.00 estimate, set-tops 600.00 estimate"
     expect recommended(shop, id)
       == ["ann", "cy", "di", "ed", "fay"].map(name => "{name} 5900.00, {install}")
-    expect recommended(shop, id, [pick_of("bo", "tops")])
+    expect recommended(shop, id, [pick("bo", "tops")])
       == ["bo 5900.00, cutouts 400.00 rivals, {install}"]
   })
 }
@@ -91,7 +98,7 @@ test "ties go to fewer gaps and then by name, and a bid that's left off is still
 test "a job with no bids has one recommendation, with no picks" {
   with_server(() => {
     shop = sign_up("shop")
-    reply = recommend(shop, closed_job_of(shop, []))
+    reply = recommend(shop, closed_job(shop, [], plain_kitchen_json()))
     expect reply.int_at("choices.size") == 1 and reply.json_at("choices.0.picks") == "[]"
     expect reply.json_at("choices.0.total") == "5750.00"
   })
@@ -100,45 +107,48 @@ test "a job with no bids has one recommendation, with no picks" {
 test "a trade may go without if others include it, and it isn't shortlisted" {
   with_server(() => {
     shop = sign_up("shop")
-    id = closed_job_of(shop, [
-      trade_bid("ann", "tops", 5900, includes: ["install"]),
-      trade_bid("bo", "tops", 3600),
-      trade_bid("di", "install", 2400),
-    ])
+    id = closed_job(
+      shop,
+      [
+        ("ann", bid_on("tops", 5900, includes: ["tops", "install"])),
+        ("bo", bid_on("tops", 3600)),
+        ("di", bid_on("install", 2400)),
+      ],
+      plain_kitchen_json(),
+    )
 
     expect recommended(shop, id) == ["ann 5900.00", "bo di 6000.00", "ann di 8300.00"]
-    expect recommended(shop, id, [pick_of("di", "install")]) == ["bo di 6000.00", "ann di 8300.00"]
+    expect recommended(shop, id, [pick("di", "install")]) == ["bo di 6000.00", "ann di 8300.00"]
   })
 }
 
 test "a trade may go without if another pick offers it as an extra" {
   with_server(() => {
     shop = sign_up("shop")
-    id = closed_job_of(
+    id = closed_job(
       shop,
       [
-        trade_bid("ann", "tops", 3500, extras: [("Install", "install", 1000)]),
-        trade_bid("bo", "tops", 3400),
-        trade_bid("cy", "install", 9000),
+        ("ann", bid_on("tops", 3500, extras: [("Install", "install", 1000)])),
+        ("bo", bid_on("tops", 3400)),
+        ("cy", bid_on("install", 9000)),
       ],
       small_kitchen_json,
     )
 
     expect recommended(shop, id) == ["ann+Install 4500.00", "bo cy 12400.00", "ann cy 12500.00"]
-    expect recommended(shop, id, [pick_of("cy", "install")])
-      == ["bo cy 12400.00", "ann cy 12500.00"]
+    expect recommended(shop, id, [pick("cy", "install")]) == ["bo cy 12400.00", "ann cy 12500.00"]
   })
 }
 
 test "a trade that goes without has its gaps priced as in any choice" {
   with_server(() => {
     shop = sign_up("shop")
-    id = closed_job_of(
+    id = closed_job(
       shop,
       [
-        trade_bid("ann", "tops", 3500),
-        trade_bid("bo", "more", 2000, includes: ["slab"]),
-        tops_as_extra_bid(),
+        ("ann", bid_on("tops", 3500)),
+        ("bo", bid_on("more", 2000, includes: ["more", "slab"])),
+        ("cy", tops_as_extra_bid),
       ],
       small_kitchen_json.replace("2400}", `2400},{"key":"more","name":"More","estimate":1}`),
     )
@@ -150,12 +160,12 @@ test "a trade that goes without has its gaps priced as in any choice" {
 test "a bid for none of its trade is recommended only if it's shortlisted" {
   with_server(() => {
     shop = sign_up("shop")
-    id = closed_job_of(
+    id = closed_job(
       shop,
       [
-        trade_bid("ann", "tops", 3500),
-        ("bo", "tops", `{"lump_sum":100}`),
-        ("di", "install", `{"lump_sum":500,"excludes":["install"]}`),
+        ("ann", bid_on("tops", 3500)),
+        ("bo", bid_on("tops", 100, includes: [])),
+        ("di", bid_on("install", 500, includes: [], excludes: ["install"])),
       ],
       small_kitchen_json,
     )
@@ -163,20 +173,20 @@ test "a bid for none of its trade is recommended only if it's shortlisted" {
     expect recommended(shop, id) == ["ann 5900.00, install 2400.00 estimate"]
     charges = "slab 3000.00 estimate, sink 200.00 estimate"
     bo_alone = "bo 5700.00, {charges}, install 2400.00 estimate"
-    expect recommended(shop, id, [pick_of("bo", "tops")]) == [bo_alone]
-    expect summary(choose(shop, id, [pick_of("bo", "tops")]).body) == bo_alone
+    expect recommended(shop, id, [pick("bo", "tops")]) == [bo_alone]
+    expect summary(choose(shop, id, [pick("bo", "tops")]).body) == bo_alone
     expect ranking(shop, id) == ["1 bo 3300.00, {charges}", "2 ann 3500.00"]
     expect shop.get("/jobs/{id}/leveling/tops").json_at("bids.0.unmentioned") == `["slab","sink"]`
   })
 }
 
 // The job has five trades of one task each, and nine bids on each of them, besides `more`.
-fn closed_five_trades(shop: TestClient, more: [(Text, Text, Text)]) -> Text {
+fn closed_five_trades(shop: TestClient, more: [(Text, TestBid)]) -> Text {
   keys = ["a", "b", "c", "d", "e"]
   trades =
     keys.map(key => json.object().put("key", key).put("name", key).put("estimate", 100).finish())
-  bids = keys.flat_map(key => List.filled_by(9, i => trade_bid("s{i + 1}", key, 101 + i)))
-  closed_job_of(shop, bids + more, "[" + trades.join(",") + "]")
+  bids = keys.flat_map(key => List.filled_by(9, i => ("s{i + 1}", bid_on(key, 101 + i))))
+  closed_job(shop, bids + more, "[" + trades.join(",") + "]")
 }
 
 test "exactly 100,000 combinations are searched" {
@@ -196,11 +206,11 @@ test "exactly 100,000 combinations are searched" {
 test "more combinations than that need a shortlist" {
   with_server(() => {
     shop = sign_up("shop")
-    id = closed_five_trades(shop, [trade_bid("s10", "a", 90)])
+    id = closed_five_trades(shop, [("s10", bid_on("a", 90))])
     refusal = recommend(shop, id)
     expect refusal.status() == 409 and refusal.text_at("error") == "too_many_combinations"
     expect refusal.text_at("message").contains("shortlist")
-    expect recommended(shop, id, [pick_of("s10", "a")])[0] == "s10 s1 s1 s1 s1 494.00"
+    expect recommended(shop, id, [pick("s10", "a")])[0] == "s10 s1 s1 s1 s1 494.00"
   })
 }
 
@@ -208,9 +218,9 @@ test "a bid for none of its trade doesn't count toward the combinations" {
   set_time_limit(120s)
   with_server(() => {
     shop = sign_up("shop")
-    id = closed_five_trades(shop, [("s10", "a", `{"lump_sum":0}`)])
+    id = closed_five_trades(shop, [("s10", bid_on("a", 0, includes: []))])
     expect recommended(shop, id)[0] == "s1 s1 s1 s1 s1 505.00"
-    expect recommended(shop, id, [pick_of("s10", "a")])[0]
+    expect recommended(shop, id, [pick("s10", "a")])[0]
       == "s10 s1 s1 s1 s1 504.00, a 100.00 estimate"
   })
 }

@@ -2,6 +2,7 @@
 import json
 import server/scenarios { hour, kill, start, wait }
 import ../main { with_server }
+import ./setup { closed_job, open_job }
 import ./steps { choose, close, post_job, sign_up }
 
 with scenarios
@@ -25,9 +26,7 @@ test "a large reply isn't kept for a repeat, since no quota would count it" {
       i => json.object().put("key", "{i}").put("name", "Leaf").put("estimate", 1).finish(),
     )
     trade = `[{"key":"all","name":"All","tasks":[` + leaves.join(",") + "]}]"
-    id = post_job(shop, closes_at: "{Clock.now() + 5s}", tasks_json: trade).text_at("id")
-    wait(5s)
-    _ = close(shop, id)
+    id = closed_job(shop, [], trade)
     repeating = shop.with_header("idempotency-key", "k")
     report = choose(repeating, id, [])
     expect choose(repeating, id, []).text_at("error") == "already_done"
@@ -39,7 +38,7 @@ test "a member may use 10,000 idempotency keys a day, and no more" {
   set_time_limit(5m)
   with_server(() => {
     (shop, other) = (sign_up("shop"), sign_up("other"))
-    ids = [shop, other].map(each => post_job(each).text_at("id"))
+    ids = [shop, other].map(each => open_job(each))
     wait(hour)
     for i in 0..10_000 {
       expect close(shop.with_header("idempotency-key", "{i}"), ids[0]).status() == 200

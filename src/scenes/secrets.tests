@@ -4,10 +4,11 @@ import server/scenarios { anonymous, hour, Reply, TestClient, wait }
 import server/two_worlds
 import ../main { with_server }
 import ../samples
-import ./steps {
-  ann_pick, bo_pick, choose, close, closed_countertops, closed_kitchen, extra_bid, invite, invited,
-  job_with_bid, log_in, override, post_job, recommend, seal, sign_up, slab_bid, whole_bid,
+import ./setup {
+  ann_pick, bo_pick, closed_job, countertops_json, extra_bid, invited, open_job, overlapping_bids,
+  slab_bid, whole_bid,
 }
+import ./steps { choose, close, invite, log_in, override, pick, post_job, recommend, seal, sign_up }
 
 with scenarios
 
@@ -15,7 +16,7 @@ test "neither the shop nor a rival can tell what's in a sealed bid" {
   set_time_limit(5m)
   two_worlds.run(with_server, worlds => {
     shop = sign_up("shop")
-    id = post_job(shop).text_at("id")
+    id = open_job(shop)
     (ann, bo) = (invited(shop, id, "ann"), invited(shop, id, "bo"))
     _ = seal(bo, id, slab_bid)
     _ = worlds.secretly_either(
@@ -27,7 +28,7 @@ test "neither the shop nor a rival can tell what's in a sealed bid" {
 
     for outsider in [shop, bo] {
       _ = close(outsider, id)
-      _ = choose(outsider, id, [`{"bidder":"ann","trade":"tops"}`])
+      _ = choose(outsider, id, [pick("ann", "tops")])
       _ = override(outsider, id, [("sink", "1")])
       _ = recommend(outsider, id)
     }
@@ -38,7 +39,7 @@ test "a rival learns nothing of a bid after closing either" {
   set_time_limit(5m)
   two_worlds.run(with_server, worlds => {
     shop = sign_up("shop")
-    id = post_job(shop).text_at("id")
+    id = open_job(shop)
     (ann, bo) = (invited(shop, id, "ann"), invited(shop, id, "bo"))
     _ = seal(bo, id, slab_bid)
     _ = worlds.secretly(owner: ann, outsiders: [bo, anonymous()], () => seal(ann, id, whole_bid))
@@ -54,9 +55,11 @@ test "a closed job's results say nothing of a sealed bid on another job" {
   set_time_limit(5m)
   two_worlds.run(with_server, worlds => {
     shop = sign_up("shop")
-    closed = closed_kitchen(shop)
+    closed = closed_job(shop, overlapping_bids)
     ann = log_in("ann")
-    open = job_with_bid(shop, ann, Clock.now() + 24h)
+    open = open_job(shop, due_in: 24h)
+    _ = invite(shop, open, "ann")
+    expect seal(ann, open, extra_bid).status() == 200
     _ = worlds.secretly_either(
       owner: ann,
       outsiders: [shop],
@@ -102,7 +105,7 @@ test "a bidder can't tell what the shop's estimates are, before or after closing
     for bid in [whole_bid, extra_bid] { expect seal(ann, id, bid).status() == 200 }
     expect ann.delete("/invitations/{id}/bids/tops").status() == 204
     expect seal(ann, id, slab_bid).status() == 200
-    picks = [`{"bidder":"ann","trade":"tops"}`]
+    picks = [pick("ann", "tops")]
     if closes {
       wait(hour)
       expect close(shop, id).status() == 200 and choose(shop, id, picks).status() == 200
@@ -120,7 +123,7 @@ test "a bidder can't tell whether the shop has made a choice, or whom it chose" 
   chooses_in_both = each(false, true)
   two_worlds.run(with_server, worlds => {
     shop = sign_up("shop")
-    id = closed_kitchen(shop)
+    id = closed_job(shop, overlapping_bids)
     outsiders = [log_in("ann"), log_in("bo"), anonymous()]
     report = if chooses_in_both {
       worlds.secretly_either(
@@ -143,7 +146,7 @@ test "a bidder can't tell whether the shop has overrides, or what they are" {
   overrides_in_both = each(false, true)
   two_worlds.run(with_server, worlds => {
     shop = sign_up("shop")
-    id = closed_countertops(shop, [("ann", slab_bid)])
+    id = closed_job(shop, [("ann", slab_bid)], countertops_json)
     outsiders = [log_in("ann"), anonymous()]
     saved = if overrides_in_both {
       worlds.secretly_either(
@@ -159,7 +162,7 @@ test "a bidder can't tell whether the shop has overrides, or what they are" {
     expect saved.status() == 200
     for outsider in outsiders {
       _ = outsider.delete("/invitations/{id}/bids/tops")
-      _ = choose(outsider, id, [`{"bidder":"ann","trade":"tops"}`])
+      _ = choose(outsider, id, [pick("ann", "tops")])
     }
   })
 }
