@@ -15,7 +15,7 @@ fn offering(extras: [(TaskKey, Price)], more: [TaskKey] = []) -> Bid {
 
 // Describes the allowances for buying all of the bids, as "task=amount …".
 fn charged(bids: [Bid], overridden: [(TaskKey, Price)] = []) -> Text {
-  (tree, estimates) = samples.kitchen()
+  (tree, estimates) = samples.flat_kitchen()
   list = Overrides { overrides: overridden.map(((task, price)) => Override { task, price }) }
   prices = stand_ins.for_each_task(tree, estimates, list, [])
   supplies = supplied_by(tree, bids.filter_map(each => each.purchase(tree, [])))

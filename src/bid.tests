@@ -1,7 +1,7 @@
 import ./samples
 
 fn refusal(bid_json: Str) -> Text? {
-  samples.bid(bid_json).check(samples.kitchen().0) catch e {
+  samples.bid(bid_json).check(samples.flat_kitchen().0) catch e {
     return "{e.client_code()} {error.field_of(e)}".trim()
   }
 
@@ -9,7 +9,7 @@ fn refusal(bid_json: Str) -> Text? {
 }
 
 fn terms_in_force(bid_json: Str) -> List<Term> {
-  (tree, _) = samples.kitchen()
+  (tree, _) = samples.flat_kitchen()
   scope.terms_in_force(tree, samples.bid(bid_json).offer(tree).terms)
 }
 
@@ -70,7 +70,7 @@ test "an extra covers the whole of its task" {
 }
 
 test "a bid has up to 100 extras, with different names" {
-  (tree, _) = samples.kitchen()
+  (tree, _) = samples.flat_kitchen()
   extras = List.filled_by(101, i => Extra { name: "Extra {i}", price: 1 })
   Bid { lump_sum: 9, extras: extras[..100] }.check(tree)
   expect refusal(json.encode(Bid { lump_sum: 9, extras })) == "too_many_extras"

@@ -2,7 +2,7 @@ import ./samples
 
 // Describes the result of buying each bid with the named extras.
 fn checked(picks: [(Str, List<Text>)]) -> Text {
-  (tree, _) = samples.kitchen()
+  (tree, _) = samples.flat_kitchen()
   found = of(
     tree,
     picks.map(
@@ -30,7 +30,7 @@ test "a child that's bought with its parent and again by itself is an overlap" {
 }
 
 test "a purchase costs the lump sum and the extras that are taken" {
-  (tree, _) = samples.kitchen()
+  (tree, _) = samples.flat_kitchen()
   expect samples.bid(stone).purchase(tree, ["Edge", "Sink"])?.price == 3250.50
   expect samples.bid(stone).purchase(tree, ["Sink", "Sink"]) is none
   expect samples.bid(stone).purchase(tree, ["Gold"]) is none

@@ -3,7 +3,7 @@ import ./samples
 
 // Levels the first bid for the countertops, and describes it as "task=amount … total".
 fn leveled(bids: [Str], overridden: [(work.TaskKey, Price)] = []) -> Text {
-  (tree, estimates) = samples.kitchen()
+  (tree, estimates) = samples.flat_kitchen()
   offers = bids.map(text => samples.bid(text).offer(tree))
   list = Overrides { overrides: overridden.map(((task, price)) => Override { task, price }) }
   found = level(tree, 0, offers[0], stand_ins.for_each_task(tree, estimates, list, offers))

@@ -2,7 +2,7 @@ import ./overrides { no_overrides }
 import ./samples
 
 fn stand_in(key: Str, bids: [Str]) -> StandIn? {
-  (tree, estimates) = samples.kitchen()
+  (tree, estimates) = samples.flat_kitchen()
   offers = bids.map(text => samples.bid(text).offer(tree))
   for_each_task(tree, estimates, no_overrides, offers)[
     tree.positions().get(key) else panic("it's a task")

@@ -6,7 +6,7 @@ import ./samples
 const deadline = Moment.epoch() + 1h
 
 fn job_of(estimator: Str) -> Job {
-  (tree, estimates) = samples.kitchen()
+  (tree, estimates) = samples.flat_kitchen()
   Job {
     estimator,
     title: "Kitchen",

@@ -14,7 +14,7 @@ fn refusal(trades: [NewTask]) -> Text? {
 }
 
 test "each task is followed by its descendants" {
-  (tree, estimates) = samples.kitchen()
+  (tree, estimates) = samples.flat_kitchen()
   expect tree.tasks.map(task => "{task.parent else ""}/{task.key}:{task.end}").join(" ")
     == "/tops:5 tops/slab:2 tops/cutouts:5 cutouts/sink:4 cutouts/cooktop:5 "
       + "/install:8 install/hang:7 install/set-tops:8"

@@ -2,6 +2,7 @@
 import sim
 import server/scenarios { anonymous, as_user, start, wait }
 import ../main { with_server }
+import ../samples { kitchen }
 import ./setup { open_job, whole_bid }
 import ./steps { choose, close, invite, pick, post_join, post_login, seal, sign_up }
 
@@ -32,7 +33,7 @@ test "whoever can sign up can be invited, bid and be chosen" (_seed: u64) {
     if joined.status() == 400 and joined.text_at("error") == "bad_name" { return }
 
     shop = sign_up("shop")
-    id = open_job(shop, due_in: 5s)
+    id = open_job(shop, kitchen, due_in: 5s)
     expect invite(shop, id, name).status() == 204
     expect seal(as_user("sub").with_login(joined), id, whole_bid).status() == 200
     wait(5s)

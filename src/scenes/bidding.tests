@@ -3,6 +3,7 @@ import json
 import tasks
 import server/scenarios { hour, kill, start, TestClient, wait }
 import ../main { with_server }
+import ../samples { kitchen }
 import ./setup { invited, open_job, slab_bid, whole_bid }
 import ./steps { bid_on, choose, close, invite, pick, post_job, seal, sign_up, TestBid }
 
@@ -11,7 +12,7 @@ with scenarios
 test "a bidder is told what's unmentioned, and may replace or withdraw a bid until the deadline" {
   with_server(() => {
     shop = sign_up("shop")
-    id = open_job(shop)
+    id = open_job(shop, kitchen)
     ann = invited(shop, id, "ann")
     path = "/invitations/{id}/bids/tops"
     expect seal(ann, id, slab_bid).json_at("unmentioned") == `["cooktop"]`
@@ -30,7 +31,7 @@ test "a bidder is told what's unmentioned, and may replace or withdraw a bid unt
 test "a bid needs an invitation, a trade and the job's own tasks" {
   with_server(() => {
     shop = sign_up("shop")
-    id = open_job(shop)
+    id = open_job(shop, kitchen)
     ann = invited(shop, id, "ann")
     expect seal(sign_up("bo"), id, slab_bid).status() == 404
     expect seal(shop, id, slab_bid).status() == 404
@@ -46,7 +47,7 @@ test "a bid needs an invitation, a trade and the job's own tasks" {
 test "whatever fails while several bid at once, each acknowledged bid is kept" {
   with_server(() => {
     shop = sign_up("shop")
-    id = open_job(shop)
+    id = open_job(shop, kitchen)
     bidders = [invited(shop, id, "ann"), invited(shop, id, "bo"), invited(shop, id, "cy")]
     replies =
       simulate(() => tasks.map_index(3, i => seal(bidders[i], id, bid_on("tops", i, includes: []))))

@@ -2,9 +2,8 @@
 import tasks
 import server/scenarios { hour, kill, start, wait }
 import ../main { with_server }
-import ./setup {
-  ann_pick, bo_pick, closed_job, crossing_bids, open_job, overlapping_bids, plain_kitchen_json,
-}
+import ../samples { kitchen }
+import ./setup { ann_pick, bo_pick, closed_job, crossing_bids, open_job, overlapping_bids }
 import ./steps { choose, close, log_in, override, pick, recommend, sign_up, summary }
 
 with scenarios
@@ -12,7 +11,7 @@ with scenarios
 test "a closed job's choice is checked for gaps and overlaps, and is kept" {
   with_server(() => {
     shop = sign_up("shop")
-    id = open_job(shop, overlapping_bids)
+    id = open_job(shop, kitchen, overlapping_bids)
     expect choose(shop, id, [ann_pick]).text_at("error") == "sealed"
     wait(hour)
     _ = close(shop, id)
@@ -35,7 +34,7 @@ test "a closed job's choice is checked for gaps and overlaps, and is kept" {
 test "a choice of what wasn't bid is refused, and leaves the earlier one" {
   with_server(() => {
     shop = sign_up("shop")
-    id = closed_job(shop, overlapping_bids)
+    id = closed_job(shop, kitchen, overlapping_bids)
     earlier = choose(shop, id, [bo_pick]).body
     for (second, code) in [
       (bo_pick, "picked_twice"),
@@ -55,7 +54,7 @@ test "a pick with more extras than a bid can have is refused for that" {
   with_server(() => {
     shop = sign_up("shop")
     extras = List.filled_by(101, i => "Extra {i}")
-    id = closed_job(shop, overlapping_bids)
+    id = closed_job(shop, kitchen, overlapping_bids)
     expect choose(shop, id, [pick("ann", "tops", extras)]).text_at("field") == "picks[0].extras"
   })
 }
@@ -63,7 +62,7 @@ test "a pick with more extras than a bid can have is refused for that" {
 test "a choice's gaps are priced, and a saved one's follow the overrides" {
   with_server(() => {
     shop = sign_up("shop")
-    id = closed_job(shop, crossing_bids, plain_kitchen_json())
+    id = closed_job(shop, kitchen, crossing_bids)
     report = choose(shop, id, [pick("bo", "tops"), pick("cy", "install")])
     expect report.json_at("price") == "5500.00" and report.json_at("total") == "6100.00"
     expect report.json_at("allowances")
@@ -77,15 +76,15 @@ test "a choice's gaps are priced, and a saved one's follow the overrides" {
     expect summary(saved.body) == "bo cy 5750.00, set-tops 250.00 override"
     expect saved.json_at("price") == "5500.00"
     expect summary(choose(shop, id, []).body)
-      == "5400.00, slab 3000.00 estimate, sink 200.00 estimate, cooktop 150.00 estimate, "
-        + "boxes 1800.00 estimate, set-tops 250.00 override"
+      == "5400.25, slab 3000.00 estimate, sink 200.00 estimate, cooktop 150.25 estimate, "
+        + "hang 1800.00 estimate, set-tops 250.00 override"
   })
 }
 
 test "a choice that races the job's deletion is either reported or not found" {
   with_server(() => {
     shop = sign_up("shop")
-    id = closed_job(shop)
+    id = closed_job(shop, kitchen)
     replies = simulate(only: [], () => tasks.map_index(2, i => {
       if i == 0 { choose(shop, id, []) } else { shop.delete("/jobs/{id}") }
     }))

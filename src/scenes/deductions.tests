@@ -1,7 +1,8 @@
 // Extras with a negative price.
 import server/scenarios { hour, kill, start, wait }
 import ../main { with_server }
-import ./setup { closed_job, open_job, small_kitchen_json }
+import ../samples { small_kitchen }
+import ./setup { closed_job, open_job }
 import ./steps {
   bid_on, choose, close, log_in, override, pick, ranking, recommended, seal, sign_up, summary,
   TestBid,
@@ -15,7 +16,7 @@ const thinner_slab_bid =
 test "a deduction is shown with its minus sign, and is kept" {
   with_server(() => {
     shop = sign_up("shop")
-    id = closed_job(shop, [("ann", thinner_slab_bid)], small_kitchen_json)
+    id = closed_job(shop, small_kitchen, [("ann", thinner_slab_bid)])
     extras = `[{"name":"Thinner slab","price":-400.00},{"name":"Waterfall","price":900.00}]`
     expect log_in("ann").get("/invitations/{id}/bids/tops").json_at("bid.extras") == extras
 
@@ -28,7 +29,7 @@ test "a deduction is shown with its minus sign, and is kept" {
 test "only an extra that names no task may be negative" {
   with_server(() => {
     shop = sign_up("shop")
-    id = open_job(shop, [("ann", thinner_slab_bid)], small_kitchen_json)
+    id = open_job(shop, small_kitchen, [("ann", thinner_slab_bid)])
     ann = log_in("ann")
     for (bid, field) in [
       (bid_on("tops", 3500, extras: [("A", "sink", -50)]), "extras[0]"),
@@ -57,7 +58,7 @@ test "deductions may take off the whole lump sum, and a bid with more leaves the
     shop = sign_up("shop")
     slab = [("slab", "500")]
     first = bid_on("tops", 500, itemized: slab, extras: [("A", none, -300), ("B", none, -200)])
-    id = open_job(shop, [("ann", first)], small_kitchen_json)
+    id = open_job(shop, small_kitchen, [("ann", first)])
     (ann, path) = (log_in("ann"), "/invitations/{id}/bids/tops")
     earlier = ann.get(path).body
     more = bid_on("tops", 500, itemized: slab, extras: [
@@ -81,11 +82,7 @@ test "deductions may take off the whole lump sum, and a bid with more leaves the
 test "a ranking compares the bids before any deduction" {
   with_server(() => {
     shop = sign_up("shop")
-    id = closed_job(
-      shop,
-      [("ann", thinner_slab_bid), ("bo", bid_on("tops", 3300))],
-      small_kitchen_json,
-    )
+    id = closed_job(shop, small_kitchen, [("ann", thinner_slab_bid), ("bo", bid_on("tops", 3300))])
     expect ranking(shop, id) == ["1 bo 3300.00", "2 ann 3500.00"]
   })
 }
@@ -94,7 +91,7 @@ test "a choice's price and total fall by the deductions that it takes" {
   with_server(() => {
     shop = sign_up("shop")
     cys_bid = bid_on("install", 2400, extras: [("Shop delivers", none, -150.25)])
-    id = closed_job(shop, [("ann", thinner_slab_bid), ("cy", cys_bid)], small_kitchen_json)
+    id = closed_job(shop, small_kitchen, [("ann", thinner_slab_bid), ("cy", cys_bid)])
     cases: List<(List<Str>, List<Str>, Str)> = [
       ([], [], "5900.00"),
       (["Thinner slab"], [], "5500.00"),
@@ -116,7 +113,7 @@ test "a deduction changes no gap or allowance" {
   with_server(() => {
     shop = sign_up("shop")
     anns_bid = bid_on("tops", 3000, excludes: ["sink"], extras: [("Thinner slab", none, -400)])
-    id = closed_job(shop, [("ann", anns_bid)], small_kitchen_json)
+    id = closed_job(shop, small_kitchen, [("ann", anns_bid)])
     expect ranking(shop, id) == ["1 ann 3200.00, sink 200.00 estimate"]
     report = choose(shop, id, [pick("ann", "tops", ["Thinner slab"])])
     expect report.json_at("price") == "2600.00"
@@ -130,18 +127,14 @@ test "a deduction changes no gap or allowance" {
 test "a recommendation takes no deduction, and a choice still may" {
   with_server(() => {
     shop = sign_up("shop")
-    id = closed_job(
-      shop,
-      [
-        ("ann", bid_on("tops", 3500, extras: [("Omit sink cutout", none, -150)])),
-        (
-          "bo",
-          bid_on("tops", 9000, extras: [("Laminate", none, -3000), ("Butcher block", none, -3000)]),
-        ),
-        ("cy", bid_on("install", 2400)),
-      ],
-      small_kitchen_json,
-    )
+    id = closed_job(shop, small_kitchen, [
+      ("ann", bid_on("tops", 3500, extras: [("Omit sink cutout", none, -150)])),
+      (
+        "bo",
+        bid_on("tops", 9000, extras: [("Laminate", none, -3000), ("Butcher block", none, -3000)]),
+      ),
+      ("cy", bid_on("install", 2400)),
+    ])
 
     expect recommended(shop, id) == ["ann cy 5900.00", "bo cy 11400.00"]
     report = choose(shop, id, [pick("bo", "tops", ["Laminate"]), pick("cy", "install")])

@@ -2,7 +2,8 @@
 import server/scenarios
 import ../main { with_server }
 import ../money { Money }
-import ./setup { closed_job, plain_kitchen_json, small_kitchen_json, tops_as_extra_bid }
+import ../samples { kitchen, small_kitchen }
+import ./setup { closed_job, tops_as_extra_bid }
 import ./steps { bid_on, choose, override, pick, recommend, recommended, sign_up, summary, TestBid }
 
 with scenarios
@@ -17,17 +18,13 @@ fn each_cutout_bid(cooktop: Money) -> TestBid {
 test "an allowance names the extra that it's drawn from" {
   with_server(() => {
     shop = sign_up("shop")
-    id = closed_job(
-      shop,
-      [("ann", both_cutouts_bid), ("cy", each_cutout_bid(130))],
-      plain_kitchen_json(),
-    )
+    id = closed_job(shop, kitchen, [("ann", both_cutouts_bid), ("cy", each_cutout_bid(130))])
     report = choose(shop, id, [pick("ann", "tops"), pick("cy", "install")])
     expect report.json_at("price") == "5400.00" and report.json_at("total") == "5790.00"
     expect report.json_at("allowances")
       == `[{"task":"sink","amount":260.00,"source":"own_extra","estimate":200.00,`
         + `"extra":{"bidder":"cy","trade":"install","name":"Sink"}},`
-        + `{"task":"cooktop","amount":130.00,"source":"own_extra","estimate":150.00,`
+        + `{"task":"cooktop","amount":130.00,"source":"own_extra","estimate":150.25,`
         + `"extra":{"bidder":"cy","trade":"install","name":"Cooktop"}}]`
   })
 }
@@ -37,11 +34,7 @@ test "a recommendation takes the cheapest extras, and gets the same report as a 
     each((Money(130), "ann cy+Sink+Cooktop 5790.00"), (Money(140), "ann+Both cy 5800.00"))
   with_server(() => {
     shop = sign_up("shop")
-    id = closed_job(
-      shop,
-      [("ann", both_cutouts_bid), ("cy", each_cutout_bid(cooktop))],
-      plain_kitchen_json(),
-    )
+    id = closed_job(shop, kitchen, [("ann", both_cutouts_bid), ("cy", each_cutout_bid(cooktop))])
     expect recommended(shop, id) == [expected]
     reply = recommend(shop, id)
     expect reply.json_at("choices.0.gaps") == "[]"
@@ -61,11 +54,11 @@ test "of a bid's extras, a recommendation takes just those that fill gaps" {
     ])
 
     anns_bid = bid_on("tops", 3400, extras: [("Thinner slab", none, -400), ("Sink", "sink", 100)])
-    id = closed_job(
-      shop,
-      [("ann", anns_bid), ("bo", bid_on("tops", 3300)), ("cy", cys_bid)],
-      small_kitchen_json,
-    )
+    id = closed_job(shop, small_kitchen, [
+      ("ann", anns_bid),
+      ("bo", bid_on("tops", 3300)),
+      ("cy", cys_bid),
+    ])
     expect recommended(shop, id) == ["bo cy 5700.00", "ann+Sink cy 5900.00"]
 
     reply = recommend(shop, id)
@@ -78,8 +71,8 @@ test "a recommendation takes an extra that also covers bought work only if its g
   with_server(() => {
     shop = sign_up("shop")
     cys_bid = bid_on("install", 2500, includes: ["install", "sink"])
-    id = closed_job(shop, [("ann", both_cutouts_bid), ("cy", cys_bid)], plain_kitchen_json())
-    expect recommended(shop, id) == ["ann cy 5650.00, cooktop 150.00 estimate"]
+    id = closed_job(shop, kitchen, [("ann", both_cutouts_bid), ("cy", cys_bid)])
+    expect recommended(shop, id) == ["ann cy 5650.25, cooktop 150.25 estimate"]
     _ = override(shop, id, [("cooktop", "400")])
     expect recommended(shop, id) == ["ann+Both cy 5900.00"]
     expect recommend(shop, id).text_at("choices.0.overlaps.0.task") == "sink"
@@ -90,7 +83,7 @@ test "a small gap isn't charged a large extra that would buy a lump sum's work a
   with_server(() => {
     shop = sign_up("shop")
     anns_bid = bid_on("tops", 3000, excludes: ["sink"])
-    id = closed_job(shop, [("ann", anns_bid), ("cy", tops_as_extra_bid)], small_kitchen_json)
+    id = closed_job(shop, small_kitchen, [("ann", anns_bid), ("cy", tops_as_extra_bid)])
     expect recommended(shop, id) == ["ann cy 5600.00, sink 200.00 estimate", "cy+Tops 7400.00"]
     first = recommend(shop, id)
     expect first.json_at("choices.0.price") == "5400.00"
@@ -113,7 +106,7 @@ test "a gap is charged a small extra, and not a stand-in or an extra that repeat
   with_server(() => {
     shop = sign_up("shop")
     anns_bid = bid_on("tops", 3000, extras: [("Sink", "sink", 260)])
-    id = closed_job(shop, [("ann", anns_bid), ("cy", tops_as_extra_bid)], small_kitchen_json)
+    id = closed_job(shop, small_kitchen, [("ann", anns_bid), ("cy", tops_as_extra_bid)])
     expect recommended(shop, id)[0] == "ann+Sink cy 5660.00"
   })
 }
@@ -121,14 +114,10 @@ test "a gap is charged a small extra, and not a stand-in or an extra that repeat
 test "an extra that repeats only a taken extra's work still comes before a stand-in" {
   with_server(() => {
     shop = sign_up("shop")
-    id = closed_job(
-      shop,
-      [
-        ("ann", bid_on("tops", 0, includes: [], extras: [("Tops", "tops", 5000)])),
-        ("cy", bid_on("install", 2400, extras: [("Sink", "sink", 100)])),
-      ],
-      small_kitchen_json,
-    )
+    id = closed_job(shop, small_kitchen, [
+      ("ann", bid_on("tops", 0, includes: [], extras: [("Tops", "tops", 5000)])),
+      ("cy", bid_on("install", 2400, extras: [("Sink", "sink", 100)])),
+    ])
 
     expect recommended(shop, id) == ["ann+Tops cy 7400.00"]
     report = choose(shop, id, [pick("ann", "tops"), pick("cy", "install", ["Sink"])])

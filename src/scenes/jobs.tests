@@ -1,6 +1,7 @@
 // Adding, reading, closing and deleting a job, and inviting its bidders.
 import server/scenarios { anonymous, hour, move_clock, wait }
 import ../main { with_server }
+import ../samples { kitchen }
 import ./setup { ann_pick, closed_job, invited, open_job, overlapping_bids, slab_bid }
 import ./steps { choose, close, invite, log_in, post_job, seal, sign_up }
 
@@ -48,7 +49,7 @@ test "an amount is in whole cents, and from 0 to a billion" {
 test "an estimator reads back the tasks, and lists jobs a page at a time" {
   with_server(() => {
     shop = sign_up("shop")
-    id = open_job(shop)
+    id = open_job(shop, kitchen)
     expect shop.get("/jobs/{id}").json_at("tasks.4")
       == `{"key":"cooktop","name":"Cooktop cutout","parent":"cutouts","estimate":150.25}`
     expect sign_up("ann").get("/jobs/{id}").status() == 404
@@ -62,7 +63,7 @@ test "an estimator reads back the tasks, and lists jobs a page at a time" {
 test "an invited bidder sees the tasks without their estimates, and nobody else does" {
   with_server(() => {
     shop = sign_up("shop")
-    id = open_job(shop)
+    id = open_job(shop, kitchen)
     (ann, bo) = (invited(shop, id, "ann"), sign_up("bo"))
     expect ann.get("/invitations").text_at("jobs.0.id") == id
     expect ann.get("/invitations/{id}").json_at("tasks.1")
@@ -77,7 +78,7 @@ test "an invited bidder sees the tasks without their estimates, and nobody else 
 test "an invitation is for another member, once, and before the deadline" {
   with_server(() => {
     shop = sign_up("shop")
-    id = open_job(shop)
+    id = open_job(shop, kitchen)
     _ = invited(shop, id, "ann")
     expect invite(shop, id, "ANN").status() == 204
     expect shop.get("/jobs/{id}").int_at("bidders.size") == 1
@@ -91,7 +92,7 @@ test "an invitation is for another member, once, and before the deadline" {
 test "bids are opened only to the estimator, who can't close early" {
   with_server(() => {
     shop = sign_up("shop")
-    id = open_job(shop)
+    id = open_job(shop, kitchen)
     ann = invited(shop, id, "ann")
     _ = seal(ann, id, slab_bid)
     expect close(shop, id).text_at("error") == "still_open"
@@ -109,7 +110,7 @@ test "bids are opened only to the estimator, who can't close early" {
 test "setting the clock back doesn't reopen a closed job" {
   with_server(() => {
     shop = sign_up("shop")
-    id = open_job(shop)
+    id = open_job(shop, kitchen)
     ann = invited(shop, id, "ann")
     wait(hour)
     _ = close(shop, id)
@@ -122,10 +123,10 @@ test "setting the clock back doesn't reopen a closed job" {
 test "only its estimator deletes a job, which takes its invitations and bids and no others" {
   with_server(() => {
     shop = sign_up("shop")
-    id = closed_job(shop, overlapping_bids)
+    id = closed_job(shop, kitchen, overlapping_bids)
     _ = choose(shop, id, [ann_pick])
     ann = log_in("ann")
-    other = open_job(shop)
+    other = open_job(shop, kitchen)
     _ = invite(shop, other, "ann")
     _ = seal(ann, other, slab_bid)
     expect ann.delete("/jobs/{id}").status() == 404

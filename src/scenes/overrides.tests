@@ -2,10 +2,8 @@
 import tasks
 import server/scenarios { anonymous, hour, kill, start, wait }
 import ../main { with_server }
-import ./setup {
-  ann_pick, bo_pick, closed_job, countertops_json, invited, open_job, overlapping_bids,
-  plain_kitchen_json, slab_bid, small_kitchen_json,
-}
+import ../samples { kitchen, small_kitchen }
+import ./setup { ann_pick, bo_pick, closed_job, invited, open_job, overlapping_bids, slab_bid }
 import ./steps {
   bid_on, choose, close, override, overrides_json, pick, ranking, recommend, sign_up, summary,
 }
@@ -15,7 +13,7 @@ with scenarios
 test "overrides are for a closed job's estimator, and a bad list leaves the earlier one" {
   with_server(() => {
     shop = sign_up("shop")
-    id = open_job(shop)
+    id = open_job(shop, kitchen)
     ann = invited(shop, id, "ann")
     (path, sink) = ("/jobs/{id}/overrides", [("sink", "220.00")])
     for (caller, status) in [(shop, 409), (ann, 404), (anonymous(), 401)] {
@@ -40,14 +38,10 @@ test "overrides are for a closed job's estimator, and a bad list leaves the earl
 test "an override corrects a rival's odd figure, until it's cleared" {
   with_server(() => {
     shop = sign_up("shop")
-    id = closed_job(
-      shop,
-      [
-        ("ann", bid_on("tops", 3500, itemized: [("sink", "3500")])),
-        ("bo", bid_on("tops", 3000, excludes: ["sink"])),
-      ],
-      countertops_json,
-    )
+    id = closed_job(shop, kitchen, [
+      ("ann", bid_on("tops", 3500, itemized: [("sink", "3500")])),
+      ("bo", bid_on("tops", 3000, excludes: ["sink"])),
+    ])
 
     uncorrected: List<Text> = ["1 ann 3500.00", "2 bo 6500.00, sink 3500.00 rivals"]
     expect ranking(shop, id) == uncorrected
@@ -72,15 +66,11 @@ test "an override corrects a rival's odd figure, until it's cleared" {
 test "an override on a parent is compared with its children, and an own extra comes first" {
   with_server(() => {
     shop = sign_up("shop")
-    id = closed_job(
-      shop,
-      [
-        ("ann", bid_on("tops", 3500, itemized: [("cutouts", "3000")])),
-        ("bo", bid_on("tops", 3000, excludes: ["cutouts"])),
-        ("cy", bid_on("tops", 3100, extras: [("S", "sink", 260)])),
-      ],
-      countertops_json,
-    )
+    id = closed_job(shop, kitchen, [
+      ("ann", bid_on("tops", 3500, itemized: [("cutouts", "3000")])),
+      ("bo", bid_on("tops", 3000, excludes: ["cutouts"])),
+      ("cy", bid_on("tops", 3100, extras: [("S", "sink", 260)])),
+    ])
 
     cy = "cy 3360.00, sink 260.00 own_extra"
     expect ranking(shop, id)[0] == "1 {cy}"
@@ -89,12 +79,12 @@ test "an override on a parent is compared with its children, and an own extra co
     expect override(shop, id, [("sink", "0"), ("cutouts", "100")]).body
       == overrides_json([("cutouts", "100.00"), ("sink", "0.00")])
     expect ranking(shop, id)
-      == ["1 bo 3150.00, sink 0.00 override, cooktop 150.00 estimate", "2 {cy}", "3 ann 3500.00"]
+      == ["1 bo 3150.25, sink 0.00 override, cooktop 150.25 estimate", "2 {cy}", "3 ann 3500.00"]
 
     // This replaces the other two, and there's no rival's figure to show.
     _ = override(shop, id, [("cooktop", "1000000000")])
     expect shop.get("/jobs/{id}/leveling/tops").json_at("bids.2.adjustments.1")
-      == `{"task":"cooktop","amount":1000000000.00,"source":"override","estimate":150.00}`
+      == `{"task":"cooktop","amount":1000000000.00,"source":"override","estimate":150.25}`
     expect shop.get("/jobs/{id}/overrides").int_at("overrides.size") == 1
   })
 }
@@ -102,15 +92,11 @@ test "an override on a parent is compared with its children, and an own extra co
 test "overrides on all of a parent's leaves outweigh a rival's figure for it" {
   with_server(() => {
     shop = sign_up("shop")
-    id = closed_job(
-      shop,
-      [
-        ("ann", bid_on("tops", 9000, includes: [], itemized: [("tops", "9000")])),
-        ("bo", bid_on("tops", 100, includes: [], excludes: ["tops"])),
-        ("cy", bid_on("install", 2400)),
-      ],
-      small_kitchen_json,
-    )
+    id = closed_job(shop, small_kitchen, [
+      ("ann", bid_on("tops", 9000, includes: [], itemized: [("tops", "9000")])),
+      ("bo", bid_on("tops", 100, includes: [], excludes: ["tops"])),
+      ("cy", bid_on("install", 2400)),
+    ])
 
     _ = choose(shop, id, [pick("cy", "install")])
     prices = [("slab", "3000"), ("sink", "250"), ("tops", "4000")]
@@ -132,7 +118,7 @@ test "overrides change no flag, bid, price or other job, and go with their own" 
   with_server(() => {
     shop = sign_up("shop")
     (id, other) =
-      (closed_job(shop, overlapping_bids), closed_job(shop, [("cy", slab_bid)], countertops_json))
+      (closed_job(shop, kitchen, overlapping_bids), closed_job(shop, kitchen, [("cy", slab_bid)]))
     report = choose(shop, id, [ann_pick, bo_pick])
     pages = ["{id}", "{id}/bids/tops", "{other}/overrides", "{other}/leveling/tops"]
     before = pages.map(page => shop.get("/jobs/{page}").body)
@@ -155,7 +141,7 @@ test "overrides change no flag, bid, price or other job, and go with their own" 
 test "a ranking that races new overrides and the job's deletion has one whole list" {
   with_server(() => {
     shop = sign_up("shop")
-    id = closed_job(shop, [("bo", bid_on("tops", 3000, excludes: ["cutouts"]))], countertops_json)
+    id = closed_job(shop, kitchen, [("bo", bid_on("tops", 3000, excludes: ["cutouts"]))])
     _ = override(shop, id, [("sink", "1"), ("cooktop", "2")])
     replies = simulate(only: [], () => tasks.map_index(3, i => match i {
       0 => override(shop, id, [("sink", "10"), ("cooktop", "20")])
@@ -173,10 +159,10 @@ test "a ranking that races new overrides and the job's deletion has one whole li
 test "recommendations and a choice that race new overrides each have one whole list" {
   with_server(() => {
     shop = sign_up("shop")
-    id = closed_job(shop, [("bo", bid_on("tops", 3000))], plain_kitchen_json())
-    _ = override(shop, id, [("boxes", "1"), ("set-tops", "2")])
+    id = closed_job(shop, kitchen, [("bo", bid_on("tops", 3000))])
+    _ = override(shop, id, [("hang", "1"), ("set-tops", "2")])
     replies = simulate(only: [], () => tasks.map_index(3, i => match i {
-      0 => override(shop, id, [("boxes", "10"), ("set-tops", "20")])
+      0 => override(shop, id, [("hang", "10"), ("set-tops", "20")])
       1 => recommend(shop, id)
       else => choose(shop, id, [pick("bo", "tops")])
     }))

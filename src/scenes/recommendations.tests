@@ -1,10 +1,8 @@
 // Which combinations are recommended, and in what order.
-import json
 import server/scenarios { anonymous, hour, TestClient, wait }
 import ../main { with_server }
-import ./setup {
-  closed_job, crossing_bids, open_job, plain_kitchen_json, small_kitchen_json, tops_as_extra_bid,
-}
+import ../samples { kitchen, leaf, small_kitchen }
+import ./setup { closed_job, crossing_bids, open_job, tops_as_extra_bid }
 import ./steps {
   bid_on, choose, close, log_in, pick, ranking, recommend, recommended, sign_up, summary, TestBid,
 }
@@ -14,7 +12,7 @@ with scenarios
 test "recommendations are for a closed job's estimator, with a list of its bids" {
   with_server(() => {
     shop = sign_up("shop")
-    id = open_job(shop, crossing_bids, plain_kitchen_json())
+    id = open_job(shop, kitchen, crossing_bids)
     ann = log_in("ann")
     (on_tops, on_install) = (pick("ann", "tops"), pick("ann", "install"))
     expect recommend(shop, id).status() == 409 and recommend(shop, id, [on_install]).status() == 409
@@ -40,7 +38,7 @@ test "recommendations are for a closed job's estimator, with a list of its bids"
 test "the cheapest whole needn't have the best bid in any trade" {
   with_server(() => {
     shop = sign_up("shop")
-    id = closed_job(shop, crossing_bids, plain_kitchen_json())
+    id = closed_job(shop, kitchen, crossing_bids)
     expect ranking(shop, id)[0] == "1 bo 3600.00"
     expect shop.get("/jobs/{id}/leveling/install").text_at("bids.0.bidder") == "di"
     expect recommended(shop, id) == [
@@ -60,15 +58,11 @@ test "the cheapest whole needn't have the best bid in any trade" {
 test "a parent isn't charged if another trade's bid buys a part of it" {
   with_server(() => {
     shop = sign_up("shop")
-    id = closed_job(
-      shop,
-      [
-        ("ann", bid_on("tops", 3000, excludes: ["cutouts"])),
-        ("bo", bid_on("tops", 3700, itemized: [("cutouts", "400"), ("cooktop", "170")])),
-        ("cy", bid_on("install", 2500, includes: ["install", "sink"])),
-      ],
-      plain_kitchen_json(),
-    )
+    id = closed_job(shop, kitchen, [
+      ("ann", bid_on("tops", 3000, excludes: ["cutouts"])),
+      ("bo", bid_on("tops", 3700, itemized: [("cutouts", "400"), ("cooktop", "170")])),
+      ("cy", bid_on("install", 2500, includes: ["install", "sink"])),
+    ])
 
     expect recommended(shop, id)[0] == "ann cy 5670.00, cooktop 170.00 rivals"
   })
@@ -80,14 +74,14 @@ test "ties go to fewer gaps and then by name, and a bid that's left off is still
     others = ["fay", "ed", "di", "cy"].map(name => (Text(name), bid_on("tops", 3500)))
     id = closed_job(
       shop,
+      kitchen,
       others + [
         ("ann", bid_on("tops", 3500, itemized: [("cutouts", "400")])),
         ("bo", bid_on("tops", 3100, excludes: ["cutouts"])),
       ],
-      plain_kitchen_json(),
     )
 
-    install = "boxes 1800.00 estimate, set-tops 600.00 estimate"
+    install = "hang 1800.00 estimate, set-tops 600.00 estimate"
     expect recommended(shop, id)
       == ["ann", "cy", "di", "ed", "fay"].map(name => "{name} 5900.00, {install}")
     expect recommended(shop, id, [pick("bo", "tops")])
@@ -98,24 +92,20 @@ test "ties go to fewer gaps and then by name, and a bid that's left off is still
 test "a job with no bids has one recommendation, with no picks" {
   with_server(() => {
     shop = sign_up("shop")
-    reply = recommend(shop, closed_job(shop, [], plain_kitchen_json()))
+    reply = recommend(shop, closed_job(shop, kitchen))
     expect reply.int_at("choices.size") == 1 and reply.json_at("choices.0.picks") == "[]"
-    expect reply.json_at("choices.0.total") == "5750.00"
+    expect reply.json_at("choices.0.total") == "5750.25"
   })
 }
 
 test "a trade may go without if others include it, and it isn't shortlisted" {
   with_server(() => {
     shop = sign_up("shop")
-    id = closed_job(
-      shop,
-      [
-        ("ann", bid_on("tops", 5900, includes: ["tops", "install"])),
-        ("bo", bid_on("tops", 3600)),
-        ("di", bid_on("install", 2400)),
-      ],
-      plain_kitchen_json(),
-    )
+    id = closed_job(shop, kitchen, [
+      ("ann", bid_on("tops", 5900, includes: ["tops", "install"])),
+      ("bo", bid_on("tops", 3600)),
+      ("di", bid_on("install", 2400)),
+    ])
 
     expect recommended(shop, id) == ["ann 5900.00", "bo di 6000.00", "ann di 8300.00"]
     expect recommended(shop, id, [pick("di", "install")]) == ["bo di 6000.00", "ann di 8300.00"]
@@ -125,15 +115,11 @@ test "a trade may go without if others include it, and it isn't shortlisted" {
 test "a trade may go without if another pick offers it as an extra" {
   with_server(() => {
     shop = sign_up("shop")
-    id = closed_job(
-      shop,
-      [
-        ("ann", bid_on("tops", 3500, extras: [("Install", "install", 1000)])),
-        ("bo", bid_on("tops", 3400)),
-        ("cy", bid_on("install", 9000)),
-      ],
-      small_kitchen_json,
-    )
+    id = closed_job(shop, small_kitchen, [
+      ("ann", bid_on("tops", 3500, extras: [("Install", "install", 1000)])),
+      ("bo", bid_on("tops", 3400)),
+      ("cy", bid_on("install", 9000)),
+    ])
 
     expect recommended(shop, id) == ["ann+Install 4500.00", "bo cy 12400.00", "ann cy 12500.00"]
     expect recommended(shop, id, [pick("cy", "install")]) == ["bo cy 12400.00", "ann cy 12500.00"]
@@ -143,15 +129,11 @@ test "a trade may go without if another pick offers it as an extra" {
 test "a trade that goes without has its gaps priced as in any choice" {
   with_server(() => {
     shop = sign_up("shop")
-    id = closed_job(
-      shop,
-      [
-        ("ann", bid_on("tops", 3500)),
-        ("bo", bid_on("more", 2000, includes: ["more", "slab"])),
-        ("cy", tops_as_extra_bid),
-      ],
-      small_kitchen_json.replace("2400}", `2400},{"key":"more","name":"More","estimate":1}`),
-    )
+    id = closed_job(shop, small_kitchen + [leaf("more", "More", 1)], [
+      ("ann", bid_on("tops", 3500)),
+      ("bo", bid_on("more", 2000, includes: ["more", "slab"])),
+      ("cy", tops_as_extra_bid),
+    ])
 
     expect recommended(shop, id) == ["cy bo 4600.00, sink 200.00 estimate", "ann cy bo 7900.00"]
   })
@@ -160,15 +142,11 @@ test "a trade that goes without has its gaps priced as in any choice" {
 test "a bid for none of its trade is recommended only if it's shortlisted" {
   with_server(() => {
     shop = sign_up("shop")
-    id = closed_job(
-      shop,
-      [
-        ("ann", bid_on("tops", 3500)),
-        ("bo", bid_on("tops", 100, includes: [])),
-        ("di", bid_on("install", 500, includes: [], excludes: ["install"])),
-      ],
-      small_kitchen_json,
-    )
+    id = closed_job(shop, small_kitchen, [
+      ("ann", bid_on("tops", 3500)),
+      ("bo", bid_on("tops", 100, includes: [])),
+      ("di", bid_on("install", 500, includes: [], excludes: ["install"])),
+    ])
 
     expect recommended(shop, id) == ["ann 5900.00, install 2400.00 estimate"]
     charges = "slab 3000.00 estimate, sink 200.00 estimate"
@@ -183,10 +161,8 @@ test "a bid for none of its trade is recommended only if it's shortlisted" {
 // The job has five trades of one task each, and nine bids on each of them, besides `more`.
 fn closed_five_trades(shop: TestClient, more: [(Text, TestBid)]) -> Text {
   keys = ["a", "b", "c", "d", "e"]
-  trades =
-    keys.map(key => json.object().put("key", key).put("name", key).put("estimate", 100).finish())
   bids = keys.flat_map(key => List.filled_by(9, i => ("s{i + 1}", bid_on(key, 101 + i))))
-  closed_job(shop, bids + more, "[" + trades.join(",") + "]")
+  closed_job(shop, keys.map(key => leaf(key, key, 100)), bids + more)
 }
 
 test "exactly 100,000 combinations are searched" {

@@ -1,7 +1,7 @@
 // Requests that are repeated with an idempotency key.
-import json
 import server/scenarios { hour, kill, start, wait }
 import ../main { with_server }
+import ../samples { kitchen, leaf, parent }
 import ./setup { closed_job, open_job }
 import ./steps { choose, close, post_job, sign_up }
 
@@ -21,12 +21,8 @@ test "a job is saved once for each idempotency key, even across a crash" {
 test "a large reply isn't kept for a repeat, since no quota would count it" {
   with_server(() => {
     shop = sign_up("shop")
-    leaves = List.filled_by(
-      499,
-      i => json.object().put("key", "{i}").put("name", "Leaf").put("estimate", 1).finish(),
-    )
-    trade = `[{"key":"all","name":"All","tasks":[` + leaves.join(",") + "]}]"
-    id = closed_job(shop, [], trade)
+    trade = parent("all", "All", List.filled_by(499, i => leaf("{i}", "Leaf", 1)))
+    id = closed_job(shop, [trade])
     repeating = shop.with_header("idempotency-key", "k")
     report = choose(repeating, id, [])
     expect choose(repeating, id, []).text_at("error") == "already_done"
@@ -38,7 +34,7 @@ test "a member may use 10,000 idempotency keys a day, and no more" {
   set_time_limit(5m)
   with_server(() => {
     (shop, other) = (sign_up("shop"), sign_up("other"))
-    ids = [shop, other].map(each => open_job(each))
+    ids = [shop, other].map(each => open_job(each, kitchen))
     wait(hour)
     for i in 0..10_000 {
       expect close(shop.with_header("idempotency-key", "{i}"), ids[0]).status() == 200

@@ -1,12 +1,12 @@
 // Each of these runs the server in two worlds that differ in one secret, and compares what
 // outsiders are sent. They find the routes by themselves.
-import server/scenarios { anonymous, hour, Reply, TestClient, wait }
+import server/scenarios { anonymous, hour, wait }
 import server/two_worlds
 import ../main { with_server }
-import ../samples
+import ../samples { kitchen, kitchen_estimated_at }
 import ./setup {
-  ann_pick, bo_pick, closed_job, countertops_json, extra_bid, invited, open_job, overlapping_bids,
-  slab_bid, whole_bid,
+  ann_pick, bo_pick, closed_job, extra_bid, invited, open_job, overlapping_bids, slab_bid,
+  whole_bid,
 }
 import ./steps { choose, close, invite, log_in, override, pick, post_job, recommend, seal, sign_up }
 
@@ -16,7 +16,7 @@ test "neither the shop nor a rival can tell what's in a sealed bid" {
   set_time_limit(5m)
   two_worlds.run(with_server, worlds => {
     shop = sign_up("shop")
-    id = open_job(shop)
+    id = open_job(shop, kitchen)
     (ann, bo) = (invited(shop, id, "ann"), invited(shop, id, "bo"))
     _ = seal(bo, id, slab_bid)
     _ = worlds.secretly_either(
@@ -39,7 +39,7 @@ test "a rival learns nothing of a bid after closing either" {
   set_time_limit(5m)
   two_worlds.run(with_server, worlds => {
     shop = sign_up("shop")
-    id = open_job(shop)
+    id = open_job(shop, kitchen)
     (ann, bo) = (invited(shop, id, "ann"), invited(shop, id, "bo"))
     _ = seal(bo, id, slab_bid)
     _ = worlds.secretly(owner: ann, outsiders: [bo, anonymous()], () => seal(ann, id, whole_bid))
@@ -55,9 +55,9 @@ test "a closed job's results say nothing of a sealed bid on another job" {
   set_time_limit(5m)
   two_worlds.run(with_server, worlds => {
     shop = sign_up("shop")
-    closed = closed_job(shop, overlapping_bids)
+    closed = closed_job(shop, kitchen, overlapping_bids)
     ann = log_in("ann")
-    open = open_job(shop, due_in: 24h)
+    open = open_job(shop, kitchen, due_in: 24h)
     _ = invite(shop, open, "ann")
     expect seal(ann, open, extra_bid).status() == 200
     _ = worlds.secretly_either(
@@ -76,27 +76,19 @@ test "a closed job's results say nothing of a sealed bid on another job" {
   })
 }
 
-// Every estimate is the same. Two calls put them above and below every figure in the bids.
-fn post_job_estimated_at(shop: TestClient, estimate: Str) -> Reply {
-  var tasks_json: Text = samples.kitchen_json
-  for usual in ["3000", "200", "150.25", "1800", "600"] {
-    tasks_json = tasks_json.replace(": {usual}}", ": {estimate}}")
-  }
-
-  post_job(shop, tasks_json: tasks_json)
-}
-
 test "a bidder can't tell what the shop's estimates are, before or after closing" {
   set_time_limit(5m)
   closes = each(false, true)
   two_worlds.run(with_server, worlds => {
     (shop, ann, bo) = (sign_up("shop"), sign_up("ann"), sign_up("bo"))
+
+    // The two worlds' estimates are below and above every figure in the bids.
     id = worlds
       .secretly_either(
         owner: shop,
         outsiders: [ann, bo, anonymous()],
-        () => post_job_estimated_at(shop, "0"),
-        () => post_job_estimated_at(shop, "1000000000"),
+        () => post_job(shop, trades: kitchen_estimated_at(0)),
+        () => post_job(shop, trades: kitchen_estimated_at(1_000_000_000)),
       )
       .text_at("id")
 
@@ -123,7 +115,7 @@ test "a bidder can't tell whether the shop has made a choice, or whom it chose" 
   chooses_in_both = each(false, true)
   two_worlds.run(with_server, worlds => {
     shop = sign_up("shop")
-    id = closed_job(shop, overlapping_bids)
+    id = closed_job(shop, kitchen, overlapping_bids)
     outsiders = [log_in("ann"), log_in("bo"), anonymous()]
     report = if chooses_in_both {
       worlds.secretly_either(
@@ -146,7 +138,7 @@ test "a bidder can't tell whether the shop has overrides, or what they are" {
   overrides_in_both = each(false, true)
   two_worlds.run(with_server, worlds => {
     shop = sign_up("shop")
-    id = closed_job(shop, [("ann", slab_bid)], countertops_json)
+    id = closed_job(shop, kitchen, [("ann", slab_bid)])
     outsiders = [log_in("ann"), anonymous()]
     saved = if overrides_in_both {
       worlds.secretly_either(

@@ -1,6 +1,5 @@
 // How a scene sets up a job, and the bids that scenes share.
 import server/scenarios { TestClient, wait }
-import ../samples
 import ./steps { bid_on, close, invite, pick, post_job, seal, sign_up, TestBid }
 
 // Signs up a subcontractor, and invites them.
@@ -13,11 +12,11 @@ pub fn invited(shop: TestClient, id: Str, name: Str) -> TestClient {
 // Returns the id of a new job. Each bidder that `bids` names has signed up, and sealed their bids.
 pub fn open_job(
   shop: TestClient,
+  trades: [Text],
   bids: [(Text, TestBid)] = [],
-  tasks_json: Str = samples.kitchen_json,
   due_in: Duration = 1h,
 ) -> Text {
-  id = post_job(shop, closes_at: "{Clock.now() + due_in}", tasks_json: tasks_json).text_at("id")
+  id = post_job(shop, closes_at: "{Clock.now() + due_in}", trades: trades).text_at("id")
   for name, own in bids.group_by(((bidder, _)) => bidder) {
     bidder = invited(shop, id, name)
     for (_, bid) in own { expect seal(bidder, id, bid).status() == 200 }
@@ -27,13 +26,9 @@ pub fn open_job(
 }
 
 // The same, once it's closed. A short wait leaves a simulation time to try more orders.
-pub fn closed_job(
-  shop: TestClient,
-  bids: [(Text, TestBid)] = [],
-  tasks_json: Str = samples.kitchen_json,
-) -> Text {
+pub fn closed_job(shop: TestClient, trades: [Text], bids: [(Text, TestBid)] = []) -> Text {
   due_in = 5s + 1s * bids.size
-  id = open_job(shop, bids, tasks_json, due_in)
+  id = open_job(shop, trades, bids, due_in)
   wait(due_in)
   expect close(shop, id).status() == 200
   id
@@ -64,20 +59,3 @@ pub const crossing_bids: List<(Text, TestBid)> = [
 
 // Cy would install, and offers all of the countertops too.
 pub const tops_as_extra_bid = bid_on("install", 2400, extras: [("Tops", "tops", 5000)])
-
-pub const countertops_json = `[{"key":"tops","name":"Countertops","tasks":[`
-  + `{"key":"slab","name":"Slab","estimate":3000},`
-  + `{"key":"cutouts","name":"Cutouts","tasks":[`
-  + `{"key":"sink","name":"Sink cutout","estimate":200},`
-  + `{"key":"cooktop","name":"Cooktop cutout","estimate":150}]},`
-  + `{"key":"template","name":"Template","estimate":250}]}]`
-
-// The kitchen, with a round estimate for the cooktop, and with `boxes` in place of `hang`.
-pub fn plain_kitchen_json() -> Text {
-  samples.kitchen_json.replace("150.25", "150").replace(`"hang"`, `"boxes"`)
-}
-
-pub const small_kitchen_json = `[{"key":"tops","name":"Countertops","tasks":[`
-  + `{"key":"slab","name":"Slab","estimate":3000},`
-  + `{"key":"sink","name":"Sink cutout","estimate":200}]},`
-  + `{"key":"install","name":"Installation","estimate":2400}]`

@@ -4,11 +4,7 @@ import server/scenarios { anonymous, as_user, Reply, TestClient }
 import ../choice
 import ../comparison
 import ../money { Money }
-import ../samples
-
-pub fn raw(text: Str) -> json.RawJson {
-  json.try_decode<json.RawJson>(text) else panic("it isn't JSON")
-}
+import ../samples { kitchen, raw }
 
 fn credentials(name: Str) -> json.Writer {
   json.object().put("name", name).put("password", "a long password for {name}")
@@ -34,10 +30,10 @@ pub fn post_job(
   shop: TestClient,
   title: Str = "Kitchen",
   closes_at: Str = "2027-03-01T10:00:00Z",
-  tasks_json: Str = samples.kitchen_json,
+  trades: [Text] = kitchen,
 ) -> Reply {
   terms = json.object().put("title", title).put("closes_at", closes_at)
-  shop.post("/jobs", terms.put("tasks", raw(tasks_json)).finish())
+  shop.post("/jobs", terms.put("tasks", trades.map(trade => raw(trade))).finish())
 }
 
 pub fn invite(shop: TestClient, id: Str, name: Str) -> Reply {
