@@ -1,10 +1,10 @@
-// Signing up, with or without a join code.
+// Signing up, with or without a join code, and logging in and out.
 import sim
-import server/scenarios { anonymous, as_user, start, wait }
+import server/scenarios { anonymous, as_user, kill, start, wait }
 import ../main { with_server }
 import ../samples { kitchen }
 import ./setup { open_job, whole_bid }
-import ./steps { choose, close, invite, pick, post_join, post_login, seal, sign_up }
+import ./steps { choose, close, invite, log_in, pick, post_join, post_login, seal, sign_up }
 
 with scenarios
 
@@ -13,6 +13,19 @@ test "a name and a password may be sent as a form" {
     for path in ["/join", "/login"] {
       reply = anonymous().post(path, "name=ann&password=ann+password", :form)
       expect as_user("ann").with_login(reply).get("/jobs").status() == 200
+    }
+  })
+}
+
+test "logging out ends just that token's session, for good" {
+  with_server(() => {
+    (first, second) = (sign_up("ann"), log_in("ann"))
+    expect first.post("/logout", "").status() == 204
+    for _ in 0..2 {
+      expect first.get("/invitations").status() == 401
+        and second.get("/invitations").status() == 200
+      kill()
+      start([])
     }
   })
 }

@@ -3,7 +3,7 @@ import json
 import tasks
 import server/scenarios { hour, kill, start, TestClient, wait }
 import ../main { with_server }
-import ../samples { kitchen }
+import ../samples { kitchen, small_kitchen }
 import ./setup { invited, open_job, slab_bid, whole_bid }
 import ./steps { bid_on, choose, close, invite, pick, post_job, seal, sign_up, TestBid }
 
@@ -41,6 +41,19 @@ test "a bid needs an invitation, a trade and the job's own tasks" {
     // A misspelled list mustn't be taken for an empty one.
     misspelled = TestBid { trade: "tops", body: `{"lump_sum":1,"exclude":["sink"]}` }
     expect seal(ann, id, misspelled).status() == 400
+  })
+}
+
+test "a bid's JSON may take 256 KiB, and a longer one leaves the earlier bid" {
+  with_server(() => {
+    shop = sign_up("shop")
+    id = open_job(shop, small_kitchen)
+    cy = invited(shop, id, "cy")
+    for (lump_sum, bytes, status) in [(2300, 262_144, 200), (2200, 262_145, 413)] {
+      bid = bid_on("install", lump_sum)
+      expect seal(cy, id, TestBid { ..bid, body: bid.body.pad_end(bytes) }).status() == status
+      expect cy.get("/invitations/{id}/bids/install").json_at("bid.lump_sum") == "2300.00"
+    }
   })
 }
 

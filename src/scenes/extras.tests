@@ -29,6 +29,23 @@ test "an allowance names the extra that it's drawn from" {
   })
 }
 
+test "of two extras at the same price, an allowance names the earlier pick's" {
+  with_server(() => {
+    shop = sign_up("shop")
+    id = closed_job(shop, small_kitchen, [
+      ("ann", bid_on("tops", 3000, extras: [("Sink", "sink", 250)])),
+      ("cy", bid_on("install", 2400, extras: [("Cutout", "sink", 250)])),
+    ])
+
+    (ann, cy) = (pick("ann", "tops"), pick("cy", "install"))
+    for (picks, name) in [([ann, cy], "Sink"), ([cy, ann], "Cutout")] {
+      report = choose(shop, id, picks)
+      expect report.json_at("total") == "5650.00" and report.int_at("allowances.size") == 1
+      expect report.text_at("allowances.0.extra.name") == name
+    }
+  })
+}
+
 test "a recommendation takes the cheapest extras, and gets the same report as a choice" {
   (cooktop, expected) =
     each((Money(130), "ann cy+Sink+Cooktop 5790.00"), (Money(140), "ann+Both cy 5800.00"))

@@ -1,7 +1,7 @@
 // Adding, reading, closing and deleting a job, and inviting its bidders.
 import server/scenarios { anonymous, hour, move_clock, wait }
 import ../main { with_server }
-import ../samples { kitchen }
+import ../samples { kitchen, small_kitchen }
 import ./setup { ann_pick, closed_job, invited, open_job, overlapping_bids, slab_bid }
 import ./steps { choose, close, invite, log_in, post_job, seal, sign_up }
 
@@ -57,6 +57,21 @@ test "an estimator reads back the tasks, and lists jobs a page at a time" {
     _ = post_job(shop, "Vanity")
     next = shop.get("/jobs?limit=1").text_at("next")
     expect shop.get("/jobs?from={next}").text_at("jobs.0.title") == "Vanity"
+  })
+}
+
+test "each list of jobs has pages of 1 to 200, and a `from` that's no `next` gives the first" {
+  with_server(() => {
+    shop = sign_up("shop")
+    id = open_job(shop, small_kitchen)
+    for (member, path) in [(shop, "/jobs"), (invited(shop, id, "ann"), "/invitations")] {
+      first = member.get(path)
+      expect first.text_at("jobs.0.id") == id
+        and member.get("{path}?from=nonsense").body == first.body
+      for (limit, status) in [(0, 400), (1, 200), (200, 200), (201, 400)] {
+        expect member.get("{path}?limit={limit}").status() == status
+      }
+    }
   })
 }
 

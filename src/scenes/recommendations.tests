@@ -89,6 +89,38 @@ test "ties go to fewer gaps and then by name, and a bid that's left off is still
   })
 }
 
+test "names break a tie with capitals first, and a pick has to match their case" {
+  with_server(() => {
+    shop = sign_up("shop")
+    id = closed_job(shop, small_kitchen, [
+      ("ann", bid_on("tops", 3500)),
+      ("Zed", bid_on("tops", 3500)),
+    ])
+    expect ranking(shop, id) == ["1 Zed 3500.00", "1 ann 3500.00"]
+    expect recommended(shop, id)
+      == ["Zed", "ann"].map(name => "{name} 5900.00, install 2400.00 estimate")
+    refusal = choose(shop, id, [pick("zed", "tops")])
+    expect refusal.status() == 400 and refusal.text_at("error") == "unknown_bid"
+  })
+}
+
+test "a choice may have two bids from one trade, but a recommendation has one" {
+  with_server(() => {
+    shop = sign_up("shop")
+    id = closed_job(shop, small_kitchen, [
+      ("ann", bid_on("tops", 2900, includes: ["slab"])),
+      ("bo", bid_on("tops", 150, includes: ["sink"])),
+      ("cy", bid_on("install", 2400)),
+    ])
+
+    report = choose(shop, id, [pick("ann", "tops"), pick("bo", "tops"), pick("cy", "install")])
+    expect summary(report.body) == "ann bo cy 5450.00"
+    expect report.json_at("gaps") == "[]" and report.json_at("overlaps") == "[]"
+    expect recommended(shop, id)
+      == ["ann cy 5500.00, sink 200.00 estimate", "bo cy 5550.00, slab 3000.00 estimate"]
+  })
+}
+
 test "a job with no bids has one recommendation, with no picks" {
   with_server(() => {
     shop = sign_up("shop")
@@ -155,6 +187,26 @@ test "a bid for none of its trade is recommended only if it's shortlisted" {
     expect summary(choose(shop, id, [pick("bo", "tops")]).body) == bo_alone
     expect ranking(shop, id) == ["1 bo 3300.00, {charges}", "2 ann 3500.00"]
     expect shop.get("/jobs/{id}/leveling/tops").json_at("bids.0.unmentioned") == `["slab","sink"]`
+  })
+}
+
+test "a bid for only another trade's work is recommended only if it's shortlisted" {
+  with_server(() => {
+    shop = sign_up("shop")
+    id = closed_job(shop, small_kitchen, [
+      ("ann", bid_on("tops", 3500)),
+      ("bo", bid_on("tops", 1000, includes: ["install"])),
+      ("cy", bid_on("install", 2400)),
+    ])
+
+    charges = "slab 3000.00 estimate, sink 200.00 estimate"
+    expect ranking(shop, id) == ["1 ann 3500.00", "2 bo 4200.00, {charges}"]
+    expect shop.get("/jobs/{id}/leveling/tops").json_at("bids.1.beyond_trade") == `["install"]`
+    expect recommended(shop, id) == ["ann cy 5900.00"]
+
+    only = [pick("bo", "tops")]
+    expect recommended(shop, id, only) == ["bo 4200.00, {charges}", "bo cy 6600.00, {charges}"]
+    expect recommend(shop, id, only).text_at("choices.1.overlaps.0.task") == "install"
   })
 }
 

@@ -1,9 +1,9 @@
 // Requests that are repeated with an idempotency key.
 import server/scenarios { hour, kill, start, wait }
 import ../main { with_server }
-import ../samples { kitchen, leaf, parent }
+import ../samples { kitchen, leaf, parent, small_kitchen }
 import ./setup { closed_job, open_job }
-import ./steps { choose, close, post_job, sign_up }
+import ./steps { bid_on, choose, close, override, pick, post_job, sign_up }
 
 with scenarios
 
@@ -15,6 +15,23 @@ test "a job is saved once for each idempotency key, even across a crash" {
     start([])
     expect post_job(shop).text_at("id") == id
     expect shop.get("/jobs").int_at("jobs.size") == 1
+  })
+}
+
+test "a repeated choice gets its first reply despite new overrides, until the job is deleted" {
+  with_server(() => {
+    shop = sign_up("shop")
+    id = closed_job(shop, small_kitchen, [("cy", bid_on("install", 2300))])
+    (repeating, picks) = (shop.with_header("idempotency-key", "k"), [pick("cy", "install")])
+    first = choose(repeating, id, picks)
+    expect first.json_at("total") == "5500.00"
+
+    expect override(shop, id, [("sink", "250")]).status() == 200
+    expect choose(repeating, id, picks).body == first.body
+    expect shop.get("/jobs/{id}/choice").json_at("total") == "5550.00"
+
+    expect shop.delete("/jobs/{id}").status() == 204
+    expect choose(repeating, id, picks).status() == 404
   })
 }
 
