@@ -1,7 +1,7 @@
 // Prices the gaps that a combination of bids leaves, at the bidders' extras or else at stand-ins.
+import ./adjustment { Adjustment, Basis, times_charged }
 import ./coverage { Purchase }
 import ./dues
-import ./leveling { Adjustment, Basis }
 import ./money { Money, Price }
 import ./owed { has_lump_sum, is_covered, is_firmly_offered, is_gap, is_unsupplied }
 import ./scope
@@ -91,7 +91,7 @@ pub fn for_gaps(tree: Tree, supplies: [Supply], prices: [StandIn?]) -> List<Adju
   }
 
   claim every task in 0..size {
-    if is_gap(tree, supplies, task) { leveling.times_charged(tree, result, task) == 1 }
+    if is_gap(tree, supplies, task) { times_charged(tree, result, task) == 1 }
   }
 
   claim every each in result { is_fair(each, tree, supplies, prices) }
@@ -104,7 +104,7 @@ pub fn for_gaps(tree: Tree, supplies: [Supply], prices: [StandIn?]) -> List<Adju
     // The gaps before `task` are settled, and none from there on has been charged yet.
     invariant every gap in 0..size {
       if is_gap(tree, supplies, gap) {
-        leveling.times_charged(tree, allowances, gap) == if gap < task { 1 } else { 0 }
+        times_charged(tree, allowances, gap) == if gap < task { 1 } else { 0 }
       }
     }
 

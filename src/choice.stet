@@ -1,10 +1,11 @@
 // The combination of bids that the estimator chooses, and the report on it.
 import error
 import json { Json }
+import ./adjustment { AdjustmentView, ExtraName, never_charges_parent_and_child, shows }
 import ./allowances { Supply }
 import ./bid { Bid, max_extras }
-import ./comparison { AdjustmentView, ExtraName }
 import ./coverage { Purchase }
+import ./figures { figure_in }
 import ./money { Money, Price }
 import ./owed
 import ./scope { is_included }
@@ -113,9 +114,7 @@ pub fn Choice.report(
     }
   }
 
-  claim if succeeds {
-    comparison.never_charges_parent_and_child(result.allowances, tree)
-  }
+  claim if succeeds { never_charges_parent_and_child(result.allowances, tree) }
 
   claim if succeeds {
     every each in result.allowances { is_priced(each, @picks, tree, prices, find_bid) }
@@ -165,7 +164,7 @@ fn Choice.allowances(
   spec supplied = supplies_of(@picks, tree, find_bid)
   claim result.sum(each => each.amount).units
     == owed.total(tree, supplied, cents_of(prices), 0, tree.tasks.size)
-  claim comparison.never_charges_parent_and_child(result, tree)
+  claim never_charges_parent_and_child(result, tree)
   claim every leaf in 0..tree.tasks.size {
     if tree.is_leaf(leaf) and not @picks.any(pick => buys(pick, find_bid(pick), tree, leaf)) {
       result.count(each => tree.is_within(leaf, tree.position_of(each.task))) == 1
@@ -216,7 +215,7 @@ fn Choice.allowances(
   }
 
   charges.map(each => {
-    shown = comparison.view(tree, estimates, each)
+    shown = each.view(tree, estimates)
     :own_extra(offered) = each.basis else return shown
     AdjustmentView { ..shown, extra: @first_extra(tree, purchases, each.task, offered, find_bid) }
   })
@@ -298,7 +297,7 @@ spec fn is_priced(
   }
 
   prices.get(task) is some(some(stand_in))
-    and comparison.shows(allowance, :stand_in(stand_in))
+    and shows(allowance, :stand_in(stand_in))
     and allowance.extra is none
     and every other in 0..tree.tasks.size {
       if tree.is_within(other, task) or tree.is_within(task, other) {
@@ -344,10 +343,10 @@ pub proof fn picks_give_no_figures(pick: Pick, bid: Bid, tree: Tree, task: Size)
     supply_from(pick, bid, tree, inner) is :nothing
   }
 
-  claim stand_ins.figure_in(tree, bid.written_terms(tree), task) is none
+  claim figure_in(tree, bid.written_terms(tree), task) is none
 
   spec terms = bid.terms_with(tree, pick.extras)
-  if stand_ins.figure_in(tree, bid.written_terms(tree), task) is not none {
+  if figure_in(tree, bid.written_terms(tree), task) is not none {
     scope.includes_last_leaf(tree, terms, task)
   }
 }

@@ -1,13 +1,15 @@
 // The sheet that sets one trade's leveled bids side by side, as it's sent to the estimator.
 import json { Json }
+import ./adjustment { AdjustmentView, never_charges_parent_and_child, shows, times_charged }
 import ./bid { Bid, Extra, OpenedBid }
 import ./dues
-import ./leveling { Adjustment, Basis, Leveled, Place }
+import ./figures { figure_in, figures_of, rivals_give_all_figures, summarizes }
+import ./leveling { Leveled, Place }
 import ./money { Money, Price }
 import ./overrides { Overrides }
 import ./scope { is_included, is_mentioned, Offer, Term }
-import ./stand_ins { Figures }
-import ./work { Estimates, Name, Tree }
+import ./stand_ins
+import ./work { Estimates, Tree }
 
 // The bids, from the lowest adjusted total up.
 pub data Comparison is Json { bids: List<RankedBid> }
@@ -24,22 +26,6 @@ pub data RankedBid is Json {
   excluded: List<Text>,
   beyond_trade: List<Text>,
 }
-
-pub type Source = own_extra | override | rivals | estimate
-
-// `estimate` is the shop's own for the same work, so that an odd amount stands out.
-pub data AdjustmentView is Json {
-  task: Text,
-  amount: Price,
-  source: Source,
-  rivals: Figures?,
-  estimate: Money,
-
-  // Only a choice's allowance has this, since a ranking's row has just one bid to draw extras from.
-  extra: ExtraName? = none,
-}
-
-pub data ExtraName is Json { bidder: Text, trade: Text, name: Name }
 
 pub fn compare(
   tree: Tree,
@@ -225,14 +211,6 @@ spec fn charges_omissions(
     }
 }
 
-pub spec fn never_charges_parent_and_child(adjustments: [AdjustmentView], tree: Tree) -> Bool {
-  every i, outer in adjustments {
-    every j, inner in adjustments {
-      i == j or not tree.is_within(tree.position_of(inner.task), tree.position_of(outer.task))
-    }
-  }
-}
-
 // The amount is the bidder's own extra, or else the override, or else the median of the rivals'
 // figures, or else the shop's estimate. Rivals don't price a parent whose leaves are overridden.
 spec fn is_priced(
@@ -251,12 +229,12 @@ spec fn is_priced(
     :own_extra => terms.get(task) is some(:extra(price)) and adjustment.amount == price
     :override => offers_none_of_it
       and overridden == adjustment.amount
-      and stand_ins.summarizes(adjustment.rivals, figures)
+      and summarizes(adjustment.rivals, figures)
     :rivals => offers_none_of_it
       and overridden is none
       and not overrides.cover_parts_of(tree, task)
       and adjustment.rivals is some(shown)
-      and stand_ins.summarizes(shown, figures)
+      and summarizes(shown, figures)
       and adjustment.amount == shown.median
     :estimate => offers_none_of_it
       and overridden is none
@@ -264,18 +242,6 @@ spec fn is_priced(
       and estimates.prices.get(task) is some(some(price))
       and adjustment.amount == price
   }
-}
-
-pub spec fn figures_of(bids: [OpenedBid], tree: Tree, task: Size) -> [Price] {
-  bids.filter_map(opened => stand_ins.figure_in(tree, opened.bid.written_terms(tree), task))
-}
-
-// Reading the bids as offers doesn't change their figures.
-pub proof fn offers_give_same_figures(tree: Tree, bids: [OpenedBid], offers: [Offer], task: Size) {
-  require bids.size == offers.size
-  require every i, offer in offers { offer.terms == bids[i].bid.written_terms(tree) }
-  claim offers.filter_map(offer => stand_ins.figure_in(tree, offer.terms, task))
-    == figures_of(bids, tree, task)
 }
 
 // The cents that a bid levels to.
@@ -324,7 +290,7 @@ pub proof fn own_figures_are_unused(
   require entry < bids.size == offers.size, trade < tree.tasks.size == from_all.size
   require every i, offer in offers { offer.terms == bids[i].bid.written_terms(tree) }
   require every task, cents in from_all {
-    figures = offers.filter_map(offer => stand_ins.figure_in(tree, offer.terms, task))
+    figures = offers.filter_map(offer => figure_in(tree, offer.terms, task))
     cents == stand_ins.cents_for(tree, estimates, overrides, figures, task)
   }
 
@@ -338,37 +304,10 @@ pub proof fn own_figures_are_unused(
     dues.for_task(tree, terms, task, from_all[task])
       == dues.for_task(tree, terms, task, from_rivals[task])
   } by {
-    if stand_ins.figure_in(tree, terms, task) is none {
+    if figure_in(tree, terms, task) is none {
       rivals_give_all_figures(tree, bids, offers, entry, task)
     } else if terms[task] is :included(_) {
       scope.includes_last_leaf(tree, terms, task)
-    }
-  }
-}
-
-// Stand-ins are drawn from all of the bids, which is the same as leaving out one that has no
-// figure.
-proof fn rivals_give_all_figures(
-  tree: Tree,
-  bids: [OpenedBid],
-  offers: [Offer],
-  entry: Size,
-  task: Size,
-) {
-  require entry < bids.size == offers.size
-  require every i, offer in offers { offer.terms == bids[i].bid.written_terms(tree) }
-  require stand_ins.figure_in(tree, offers[entry].terms, task) is none
-  claim offers.filter_map(offer => stand_ins.figure_in(tree, offer.terms, task))
-    == figures_of(bids.without(entry), tree, task)
-
-  // Take bids off the end, until the one that's left out is the last.
-  last = bids.size - 1
-  if entry < last {
-    rivals_give_all_figures(tree, bids[..last], offers[..last], entry, task)
-  } else {
-    prove every n in 0..=last {
-      offers[..n].filter_map(offer => stand_ins.figure_in(tree, offer.terms, task))
-        == figures_of(bids[..n], tree, task)
     }
   }
 }
@@ -392,7 +331,7 @@ fn row_for(
 
   claim every leaf in 0..tree.tasks.size {
     result.adjustments.count(each => tree.is_within(leaf, tree.position_of(each.task)))
-      == leveling.times_charged(tree, leveled.adjustments, leaf)
+      == times_charged(tree, leveled.adjustments, leaf)
   }
 
   claim result.lump_sum == offer.lump_sum and result.adjusted_total == leveled.adjusted_total
@@ -412,42 +351,10 @@ fn row_for(
     rank,
     bidder,
     lump_sum: offer.lump_sum,
-    adjustments: leveled.adjustments.map(each => view(tree, estimates, each)),
+    adjustments: leveled.adjustments.map(each => each.view(tree, estimates)),
     adjusted_total: leveled.adjusted_total,
     unmentioned: tree.keys_at(scope.unmentioned_leaves(tree, trade, offer.terms)),
     excluded,
     beyond_trade,
-  }
-}
-
-pub spec fn shows(adjustment: AdjustmentView, basis: Basis) -> Bool {
-  match basis {
-    :own_extra(price) => adjustment.source is :own_extra and adjustment.amount == price
-    :stand_in(:override(price, figures)) =>
-      adjustment.source is :override and adjustment.rivals == figures and adjustment.amount == price
-    :stand_in(:rivals(figures)) => adjustment.source is :rivals
-      and adjustment.rivals == figures
-      and adjustment.amount == figures.median
-    :stand_in(:estimate(price)) => adjustment.source is :estimate and adjustment.amount == price
-  }
-}
-
-pub fn view(tree: Tree, estimates: Estimates, adjustment: Adjustment) -> AdjustmentView {
-  claim tree.position_of(result.task) == adjustment.task and shows(result, adjustment.basis)
-  claim result.amount == adjustment.amount() and result.extra is none
-
-  (source, rivals): (Source, Figures?) = match adjustment.basis {
-    :own_extra(_) => (:own_extra, none)
-    :stand_in(:override(_, figures)) => (:override, figures)
-    :stand_in(:rivals(figures)) => (:rivals, figures)
-    :stand_in(:estimate(_)) => (:estimate, none)
-  }
-
-  AdjustmentView {
-    task: tree.tasks[adjustment.task].key,
-    amount: adjustment.amount(),
-    source,
-    rivals,
-    estimate: estimates.total(tree, adjustment.task),
   }
 }

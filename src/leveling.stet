@@ -1,22 +1,11 @@
 // Makes bids comparable, by adding a price for whatever each leaves out of its trade.
+import ./adjustment { Adjustment, Basis, times_charged }
 import ./dues { Due, offers_none_of }
-import ./money { Money, Price }
+import ./figures { figure_in }
+import ./money { Money }
 import ./scope { is_included, Offer, Term }
 import ./stand_ins { cents_of, StandIn }
 import ./work { Tree }
-
-// Where an adjustment's amount comes from.
-pub type Basis = own_extra(Price) | stand_in(StandIn)
-
-// A charge for one task, with all that's under it.
-pub data Adjustment { task: Size, basis: Basis }
-
-pub fn Adjustment.amount(self) -> Price {
-  match @basis {
-    :own_extra(price) => price
-    :stand_in(stand_in) => stand_in.amount()
-  }
-}
 
 pub data Leveled { adjustments: List<Adjustment>, adjusted_total: Money }
 
@@ -89,10 +78,6 @@ pub fn level(tree: Tree, trade: Size, offer: Offer, prices: [StandIn?]) -> Level
   Leveled { adjustments, adjusted_total }
 }
 
-pub spec fn times_charged(tree: Tree, adjustments: [Adjustment], leaf: Int) -> Int {
-  adjustments.count(each => tree.is_within(leaf, each.task))
-}
-
 // A stand-in is charged only for a task that the bid has no figure for, and offers no part of. So
 // a bidder's own figure never goes into a stand-in that it's charged.
 pub spec fn is_fair(basis: Basis, tree: Tree, task: Size, terms: [Term], price: StandIn?) -> Bool {
@@ -100,7 +85,7 @@ pub spec fn is_fair(basis: Basis, tree: Tree, task: Size, terms: [Term], price: 
   match basis {
     :own_extra(charged) => terms.get(task) is some(:extra(offered)) and charged == offered
     :stand_in(stand_in) => price == stand_in
-      and stand_ins.figure_in(tree, terms, task) is none
+      and figure_in(tree, terms, task) is none
       and offers_none_of(tree, terms, task)
   }
 }
@@ -149,10 +134,8 @@ fn basis_for(
   if terms[task + 1..end].any(term => term is :extra(_)) { return none }
 
   // With a figure for the whole, the bid would include a leaf, and the loop would have found it.
-  prove stand_ins.figure_in(tree, terms, task) is none by {
-    if stand_ins.figure_in(tree, terms, task) is not none {
-      scope.includes_last_leaf(tree, terms, task)
-    }
+  prove figure_in(tree, terms, task) is none by {
+    if figure_in(tree, terms, task) is not none { scope.includes_last_leaf(tree, terms, task) }
   }
 
   // Each subtask is left out too, and has no extra, so it's due just its stand-in.

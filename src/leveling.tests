@@ -1,3 +1,4 @@
+import ./money { Price }
 import ./overrides { Override, Overrides }
 import ./samples
 

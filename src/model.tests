@@ -2,9 +2,9 @@
 // and `plain` is a slow, separate version of the rules to compare it with.
 import error
 import sim
+import ./adjustment { AdjustmentView }
 import ./bid { Bid, Extra, Inclusion }
 import ./choice { Pick, Report }
-import ./comparison { AdjustmentView }
 import ./model/generated {
   Closed, descendants, draw_bid, draw_closed, draw_overrides, draw_pick, draw_price, draw_shortlist,
   draw_task, leaves, Sealed, subtrees,

@@ -1,15 +1,14 @@
 // The price to put in for a task that a bid leaves out.
-import json { Json }
 import ./bid { OpenedBid }
-import ./comparison { figures_of }
 import ./dues
+import ./figures {
+  figure, figure_in, Figures, figures_of, median_cents, offers_give_same_figures, summarize,
+  summarizes,
+}
 import ./money { Price }
 import ./overrides { Overrides }
-import ./scope { Offer, Term }
+import ./scope { Offer }
 import ./work { Estimates, Tree }
-
-// The figures that the bids gave for one task. The estimator is shown their range, to judge by.
-pub data Figures is Json { count: Size, low: Price, median: Price, high: Price }
 
 // An override keeps the figures that it takes the place of, since they're still shown.
 pub type StandIn = override(price: Price, rivals: Figures?) | rivals(Figures) | estimate(Price)
@@ -27,24 +26,6 @@ pub spec fn cents_of(prices: [StandIn?]) -> [Int] {
   prices.map(price => if price is some(stand_in) { stand_in.amount().units } else { 0 })
 }
 
-// What a bid says that the whole of a task costs. Zero isn't a figure, and nor is a price for a
-// parent of which the bid excludes a part, or offers one as an extra.
-pub spec fn figure_in(tree: Tree, terms: [Term], task: Size) -> Price? {
-  opaque
-  :included(some(price)) | :extra(price) = try terms.get(task) else return none
-  is_divided = any inner in task + 1..terms.size {
-    tree.is_within(inner, task) and terms[inner] is :excluded | :extra(_)
-  }
-
-  if price > 0 and not is_divided { price } else { none }
-}
-
-spec fn median_cents(prices: [Price]) -> Int? {
-  if prices.is_empty() { return none }
-  sorted = prices.sorted()
-  (sorted[(prices.size - 1) / 2].units + sorted[prices.size / 2].units + 1) / 2
-}
-
 // The stand-in for a task that has these figures, or 0 if there's none.
 pub spec fn cents_for(
   tree: Tree,
@@ -60,17 +41,6 @@ pub spec fn cents_for(
   if overrides.cover_parts_of(tree, task) { return 0 }
   if median_cents(figures) is some(cents) { return cents }
   if estimates.prices.get(task) is some(some(price)) { price.units } else { 0 }
-}
-
-// There are figures exactly if there are prices.
-pub spec fn summarizes(summary: Figures?, prices: [Price]) -> Bool {
-  if prices.is_empty() { return summary is none }
-  figures = summary else return false
-  figures.count == prices.size
-    and median_cents(prices) == figures.median.units
-    and prices.has(figures.low)
-    and prices.has(figures.high)
-    and every price in prices { figures.low <= price <= figures.high }
 }
 
 // Returns the stand-in for the task at each position. A parent has one only if it's overridden,
@@ -182,44 +152,8 @@ fn from_bids(
   prove every task in 0..tree.tasks.size {
     offers.filter_map(offer => figure_in(tree, offer.terms, task)) == figures_of(bids, tree, task)
   } by {
-    comparison.offers_give_same_figures(tree, bids, offers, task)
+    offers_give_same_figures(tree, bids, offers, task)
   }
 
   for_each_task(tree, estimates, overrides, offers)
-}
-
-// Returns what a bid says that the whole of a task costs, if it does.
-fn figure(tree: Tree, terms: [Term], task: Size) -> Price? {
-  require task < terms.size == tree.tasks.size
-  claim result == figure_in(tree, terms, task)
-
-  price = match terms[task] {
-    :included(itemized) => try itemized
-    :extra(offered) => offered
-    :excluded | :unmentioned => return none
-  }
-
-  // Work that one bidder throws in isn't free to buy from anyone else.
-  if price == 0 { return none }
-
-  is_whole = not terms[task + 1..tree.tasks[task].end].any(term => term is :excluded | :extra(_))
-  if is_whole { price } else { none }
-}
-
-// With an even count, the median is halfway between the middle two, and half a cent rounds up.
-fn summarize(prices: [Price]) -> Figures? {
-  claim (result is none) == prices.is_empty()
-  claim if result is some(figures) {
-    prices.has(figures.low)
-      and prices.has(figures.high)
-      and figures.low <= figures.median <= figures.high
-  }
-
-  claim summarizes(result, prices)
-
-  if prices.is_empty() { return none }
-  sorted = prices.sorted()
-  count = sorted.size
-  median = (sorted[(count - 1) / 2] + sorted[count / 2]).div(2, :half_up)
-  Figures { count, low: sorted[0], median, high: sorted[count - 1] }
 }

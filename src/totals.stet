@@ -4,6 +4,7 @@ import ./bid { Bid, Extra, OpenedBid }
 import ./choice { Choice, Pick }
 import ./comparison
 import ./dues
+import ./figures { figure_in, offers_give_same_figures }
 import ./money { Price }
 import ./overrides { Overrides }
 import ./owed
@@ -35,10 +36,10 @@ pub fn one_bid_gets_its_adjusted_total(
   proof {
     prove tree.tasks[0].parent is none
     prove every task, cents in cents_of(prices) {
-      figures = offers.filter_map(offer => stand_ins.figure_in(tree, offer.terms, task))
+      figures = offers.filter_map(offer => figure_in(tree, offer.terms, task))
       cents == stand_ins.cents_for(tree, estimates, overrides, figures, task)
     } by {
-      comparison.offers_give_same_figures(tree, bids, offers, task)
+      offers_give_same_figures(tree, bids, offers, task)
     }
 
     comparison.own_figures_are_unused(
