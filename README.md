@@ -224,4 +224,4 @@ Nothing says that a stand-in is a sensible price.
   estimates, and a sealed bid doesn't show in another job's results. Signing up needs the join code,
   which is in no reply, log or file.
 - **Not covered:** The proofs leave out a refusal for being over a quota, and a new route until it's
-  listed in src/privacy.stet. Nothing checks what the time that a reply takes gives away.
+  listed in src/proofs/privacy.stet. Nothing checks what the time that a reply takes gives away.

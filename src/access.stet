@@ -37,7 +37,7 @@ pub fn closed_job(state: State, member: Str, id: Str) -> ClosedJob {
 }
 
 // A closed job's bids, which can be opened one at a time. This holds no other table, so that
-// privacy.stet's proofs needn't look inside the functions that take it.
+// proofs/privacy.stet's proofs needn't look inside the functions that take it.
 pub type ClosedBids {
   job: Text,
   bidder_ids: Map<Text, Text>,

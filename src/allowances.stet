@@ -1,9 +1,9 @@
 // Prices the gaps that a combination of bids leaves, at the bidders' extras or else at stand-ins.
 import ./adjustment { Adjustment, Basis, times_charged }
 import ./coverage { Purchase }
-import ./dues
 import ./money { Money, Price }
-import ./owed { has_lump_sum, is_covered, is_firmly_offered, is_gap, is_unsupplied }
+import ./proofs/dues
+import ./proofs/owed { has_lump_sum, is_covered, is_firmly_offered, is_gap, is_unsupplied }
 import ./scope
 import ./stand_ins { cents_of, StandIn }
 import ./work { Tree }

@@ -1,4 +1,6 @@
 // The combination of bids that the estimator chooses, and the report on it.
+part proofs/choice
+
 import error
 import json { Json }
 import ./adjustment { AdjustmentView, ExtraName, never_charges_parent_and_child, shows }
@@ -7,7 +9,7 @@ import ./bid { Bid, max_extras }
 import ./coverage { Purchase }
 import ./figures { figure_in }
 import ./money { Money, Price }
-import ./owed
+import ./proofs/owed
 import ./scope { is_included }
 import ./stand_ins { cents_of, StandIn }
 import ./work { Estimates, Name, TaskKey, Tree }
@@ -221,17 +223,64 @@ fn Choice.allowances(
   })
 }
 
-spec fn are_purchases_of(
-  purchases: [Purchase],
-  picks: [Pick],
+// Names the earliest pick's untaken extra for the task at this price.
+fn Choice.first_extra(
+  self,
   tree: Tree,
+  purchases: [Purchase],
+  task: Size,
+  price: Price,
   find_bid: fn(Pick) -> Bid?,
-) -> Bool {
-  purchases.size == picks.size and every at, pick in picks {
-    find_bid(pick) is some(bid)
-      and purchases[at].terms == bid.terms_with(tree, pick.extras)
-      and purchases[at].written == bid.written_terms(tree)
+) -> ExtraName {
+  proved require task < tree.tasks.size and are_purchases_of(purchases, @picks, tree, find_bid)
+  claim @picks.any(pick => offers(pick, find_bid(pick), result, tree.tasks[task].key, price))
+
+  at = purchases.find_where(purchase => purchase.terms[task] == :extra(price))
+    else panic("a pick offers the extra")
+  pick = @picks[at]
+  offering = find_bid(pick) else panic("the pick was found before")
+  extra = offering.extras.first_where(each => each.task == tree.tasks[task].key)
+    else panic("the bid has an extra for the task")
+  ExtraName { bidder: pick.bidder, trade: pick.trade, name: extra.name }
+}
+
+fn Choice.purchases(self, tree: Tree, find_bid: fn(Pick) -> Bid?) -> List<Purchase> {
+  claim if succeeds { result.size == @picks.size and are_different_bids(@picks) }
+  claim if succeeds {
+    every at, pick in @picks {
+      find_bid(pick) is some(bid)
+        and result[at].price.units == bid.cents_with(pick.extras)
+        and result[at].terms == bid.terms_with(tree, pick.extras)
+        and result[at].written == bid.written_terms(tree)
+    }
   }
+
+  var purchases = List<Purchase>()
+  for at, pick in @picks {
+    if @picks[..at].any(earlier => earlier.bid_name() == pick.bid_name()) {
+      fail bad_pick(at, "is the same bid as an earlier pick", "picked_twice")
+    }
+
+    // This saves searching a huge list for each of the bid's extras.
+    if pick.extras.size > max_extras {
+      too_many = error.bad_request("has more than a bid can offer", "too_many_extras")
+      fail error.with_field(too_many, "picks[{at}].extras")
+    }
+
+    chosen = find_bid(pick) else fail bad_pick(at, "isn't one of the job's bids", "unknown_bid")
+    purchase = chosen.purchase(tree, pick.extras) else fail bad_pick(
+      at,
+      "repeats an extra, or has one that the bid doesn't offer",
+      "unknown_extra",
+    )
+    purchases.push(purchase)
+  }
+
+  purchases
+}
+
+fn bad_pick(at: Size, reason: error.Sentence, code: error.Sentence) -> error.Error {
+  error.with_field(error.bad_request(reason, code), "picks[{at}]")
 }
 
 pub spec fn supply_from(pick: Pick, bid: Bid?, tree: Tree, task: Int) -> Supply {
@@ -257,22 +306,6 @@ pub spec fn supplies_of(picks: [Pick], tree: Tree, find_bid: fn(Pick) -> Bid?) -
   range_list(0, tree.tasks.size).map(task => {
     owed.best_of(picks.map(pick => supply_from(pick, find_bid(pick), tree, task)))
   })
-}
-
-// A leaf is a gap in the picks' supplies exactly if no pick buys it.
-pub proof fn supplies_show_gaps(picks: [Pick], tree: Tree, leaf: Size, find_bid: fn(Pick) -> Bid?) {
-  require leaf < tree.tasks.size
-  claim owed.is_gap(tree, supplies_of(picks, tree, find_bid), leaf)
-    == (tree.is_leaf(leaf) and not picks.any(pick => buys(pick, find_bid(pick), tree, leaf)))
-
-  spec each = picks.map(pick => supply_from(pick, find_bid(pick), tree, leaf))
-  prove every at, pick in picks {
-    each[at].is_bought() == (tree.is_leaf(leaf) and buys(pick, find_bid(pick), tree, leaf))
-  } by {
-    if find_bid(pick) is some(bid) { bid.keeps_its_lump_sum(tree, pick.extras, leaf) }
-  }
-
-  prove owed.best_of(each).is_bought() == each.any(supply => supply.is_bought())
 }
 
 // The allowance is a pick's untaken extra that covers a gap. Or else it's the task's stand-in, and
@@ -321,36 +354,6 @@ spec fn has_lump_sum_work(
   }
 }
 
-proof fn supplies_show_lump_sums(
-  picks: [Pick],
-  tree: Tree,
-  task: Size,
-  find_bid: fn(Pick) -> Bid?,
-) {
-  require task < tree.tasks.size
-
-  spec supplies = supplies_of(picks, tree, find_bid)
-  claim if owed.has_lump_sum(supplies, task, tree.tasks[task].end) {
-    has_lump_sum_work(picks, tree, task, find_bid)
-  }
-}
-
-// A pick that supplies none of a task has no figure for it. So a stand-in that's charged draws only
-// on unpicked bids.
-pub proof fn picks_give_no_figures(pick: Pick, bid: Bid, tree: Tree, task: Size) {
-  require task < tree.tasks.size
-  require every inner in task..tree.tasks[task].end {
-    supply_from(pick, bid, tree, inner) is :nothing
-  }
-
-  claim figure_in(tree, bid.written_terms(tree), task) is none
-
-  spec terms = bid.terms_with(tree, pick.extras)
-  if figure_in(tree, bid.written_terms(tree), task) is not none {
-    scope.includes_last_leaf(tree, terms, task)
-  }
-}
-
 // The pick has an extra of this name for the task at this price, and doesn't take it.
 spec fn offers(pick: Pick, bid: Bid?, name: ExtraName, task: Str, price: Price) -> Bool {
   opaque
@@ -361,27 +364,6 @@ spec fn offers(pick: Pick, bid: Bid?, name: ExtraName, task: Str, price: Price) 
     and found.extras.any(extra => {
       extra.name == name.name and extra.task == task and extra.price == price
     })
-}
-
-// Names the earliest pick's untaken extra for the task at this price.
-fn Choice.first_extra(
-  self,
-  tree: Tree,
-  purchases: [Purchase],
-  task: Size,
-  price: Price,
-  find_bid: fn(Pick) -> Bid?,
-) -> ExtraName {
-  proved require task < tree.tasks.size and are_purchases_of(purchases, @picks, tree, find_bid)
-  claim @picks.any(pick => offers(pick, find_bid(pick), result, tree.tasks[task].key, price))
-
-  at = purchases.find_where(purchase => purchase.terms[task] == :extra(price))
-    else panic("a pick offers the extra")
-  pick = @picks[at]
-  offering = find_bid(pick) else panic("the pick was found before")
-  extra = offering.extras.first_where(each => each.task == tree.tasks[task].key)
-    else panic("the bid has an extra for the task")
-  ExtraName { bidder: pick.bidder, trade: pick.trade, name: extra.name }
 }
 
 spec fn is_named(pick: Pick, name: BidName) -> Bool {
@@ -397,43 +379,4 @@ spec fn are_different_bids(picks: [Pick]) -> Bool {
 // The pick's bid includes the task, either in its lump sum or in an extra that's taken.
 pub spec fn buys(pick: Pick, bid: Bid?, tree: Tree, task: Int) -> Bool {
   bid is some(found) and is_included(tree, found.terms_with(tree, pick.extras), task)
-}
-
-fn Choice.purchases(self, tree: Tree, find_bid: fn(Pick) -> Bid?) -> List<Purchase> {
-  claim if succeeds { result.size == @picks.size and are_different_bids(@picks) }
-  claim if succeeds {
-    every at, pick in @picks {
-      find_bid(pick) is some(bid)
-        and result[at].price.units == bid.cents_with(pick.extras)
-        and result[at].terms == bid.terms_with(tree, pick.extras)
-        and result[at].written == bid.written_terms(tree)
-    }
-  }
-
-  var purchases = List<Purchase>()
-  for at, pick in @picks {
-    if @picks[..at].any(earlier => earlier.bid_name() == pick.bid_name()) {
-      fail bad_pick(at, "is the same bid as an earlier pick", "picked_twice")
-    }
-
-    // This saves searching a huge list for each of the bid's extras.
-    if pick.extras.size > max_extras {
-      too_many = error.bad_request("has more than a bid can offer", "too_many_extras")
-      fail error.with_field(too_many, "picks[{at}].extras")
-    }
-
-    chosen = find_bid(pick) else fail bad_pick(at, "isn't one of the job's bids", "unknown_bid")
-    purchase = chosen.purchase(tree, pick.extras) else fail bad_pick(
-      at,
-      "repeats an extra, or has one that the bid doesn't offer",
-      "unknown_extra",
-    )
-    purchases.push(purchase)
-  }
-
-  purchases
-}
-
-fn bad_pick(at: Size, reason: error.Sentence, code: error.Sentence) -> error.Error {
-  error.with_field(error.bad_request(reason, code), "picks[{at}]")
 }

@@ -1,12 +1,14 @@
 // The sheet that sets one trade's leveled bids side by side, as it's sent to the estimator.
+part proofs/comparison
+
 import json { Json }
 import ./adjustment { AdjustmentView, never_charges_parent_and_child, shows, times_charged }
 import ./bid { Bid, Extra, OpenedBid }
-import ./dues
 import ./figures { figure_in, figures_of, rivals_give_all_figures, summarizes }
 import ./leveling { Leveled, Place }
 import ./money { Money, Price }
 import ./overrides { Overrides }
+import ./proofs/dues
 import ./scope { is_included, is_mentioned, Offer, Term }
 import ./stand_ins
 import ./work { Estimates, Tree }
@@ -101,65 +103,51 @@ pub fn compare(
   Comparison { bids: rows }
 }
 
-// With the lump sum, extras, rivals and overrides the same, excluding one more task never lowers a
-// bid's adjusted total. `before` and `after` are its rows in the rankings of `bids` and `changed`.
-pub proof fn excluding_more_never_lowers_a_total(
+fn row_for(
   tree: Tree,
   estimates: Estimates,
-  overrides: Overrides,
   trade: Size,
-  bids: [OpenedBid],
-  changed: [OpenedBid],
-  entry: Size,
-  excluded: Size,
-  before: RankedBid,
-  after: RankedBid,
-) {
-  require entry < bids.size == changed.size, trade < tree.tasks.size, excluded < tree.tasks.size
+  bidder: Str,
+  offer: Offer,
+  leveled: Leveled,
+  rank: Size,
+) -> RankedBid {
+  claim result.rank == rank and result.bidder == bidder
+  claim flags_unmentioned(result, tree, trade, offer.terms)
+  claim result.adjustments.size == leveled.adjustments.size
+  claim every i, each in result.adjustments {
+    tree.position_of(each.task) == leveled.adjustments[i].task
+      and shows(each, leveled.adjustments[i].basis)
+  }
 
-  require bids.size <= 1 << 48  // Any list in code meets this, and saying so shortens the proof.
+  claim every leaf in 0..tree.tasks.size {
+    result.adjustments.count(each => tree.is_within(leaf, tree.position_of(each.task)))
+      == times_charged(tree, leveled.adjustments, leaf)
+  }
 
-  spec rivals = bids.without(entry)
-  spec terms = bids[entry].bid.written_terms(tree)
+  claim result.lump_sum == offer.lump_sum and result.adjusted_total == leveled.adjusted_total
+  claim result.adjustments.sum(each => each.amount)
+    == leveled.adjustments.sum(each => each.amount())
 
-  require changed.without(entry) == rivals, changed[entry].bid.lump_sum == bids[entry].bid.lump_sum
-  require changed[entry].bid.written_terms(tree) == terms.with_item_at(excluded, :excluded)
-  require terms[excluded] is not :extra(_), dues.has_whole_extras(tree, terms)
-  require is_row_for(before, tree, estimates, overrides, trade, bids, entry)
-  require is_row_for(after, tree, estimates, overrides, trade, changed, entry)
+  in_force = scope.terms_in_force(tree, offer.terms)
+  var excluded = List<Text>(), beyond_trade = List<Text>()
+  for at, task in tree.tasks {
+    if not tree.is_leaf(at) { continue }
+    is_in_trade = trade <= at < tree.tasks[trade].end
+    if is_in_trade and in_force[at] is :excluded { excluded.push(task.key) }
+    if not is_in_trade and in_force[at] is :included(_) { beyond_trade.push(task.key) }
+  }
 
-  claim before.adjusted_total <= after.adjusted_total
-
-  spec prices = stand_ins_from(rivals, tree, estimates, overrides)
-  dues.excluding_adds(tree, terms, prices, excluded, trade)
-}
-
-// Adding a deduction to a bid, anywhere among its extras, changes nothing in its trade's ranking.
-pub fn a_deduction_changes_no_ranking(
-  tree: Tree,
-  estimates: Estimates,
-  overrides: Overrides,
-  trade: Size,
-  bids: List<OpenedBid>,
-  entry: Size,
-  at: Size,
-  deduction: Extra,
-) -> Bool {
-  require entry < bids.size, at <= bids[entry].bid.extras.size, deduction.price < 0
-  claim result
-
-  var changed = copy bids
-  changed[entry].bid.extras.insert(at, deduction)
-  prove changed[entry].bid.written_terms(tree) == bids[entry].bid.written_terms(tree)
-  offers = bids.map(opened => opened.bid.offer(tree))
-  offers_now = changed.map(opened => opened.bid.offer(tree))
-  prove offers == offers_now
-  prove bids.map(opened => opened.bidder) == changed.map(opened => opened.bidder)
-
-  before = compare(tree, estimates, overrides, trade, bids)
-  after = compare(tree, estimates, overrides, trade, changed)
-  prove after == before by { unfold compare }
-  after == before
+  RankedBid {
+    rank,
+    bidder,
+    lump_sum: offer.lump_sum,
+    adjustments: leveled.adjustments.map(each => each.view(tree, estimates)),
+    adjusted_total: leveled.adjusted_total,
+    unmentioned: tree.keys_at(scope.unmentioned_leaves(tree, trade, offer.terms)),
+    excluded,
+    beyond_trade,
+  }
 }
 
 spec fn adds_up(row: RankedBid) -> Bool {
@@ -274,87 +262,4 @@ spec fn stand_ins_from(
   range_list(0, tree.tasks.size).map(task => {
     stand_ins.cents_for(tree, estimates, overrides, figures_of(bids, tree, task), task)
   })
-}
-
-// A bid is due the same whether the stand-ins are drawn from all of the bids or just its rivals.
-pub proof fn own_figures_are_unused(
-  tree: Tree,
-  estimates: Estimates,
-  overrides: Overrides,
-  trade: Size,
-  bids: [OpenedBid],
-  offers: [Offer],
-  from_all: [Int],
-  entry: Size,
-) {
-  require entry < bids.size == offers.size, trade < tree.tasks.size == from_all.size
-  require every i, offer in offers { offer.terms == bids[i].bid.written_terms(tree) }
-  require every task, cents in from_all {
-    figures = offers.filter_map(offer => figure_in(tree, offer.terms, task))
-    cents == stand_ins.cents_for(tree, estimates, overrides, figures, task)
-  }
-
-  spec terms = offers[entry].terms
-  spec due = dues.for_bid(tree, terms, from_all)
-  claim total_due(tree, estimates, overrides, trade, bids[entry].bid, bids.without(entry))
-    == bids[entry].bid.lump_sum.units + dues.total(tree, due, trade, tree.tasks[trade].end)
-
-  spec from_rivals = stand_ins_from(bids.without(entry), tree, estimates, overrides)
-  prove every task in 0..tree.tasks.size {
-    dues.for_task(tree, terms, task, from_all[task])
-      == dues.for_task(tree, terms, task, from_rivals[task])
-  } by {
-    if figure_in(tree, terms, task) is none {
-      rivals_give_all_figures(tree, bids, offers, entry, task)
-    } else if terms[task] is :included(_) {
-      scope.includes_last_leaf(tree, terms, task)
-    }
-  }
-}
-
-fn row_for(
-  tree: Tree,
-  estimates: Estimates,
-  trade: Size,
-  bidder: Str,
-  offer: Offer,
-  leveled: Leveled,
-  rank: Size,
-) -> RankedBid {
-  claim result.rank == rank and result.bidder == bidder
-  claim flags_unmentioned(result, tree, trade, offer.terms)
-  claim result.adjustments.size == leveled.adjustments.size
-  claim every i, each in result.adjustments {
-    tree.position_of(each.task) == leveled.adjustments[i].task
-      and shows(each, leveled.adjustments[i].basis)
-  }
-
-  claim every leaf in 0..tree.tasks.size {
-    result.adjustments.count(each => tree.is_within(leaf, tree.position_of(each.task)))
-      == times_charged(tree, leveled.adjustments, leaf)
-  }
-
-  claim result.lump_sum == offer.lump_sum and result.adjusted_total == leveled.adjusted_total
-  claim result.adjustments.sum(each => each.amount)
-    == leveled.adjustments.sum(each => each.amount())
-
-  in_force = scope.terms_in_force(tree, offer.terms)
-  var excluded = List<Text>(), beyond_trade = List<Text>()
-  for at, task in tree.tasks {
-    if not tree.is_leaf(at) { continue }
-    is_in_trade = trade <= at < tree.tasks[trade].end
-    if is_in_trade and in_force[at] is :excluded { excluded.push(task.key) }
-    if not is_in_trade and in_force[at] is :included(_) { beyond_trade.push(task.key) }
-  }
-
-  RankedBid {
-    rank,
-    bidder,
-    lump_sum: offer.lump_sum,
-    adjustments: leveled.adjustments.map(each => each.view(tree, estimates)),
-    adjusted_total: leveled.adjusted_total,
-    unmentioned: tree.keys_at(scope.unmentioned_leaves(tree, trade, offer.terms)),
-    excluded,
-    beyond_trade,
-  }
 }

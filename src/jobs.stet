@@ -76,7 +76,8 @@ pub fn show_reply(state: State, caller: SignedIn<Text>, id: Str) -> JobView {
   trades = job.tree.trade_keys()
   bidder_ids = state.bidder_ids(id)
 
-  // privacy.stet's proof can follow a read of the bids in one list's `map`, but not in a `filter`.
+  // proofs/privacy.stet's proof can follow a read of the bids in one list's `map`, but not in a
+  // `filter`.
   possible = bidder_ids.values().flat_map(bidder => trades.map(trade => (trade, bidder)))
   sealed = Map.of_pairs(
     possible.map(((trade, bidder)) => ((trade, bidder), state.bids.has((id, trade, bidder))))

@@ -1,8 +1,8 @@
 // Makes bids comparable, by adding a price for whatever each leaves out of its trade.
 import ./adjustment { Adjustment, Basis, times_charged }
-import ./dues { Due, offers_none_of }
 import ./figures { figure_in }
 import ./money { Money }
+import ./proofs/dues { Due, offers_none_of }
 import ./scope { is_included, Offer, Term }
 import ./stand_ins { cents_of, StandIn }
 import ./work { Tree }

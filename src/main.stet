@@ -16,10 +16,10 @@ import ./bidding
 import ./choice
 import ./comparison
 import ./jobs
-import ./privacy
+import ./proofs/privacy
+import ./proofs/totals
 import ./recommendations
 import ./results
-import ./totals
 import ./state { database }
 
 // Estimates, bids, choices and overrides are private rows, and these are the only ways to read one.

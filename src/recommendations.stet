@@ -6,7 +6,7 @@ import ./allowances { Supply }
 import ./bid { Bid }
 import ./choice { Choice, Pick, Report }
 import ./money { Money }
-import ./owed
+import ./proofs/owed
 import ./shortlist { Candidates }
 import ./stand_ins { cents_of, StandIn }
 import ./work { Estimates, Tree }
@@ -23,8 +23,8 @@ pub fn recommend(
   candidates: [Candidates],
   find_bid: fn(Pick) -> Bid?,
 ) -> Recommendations {
-  // No allowed combination has a lower total than the first. totals.stet proves that taking extras
-  // wouldn't lower one, apart from deductions.
+  // No allowed combination has a lower total than the first. proofs/totals.stet proves that taking
+  // extras wouldn't lower one, apart from deductions.
   claim if succeeds {
     every slots: List<Pick?> {
       if is_combination(slots, tree, candidates, find_bid) {
@@ -48,52 +48,6 @@ pub fn recommend(
   choices = best.map(found => report_on(found, tree, estimates, prices, trades, find_bid))
   Recommendations { choices }
 }
-
-// `slots` has a candidate's bid for each trade, with no extras. A trade that isn't shortlisted may
-// go without if it has no candidates, or if each of its leaves lies in another pick's lump sum or
-// extras.
-spec fn is_combination(
-  slots: [Pick?],
-  tree: Tree,
-  candidates: [Candidates],
-  find_bid: fn(Pick) -> Bid?,
-) -> Bool {
-  slots.size == candidates.size and every at, each in candidates {
-    is_candidate(slots[at], tree, each)
-      and (slots[at] is not none
-        or each.bidders.is_empty()
-        or is_bought_or_offered(picks_in(slots), tree, each.trade, find_bid))
-  }
-}
-
-spec fn is_bought_or_offered(
-  picks: [Pick],
-  tree: Tree,
-  trade: Size,
-  find_bid: fn(Pick) -> Bid?,
-) -> Bool {
-  opaque
-  every leaf, task in tree.tasks {
-    if tree.is_within(leaf, trade) and task.end == leaf + 1 {
-      picks.any(pick => choice.buys(pick, find_bid(pick), tree, leaf))
-        or any outer in trade..tree.tasks.size {
-          tree.is_within(leaf, outer)
-            and picks.any(
-              pick => choice.supply_from(pick, find_bid(pick), tree, outer) is :extra(_)
-            )
-        }
-    }
-  }
-}
-
-spec fn is_candidate(slot: Pick?, tree: Tree, candidates: Candidates) -> Bool {
-  pick = slot else return not candidates.is_shortlisted
-  candidates.bidders.has(pick.bidder)
-    and tree.tasks.get(candidates.trade)?.key == pick.trade
-    and pick.extras.is_empty()
-}
-
-spec fn picks_in(slots: [Pick?]) -> [Pick] { slots.filter_map(slot => slot) }
 
 fn report_on(
   found: Combination,
@@ -259,3 +213,49 @@ fn is_allowed(tree: Tree, trades: [Trade], filled: Partial) -> Bool {
 
   true
 }
+
+// `slots` has a candidate's bid for each trade, with no extras. A trade that isn't shortlisted may
+// go without if it has no candidates, or if each of its leaves lies in another pick's lump sum or
+// extras.
+spec fn is_combination(
+  slots: [Pick?],
+  tree: Tree,
+  candidates: [Candidates],
+  find_bid: fn(Pick) -> Bid?,
+) -> Bool {
+  slots.size == candidates.size and every at, each in candidates {
+    is_candidate(slots[at], tree, each)
+      and (slots[at] is not none
+        or each.bidders.is_empty()
+        or is_bought_or_offered(picks_in(slots), tree, each.trade, find_bid))
+  }
+}
+
+spec fn is_bought_or_offered(
+  picks: [Pick],
+  tree: Tree,
+  trade: Size,
+  find_bid: fn(Pick) -> Bid?,
+) -> Bool {
+  opaque
+  every leaf, task in tree.tasks {
+    if tree.is_within(leaf, trade) and task.end == leaf + 1 {
+      picks.any(pick => choice.buys(pick, find_bid(pick), tree, leaf))
+        or any outer in trade..tree.tasks.size {
+          tree.is_within(leaf, outer)
+            and picks.any(
+              pick => choice.supply_from(pick, find_bid(pick), tree, outer) is :extra(_)
+            )
+        }
+    }
+  }
+}
+
+spec fn is_candidate(slot: Pick?, tree: Tree, candidates: Candidates) -> Bool {
+  pick = slot else return not candidates.is_shortlisted
+  candidates.bidders.has(pick.bidder)
+    and tree.tasks.get(candidates.trade)?.key == pick.trade
+    and pick.extras.is_empty()
+}
+
+spec fn picks_in(slots: [Pick?]) -> [Pick] { slots.filter_map(slot => slot) }

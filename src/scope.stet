@@ -1,5 +1,7 @@
 // What a bid covers. A word about a task holds for all that's under it, unless the bid says
 // otherwise of a task that's nearer.
+part proofs/scope
+
 import ./money { Price }
 import ./work { Tree }
 
@@ -26,17 +28,6 @@ pub spec fn is_included(tree: Tree, terms: [Term], task: Int) -> Bool {
         if tree.is_within(task, nearer) { terms[nearer] is :unmentioned }
       }
   }
-}
-
-// A bid that includes a task, and takes none of it back, includes at least its last leaf.
-pub proof fn includes_last_leaf(tree: Tree, terms: [Term], task: Size) {
-  require task < terms.size == tree.tasks.size, terms[task] is :included(_)
-  require every inner in task + 1..tree.tasks[task].end {
-    terms[inner] is :included(_) | :unmentioned
-  }
-
-  spec last = tree.tasks[task].end - 1
-  claim tree.is_leaf(last) and is_included(tree, terms, last)
 }
 
 // Returns the term that holds for each task, whether it's the task's own or comes from above.

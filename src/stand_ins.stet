@@ -1,12 +1,12 @@
 // The price to put in for a task that a bid leaves out.
 import ./bid { OpenedBid }
-import ./dues
 import ./figures {
   figure, figure_in, Figures, figures_of, median_cents, offers_give_same_figures, summarize,
   summarizes,
 }
 import ./money { Price }
 import ./overrides { Overrides }
+import ./proofs/dues
 import ./scope { Offer }
 import ./work { Estimates, Tree }
 

@@ -50,7 +50,7 @@ test "a rival learns nothing of a bid after closing either" {
   })
 }
 
-// privacy.stet's proofs leave this case out.
+// proofs/privacy.stet's proofs leave this case out.
 test "a closed job's results say nothing of a sealed bid on another job" {
   set_time_limit(5m)
   two_worlds.run(with_server, worlds => {

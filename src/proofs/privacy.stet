@@ -7,16 +7,16 @@ import error
 import json
 import server/http { SignedIn }
 import server/private_rows { Private }
-import ./bid { Bid }
-import ./bidding
-import ./choice { Choice }
-import ./jobs
-import ./overrides { Overrides }
-import ./paging { Wanted }
-import ./results
-import ./shortlist { Shortlist }
-import ./state { Job, State }
-import ./work { Estimates }
+import ../bid { Bid }
+import ../bidding
+import ../choice { Choice }
+import ../jobs
+import ../overrides { Overrides }
+import ../paging { Wanted }
+import ../results
+import ../shortlist { Shortlist }
+import ../state { Job, State }
+import ../work { Estimates }
 
 // Each request that only reads the stored data, each of a bidder's writes, and setting overrides.
 // Add a case for a new one.

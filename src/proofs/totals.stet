@@ -1,16 +1,16 @@
 // Proves how a choice's total compares with others, by making the real calls. Nothing calls this
 // code. The proofs leave out a bid that names a task under an extra, which is never accepted.
-import ./bid { Bid, Extra, OpenedBid }
-import ./choice { Choice, Pick }
-import ./comparison
+import ../bid { Bid, Extra, OpenedBid }
+import ../choice { Choice, Pick }
+import ../comparison
+import ../figures { figure_in, offers_give_same_figures }
+import ../money { Price }
+import ../overrides { Overrides }
+import ../scope
+import ../stand_ins { cents_of, StandIn }
+import ../work { Estimates, Name, Tree }
 import ./dues
-import ./figures { figure_in, offers_give_same_figures }
-import ./money { Price }
-import ./overrides { Overrides }
 import ./owed
-import ./scope
-import ./stand_ins { cents_of, StandIn }
-import ./work { Estimates, Name, Tree }
 
 // In a job with one trade, choosing one bid with no extras gives that bid's adjusted total.
 pub fn one_bid_gets_its_adjusted_total(

@@ -1,7 +1,7 @@
 // How much a bid is charged in all, as a number that proofs can compare between two bids. None of
 // this runs.
-import ./scope { is_included, Term }
-import ./work { Tree }
+import ../scope { is_included, Term }
+import ../work { Tree }
 
 // What one task is charged, in cents, with all that's under it. With `at_least`, it's charged its
 // children's sum if that's more.

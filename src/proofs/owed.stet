@@ -1,10 +1,10 @@
 // How much a combination's gaps are charged in all, as a number that proofs can compare. None of
 // this runs.
-import ./allowances { Supply }
+import ../allowances { Supply }
+import ../money { Price }
+import ../scope { is_included, Term }
+import ../work { Tree }
 import ./dues { is_whole }
-import ./money { Price }
-import ./scope { is_included, Term }
-import ./work { Tree }
 
 // What one bid supplies of a task. `written` has its terms before any extra is taken.
 pub spec fn supply_in(tree: Tree, written: [Term], terms: [Term], task: Int) -> Supply {
