@@ -1,6 +1,8 @@
 import ./bid { Bid, Extra, Inclusion }
+import ./money { Price }
 import ./overrides { Override, Overrides }
 import ./samples
+import ./supply { pool_purchases }
 import ./work { TaskKey }
 
 // A bid that includes the slab, the installation and `more`, and offers these extras.
@@ -18,7 +20,7 @@ fn charged(bids: [Bid], overridden: [(TaskKey, Price)] = []) -> Text {
   (tree, estimates) = samples.flat_kitchen()
   list = Overrides { overrides: overridden.map(((task, price)) => Override { task, price }) }
   prices = stand_ins.for_each_task(tree, estimates, list, [])
-  supplies = supplied_by(tree, bids.filter_map(each => each.purchase(tree, [])))
+  supplies = pool_purchases(tree, bids.filter_map(each => each.purchase(tree, [])))
   found = for_gaps(tree, supplies, prices)
   expect found.sum(each => each.amount()) == shortfall(tree, supplies, prices, 0, prices.size).cost
   found.map(each => "{tree.tasks[each.task].key}={each.amount()}").join(" ")

@@ -4,14 +4,17 @@ part proofs/choice
 import error
 import json { Json }
 import ./adjustment { AdjustmentView, ExtraName, never_charges_parent_and_child, shows }
-import ./allowances { Supply }
+import ./allowances
 import ./bid { Bid, max_extras }
 import ./coverage { Purchase }
 import ./figures { figure_in }
 import ./money { Money, Price }
-import ./proofs/owed
+import ./proofs/choice_dues
 import ./scope { is_included }
 import ./stand_ins { cents_of, StandIn }
+import ./supply {
+  best_of, buys_only_leaves, has_lump_sum, is_gap, pool_purchases, Supply, supply_of_terms,
+}
 import ./work { Estimates, Name, TaskKey, Tree }
 
 // A bid to buy, with the names of the extras to take.
@@ -99,9 +102,9 @@ pub fn Choice.report(
 
   claim if succeeds {
     result.total.units
-      == result.price.units + owed.total(
+      == result.price.units + choice_dues.total(
         tree,
-        supplies_of(@picks, tree, find_bid),
+        supplies_of_picks(@picks, tree, find_bid),
         cents_of(prices),
         0,
         tree.tasks.size,
@@ -163,9 +166,9 @@ fn Choice.allowances(
 ) -> List<AdjustmentView> {
   proved require are_purchases_of(purchases, @picks, tree, find_bid)
 
-  spec supplied = supplies_of(@picks, tree, find_bid)
+  spec supplied = supplies_of_picks(@picks, tree, find_bid)
   claim result.sum(each => each.amount).units
-    == owed.total(tree, supplied, cents_of(prices), 0, tree.tasks.size)
+    == choice_dues.total(tree, supplied, cents_of(prices), 0, tree.tasks.size)
   claim never_charges_parent_and_child(result, tree)
   claim every leaf in 0..tree.tasks.size {
     if tree.is_leaf(leaf) and not @picks.any(pick => buys(pick, find_bid(pick), tree, leaf)) {
@@ -175,22 +178,22 @@ fn Choice.allowances(
 
   claim every each in result { is_priced(each, @picks, tree, prices, find_bid) }
 
-  supplies = allowances.supplied_by(tree, purchases)
+  supplies = pool_purchases(tree, purchases)
   prove every task in 0..tree.tasks.size {
-    purchases.map(purchase => owed.supply_in(tree, purchase.written, purchase.terms, task))
-      == @picks.map(pick => supply_from(pick, find_bid(pick), tree, task))
+    purchases.map(purchase => supply_of_terms(tree, purchase.written, purchase.terms, task))
+      == @picks.map(pick => supply_of_pick(pick, find_bid(pick), tree, task))
   }
 
   prove supplies == supplied
   prove every leaf in 0..tree.tasks.size {
-    owed.is_gap(tree, supplies, leaf)
+    is_gap(tree, supplies, leaf)
       == (tree.is_leaf(leaf) and not @picks.any(pick => buys(pick, find_bid(pick), tree, leaf)))
   } by {
     supplies_show_gaps(@picks, tree, leaf, find_bid)
   }
 
   prove every task in 0..tree.tasks.size {
-    if owed.has_lump_sum(supplies, task, tree.tasks[task].end) {
+    if has_lump_sum(supplies, task, tree.tasks[task].end) {
       has_lump_sum_work(@picks, tree, task, find_bid)
     }
   } by {
@@ -202,7 +205,7 @@ fn Choice.allowances(
   // These two keep the proof about a stand-in short.
   prove every task, supply in supplies {
     if supply is :nothing {
-      @picks.all(pick => supply_from(pick, find_bid(pick), tree, task) is :nothing)
+      @picks.all(pick => supply_of_pick(pick, find_bid(pick), tree, task) is :nothing)
     }
   }
 
@@ -283,9 +286,9 @@ fn bad_pick(at: Size, reason: error.Sentence, code: error.Sentence) -> error.Err
   error.with_field(error.bad_request(reason, code), "picks[{at}]")
 }
 
-pub spec fn supply_from(pick: Pick, bid: Bid?, tree: Tree, task: Int) -> Supply {
+pub spec fn supply_of_pick(pick: Pick, bid: Bid?, tree: Tree, task: Int) -> Supply {
   found = bid else return :nothing
-  owed.supply_in(tree, found.written_terms(tree), found.terms_with(tree, pick.extras), task)
+  supply_of_terms(tree, found.written_terms(tree), found.terms_with(tree, pick.extras), task)
 }
 
 // The picks' price, and what their gaps are charged.
@@ -296,15 +299,21 @@ pub spec fn total_cents(
   find_bid: fn(Pick) -> Bid?,
 ) -> Int {
   picks.sum(pick => if find_bid(pick) is some(bid) { bid.cents_with(pick.extras) } else { 0 })
-    + owed.total(tree, supplies_of(picks, tree, find_bid), cents_of(prices), 0, tree.tasks.size)
+    + choice_dues.total(
+      tree,
+      supplies_of_picks(picks, tree, find_bid),
+      cents_of(prices),
+      0,
+      tree.tasks.size,
+    )
 }
 
 // What the picks supply of the task at each position.
-pub spec fn supplies_of(picks: [Pick], tree: Tree, find_bid: fn(Pick) -> Bid?) -> [Supply] {
-  claim owed.buys_only_leaves(tree, result)
+pub spec fn supplies_of_picks(picks: [Pick], tree: Tree, find_bid: fn(Pick) -> Bid?) -> [Supply] {
+  claim buys_only_leaves(tree, result)
 
   range_list(0, tree.tasks.size).map(task => {
-    owed.best_of(picks.map(pick => supply_from(pick, find_bid(pick), tree, task)))
+    best_of(picks.map(pick => supply_of_pick(pick, find_bid(pick), tree, task)))
   })
 }
 
@@ -334,7 +343,7 @@ spec fn is_priced(
     and allowance.extra is none
     and every other in 0..tree.tasks.size {
       if tree.is_within(other, task) or tree.is_within(task, other) {
-        picks.all(pick => supply_from(pick, find_bid(pick), tree, other) is :nothing)
+        picks.all(pick => supply_of_pick(pick, find_bid(pick), tree, other) is :nothing)
           or (other < task and has_lump_sum_work(picks, tree, other, find_bid))
       }
     }
@@ -350,7 +359,7 @@ spec fn has_lump_sum_work(
   opaque
   any leaf in 0..tree.tasks.size {
     tree.is_within(leaf, task)
-      and picks.any(pick => supply_from(pick, find_bid(pick), tree, leaf) is :in_lump_sum)
+      and picks.any(pick => supply_of_pick(pick, find_bid(pick), tree, leaf) is :in_lump_sum)
   }
 }
 

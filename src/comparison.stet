@@ -8,7 +8,7 @@ import ./figures { figure_in, figures_of, rivals_give_all_figures, summarizes }
 import ./leveling { Leveled, Place }
 import ./money { Money, Price }
 import ./overrides { Overrides }
-import ./proofs/dues
+import ./proofs/ranking_dues
 import ./scope { is_included, is_mentioned, Offer, Term }
 import ./stand_ins
 import ./work { Estimates, Tree }
@@ -211,7 +211,7 @@ spec fn is_priced(
 ) -> Bool {
   task = Size.of(tree.position_of(adjustment.task)) else return false
   figures = figures_of(rivals, tree, task)
-  offers_none_of_it = dues.offers_none_of(tree, terms, task)
+  offers_none_of_it = scope.offers_none_of(tree, terms, task)
   overridden = overrides.price_for(adjustment.task)
   match adjustment.source {
     :own_extra => terms.get(task) is some(:extra(price)) and adjustment.amount == price
@@ -243,12 +243,12 @@ pub spec fn total_due(
 ) -> Int {
   opaque
   end = tree.tasks.get(trade)?.end else return 0
-  due = dues.for_bid(
+  due = ranking_dues.for_bid(
     tree,
     bid.written_terms(tree),
     stand_ins_from(rivals, tree, estimates, overrides),
   )
-  bid.lump_sum.units + dues.total(tree, due, trade, end)
+  bid.lump_sum.units + ranking_dues.total(tree, due, trade, end)
 }
 
 spec fn stand_ins_from(

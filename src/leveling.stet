@@ -2,8 +2,8 @@
 import ./adjustment { Adjustment, Basis, times_charged }
 import ./figures { figure_in }
 import ./money { Money }
-import ./proofs/dues { Due, offers_none_of }
-import ./scope { is_included, Offer, Term }
+import ./proofs/ranking_dues { Due }
+import ./scope { is_included, Offer, offers_none_of, Term }
 import ./stand_ins { cents_of, StandIn }
 import ./work { Tree }
 
@@ -18,9 +18,9 @@ pub fn level(tree: Tree, trade: Size, offer: Offer, prices: [StandIn?]) -> Level
   claim result.adjusted_total == offer.lump_sum + result.adjustments.sum(each => each.amount())
 
   // This fixes the total, however it's divided among the adjustments.
-  spec due = dues.for_bid(tree, offer.terms, cents_of(prices))
+  spec due = ranking_dues.for_bid(tree, offer.terms, cents_of(prices))
   claim result.adjusted_total.units
-    == offer.lump_sum.units + dues.total(tree, due, trade, tree.tasks[trade].end)
+    == offer.lump_sum.units + ranking_dues.total(tree, due, trade, tree.tasks[trade].end)
 
   // Leveling never lowers a bid.
   claim result.adjusted_total >= offer.lump_sum
@@ -62,10 +62,10 @@ pub fn level(tree: Tree, trade: Size, offer: Offer, prices: [StandIn?]) -> Level
 
     invariant trade <= task <= tree.tasks[trade].end
     invariant adjustments.sum(each => each.amount()).units
-        + dues.total(tree, due, task, tree.tasks[trade].end)
-      == dues.total(tree, due, trade, tree.tasks[trade].end)
+        + ranking_dues.total(tree, due, task, tree.tasks[trade].end)
+      == ranking_dues.total(tree, due, trade, tree.tasks[trade].end)
 
-    proof dues.splits(tree, due, task + 1, tree.tasks[task].end, tree.tasks[trade].end)
+    proof ranking_dues.splits(tree, due, task + 1, tree.tasks[task].end, tree.tasks[trade].end)
     if basis_for(tree, task, offer.terms, in_force, prices) is some(basis) {
       adjustments.push(Adjustment { task, basis })
       task = tree.tasks[task].end
@@ -114,15 +114,15 @@ fn basis_for(
     result is not none
   }
 
-  spec due = dues.for_bid(tree, terms, cents_of(prices))
-  claim dues.total(tree, due, task, tree.tasks[task].end)
+  spec due = ranking_dues.for_bid(tree, terms, cents_of(prices))
+  claim ranking_dues.total(tree, due, task, tree.tasks[task].end)
     == if result is some(basis) {
       Adjustment { task, basis }.amount().units
     } else {
-      dues.total(tree, due, task + 1, tree.tasks[task].end)
+      ranking_dues.total(tree, due, task + 1, tree.tasks[task].end)
     }
 
-  prove due[task] == dues.for_task(tree, terms, task, cents_of(prices)[task])
+  prove due[task] == ranking_dues.for_task(tree, terms, task, cents_of(prices)[task])
   end = tree.tasks[task].end
   for inner in task..end {
     if tree.is_leaf(inner) and in_force[inner] is :included(_) { return none }
@@ -140,9 +140,9 @@ fn basis_for(
 
   // Each subtask is left out too, and has no extra, so it's due just its stand-in.
   spec all_missing = all_stood_in(prices)
-  prove dues.leaves_out(tree, terms, task) and offers_none_of(tree, terms, task)
-  proof dues.grows(tree, due, all_missing, task + 1, end)
-  proof dues.grows(tree, all_missing, due, task + 1, end)
+  prove scope.leaves_out(tree, terms, task) and offers_none_of(tree, terms, task)
+  proof ranking_dues.grows(tree, due, all_missing, task + 1, end)
+  proof ranking_dues.grows(tree, all_missing, due, task + 1, end)
 
   // If a parent could be charged less than its children, leaving out more could cost a bid less.
   stand_in = try prices[task]
@@ -159,12 +159,12 @@ fn price_of_children(tree: Tree, task: Size, prices: [StandIn?]) -> Money {
   require task < tree.tasks.size == prices.size
   decreases tree.tasks.size - task
   spec due = all_stood_in(prices)
-  claim result.units == dues.total(tree, due, task + 1, tree.tasks[task].end)
+  claim result.units == ranking_dues.total(tree, due, task + 1, tree.tasks[task].end)
 
   var total: Money = 0, child: Size = task + 1
   while child < tree.tasks[task].end {
-    invariant total.units + dues.total(tree, due, child, tree.tasks[task].end)
-      == dues.total(tree, due, task + 1, tree.tasks[task].end)
+    invariant total.units + ranking_dues.total(tree, due, child, tree.tasks[task].end)
+      == ranking_dues.total(tree, due, task + 1, tree.tasks[task].end)
 
     separately = price_of_children(tree, child, prices)
     total += if prices[child] is some(whole) { max(whole.amount(), separately) } else { separately }

@@ -2,13 +2,17 @@
 part proofs/recommendations
 
 import json { Json }
-import ./allowances { Supply }
+import ./allowances
 import ./bid { Bid }
 import ./choice { Choice, Pick, Report }
 import ./money { Money }
-import ./proofs/owed
+import ./proofs/choice_dues
 import ./shortlist { Candidates }
 import ./stand_ins { cents_of, StandIn }
+import ./supply {
+  all_gaps_are_offered, best_of, buys_only_leaves, is_all_supplied, is_gap, is_no_worse,
+  no_supplies, pool, supplies_of_purchase, Supply,
+}
 import ./work { Estimates, Tree }
 
 const max_choices = 5
@@ -85,12 +89,12 @@ data Way { pick: Pick?, price: Money, supplies: List<Supply> }
 data Trade { task: Size, ways: List<Way> }
 
 fn ways_to_fill(tree: Tree, candidates: Candidates, find_bid: fn(Pick) -> Bid?) -> List<Way> {
-  claim every way in result { owed.buys_only_leaves(tree, way.supplies) }
+  claim every way in result { buys_only_leaves(tree, way.supplies) }
   claim are_ways_for(result, tree, candidates, find_bid)
 
   var ways = List<Way>()
   if not candidates.is_shortlisted {
-    ways.push(Way { pick: none, price: 0, supplies: allowances.no_supplies(tree) })
+    ways.push(Way { pick: none, price: 0, supplies: no_supplies(tree) })
   }
 
   trade = tree.tasks[candidates.trade].key
@@ -101,10 +105,10 @@ fn ways_to_fill(tree: Tree, candidates: Candidates, find_bid: fn(Pick) -> Bid?) 
 
 fn way_with(pick: Pick, tree: Tree, find_bid: fn(Pick) -> Bid?) -> Way {
   claim result.pick == pick and is_true_to_bid(result, tree, find_bid)
-  claim owed.buys_only_leaves(tree, result.supplies)
+  claim buys_only_leaves(tree, result.supplies)
 
   purchase = find_bid(pick)?.purchase(tree, pick.extras) else panic("a candidate has a bid")
-  Way { pick, price: purchase.price, supplies: allowances.supplies_of(tree, purchase) }
+  Way { pick, price: purchase.price, supplies: supplies_of_purchase(tree, purchase) }
 }
 
 // `ways` has the position of the way that fills each trade. `gaps` are those that are left once
@@ -124,11 +128,7 @@ fn cheapest(tree: Tree, prices: [StandIn?], trades: [Trade]) -> List<Combination
   // Each trade's ways are pooled once for every way to fill those before it. So a trade with a
   // single way has to come early, or the search could take several times as long.
   order = List.filled_by(trades.size, at => Size(at)).sorted_by(at => trades[at].ways.size)
-  start = Partial {
-    ways: List.filled(trades.size, 0),
-    price: 0,
-    supplies: allowances.no_supplies(tree),
-  }
+  start = Partial { ways: List.filled(trades.size, 0), price: 0, supplies: no_supplies(tree) }
 
   var best = List<Combination>()
   prove every at in 0..trades.size { order.has(at) and order.count_of(at) == 1 }
@@ -148,7 +148,7 @@ fn search(
   so_far: Partial,
   edit best: List<Combination>,
 ) {
-  proved require buy_only_leaves(tree, trades) and owed.buys_only_leaves(tree, so_far.supplies)
+  proved require buy_only_leaves(tree, trades) and buys_only_leaves(tree, so_far.supplies)
   proved require is_filled(so_far, trades, left)
   proved require every i, at in left { at < trades.size and not left[i + 1..].has(at) }
   decreases left.size
@@ -184,7 +184,7 @@ fn search(
     var next = Partial {
       ways: so_far.ways,
       price: so_far.price + way.price,
-      supplies: allowances.pool(so_far.supplies, way.supplies),
+      supplies: pool(so_far.supplies, way.supplies),
     }
 
     next.ways[left[0]] = at
@@ -197,18 +197,21 @@ fn search(
 
 // A trade may go without only if it has no candidates, or if lump sums and extras cover its leaves.
 fn is_allowed(tree: Tree, trades: [Trade], filled: Partial) -> Bool {
-  proved require owed.buys_only_leaves(tree, filled.supplies)
+  proved require buys_only_leaves(tree, filled.supplies)
   claim result == every at, trade in trades {
     passes_over_bids = way_at(filled.ways, trades, at)?.pick is none and trade.ways.size > 1
     not passes_over_bids
-      or owed.is_covered(tree, filled.supplies, trade.task, tree.tasks.get(trade.task)?.end else 0)
+      or all_gaps_are_offered(
+        tree,
+        filled.supplies,
+        trade.task,
+        tree.tasks.get(trade.task)?.end else 0,
+      )
   }
 
   for at, trade in trades {
     passes_over_bids = trade.ways[filled.ways[at]].pick is none and trade.ways.size > 1
-    if passes_over_bids and not allowances.is_all_supplied(tree, filled.supplies, trade.task) {
-      return false
-    }
+    if passes_over_bids and not is_all_supplied(tree, filled.supplies, trade.task) { return false }
   }
 
   true
@@ -244,7 +247,7 @@ spec fn is_bought_or_offered(
         or any outer in trade..tree.tasks.size {
           tree.is_within(leaf, outer)
             and picks.any(
-              pick => choice.supply_from(pick, find_bid(pick), tree, outer) is :extra(_)
+              pick => choice.supply_of_pick(pick, find_bid(pick), tree, outer) is :extra(_)
             )
         }
     }

@@ -30,6 +30,28 @@ pub spec fn is_included(tree: Tree, terms: [Term], task: Int) -> Bool {
   }
 }
 
+// The bid includes no leaf of the task.
+pub spec fn leaves_out(tree: Tree, terms: [Term], task: Int) -> Bool {
+  every inner, each in tree.tasks {
+    not (tree.is_within(inner, task) and each.end == inner + 1 and is_included(tree, terms, inner))
+  }
+}
+
+pub spec fn offers_none_of(tree: Tree, terms: [Term], task: Int) -> Bool {
+  every inner, term in terms { not (tree.is_within(inner, task) and term is :extra(_)) }
+}
+
+// Nothing is named under an extra, as in any bid that fits its job.
+pub spec fn has_whole_extras(tree: Tree, terms: [Term]) -> Bool {
+  every task, term in terms {
+    every inner, other in terms {
+      if term is :extra(_) and inner != task and tree.is_within(inner, task) {
+        other is :unmentioned
+      }
+    }
+  }
+}
+
 // Returns the term that holds for each task, whether it's the task's own or comes from above.
 pub fn terms_in_force(tree: Tree, terms: [Term]) -> List<Term> {
   require terms.size == tree.tasks.size

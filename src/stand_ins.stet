@@ -6,7 +6,6 @@ import ./figures {
 }
 import ./money { Price }
 import ./overrides { Overrides }
-import ./proofs/dues
 import ./scope { Offer }
 import ./work { Estimates, Tree }
 
@@ -82,7 +81,7 @@ pub fn for_each_task(
     summary = summarize(offers.filter_map(offer => figure(tree, offer.terms, task)))
     if overridden[task] is some(price) { return StandIn.override(price, summary) }
     if not tree.is_leaf(task)
-        and tree.is_covered(
+        and tree.all_leaves_lie_within(
           task + 1,
           tree.tasks[task].end,
           inner => overridden[inner] is not none,
@@ -118,7 +117,7 @@ pub fn for_job(
 
   var prices = List<StandIn?>()
   while prices.size < tree.tasks.size {
-    invariant dues.is_whole(tree, 0, prices.size)
+    invariant tree.has_whole_subtrees(0, prices.size)
     invariant every earlier in 0..prices.size {
       top = tree.tasks[earlier]
       if top.parent is none {

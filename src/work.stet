@@ -63,6 +63,11 @@ pub spec fn Tree.is_within(self, inner: Int, outer: Int) -> Bool {
   0 <= outer < @tasks.size and outer <= inner < @tasks[outer].end
 }
 
+// The range has all that's under each of its tasks.
+pub spec fn Tree.has_whole_subtrees(self, from: Int, to: Int) -> Bool {
+  0 <= from <= to <= @tasks.size and every task in from..to { @tasks[task].end <= to }
+}
+
 pub spec fn Tree.has_key(self, key: Str) -> Bool { @tasks.any(task => task.key == key) }
 
 // The position of the task with this key, or -1, which nothing is within.
@@ -82,7 +87,7 @@ pub spec fn Tree.are_leaves_where(self, keys: [Text], passes: fn(Int) -> Bool) -
 pub fn Tree.is_leaf(self, task: Size) -> Bool { @tasks[task].end == task + 1 }
 
 // Returns whether each leaf from `from` up to `to` lies within a marked task in that range.
-pub fn Tree.is_covered(self, from: Size, to: Size, is_marked: fn(Size) -> Bool) -> Bool {
+pub fn Tree.all_leaves_lie_within(self, from: Size, to: Size, is_marked: fn(Size) -> Bool) -> Bool {
   require to <= @tasks.size
   claim result == every leaf in from..to {
     if @is_leaf(leaf) {

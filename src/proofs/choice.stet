@@ -17,17 +17,17 @@ spec fn are_purchases_of(
 // A leaf is a gap in the picks' supplies exactly if no pick buys it.
 pub proof fn supplies_show_gaps(picks: [Pick], tree: Tree, leaf: Size, find_bid: fn(Pick) -> Bid?) {
   require leaf < tree.tasks.size
-  claim owed.is_gap(tree, supplies_of(picks, tree, find_bid), leaf)
+  claim is_gap(tree, supplies_of_picks(picks, tree, find_bid), leaf)
     == (tree.is_leaf(leaf) and not picks.any(pick => buys(pick, find_bid(pick), tree, leaf)))
 
-  spec each = picks.map(pick => supply_from(pick, find_bid(pick), tree, leaf))
+  spec each = picks.map(pick => supply_of_pick(pick, find_bid(pick), tree, leaf))
   prove every at, pick in picks {
     each[at].is_bought() == (tree.is_leaf(leaf) and buys(pick, find_bid(pick), tree, leaf))
   } by {
     if find_bid(pick) is some(bid) { bid.keeps_its_lump_sum(tree, pick.extras, leaf) }
   }
 
-  prove owed.best_of(each).is_bought() == each.any(supply => supply.is_bought())
+  prove best_of(each).is_bought() == each.any(supply => supply.is_bought())
 }
 
 proof fn supplies_show_lump_sums(
@@ -38,8 +38,8 @@ proof fn supplies_show_lump_sums(
 ) {
   require task < tree.tasks.size
 
-  spec supplies = supplies_of(picks, tree, find_bid)
-  claim if owed.has_lump_sum(supplies, task, tree.tasks[task].end) {
+  spec supplies = supplies_of_picks(picks, tree, find_bid)
+  claim if has_lump_sum(supplies, task, tree.tasks[task].end) {
     has_lump_sum_work(picks, tree, task, find_bid)
   }
 }
@@ -49,7 +49,7 @@ proof fn supplies_show_lump_sums(
 pub proof fn picks_give_no_figures(pick: Pick, bid: Bid, tree: Tree, task: Size) {
   require task < tree.tasks.size
   require every inner in task..tree.tasks[task].end {
-    supply_from(pick, bid, tree, inner) is :nothing
+    supply_of_pick(pick, bid, tree, inner) is :nothing
   }
 
   claim figure_in(tree, bid.written_terms(tree), task) is none

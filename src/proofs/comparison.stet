@@ -25,14 +25,14 @@ pub proof fn excluding_more_never_lowers_a_total(
 
   require changed.without(entry) == rivals, changed[entry].bid.lump_sum == bids[entry].bid.lump_sum
   require changed[entry].bid.written_terms(tree) == terms.with_item_at(excluded, :excluded)
-  require terms[excluded] is not :extra(_), dues.has_whole_extras(tree, terms)
+  require terms[excluded] is not :extra(_), scope.has_whole_extras(tree, terms)
   require is_row_for(before, tree, estimates, overrides, trade, bids, entry)
   require is_row_for(after, tree, estimates, overrides, trade, changed, entry)
 
   claim before.adjusted_total <= after.adjusted_total
 
   spec prices = stand_ins_from(rivals, tree, estimates, overrides)
-  dues.excluding_adds(tree, terms, prices, excluded, trade)
+  ranking_dues.excluding_adds(tree, terms, prices, excluded, trade)
 }
 
 // Adding a deduction to a bid, anywhere among its extras, changes nothing in its trade's ranking.
@@ -82,14 +82,14 @@ pub proof fn own_figures_are_unused(
   }
 
   spec terms = offers[entry].terms
-  spec due = dues.for_bid(tree, terms, from_all)
+  spec due = ranking_dues.for_bid(tree, terms, from_all)
   claim total_due(tree, estimates, overrides, trade, bids[entry].bid, bids.without(entry))
-    == bids[entry].bid.lump_sum.units + dues.total(tree, due, trade, tree.tasks[trade].end)
+    == bids[entry].bid.lump_sum.units + ranking_dues.total(tree, due, trade, tree.tasks[trade].end)
 
   spec from_rivals = stand_ins_from(bids.without(entry), tree, estimates, overrides)
   prove every task in 0..tree.tasks.size {
-    dues.for_task(tree, terms, task, from_all[task])
-      == dues.for_task(tree, terms, task, from_rivals[task])
+    ranking_dues.for_task(tree, terms, task, from_all[task])
+      == ranking_dues.for_task(tree, terms, task, from_rivals[task])
   } by {
     if figure_in(tree, terms, task) is none {
       rivals_give_all_figures(tree, bids, offers, entry, task)

@@ -3,7 +3,7 @@ part of recommendations
 
 spec fn buy_only_leaves(tree: Tree, trades: [Trade]) -> Bool {
   every trade in trades {
-    every way in trade.ways { owed.buys_only_leaves(tree, way.supplies) }
+    every way in trade.ways { buys_only_leaves(tree, way.supplies) }
   }
 }
 
@@ -15,21 +15,26 @@ spec fn price_at(ways: [Size], trades: [Trade], at: Int) -> Int {
   way_at(ways, trades, at)?.price.units else 0
 }
 
-spec fn supply_at(ways: [Size], trades: [Trade], at: Int, task: Int) -> Supply {
+spec fn supply_of_way(ways: [Size], trades: [Trade], at: Int, task: Int) -> Supply {
   way = way_at(ways, trades, at) else return :nothing
   way.supplies.get(task) else :nothing
 }
 
-spec fn supplies_of(ways: [Size], tree: Tree, trades: [Trade]) -> [Supply] {
+spec fn supplies_of_ways(ways: [Size], tree: Tree, trades: [Trade]) -> [Supply] {
   range_list(0, tree.tasks.size).map(task => {
-    owed.best_of(range_list(0, trades.size).map(at => supply_at(ways, trades, at, task)))
+    best_of(range_list(0, trades.size).map(at => supply_of_way(ways, trades, at, task)))
   })
 }
 
 spec fn total_of(ways: [Size], tree: Tree, prices: [StandIn?], trades: [Trade]) -> Int {
   opaque
-  range_list(0, trades.size).sum(at => price_at(ways, trades, at))
-    + owed.total(tree, supplies_of(ways, tree, trades), cents_of(prices), 0, tree.tasks.size)
+  range_list(0, trades.size).sum(at => price_at(ways, trades, at)) + choice_dues.total(
+    tree,
+    supplies_of_ways(ways, tree, trades),
+    cents_of(prices),
+    0,
+    tree.tasks.size,
+  )
 }
 
 spec fn are_allowed(ways: [Size], tree: Tree, trades: [Trade]) -> Bool {
@@ -37,9 +42,9 @@ spec fn are_allowed(ways: [Size], tree: Tree, trades: [Trade]) -> Bool {
     ways[at] < trade.ways.size
       and (trade.ways[ways[at]].pick is not none
         or trade.ways.size == 1
-        or owed.is_covered(
+        or all_gaps_are_offered(
           tree,
-          supplies_of(ways, tree, trades),
+          supplies_of_ways(ways, tree, trades),
           trade.task,
           tree.tasks.get(trade.task)?.end else 0,
         ))
@@ -63,10 +68,10 @@ spec fn is_filled(partial: Partial, trades: [Trade], left: [Size]) -> Bool {
     })
     and every task, supply in partial.supplies {
       (supply is :nothing or any at in 0..trades.size {
-        not left.has(at) and supply == supply_at(partial.ways, trades, at, task)
+        not left.has(at) and supply == supply_of_way(partial.ways, trades, at, task)
       })
         and every at in 0..trades.size {
-          left.has(at) or owed.is_no_worse(supply, supply_at(partial.ways, trades, at, task))
+          left.has(at) or is_no_worse(supply, supply_of_way(partial.ways, trades, at, task))
         }
     }
 }
@@ -81,13 +86,9 @@ proof fn fills_one_more(tree: Tree, trades: [Trade], left: [Size], so_far: Parti
   require next.price.units == so_far.price.units + price_at(next.ways, trades, left[0])
   require next.supplies.size == so_far.supplies.size,
     every task, supply in next.supplies {
-      added = supply_at(next.ways, trades, left[0], task)
+      added = supply_of_way(next.ways, trades, left[0], task)
       supply
-        == if owed.is_no_worse(so_far.supplies[task], added) {
-          so_far.supplies[task]
-        } else {
-          added
-        }
+        == if is_no_worse(so_far.supplies[task], added) { so_far.supplies[task] } else { added }
     }
 
   claim is_filled(next, trades, left[1..])
@@ -108,7 +109,7 @@ proof fn fills_one_more(tree: Tree, trades: [Trade], left: [Size], so_far: Parti
 
 proof fn is_complete(tree: Tree, trades: [Trade], left: [Size], filled: Partial) {
   require is_filled(filled, trades, left), left.is_empty(), filled.supplies.size == tree.tasks.size
-  claim filled.supplies == supplies_of(filled.ways, tree, trades)
+  claim filled.supplies == supplies_of_ways(filled.ways, tree, trades)
   claim filled.price.units
     == range_list(0, trades.size).sum(at => price_at(filled.ways, trades, at))
 }
@@ -118,9 +119,9 @@ spec fn cents_in(slot: Pick?, find_bid: fn(Pick) -> Bid?) -> Int {
   if find_bid(pick) is some(bid) { bid.cents_with(pick.extras) } else { 0 }
 }
 
-spec fn supply_in(slot: Pick?, tree: Tree, task: Int, find_bid: fn(Pick) -> Bid?) -> Supply {
+spec fn supply_of_slot(slot: Pick?, tree: Tree, task: Int, find_bid: fn(Pick) -> Bid?) -> Supply {
   pick = slot else return :nothing
-  choice.supply_from(pick, find_bid(pick), tree, task)
+  choice.supply_of_pick(pick, find_bid(pick), tree, task)
 }
 
 // There's a way for each candidate, with its bid's lump sum and supplies.
@@ -141,7 +142,9 @@ spec fn is_true_to_bid(way: Way, tree: Tree, find_bid: fn(Pick) -> Bid?) -> Bool
   opaque
   way.price.units == cents_in(way.pick, find_bid)
     and way.supplies.size == tree.tasks.size
-    and every task, supply in way.supplies { supply == supply_in(way.pick, tree, task, find_bid) }
+    and every task, supply in way.supplies {
+      supply == supply_of_slot(way.pick, tree, task, find_bid)
+    }
 }
 
 spec fn ways_for(slots: [Pick?], trades: [Trade]) -> [Size] {
@@ -183,36 +186,39 @@ proof fn is_searched(
         .sum(pick => if find_bid(pick) is some(bid) { bid.cents_with(pick.extras) } else { 0 })
   }
 
-  spec searched = supplies_of(ways, tree, trades)
-  spec reported = choice.supplies_of(picks, tree, find_bid)
+  spec searched = supplies_of_ways(ways, tree, trades)
+  spec reported = choice.supplies_of_picks(picks, tree, find_bid)
   prove every task in 0..tree.tasks.size { searched[task] == reported[task] } by {
-    spec by_trade = range_list(0, trades.size).map(at => supply_at(ways, trades, at, task))
-    spec by_pick = picks.map(pick => choice.supply_from(pick, find_bid(pick), tree, task))
-    prove every at in 0..trades.size { by_trade[at] == supply_in(slots[at], tree, task, find_bid) }
+    spec by_trade = range_list(0, trades.size).map(at => supply_of_way(ways, trades, at, task))
+    spec by_pick = picks.map(pick => choice.supply_of_pick(pick, find_bid(pick), tree, task))
+    prove every at in 0..trades.size {
+      by_trade[at] == supply_of_slot(slots[at], tree, task, find_bid)
+    }
+
     prove every supply in by_trade { supply is :nothing or by_pick.has(supply) }
     prove every supply in by_pick { by_trade.has(supply) }
-    prove owed.best_of(by_trade) == owed.best_of(by_pick)
+    prove best_of(by_trade) == best_of(by_pick)
   }
 
   prove searched == reported
   prove every at, each in candidates {
     if slots[at] is none and not each.bidders.is_empty() {
-      owed.is_covered(tree, reported, each.trade, tree.tasks.get(each.trade)?.end else 0)
+      all_gaps_are_offered(tree, reported, each.trade, tree.tasks.get(each.trade)?.end else 0)
     }
   } by {
-    is_covered_by_picks(picks, tree, each.trade, find_bid)
+    picks_offer_all_gaps(picks, tree, each.trade, find_bid)
   }
 }
 
-proof fn is_covered_by_picks(picks: [Pick], tree: Tree, trade: Size, find_bid: fn(Pick) -> Bid?) {
-  spec supplies = choice.supplies_of(picks, tree, find_bid)
+proof fn picks_offer_all_gaps(picks: [Pick], tree: Tree, trade: Size, find_bid: fn(Pick) -> Bid?) {
+  spec supplies = choice.supplies_of_picks(picks, tree, find_bid)
   spec end = tree.tasks.get(trade)?.end else 0
   claim if is_bought_or_offered(picks, tree, trade, find_bid) {
-    owed.is_covered(tree, supplies, trade, end)
+    all_gaps_are_offered(tree, supplies, trade, end)
   }
 
   prove every leaf in trade..end {
-    if owed.is_gap(tree, supplies, leaf) {
+    if is_gap(tree, supplies, leaf) {
       not picks.any(pick => choice.buys(pick, find_bid(pick), tree, leaf))
     }
   } by {
@@ -220,12 +226,12 @@ proof fn is_covered_by_picks(picks: [Pick], tree: Tree, trade: Size, find_bid: f
   }
 
   prove every outer in 0..tree.tasks.size {
-    if picks.any(pick => choice.supply_from(pick, find_bid(pick), tree, outer) is :extra(_)) {
+    if picks.any(pick => choice.supply_of_pick(pick, find_bid(pick), tree, outer) is :extra(_)) {
       supplies[outer] is not :nothing
     }
   } by {
-    spec by_pick = picks.map(pick => choice.supply_from(pick, find_bid(pick), tree, outer))
-    prove supplies[outer] == owed.best_of(by_pick)
+    spec by_pick = picks.map(pick => choice.supply_of_pick(pick, find_bid(pick), tree, outer))
+    prove supplies[outer] == best_of(by_pick)
     prove by_pick.any(supply => supply is :extra(_))
   }
 }

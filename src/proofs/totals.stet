@@ -8,9 +8,9 @@ import ../money { Price }
 import ../overrides { Overrides }
 import ../scope
 import ../stand_ins { cents_of, StandIn }
+import ../supply { best_of, is_gap, is_no_worse, supply_of_terms }
 import ../work { Estimates, Name, Tree }
-import ./dues
-import ./owed
+import ./choice_dues
 
 // In a job with one trade, choosing one bid with no extras gives that bid's adjusted total.
 pub fn one_bid_gets_its_adjusted_total(
@@ -31,7 +31,7 @@ pub fn one_bid_gets_its_adjusted_total(
   report = chosen.report(tree, estimates, prices, _ => own) catch _ { return proof_only(true) }
 
   spec terms = own.written_terms(tree)
-  spec supplies = choice.supplies_of(chosen.picks, tree, _ => own)
+  spec supplies = choice.supplies_of_picks(chosen.picks, tree, _ => own)
   offers = bids.map(opened => opened.bid.offer(tree))
   proof {
     prove tree.tasks[0].parent is none
@@ -56,23 +56,26 @@ pub fn one_bid_gets_its_adjusted_total(
     prove own.extras.filter(extra => chosen.picks[0].extras.has(extra.name)).is_empty()
     prove own.cents_with(chosen.picks[0].extras) == own.lump_sum.units
     prove report.price == own.lump_sum
-    prove every task, supply in supplies { supply == owed.supply_in(tree, terms, terms, task) } by {
-      spec each = chosen.picks.map(pick => choice.supply_from(pick, own, tree, task))
-      prove each == [owed.supply_in(tree, terms, terms, task)] and supply == owed.best_of(each)
-      prove owed.is_no_worse(supply, each[0])
+    prove every task, supply in supplies {
+      supply == supply_of_terms(tree, terms, terms, task)
+    } by {
+      spec each = chosen.picks.map(pick => choice.supply_of_pick(pick, own, tree, task))
+      prove each == [supply_of_terms(tree, terms, terms, task)] and supply == best_of(each)
+      prove is_no_worse(supply, each[0])
     }
 
-    if dues.has_whole_extras(tree, terms) {
-      owed.agrees_with_dues(tree, terms, supplies, cents_of(prices), 0, tree.tasks.size)
+    if scope.has_whole_extras(tree, terms) {
+      choice_dues.agrees_with_ranking(tree, terms, supplies, cents_of(prices), 0, tree.tasks.size)
       prove report.total.units
-        == own.lump_sum.units + owed.total(tree, supplies, cents_of(prices), 0, tree.tasks.size)
+        == own.lump_sum.units
+          + choice_dues.total(tree, supplies, cents_of(prices), 0, tree.tasks.size)
       prove report.total.units
         == comparison.total_due(tree, estimates, overrides, 0, own, bids.without(entry))
     }
   }
 
   proof_only(
-    not dues.has_whole_extras(tree, terms) or every row in rows {
+    not scope.has_whole_extras(tree, terms) or every row in rows {
       if comparison.is_row_for(row, tree, estimates, overrides, 0, bids, entry) {
         row.adjusted_total == report.total
       }
@@ -117,16 +120,17 @@ pub fn only_a_deduction_lowers_a_total(
   proof {
     own.takes_one_more(tree, pick.extras, more.picks[at].extras, extra)
     prove after.price.units == before.price.units + extra.price.units
-    spec was = choice.supplies_of(chosen.picks, tree, each => bid_for(each, bids))
-    spec now = choice.supplies_of(more.picks, tree, each => bid_for(each, bids))
+    spec was = choice.supplies_of_picks(chosen.picks, tree, each => bid_for(each, bids))
+    spec now = choice.supplies_of_picks(more.picks, tree, each => bid_for(each, bids))
     spec size = tree.tasks.size
     prove before.total.units
-      == before.price.units + owed.total(tree, was, cents_of(prices), 0, size)
-    prove after.total.units == after.price.units + owed.total(tree, now, cents_of(prices), 0, size)
+      == before.price.units + choice_dues.total(tree, was, cents_of(prices), 0, size)
+    prove after.total.units
+      == after.price.units + choice_dues.total(tree, now, cents_of(prices), 0, size)
     if extra.price < 0 {
       owes_the_same(tree, bids, chosen.picks, more.picks, at, own)
       prove after.total.units == before.total.units + extra.price.units
-    } else if dues.has_whole_extras(tree, terms) {
+    } else if scope.has_whole_extras(tree, terms) {
       spec task = if extra.task is some(key) { tree.position_of(key) } else { -1 }
       owes_no_less(
         tree,
@@ -147,7 +151,7 @@ pub fn only_a_deduction_lowers_a_total(
     if extra.price < 0 {
       after.price == before.price + extra.price and after.total == before.total + extra.price
     } else {
-      not dues.has_whole_extras(tree, terms) or before.total <= after.total
+      not scope.has_whole_extras(tree, terms) or before.total <= after.total
     }
   )
 }
@@ -166,8 +170,8 @@ proof fn owes_the_same(
   require bid_for(picks[at], bids) == own, bid_for(more[at], bids) == own
   require own.terms_with(tree, picks[at].extras) == own.terms_with(tree, more[at].extras)
 
-  spec was = choice.supplies_of(picks, tree, each => bid_for(each, bids))
-  spec now = choice.supplies_of(more, tree, each => bid_for(each, bids))
+  spec was = choice.supplies_of_picks(picks, tree, each => bid_for(each, bids))
+  spec now = choice.supplies_of_picks(more, tree, each => bid_for(each, bids))
   claim now == was
 }
 
@@ -199,23 +203,22 @@ proof fn owes_no_less(
     }
   }
 
-  spec was = choice.supplies_of(picks, tree, each => bid_for(each, bids))
-  spec now = choice.supplies_of(more, tree, each => bid_for(each, bids))
-  claim owed.total(tree, was, stand_ins, 0, tree.tasks.size)
-    <= owed.total(tree, now, stand_ins, 0, tree.tasks.size) + price.units
+  spec was = choice.supplies_of_picks(picks, tree, each => bid_for(each, bids))
+  spec now = choice.supplies_of_picks(more, tree, each => bid_for(each, bids))
+  claim choice_dues.total(tree, was, stand_ins, 0, tree.tasks.size)
+    <= choice_dues.total(tree, now, stand_ins, 0, tree.tasks.size) + price.units
 
   prove every other in 0..tree.tasks.size {
     if tree.is_within(other, task) {
-      not owed.is_gap(tree, now, other)
-        and (now[other] is :in_lump_sum) == (was[other] is :in_lump_sum)
+      not is_gap(tree, now, other) and (now[other] is :in_lump_sum) == (was[other] is :in_lump_sum)
     } else {
       now[other] == was[other]
     }
   } by {
-    spec each_was = picks.map(pick => choice.supply_from(pick, bid_for(pick, bids), tree, other))
-    spec each_now = more.map(pick => choice.supply_from(pick, bid_for(pick, bids), tree, other))
+    spec each_was = picks.map(pick => choice.supply_of_pick(pick, bid_for(pick, bids), tree, other))
+    spec each_now = more.map(pick => choice.supply_of_pick(pick, bid_for(pick, bids), tree, other))
     if tree.is_within(other, task) {
-      prove scope.is_included(tree, after, other) and owed.is_no_worse(now[other], each_now[at])
+      prove scope.is_included(tree, after, other) and is_no_worse(now[other], each_now[at])
       prove every i in 0..picks.size {
         (each_now[i] is :in_lump_sum) == (each_was[i] is :in_lump_sum)
       }
@@ -229,7 +232,16 @@ proof fn owes_no_less(
   }
 
   if task >= 0 {
-    owed.extra_saves_at_most_its_price(tree, was, now, stand_ins, task, price, 0, tree.tasks.size)
+    choice_dues.extra_saves_at_most_its_price(
+      tree,
+      was,
+      now,
+      stand_ins,
+      task,
+      price,
+      0,
+      tree.tasks.size,
+    )
   } else {
     prove now == was
   }

@@ -1,6 +1,6 @@
-// How much a bid is charged in all, as a number that proofs can compare between two bids. None of
-// this runs.
-import ../scope { is_included, Term }
+// How much a ranking charges one bid in all, as a number that proofs can compare between two bids.
+// None of this runs.
+import ../scope { has_whole_extras, leaves_out, offers_none_of, Term }
 import ../work { Tree }
 
 // What one task is charged, in cents, with all that's under it. With `at_least`, it's charged its
@@ -19,17 +19,6 @@ pub spec fn for_task(tree: Tree, terms: [Term], task: Int, stand_in: Int) -> Due
   :at_least(if offers_none_of(tree, terms, task) { stand_in } else { 0 })
 }
 
-// The bid includes no leaf of the task.
-pub spec fn leaves_out(tree: Tree, terms: [Term], task: Int) -> Bool {
-  every inner, each in tree.tasks {
-    not (tree.is_within(inner, task) and each.end == inner + 1 and is_included(tree, terms, inner))
-  }
-}
-
-pub spec fn offers_none_of(tree: Tree, terms: [Term], task: Int) -> Bool {
-  every inner, term in terms { not (tree.is_within(inner, task) and term is :extra(_)) }
-}
-
 // The cents for the task at `from`, and for its later siblings up to the position `to`.
 pub spec fn total(tree: Tree, dues: [Due], from: Int, to: Int) -> Int {
   decreases tree.tasks.size - from
@@ -45,13 +34,8 @@ pub spec fn total(tree: Tree, dues: [Due], from: Int, to: Int) -> Int {
   own + total(tree, dues, end, to)
 }
 
-// The range has all that's under each of its tasks.
-pub spec fn is_whole(tree: Tree, from: Int, to: Int) -> Bool {
-  0 <= from <= to <= tree.tasks.size and every task in from..to { tree.tasks[task].end <= to }
-}
-
 pub proof fn splits(tree: Tree, dues: [Due], from: Int, middle: Int, to: Int) {
-  require dues.size == tree.tasks.size, is_whole(tree, from, middle), middle <= to
+  require dues.size == tree.tasks.size, tree.has_whole_subtrees(from, middle), middle <= to
   decreases tree.tasks.size - from
   claim total(tree, dues, from, to)
     == total(tree, dues, from, middle) + total(tree, dues, middle, to)
@@ -64,7 +48,7 @@ pub spec fn is_no_more(due: Due, other: Due) -> Bool {
 }
 
 pub proof fn grows(tree: Tree, dues: [Due], others: [Due], from: Int, to: Int) {
-  require dues.size == others.size == tree.tasks.size, is_whole(tree, from, to)
+  require dues.size == others.size == tree.tasks.size, tree.has_whole_subtrees(from, to)
   require every task in from..to { is_no_more(dues[task], others[task]) }
   decreases tree.tasks.size - from
   claim total(tree, dues, from, to) <= total(tree, others, from, to)
@@ -98,15 +82,4 @@ pub proof fn excluding_adds(
   }
 
   grows(tree, for_bid(tree, terms, stand_ins), for_bid(tree, fewer, stand_ins), trade, end)
-}
-
-// Nothing is named under an extra, as in any bid that fits its job.
-pub spec fn has_whole_extras(tree: Tree, terms: [Term]) -> Bool {
-  every task, term in terms {
-    every inner, other in terms {
-      if term is :extra(_) and inner != task and tree.is_within(inner, task) {
-        other is :unmentioned
-      }
-    }
-  }
 }
