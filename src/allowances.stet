@@ -9,17 +9,17 @@ import ./supply {
 }
 import ./work { Tree }
 
-// Returns the charges for the job's gaps, in the tree's order. `prices` has each task's stand-in.
-pub fn for_gaps(tree: Tree, supplies: [Supply], prices: [StandIn?]) -> List<Adjustment> {
-  require tree.tasks.size == supplies.size == prices.size
-  require every task in 0..prices.size {
-    if tree.is_leaf(task) { prices[task] is not none }
+// Returns the charges for the job's gaps, in the tree's order.
+pub fn for_gaps(tree: Tree, supplies: [Supply], stand_ins: [StandIn?]) -> List<Adjustment> {
+  require tree.tasks.size == supplies.size == stand_ins.size
+  require every task in 0..stand_ins.size {
+    if tree.is_leaf(task) { stand_ins[task] is not none }
   }
 
   proved require buys_only_leaves(tree, supplies)
 
   // This fixes the sum, however it's divided among the allowances.
-  spec cents = cents_of(prices)
+  spec cents = cents_of(stand_ins)
   spec size = tree.tasks.size
   claim result.sum(each => each.amount()).units == choice_dues.total(tree, supplies, cents, 0, size)
 
@@ -33,7 +33,7 @@ pub fn for_gaps(tree: Tree, supplies: [Supply], prices: [StandIn?]) -> List<Adju
     if is_gap(tree, supplies, task) { times_charged(tree, result, task) == 1 }
   }
 
-  claim every each in result { is_fair(each, tree, supplies, prices) }
+  claim every each in result { is_fair(each, tree, supplies, stand_ins) }
 
   var allowances = List<Adjustment>(), task: Size = 0
   while task < tree.tasks.size {
@@ -59,7 +59,7 @@ pub fn for_gaps(tree: Tree, supplies: [Supply], prices: [StandIn?]) -> List<Adju
       == choice_dues.total(tree, supplies, cents, 0, size)
 
     proof choice_dues.splits(tree, supplies, cents, task + 1, tree.tasks[task].end, size)
-    if basis_for(tree, supplies, prices, task) is some(basis) {
+    if basis_for(tree, supplies, stand_ins, task) is some(basis) {
       allowances.push(Adjustment { task, basis })
       task = tree.tasks[task].end
     } else {
@@ -76,7 +76,7 @@ pub spec fn is_fair(
   allowance: Adjustment,
   tree: Tree,
   supplies: [Supply],
-  prices: [StandIn?],
+  stand_ins: [StandIn?],
 ) -> Bool {
   task = allowance.task
   end = tree.tasks.get(task)?.end else return false
@@ -84,7 +84,7 @@ pub spec fn is_fair(
     :own_extra(price) => supplies.get(task) is some(:extra(offered))
       and price == offered
       and has_gap(tree, supplies, task, end)
-    :stand_in(stand_in) => prices.get(task) is some(some(price))
+    :stand_in(stand_in) => stand_ins.get(task) is some(some(price))
       and stand_in == price
       and is_unsupplied(supplies, task, end)
       and not is_firmly_offered(tree, supplies, task, 0)
@@ -92,23 +92,23 @@ pub spec fn is_fair(
 }
 
 // Returns none unless the task is to be charged as a whole, and then its subtasks are tried.
-fn basis_for(tree: Tree, supplies: [Supply], prices: [StandIn?], task: Size) -> Basis? {
-  require task < tree.tasks.size, tree.tasks.size == supplies.size == prices.size
+fn basis_for(tree: Tree, supplies: [Supply], stand_ins: [StandIn?], task: Size) -> Basis? {
+  require task < tree.tasks.size, tree.tasks.size == supplies.size == stand_ins.size
   proved require buys_only_leaves(tree, supplies)
 
   spec end = tree.tasks[task].end
   claim match result {
     some(:own_extra(price)) =>
       supplies[task] == :extra(price) and has_gap(tree, supplies, task, end)
-    some(:stand_in(stand_in)) => prices[task] == stand_in and is_unsupplied(supplies, task, end)
+    some(:stand_in(stand_in)) => stand_ins[task] == stand_in and is_unsupplied(supplies, task, end)
     none => supplies[task] is not :extra(_)
       or has_lump_sum(supplies, task, end)
       or all_gaps_are_offered(tree, supplies, task + 1, end)
   }
 
-  claim if is_gap(tree, supplies, task) and prices[task] is not none { result is not none }
+  claim if is_gap(tree, supplies, task) and stand_ins[task] is not none { result is not none }
 
-  spec cents = cents_of(prices)
+  spec cents = cents_of(stand_ins)
   claim choice_dues.total(tree, supplies, cents, task, end)
     == if result is some(basis) {
       Adjustment { task, basis }.amount().units
@@ -121,12 +121,12 @@ fn basis_for(tree: Tree, supplies: [Supply], prices: [StandIn?], task: Size) -> 
     return none
   }
 
-  parts = shortfall_of_parts(tree, supplies, prices, task)
+  parts = shortfall_of_parts(tree, supplies, stand_ins, task)
   if supplies[task] is :extra(price) {
     return if parts.gives_way_to_extra(price) { Basis.own_extra(price) } else { none }
   }
 
-  stand_in = try prices[task]
+  stand_in = try stand_ins[task]
   if parts.gives_way_to_stand_in(stand_in) { Basis.stand_in(stand_in) } else { none }
 }
 
@@ -150,14 +150,14 @@ fn Shortfall.gives_way_to_stand_in(self, stand_in: StandIn) -> Bool {
 pub fn shortfall(
   tree: Tree,
   supplies: [Supply],
-  prices: [StandIn?],
+  stand_ins: [StandIn?],
   from: Size,
   to: Size,
 ) -> Shortfall {
-  require to <= tree.tasks.size, tree.tasks.size == supplies.size == prices.size
+  require to <= tree.tasks.size, tree.tasks.size == supplies.size == stand_ins.size
   proved require tree.has_whole_subtrees(from, to), buys_only_leaves(tree, supplies)
   decreases 2 * (tree.tasks.size - from) + 1
-  spec cents = cents_of(prices)
+  spec cents = cents_of(stand_ins)
   claim result.cost.units == choice_dues.total(tree, supplies, cents, from, to)
   claim result.is_supplied == not is_unsupplied(supplies, from, to)
   claim result.has_lump_sum == has_lump_sum(supplies, from, to)
@@ -178,7 +178,7 @@ pub fn shortfall(
       }
       :in_taken_extra => found.is_supplied = true
       :extra(price) => {
-        parts = shortfall_of_parts(tree, supplies, prices, task)
+        parts = shortfall_of_parts(tree, supplies, stand_ins, task)
         if parts.gives_way_to_extra(price) {
           found.cost += price
         } else {
@@ -190,8 +190,8 @@ pub fn shortfall(
         found.has_lump_sum = found.has_lump_sum or parts.has_lump_sum
       }
       :nothing => {
-        parts = shortfall_of_parts(tree, supplies, prices, task)
-        found.cost += match prices[task] {
+        parts = shortfall_of_parts(tree, supplies, stand_ins, task)
+        found.cost += match stand_ins[task] {
           some(stand_in) if parts.gives_way_to_stand_in(stand_in) => stand_in.amount()
           else => parts.cost
         }
@@ -209,12 +209,17 @@ pub fn shortfall(
 }
 
 // Returns the shortfall of a task that isn't bought, before its own extra or stand-in is counted.
-fn shortfall_of_parts(tree: Tree, supplies: [Supply], prices: [StandIn?], task: Size) -> Shortfall {
-  require task < tree.tasks.size, tree.tasks.size == supplies.size == prices.size
+fn shortfall_of_parts(
+  tree: Tree,
+  supplies: [Supply],
+  stand_ins: [StandIn?],
+  task: Size,
+) -> Shortfall {
+  require task < tree.tasks.size, tree.tasks.size == supplies.size == stand_ins.size
   proved require buys_only_leaves(tree, supplies)
   decreases 2 * (tree.tasks.size - task)
   spec end = tree.tasks[task].end
-  claim result.cost.units == choice_dues.total(tree, supplies, cents_of(prices), task + 1, end)
+  claim result.cost.units == choice_dues.total(tree, supplies, cents_of(stand_ins), task + 1, end)
   claim result.is_supplied == not is_unsupplied(supplies, task + 1, end)
   claim result.has_lump_sum == has_lump_sum(supplies, task + 1, end)
   claim result.has_lump_sum
@@ -225,5 +230,5 @@ fn shortfall_of_parts(tree: Tree, supplies: [Supply], prices: [StandIn?], task: 
     return Shortfall { cost: 0, stood_in: 1, is_supplied: false, has_lump_sum: false }
   }
 
-  shortfall(tree, supplies, prices, task + 1, tree.tasks[task].end)
+  shortfall(tree, supplies, stand_ins, task + 1, tree.tasks[task].end)
 }

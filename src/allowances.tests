@@ -19,10 +19,11 @@ fn offering(extras: [(TaskKey, Price)], more: [TaskKey] = []) -> Bid {
 fn charged(bids: [Bid], overridden: [(TaskKey, Price)] = []) -> Text {
   (tree, estimates) = samples.flat_kitchen()
   list = Overrides { overrides: overridden.map(((task, price)) => Override { task, price }) }
-  prices = stand_ins.for_each_task(tree, estimates, list, [])
+  stand_ins = stand_ins.for_each_task(tree, estimates, list, [])
   supplies = pool_purchases(tree, bids.filter_map(each => each.purchase(tree, [])))
-  found = for_gaps(tree, supplies, prices)
-  expect found.sum(each => each.amount()) == shortfall(tree, supplies, prices, 0, prices.size).cost
+  found = for_gaps(tree, supplies, stand_ins)
+  expect found.sum(each => each.amount())
+    == shortfall(tree, supplies, stand_ins, 0, stand_ins.size).cost
   found.map(each => "{tree.tasks[each.task].key}={each.amount()}").join(" ")
 }
 

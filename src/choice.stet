@@ -41,12 +41,11 @@ pub data BidName is Json { bidder: Text, trade: Text }
 fn Pick.bid_name(self) -> BidName { BidName { bidder: @bidder, trade: @trade } }
 
 // Fails with a 400 unless each pick is a different bid, and offers the extras that are taken.
-// `prices` has each task's stand-in.
 pub fn Choice.report(
   self,
   tree: Tree,
   estimates: Estimates,
-  prices: [StandIn?],
+  stand_ins: [StandIn?],
   find_bid: fn(Pick) -> Bid?,
 ) -> Report {
   claim if succeeds {
@@ -97,7 +96,7 @@ pub fn Choice.report(
 
   // These two fix the total, however it's divided among the allowances.
   claim if succeeds {
-    result.total.units == total_cents(@picks, tree, prices, find_bid)
+    result.total.units == total_cents(@picks, tree, stand_ins, find_bid)
   }
 
   claim if succeeds {
@@ -105,7 +104,7 @@ pub fn Choice.report(
       == result.price.units + choice_dues.total(
         tree,
         supplies_of_picks(@picks, tree, find_bid),
-        cents_of(prices),
+        cents_of(stand_ins),
         0,
         tree.tasks.size,
       )
@@ -122,7 +121,7 @@ pub fn Choice.report(
   claim if succeeds { never_charges_parent_and_child(result.allowances, tree) }
 
   claim if succeeds {
-    every each in result.allowances { is_priced(each, @picks, tree, prices, find_bid) }
+    every each in result.allowances { is_priced(each, @picks, tree, stand_ins, find_bid) }
   }
 
   purchases = @purchases(tree, find_bid)
@@ -150,7 +149,7 @@ pub fn Choice.report(
     }
   }
 
-  charges = @allowances(tree, estimates, prices, purchases, find_bid)
+  charges = @allowances(tree, estimates, stand_ins, purchases, find_bid)
   price = purchases.sum(purchase => purchase.price)
   total = price + charges.sum(each => each.amount)
   Report { picks: @picks, price, gaps, overlaps, allowances: charges, total }
@@ -160,7 +159,7 @@ fn Choice.allowances(
   self,
   tree: Tree,
   estimates: Estimates,
-  prices: [StandIn?],
+  stand_ins: [StandIn?],
   purchases: [Purchase],
   find_bid: fn(Pick) -> Bid?,
 ) -> List<AdjustmentView> {
@@ -168,7 +167,7 @@ fn Choice.allowances(
 
   spec supplied = supplies_of_picks(@picks, tree, find_bid)
   claim result.sum(each => each.amount).units
-    == choice_dues.total(tree, supplied, cents_of(prices), 0, tree.tasks.size)
+    == choice_dues.total(tree, supplied, cents_of(stand_ins), 0, tree.tasks.size)
   claim never_charges_parent_and_child(result, tree)
   claim every leaf in 0..tree.tasks.size {
     if tree.is_leaf(leaf) and not @picks.any(pick => buys(pick, find_bid(pick), tree, leaf)) {
@@ -176,7 +175,7 @@ fn Choice.allowances(
     }
   }
 
-  claim every each in result { is_priced(each, @picks, tree, prices, find_bid) }
+  claim every each in result { is_priced(each, @picks, tree, stand_ins, find_bid) }
 
   supplies = pool_purchases(tree, purchases)
   prove every task in 0..tree.tasks.size {
@@ -200,7 +199,7 @@ fn Choice.allowances(
     supplies_show_lump_sums(@picks, tree, task, find_bid)
   }
 
-  charges = allowances.for_gaps(tree, supplies, prices)
+  charges = allowances.for_gaps(tree, supplies, stand_ins)
 
   // These two keep the proof about a stand-in short.
   prove every task, supply in supplies {
@@ -295,14 +294,14 @@ pub spec fn supply_of_pick(pick: Pick, bid: Bid?, tree: Tree, task: Int) -> Supp
 pub spec fn total_cents(
   picks: [Pick],
   tree: Tree,
-  prices: [StandIn?],
+  stand_ins: [StandIn?],
   find_bid: fn(Pick) -> Bid?,
 ) -> Int {
   picks.sum(pick => if find_bid(pick) is some(bid) { bid.cents_with(pick.extras) } else { 0 })
     + choice_dues.total(
       tree,
       supplies_of_picks(picks, tree, find_bid),
-      cents_of(prices),
+      cents_of(stand_ins),
       0,
       tree.tasks.size,
     )
@@ -324,7 +323,7 @@ spec fn is_priced(
   allowance: AdjustmentView,
   picks: [Pick],
   tree: Tree,
-  prices: [StandIn?],
+  stand_ins: [StandIn?],
   find_bid: fn(Pick) -> Bid?,
 ) -> Bool {
   task = tree.position_of(allowance.task)
@@ -338,7 +337,7 @@ spec fn is_priced(
       }
   }
 
-  prices.get(task) is some(some(stand_in))
+  stand_ins.get(task) is some(some(stand_in))
     and shows(allowance, :stand_in(stand_in))
     and allowance.extra is none
     and every other in 0..tree.tasks.size {

@@ -10,7 +10,7 @@ import ./money { Money, Price }
 import ./overrides { Overrides }
 import ./proofs/ranking_dues
 import ./scope { is_included, is_mentioned, Offer, Term }
-import ./stand_ins
+import ./stand_ins { cents_of }
 import ./work { Estimates, Tree }
 
 // The bids, from the lowest adjusted total up.
@@ -58,8 +58,8 @@ pub fn compare(
   }
 
   offers = bids.map(opened => opened.bid.offer(tree))
-  prices = stand_ins.for_each_task(tree, estimates, overrides, offers)
-  leveled = offers.map(offer => leveling.level(tree, trade, offer, prices))
+  stand_ins = stand_ins.for_each_task(tree, estimates, overrides, offers)
+  leveled = offers.map(offer => leveling.level(tree, trade, offer, stand_ins))
   places = leveling.rank(leveled.map(each => each.adjusted_total))
   rows = places.map((Place { entry, rank }) => {
     row_for(tree, estimates, trade, bids[entry].bidder, offers[entry], leveled[entry], rank)
@@ -76,7 +76,7 @@ pub fn compare(
       trade,
       bids,
       offers,
-      stand_ins.cents_of(prices),
+      cents_of(stand_ins),
       entry,
     )
   }
@@ -246,12 +246,12 @@ pub spec fn total_due(
   due = ranking_dues.for_bid(
     tree,
     bid.written_terms(tree),
-    stand_ins_from(rivals, tree, estimates, overrides),
+    stand_in_cents_from(rivals, tree, estimates, overrides),
   )
   bid.lump_sum.units + ranking_dues.total(tree, due, trade, end)
 }
 
-spec fn stand_ins_from(
+spec fn stand_in_cents_from(
   bids: [OpenedBid],
   tree: Tree,
   estimates: Estimates,

@@ -29,18 +29,16 @@ pub fn figure(tree: Tree, terms: [Term], task: Size) -> Price? {
 }
 
 // With an even count, the median is halfway between the middle two, and half a cent rounds up.
-pub fn summarize(prices: [Price]) -> Figures? {
-  claim (result is none) == prices.is_empty()
-  claim if result is some(figures) {
-    prices.has(figures.low)
-      and prices.has(figures.high)
-      and figures.low <= figures.median <= figures.high
+pub fn summarize(figures: [Price]) -> Figures? {
+  claim (result is none) == figures.is_empty()
+  claim if result is some(shown) {
+    figures.has(shown.low) and figures.has(shown.high) and shown.low <= shown.median <= shown.high
   }
 
-  claim summarizes(result, prices)
+  claim summarizes(result, figures)
 
-  if prices.is_empty() { return none }
-  sorted = prices.sorted()
+  if figures.is_empty() { return none }
+  sorted = figures.sorted()
   count = sorted.size
   median = (sorted[(count - 1) / 2] + sorted[count / 2]).div(2, :half_up)
   Figures { count, low: sorted[0], median, high: sorted[count - 1] }
@@ -58,21 +56,21 @@ pub spec fn figure_in(tree: Tree, terms: [Term], task: Size) -> Price? {
   if price > 0 and not is_divided { price } else { none }
 }
 
-pub spec fn median_cents(prices: [Price]) -> Int? {
-  if prices.is_empty() { return none }
-  sorted = prices.sorted()
-  (sorted[(prices.size - 1) / 2].units + sorted[prices.size / 2].units + 1) / 2
+pub spec fn median_cents(figures: [Price]) -> Int? {
+  if figures.is_empty() { return none }
+  sorted = figures.sorted()
+  (sorted[(figures.size - 1) / 2].units + sorted[figures.size / 2].units + 1) / 2
 }
 
-// There are figures exactly if there are prices.
-pub spec fn summarizes(summary: Figures?, prices: [Price]) -> Bool {
-  if prices.is_empty() { return summary is none }
-  figures = summary else return false
-  figures.count == prices.size
-    and median_cents(prices) == figures.median.units
-    and prices.has(figures.low)
-    and prices.has(figures.high)
-    and every price in prices { figures.low <= price <= figures.high }
+// There's a summary exactly if there are figures.
+pub spec fn summarizes(summary: Figures?, figures: [Price]) -> Bool {
+  if figures.is_empty() { return summary is none }
+  shown = summary else return false
+  shown.count == figures.size
+    and median_cents(figures) == shown.median.units
+    and figures.has(shown.low)
+    and figures.has(shown.high)
+    and every price in figures { shown.low <= price <= shown.high }
 }
 
 pub spec fn figures_of(bids: [OpenedBid], tree: Tree, task: Size) -> [Price] {

@@ -9,16 +9,16 @@ import ./work { Tree }
 
 pub data Leveled { adjustments: List<Adjustment>, adjusted_total: Money }
 
-pub fn level(tree: Tree, trade: Size, offer: Offer, prices: [StandIn?]) -> Leveled {
-  require trade < tree.tasks.size, tree.tasks.size == offer.terms.size == prices.size
-  require every task in 0..prices.size {
-    if tree.is_leaf(task) { prices[task] is not none }
+pub fn level(tree: Tree, trade: Size, offer: Offer, stand_ins: [StandIn?]) -> Leveled {
+  require trade < tree.tasks.size, tree.tasks.size == offer.terms.size == stand_ins.size
+  require every task in 0..stand_ins.size {
+    if tree.is_leaf(task) { stand_ins[task] is not none }
   }
 
   claim result.adjusted_total == offer.lump_sum + result.adjustments.sum(each => each.amount())
 
   // This fixes the total, however it's divided among the adjustments.
-  spec due = ranking_dues.for_bid(tree, offer.terms, cents_of(prices))
+  spec due = ranking_dues.for_bid(tree, offer.terms, cents_of(stand_ins))
   claim result.adjusted_total.units
     == offer.lump_sum.units + ranking_dues.total(tree, due, trade, tree.tasks[trade].end)
 
@@ -42,7 +42,7 @@ pub fn level(tree: Tree, trade: Size, offer: Offer, prices: [StandIn?]) -> Level
   }
 
   claim every each in result.adjustments {
-    is_fair(each.basis, tree, each.task, offer.terms, prices[each.task])
+    is_fair(each.basis, tree, each.task, offer.terms, stand_ins[each.task])
   }
 
   in_force = scope.terms_in_force(tree, offer.terms)
@@ -66,7 +66,7 @@ pub fn level(tree: Tree, trade: Size, offer: Offer, prices: [StandIn?]) -> Level
       == ranking_dues.total(tree, due, trade, tree.tasks[trade].end)
 
     proof ranking_dues.splits(tree, due, task + 1, tree.tasks[task].end, tree.tasks[trade].end)
-    if basis_for(tree, task, offer.terms, in_force, prices) is some(basis) {
+    if basis_for(tree, task, offer.terms, in_force, stand_ins) is some(basis) {
       adjustments.push(Adjustment { task, basis })
       task = tree.tasks[task].end
     } else {
@@ -96,25 +96,27 @@ fn basis_for(
   task: Size,
   terms: [Term],
   in_force: [Term],
-  prices: [StandIn?],
+  stand_ins: [StandIn?],
 ) -> Basis? {
-  require task < tree.tasks.size, tree.tasks.size == terms.size == in_force.size == prices.size
+  require task < tree.tasks.size, tree.tasks.size == terms.size == in_force.size == stand_ins.size
   proved require every at, term in in_force {
     (term is :included(_)) == is_included(tree, terms, at)
   }
 
-  claim if result is some(basis) { is_fair(basis, tree, task, terms, prices[task]) }
+  claim if result is some(basis) { is_fair(basis, tree, task, terms, stand_ins[task]) }
   claim if result is not none {
     every inner in task..tree.tasks[task].end {
       if tree.is_leaf(inner) { in_force[inner] is not :included(_) }
     }
   }
 
-  claim if tree.is_leaf(task) and prices[task] is not none and in_force[task] is not :included(_) {
+  claim if tree.is_leaf(task)
+      and stand_ins[task] is not none
+      and in_force[task] is not :included(_) {
     result is not none
   }
 
-  spec due = ranking_dues.for_bid(tree, terms, cents_of(prices))
+  spec due = ranking_dues.for_bid(tree, terms, cents_of(stand_ins))
   claim ranking_dues.total(tree, due, task, tree.tasks[task].end)
     == if result is some(basis) {
       Adjustment { task, basis }.amount().units
@@ -122,7 +124,7 @@ fn basis_for(
       ranking_dues.total(tree, due, task + 1, tree.tasks[task].end)
     }
 
-  prove due[task] == ranking_dues.for_task(tree, terms, task, cents_of(prices)[task])
+  prove due[task] == ranking_dues.for_task(tree, terms, task, cents_of(stand_ins)[task])
   end = tree.tasks[task].end
   for inner in task..end {
     if tree.is_leaf(inner) and in_force[inner] is :included(_) { return none }
@@ -139,26 +141,26 @@ fn basis_for(
   }
 
   // Each subtask is left out too, and has no extra, so it's due just its stand-in.
-  spec all_missing = all_stood_in(prices)
+  spec all_missing = all_stood_in(stand_ins)
   prove scope.leaves_out(tree, terms, task) and offers_none_of(tree, terms, task)
   proof ranking_dues.grows(tree, due, all_missing, task + 1, end)
   proof ranking_dues.grows(tree, all_missing, due, task + 1, end)
 
   // If a parent could be charged less than its children, leaving out more could cost a bid less.
-  stand_in = try prices[task]
-  if stand_in.amount() < price_of_children(tree, task, prices) { return none }
+  stand_in = try stand_ins[task]
+  if stand_in.amount() < price_of_children(tree, task, stand_ins) { return none }
   Basis.stand_in(stand_in)
 }
 
-spec fn all_stood_in(prices: [StandIn?]) -> [Due] {
-  cents_of(prices).map(cents => Due.at_least(cents))
+spec fn all_stood_in(stand_ins: [StandIn?]) -> [Due] {
+  cents_of(stand_ins).map(cents => Due.at_least(cents))
 }
 
 // What a task's children are charged separately, if a bid leaves them all out and offers no extra.
-fn price_of_children(tree: Tree, task: Size, prices: [StandIn?]) -> Money {
-  require task < tree.tasks.size == prices.size
+fn price_of_children(tree: Tree, task: Size, stand_ins: [StandIn?]) -> Money {
+  require task < tree.tasks.size == stand_ins.size
   decreases tree.tasks.size - task
-  spec due = all_stood_in(prices)
+  spec due = all_stood_in(stand_ins)
   claim result.units == ranking_dues.total(tree, due, task + 1, tree.tasks[task].end)
 
   var total: Money = 0, child: Size = task + 1
@@ -166,8 +168,13 @@ fn price_of_children(tree: Tree, task: Size, prices: [StandIn?]) -> Money {
     invariant total.units + ranking_dues.total(tree, due, child, tree.tasks[task].end)
       == ranking_dues.total(tree, due, task + 1, tree.tasks[task].end)
 
-    separately = price_of_children(tree, child, prices)
-    total += if prices[child] is some(whole) { max(whole.amount(), separately) } else { separately }
+    separately = price_of_children(tree, child, stand_ins)
+    total += if stand_ins[child] is some(whole) {
+      max(whole.amount(), separately)
+    } else {
+      separately
+    }
+
     child = tree.tasks[child].end
   }
 

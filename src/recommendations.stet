@@ -19,11 +19,10 @@ const max_choices = 5
 
 pub data Recommendations is Json { choices: List<Report> }
 
-// `prices` has each task's stand-in.
 pub fn recommend(
   tree: Tree,
   estimates: Estimates,
-  prices: [StandIn?],
+  stand_ins: [StandIn?],
   candidates: [Candidates],
   find_bid: fn(Pick) -> Bid?,
 ) -> Recommendations {
@@ -33,23 +32,23 @@ pub fn recommend(
     every slots: List<Pick?> {
       if is_combination(slots, tree, candidates, find_bid) {
         result.choices.first() is some(first)
-          and first.total.units <= choice.total_cents(picks_in(slots), tree, prices, find_bid)
+          and first.total.units <= choice.total_cents(picks_in(slots), tree, stand_ins, find_bid)
       }
     }
   }
 
   trades =
     candidates.map(each => Trade { task: each.trade, ways: ways_to_fill(tree, each, find_bid) })
-  best = cheapest(tree, prices, trades)
+  best = cheapest(tree, stand_ins, trades)
   prove every slots: List<Pick?> {
     if is_combination(slots, tree, candidates, find_bid) {
-      beats(best, choice.total_cents(picks_in(slots), tree, prices, find_bid))
+      beats(best, choice.total_cents(picks_in(slots), tree, stand_ins, find_bid))
     }
   } by {
-    is_searched(slots, tree, prices, candidates, trades, find_bid)
+    is_searched(slots, tree, stand_ins, candidates, trades, find_bid)
   }
 
-  choices = best.map(found => report_on(found, tree, estimates, prices, trades, find_bid))
+  choices = best.map(found => report_on(found, tree, estimates, stand_ins, trades, find_bid))
   Recommendations { choices }
 }
 
@@ -57,15 +56,16 @@ fn report_on(
   found: Combination,
   tree: Tree,
   estimates: Estimates,
-  prices: [StandIn?],
+  stand_ins: [StandIn?],
   trades: [Trade],
   find_bid: fn(Pick) -> Bid?,
 ) -> Report {
   claim if succeeds { result.total == found.total }
 
   slots = List.filled_by(trades.size, at => trades[at].ways[found.ways[at]].pick)
-  bare = Choice { picks: slots.filter_map(slot => slot) }.report(tree, estimates, prices, find_bid)
-  report = with_best_extras(bare).report(tree, estimates, prices, find_bid)
+  bare =
+    Choice { picks: slots.filter_map(slot => slot) }.report(tree, estimates, stand_ins, find_bid)
+  report = with_best_extras(bare).report(tree, estimates, stand_ins, find_bid)
   if report.total != found.total { panic("the report has the total that was found") }
   report
 }
@@ -119,10 +119,10 @@ Combination is Ordered
 
 // Deductions apart, taking an extra never lowers a total, since the allowances already charge any
 // that would. So only the bids have to be searched.
-fn cheapest(tree: Tree, prices: [StandIn?], trades: [Trade]) -> List<Combination> {
+fn cheapest(tree: Tree, stand_ins: [StandIn?], trades: [Trade]) -> List<Combination> {
   proved require buy_only_leaves(tree, trades)
   claim every ways: List<Size> {
-    if are_allowed(ways, tree, trades) { beats(result, total_of(ways, tree, prices, trades)) }
+    if are_allowed(ways, tree, trades) { beats(result, total_of(ways, tree, stand_ins, trades)) }
   }
 
   // Each trade's ways are pooled once for every way to fill those before it. So a trade with a
@@ -132,7 +132,7 @@ fn cheapest(tree: Tree, prices: [StandIn?], trades: [Trade]) -> List<Combination
 
   var best = List<Combination>()
   prove every at in 0..trades.size { order.has(at) and order.count_of(at) == 1 }
-  search(tree, prices, trades, order, start, edit best)
+  search(tree, stand_ins, trades, order, start, edit best)
   best
 }
 
@@ -142,7 +142,7 @@ data Partial { ways: List<Size>, price: Money, supplies: List<Supply> }
 // Tries each way to fill the trades that are `left`, and keeps the best combinations so far.
 fn search(
   tree: Tree,
-  prices: [StandIn?],
+  stand_ins: [StandIn?],
   trades: [Trade],
   left: [Size],
   so_far: Partial,
@@ -155,7 +155,7 @@ fn search(
   claim if (old best).first() is some(first) { beats(best, first.total.units) }
   claim every ways: List<Size> {
     if are_allowed(ways, tree, trades) and agree(ways, so_far.ways, left) {
-      beats(best, total_of(ways, tree, prices, trades))
+      beats(best, total_of(ways, tree, stand_ins, trades))
     }
   }
 
@@ -166,7 +166,7 @@ fn search(
 
     proof is_complete(tree, trades, left, so_far)
     if not is_allowed(tree, trades, so_far) { return }
-    rest = allowances.shortfall(tree, so_far.supplies, prices, 0, tree.tasks.size)
+    rest = allowances.shortfall(tree, so_far.supplies, stand_ins, 0, tree.tasks.size)
     found = Combination { total: so_far.price + rest.cost, gaps: rest.stood_in, ways: so_far.ways }
 
     best.insert(best.find_where(other => found < other) else best.size, found)
@@ -177,7 +177,7 @@ fn search(
   for at, way in trades[left[0]].ways {
     invariant every ways: List<Size> {
       if are_allowed(ways, tree, trades) and agree(ways, so_far.ways, left) and ways[left[0]] < at {
-        beats(best, total_of(ways, tree, prices, trades))
+        beats(best, total_of(ways, tree, stand_ins, trades))
       }
     }
 
@@ -191,7 +191,7 @@ fn search(
     proof fills_one_more(tree, trades, left, so_far, next)
 
     // allow(deep-input): it goes one level deeper for each trade, and a job has at most 20.
-    search(tree, prices, trades, left[1..], next, edit best)
+    search(tree, stand_ins, trades, left[1..], next, edit best)
   }
 }
 

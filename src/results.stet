@@ -153,7 +153,7 @@ fn sources_of(closed: ClosedJob, state: State, caller: SignedIn<Text>) -> Source
 }
 
 fn Sources.report_on(self, chosen: Choice) -> Report {
-  chosen.report(@tree, @estimates, @prices(), pick => @bids.open(pick.trade, pick.bidder))
+  chosen.report(@tree, @estimates, @stand_ins(), pick => @bids.open(pick.trade, pick.bidder))
 }
 
 fn Sources.recommend(self, sent: Shortlist) -> Recommendations {
@@ -161,11 +161,11 @@ fn Sources.recommend(self, sent: Shortlist) -> Recommendations {
     @bids.open(name.trade, name.bidder)
   })
 
-  recommendations.recommend(@tree, @estimates, @prices(), candidates, pick => {
+  recommendations.recommend(@tree, @estimates, @stand_ins(), candidates, pick => {
     @bids.open(pick.trade, pick.bidder)
   })
 }
 
-fn Sources.prices(self) -> List<StandIn?> {
+fn Sources.stand_ins(self) -> List<StandIn?> {
   stand_ins.for_job(@tree, @estimates, @overrides, trade => @bids.open_all(trade))
 }

@@ -15,14 +15,14 @@ pub type StandIn = override(price: Price, rivals: Figures?) | rivals(Figures) | 
 pub fn StandIn.amount(self) -> Price {
   match self {
     :override(price, _) => price
-    :rivals(figures) => figures.median
+    :rivals(summary) => summary.median
     :estimate(price) => price
   }
 }
 
 // Each stand-in in cents, or 0 where there is none.
-pub spec fn cents_of(prices: [StandIn?]) -> [Int] {
-  prices.map(price => if price is some(stand_in) { stand_in.amount().units } else { 0 })
+pub spec fn cents_of(stand_ins: [StandIn?]) -> [Int] {
+  stand_ins.map(each => if each is some(stand_in) { stand_in.amount().units } else { 0 })
 }
 
 // The stand-in for a task that has these figures, or 0 if there's none.
@@ -57,23 +57,23 @@ pub fn for_each_task(
   require every offer in offers { offer.terms.size == tree.tasks.size }
   claim result.size == tree.tasks.size
   claim every task, stand_in in result {
-    prices = offers.filter_map(offer => figure_in(tree, offer.terms, task))
+    figures = offers.filter_map(offer => figure_in(tree, offer.terms, task))
     overridden = overrides.price_for(tree.tasks[task].key)
     is_in_parts = overrides.cover_parts_of(tree, task)
     match stand_in {
-      some(:override(price, figures)) => overridden == price and summarizes(figures, prices)
-      some(:rivals(figures)) =>
-        overridden is none and not is_in_parts and summarizes(figures, prices)
+      some(:override(price, summary)) => overridden == price and summarizes(summary, figures)
+      some(:rivals(summary)) =>
+        overridden is none and not is_in_parts and summarizes(summary, figures)
       some(:estimate(price)) =>
-        overridden is none and prices.is_empty() and estimates.prices[task] == price
+        overridden is none and figures.is_empty() and estimates.prices[task] == price
       none => overridden is none
-        and (is_in_parts or (prices.is_empty() and estimates.prices[task] is none))
+        and (is_in_parts or (figures.is_empty() and estimates.prices[task] is none))
     }
   }
 
   claim every task, cents in cents_of(result) {
-    prices = offers.filter_map(offer => figure_in(tree, offer.terms, task))
-    cents == cents_for(tree, estimates, overrides, prices, task)
+    figures = offers.filter_map(offer => figure_in(tree, offer.terms, task))
+    cents == cents_for(tree, estimates, overrides, figures, task)
   }
 
   overridden = tree.tasks.map(task => overrides.price_for(task.key))
@@ -89,7 +89,7 @@ pub fn for_each_task(
       return none
     }
 
-    if summary is some(figures) { return StandIn.rivals(figures) }
+    if summary is some(rivals) { return StandIn.rivals(rivals) }
     StandIn.estimate(try estimates.prices[task])
   })
 }
@@ -115,25 +115,25 @@ pub fn for_job(
     }
   }
 
-  var prices = List<StandIn?>()
-  while prices.size < tree.tasks.size {
-    invariant tree.has_whole_subtrees(0, prices.size)
-    invariant every earlier in 0..prices.size {
+  var stand_ins = List<StandIn?>()
+  while stand_ins.size < tree.tasks.size {
+    invariant tree.has_whole_subtrees(0, stand_ins.size)
+    invariant every earlier in 0..stand_ins.size {
       top = tree.tasks[earlier]
       if top.parent is none {
         every task in earlier..top.end {
-          cents_of(prices)[task]
+          cents_of(stand_ins)[task]
             == cents_for(tree, estimates, overrides, figures_of(bids_on(top.key), tree, task), task)
         }
       }
     }
 
-    trade = prices.size
+    trade = stand_ins.size
     drawn = from_bids(tree, estimates, overrides, bids_on(tree.tasks[trade].key))
-    prices.extend(drawn[trade..tree.tasks[trade].end])
+    stand_ins.extend(drawn[trade..tree.tasks[trade].end])
   }
 
-  prices
+  stand_ins
 }
 
 fn from_bids(

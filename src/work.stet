@@ -183,13 +183,13 @@ spec fn outline(new: NewTask, parent: TaskKey?) -> [Line] {
 }
 
 // The tasks from `from` on are exactly these lines.
-spec fn has_lines(tasks: [Task], prices: [Price?], from: Size, lines: [Line]) -> Bool {
-  tasks.size == prices.size == from + lines.size and every at in from..tasks.size {
+spec fn has_lines(tasks: [Task], estimates: [Price?], from: Size, lines: [Line]) -> Bool {
+  tasks.size == estimates.size == from + lines.size and every at in from..tasks.size {
     line = lines[at - from]
     tasks[at].key == line.key
       and tasks[at].name == line.name
       and tasks[at].parent == line.parent
-      and prices[at] == line.estimate
+      and estimates[at] == line.estimate
   }
 }
 
@@ -205,41 +205,43 @@ pub fn flatten(trades: [NewTask]) -> (Tree, Estimates) {
   }
 
   error.check(1 <= trades.size <= max_trades, "a job has 1 to {max_trades} trades", "trade_count")
-  var tasks = List<Task>(), prices = List<Price?>()
+  var tasks = List<Task>(), estimates = List<Price?>()
   for trade in trades {
-    invariant are_finished(tasks, prices, 0)
+    invariant are_finished(tasks, estimates, 0)
 
-    add_task(edit tasks, edit prices, trade, parent: none, level: 1)
+    add_task(edit tasks, edit estimates, trade, parent: none, level: 1)
   }
 
-  (Tree { tasks }, Estimates { prices })
+  (Tree { tasks }, Estimates { prices: estimates })
 }
 
 // Each task from `from` on has its final `end`, and has an estimate exactly if it's a leaf.
-spec fn are_finished(tasks: [Task], prices: [Price?], from: Size) -> Bool {
-  tasks.size == prices.size and every at in from..tasks.size {
-    at < tasks[at].end <= tasks.size and (prices[at] is not none) == (tasks[at].end == at + 1)
+spec fn are_finished(tasks: [Task], estimates: [Price?], from: Size) -> Bool {
+  tasks.size == estimates.size and every at in from..tasks.size {
+    at < tasks[at].end <= tasks.size and (estimates[at] is not none) == (tasks[at].end == at + 1)
   }
 }
 
 // Adds a task and all that's under it.
 fn add_task(
   edit tasks: List<Task>,
-  edit prices: List<Price?>,
+  edit estimates: List<Price?>,
   new: NewTask,
   parent: TaskKey?,
   level: Int,
 ) {
-  proved require tasks.size == prices.size and keys_differ(tasks)
+  proved require tasks.size == estimates.size and keys_differ(tasks)
   spec start = (old tasks).size
   claim if succeeds {
     start < tasks.size <= max_tasks
-      and has_lines(tasks, prices, start, outline(new, parent))
-      and every i in 0..start { tasks[i] == (old tasks)[i] and prices[i] == (old prices)[i] }
+      and has_lines(tasks, estimates, start, outline(new, parent))
+      and every i in 0..start {
+        tasks[i] == (old tasks)[i] and estimates[i] == (old estimates)[i]
+      }
   }
 
   claim if succeeds {
-    tasks[start].end == tasks.size and are_finished(tasks, prices, start)
+    tasks[start].end == tasks.size and are_finished(tasks, estimates, start)
   }
 
   claim if succeeds { keys_differ(tasks) and ranges_nest(tasks, start) }
@@ -266,20 +268,20 @@ fn add_task(
 
   at = tasks.size
   tasks.push(Task { key: new.key, name: new.name, parent, end: at + 1 })
-  prices.push(new.estimate)
+  estimates.push(new.estimate)
   spec first = tasks[at]
   for done, child in new.tasks {
     invariant at + done < tasks.size <= max_tasks and (done > 0 or tasks.size == at + 1)
     invariant has_lines(
       tasks,
-      prices,
+      estimates,
       at + 1,
       new.tasks[..done].flat_map(each => outline(each, new.key)),
     )
-    invariant tasks[at] == first and prices[at] == new.estimate
+    invariant tasks[at] == first and estimates[at] == new.estimate
     invariant keys_differ(tasks)
       and ranges_nest(tasks, at + 1)
-      and are_finished(tasks, prices, at + 1)
+      and are_finished(tasks, estimates, at + 1)
 
     // The new task's `end` isn't set until the loop is over, so its own children are a case apart.
     invariant every i in at + 1..tasks.size {
@@ -288,7 +290,7 @@ fn add_task(
           or (tasks[i].parent == new.key and every outer in at + 1..i { tasks[outer].end <= i }))
     }
 
-    add_task(edit tasks, edit prices, child, new.key, level + 1)
+    add_task(edit tasks, edit estimates, child, new.key, level + 1)
   }
 
   tasks[at].end = tasks.size

@@ -9,16 +9,22 @@ import ../supply {
 import ../work { Tree }
 import ./ranking_dues
 
-// The cents for the task at `from`, and for its later siblings up to the position `to`. `stand_ins`
-// has the cents for the task at each position, which are 0 if it has no stand-in.
-pub spec fn total(tree: Tree, supplies: [Supply], stand_ins: [Int], from: Int, to: Int) -> Int {
+// The cents for the task at `from`, and for its later siblings up to the position `to`.
+// `stand_in_cents` has the cents for the task at each position, which are 0 if it has no stand-in.
+pub spec fn total(
+  tree: Tree,
+  supplies: [Supply],
+  stand_in_cents: [Int],
+  from: Int,
+  to: Int,
+) -> Int {
   decreases tree.tasks.size - from
   claim result >= 0
 
   if not (0 <= from < to and from < tree.tasks.size) { return 0 }
-  if not (tree.tasks.size == supplies.size == stand_ins.size) { return 0 }
+  if not (tree.tasks.size == supplies.size == stand_in_cents.size) { return 0 }
   end = tree.tasks[from].end
-  parts = total(tree, supplies, stand_ins, from + 1, end)
+  parts = total(tree, supplies, stand_in_cents, from + 1, end)
   own = match supplies[from] {
     :in_lump_sum | :in_taken_extra => 0
     :extra(price) => if has_lump_sum(supplies, from + 1, end)
@@ -28,50 +34,51 @@ pub spec fn total(tree: Tree, supplies: [Supply], stand_ins: [Int], from: Int, t
       price.units
     }
     :nothing => if is_unsupplied(supplies, from + 1, end) {
-      max(stand_ins[from], parts)
+      max(stand_in_cents[from], parts)
     } else {
       parts
     }
   }
 
-  own + total(tree, supplies, stand_ins, end, to)
+  own + total(tree, supplies, stand_in_cents, end, to)
 }
 
 pub proof fn splits(
   tree: Tree,
   supplies: [Supply],
-  stand_ins: [Int],
+  stand_in_cents: [Int],
   from: Int,
   middle: Int,
   to: Int,
 ) {
-  require supplies.size == stand_ins.size == tree.tasks.size
+  require supplies.size == stand_in_cents.size == tree.tasks.size
   require tree.has_whole_subtrees(from, middle), middle <= to
   decreases tree.tasks.size - from
-  claim total(tree, supplies, stand_ins, from, to)
-    == total(tree, supplies, stand_ins, from, middle) + total(tree, supplies, stand_ins, middle, to)
+  claim total(tree, supplies, stand_in_cents, from, to)
+    == total(tree, supplies, stand_in_cents, from, middle)
+      + total(tree, supplies, stand_in_cents, middle, to)
 
   if from < middle {
-    splits(tree, supplies, stand_ins, tree.tasks[from].end, middle, to)
+    splits(tree, supplies, stand_in_cents, tree.tasks[from].end, middle, to)
   }
 }
 
 pub proof fn is_zero_without_gaps(
   tree: Tree,
   supplies: [Supply],
-  stand_ins: [Int],
+  stand_in_cents: [Int],
   from: Int,
   to: Int,
 ) {
-  require supplies.size == stand_ins.size == tree.tasks.size
+  require supplies.size == stand_in_cents.size == tree.tasks.size
   require tree.has_whole_subtrees(from, to), not has_gap(tree, supplies, from, to)
   decreases tree.tasks.size - from
-  claim total(tree, supplies, stand_ins, from, to) == 0
+  claim total(tree, supplies, stand_in_cents, from, to) == 0
 
   if from < to {
     end = tree.tasks[from].end
-    is_zero_without_gaps(tree, supplies, stand_ins, from + 1, end)
-    is_zero_without_gaps(tree, supplies, stand_ins, end, to)
+    is_zero_without_gaps(tree, supplies, stand_in_cents, from + 1, end)
+    is_zero_without_gaps(tree, supplies, stand_in_cents, end, to)
   }
 }
 
@@ -80,21 +87,21 @@ pub proof fn agrees_with_ranking(
   tree: Tree,
   terms: [Term],
   supplies: [Supply],
-  stand_ins: [Int],
+  stand_in_cents: [Int],
   from: Int,
   to: Int,
 ) {
-  require terms.size == supplies.size == stand_ins.size == tree.tasks.size
+  require terms.size == supplies.size == stand_in_cents.size == tree.tasks.size
   require tree.has_whole_subtrees(from, to), scope.has_whole_extras(tree, terms)
   require every task, supply in supplies { supply == supply_of_terms(tree, terms, terms, task) }
   decreases tree.tasks.size - from
-  claim total(tree, supplies, stand_ins, from, to)
-    == ranking_dues.total(tree, ranking_dues.for_bid(tree, terms, stand_ins), from, to)
+  claim total(tree, supplies, stand_in_cents, from, to)
+    == ranking_dues.total(tree, ranking_dues.for_bid(tree, terms, stand_in_cents), from, to)
 
   if from < to {
     end = tree.tasks[from].end
-    agrees_with_ranking(tree, terms, supplies, stand_ins, from + 1, end)
-    agrees_with_ranking(tree, terms, supplies, stand_ins, end, to)
+    agrees_with_ranking(tree, terms, supplies, stand_in_cents, from + 1, end)
+    agrees_with_ranking(tree, terms, supplies, stand_in_cents, end, to)
     if terms[from] is :extra(_) {
       prove scope.leaves_out(tree, terms, from) and is_gap(tree, supplies, end - 1)
       prove end == from + 1 or not all_gaps_are_offered(tree, supplies, from + 1, end)
@@ -129,23 +136,24 @@ pub proof fn extra_saves_at_most_its_price(
   tree: Tree,
   before: [Supply],
   after: [Supply],
-  stand_ins: [Int],
+  stand_in_cents: [Int],
   task: Size,
   price: Price,
   from: Int,
   to: Int,
 ) {
-  require buys_extra(tree, before, after, task, price), stand_ins.size == tree.tasks.size
+  require buys_extra(tree, before, after, task, price), stand_in_cents.size == tree.tasks.size
   require tree.has_whole_subtrees(from, to), from <= task or from >= tree.tasks[task].end
   decreases tree.tasks.size - from
-  claim total(tree, before, stand_ins, from, to)
-    <= total(tree, after, stand_ins, from, to) + if from <= task < to { price.units } else { 0 }
+  claim total(tree, before, stand_in_cents, from, to)
+    <= total(tree, after, stand_in_cents, from, to)
+      + if from <= task < to { price.units } else { 0 }
 
   if from < to {
     end = tree.tasks[from].end
-    extra_saves_at_most_its_price(tree, before, after, stand_ins, task, price, end, to)
+    extra_saves_at_most_its_price(tree, before, after, stand_in_cents, task, price, end, to)
     if from != task {
-      extra_saves_at_most_its_price(tree, before, after, stand_ins, task, price, from + 1, end)
+      extra_saves_at_most_its_price(tree, before, after, stand_in_cents, task, price, from + 1, end)
       if all_gaps_are_offered(tree, after, from + 1, end) {
         prove every gap in from + 1..end {
           if is_gap(tree, before, gap) { is_offered(tree, before, gap, from + 1) }

@@ -31,8 +31,8 @@ pub proof fn excluding_more_never_lowers_a_total(
 
   claim before.adjusted_total <= after.adjusted_total
 
-  spec prices = stand_ins_from(rivals, tree, estimates, overrides)
-  ranking_dues.excluding_adds(tree, terms, prices, excluded, trade)
+  spec stand_in_cents = stand_in_cents_from(rivals, tree, estimates, overrides)
+  ranking_dues.excluding_adds(tree, terms, stand_in_cents, excluded, trade)
 }
 
 // Adding a deduction to a bid, anywhere among its extras, changes nothing in its trade's ranking.
@@ -86,7 +86,7 @@ pub proof fn own_figures_are_unused(
   claim total_due(tree, estimates, overrides, trade, bids[entry].bid, bids.without(entry))
     == bids[entry].bid.lump_sum.units + ranking_dues.total(tree, due, trade, tree.tasks[trade].end)
 
-  spec from_rivals = stand_ins_from(bids.without(entry), tree, estimates, overrides)
+  spec from_rivals = stand_in_cents_from(bids.without(entry), tree, estimates, overrides)
   prove every task in 0..tree.tasks.size {
     ranking_dues.for_task(tree, terms, task, from_all[task])
       == ranking_dues.for_task(tree, terms, task, from_rivals[task])

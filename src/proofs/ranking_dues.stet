@@ -7,16 +7,16 @@ import ../work { Tree }
 // children's sum if that's more.
 pub spec type Due = exactly(Int) | at_least(Int)
 
-// `stand_ins` has the cents for the task at each position, which are 0 if it has no stand-in.
-pub spec fn for_bid(tree: Tree, terms: [Term], stand_ins: [Int]) -> [Due] {
+// `stand_in_cents` has the cents for the task at each position, which are 0 if it has no stand-in.
+pub spec fn for_bid(tree: Tree, terms: [Term], stand_in_cents: [Int]) -> [Due] {
   range_list(0, tree.tasks.size)
-    .map(task => for_task(tree, terms, task, stand_ins.get(task) else 0))
+    .map(task => for_task(tree, terms, task, stand_in_cents.get(task) else 0))
 }
 
-pub spec fn for_task(tree: Tree, terms: [Term], task: Int, stand_in: Int) -> Due {
+pub spec fn for_task(tree: Tree, terms: [Term], task: Int, cents: Int) -> Due {
   if not leaves_out(tree, terms, task) { return :at_least(0) }
   if terms.get(task) is some(:extra(price)) { return :exactly(price.units) }
-  :at_least(if offers_none_of(tree, terms, task) { stand_in } else { 0 })
+  :at_least(if offers_none_of(tree, terms, task) { cents } else { 0 })
 }
 
 // The cents for the task at `from`, and for its later siblings up to the position `to`.
@@ -63,23 +63,30 @@ pub proof fn grows(tree: Tree, dues: [Due], others: [Due], from: Int, to: Int) {
 pub proof fn excluding_adds(
   tree: Tree,
   terms: [Term],
-  stand_ins: [Int],
+  stand_in_cents: [Int],
   excluded: Size,
   trade: Size,
 ) {
-  require terms.size == stand_ins.size == tree.tasks.size, stand_ins.all(cents => cents >= 0)
+  require terms.size == stand_in_cents.size == tree.tasks.size,
+    stand_in_cents.all(cents => cents >= 0)
   require trade < terms.size, excluded < terms.size, terms[excluded] is not :extra(_)
   require has_whole_extras(tree, terms)
 
   spec fewer = terms.with_item_at(excluded, :excluded)
   spec end = tree.tasks[trade].end
-  claim total(tree, for_bid(tree, terms, stand_ins), trade, end)
-    <= total(tree, for_bid(tree, fewer, stand_ins), trade, end)
+  claim total(tree, for_bid(tree, terms, stand_in_cents), trade, end)
+    <= total(tree, for_bid(tree, fewer, stand_in_cents), trade, end)
 
   // Whatever could be charged whole still can, so no task is due less.
   prove every task in 0..terms.size {
     if leaves_out(tree, terms, task) { leaves_out(tree, fewer, task) }
   }
 
-  grows(tree, for_bid(tree, terms, stand_ins), for_bid(tree, fewer, stand_ins), trade, end)
+  grows(
+    tree,
+    for_bid(tree, terms, stand_in_cents),
+    for_bid(tree, fewer, stand_in_cents),
+    trade,
+    end,
+  )
 }

@@ -26,12 +26,12 @@ spec fn supplies_of_ways(ways: [Size], tree: Tree, trades: [Trade]) -> [Supply] 
   })
 }
 
-spec fn total_of(ways: [Size], tree: Tree, prices: [StandIn?], trades: [Trade]) -> Int {
+spec fn total_of(ways: [Size], tree: Tree, stand_ins: [StandIn?], trades: [Trade]) -> Int {
   opaque
   range_list(0, trades.size).sum(at => price_at(ways, trades, at)) + choice_dues.total(
     tree,
     supplies_of_ways(ways, tree, trades),
-    cents_of(prices),
+    cents_of(stand_ins),
     0,
     tree.tasks.size,
   )
@@ -156,7 +156,7 @@ spec fn ways_for(slots: [Pick?], trades: [Trade]) -> [Size] {
 proof fn is_searched(
   slots: [Pick?],
   tree: Tree,
-  prices: [StandIn?],
+  stand_ins: [StandIn?],
   candidates: [Candidates],
   trades: [Trade],
   find_bid: fn(Pick) -> Bid?,
@@ -169,7 +169,8 @@ proof fn is_searched(
   spec ways = ways_for(slots, trades)
   spec picks = picks_in(slots)
   claim are_allowed(ways, tree, trades)
-  claim total_of(ways, tree, prices, trades) == choice.total_cents(picks, tree, prices, find_bid)
+  claim total_of(ways, tree, stand_ins, trades)
+    == choice.total_cents(picks, tree, stand_ins, find_bid)
 
   prove every at, trade in trades {
     ways[at] < trade.ways.size and trade.ways[ways[at]].pick == slots[at]

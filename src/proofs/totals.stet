@@ -7,7 +7,7 @@ import ../figures { figure_in, offers_give_same_figures }
 import ../money { Price }
 import ../overrides { Overrides }
 import ../scope
-import ../stand_ins { cents_of, StandIn }
+import ../stand_ins { cents_for, cents_of, for_job, StandIn }
 import ../supply { best_of, is_gap, is_no_worse, supply_of_terms }
 import ../work { Estimates, Name, Tree }
 import ./choice_dues
@@ -26,18 +26,18 @@ pub fn one_bid_gets_its_adjusted_total(
   if tree.tasks.first()?.end != tree.tasks.size { return proof_only(true) }
   own = bids.get(entry)?.bid else return proof_only(true)
   rows = comparison.compare(tree, estimates, overrides, 0, bids).bids
-  prices = stand_ins.for_job(tree, estimates, overrides, _ => bids)
+  stand_ins = for_job(tree, estimates, overrides, _ => bids)
   chosen = Choice { picks: [Pick { bidder, trade: tree.tasks[0].key }] }
-  report = chosen.report(tree, estimates, prices, _ => own) catch _ { return proof_only(true) }
+  report = chosen.report(tree, estimates, stand_ins, _ => own) catch _ { return proof_only(true) }
 
   spec terms = own.written_terms(tree)
   spec supplies = choice.supplies_of_picks(chosen.picks, tree, _ => own)
   offers = bids.map(opened => opened.bid.offer(tree))
   proof {
     prove tree.tasks[0].parent is none
-    prove every task, cents in cents_of(prices) {
+    prove every task, cents in cents_of(stand_ins) {
       figures = offers.filter_map(offer => figure_in(tree, offer.terms, task))
-      cents == stand_ins.cents_for(tree, estimates, overrides, figures, task)
+      cents == cents_for(tree, estimates, overrides, figures, task)
     } by {
       offers_give_same_figures(tree, bids, offers, task)
     }
@@ -49,7 +49,7 @@ pub fn one_bid_gets_its_adjusted_total(
       0,
       bids,
       offers,
-      cents_of(prices),
+      cents_of(stand_ins),
       entry,
     )
     prove own.terms_with(tree, chosen.picks[0].extras) == terms
@@ -65,10 +65,17 @@ pub fn one_bid_gets_its_adjusted_total(
     }
 
     if scope.has_whole_extras(tree, terms) {
-      choice_dues.agrees_with_ranking(tree, terms, supplies, cents_of(prices), 0, tree.tasks.size)
+      choice_dues.agrees_with_ranking(
+        tree,
+        terms,
+        supplies,
+        cents_of(stand_ins),
+        0,
+        tree.tasks.size,
+      )
       prove report.total.units
         == own.lump_sum.units
-          + choice_dues.total(tree, supplies, cents_of(prices), 0, tree.tasks.size)
+          + choice_dues.total(tree, supplies, cents_of(stand_ins), 0, tree.tasks.size)
       prove report.total.units
         == comparison.total_due(tree, estimates, overrides, 0, own, bids.without(entry))
     }
@@ -89,13 +96,13 @@ pub fn one_bid_gets_its_adjusted_total(
 pub fn only_a_deduction_lowers_a_total(
   tree: Tree,
   estimates: Estimates,
-  prices: [StandIn?],
+  stand_ins: [StandIn?],
   bids: Map<(Text, Text), Bid>,
   chosen: Choice,
   at: Size,
   extra: Extra,
 ) -> ProofOnly<Bool> fails nothing {
-  require prices.size == tree.tasks.size
+  require stand_ins.size == tree.tasks.size
   claim result
 
   pick = chosen.picks.get(at) else return proof_only(true)
@@ -108,11 +115,11 @@ pub fn only_a_deduction_lowers_a_total(
 
   var more = copy chosen
   more.picks[at].extras.push(extra.name)
-  before = chosen.report(tree, estimates, prices, each => bid_for(each, bids)) catch _ {
+  before = chosen.report(tree, estimates, stand_ins, each => bid_for(each, bids)) catch _ {
     return proof_only(true)
   }
 
-  after = more.report(tree, estimates, prices, each => bid_for(each, bids)) catch _ {
+  after = more.report(tree, estimates, stand_ins, each => bid_for(each, bids)) catch _ {
     return proof_only(true)
   }
 
@@ -124,9 +131,9 @@ pub fn only_a_deduction_lowers_a_total(
     spec now = choice.supplies_of_picks(more.picks, tree, each => bid_for(each, bids))
     spec size = tree.tasks.size
     prove before.total.units
-      == before.price.units + choice_dues.total(tree, was, cents_of(prices), 0, size)
+      == before.price.units + choice_dues.total(tree, was, cents_of(stand_ins), 0, size)
     prove after.total.units
-      == after.price.units + choice_dues.total(tree, now, cents_of(prices), 0, size)
+      == after.price.units + choice_dues.total(tree, now, cents_of(stand_ins), 0, size)
     if extra.price < 0 {
       owes_the_same(tree, bids, chosen.picks, more.picks, at, own)
       prove after.total.units == before.total.units + extra.price.units
@@ -134,7 +141,7 @@ pub fn only_a_deduction_lowers_a_total(
       spec task = if extra.task is some(key) { tree.position_of(key) } else { -1 }
       owes_no_less(
         tree,
-        cents_of(prices),
+        cents_of(stand_ins),
         bids,
         chosen.picks,
         more.picks,
@@ -178,7 +185,7 @@ proof fn owes_the_same(
 // The pick at `at` has taken an extra for the task at this position, which is -1 if it has no task.
 proof fn owes_no_less(
   tree: Tree,
-  stand_ins: [Int],
+  stand_in_cents: [Int],
   bids: Map<(Text, Text), Bid>,
   picks: [Pick],
   more: [Pick],
@@ -187,7 +194,7 @@ proof fn owes_no_less(
   task: Int,
   price: Price,
 ) {
-  require at < picks.size == more.size, -1 <= task < tree.tasks.size == stand_ins.size
+  require at < picks.size == more.size, -1 <= task < tree.tasks.size == stand_in_cents.size
   require every i, pick in picks { i == at or more[i] == pick }
   require bid_for(picks[at], bids) == own, bid_for(more[at], bids) == own
 
@@ -205,8 +212,8 @@ proof fn owes_no_less(
 
   spec was = choice.supplies_of_picks(picks, tree, each => bid_for(each, bids))
   spec now = choice.supplies_of_picks(more, tree, each => bid_for(each, bids))
-  claim choice_dues.total(tree, was, stand_ins, 0, tree.tasks.size)
-    <= choice_dues.total(tree, now, stand_ins, 0, tree.tasks.size) + price.units
+  claim choice_dues.total(tree, was, stand_in_cents, 0, tree.tasks.size)
+    <= choice_dues.total(tree, now, stand_in_cents, 0, tree.tasks.size) + price.units
 
   prove every other in 0..tree.tasks.size {
     if tree.is_within(other, task) {
@@ -236,7 +243,7 @@ proof fn owes_no_less(
       tree,
       was,
       now,
-      stand_ins,
+      stand_in_cents,
       task,
       price,
       0,
