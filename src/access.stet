@@ -4,8 +4,7 @@ import error
 import server/http { SignedIn }
 import server/private_rows { Private }
 import server/store
-import ./bid { Bid, OpenedBid }
-import ./choice { BidName }
+import ./bid { Bid, BidName, OpenedBid }
 import ./state { BidIndexes, Job, State }
 
 // Someone else's job gets 404, as if it didn't exist.
@@ -48,21 +47,20 @@ pub fn ClosedJob.bids(self, state: State) -> ClosedBids {
   ClosedBids { job: @id, bidder_ids: state.bidder_ids(@id), table: state.bids }
 }
 
-// `name` is the bidder's.
-pub fn ClosedBids.open(self, trade: Str, name: Str) -> Bid? {
+pub fn ClosedBids.open(self, name: BidName) -> Bid? {
   claim (result is not none)
-    == (@bidder_ids.get(name) is some(bidder) and @table.row((@job, trade, bidder)) is not none)
+    == (@bidder_ids.get(name.bidder) is some(id) and @table.row((@job, name.trade, id)) is not none)
 
-  bidder = try @bidder_ids.get(name)
-  stored = try @table.get((@job, trade, bidder))
-  stored.read(private_rows.read_as(bidder)) else panic("a bid is its bidder's")
+  id = try @bidder_ids.get(name.bidder)
+  stored = try @table.get((@job, name.trade, id))
+  stored.read(private_rows.read_as(id)) else panic("a bid is its bidder's")
 }
 
 // Returns a trade's bids, in the order of their bidders' names.
 pub fn ClosedBids.open_all(self, trade: Str) -> List<OpenedBid> {
   var opened = List<OpenedBid>()
-  for name, _ in @bidder_ids {
-    if @open(trade, name) is some(bid) { opened.push(OpenedBid { bidder: name, bid }) }
+  for bidder, _ in @bidder_ids {
+    if @open(BidName { bidder, trade }) is some(bid) { opened.push(OpenedBid { bidder, bid }) }
   }
 
   opened

@@ -1,6 +1,8 @@
 // A charge for work that's left out, and how it's shown. A ranking's adjustments and a choice's
 // allowances are both of this kind.
+import format
 import json { Json }
+import ./bid { BidName }
 import ./figures { Figures }
 import ./money { Money, Price }
 import ./stand_ins { StandIn }
@@ -33,7 +35,7 @@ pub data AdjustmentView is Json {
   extra: ExtraName? = none,
 }
 
-pub data ExtraName is Json { bidder: Text, trade: Text, name: Name }
+pub data ExtraName is Json { bid: format.Flat<BidName>, name: Name }
 
 pub fn Adjustment.view(self, tree: Tree, estimates: Estimates) -> AdjustmentView {
   claim tree.position_of(result.task) == @task and shows(result, @basis)

@@ -5,8 +5,9 @@ import error
 import json { Json }
 import ./coverage { Purchase }
 import ./money { Money, Price, SignedPrice }
+import ./refusal { bad_field }
 import ./scope { is_included, Offer, Term }
-import ./work { bad_task, Name, TaskKey, Tree }
+import ./work { Name, TaskKey, Tree }
 
 pub const max_extras = 100
 
@@ -24,6 +25,9 @@ pub data Bid is Json {
   excludes: List<TaskKey> = [],
   extras: List<Extra> = [],
 }
+
+// Which of a job's bids is meant.
+pub data BidName is Json { bidder: Text, trade: Text }
 
 // A bid after closing, with its bidder's name.
 pub data OpenedBid is Json { bidder: Text, bid: Bid }
@@ -115,14 +119,14 @@ pub fn Bid.check(self, tree: Tree) {
   for at, task in tree.tasks {
     if terms[at] is :included(some(price)) {
       if price > @lump_sum {
-        fail bad_task(task.key, "is itemized at more than the lump sum", "item_over_lump_sum")
+        fail bad_field(task.key, "is itemized at more than the lump sum", "item_over_lump_sum")
       }
 
       check_subtasks_cost_at_most(price, tree, terms, at)
     }
 
     if terms[at] is :extra(_) and terms[at + 1..task.end].any(term => term is not :unmentioned) {
-      fail bad_task(task.key, "is an extra, so its subtasks can't be named", "divided_extra")
+      fail bad_field(task.key, "is an extra, so its subtasks can't be named", "divided_extra")
     }
   }
 }
@@ -133,7 +137,7 @@ fn check_subtasks_cost_at_most(limit: Price, tree: Tree, terms: [Term], task: Si
   for inner in task + 1..tree.tasks[task].end {
     if terms[inner] is :included(some(price)) and price > limit {
       key = tree.tasks[inner].key
-      fail bad_task(key, "is itemized at more than a task above it", "item_over_parent")
+      fail bad_field(key, "is itemized at more than a task above it", "item_over_parent")
     }
   }
 }
@@ -238,7 +242,7 @@ fn Bid.terms(self, tree: Tree) -> List<Term> {
 }
 
 fn mention(edit terms: List<Term>, positions: Map<Text, Size>, key: Str, term: Term) {
-  at = positions.get(key) else fail bad_task(key, "isn't one of the job's tasks", "unknown_task")
-  if terms[at] is not :unmentioned { fail bad_task(key, "is named twice", "named_twice") }
+  at = positions.get(key) else fail bad_field(key, "isn't one of the job's tasks", "unknown_task")
+  if terms[at] is not :unmentioned { fail bad_field(key, "is named twice", "named_twice") }
   terms[at] = term
 }

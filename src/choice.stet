@@ -1,15 +1,16 @@
 // The combination of bids that the estimator chooses, and the report on it.
 part proofs/choice
 
-import error
+import format
 import json { Json }
 import ./adjustment { AdjustmentView, ExtraName, never_charges_parent_and_child, shows }
 import ./allowances
-import ./bid { Bid, max_extras }
+import ./bid { Bid, BidName, max_extras }
 import ./coverage { Purchase }
 import ./figures { figure_in }
 import ./money { Money, Price }
 import ./proofs/choice_dues
+import ./refusal { bad_field }
 import ./scope { is_included }
 import ./stand_ins { cents_of, StandIn }
 import ./supply {
@@ -17,8 +18,15 @@ import ./supply {
 }
 import ./work { Estimates, Name, TaskKey, Tree }
 
-// A bid to buy, with the names of the extras to take.
+// A bid to buy, with the names of the extras to take. It's stored in this form, so it doesn't hold
+// a BidName.
 pub data Pick is Json { bidder: Name, trade: TaskKey, extras: List<Name> = [] }
+
+pub fn Pick.bid_name(self) -> BidName {
+  claim result.bidder == @bidder and result.trade == @trade
+
+  BidName { bidder: @bidder, trade: @trade }
+}
 
 pub type Picks = List<Pick> where it.size <= 100, "must have at most 100 bids"
 
@@ -36,9 +44,6 @@ pub data Report is Json {
 
 pub data GapView is Json { task: Text, estimate: Money }
 pub data OverlapView is Json { task: Text, estimate: Money, bids: List<BidName> }
-pub data BidName is Json { bidder: Text, trade: Text }
-
-fn Pick.bid_name(self) -> BidName { BidName { bidder: @bidder, trade: @trade } }
 
 // Fails with a 400 unless each pick is a different bid, and offers the extras that are taken.
 pub fn Choice.report(
@@ -46,47 +51,45 @@ pub fn Choice.report(
   tree: Tree,
   estimates: Estimates,
   stand_ins: [StandIn?],
-  find_bid: fn(Pick) -> Bid?,
+  find_bid: fn(BidName) -> Bid?,
 ) -> Report {
   claim if succeeds {
     result.picks == @picks
       and are_different_bids(@picks)
-      and @picks.all(pick => find_bid(pick) is not none)
+      and @picks.all(pick => find_bid(pick.bid_name()) is not none)
   }
 
   claim if succeeds {
-    result.price.units == @picks.sum(pick => if find_bid(pick) is some(bid) {
-      bid.cents_with(pick.extras)
-    } else {
-      0
-    })
+    result.price.units == @picks.sum(pick => pick.cents(find_bid))
   }
 
   // The shop is never paid to take the work, so long as the bids are ones that can be accepted.
-  claim if succeeds and @picks.all(pick => find_bid(pick) is some(bid) and bid.fits(tree)) {
+  claim if succeeds
+      and @picks.all(pick => find_bid(pick.bid_name()) is some(bid) and bid.fits(tree)) {
     0 <= result.price <= result.total
   }
 
   // The gaps are the leaves that no pick buys, and the overlaps are those that several do.
   claim if succeeds {
     tree.are_leaves_where(result.gaps.map(gap => gap.task), leaf => {
-      @picks.count(pick => buys(pick, find_bid(pick), tree, leaf)) == 0
+      @picks.count(pick => pick.buys(tree, leaf, find_bid)) == 0
     })
   }
 
   claim if succeeds {
     tree.are_leaves_where(result.overlaps.map(overlap => overlap.task), leaf => {
-      @picks.count(pick => buys(pick, find_bid(pick), tree, leaf)) > 1
+      @picks.count(pick => pick.buys(tree, leaf, find_bid)) > 1
     })
   }
 
   // An overlap names each bid that buys its task, and no other.
   claim if succeeds {
     every overlap in result.overlaps {
-      overlap.bids.all(name => @picks.any(pick => is_named(pick, name))) and every pick in @picks {
-        overlap.bids.any(name => is_named(pick, name))
-          == buys(pick, find_bid(pick), tree, tree.position_of(overlap.task))
-      }
+      overlap.bids.all(name => @picks.any(pick => pick.bid_name() == name))
+        and every pick in @picks {
+          overlap.bids.has(pick.bid_name())
+            == pick.buys(tree, tree.position_of(overlap.task), find_bid)
+        }
     }
   }
 
@@ -127,7 +130,7 @@ pub fn Choice.report(
   purchases = @purchases(tree, find_bid)
   prove every leaf in 0..tree.tasks.size {
     coverage.times_bought(tree, purchases, leaf)
-      == @picks.count(pick => buys(pick, find_bid(pick), tree, leaf))
+      == @picks.count(pick => pick.buys(tree, leaf, find_bid))
   }
 
   found = coverage.of(tree, purchases)
@@ -145,7 +148,7 @@ pub fn Choice.report(
   // This keeps the proof about an overlap's bids short.
   prove every i, overlap in overlaps {
     every at, pick in @picks {
-      overlap.bids.any(name => is_named(pick, name)) == found.overlaps[i].purchases.has(at)
+      overlap.bids.has(pick.bid_name()) == found.overlaps[i].purchases.has(at)
     }
   }
 
@@ -161,7 +164,7 @@ fn Choice.allowances(
   estimates: Estimates,
   stand_ins: [StandIn?],
   purchases: [Purchase],
-  find_bid: fn(Pick) -> Bid?,
+  find_bid: fn(BidName) -> Bid?,
 ) -> List<AdjustmentView> {
   proved require are_purchases_of(purchases, @picks, tree, find_bid)
 
@@ -170,7 +173,7 @@ fn Choice.allowances(
     == choice_dues.total(tree, supplied, cents_of(stand_ins), 0, tree.tasks.size)
   claim never_charges_parent_and_child(result, tree)
   claim every leaf in 0..tree.tasks.size {
-    if tree.is_leaf(leaf) and not @picks.any(pick => buys(pick, find_bid(pick), tree, leaf)) {
+    if tree.is_leaf(leaf) and not @picks.any(pick => pick.buys(tree, leaf, find_bid)) {
       result.count(each => tree.is_within(leaf, tree.position_of(each.task))) == 1
     }
   }
@@ -180,13 +183,13 @@ fn Choice.allowances(
   supplies = pool_purchases(tree, purchases)
   prove every task in 0..tree.tasks.size {
     purchases.map(purchase => supply_of_terms(tree, purchase.written, purchase.terms, task))
-      == @picks.map(pick => supply_of_pick(pick, find_bid(pick), tree, task))
+      == @picks.map(pick => supply_of_pick(pick, tree, task, find_bid))
   }
 
   prove supplies == supplied
   prove every leaf in 0..tree.tasks.size {
     is_gap(tree, supplies, leaf)
-      == (tree.is_leaf(leaf) and not @picks.any(pick => buys(pick, find_bid(pick), tree, leaf)))
+      == (tree.is_leaf(leaf) and not @picks.any(pick => pick.buys(tree, leaf, find_bid)))
   } by {
     supplies_show_gaps(@picks, tree, leaf, find_bid)
   }
@@ -204,7 +207,7 @@ fn Choice.allowances(
   // These two keep the proof about a stand-in short.
   prove every task, supply in supplies {
     if supply is :nothing {
-      @picks.all(pick => supply_of_pick(pick, find_bid(pick), tree, task) is :nothing)
+      @picks.all(pick => supply_of_pick(pick, tree, task, find_bid) is :nothing)
     }
   }
 
@@ -232,25 +235,25 @@ fn Choice.first_extra(
   purchases: [Purchase],
   task: Size,
   price: Price,
-  find_bid: fn(Pick) -> Bid?,
+  find_bid: fn(BidName) -> Bid?,
 ) -> ExtraName {
   proved require task < tree.tasks.size and are_purchases_of(purchases, @picks, tree, find_bid)
-  claim @picks.any(pick => offers(pick, find_bid(pick), result, tree.tasks[task].key, price))
+  claim @picks.any(pick => pick.offers(result, tree.tasks[task].key, price, find_bid))
 
   at = purchases.find_where(purchase => purchase.terms[task] == :extra(price))
     else panic("a pick offers the extra")
   pick = @picks[at]
-  offering = find_bid(pick) else panic("the pick was found before")
+  offering = find_bid(pick.bid_name()) else panic("the pick was found before")
   extra = offering.extras.first_where(each => each.task == tree.tasks[task].key)
     else panic("the bid has an extra for the task")
-  ExtraName { bidder: pick.bidder, trade: pick.trade, name: extra.name }
+  ExtraName { bid: format.Flat(pick.bid_name()), name: extra.name }
 }
 
-fn Choice.purchases(self, tree: Tree, find_bid: fn(Pick) -> Bid?) -> List<Purchase> {
+fn Choice.purchases(self, tree: Tree, find_bid: fn(BidName) -> Bid?) -> List<Purchase> {
   claim if succeeds { result.size == @picks.size and are_different_bids(@picks) }
   claim if succeeds {
     every at, pick in @picks {
-      find_bid(pick) is some(bid)
+      find_bid(pick.bid_name()) is some(bid)
         and result[at].price.units == bid.cents_with(pick.extras)
         and result[at].terms == bid.terms_with(tree, pick.extras)
         and result[at].written == bid.written_terms(tree)
@@ -260,18 +263,18 @@ fn Choice.purchases(self, tree: Tree, find_bid: fn(Pick) -> Bid?) -> List<Purcha
   var purchases = List<Purchase>()
   for at, pick in @picks {
     if @picks[..at].any(earlier => earlier.bid_name() == pick.bid_name()) {
-      fail bad_pick(at, "is the same bid as an earlier pick", "picked_twice")
+      fail bad_field("picks[{at}]", "is the same bid as an earlier pick", "picked_twice")
     }
 
     // This saves searching a huge list for each of the bid's extras.
     if pick.extras.size > max_extras {
-      too_many = error.bad_request("has more than a bid can offer", "too_many_extras")
-      fail error.with_field(too_many, "picks[{at}].extras")
+      fail bad_field("picks[{at}].extras", "has more than a bid can offer", "too_many_extras")
     }
 
-    chosen = find_bid(pick) else fail bad_pick(at, "isn't one of the job's bids", "unknown_bid")
-    purchase = chosen.purchase(tree, pick.extras) else fail bad_pick(
-      at,
+    chosen = find_bid(pick.bid_name())
+      else fail bad_field("picks[{at}]", "isn't one of the job's bids", "unknown_bid")
+    purchase = chosen.purchase(tree, pick.extras) else fail bad_field(
+      "picks[{at}]",
       "repeats an extra, or has one that the bid doesn't offer",
       "unknown_extra",
     )
@@ -281,13 +284,23 @@ fn Choice.purchases(self, tree: Tree, find_bid: fn(Pick) -> Bid?) -> List<Purcha
   purchases
 }
 
-fn bad_pick(at: Size, reason: error.Sentence, code: error.Sentence) -> error.Error {
-  error.with_field(error.bad_request(reason, code), "picks[{at}]")
+pub spec fn Pick.cents(self, find_bid: fn(BidName) -> Bid?) -> Int {
+  if find_bid(@bid_name()) is some(bid) { bid.cents_with(@extras) } else { 0 }
 }
 
-pub spec fn supply_of_pick(pick: Pick, bid: Bid?, tree: Tree, task: Int) -> Supply {
-  found = bid else return :nothing
-  supply_of_terms(tree, found.written_terms(tree), found.terms_with(tree, pick.extras), task)
+// The pick's bid includes the task, either in its lump sum or in an extra that's taken.
+pub spec fn Pick.buys(self, tree: Tree, task: Int, find_bid: fn(BidName) -> Bid?) -> Bool {
+  find_bid(@bid_name()) is some(bid) and is_included(tree, bid.terms_with(tree, @extras), task)
+}
+
+pub spec fn supply_of_pick(
+  pick: Pick,
+  tree: Tree,
+  task: Int,
+  find_bid: fn(BidName) -> Bid?,
+) -> Supply {
+  bid = find_bid(pick.bid_name()) else return :nothing
+  supply_of_terms(tree, bid.written_terms(tree), bid.terms_with(tree, pick.extras), task)
 }
 
 // The picks' price, and what their gaps are charged.
@@ -295,24 +308,27 @@ pub spec fn total_cents(
   picks: [Pick],
   tree: Tree,
   stand_ins: [StandIn?],
-  find_bid: fn(Pick) -> Bid?,
+  find_bid: fn(BidName) -> Bid?,
 ) -> Int {
-  picks.sum(pick => if find_bid(pick) is some(bid) { bid.cents_with(pick.extras) } else { 0 })
-    + choice_dues.total(
-      tree,
-      supplies_of_picks(picks, tree, find_bid),
-      cents_of(stand_ins),
-      0,
-      tree.tasks.size,
-    )
+  picks.sum(pick => pick.cents(find_bid)) + choice_dues.total(
+    tree,
+    supplies_of_picks(picks, tree, find_bid),
+    cents_of(stand_ins),
+    0,
+    tree.tasks.size,
+  )
 }
 
 // What the picks supply of the task at each position.
-pub spec fn supplies_of_picks(picks: [Pick], tree: Tree, find_bid: fn(Pick) -> Bid?) -> [Supply] {
+pub spec fn supplies_of_picks(
+  picks: [Pick],
+  tree: Tree,
+  find_bid: fn(BidName) -> Bid?,
+) -> [Supply] {
   claim buys_only_leaves(tree, result)
 
   range_list(0, tree.tasks.size).map(task => {
-    best_of(picks.map(pick => supply_of_pick(pick, find_bid(pick), tree, task)))
+    best_of(picks.map(pick => supply_of_pick(pick, tree, task, find_bid)))
   })
 }
 
@@ -324,16 +340,16 @@ spec fn is_priced(
   picks: [Pick],
   tree: Tree,
   stand_ins: [StandIn?],
-  find_bid: fn(Pick) -> Bid?,
+  find_bid: fn(BidName) -> Bid?,
 ) -> Bool {
   task = tree.position_of(allowance.task)
   if allowance.source is :own_extra {
     name = allowance.extra else return false
-    return picks.any(pick => offers(pick, find_bid(pick), name, allowance.task, allowance.amount))
+    return picks.any(pick => pick.offers(name, allowance.task, allowance.amount, find_bid))
       and any leaf, each in tree.tasks {
         tree.is_within(leaf, task)
           and each.end == leaf + 1
-          and not picks.any(pick => buys(pick, find_bid(pick), tree, leaf))
+          and not picks.any(pick => pick.buys(tree, leaf, find_bid))
       }
   }
 
@@ -342,7 +358,7 @@ spec fn is_priced(
     and allowance.extra is none
     and every other in 0..tree.tasks.size {
       if tree.is_within(other, task) or tree.is_within(task, other) {
-        picks.all(pick => supply_of_pick(pick, find_bid(pick), tree, other) is :nothing)
+        picks.all(pick => supply_of_pick(pick, tree, other, find_bid) is :nothing)
           or (other < task and has_lump_sum_work(picks, tree, other, find_bid))
       }
     }
@@ -353,38 +369,34 @@ spec fn has_lump_sum_work(
   picks: [Pick],
   tree: Tree,
   task: Int,
-  find_bid: fn(Pick) -> Bid?,
+  find_bid: fn(BidName) -> Bid?,
 ) -> Bool {
   opaque
   any leaf in 0..tree.tasks.size {
     tree.is_within(leaf, task)
-      and picks.any(pick => supply_of_pick(pick, find_bid(pick), tree, leaf) is :in_lump_sum)
+      and picks.any(pick => supply_of_pick(pick, tree, leaf, find_bid) is :in_lump_sum)
   }
 }
 
 // The pick has an extra of this name for the task at this price, and doesn't take it.
-spec fn offers(pick: Pick, bid: Bid?, name: ExtraName, task: Str, price: Price) -> Bool {
+spec fn Pick.offers(
+  self,
+  extra: ExtraName,
+  task: Str,
+  price: Price,
+  find_bid: fn(BidName) -> Bid?,
+) -> Bool {
   opaque
-  pick.bidder == name.bidder
-    and pick.trade == name.trade
-    and not pick.extras.has(name.name)
-    and bid is some(found)
-    and found.extras.any(extra => {
-      extra.name == name.name and extra.task == task and extra.price == price
-    })
-}
-
-spec fn is_named(pick: Pick, name: BidName) -> Bool {
-  pick.bidder == name.bidder and pick.trade == name.trade
+  extra.bid.value == @bid_name()
+    and not @extras.has(extra.name)
+    and find_bid(@bid_name()) is some(bid)
+    and bid.extras.any(
+      each => each.name == extra.name and each.task == task and each.price == price
+    )
 }
 
 spec fn are_different_bids(picks: [Pick]) -> Bool {
   every at, pick in picks {
-    every earlier in picks[..at] { earlier.bidder != pick.bidder or earlier.trade != pick.trade }
+    every earlier in picks[..at] { earlier.bid_name() != pick.bid_name() }
   }
-}
-
-// The pick's bid includes the task, either in its lump sum or in an extra that's taken.
-pub spec fn buys(pick: Pick, bid: Bid?, tree: Tree, task: Int) -> Bool {
-  bid is some(found) and is_included(tree, found.terms_with(tree, pick.extras), task)
 }

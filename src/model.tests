@@ -153,7 +153,7 @@ test "a choice's allowances agree with the plain version" (_seed: u64) {
       task: each.task,
       cents: each.amount.units,
       source: each.source.name,
-      extra: each.extra.map(extra => (extra.bidder, extra.trade, extra.name)),
+      extra: each.extra.map(extra => (extra.bid.value, extra.name)),
     })
   }
 }
@@ -168,7 +168,7 @@ test "an offer to repeat a lump sum's work is either taken or ignored, whichever
   for task in job.trades.flat_map(trade => subtrees(trade)) {
     if not leaves(task).any(key => in_lump_sums.has(key)) { continue }
     for at, pick in picks {
-      extra = plain.extra_for(job.bid_for(pick), task.key) else continue
+      extra = plain.extra_for(job.bid_for(pick.bid_name()), task.key) else continue
       if pick.extras.has(extra.name) { continue }
       var taking = copy picks
       taking[at].extras.push(extra.name)

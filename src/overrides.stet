@@ -1,7 +1,8 @@
 // The estimator's own prices, which take the place of the stand-ins for some of a job's tasks.
 import json { Json }
 import ./money { Price }
-import ./work { bad_task, TaskKey, Tree }
+import ./refusal { bad_field }
+import ./work { TaskKey, Tree }
 
 pub data Override is Json { task: TaskKey, price: Price }
 pub data Overrides is Json { overrides: List<Override> }
@@ -36,8 +37,8 @@ pub fn Overrides.in_order_of(self, tree: Tree) -> Overrides {
   var by_position = List<Override?>.filled(tree.tasks.size, none)
   for each in @overrides {
     at = positions.get(each.task)
-      else fail bad_task(each.task, "isn't one of the job's tasks", "unknown_task")
-    if by_position[at] is not none { fail bad_task(each.task, "is named twice", "named_twice") }
+      else fail bad_field(each.task, "isn't one of the job's tasks", "unknown_task")
+    if by_position[at] is not none { fail bad_field(each.task, "is named twice", "named_twice") }
     by_position[at] = each
   }
 

@@ -3,11 +3,11 @@ part proofs/recommendations
 
 import json { Json }
 import ./allowances
-import ./bid { Bid }
+import ./bid { Bid, BidName }
 import ./choice { Choice, Pick, Report }
 import ./money { Money }
 import ./proofs/choice_dues
-import ./shortlist { Candidates }
+import ./shortlist { Candidates, Shortlist }
 import ./stand_ins { cents_of, StandIn }
 import ./supply {
   all_gaps_are_offered, best_of, buys_only_leaves, is_all_supplied, is_gap, is_no_worse,
@@ -19,12 +19,26 @@ const max_choices = 5
 
 pub data Recommendations is Json { choices: List<Report> }
 
+// Fails as `Shortlist.candidates` does, before it spends any time on the stand-ins. `bids` names
+// all of the job's.
+pub fn for_shortlist(
+  shortlist: Shortlist,
+  tree: Tree,
+  estimates: Estimates,
+  bids: [BidName],
+  draw_stand_ins: fn() -> List<StandIn?>,
+  find_bid: fn(BidName) -> Bid?,
+) -> Recommendations {
+  candidates = shortlist.candidates(tree, bids, find_bid)
+  recommend(tree, estimates, draw_stand_ins(), candidates, find_bid)
+}
+
 pub fn recommend(
   tree: Tree,
   estimates: Estimates,
   stand_ins: [StandIn?],
   candidates: [Candidates],
-  find_bid: fn(Pick) -> Bid?,
+  find_bid: fn(BidName) -> Bid?,
 ) -> Recommendations {
   // No allowed combination has a lower total than the first. proofs/totals.stet proves that taking
   // extras wouldn't lower one, apart from deductions.
@@ -58,7 +72,7 @@ fn report_on(
   estimates: Estimates,
   stand_ins: [StandIn?],
   trades: [Trade],
-  find_bid: fn(Pick) -> Bid?,
+  find_bid: fn(BidName) -> Bid?,
 ) -> Report {
   claim if succeeds { result.total == found.total }
 
@@ -75,7 +89,8 @@ fn report_on(
 fn with_best_extras(report: Report) -> Choice {
   charged = report.allowances.filter_map(each => each.extra)
   picks = report.picks.map(pick => {
-    own = charged.filter(extra => extra.bidder == pick.bidder and extra.trade == pick.trade)
+    name = pick.bid_name()
+    own = charged.filter(extra => extra.bid.value == name)
     Pick { ..pick, extras: own.map(extra => extra.name) }
   })
 
@@ -88,7 +103,7 @@ data Way { pick: Pick?, price: Money, supplies: List<Supply> }
 // The ways are in the order that breaks ties.
 data Trade { task: Size, ways: List<Way> }
 
-fn ways_to_fill(tree: Tree, candidates: Candidates, find_bid: fn(Pick) -> Bid?) -> List<Way> {
+fn ways_to_fill(tree: Tree, candidates: Candidates, find_bid: fn(BidName) -> Bid?) -> List<Way> {
   claim every way in result { buys_only_leaves(tree, way.supplies) }
   claim are_ways_for(result, tree, candidates, find_bid)
 
@@ -103,11 +118,12 @@ fn ways_to_fill(tree: Tree, candidates: Candidates, find_bid: fn(Pick) -> Bid?) 
   ways
 }
 
-fn way_with(pick: Pick, tree: Tree, find_bid: fn(Pick) -> Bid?) -> Way {
+fn way_with(pick: Pick, tree: Tree, find_bid: fn(BidName) -> Bid?) -> Way {
   claim result.pick == pick and is_true_to_bid(result, tree, find_bid)
   claim buys_only_leaves(tree, result.supplies)
 
-  purchase = find_bid(pick)?.purchase(tree, pick.extras) else panic("a candidate has a bid")
+  purchase =
+    find_bid(pick.bid_name())?.purchase(tree, pick.extras) else panic("a candidate has a bid")
   Way { pick, price: purchase.price, supplies: supplies_of_purchase(tree, purchase) }
 }
 
@@ -224,7 +240,7 @@ spec fn is_combination(
   slots: [Pick?],
   tree: Tree,
   candidates: [Candidates],
-  find_bid: fn(Pick) -> Bid?,
+  find_bid: fn(BidName) -> Bid?,
 ) -> Bool {
   slots.size == candidates.size and every at, each in candidates {
     is_candidate(slots[at], tree, each)
@@ -238,18 +254,15 @@ spec fn is_bought_or_offered(
   picks: [Pick],
   tree: Tree,
   trade: Size,
-  find_bid: fn(Pick) -> Bid?,
+  find_bid: fn(BidName) -> Bid?,
 ) -> Bool {
   opaque
   every leaf, task in tree.tasks {
     if tree.is_within(leaf, trade) and task.end == leaf + 1 {
-      picks.any(pick => choice.buys(pick, find_bid(pick), tree, leaf))
-        or any outer in trade..tree.tasks.size {
-          tree.is_within(leaf, outer)
-            and picks.any(
-              pick => choice.supply_of_pick(pick, find_bid(pick), tree, outer) is :extra(_)
-            )
-        }
+      picks.any(pick => pick.buys(tree, leaf, find_bid)) or any outer in trade..tree.tasks.size {
+        tree.is_within(leaf, outer)
+          and picks.any(pick => choice.supply_of_pick(pick, tree, outer, find_bid) is :extra(_))
+      }
     }
   }
 }

@@ -153,17 +153,19 @@ fn sources_of(closed: ClosedJob, state: State, caller: SignedIn<Text>) -> Source
 }
 
 fn Sources.report_on(self, chosen: Choice) -> Report {
-  chosen.report(@tree, @estimates, @stand_ins(), pick => @bids.open(pick.trade, pick.bidder))
+  chosen.report(@tree, @estimates, @stand_ins(), name => @bids.open(name))
 }
 
 fn Sources.recommend(self, sent: Shortlist) -> Recommendations {
-  candidates = sent.candidates(@tree, @bids.names(@tree.trade_keys()), name => {
-    @bids.open(name.trade, name.bidder)
-  })
-
-  recommendations.recommend(@tree, @estimates, @stand_ins(), candidates, pick => {
-    @bids.open(pick.trade, pick.bidder)
-  })
+  names = @bids.names(@tree.trade_keys())
+  recommendations.for_shortlist(
+    sent,
+    @tree,
+    @estimates,
+    names,
+    () => @stand_ins(),
+    name => @bids.open(name),
+  )
 }
 
 fn Sources.stand_ins(self) -> List<StandIn?> {

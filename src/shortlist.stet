@@ -1,8 +1,8 @@
 // Decides which bids a recommendation may draw on, and limits how many combinations they make.
 import error
 import json { Json }
-import ./bid { Bid }
-import ./choice { BidName }
+import ./bid { Bid, BidName }
+import ./refusal { bad_field }
 import ./scope
 import ./work { Tree }
 
@@ -87,19 +87,16 @@ fn Shortlist.candidates_for(
 
 fn Shortlist.check(self, bids: [BidName]) {
   if @only.size > max_bids {
-    too_many = error.bad_request("must have at most {max_bids} bids", "too_many_bids")
-    fail error.with_field(too_many, "only")
+    fail bad_field("only", "must have at most {max_bids} bids", "too_many_bids")
   }
 
   for at, name in @only {
     if not bids.has(name) {
-      fail bad_entry(at, "isn't one of the job's bids", "unknown_bid")
+      fail bad_field("only[{at}]", "isn't one of the job's bids", "unknown_bid")
     }
 
-    if @only[..at].has(name) { fail bad_entry(at, "is named twice", "named_twice") }
+    if @only[..at].has(name) {
+      fail bad_field("only[{at}]", "is named twice", "named_twice")
+    }
   }
-}
-
-fn bad_entry(at: Size, reason: error.Sentence, code: error.Sentence) -> error.Error {
-  error.with_field(error.bad_request(reason, code), "only[{at}]")
 }

@@ -4,6 +4,7 @@ import error
 import json { Json }
 import server/store
 import ./money { Money, Price }
+import ./refusal { bad_field }
 
 pub const max_tasks = 500
 const max_trades = 20
@@ -253,16 +254,16 @@ fn add_task(
 
   error.check(tasks.size < max_tasks, "a job has at most {max_tasks} tasks", "too_many_tasks")
   if level > max_levels {
-    fail bad_task(new.key, "is over {max_levels} levels deep", "too_deep")
+    fail bad_field(new.key, "is over {max_levels} levels deep", "too_deep")
   }
 
   if tasks.any(task => task.key == new.key) {
-    fail bad_task(new.key, "is the key of two tasks", "duplicate_task")
+    fail bad_field(new.key, "is the key of two tasks", "duplicate_task")
   }
 
   match (new.tasks.is_empty(), new.estimate) {
-    (true, none) => fail bad_task(new.key, "needs an estimate", "no_estimate")
-    (false, some(_)) => fail bad_task(new.key, "is estimated by its subtasks", "parent_estimate")
+    (true, none) => fail bad_field(new.key, "needs an estimate", "no_estimate")
+    (false, some(_)) => fail bad_field(new.key, "is estimated by its subtasks", "parent_estimate")
     else => {}
   }
 
@@ -294,11 +295,6 @@ fn add_task(
   }
 
   tasks[at].end = tasks.size
-}
-
-// A 400 that names the task at fault.
-pub fn bad_task(key: Str, reason: error.Sentence, code: error.Sentence) -> error.Error {
-  error.with_field(error.bad_request(reason, code), key)
 }
 
 // A task as it's sent to clients. A bidder's copy has no estimate.

@@ -1,8 +1,8 @@
 // Closed jobs, as their tasks and bids were written, and how to draw them at random. Nothing here
 // works out a price.
 import sim
-import ../bid { Bid, Extra, Inclusion, OpenedBid }
-import ../choice { BidName, Pick }
+import ../bid { Bid, BidName, Extra, Inclusion, OpenedBid }
+import ../choice { Pick }
 import ../money { Money, Price }
 import ../overrides { Override }
 import ../work { NewTask, TaskKey }
@@ -26,9 +26,8 @@ pub fn Sealed.name(self) -> BidName { BidName { bidder: @bidder, trade: @trade }
 // A closed job. Its bids are in the order of their trades, and then of their bidders' names.
 pub data Closed { trades: List<NewTask>, bids: List<Sealed>, overridden: List<Override> }
 
-pub fn Closed.bid_for(self, pick: Pick) -> Bid {
-  found = @bids.first_where(each => each.bidder == pick.bidder and each.trade == pick.trade)
-  (found else panic("it was bid")).bid
+pub fn Closed.bid_for(self, name: BidName) -> Bid {
+  (@bids.first_where(each => each.name() == name) else panic("it was bid")).bid
 }
 
 pub fn Closed.opened(self, trade: Str) -> List<OpenedBid> {
@@ -40,7 +39,7 @@ pub fn Closed.opened(self, trade: Str) -> List<OpenedBid> {
 // The job as it would be if the pick's bid excluded this task, and didn't offer it as an extra.
 pub fn Closed.without_offer(take self, pick: Pick, key: TaskKey) -> Closed {
   for edit sealed in @bids {
-    if sealed.bidder == pick.bidder and sealed.trade == pick.trade {
+    if sealed.name() == pick.bid_name() {
       sealed.bid.extras.retain(extra => extra.task != key)
       sealed.bid.excludes.push(key)
     }

@@ -1,7 +1,7 @@
 // A plain version of leveling, of a choice's allowances and of the recommendations. It works on the
 // tree and the bids as they were written, in whole cents, and mustn't call any of the real code.
-import ../bid { Bid, Extra }
-import ../choice { BidName, Pick }
+import ../bid { Bid, BidName, Extra }
+import ../choice { Pick }
 import ../overrides { Override }
 import ../work { NewTask }
 import ./generated { Closed, descendants, leaves, Sealed }
@@ -104,15 +104,17 @@ pub fn adjustments(
 
 pub fn leaves_of(job: Closed, picks: [Pick], word: Word) -> List<Text> {
   picks.flat_map(pick => {
-    job.trades.flat_map(trade => leaves_where(word, trade, job.bid_for(pick), pick.extras))
+    job.trades.flat_map(
+      trade => leaves_where(word, trade, job.bid_for(pick.bid_name()), pick.extras)
+    )
   })
 }
 
 fn has_extra(job: Closed, picks: [Pick], key: Str) -> Bool {
-  picks.any(pick => extra_for(job.bid_for(pick), key) is not none)
+  picks.any(pick => extra_for(job.bid_for(pick.bid_name()), key) is not none)
 }
 
-pub data Charge { task: Text, cents: Int, source: Text, extra: (Text, Text, Text)? = none }
+pub data Charge { task: Text, cents: Int, source: Text, extra: (BidName, Text)? = none }
 
 // Returns every set of untaken extras that covers each of the task's gaps once. Of two that cost
 // the same, the one that should win comes first.
@@ -120,8 +122,8 @@ fn covers(job: Closed, task: NewTask, picks: [Pick], gaps: [Text]) -> List<List<
   if not leaves(task).any(key => gaps.has(key)) { return [[]] }
   var whole = List<List<Charge>>()
   for pick in picks {
-    extra = extra_for(job.bid_for(pick), task.key) else continue
-    name: (Text, Text, Text) = (pick.bidder, pick.trade, extra.name)
+    extra = extra_for(job.bid_for(pick.bid_name()), task.key) else continue
+    name: (BidName, Text) = (pick.bid_name(), extra.name)
     whole.push([
       Charge { task: task.key, cents: extra.price.units, source: "own_extra", extra: name },
     ])
@@ -182,7 +184,7 @@ pub fn allowances(job: Closed, picks: [Pick]) -> List<Charge> {
 // The bid includes a leaf of its own trade, or offers one as an extra.
 pub fn is_for_work(job: Closed, bidder: Str, trade: Str) -> Bool {
   own = job.trades.first_where(each => each.key == trade) else panic("it's a trade")
-  bid = job.bid_for(Pick { bidder, trade })
+  bid = job.bid_for(BidName { bidder, trade })
   not (leaves_where(:included, own, bid) + leaves_where(:offered, own, bid)).is_empty()
 }
 
@@ -203,7 +205,7 @@ pub fn combinations(job: Closed, only: [BidName]) -> List<List<Pick>> {
     is_named = only.any(name => name.trade == trade.key)
     if picks.first_where(each => each.trade == trade.key) is some(pick) {
       if not is_named { return is_for_work(job, pick.bidder, pick.trade) }
-      return only.has(BidName { bidder: pick.bidder, trade: pick.trade })
+      return only.has(pick.bid_name())
     }
 
     covered = leaves_of(job, picks, :included) + leaves_of(job, picks, :offered)
@@ -215,8 +217,8 @@ pub fn combinations(job: Closed, only: [BidName]) -> List<List<Pick>> {
 pub fn with_best_extras(job: Closed, picks: [Pick]) -> List<Pick> {
   charged = allowances(job, picks).filter_map(each => each.extra)
   picks.map(pick => {
-    own = charged.filter(extra => extra.0 == pick.bidder and extra.1 == pick.trade)
-    Pick { ..pick, extras: own.map(extra => extra.2) }
+    own = charged.filter(((bid, _)) => bid == pick.bid_name())
+    Pick { ..pick, extras: own.map(((_, name)) => name) }
   })
 }
 
@@ -224,7 +226,7 @@ pub fn with_best_extras(job: Closed, picks: [Pick]) -> List<Pick> {
 pub fn with_any_extras(job: Closed, bare: [Pick]) -> List<List<Pick>> {
   var choices = List<List<Pick>>.filled(1, bare)
   for at, pick in bare {
-    for extra in job.bid_for(pick).extras.filter(each => each.price >= 0) {
+    for extra in job.bid_for(pick.bid_name()).extras.filter(each => each.price >= 0) {
       var taking = copy choices
       for edit picks in taking { picks[at].extras.push(extra.name) }
       choices += taking
@@ -237,7 +239,7 @@ pub fn with_any_extras(job: Closed, bare: [Pick]) -> List<List<Pick>> {
 // Returns the total in cents, the number of gaps, and each trade's bidder or "".
 pub fn sort_key(job: Closed, picks: [Pick]) -> (Int, Int, List<Text>) {
   price = picks.sum(pick => {
-    bid = job.bid_for(pick)
+    bid = job.bid_for(pick.bid_name())
     taken = bid.extras.filter(extra => pick.extras.has(extra.name))
     bid.lump_sum.units + taken.sum(extra => extra.price.units)
   })

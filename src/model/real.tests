@@ -1,6 +1,6 @@
 // Calls the real code on a generated job, as the routes would.
-import ../bid { Bid }
-import ../choice { BidName, Choice, Pick, Report }
+import ../bid { Bid, BidName }
+import ../choice { Choice, Pick, Report }
 import ../comparison { RankedBid }
 import ../overrides { Overrides }
 import ../recommendations
@@ -28,20 +28,19 @@ pub fn ranking(job: Closed, trade: Str) -> List<RankedBid> {
 
 pub fn report(job: Closed, picks: [Pick]) -> Report {
   Inputs { tree, estimates, stand_ins, .. } = inputs_for(job)
-  Choice { picks }.report(tree, estimates, stand_ins, pick => job.bid_for(pick))
+  Choice { picks }.report(tree, estimates, stand_ins, name => job.bid_for(name))
 }
 
 pub fn recommended(job: Closed, only: [BidName]) -> List<Report> {
   Inputs { tree, estimates, stand_ins, .. } = inputs_for(job)
-  candidates = Shortlist { only }.candidates(tree, job.bids.map(each => each.name()), name => {
-    job.bid_for(Pick { bidder: name.bidder, trade: name.trade })
-  })
-
-  recommendations.recommend(
+  names = job.bids.map(each => each.name())
+  found = recommendations.for_shortlist(
+    Shortlist { only },
     tree,
     estimates,
-    stand_ins,
-    candidates,
-    pick => job.bid_for(pick),
-  ).choices
+    names,
+    () => stand_ins,
+    name => job.bid_for(name),
+  )
+  found.choices
 }

@@ -5,26 +5,31 @@ spec fn are_purchases_of(
   purchases: [Purchase],
   picks: [Pick],
   tree: Tree,
-  find_bid: fn(Pick) -> Bid?,
+  find_bid: fn(BidName) -> Bid?,
 ) -> Bool {
   purchases.size == picks.size and every at, pick in picks {
-    find_bid(pick) is some(bid)
+    find_bid(pick.bid_name()) is some(bid)
       and purchases[at].terms == bid.terms_with(tree, pick.extras)
       and purchases[at].written == bid.written_terms(tree)
   }
 }
 
 // A leaf is a gap in the picks' supplies exactly if no pick buys it.
-pub proof fn supplies_show_gaps(picks: [Pick], tree: Tree, leaf: Size, find_bid: fn(Pick) -> Bid?) {
+pub proof fn supplies_show_gaps(
+  picks: [Pick],
+  tree: Tree,
+  leaf: Size,
+  find_bid: fn(BidName) -> Bid?,
+) {
   require leaf < tree.tasks.size
   claim is_gap(tree, supplies_of_picks(picks, tree, find_bid), leaf)
-    == (tree.is_leaf(leaf) and not picks.any(pick => buys(pick, find_bid(pick), tree, leaf)))
+    == (tree.is_leaf(leaf) and not picks.any(pick => pick.buys(tree, leaf, find_bid)))
 
-  spec each = picks.map(pick => supply_of_pick(pick, find_bid(pick), tree, leaf))
+  spec each = picks.map(pick => supply_of_pick(pick, tree, leaf, find_bid))
   prove every at, pick in picks {
-    each[at].is_bought() == (tree.is_leaf(leaf) and buys(pick, find_bid(pick), tree, leaf))
+    each[at].is_bought() == (tree.is_leaf(leaf) and pick.buys(tree, leaf, find_bid))
   } by {
-    if find_bid(pick) is some(bid) { bid.keeps_its_lump_sum(tree, pick.extras, leaf) }
+    if find_bid(pick.bid_name()) is some(bid) { bid.keeps_its_lump_sum(tree, pick.extras, leaf) }
   }
 
   prove best_of(each).is_bought() == each.any(supply => supply.is_bought())
@@ -34,7 +39,7 @@ proof fn supplies_show_lump_sums(
   picks: [Pick],
   tree: Tree,
   task: Size,
-  find_bid: fn(Pick) -> Bid?,
+  find_bid: fn(BidName) -> Bid?,
 ) {
   require task < tree.tasks.size
 
@@ -49,7 +54,7 @@ proof fn supplies_show_lump_sums(
 pub proof fn picks_give_no_figures(pick: Pick, bid: Bid, tree: Tree, task: Size) {
   require task < tree.tasks.size
   require every inner in task..tree.tasks[task].end {
-    supply_of_pick(pick, bid, tree, inner) is :nothing
+    supply_of_pick(pick, tree, inner, _ => bid) is :nothing
   }
 
   claim figure_in(tree, bid.written_terms(tree), task) is none

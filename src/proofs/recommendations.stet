@@ -114,14 +114,19 @@ proof fn is_complete(tree: Tree, trades: [Trade], left: [Size], filled: Partial)
     == range_list(0, trades.size).sum(at => price_at(filled.ways, trades, at))
 }
 
-spec fn cents_in(slot: Pick?, find_bid: fn(Pick) -> Bid?) -> Int {
+spec fn cents_in(slot: Pick?, find_bid: fn(BidName) -> Bid?) -> Int {
   pick = slot else return 0
-  if find_bid(pick) is some(bid) { bid.cents_with(pick.extras) } else { 0 }
+  pick.cents(find_bid)
 }
 
-spec fn supply_of_slot(slot: Pick?, tree: Tree, task: Int, find_bid: fn(Pick) -> Bid?) -> Supply {
+spec fn supply_of_slot(
+  slot: Pick?,
+  tree: Tree,
+  task: Int,
+  find_bid: fn(BidName) -> Bid?,
+) -> Supply {
   pick = slot else return :nothing
-  choice.supply_of_pick(pick, find_bid(pick), tree, task)
+  choice.supply_of_pick(pick, tree, task, find_bid)
 }
 
 // There's a way for each candidate, with its bid's lump sum and supplies.
@@ -129,7 +134,7 @@ spec fn are_ways_for(
   ways: [Way],
   tree: Tree,
   candidates: Candidates,
-  find_bid: fn(Pick) -> Bid?,
+  find_bid: fn(BidName) -> Bid?,
 ) -> Bool {
   ways.size == candidates.bidders.size + if candidates.is_shortlisted { 0 } else { 1 }
     and every slot: Pick? {
@@ -138,7 +143,7 @@ spec fn are_ways_for(
     and every way in ways { is_true_to_bid(way, tree, find_bid) }
 }
 
-spec fn is_true_to_bid(way: Way, tree: Tree, find_bid: fn(Pick) -> Bid?) -> Bool {
+spec fn is_true_to_bid(way: Way, tree: Tree, find_bid: fn(BidName) -> Bid?) -> Bool {
   opaque
   way.price.units == cents_in(way.pick, find_bid)
     and way.supplies.size == tree.tasks.size
@@ -159,7 +164,7 @@ proof fn is_searched(
   stand_ins: [StandIn?],
   candidates: [Candidates],
   trades: [Trade],
-  find_bid: fn(Pick) -> Bid?,
+  find_bid: fn(BidName) -> Bid?,
 ) {
   require is_combination(slots, tree, candidates, find_bid), trades.size == candidates.size
   require every at, trade in trades {
@@ -183,15 +188,14 @@ proof fn is_searched(
 
   prove every n in 0..=slots.size {
     range_list(0, n).sum(at => price_at(ways, trades, at))
-      == picks_in(slots[..n])
-        .sum(pick => if find_bid(pick) is some(bid) { bid.cents_with(pick.extras) } else { 0 })
+      == picks_in(slots[..n]).sum(pick => pick.cents(find_bid))
   }
 
   spec searched = supplies_of_ways(ways, tree, trades)
   spec reported = choice.supplies_of_picks(picks, tree, find_bid)
   prove every task in 0..tree.tasks.size { searched[task] == reported[task] } by {
     spec by_trade = range_list(0, trades.size).map(at => supply_of_way(ways, trades, at, task))
-    spec by_pick = picks.map(pick => choice.supply_of_pick(pick, find_bid(pick), tree, task))
+    spec by_pick = picks.map(pick => choice.supply_of_pick(pick, tree, task, find_bid))
     prove every at in 0..trades.size {
       by_trade[at] == supply_of_slot(slots[at], tree, task, find_bid)
     }
@@ -211,7 +215,12 @@ proof fn is_searched(
   }
 }
 
-proof fn picks_offer_all_gaps(picks: [Pick], tree: Tree, trade: Size, find_bid: fn(Pick) -> Bid?) {
+proof fn picks_offer_all_gaps(
+  picks: [Pick],
+  tree: Tree,
+  trade: Size,
+  find_bid: fn(BidName) -> Bid?,
+) {
   spec supplies = choice.supplies_of_picks(picks, tree, find_bid)
   spec end = tree.tasks.get(trade)?.end else 0
   claim if is_bought_or_offered(picks, tree, trade, find_bid) {
@@ -219,19 +228,17 @@ proof fn picks_offer_all_gaps(picks: [Pick], tree: Tree, trade: Size, find_bid: 
   }
 
   prove every leaf in trade..end {
-    if is_gap(tree, supplies, leaf) {
-      not picks.any(pick => choice.buys(pick, find_bid(pick), tree, leaf))
-    }
+    if is_gap(tree, supplies, leaf) { not picks.any(pick => pick.buys(tree, leaf, find_bid)) }
   } by {
     choice.supplies_show_gaps(picks, tree, leaf, find_bid)
   }
 
   prove every outer in 0..tree.tasks.size {
-    if picks.any(pick => choice.supply_of_pick(pick, find_bid(pick), tree, outer) is :extra(_)) {
+    if picks.any(pick => choice.supply_of_pick(pick, tree, outer, find_bid) is :extra(_)) {
       supplies[outer] is not :nothing
     }
   } by {
-    spec by_pick = picks.map(pick => choice.supply_of_pick(pick, find_bid(pick), tree, outer))
+    spec by_pick = picks.map(pick => choice.supply_of_pick(pick, tree, outer, find_bid))
     prove supplies[outer] == best_of(by_pick)
     prove by_pick.any(supply => supply is :extra(_))
   }

@@ -1,6 +1,6 @@
 // Proves how a choice's total compares with others, by making the real calls. Nothing calls this
 // code. The proofs leave out a bid that names a task under an extra, which is never accepted.
-import ../bid { Bid, Extra, OpenedBid }
+import ../bid { Bid, BidName, Extra, OpenedBid }
 import ../choice { Choice, Pick }
 import ../comparison
 import ../figures { figure_in, offers_give_same_figures }
@@ -59,7 +59,7 @@ pub fn one_bid_gets_its_adjusted_total(
     prove every task, supply in supplies {
       supply == supply_of_terms(tree, terms, terms, task)
     } by {
-      spec each = chosen.picks.map(pick => choice.supply_of_pick(pick, own, tree, task))
+      spec each = chosen.picks.map(pick => choice.supply_of_pick(pick, tree, task, _ => own))
       prove each == [supply_of_terms(tree, terms, terms, task)] and supply == best_of(each)
       prove is_no_worse(supply, each[0])
     }
@@ -91,13 +91,12 @@ pub fn one_bid_gets_its_adjusted_total(
 }
 
 // Taking one more deduction lowers a choice's total by just its amount, and taking any other extra
-// never lowers it. That's why the search for recommendations needn't try sets of them. `bids` has
-// each bid by its bidder and trade.
+// never lowers it. That's why the search for recommendations needn't try sets of them.
 pub fn only_a_deduction_lowers_a_total(
   tree: Tree,
   estimates: Estimates,
   stand_ins: [StandIn?],
-  bids: Map<(Text, Text), Bid>,
+  bids: Map<BidName, Bid>,
   chosen: Choice,
   at: Size,
   extra: Extra,
@@ -106,7 +105,7 @@ pub fn only_a_deduction_lowers_a_total(
   claim result
 
   pick = chosen.picks.get(at) else return proof_only(true)
-  own = bid_for(pick, bids) else return proof_only(true)
+  own = bids.get(pick.bid_name()) else return proof_only(true)
 
   // An accepted bid's extras have different names.
   if own.extras.filter(each => each.name == extra.name) != [extra] or pick.extras.has(extra.name) {
@@ -115,11 +114,11 @@ pub fn only_a_deduction_lowers_a_total(
 
   var more = copy chosen
   more.picks[at].extras.push(extra.name)
-  before = chosen.report(tree, estimates, stand_ins, each => bid_for(each, bids)) catch _ {
+  before = chosen.report(tree, estimates, stand_ins, name => bids.get(name)) catch _ {
     return proof_only(true)
   }
 
-  after = more.report(tree, estimates, stand_ins, each => bid_for(each, bids)) catch _ {
+  after = more.report(tree, estimates, stand_ins, name => bids.get(name)) catch _ {
     return proof_only(true)
   }
 
@@ -127,8 +126,8 @@ pub fn only_a_deduction_lowers_a_total(
   proof {
     own.takes_one_more(tree, pick.extras, more.picks[at].extras, extra)
     prove after.price.units == before.price.units + extra.price.units
-    spec was = choice.supplies_of_picks(chosen.picks, tree, each => bid_for(each, bids))
-    spec now = choice.supplies_of_picks(more.picks, tree, each => bid_for(each, bids))
+    spec was = choice.supplies_of_picks(chosen.picks, tree, name => bids.get(name))
+    spec now = choice.supplies_of_picks(more.picks, tree, name => bids.get(name))
     spec size = tree.tasks.size
     prove before.total.units
       == before.price.units + choice_dues.total(tree, was, cents_of(stand_ins), 0, size)
@@ -166,7 +165,7 @@ pub fn only_a_deduction_lowers_a_total(
 // The pick at `at` has taken a deduction, which changes none of its terms.
 proof fn owes_the_same(
   tree: Tree,
-  bids: Map<(Text, Text), Bid>,
+  bids: Map<BidName, Bid>,
   picks: [Pick],
   more: [Pick],
   at: Size,
@@ -174,11 +173,11 @@ proof fn owes_the_same(
 ) {
   require at < picks.size == more.size
   require every i, pick in picks { i == at or more[i] == pick }
-  require bid_for(picks[at], bids) == own, bid_for(more[at], bids) == own
+  require bids.get(picks[at].bid_name()) == own, bids.get(more[at].bid_name()) == own
   require own.terms_with(tree, picks[at].extras) == own.terms_with(tree, more[at].extras)
 
-  spec was = choice.supplies_of_picks(picks, tree, each => bid_for(each, bids))
-  spec now = choice.supplies_of_picks(more, tree, each => bid_for(each, bids))
+  spec was = choice.supplies_of_picks(picks, tree, name => bids.get(name))
+  spec now = choice.supplies_of_picks(more, tree, name => bids.get(name))
   claim now == was
 }
 
@@ -186,7 +185,7 @@ proof fn owes_the_same(
 proof fn owes_no_less(
   tree: Tree,
   stand_in_cents: [Int],
-  bids: Map<(Text, Text), Bid>,
+  bids: Map<BidName, Bid>,
   picks: [Pick],
   more: [Pick],
   at: Size,
@@ -196,7 +195,7 @@ proof fn owes_no_less(
 ) {
   require at < picks.size == more.size, -1 <= task < tree.tasks.size == stand_in_cents.size
   require every i, pick in picks { i == at or more[i] == pick }
-  require bid_for(picks[at], bids) == own, bid_for(more[at], bids) == own
+  require bids.get(picks[at].bid_name()) == own, bids.get(more[at].bid_name()) == own
 
   spec before = own.terms_with(tree, picks[at].extras)
   spec after = own.terms_with(tree, more[at].extras)
@@ -210,8 +209,8 @@ proof fn owes_no_less(
     }
   }
 
-  spec was = choice.supplies_of_picks(picks, tree, each => bid_for(each, bids))
-  spec now = choice.supplies_of_picks(more, tree, each => bid_for(each, bids))
+  spec was = choice.supplies_of_picks(picks, tree, name => bids.get(name))
+  spec now = choice.supplies_of_picks(more, tree, name => bids.get(name))
   claim choice_dues.total(tree, was, stand_in_cents, 0, tree.tasks.size)
     <= choice_dues.total(tree, now, stand_in_cents, 0, tree.tasks.size) + price.units
 
@@ -222,8 +221,10 @@ proof fn owes_no_less(
       now[other] == was[other]
     }
   } by {
-    spec each_was = picks.map(pick => choice.supply_of_pick(pick, bid_for(pick, bids), tree, other))
-    spec each_now = more.map(pick => choice.supply_of_pick(pick, bid_for(pick, bids), tree, other))
+    spec each_was =
+      picks.map(pick => choice.supply_of_pick(pick, tree, other, name => bids.get(name)))
+    spec each_now =
+      more.map(pick => choice.supply_of_pick(pick, tree, other, name => bids.get(name)))
     if tree.is_within(other, task) {
       prove scope.is_included(tree, after, other) and is_no_worse(now[other], each_now[at])
       prove every i in 0..picks.size {
@@ -253,5 +254,3 @@ proof fn owes_no_less(
     prove now == was
   }
 }
-
-fn bid_for(pick: Pick, bids: Map<(Text, Text), Bid>) -> Bid? { bids.get((pick.bidder, pick.trade)) }
