@@ -13,12 +13,12 @@ import server/saved_state
 import ./access
 import ./accounts
 import ./bidding
-import ./choice
 import ./comparison
 import ./jobs
 import ./proofs/privacy
 import ./proofs/totals
 import ./recommendations
+import ./reports
 import ./results
 import ./state { database }
 
@@ -32,7 +32,7 @@ claim never uses private_rows.Private.read_for_index except [
 ]
 
 // These take the most work, so they never run in a change, which every other writer waits for.
-claim before choice.Choice.report inside saved_state.Database.read { true }
+claim before reports.for_choice inside saved_state.Database.read { true }
 claim before comparison.compare inside saved_state.Database.read { true }
 claim before recommendations.recommend inside saved_state.Database.read { true }
 

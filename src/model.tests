@@ -4,7 +4,7 @@ import error
 import sim
 import ./adjustment { AdjustmentView }
 import ./bid { Bid, Extra, Inclusion }
-import ./choice { Pick, Report }
+import ./choice { Pick }
 import ./model/generated {
   Closed, descendants, draw_bid, draw_closed, draw_overrides, draw_pick, draw_price, draw_shortlist,
   draw_task, leaves, Sealed, subtrees,
@@ -13,6 +13,7 @@ import ./model/plain
 import ./model/real
 import ./money { Money }
 import ./overrides { Override }
+import ./reports { Report }
 
 type BidCount = Int where 0 <= it <= 6
 

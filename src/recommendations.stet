@@ -4,9 +4,10 @@ part proofs/recommendations
 import json { Json }
 import ./allowances
 import ./bid { Bid, BidName }
-import ./choice { Choice, Pick, Report }
+import ./choice { Choice, Pick }
 import ./money { Money }
 import ./proofs/choice_dues
+import ./reports { Report }
 import ./shortlist { Candidates, Shortlist }
 import ./stand_ins { cents_of, StandIn }
 import ./supply {
@@ -46,7 +47,7 @@ pub fn recommend(
     every slots: List<Pick?> {
       if is_combination(slots, tree, candidates, find_bid) {
         result.choices.first() is some(first)
-          and first.total.units <= choice.total_cents(picks_in(slots), tree, stand_ins, find_bid)
+          and first.total.units <= reports.total_cents(picks_in(slots), tree, stand_ins, find_bid)
       }
     }
   }
@@ -56,7 +57,7 @@ pub fn recommend(
   best = cheapest(tree, stand_ins, trades)
   prove every slots: List<Pick?> {
     if is_combination(slots, tree, candidates, find_bid) {
-      beats(best, choice.total_cents(picks_in(slots), tree, stand_ins, find_bid))
+      beats(best, reports.total_cents(picks_in(slots), tree, stand_ins, find_bid))
     }
   } by {
     is_searched(slots, tree, stand_ins, candidates, trades, find_bid)
@@ -77,9 +78,14 @@ fn report_on(
   claim if succeeds { result.total == found.total }
 
   slots = List.filled_by(trades.size, at => trades[at].ways[found.ways[at]].pick)
-  bare =
-    Choice { picks: slots.filter_map(slot => slot) }.report(tree, estimates, stand_ins, find_bid)
-  report = with_best_extras(bare).report(tree, estimates, stand_ins, find_bid)
+  bare = reports.for_choice(
+    Choice { picks: slots.filter_map(slot => slot) },
+    tree,
+    estimates,
+    stand_ins,
+    find_bid,
+  )
+  report = reports.for_choice(with_best_extras(bare), tree, estimates, stand_ins, find_bid)
   if report.total != found.total { panic("the report has the total that was found") }
   report
 }

@@ -6,10 +6,11 @@ import server/private_rows { Private }
 import server/verbs { Verbs }
 import ./access { ClosedBids, ClosedJob }
 import ./bid { OpenedBid }
-import ./choice { Choice, Report }
+import ./choice { Choice }
 import ./comparison { Comparison }
 import ./overrides { no_overrides, Overrides }
 import ./recommendations { Recommendations }
+import ./reports { Report }
 import ./shortlist { Shortlist }
 import ./stand_ins { StandIn }
 import ./state { database, State }
@@ -153,7 +154,7 @@ fn sources_of(closed: ClosedJob, state: State, caller: SignedIn<Text>) -> Source
 }
 
 fn Sources.report_on(self, chosen: Choice) -> Report {
-  chosen.report(@tree, @estimates, @stand_ins(), name => @bids.open(name))
+  reports.for_choice(chosen, @tree, @estimates, @stand_ins(), name => @bids.open(name))
 }
 
 fn Sources.recommend(self, sent: Shortlist) -> Recommendations {

@@ -1,9 +1,10 @@
 // Calls the real code on a generated job, as the routes would.
 import ../bid { Bid, BidName }
-import ../choice { Choice, Pick, Report }
+import ../choice { Choice, Pick }
 import ../comparison { RankedBid }
 import ../overrides { Overrides }
 import ../recommendations
+import ../reports { Report }
 import ../shortlist { Shortlist }
 import ../stand_ins { StandIn }
 import ../work { Estimates, Tree }
@@ -28,7 +29,7 @@ pub fn ranking(job: Closed, trade: Str) -> List<RankedBid> {
 
 pub fn report(job: Closed, picks: [Pick]) -> Report {
   Inputs { tree, estimates, stand_ins, .. } = inputs_for(job)
-  Choice { picks }.report(tree, estimates, stand_ins, name => job.bid_for(name))
+  reports.for_choice(Choice { picks }, tree, estimates, stand_ins, name => job.bid_for(name))
 }
 
 pub fn recommended(job: Closed, only: [BidName]) -> List<Report> {

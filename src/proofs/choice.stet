@@ -1,19 +1,6 @@
 // Lemmas about what a choice's picks supply. None of this runs.
 part of choice
 
-spec fn are_purchases_of(
-  purchases: [Purchase],
-  picks: [Pick],
-  tree: Tree,
-  find_bid: fn(BidName) -> Bid?,
-) -> Bool {
-  purchases.size == picks.size and every at, pick in picks {
-    find_bid(pick.bid_name()) is some(bid)
-      and purchases[at].terms == bid.terms_with(tree, pick.extras)
-      and purchases[at].written == bid.written_terms(tree)
-  }
-}
-
 // A leaf is a gap in the picks' supplies exactly if no pick buys it.
 pub proof fn supplies_show_gaps(
   picks: [Pick],
@@ -33,20 +20,6 @@ pub proof fn supplies_show_gaps(
   }
 
   prove best_of(each).is_bought() == each.any(supply => supply.is_bought())
-}
-
-proof fn supplies_show_lump_sums(
-  picks: [Pick],
-  tree: Tree,
-  task: Size,
-  find_bid: fn(BidName) -> Bid?,
-) {
-  require task < tree.tasks.size
-
-  spec supplies = supplies_of_picks(picks, tree, find_bid)
-  claim if has_lump_sum(supplies, task, tree.tasks[task].end) {
-    has_lump_sum_work(picks, tree, task, find_bid)
-  }
 }
 
 // A pick that supplies none of a task has no figure for it. So a stand-in that's charged draws only

@@ -175,7 +175,7 @@ proof fn is_searched(
   spec picks = picks_in(slots)
   claim are_allowed(ways, tree, trades)
   claim total_of(ways, tree, stand_ins, trades)
-    == choice.total_cents(picks, tree, stand_ins, find_bid)
+    == reports.total_cents(picks, tree, stand_ins, find_bid)
 
   prove every at, trade in trades {
     ways[at] < trade.ways.size and trade.ways[ways[at]].pick == slots[at]

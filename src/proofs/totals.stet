@@ -6,6 +6,7 @@ import ../comparison
 import ../figures { figure_in, offers_give_same_figures }
 import ../money { Price }
 import ../overrides { Overrides }
+import ../reports
 import ../scope
 import ../stand_ins { cents_for, cents_of, for_job, StandIn }
 import ../supply { best_of, is_gap, is_no_worse, supply_of_terms }
@@ -28,7 +29,9 @@ pub fn one_bid_gets_its_adjusted_total(
   rows = comparison.compare(tree, estimates, overrides, 0, bids).bids
   stand_ins = for_job(tree, estimates, overrides, _ => bids)
   chosen = Choice { picks: [Pick { bidder, trade: tree.tasks[0].key }] }
-  report = chosen.report(tree, estimates, stand_ins, _ => own) catch _ { return proof_only(true) }
+  report = reports.for_choice(chosen, tree, estimates, stand_ins, _ => own) catch _ {
+    return proof_only(true)
+  }
 
   spec terms = own.written_terms(tree)
   spec supplies = choice.supplies_of_picks(chosen.picks, tree, _ => own)
@@ -114,11 +117,11 @@ pub fn only_a_deduction_lowers_a_total(
 
   var more = copy chosen
   more.picks[at].extras.push(extra.name)
-  before = chosen.report(tree, estimates, stand_ins, name => bids.get(name)) catch _ {
+  before = reports.for_choice(chosen, tree, estimates, stand_ins, name => bids.get(name)) catch _ {
     return proof_only(true)
   }
 
-  after = more.report(tree, estimates, stand_ins, name => bids.get(name)) catch _ {
+  after = reports.for_choice(more, tree, estimates, stand_ins, name => bids.get(name)) catch _ {
     return proof_only(true)
   }
 

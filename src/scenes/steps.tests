@@ -1,9 +1,9 @@
 // The requests that the scenes send, and short descriptions of the replies.
 import json
 import server/scenarios { anonymous, as_user, Reply, TestClient }
-import ../choice
 import ../comparison
 import ../money { Money }
+import ../reports
 import ../samples { kitchen, raw }
 
 fn credentials(name: Str) -> json.Writer {
@@ -116,7 +116,7 @@ pub fn ranking(shop: TestClient, id: Str) -> List<Text> {
 
 // Describes a report as "bidder+extra … total, task amount source, …".
 pub fn summary(report_json: Str) -> Text {
-  report = json.try_decode<choice.Report>(report_json) else panic("it isn't a report")
+  report = json.try_decode<reports.Report>(report_json) else panic("it isn't a report")
   picks = report.picks.map(pick => "{pick.bidder}{pick.extras.map(name => "+{name}").join("")} ")
   charges = report.allowances.map(each => ", {each.task} {each.amount} {each.source.name}")
   "{picks.join("")}{report.total}{charges.join("")}"
