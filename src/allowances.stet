@@ -1,4 +1,9 @@
 // Prices the gaps that a combination of bids leaves, at the bidders' extras or else at stand-ins.
+//
+// Two functions walk the tree. `shortfall` works up from the leaves and allocates nothing, since
+// the search calls it for every combination and needs just the sum. `for_gaps` works down from the
+// trades, to list the charges for a report. Both ask `price_as_whole` whether a task or its parts
+// are charged.
 import ./adjustment { Adjustment, Basis, times_charged }
 import ./money { Money, Price }
 import ./proofs/choice_dues
@@ -70,27 +75,6 @@ pub fn for_gaps(tree: Tree, supplies: [Supply], stand_ins: [StandIn?]) -> List<A
   allowances
 }
 
-// An extra is charged only if it covers a gap. A stand-in is charged only if all of its task's
-// leaves are gaps, and none lies within a firm extra.
-pub spec fn is_fair(
-  allowance: Adjustment,
-  tree: Tree,
-  supplies: [Supply],
-  stand_ins: [StandIn?],
-) -> Bool {
-  task = allowance.task
-  end = tree.tasks.get(task)?.end else return false
-  match allowance.basis {
-    :own_extra(price) => supplies.get(task) is some(:extra(offered))
-      and price == offered
-      and has_gap(tree, supplies, task, end)
-    :stand_in(stand_in) => stand_ins.get(task) is some(some(price))
-      and stand_in == price
-      and is_unsupplied(supplies, task, end)
-      and not is_firmly_offered(tree, supplies, task, 0)
-  }
-}
-
 // Returns none unless the task is to be charged as a whole, and then its subtasks are tried.
 fn basis_for(tree: Tree, supplies: [Supply], stand_ins: [StandIn?], task: Size) -> Basis? {
   require task < tree.tasks.size, tree.tasks.size == supplies.size == stand_ins.size
@@ -122,28 +106,54 @@ fn basis_for(tree: Tree, supplies: [Supply], stand_ins: [StandIn?], task: Size) 
   }
 
   parts = shortfall_of_parts(tree, supplies, stand_ins, task)
-  if supplies[task] is :extra(price) {
-    return if parts.gives_way_to_extra(price) { Basis.own_extra(price) } else { none }
+  price = try price_as_whole(supplies[task], stand_ins[task], parts)
+  if supplies[task] is :extra(_) {
+    Basis.own_extra(price)
+  } else {
+    Basis.stand_in(try stand_ins[task])
+  }
+}
+
+// Returns what a task that isn't bought is charged as a whole, or none if its parts are charged.
+fn price_as_whole(supply: Supply, stand_in: StandIn?, parts: Shortfall) -> Price? {
+  if supply is :extra(price) {
+    // A firm extra buys no lump sum's work again, and comes before any stand-in for the parts.
+    is_firm = not parts.has_lump_sum
+    is_charged = price <= parts.cost or (is_firm and parts.stood_in > 0)
+    return if is_charged { price } else { none }
   }
 
-  stand_in = try stand_ins[task]
-  if parts.gives_way_to_stand_in(stand_in) { Basis.stand_in(stand_in) } else { none }
+  // This is the ranking's rule for a parent.
+  price = (try stand_in).amount()
+  if not parts.is_supplied and price >= parts.cost { price } else { none }
 }
 
 // What the gaps in some tasks are charged. `stood_in` counts the gaps that are charged a stand-in.
 // `is_supplied` is true if any part is bought or has an extra, and `has_lump_sum` if any is in a
 // lump sum.
-pub data Shortfall { cost: Money, stood_in: Size, is_supplied: Bool, has_lump_sum: Bool }
-
-// A task's extra is charged if it costs no more than its parts would be. It also comes before any
-// stand-in for them, unless it would buy a lump sum's work again.
-fn Shortfall.gives_way_to_extra(self, price: Price) -> Bool {
-  price <= @cost or (@stood_in > 0 and not @has_lump_sum)
+pub data Shortfall {
+  cost: Money = 0,
+  stood_in: Size = 0,
+  is_supplied: Bool = false,
+  has_lump_sum: Bool = false,
 }
 
-// This is the ranking's rule for a parent.
-fn Shortfall.gives_way_to_stand_in(self, stand_in: StandIn) -> Bool {
-  not @is_supplied and stand_in.amount() >= @cost
+fn Shortfall.add(edit self, other: Shortfall) {
+  @cost += other.cost
+  @stood_in += other.stood_in
+  @is_supplied = @is_supplied or other.is_supplied
+  @has_lump_sum = @has_lump_sum or other.has_lump_sum
+}
+
+// Turns the shortfall of a task's parts into the task's own.
+fn Shortfall.with_whole(self, supply: Supply, stand_in: StandIn?) -> Shortfall {
+  (price, has_extra) = (price_as_whole(supply, stand_in, self), supply is :extra(_))
+  Shortfall {
+    cost: price else @cost,
+    stood_in: if has_extra and price is not none { 0 } else { @stood_in },
+    is_supplied: @is_supplied or has_extra,
+    has_lump_sum: @has_lump_sum,
+  }
 }
 
 // Returns the shortfall of the task at `from`, with its later siblings up to the position `to`.
@@ -164,42 +174,19 @@ pub fn shortfall(
   claim result.has_lump_sum
     or (result.stood_in == 0) == all_gaps_are_offered(tree, supplies, from, to)
 
-  var found = Shortfall { cost: 0, stood_in: 0, is_supplied: false, has_lump_sum: false }
+  var found = Shortfall {}
   var task: Size = from
   while task < to {
     invariant task <= to and tree.has_whole_subtrees(from, task)
     invariant found.cost.units + choice_dues.total(tree, supplies, cents, task, to)
       == choice_dues.total(tree, supplies, cents, from, to)
 
-    match supplies[task] {
-      :in_lump_sum => {
-        found.is_supplied = true
-        found.has_lump_sum = true
-      }
-      :in_taken_extra => found.is_supplied = true
-      :extra(price) => {
-        parts = shortfall_of_parts(tree, supplies, stand_ins, task)
-        if parts.gives_way_to_extra(price) {
-          found.cost += price
-        } else {
-          found.cost += parts.cost
-          found.stood_in += parts.stood_in
-        }
-
-        found.is_supplied = true
-        found.has_lump_sum = found.has_lump_sum or parts.has_lump_sum
-      }
-      :nothing => {
-        parts = shortfall_of_parts(tree, supplies, stand_ins, task)
-        found.cost += match stand_ins[task] {
-          some(stand_in) if parts.gives_way_to_stand_in(stand_in) => stand_in.amount()
-          else => parts.cost
-        }
-
-        found.stood_in += parts.stood_in
-        found.is_supplied = found.is_supplied or parts.is_supplied
-        found.has_lump_sum = found.has_lump_sum or parts.has_lump_sum
-      }
+    supply = supplies[task]
+    if supply.is_bought() {
+      found.add(Shortfall { is_supplied: true, has_lump_sum: supply is :in_lump_sum })
+    } else {
+      parts = shortfall_of_parts(tree, supplies, stand_ins, task)
+      found.add(parts.with_whole(supply, stand_ins[task]))
     }
 
     task = tree.tasks[task].end
@@ -209,7 +196,8 @@ pub fn shortfall(
 }
 
 // Returns the shortfall of a task that isn't bought, before its own extra or stand-in is counted.
-fn shortfall_of_parts(
+// It's inline because a call for each leaf makes the search slower.
+inline fn shortfall_of_parts(
   tree: Tree,
   supplies: [Supply],
   stand_ins: [StandIn?],
@@ -226,9 +214,28 @@ fn shortfall_of_parts(
     or (result.stood_in == 0)
       == (end > task + 1 and all_gaps_are_offered(tree, supplies, task + 1, end))
 
-  if tree.is_leaf(task) {
-    return Shortfall { cost: 0, stood_in: 1, is_supplied: false, has_lump_sum: false }
-  }
+  if tree.is_leaf(task) { return Shortfall { stood_in: 1 } }
 
   shortfall(tree, supplies, stand_ins, task + 1, tree.tasks[task].end)
+}
+
+// An extra is charged only if it covers a gap. A stand-in is charged only if all of its task's
+// leaves are gaps, and none lies within a firm extra.
+pub spec fn is_fair(
+  allowance: Adjustment,
+  tree: Tree,
+  supplies: [Supply],
+  stand_ins: [StandIn?],
+) -> Bool {
+  task = allowance.task
+  end = tree.tasks.get(task)?.end else return false
+  match allowance.basis {
+    :own_extra(price) => supplies.get(task) is some(:extra(offered))
+      and price == offered
+      and has_gap(tree, supplies, task, end)
+    :stand_in(stand_in) => stand_ins.get(task) is some(some(price))
+      and stand_in == price
+      and is_unsupplied(supplies, task, end)
+      and not is_firmly_offered(tree, supplies, task, 0)
+  }
 }
