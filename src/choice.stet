@@ -69,14 +69,10 @@ pub spec fn Pick.buys(self, tree: Tree, task: Int, find_bid: fn(BidName) -> Bid?
   find_bid(@bid_name()) is some(bid) and is_included(tree, bid.terms_with(tree, @extras), task)
 }
 
-pub spec fn supply_of_pick(
-  pick: Pick,
-  tree: Tree,
-  task: Int,
-  find_bid: fn(BidName) -> Bid?,
-) -> Supply {
-  bid = find_bid(pick.bid_name()) else return :nothing
-  supply_of_terms(tree, bid.written_terms(tree), bid.terms_with(tree, pick.extras), task)
+// This takes the bid and not the lookup, so that a proof can tell when two lookups agree.
+pub spec fn supply_of_pick(pick: Pick, bid: Bid?, tree: Tree, task: Int) -> Supply {
+  found = bid else return :nothing
+  supply_of_terms(tree, found.written_terms(tree), found.terms_with(tree, pick.extras), task)
 }
 
 // What the picks supply of the task at each position.
@@ -88,7 +84,7 @@ pub spec fn supplies_of_picks(
   claim buys_only_leaves(tree, result)
 
   range_list(0, tree.tasks.size).map(task => {
-    best_of(picks.map(pick => supply_of_pick(pick, tree, task, find_bid)))
+    best_of(picks.map(pick => supply_of_pick(pick, find_bid(pick.bid_name()), tree, task)))
   })
 }
 

@@ -52,8 +52,12 @@ pub fn recommend(
     }
   }
 
-  trades =
-    candidates.map(each => Trade { task: each.trade, ways: ways_to_fill(tree, each, find_bid) })
+  trades = candidates.map(each => Trade {
+    task: each.trade,
+    has_candidates: not each.bidders.is_empty(),
+    ways: ways_to_fill(tree, each, find_bid),
+  })
+
   best = cheapest(tree, stand_ins, trades)
   prove every slots: List<Pick?> {
     if is_combination(slots, tree, candidates, find_bid) {
@@ -78,13 +82,8 @@ fn report_on(
   claim if succeeds { result.total == found.total }
 
   slots = List.filled_by(trades.size, at => trades[at].ways[found.ways[at]].pick)
-  bare = reports.for_choice(
-    Choice { picks: slots.filter_map(slot => slot) },
-    tree,
-    estimates,
-    stand_ins,
-    find_bid,
-  )
+  chosen = Choice { picks: slots.filter_map(slot => slot) }
+  bare = reports.for_choice(chosen, tree, estimates, stand_ins, find_bid)
   report = reports.for_choice(with_best_extras(bare), tree, estimates, stand_ins, find_bid)
   if report.total != found.total { panic("the report has the total that was found") }
   report
@@ -107,7 +106,7 @@ fn with_best_extras(report: Report) -> Choice {
 data Way { pick: Pick?, price: Money, supplies: List<Supply> }
 
 // The ways are in the order that breaks ties.
-data Trade { task: Size, ways: List<Way> }
+data Trade { task: Size, has_candidates: Bool, ways: List<Way> }
 
 fn ways_to_fill(tree: Tree, candidates: Candidates, find_bid: fn(BidName) -> Bid?) -> List<Way> {
   claim every way in result { buys_only_leaves(tree, way.supplies) }
@@ -119,18 +118,23 @@ fn ways_to_fill(tree: Tree, candidates: Candidates, find_bid: fn(BidName) -> Bid
   }
 
   trade = tree.tasks[candidates.trade].key
-  for bidder in candidates.bidders { ways.push(way_with(Pick { bidder, trade }, tree, find_bid)) }
+  for bidder in candidates.bidders {
+    ways.push(way_with(BidName { bidder, trade }, tree, find_bid))
+  }
 
   ways
 }
 
-fn way_with(pick: Pick, tree: Tree, find_bid: fn(BidName) -> Bid?) -> Way {
-  claim result.pick == pick and is_true_to_bid(result, tree, find_bid)
-  claim buys_only_leaves(tree, result.supplies)
+fn way_with(name: BidName, tree: Tree, find_bid: fn(BidName) -> Bid?) -> Way {
+  claim result.pick is some(pick) and pick.bid_name() == name and pick.extras.is_empty()
+  claim is_true_to_bid(result, tree, find_bid) and buys_only_leaves(tree, result.supplies)
 
-  purchase =
-    find_bid(pick.bid_name())?.purchase(tree, pick.extras) else panic("a candidate has a bid")
-  Way { pick, price: purchase.price, supplies: supplies_of_purchase(tree, purchase) }
+  purchase = find_bid(name)?.purchase(tree, extra_names: []) else panic("a candidate has a bid")
+  Way {
+    pick: Pick { bidder: name.bidder, trade: name.trade },
+    price: purchase.price,
+    supplies: supplies_of_purchase(tree, purchase),
+  }
 }
 
 // `ways` has the position of the way that fills each trade. `gaps` are those that are left once
@@ -221,7 +225,7 @@ fn search(
 fn is_allowed(tree: Tree, trades: [Trade], filled: Partial) -> Bool {
   proved require buys_only_leaves(tree, filled.supplies)
   claim result == every at, trade in trades {
-    passes_over_bids = way_at(filled.ways, trades, at)?.pick is none and trade.ways.size > 1
+    passes_over_bids = way_at(filled.ways, trades, at)?.pick is none and trade.has_candidates
     not passes_over_bids
       or all_gaps_are_offered(
         tree,
@@ -232,7 +236,7 @@ fn is_allowed(tree: Tree, trades: [Trade], filled: Partial) -> Bool {
   }
 
   for at, trade in trades {
-    passes_over_bids = trade.ways[filled.ways[at]].pick is none and trade.ways.size > 1
+    passes_over_bids = trade.ways[filled.ways[at]].pick is none and trade.has_candidates
     if passes_over_bids and not is_all_supplied(tree, filled.supplies, trade.task) { return false }
   }
 
@@ -267,7 +271,9 @@ spec fn is_bought_or_offered(
     if tree.is_within(leaf, trade) and task.end == leaf + 1 {
       picks.any(pick => pick.buys(tree, leaf, find_bid)) or any outer in trade..tree.tasks.size {
         tree.is_within(leaf, outer)
-          and picks.any(pick => choice.supply_of_pick(pick, tree, outer, find_bid) is :extra(_))
+          and picks.any(
+            pick => choice.supply_of_pick(pick, find_bid(pick.bid_name()), tree, outer) is :extra(_)
+          )
       }
     }
   }

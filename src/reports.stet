@@ -81,20 +81,12 @@ pub fn for_choice(
     result.total == result.price + result.allowances.sum(each => each.amount)
   }
 
-  // These two fix the total, however it's divided among the allowances.
+  // This fixes the total, however it's divided among the allowances.
   claim if succeeds {
-    result.total.units == total_cents(picks, tree, stand_ins, find_bid)
-  }
-
-  claim if succeeds {
+    supplies = choice.supplies_of_picks(picks, tree, find_bid)
     result.total.units
-      == result.price.units + choice_dues.total(
-        tree,
-        supplies_of_picks(picks, tree, find_bid),
-        cents_of(stand_ins),
-        0,
-        tree.tasks.size,
-      )
+      == result.price.units
+        + choice_dues.total(tree, supplies, cents_of(stand_ins), 0, tree.tasks.size)
   }
 
   // Each gap is priced exactly once, and a parent and its children are never both charged.
@@ -167,7 +159,7 @@ fn allowances_for(
   supplies = pool_purchases(tree, purchases)
   prove every task in 0..tree.tasks.size {
     purchases.map(purchase => supply_of_terms(tree, purchase.written, purchase.terms, task))
-      == picks.map(pick => supply_of_pick(pick, tree, task, find_bid))
+      == picks.map(pick => supply_of_pick(pick, find_bid(pick.bid_name()), tree, task))
   }
 
   prove supplies == supplied
@@ -191,7 +183,7 @@ fn allowances_for(
   // These two keep the proof about a stand-in short.
   prove every task, supply in supplies {
     if supply is :nothing {
-      picks.all(pick => supply_of_pick(pick, tree, task, find_bid) is :nothing)
+      picks.all(pick => supply_of_pick(pick, find_bid(pick.bid_name()), tree, task) is :nothing)
     }
   }
 
@@ -236,7 +228,7 @@ fn first_extra(
   ExtraName { bid: format.Flat(pick.bid_name()), name: extra.name }
 }
 
-// The picks' price, and what their gaps are charged.
+// The total that `for_choice` claims for these picks: their price, and what their gaps are charged.
 pub spec fn total_cents(
   picks: [Pick],
   tree: Tree,
@@ -278,7 +270,7 @@ spec fn is_priced(
     and allowance.extra is none
     and every other in 0..tree.tasks.size {
       if tree.is_within(other, task) or tree.is_within(task, other) {
-        picks.all(pick => supply_of_pick(pick, tree, other, find_bid) is :nothing)
+        picks.all(pick => supply_of_pick(pick, find_bid(pick.bid_name()), tree, other) is :nothing)
           or (other < task and has_lump_sum_work(picks, tree, other, find_bid))
       }
     }
@@ -294,7 +286,9 @@ spec fn has_lump_sum_work(
   opaque
   any leaf in 0..tree.tasks.size {
     tree.is_within(leaf, task)
-      and picks.any(pick => supply_of_pick(pick, tree, leaf, find_bid) is :in_lump_sum)
+      and picks.any(
+        pick => supply_of_pick(pick, find_bid(pick.bid_name()), tree, leaf) is :in_lump_sum
+      )
   }
 }
 

@@ -12,7 +12,7 @@ pub proof fn supplies_show_gaps(
   claim is_gap(tree, supplies_of_picks(picks, tree, find_bid), leaf)
     == (tree.is_leaf(leaf) and not picks.any(pick => pick.buys(tree, leaf, find_bid)))
 
-  spec each = picks.map(pick => supply_of_pick(pick, tree, leaf, find_bid))
+  spec each = picks.map(pick => supply_of_pick(pick, find_bid(pick.bid_name()), tree, leaf))
   prove every at, pick in picks {
     each[at].is_bought() == (tree.is_leaf(leaf) and pick.buys(tree, leaf, find_bid))
   } by {
@@ -27,7 +27,7 @@ pub proof fn supplies_show_gaps(
 pub proof fn picks_give_no_figures(pick: Pick, bid: Bid, tree: Tree, task: Size) {
   require task < tree.tasks.size
   require every inner in task..tree.tasks[task].end {
-    supply_of_pick(pick, tree, inner, _ => bid) is :nothing
+    supply_of_pick(pick, bid, tree, inner) is :nothing
   }
 
   claim figure_in(tree, bid.written_terms(tree), task) is none

@@ -41,7 +41,7 @@ spec fn are_allowed(ways: [Size], tree: Tree, trades: [Trade]) -> Bool {
   ways.size == trades.size and every at, trade in trades {
     ways[at] < trade.ways.size
       and (trade.ways[ways[at]].pick is not none
-        or trade.ways.size == 1
+        or not trade.has_candidates
         or all_gaps_are_offered(
           tree,
           supplies_of_ways(ways, tree, trades),
@@ -126,7 +126,7 @@ spec fn supply_of_slot(
   find_bid: fn(BidName) -> Bid?,
 ) -> Supply {
   pick = slot else return :nothing
-  choice.supply_of_pick(pick, tree, task, find_bid)
+  choice.supply_of_pick(pick, find_bid(pick.bid_name()), tree, task)
 }
 
 // There's a way for each candidate, with its bid's lump sum and supplies.
@@ -136,11 +136,9 @@ spec fn are_ways_for(
   candidates: Candidates,
   find_bid: fn(BidName) -> Bid?,
 ) -> Bool {
-  ways.size == candidates.bidders.size + if candidates.is_shortlisted { 0 } else { 1 }
-    and every slot: Pick? {
-      if is_candidate(slot, tree, candidates) { ways.any(way => way.pick == slot) }
-    }
-    and every way in ways { is_true_to_bid(way, tree, find_bid) }
+  every slot: Pick? {
+    if is_candidate(slot, tree, candidates) { ways.any(way => way.pick == slot) }
+  } and every way in ways { is_true_to_bid(way, tree, find_bid) }
 }
 
 spec fn is_true_to_bid(way: Way, tree: Tree, find_bid: fn(BidName) -> Bid?) -> Bool {
@@ -168,7 +166,9 @@ proof fn is_searched(
 ) {
   require is_combination(slots, tree, candidates, find_bid), trades.size == candidates.size
   require every at, trade in trades {
-    trade.task == candidates[at].trade and are_ways_for(trade.ways, tree, candidates[at], find_bid)
+    trade.task == candidates[at].trade
+      and trade.has_candidates == not candidates[at].bidders.is_empty()
+      and are_ways_for(trade.ways, tree, candidates[at], find_bid)
   }
 
   spec ways = ways_for(slots, trades)
@@ -195,7 +195,8 @@ proof fn is_searched(
   spec reported = choice.supplies_of_picks(picks, tree, find_bid)
   prove every task in 0..tree.tasks.size { searched[task] == reported[task] } by {
     spec by_trade = range_list(0, trades.size).map(at => supply_of_way(ways, trades, at, task))
-    spec by_pick = picks.map(pick => choice.supply_of_pick(pick, tree, task, find_bid))
+    spec by_pick =
+      picks.map(pick => choice.supply_of_pick(pick, find_bid(pick.bid_name()), tree, task))
     prove every at in 0..trades.size {
       by_trade[at] == supply_of_slot(slots[at], tree, task, find_bid)
     }
@@ -234,11 +235,14 @@ proof fn picks_offer_all_gaps(
   }
 
   prove every outer in 0..tree.tasks.size {
-    if picks.any(pick => choice.supply_of_pick(pick, tree, outer, find_bid) is :extra(_)) {
+    if picks.any(
+      pick => choice.supply_of_pick(pick, find_bid(pick.bid_name()), tree, outer) is :extra(_)
+    ) {
       supplies[outer] is not :nothing
     }
   } by {
-    spec by_pick = picks.map(pick => choice.supply_of_pick(pick, tree, outer, find_bid))
+    spec by_pick =
+      picks.map(pick => choice.supply_of_pick(pick, find_bid(pick.bid_name()), tree, outer))
     prove supplies[outer] == best_of(by_pick)
     prove by_pick.any(supply => supply is :extra(_))
   }

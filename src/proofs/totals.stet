@@ -62,7 +62,7 @@ pub fn one_bid_gets_its_adjusted_total(
     prove every task, supply in supplies {
       supply == supply_of_terms(tree, terms, terms, task)
     } by {
-      spec each = chosen.picks.map(pick => choice.supply_of_pick(pick, tree, task, _ => own))
+      spec each = chosen.picks.map(pick => choice.supply_of_pick(pick, own, tree, task))
       prove each == [supply_of_terms(tree, terms, terms, task)] and supply == best_of(each)
       prove is_no_worse(supply, each[0])
     }
@@ -107,8 +107,24 @@ pub fn only_a_deduction_lowers_a_total(
   require stand_ins.size == tree.tasks.size
   claim result
 
+  compare_with_one_more(tree, estimates, stand_ins, chosen, at, extra, name => bids.get(name))
+}
+
+// The steps share one `find_bid`, since it's slow to prove that two closures are the same.
+fn compare_with_one_more(
+  tree: Tree,
+  estimates: Estimates,
+  stand_ins: [StandIn?],
+  chosen: Choice,
+  at: Size,
+  extra: Extra,
+  find_bid: fn(BidName) -> Bid?,
+) -> ProofOnly<Bool> fails nothing {
+  require stand_ins.size == tree.tasks.size
+  claim result
+
   pick = chosen.picks.get(at) else return proof_only(true)
-  own = bids.get(pick.bid_name()) else return proof_only(true)
+  own = find_bid(pick.bid_name()) else return proof_only(true)
 
   // An accepted bid's extras have different names.
   if own.extras.filter(each => each.name == extra.name) != [extra] or pick.extras.has(extra.name) {
@@ -117,11 +133,11 @@ pub fn only_a_deduction_lowers_a_total(
 
   var more = copy chosen
   more.picks[at].extras.push(extra.name)
-  before = reports.for_choice(chosen, tree, estimates, stand_ins, name => bids.get(name)) catch _ {
+  before = reports.for_choice(chosen, tree, estimates, stand_ins, find_bid) catch _ {
     return proof_only(true)
   }
 
-  after = reports.for_choice(more, tree, estimates, stand_ins, name => bids.get(name)) catch _ {
+  after = reports.for_choice(more, tree, estimates, stand_ins, find_bid) catch _ {
     return proof_only(true)
   }
 
@@ -129,22 +145,22 @@ pub fn only_a_deduction_lowers_a_total(
   proof {
     own.takes_one_more(tree, pick.extras, more.picks[at].extras, extra)
     prove after.price.units == before.price.units + extra.price.units
-    spec was = choice.supplies_of_picks(chosen.picks, tree, name => bids.get(name))
-    spec now = choice.supplies_of_picks(more.picks, tree, name => bids.get(name))
+    spec was = choice.supplies_of_picks(chosen.picks, tree, find_bid)
+    spec now = choice.supplies_of_picks(more.picks, tree, find_bid)
     spec size = tree.tasks.size
     prove before.total.units
       == before.price.units + choice_dues.total(tree, was, cents_of(stand_ins), 0, size)
     prove after.total.units
       == after.price.units + choice_dues.total(tree, now, cents_of(stand_ins), 0, size)
     if extra.price < 0 {
-      owes_the_same(tree, bids, chosen.picks, more.picks, at, own)
+      owes_the_same(tree, find_bid, chosen.picks, more.picks, at, own)
       prove after.total.units == before.total.units + extra.price.units
     } else if scope.has_whole_extras(tree, terms) {
       spec task = if extra.task is some(key) { tree.position_of(key) } else { -1 }
       owes_no_less(
         tree,
         cents_of(stand_ins),
-        bids,
+        find_bid,
         chosen.picks,
         more.picks,
         at,
@@ -168,7 +184,7 @@ pub fn only_a_deduction_lowers_a_total(
 // The pick at `at` has taken a deduction, which changes none of its terms.
 proof fn owes_the_same(
   tree: Tree,
-  bids: Map<BidName, Bid>,
+  find_bid: fn(BidName) -> Bid?,
   picks: [Pick],
   more: [Pick],
   at: Size,
@@ -176,11 +192,11 @@ proof fn owes_the_same(
 ) {
   require at < picks.size == more.size
   require every i, pick in picks { i == at or more[i] == pick }
-  require bids.get(picks[at].bid_name()) == own, bids.get(more[at].bid_name()) == own
+  require find_bid(picks[at].bid_name()) == own, find_bid(more[at].bid_name()) == own
   require own.terms_with(tree, picks[at].extras) == own.terms_with(tree, more[at].extras)
 
-  spec was = choice.supplies_of_picks(picks, tree, name => bids.get(name))
-  spec now = choice.supplies_of_picks(more, tree, name => bids.get(name))
+  spec was = choice.supplies_of_picks(picks, tree, find_bid)
+  spec now = choice.supplies_of_picks(more, tree, find_bid)
   claim now == was
 }
 
@@ -188,7 +204,7 @@ proof fn owes_the_same(
 proof fn owes_no_less(
   tree: Tree,
   stand_in_cents: [Int],
-  bids: Map<BidName, Bid>,
+  find_bid: fn(BidName) -> Bid?,
   picks: [Pick],
   more: [Pick],
   at: Size,
@@ -198,7 +214,7 @@ proof fn owes_no_less(
 ) {
   require at < picks.size == more.size, -1 <= task < tree.tasks.size == stand_in_cents.size
   require every i, pick in picks { i == at or more[i] == pick }
-  require bids.get(picks[at].bid_name()) == own, bids.get(more[at].bid_name()) == own
+  require find_bid(picks[at].bid_name()) == own, find_bid(more[at].bid_name()) == own
 
   spec before = own.terms_with(tree, picks[at].extras)
   spec after = own.terms_with(tree, more[at].extras)
@@ -212,8 +228,8 @@ proof fn owes_no_less(
     }
   }
 
-  spec was = choice.supplies_of_picks(picks, tree, name => bids.get(name))
-  spec now = choice.supplies_of_picks(more, tree, name => bids.get(name))
+  spec was = choice.supplies_of_picks(picks, tree, find_bid)
+  spec now = choice.supplies_of_picks(more, tree, find_bid)
   claim choice_dues.total(tree, was, stand_in_cents, 0, tree.tasks.size)
     <= choice_dues.total(tree, now, stand_in_cents, 0, tree.tasks.size) + price.units
 
@@ -225,9 +241,9 @@ proof fn owes_no_less(
     }
   } by {
     spec each_was =
-      picks.map(pick => choice.supply_of_pick(pick, tree, other, name => bids.get(name)))
+      picks.map(pick => choice.supply_of_pick(pick, find_bid(pick.bid_name()), tree, other))
     spec each_now =
-      more.map(pick => choice.supply_of_pick(pick, tree, other, name => bids.get(name)))
+      more.map(pick => choice.supply_of_pick(pick, find_bid(pick.bid_name()), tree, other))
     if tree.is_within(other, task) {
       prove scope.is_included(tree, after, other) and is_no_worse(now[other], each_now[at])
       prove every i in 0..picks.size {
