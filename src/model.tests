@@ -7,7 +7,7 @@ import ./bid { Bid, Extra, Inclusion }
 import ./choice { Pick }
 import ./model/generated {
   Closed, descendants, draw_bid, draw_closed, draw_overrides, draw_pick, draw_price, draw_shortlist,
-  draw_task, leaves, Sealed, subtrees,
+  draw_task, leaves, name_of, Sealed, subtrees,
 }
 import ./model/plain
 import ./model/real
@@ -169,7 +169,7 @@ test "an offer to repeat a lump sum's work is either taken or ignored, whichever
   for task in job.trades.flat_map(trade => subtrees(trade)) {
     if not leaves(task).any(key => in_lump_sums.has(key)) { continue }
     for at, pick in picks {
-      extra = plain.extra_for(job.bid_for(pick.bid_name()), task.key) else continue
+      extra = plain.extra_for(job.bid_for(name_of(pick)), task.key) else continue
       if pick.extras.has(extra.name) { continue }
       var taking = copy picks
       taking[at].extras.push(extra.name)

@@ -23,6 +23,9 @@ pub data Sealed { bidder: Text, trade: Text, bid: Bid }
 
 pub fn Sealed.name(self) -> BidName { BidName { bidder: @bidder, trade: @trade } }
 
+// The plain version uses this, and not the real `Pick.bid_name`.
+pub fn name_of(pick: Pick) -> BidName { BidName { bidder: pick.bidder, trade: pick.trade } }
+
 // A closed job. Its bids are in the order of their trades, and then of their bidders' names.
 pub data Closed { trades: List<NewTask>, bids: List<Sealed>, overridden: List<Override> }
 
@@ -39,7 +42,7 @@ pub fn Closed.opened(self, trade: Str) -> List<OpenedBid> {
 // The job as it would be if the pick's bid excluded this task, and didn't offer it as an extra.
 pub fn Closed.without_offer(take self, pick: Pick, key: TaskKey) -> Closed {
   for edit sealed in @bids {
-    if sealed.name() == pick.bid_name() {
+    if sealed.name() == name_of(pick) {
       sealed.bid.extras.retain(extra => extra.task != key)
       sealed.bid.excludes.push(key)
     }

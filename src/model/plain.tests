@@ -4,7 +4,7 @@ import ../bid { Bid, BidName, Extra }
 import ../choice { Pick }
 import ../overrides { Override }
 import ../work { NewTask }
-import ./generated { Closed, descendants, leaves, Sealed }
+import ./generated { Closed, descendants, leaves, name_of, Sealed }
 
 // Returns the shop's estimate for each task, from this one down.
 pub fn estimated_cents(task: NewTask) -> List<(Text, Int)> {
@@ -104,14 +104,12 @@ pub fn adjustments(
 
 pub fn leaves_of(job: Closed, picks: [Pick], word: Word) -> List<Text> {
   picks.flat_map(pick => {
-    job.trades.flat_map(
-      trade => leaves_where(word, trade, job.bid_for(pick.bid_name()), pick.extras)
-    )
+    job.trades.flat_map(trade => leaves_where(word, trade, job.bid_for(name_of(pick)), pick.extras))
   })
 }
 
 fn has_extra(job: Closed, picks: [Pick], key: Str) -> Bool {
-  picks.any(pick => extra_for(job.bid_for(pick.bid_name()), key) is not none)
+  picks.any(pick => extra_for(job.bid_for(name_of(pick)), key) is not none)
 }
 
 pub data Charge { task: Text, cents: Int, source: Text, extra: (BidName, Text)? = none }
@@ -122,8 +120,8 @@ fn covers(job: Closed, task: NewTask, picks: [Pick], gaps: [Text]) -> List<List<
   if not leaves(task).any(key => gaps.has(key)) { return [[]] }
   var whole = List<List<Charge>>()
   for pick in picks {
-    extra = extra_for(job.bid_for(pick.bid_name()), task.key) else continue
-    name: (BidName, Text) = (pick.bid_name(), extra.name)
+    extra = extra_for(job.bid_for(name_of(pick)), task.key) else continue
+    name: (BidName, Text) = (name_of(pick), extra.name)
     whole.push([
       Charge { task: task.key, cents: extra.price.units, source: "own_extra", extra: name },
     ])
@@ -205,7 +203,7 @@ pub fn combinations(job: Closed, only: [BidName]) -> List<List<Pick>> {
     is_named = only.any(name => name.trade == trade.key)
     if picks.first_where(each => each.trade == trade.key) is some(pick) {
       if not is_named { return is_for_work(job, pick.bidder, pick.trade) }
-      return only.has(pick.bid_name())
+      return only.has(name_of(pick))
     }
 
     covered = leaves_of(job, picks, :included) + leaves_of(job, picks, :offered)
@@ -217,7 +215,7 @@ pub fn combinations(job: Closed, only: [BidName]) -> List<List<Pick>> {
 pub fn with_best_extras(job: Closed, picks: [Pick]) -> List<Pick> {
   charged = allowances(job, picks).filter_map(each => each.extra)
   picks.map(pick => {
-    own = charged.filter(((bid, _)) => bid == pick.bid_name())
+    own = charged.filter(((bid, _)) => bid == name_of(pick))
     Pick { ..pick, extras: own.map(((_, name)) => name) }
   })
 }
@@ -226,7 +224,7 @@ pub fn with_best_extras(job: Closed, picks: [Pick]) -> List<Pick> {
 pub fn with_any_extras(job: Closed, bare: [Pick]) -> List<List<Pick>> {
   var choices = List<List<Pick>>.filled(1, bare)
   for at, pick in bare {
-    for extra in job.bid_for(pick.bid_name()).extras.filter(each => each.price >= 0) {
+    for extra in job.bid_for(name_of(pick)).extras.filter(each => each.price >= 0) {
       var taking = copy choices
       for edit picks in taking { picks[at].extras.push(extra.name) }
       choices += taking
@@ -239,7 +237,7 @@ pub fn with_any_extras(job: Closed, bare: [Pick]) -> List<List<Pick>> {
 // Returns the total in cents, the number of gaps, and each trade's bidder or "".
 pub fn sort_key(job: Closed, picks: [Pick]) -> (Int, Int, List<Text>) {
   price = picks.sum(pick => {
-    bid = job.bid_for(pick.bid_name())
+    bid = job.bid_for(name_of(pick))
     taken = bid.extras.filter(extra => pick.extras.has(extra.name))
     bid.lump_sum.units + taken.sum(extra => extra.price.units)
   })

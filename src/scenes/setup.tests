@@ -25,7 +25,8 @@ pub fn open_job(
   id
 }
 
-// The same, once it's closed. A short wait leaves a simulation time to try more orders.
+// Returns the id of a job that has closed with these bids. Bidding is kept short, since a long wait
+// makes each run of a simulation slower.
 pub fn closed_job(shop: TestClient, trades: [Text], bids: [(Text, TestBid)] = []) -> Text {
   due_in = 5s + 1s * bids.size
   id = open_job(shop, trades, bids, due_in)
