@@ -225,3 +225,20 @@ Nothing says that a stand-in is a sensible price.
   which is in no reply, log or file.
 - **Not covered:** The proofs leave out a refusal for being over a quota, and a new route until it's
   listed in src/proofs/privacy.stet. Nothing checks what the time that a reply takes gives away.
+
+## Finding your way in the code
+
+| Where in src/ | What's there |
+|-|-|
+| accounts, jobs, bidding, results | The routes |
+| state, access | What's stored, the rules for every write, and who may read what |
+| work, bid, scope | A job's tree, a bid, and which tasks a bid includes |
+| figures, overrides, stand_ins, adjustment | The price of a missing task, and a charge for it |
+| leveling, comparison | A trade's ranking |
+| choice, coverage, supply, allowances, reports | A choice, its gaps and overlaps, and its report |
+| shortlist, recommendations | The search for the cheapest combinations |
+| proofs/ | Each module's lemmas, and the proofs that span modules. Nothing there runs |
+| scenes/, main.tests | Tests of the whole server, by topic. scenes/setup.tests sets up a job |
+| model.tests, model/ | Tests on generated jobs, and the plain version that they compare with |
+
+`stet prove` checks the proofs, and `stet test --scripts` runs the tests.
